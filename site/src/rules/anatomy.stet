@@ -1,0 +1,40 @@
+// Where the eye, the optic nerve and the sheet of brain are.
+//
+// An *address* names a spot in the eye. It's a point of the unit disc, and its x and y are also the
+// levels of the two chemicals, A and B, that a fiber from that spot looks for on the sheet.
+import shading { Vec2, direction, sin, smoothstep, sqrt, vec2 }
+
+pub const eye_center: Vec2 = vec2(30, 44.6)
+pub const eye_radius: F32 = 25
+pub const sheet_center: Vec2 = vec2(128, 44.6)
+pub const sheet_radius: F32 = 39.5
+
+// On an untouched sheet, the whole eye's picture fills a circle of this radius.
+pub const map_radius: F32 = 34.5
+
+const golden_angle: F32 = 2.3999632
+
+// The eye's cells are packed like a sunflower's seeds, which covers it evenly for any count.
+pub fn addresses(count: Size) -> List<Vec2> {
+  List.filled_by(count, k => direction(F32(k) * golden_angle) * sqrt((F32(k) + 0.5) / F32(count)))
+}
+
+pub fn in_eye(address: Vec2) -> Vec2 { eye_center + address * eye_radius }
+
+// Where a fiber with this address belongs on an untouched sheet. No tip is told this.
+pub fn proper_spot(address: Vec2) -> Vec2 { sheet_center + address * map_radius }
+
+// How far inside the whole sheet a point is. It's negative outside.
+pub fn depth_in_sheet(at: Vec2) -> F32 {
+  offset = at - sheet_center
+  angle = offset.y.atan2(offset.x)
+  sheet_radius + sin(angle * 2 + 1.5) * 0.9 + sin(angle * 5 + 1) * 0.3 - offset.length()
+}
+
+// A third chemical, which leads tips from the eye to the sheet. It rises toward the brain, and
+// falls away on both sides of a winding ridge, along which the fibers gather into a nerve.
+pub fn scent(at: Vec2) -> F32 {
+  ridge =
+    eye_center.y + sin((at.x - 50) * 0.17) * 5 * smoothstep(44, 58, at.x) * smoothstep(88, 76, at.x)
+  at.x - (at.y - ridge).powi(2) * (0.016 + 0.034 * smoothstep(30, 70, at.x))
+}

@@ -1,0 +1,126 @@
+// The ground that the fibers grow over, and the ways in which the student can alter it.
+import shading { Vec2, direction, saturate, smoothstep }
+import ./anatomy
+import ./lattice { cell_count }
+
+// How many fibers one landing place can take. Each cell of the sheet is a landing place.
+pub const capacity = 2
+
+// A barrier's repellent seeps this far beyond its edge.
+pub const barrier_reach: F32 = 4
+
+// The tissue in one cell. `chemicals` has the levels of A and B. `sheet` and `barrier` say how deep
+// inside each of those the cell is, and are negative outside.
+pub data Patch { chemicals: Vec2, scent: F32, sheet: F32, barrier: F32 }
+
+pub fn Patch.is_sheet(self) -> Bool { @sheet > 0 }
+pub fn Patch.is_barrier(self) -> Bool { @barrier > 0 }
+
+fn untouched_patch(at: Vec2) -> Patch {
+  Patch {
+    chemicals: (at - anatomy.sheet_center) / anatomy.map_radius,
+    scent: anatomy.scent(at),
+    sheet: anatomy.depth_in_sheet(at),
+    barrier: -barrier_reach,
+  }
+}
+
+// A short, straight movement of a brush.
+pub data Stroke { from: Vec2, to: Vec2 }
+
+pub fn Stroke.distance_to(self, at: Vec2) -> F32 {
+  span = @to - @from
+  along = saturate((at - @from).dot(span) / max(span.length_squared(), 0.000001))
+  (at - @from - span * along).length()
+}
+
+pub type Tissue { pub readonly patches: List<Patch> } where patches.size == cell_count
+
+pub fn Tissue.new() -> Tissue {
+  Tissue { patches: List.filled_by(cell_count, cell => untouched_patch(lattice.center(cell))) }
+}
+
+// How many fibers can land in each cell.
+pub fn Tissue.capacities(self) -> List<Size> {
+  claim result.size == cell_count
+  claim every cell, patch in @patches {
+    result[cell] == (if patch.is_sheet() and not patch.is_barrier() { 2 } else { 0 })
+  }
+
+  @patches.map(patch => if patch.is_sheet() and not patch.is_barrier() { capacity } else { 0 })
+}
+
+fn Tissue.alter(edit self, change: fn(Vec2, edit Patch)) {
+  for cell in 0..cell_count { change(lattice.center(cell), edit @patches[cell]) }
+}
+
+// A barrier stops short of the eye, so that no fiber is born inside one.
+pub fn Tissue.paint_barrier(edit self, stroke: Stroke, radius: F32) {
+  @alter((at, edit patch) => {
+    beyond_eye = (at - anatomy.eye_center).length() - anatomy.eye_radius - barrier_reach
+    patch.barrier = max(patch.barrier, min(radius - stroke.distance_to(at), beyond_eye))
+  })
+}
+
+pub fn Tissue.cut(edit self, stroke: Stroke, radius: F32) {
+  @alter((at, edit patch) => {
+    patch.sheet = min(patch.sheet, stroke.distance_to(at) - radius)
+  })
+}
+
+// Removes the half of the sheet that's farther from the eye.
+pub fn Tissue.remove_half(edit self) {
+  @alter((at, edit patch) => {
+    patch.sheet = min(patch.sheet, anatomy.sheet_center.x + 0.25 - at.x)
+  })
+}
+
+// Drags both gradients along with the brush, like wet paint.
+pub fn Tissue.smear(edit self, stroke: Stroke, radius: F32) {
+  before = copy self
+  @alter((at, edit patch) => {
+    grip = smoothstep(radius, 0, stroke.distance_to(at))
+    if grip > 0 {
+      patch.chemicals = before.chemicals_at(at - (stroke.to - stroke.from) * grip * 0.7)
+    }
+  })
+}
+
+// Lifts out a disc of the sheet, and puts it back turned clockwise by an angle in radians.
+pub fn Tissue.turn_graft(edit self, middle: Vec2, radius: F32, angle: F32) {
+  before = copy self
+  @alter((at, edit patch) => {
+    if (at - middle).length() < radius {
+      patch.chemicals = before.chemicals_at(middle + (at - middle).rotate(direction(-angle)))
+    }
+  })
+}
+
+// Replaces the levels of A and B everywhere, by a function of what they were.
+pub fn Tissue.regrade(edit self, change: fn(Vec2) -> Vec2) {
+  @alter((_, edit patch) => { patch.chemicals = change(patch.chemicals) })
+}
+
+// Undoes every alteration under the brush.
+pub fn Tissue.heal(edit self, stroke: Stroke, radius: F32) {
+  @alter((at, edit patch) => {
+    grip = smoothstep(radius, radius * 0.6, stroke.distance_to(at))
+    if grip == 0 { return }
+    healthy = untouched_patch(at)
+    patch.chemicals = patch.chemicals.mix(healthy.chemicals, grip)
+    patch.sheet += (healthy.sheet - patch.sheet) * grip
+    patch.barrier += (healthy.barrier - patch.barrier) * grip
+  })
+}
+
+// The levels of A and B at any point, going by how they slope around the cell that it's in.
+pub fn Tissue.chemicals_at(self, at: Vec2) -> Vec2 {
+  cell = lattice.cell_near(at)
+  offset = (at - lattice.center(cell)).map(part => part.clamp(-0.5, 0.5))
+  var levels = @patches[cell].chemicals
+  for side, way in lattice.directions {
+    levels += @patches[lattice.neighbor(cell, side)].chemicals * (way.dot(offset) / 3)
+  }
+
+  levels
+}
