@@ -4,9 +4,9 @@
 // levels of the two chemicals, A and B, that a fiber from that spot looks for on the sheet.
 import shading { Vec2, direction, sin, smoothstep, sqrt, vec2 }
 
-pub const eye_center: Vec2 = vec2(30, 44.6)
+pub const eye_center: Vec2 = vec2(30, 45)
 pub const eye_radius: F32 = 25
-pub const sheet_center: Vec2 = vec2(128, 44.6)
+pub const sheet_center: Vec2 = vec2(128, 45)
 pub const sheet_radius: F32 = 39.5
 
 // On an untouched sheet, the whole eye's picture fills a circle of this radius.

@@ -1,0 +1,24 @@
+import shading { vec2 }
+import ./anatomy
+import ./tissue { Stroke }
+
+fn sense_middle(ground: Tissue) -> Senses {
+  sense(ground, Crowd(ground.capacities()), lattice.cell_near(anatomy.sheet_center))
+}
+
+test "A rises to the right, and B rises downward" {
+  senses = sense_middle(Tissue())
+  expect (senses.a.slope * anatomy.map_radius - vec2(1, 0)).length() < 0.001
+  expect (senses.b.slope * anatomy.map_radius - vec2(0, 1)).length() < 0.001
+  expect senses.is_open == [true; 6]
+}
+
+test "a barrier and a cut edge each close the sides that face them" {
+  var ground = Tissue()
+  ground.remove_half()
+  left = anatomy.sheet_center - vec2(2.8, 0)
+  ground.paint_barrier(Stroke { from: left - vec2(0, 9), to: left + vec2(0, 9) }, 2)
+  senses = sense_middle(ground)
+  expect senses.is_open == [false, false, true, false, true, false]
+  expect senses.barrier.slope.x < -0.9
+}
