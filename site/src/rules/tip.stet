@@ -1,0 +1,111 @@
+// The growing end of a fiber. It steers by its own address and by its Senses, and is given nothing
+// else. Speeds are in cells per second.
+import shading { Vec2, direction, random, saturate, smoothstep }
+import ./lattice { Cell }
+import ./senses { Senses }
+
+pub const steps_per_second = 60
+pub const step_seconds: F32 = 1 / F32(steps_per_second)
+
+// How hard a mismatch in each chemical pulls. B pulls harder, so fibers fan out as they arrive.
+const pull_of_a: F32 = 650
+const pull_of_b: F32 = 1250
+
+// A tip that has found nowhere to land withers after this many seconds.
+pub const lifetime: F32 = 48
+
+// What a fiber is born with. `patience` is how many seconds it searches the sheet before it's ready
+// to land, and `grit` is how many it will spend on getting around barriers, which it likes to keep
+// `shyness` cells away from.
+pub data Nature { address: Vec2, speed: F32, patience: F32, grit: F32, shyness: F32 }
+
+// `offset` is from the center of its cell. `whim` is the angle in which it's idly wandering.
+pub type Tip {
+  pub readonly nature: Nature,
+  pub readonly cell: Cell,
+  offset: Vec2,
+  velocity: Vec2 = Vec2.zero(),
+  pub readonly age: F32 = 0,
+  time_on_sheet: F32 = 0,
+  time_detouring: F32 = 0,
+  whim: F32,
+  seed: u32,
+}
+
+pub fn Tip.new(nature: Nature, at: Vec2, seed: u32) -> Tip {
+  cell = lattice.cell_near(at)
+  Tip { nature, cell, offset: at - lattice.center(cell), whim: random(seed) * 100, seed }
+}
+
+pub fn Tip.position(self) -> Vec2 { lattice.center(@cell) + @offset }
+
+pub fn Tip.is_ready(self) -> Bool { @time_on_sheet > @nature.patience }
+
+pub fn Tip.advance(edit self, senses: Senses, minds_crowds: Bool) {
+  @age += step_seconds
+  if senses.sheet.level > 0 { @time_on_sheet += step_seconds }
+  @seed = @seed +% 1
+  @whim += (random(@seed) - 0.5) * 1.1
+
+  wish = @skirt_barrier(limit(@wish(senses, minds_crowds), @nature.speed), senses)
+  wander = direction(@whim) * (0.25 + wish.length() * 0.2 + @desperation() * 4)
+  @velocity = @velocity.mix(wish + wander, 0.11)
+  @creep(@velocity * step_seconds, senses.is_open)
+}
+
+// This rises from 0 to 1 while a tip is ready to land, but finds no room.
+fn Tip.desperation(self) -> F32 { saturate((@time_on_sheet - @nature.patience) / 14) }
+
+fn Tip.wish(self, senses: Senses, minds_crowds: Bool) -> Vec2 {
+  if senses.sheet.level <= 0 {
+    return senses.scent.slope.normalize_or_zero() * @nature.speed
+  }
+
+  toward_match = senses.a.slope * ((@nature.address.x - senses.a.at(@offset)) * pull_of_a)
+    + senses.b.slope * ((@nature.address.y - senses.b.at(@offset)) * pull_of_b)
+  toward_room = senses.room.slope * (if @is_ready() { 6 } else { 0 })
+  away_from_crowd = senses.pressure.slope * (if minds_crowds { -1 } else { 0 })
+  toward_match + toward_room + away_from_crowd
+}
+
+// A tip that meets a barrier follows it in whichever way it was already leaning. Once its grit has
+// run out, it only slides as far as its wish takes it.
+fn Tip.skirt_barrier(edit self, wish: Vec2, senses: Senses) -> Vec2 {
+  closeness = smoothstep(-@nature.shyness - 1.2, -@nature.shyness, senses.barrier.at(@offset))
+  if closeness == 0 { return wish }
+  inward = senses.barrier.slope.normalize_or_zero()
+  if wish.dot(inward) <= 0 { return wish }
+
+  @time_detouring += step_seconds
+  along = inward.perpendicular()
+  pace = if @time_detouring > @nature.grit {
+    wish.dot(along)
+  } else if @velocity.dot(along) < 0 {
+    -wish.length()
+  } else {
+    wish.length()
+  }
+
+  wish.mix(along * pace, closeness)
+}
+
+// Moves a short way, which may be over one open side of the cell. A closed side holds it back.
+fn Tip.creep(edit self, shift: Vec2, is_open: [Bool; 6]) {
+  claim @cell == old @cell
+    or any side in 0..6 { is_open[side] and @cell == lattice.neighbor(old @cell, side) }
+
+  @offset += shift
+  for side, way in lattice.directions {
+    overshoot = @offset.dot(way) - 0.5
+    if overshoot <= 0 { continue }
+    if is_open[side] {
+      @cell = lattice.neighbor(@cell, side)
+      @offset -= way
+      return
+    }
+
+    @offset -= way * overshoot
+  }
+}
+
+fn limit(velocity: Vec2, speed: F32) -> Vec2 { velocity * (speed / max(velocity.length(), speed)) }
