@@ -1,0 +1,90 @@
+// One nerve's development over a prepared tissue, from the first fiber to the last.
+import random
+import shading { Vec2, mix, sqrt }
+import ./anatomy
+import ./crowd { Crowd }
+import ./lattice { cell_count }
+import ./senses
+import ./tip { Nature, Tip }
+import ./tissue { Tissue }
+import ./wiring { Wiring }
+
+// A fiber's trail has a point for about this many cells that it grows.
+pub const trail_spacing: F32 = 1.4
+
+// Fibers go on setting out for this many seconds.
+const sprouting_time: F32 = 9
+
+pub type Stage = waiting(until: F32) | growing | landed(at: F32) | withered
+
+pub type Fiber { pub readonly tip: Tip, pub readonly stage: Stage, pub readonly trail: List<Vec2> }
+
+pub fn Fiber.address(self) -> Vec2 { @tip.nature.address }
+
+// A few pioneers set out first, and the rest follow in a swelling flood.
+fn Fiber.new(address: Vec2, edit rng: random.Rng) -> Fiber {
+  nature = Nature {
+    address,
+    speed: mix(18, 24, F32(rng.float())),
+    patience: mix(5, 22, F32(rng.float()).pow(0.7)),
+    grit: mix(0.4, 4.5, F32(rng.float())),
+    shyness: mix(0.3, 2.6, F32(rng.float())),
+  }
+
+  Fiber {
+    tip: Tip(nature, anatomy.in_eye(address), u32.wrap(rng.next())),
+    stage: :waiting(sqrt(F32(rng.float())) * sprouting_time),
+    trail: [anatomy.in_eye(address)],
+  }
+}
+
+fn Fiber.extend_trail(edit self) {
+  at = @tip.position()
+  gap = (at - @trail[@trail.size - 1]).length()
+  if gap >= trail_spacing or @stage is not :growing { @trail.push(at) }
+}
+
+// `time` is in seconds.
+pub type Growth {
+  pub readonly tissue: Tissue,
+  pub readonly crowd: Crowd,
+  pub readonly wiring: Wiring,
+  pub readonly fibers: List<Fiber>,
+  pub readonly time: F32 = 0,
+}
+
+pub fn Growth.new(take tissue: Tissue, fiber_count: Size, seed: Int) -> Growth {
+  var rng = random.new(seed)
+  capacities = tissue.capacities()
+  Growth {
+    tissue,
+    crowd: Crowd(capacities),
+    wiring: Wiring(fiber_count, capacities),
+    fibers: anatomy.addresses(fiber_count).map(address => Fiber(address, edit rng)),
+  }
+}
+
+pub fn Growth.is_over(self) -> Bool { @fibers.all(fiber => fiber.stage is :landed(_) | :withered) }
+
+pub fn Growth.step(edit self, minds_crowds: Bool) {
+  @time += tip.step_seconds
+  var tips_in: List<Size> = List.filled(cell_count, 0)
+  for id in 0..@fibers.size {
+    edit fiber = @fibers[id]
+    if fiber.stage is :waiting(until) and until <= @time { fiber.stage = :growing }
+    if fiber.stage is not :growing { continue }
+
+    fiber.tip.advance(senses.sense(@tissue, @crowd, fiber.tip.cell), minds_crowds)
+    if fiber.tip.is_ready() and @wiring.connect(id, fiber.tip.cell) {
+      fiber.stage = :landed(@time)
+    } else if fiber.tip.age > tip.lifetime {
+      fiber.stage = :withered
+    } else {
+      tips_in[fiber.tip.cell] += 1
+    }
+
+    fiber.extend_trail()
+  }
+
+  @crowd.step(@wiring.capacities, @wiring.loads, tips_in)
+}

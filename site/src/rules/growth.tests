@@ -1,0 +1,63 @@
+import shading { vec2 }
+import ./census { Census }
+import ./tissue { Stroke }
+
+fn grown(ground: Tissue, fiber_count: Size, minds_crowds: Bool = true) -> Growth {
+  var growth = Growth(ground, fiber_count, 1)
+  while not growth.is_over() { growth.step(minds_crowds) }
+  growth
+}
+
+fn half_sheet() -> Tissue {
+  var ground = Tissue()
+  ground.remove_half()
+  ground
+}
+
+test "on an untouched sheet, every fiber lands, and nearly all in place" {
+  set_time_limit(120s)
+  count = Census.of(grown(Tissue(), 5000).fibers)
+  expect count.in_place + count.elsewhere == 5000
+  expect count.in_place > 4950
+}
+
+test "competition squeezes the whole map, in order, onto half a sheet" {
+  set_time_limit(120s)
+  squeezed = grown(half_sheet(), 5000).fibers.count(fiber => {
+    if fiber.stage is not :landed(_) { return false }
+
+    // Each row of the eye is spread between the sheet's round edge and its cut.
+    (address, at) = (fiber.address(), fiber.tip.position() - anatomy.sheet_center)
+    expected =
+      vec2((address.x - sqrt(1 - address.y * address.y)) / 2, address.y) * anatomy.sheet_radius
+    (at - expected).length() < 10
+  })
+
+  expect squeezed > 4500
+}
+
+test "without competition, half a sheet takes only its own half of the eye" {
+  set_time_limit(120s)
+  for fiber in grown(half_sheet(), 5000, minds_crowds: false).fibers {
+    if fiber.address().x < -0.2 { expect fiber.stage is :landed(_) }
+    if fiber.address().x > 0.5 { expect fiber.tip.position().x > anatomy.sheet_center.x - 3 }
+  }
+}
+
+test "no fiber gets through a wall across the nerve, and they all wither" {
+  var ground = Tissue()
+  ground.paint_barrier(Stroke { from: vec2(75, -9), to: vec2(75, 99) }, 1)
+  growth = grown(ground, 200)
+  expect Census.of(growth.fibers) == Census { withered: 200 }
+  expect growth.fibers.all(fiber => fiber.trail.all(at => at.x < 75))
+}
+
+test "a trail runs without a gap from a fiber's cell in the eye to its landing place" {
+  growth = grown(Tissue(), 100)
+  for id, fiber in growth.fibers {
+    place = growth.wiring.places[id] else panic("fiber {id} didn't land")
+    expect fiber.trail[0] == anatomy.in_eye(fiber.address())
+    expect (fiber.trail[fiber.trail.size - 1] - lattice.center(place)).length() < 0.6
+    for k in 1..fiber.trail.size { expect (fiber.trail[k] - fiber.trail[k - 1]).length() < 2 }
+  }
+}
