@@ -12,6 +12,7 @@ pub const barrier_reach: F32 = 4
 // The tissue in one cell. `chemicals` has the levels of A and B. `sheet` and `barrier` say how deep
 // inside each of those the cell is, and are negative outside.
 pub data Patch { chemicals: Vec2, scent: F32, sheet: F32, barrier: F32 }
+pub Patch is vector
 
 pub fn Patch.is_sheet(self) -> Bool { @sheet > 0 }
 pub fn Patch.is_barrier(self) -> Bool { @barrier > 0 }

@@ -1,0 +1,41 @@
+import shading { Vec2, vec2 }
+import test_tabs { BrowserTab, TestColor, css, open_blank_tab, open_tab, wait }
+import ./draw/viewport { Viewport }
+import ./rules/anatomy
+
+with test_tabs
+
+fn open_world(width: Int = 800, height: Int = 600) -> BrowserTab {
+  tab = open_blank_tab()
+  tab.add_gpu()
+  tab.resize(width, height)
+  tab.set_frame_rate(10)
+  tab.visit("/")
+  wait(300ms)
+  tab
+}
+
+// The color that's drawn at a point of the world.
+fn color_at(tab: BrowserTab, at: Vec2) -> TestColor {
+  box = tab.bounding_box(css("canvas"))
+  uv = Viewport(F32(box.width), F32(box.height)).to_canvas(at).to_f64()
+  tab.color_at(css("canvas"), uv.x * box.width, uv.y * box.height)
+}
+
+// This runs from 0 to 255.
+fn brightness(tab: BrowserTab, at: Vec2) -> Int {
+  color = color_at(tab, at)
+  max(color.r, max(color.g, color.b))
+}
+
+test "a browser with no GPU is told so" {
+  expect open_tab("/").is_visible("This page needs WebGPU.")
+}
+
+test "the sheet is stained by its gradients" {
+  tab = open_world()
+  front = color_at(tab, anatomy.proper_spot(vec2(-0.8, 0)))
+  back = color_at(tab, anatomy.proper_spot(vec2(0.8, 0)))
+  expect front.g > front.r + 10 and back.r > back.g + 10
+  expect brightness(tab, vec2(75, 5)) < 25
+}

@@ -1,0 +1,76 @@
+// The tissue: the sheet with its gradients and landing places, the barriers, and the dark around.
+import gpu
+import graphics { RenderPass }
+import shading {
+  Rgb, Vec2, abs, exp, floor, fract, noise, rgb, saturate, sin, smoothstep, vec2, white,
+}
+import ../rules/anatomy
+import ../rules/lattice
+import ../rules/tissue { Patch, Tissue }
+import ./palette
+
+pub fn draw(edit pass: RenderPass, ground: Tissue, pixel_size: F32) {
+  patches = gpu.Buffer.of(ground.patches)
+  pass.fill(pixel => {
+    at = pixel.position_2d()
+    patch = patch_at(patches.items(), at)
+    lines = max(
+      contour(patch.chemicals.x, pixel.width_of(_ => patch.chemicals.x)),
+      contour(patch.chemicals.y, pixel.width_of(_ => patch.chemicals.y)),
+    )
+    surroundings(at, patch)
+      .mix(sheet(at, patch, lines), smoothstep(-pixel_size, pixel_size, patch.sheet))
+      .mix(palette.night, smoothstep(-1.8, 0, patch.barrier) * 0.8)
+      .mix(barrier(at, patch), smoothstep(-pixel_size, pixel_size, patch.barrier))
+  })
+}
+
+// Blends the patches in the two rows of cells that a point lies between.
+fn patch_at(patches: [Patch], at: Vec2) -> Patch {
+  rows_down = at.y / lattice.row_height
+  row = floor(rows_down).to_int_clamped(0, lattice.rows - 2)
+  (upper, lower) = (patch_in_row(patches, row, at.x), patch_in_row(patches, row + 1, at.x))
+  upper + (lower - upper) * saturate(rows_down - F32(row))
+}
+
+fn patch_in_row(patches: [Patch], row: Int, x: F32) -> Patch {
+  along = x - F32(row % 2) * 0.5
+  column = floor(along).to_int_clamped(0, lattice.columns - 2)
+  (left, right) = (patches[lattice.cell_in(column, row)], patches[lattice.cell_in(column + 1, row)])
+  left + (right - left) * saturate(along - F32(column))
+}
+
+// Lines join the points where a chemical has the same level, as on a map of hills. `change` is how
+// much the level changes over one pixel.
+fn contour(level: F32, change: F32) -> F32 {
+  smoothstep(change * 1.1 + 0.00001, 0, abs(fract(level * 5) - 0.5) / 5)
+}
+
+fn sheet(at: Vec2, patch: Patch, lines: F32) -> Rgb {
+  stain = palette.color_of(patch.chemicals).mix(rgb(0.3, 0.35, 0.7), 0.25)
+  place = smoothstep(0.46, 0.3, distance_to_place(at))
+  rim = exp(-abs(patch.sheet) * 4) * 0.35 + exp(-abs(patch.sheet) * 0.5) * 0.04
+  stain * (0.022 + place * 0.022 + lines * 0.08) + stain.mix(white, 0.25) * rim
+}
+
+// The centers of the hexagons make two rectangular grids, one for even rows and one for odd.
+fn distance_to_place(at: Vec2) -> F32 {
+  period = vec2(1, lattice.row_height * 2)
+  even = ((at / period + 0.5).map(fract) - 0.5) * period
+  odd = ((at / period).map(fract) - 0.5) * period
+  min(even.length(), odd.length())
+}
+
+// A dashed outline remains where the sheet has been cut away.
+fn surroundings(at: Vec2, patch: Patch) -> Rgb {
+  offset = at - anatomy.sheet_center
+  dashes = smoothstep(0, 0.4, sin(offset.y.atan2(offset.x) * 90))
+  outline = smoothstep(0.22, 0.05, abs(anatomy.depth_in_sheet(at))) * dashes
+  halo = smoothstep(-4, 2, patch.sheet).powi(2)
+  palette.night + rgb(0.3, 0.36, 0.7) * (outline * 0.2 + halo * 0.04)
+}
+
+fn barrier(at: Vec2, patch: Patch) -> Rgb {
+  grain = noise(at * 1.3) * 0.6 + noise(at * 3.7) * 0.4
+  rgb(0.62, 0.56, 0.5) * (0.16 + grain * 0.22 + exp(-abs(patch.barrier) * 3.5) * 0.7)
+}

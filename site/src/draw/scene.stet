@@ -1,0 +1,70 @@
+// Puts the whole picture together, in layers from back to front.
+import browser
+import graphics { Extent, Frame, RenderPass, Sampler, Texture }
+import shading { Rgb, smoothstep, transparent }
+import ../rules/lab { Lab }
+import ./film
+import ./ground
+import ./specks
+import ./trails { Trails }
+import ./viewport { Viewport }
+
+// What's kept on the GPU between frames, for a canvas of one size. All of it can be made again
+// from the Lab. `edition` is the Lab's, as of the last frame.
+pub type Scene {
+  width: Extent,
+  height: Extent,
+  pub readonly viewport: Viewport,
+  ground: Texture,
+  trails: Trails,
+  edition: Int? = none,
+}
+
+pub fn Scene.new(canvas: HTMLCanvasElement) -> Scene {
+  (width, height) = (Extent(canvas.width), Extent(canvas.height))
+  (long, short) = (max(width, height), min(width, height))
+  Scene {
+    width,
+    height,
+    viewport: Viewport(F32(width), F32(height)),
+    ground: graphics.create_writable_texture(long, short),
+    trails: Trails(long, short),
+  }
+}
+
+pub fn Scene.fits(self, canvas: HTMLCanvasElement) -> Bool {
+  @width == canvas.width and @height == canvas.height
+}
+
+pub fn Scene.draw(edit self, canvas: HTMLCanvasElement, lab: Lab) {
+  @catch_up(lab)
+  var frame = Frame.new(canvas)
+  light = frame.render_to_texture(@ground.width, @ground.height, transparent, (edit pass) => {
+    pass.camera = @viewport.camera
+    @draw_tissue_and_trails(edit pass)
+    if lab.growth is some(growth) { specks.draw(edit pass, specks.tips(growth)) }
+  })
+
+  film.develop(frame, light, @viewport)
+}
+
+fn Scene.catch_up(edit self, lab: Lab) {
+  if @edition != lab.edition {
+    @edition = lab.edition
+    @trails.clear()
+    @ground.redraw(none, (edit pass) => {
+      pass.camera = @viewport.camera
+      ground.draw(edit pass, lab.tissue, @viewport.pixel)
+    })
+  }
+
+  if lab.growth is some(growth) { @trails.catch_up(growth.fibers, @viewport) }
+}
+
+fn Scene.draw_tissue_and_trails(self, edit pass: RenderPass) {
+  (tissue, strands) = (@ground, @trails.texture)
+  pass.fill(pixel => {
+    fibers = pixel.sample(strands, pixel.uv)
+    pixel.sample(tissue, pixel.uv).rgb() * (1 - fibers.a) + fibers.rgb() * 0.6
+  })
+}

@@ -1,0 +1,30 @@
+// The student's bench, which holds all of the world's state.
+import shading { Vec2 }
+import ./anatomy
+import ./growth { Growth }
+import ./tissue { Tissue }
+
+pub const fiber_count = 5000
+
+// `edition` goes up whenever the tissue changes or the fibers start again, so that a drawing can
+// tell when what it has kept is stale.
+pub type Lab {
+  pub readonly addresses: List<Vec2>,
+  pub readonly tissue: Tissue,
+  pub readonly growth: Growth? = none,
+  pub readonly edition: Int = 0,
+}
+
+pub fn Lab.new() -> Lab {
+  Lab { addresses: anatomy.addresses(fiber_count), tissue: Tissue() }
+}
+
+// Starts a new nerve on the tissue as it's been prepared.
+pub fn Lab.grow(edit self) {
+  @edition += 1
+  @growth = Growth(@tissue, fiber_count, @edition)
+}
+
+pub fn Lab.step(edit self, minds_crowds: Bool) {
+  if edit @growth is some(growth) and not growth.is_over() { growth.step(minds_crowds) }
+}
