@@ -1,10 +1,9 @@
-// The page: it steps the world 60 times a second, and draws it on each frame.
+// The page: it moves the world on, and draws it, in each frame.
 import browser
 import gpu
 import graphics
 import ./draw/scene { Scene }
 import ./rules/lab { Lab }
-import ./rules/tip { step_seconds }
 
 var screen: HTMLCanvasElement? = none
 var has_gpu: Bool? = none
@@ -28,7 +27,7 @@ task play {
 
   var lab = Lab(), kept: Scene? = none
   lab.grow()
-  var last_frame = await Window.next_frame(), unspent = step_seconds / 2
+  var last_frame = await Window.next_frame()
   loop {
     now = await Window.next_frame()
 
@@ -40,12 +39,7 @@ task play {
       continue
     }
 
-    unspent += seconds
-    while unspent >= step_seconds {
-      lab.step(true)
-      unspent -= step_seconds
-    }
-
+    lab.advance(seconds, true)
     graphics.resize_to_display(canvas)
     if kept?.fits(canvas) != true { kept = Scene(canvas) }
     if edit kept is some(scene) { scene.draw(canvas, lab) }

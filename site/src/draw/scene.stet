@@ -42,7 +42,7 @@ pub fn Scene.draw(edit self, canvas: HTMLCanvasElement, lab: Lab) {
   light = frame.render_to_texture(@ground.width, @ground.height, transparent, (edit pass) => {
     pass.camera = @viewport.camera
     @draw_tissue_and_trails(edit pass)
-    if lab.growth is some(growth) { specks.draw(edit pass, specks.tips(growth)) }
+    if lab.growth is some(growth) { specks.draw(edit pass, specks.tips(growth, lab.progress)) }
   })
 
   film.develop(frame, light, @viewport)

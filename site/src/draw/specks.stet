@@ -8,10 +8,12 @@ import ./palette
 // A speck has the color of its fiber's address.
 pub data Speck { at: Vec2, address: Vec2, radius: F32, brightness: F32 }
 
-pub fn tips(growth: Growth) -> List<Speck> {
+// `progress` runs from 0 to 1 between one step of the growth and the next.
+pub fn tips(growth: Growth, progress: F32) -> List<Speck> {
   growth.fibers.filter_map(fiber => {
     if fiber.stage is not :growing { return none }
-    Speck { at: fiber.tip.position(), address: fiber.address(), radius: 0.6, brightness: 0.9 }
+    at = fiber.tip.last_position.mix(fiber.tip.position(), progress)
+    Speck { at, address: fiber.address(), radius: 0.6, brightness: 0.9 }
   })
 }
 

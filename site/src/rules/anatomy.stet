@@ -36,5 +36,6 @@ pub fn depth_in_sheet(at: Vec2) -> F32 {
 pub fn scent(at: Vec2) -> F32 {
   ridge =
     eye_center.y + sin((at.x - 50) * 0.17) * 5 * smoothstep(44, 58, at.x) * smoothstep(88, 76, at.x)
-  at.x - (at.y - ridge).powi(2) * (0.016 + 0.034 * smoothstep(30, 70, at.x))
+  astray = max((at.y - ridge).abs() - 2.2, 0)
+  at.x - astray * astray * (0.016 + 0.04 * smoothstep(30, 70, at.x))
 }

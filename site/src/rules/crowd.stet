@@ -3,7 +3,7 @@
 import ./lattice { Cell, cell_count }
 
 // How much pressure one fiber too many adds in a step.
-const build_up: F32 = 2.5
+const build_up: F32 = 4
 
 // A place starts to feel crowded at this share of its capacity.
 const comfort: F32 = 0.93

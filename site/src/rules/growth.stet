@@ -9,8 +9,8 @@ import ./tip { Nature, Tip }
 import ./tissue { Tissue }
 import ./wiring { Wiring }
 
-// A fiber's trail has a point for about this many cells that it grows.
-pub const trail_spacing: F32 = 1.4
+// A trail gets a new point once its tip is this many cells beyond the last.
+const trail_spacing: F32 = 1.1
 
 // Fibers go on setting out for this many seconds.
 const sprouting_time: F32 = 9
@@ -25,7 +25,7 @@ pub fn Fiber.address(self) -> Vec2 { @tip.nature.address }
 fn Fiber.new(address: Vec2, edit rng: random.Rng) -> Fiber {
   nature = Nature {
     address,
-    speed: mix(18, 24, F32(rng.float())),
+    speed: mix(17, 22, F32(rng.float())),
     patience: mix(5, 22, F32(rng.float()).pow(0.7)),
     grit: mix(0.4, 4.5, F32(rng.float())),
     shyness: mix(0.3, 2.6, F32(rng.float())),

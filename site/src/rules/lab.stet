@@ -2,17 +2,19 @@
 import shading { Vec2 }
 import ./anatomy
 import ./growth { Growth }
+import ./tip
 import ./tissue { Tissue }
 
 pub const fiber_count = 5000
 
 // `edition` goes up whenever the tissue changes or the fibers start again, so that a drawing can
-// tell when what it has kept is stale.
+// tell when what it has kept is stale. `progress` is how much of the growth's next step has passed.
 pub type Lab {
   pub readonly addresses: List<Vec2>,
   pub readonly tissue: Tissue,
   pub readonly growth: Growth? = none,
   pub readonly edition: Int = 0,
+  pub readonly progress: F32 = 0,
 }
 
 pub fn Lab.new() -> Lab {
@@ -25,6 +27,10 @@ pub fn Lab.grow(edit self) {
   @growth = Growth(@tissue, fiber_count, @edition)
 }
 
-pub fn Lab.step(edit self, minds_crowds: Bool) {
-  if edit @growth is some(growth) and not growth.is_over() { growth.step(minds_crowds) }
+pub fn Lab.advance(edit self, seconds: F32, minds_crowds: Bool) {
+  @progress += seconds / tip.step_seconds
+  while @progress >= 1 {
+    @progress -= 1
+    if edit @growth is some(growth) and not growth.is_over() { growth.step(minds_crowds) }
+  }
 }

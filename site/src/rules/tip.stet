@@ -1,10 +1,10 @@
 // The growing end of a fiber. It steers by its own address and by its Senses, and is given nothing
 // else. Speeds are in cells per second.
 import shading { Vec2, direction, random, saturate, smoothstep }
-import ./lattice { Cell }
+import ./lattice { Cell, Side }
 import ./senses { Senses }
 
-pub const steps_per_second = 60
+pub const steps_per_second = 30
 pub const step_seconds: F32 = 1 / F32(steps_per_second)
 
 // How hard a mismatch in each chemical pulls. B pulls harder, so fibers fan out as they arrive.
@@ -20,10 +20,12 @@ pub const lifetime: F32 = 48
 pub data Nature { address: Vec2, speed: F32, patience: F32, grit: F32, shyness: F32 }
 
 // `offset` is from the center of its cell. `whim` is the angle in which it's idly wandering.
+// `last_position` is where it was a step ago, which is only kept so that it can be drawn smoothly.
 pub type Tip {
   pub readonly nature: Nature,
   pub readonly cell: Cell,
   offset: Vec2,
+  pub readonly last_position: Vec2,
   velocity: Vec2 = Vec2.zero(),
   pub readonly age: F32 = 0,
   time_on_sheet: F32 = 0,
@@ -34,7 +36,14 @@ pub type Tip {
 
 pub fn Tip.new(nature: Nature, at: Vec2, seed: u32) -> Tip {
   cell = lattice.cell_near(at)
-  Tip { nature, cell, offset: at - lattice.center(cell), whim: random(seed) * 100, seed }
+  Tip {
+    nature,
+    cell,
+    offset: at - lattice.center(cell),
+    last_position: at,
+    whim: random(seed) * 100,
+    seed,
+  }
 }
 
 pub fn Tip.position(self) -> Vec2 { lattice.center(@cell) + @offset }
@@ -42,14 +51,15 @@ pub fn Tip.position(self) -> Vec2 { lattice.center(@cell) + @offset }
 pub fn Tip.is_ready(self) -> Bool { @time_on_sheet > @nature.patience }
 
 pub fn Tip.advance(edit self, senses: Senses, minds_crowds: Bool) {
+  @last_position = @position()
   @age += step_seconds
   if senses.sheet.level > 0 { @time_on_sheet += step_seconds }
   @seed = @seed +% 1
-  @whim += (random(@seed) - 0.5) * 1.1
+  @whim += (random(@seed) - 0.5) * 1.6
 
   wish = @skirt_barrier(limit(@wish(senses, minds_crowds), @nature.speed), senses)
   wander = direction(@whim) * (0.25 + wish.length() * 0.2 + @desperation() * 4)
-  @velocity = @velocity.mix(wish + wander, 0.11)
+  @velocity = @velocity.mix(wish + wander, 0.2)
   @creep(@velocity * step_seconds, senses.is_open)
 }
 
@@ -95,16 +105,16 @@ fn Tip.creep(edit self, shift: Vec2, is_open: [Bool; 6]) {
     or any side in 0..6 { is_open[side] and @cell == lattice.neighbor(old @cell, side) }
 
   @offset += shift
+  var way_out: Side? = none, farthest: F32 = 0
   for side, way in lattice.directions {
     overshoot = @offset.dot(way) - 0.5
-    if overshoot <= 0 { continue }
-    if is_open[side] {
-      @cell = lattice.neighbor(@cell, side)
-      @offset -= way
-      return
-    }
+    if overshoot > 0 and not is_open[side] { @offset -= way * overshoot }
+    if overshoot > farthest and is_open[side] { (way_out, farthest) = (side, overshoot) }
+  }
 
-    @offset -= way * overshoot
+  if way_out is some(side) {
+    @cell = lattice.neighbor(@cell, side)
+    @offset -= lattice.directions[side]
   }
 }
 
