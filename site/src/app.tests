@@ -39,3 +39,14 @@ test "the sheet is stained by its gradients" {
   expect front.g > front.r + 10 and back.r > back.g + 10
   expect brightness(tab, vec2(75, 5)) < 25
 }
+
+// Addresses in the first slide.
+const fish_body: Vec2 = vec2(0.18, 0.08)
+const open_water: Vec2 = vec2(0.18, 0.75)
+
+test "the eye is shown a fish, inside its iris" {
+  tab = open_world()
+  expect brightness(tab, anatomy.in_eye(fish_body)) > 180
+  expect brightness(tab, anatomy.in_eye(open_water)) < 100
+  expect brightness(tab, anatomy.in_eye(vec2(-1.06, 0))) > 45
+}

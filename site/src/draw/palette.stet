@@ -9,6 +9,9 @@ pub fn color_of(address: Vec2) -> Rgb {
   from_oklab(0.76 - tint.y * 0.35, tint.x, -tint.y).max(black)
 }
 
+// The picture shines in a paler shade, so a fiber that went astray shows as a fleck of another hue.
+pub fn lit(address: Vec2) -> Rgb { color_of(address).mix(rgb(1, 0.95, 0.85), 0.25) * 1.3 }
+
 // In Oklab, equal steps look about equally different.
 fn from_oklab(lightness: F32, a: F32, b: F32) -> Rgb {
   long = (lightness + a * 0.39634 + b * 0.2158).powi(3)

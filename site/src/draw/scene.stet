@@ -3,6 +3,7 @@ import browser
 import graphics { Extent, Frame, RenderPass, Sampler, Texture }
 import shading { Rgb, smoothstep, transparent }
 import ../rules/lab { Lab }
+import ./eye
 import ./film
 import ./ground
 import ./specks
@@ -38,11 +39,13 @@ pub fn Scene.fits(self, canvas: HTMLCanvasElement) -> Bool {
 
 pub fn Scene.draw(edit self, canvas: HTMLCanvasElement, lab: Lab) {
   @catch_up(lab)
+  shown = lab.retina.light(F32(lab.time), @viewport.is_upright)
   var frame = Frame.new(canvas)
   light = frame.render_to_texture(@ground.width, @ground.height, transparent, (edit pass) => {
     pass.camera = @viewport.camera
     @draw_tissue_and_trails(edit pass)
     if lab.growth is some(growth) { specks.draw(edit pass, specks.tips(growth, lab.progress)) }
+    eye.draw(edit pass, lab.retina.addresses, shown)
   })
 
   film.develop(frame, light, @viewport)
