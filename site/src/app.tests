@@ -50,3 +50,39 @@ test "the eye is shown a fish, inside its iris" {
   expect brightness(tab, anatomy.in_eye(open_water)) < 100
   expect brightness(tab, anatomy.in_eye(vec2(-1.06, 0))) > 45
 }
+
+// Lets the world run on quickly, by not drawing it. Changing the window's size by a pixel then has
+// the page draw the trails that were missed.
+fn skip(tab: BrowserTab, time: Duration) {
+  tab.set_gpu_drawing(false)
+  wait(time)
+  tab.set_gpu_drawing(true)
+  window = tab.bounding_box(css("html"))
+  tab.resize(window.width.to_int_clamped() + 1, window.height.to_int_clamped())
+  wait(700ms)
+}
+
+// The brightness along a line. A thin trail or a speck changes the most, but not the median.
+data Levels { median: Int, most: Int }
+
+fn levels_below(tab: BrowserTab, top: Vec2, length: F32 = 3) -> Levels {
+  levels = List.filled_by(15, k => brightness(tab, top + vec2(0, F32(k) * length / 15))).sorted()
+  Levels { median: levels[7], most: levels[14] }
+}
+
+const above_nerve: Vec2 = vec2(84, 40)
+
+test "tips stream down the nerve and leave trails, and then the fish appears on the sheet" {
+  set_time_limit(3m)
+  tab = open_world()
+  expect levels_below(tab, above_nerve, 6).most < 40
+
+  skip(tab, 8s)
+  expect levels_below(tab, above_nerve, 6).most > 230
+  expect levels_below(tab, anatomy.proper_spot(fish_body)).median < 150
+
+  skip(tab, 36s)
+  expect levels_below(tab, above_nerve, 6).median > 60
+  expect levels_below(tab, anatomy.proper_spot(fish_body)).median > 200
+  expect levels_below(tab, anatomy.proper_spot(open_water)).median < 100
+}

@@ -10,7 +10,7 @@ pub fn color_of(address: Vec2) -> Rgb {
 }
 
 // The picture shines in a paler shade, so a fiber that went astray shows as a fleck of another hue.
-pub fn lit(address: Vec2) -> Rgb { color_of(address).mix(rgb(1, 0.95, 0.85), 0.25) * 1.3 }
+pub fn lit(address: Vec2) -> Rgb { color_of(address).mix(rgb(1, 0.95, 0.85), 0.14) * 1.35 }
 
 // In Oklab, equal steps look about equally different.
 fn from_oklab(lightness: F32, a: F32, b: F32) -> Rgb {

@@ -1,11 +1,13 @@
 // Puts the whole picture together, in layers from back to front.
 import browser
+import gpu
 import graphics { Extent, Frame, RenderPass, Sampler, Texture }
 import shading { Rgb, smoothstep, transparent }
 import ../rules/lab { Lab }
 import ./eye
 import ./film
 import ./ground
+import ./picture
 import ./specks
 import ./trails { Trails }
 import ./viewport { Viewport }
@@ -40,11 +42,19 @@ pub fn Scene.fits(self, canvas: HTMLCanvasElement) -> Bool {
 pub fn Scene.draw(edit self, canvas: HTMLCanvasElement, lab: Lab) {
   @catch_up(lab)
   shown = lab.retina.light(F32(lab.time), @viewport.is_upright)
+  arbors =
+    gpu.Buffer.of(if lab.growth is some(growth) { picture.arbors(growth, shown) } else { [] })
+
   var frame = Frame.new(canvas)
+  received = picture.gather(edit frame, arbors, @viewport)
   light = frame.render_to_texture(@ground.width, @ground.height, transparent, (edit pass) => {
     pass.camera = @viewport.camera
-    @draw_tissue_and_trails(edit pass)
-    if lab.growth is some(growth) { specks.draw(edit pass, specks.tips(growth, lab.progress)) }
+    @draw_layers(edit pass, received)
+    picture.draw_synapses(edit pass, arbors)
+    if lab.growth is some(growth) {
+      specks.draw(edit pass, specks.all(growth, shown, lab.progress))
+    }
+
     eye.draw(edit pass, lab.retina.addresses, shown)
   })
 
@@ -64,10 +74,11 @@ fn Scene.catch_up(edit self, lab: Lab) {
   if lab.growth is some(growth) { @trails.catch_up(growth.fibers, @viewport) }
 }
 
-fn Scene.draw_tissue_and_trails(self, edit pass: RenderPass) {
+fn Scene.draw_layers(self, edit pass: RenderPass, received: Texture) {
   (tissue, strands) = (@ground, @trails.texture)
   pass.fill(pixel => {
-    fibers = pixel.sample(strands, pixel.uv)
-    pixel.sample(tissue, pixel.uv).rgb() * (1 - fibers.a) + fibers.rgb() * 0.6
+    fibers = strands.sample(pixel.uv)
+    beneath = tissue.sample(pixel.uv).rgb() * (1 - fibers.a) + fibers.rgb() * 0.65
+    picture.over(beneath, received.sample(pixel.uv))
   })
 }

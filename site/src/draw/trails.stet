@@ -8,15 +8,20 @@ import ../rules/lab
 import ./palette
 import ./viewport { Viewport }
 
+// A new texture is filled over a few frames, so that resizing the window doesn't stall the page.
+const pieces_per_frame = 60_000
+
 pub data Piece { from: Vec2, to: Vec2, color: Rgba }
 
-// `drawn` says how many points of each fiber's trail are on the texture.
-pub type Trails { pub readonly texture: Texture, drawn: List<Int> }
+// `drawn` says how many points of each fiber's trail are on the texture. They're drawn in a
+// shuffled `order`, so that no part of the eye always ends up on top.
+pub type Trails { pub readonly texture: Texture, drawn: List<Int>, order: List<Int> }
 
 pub fn Trails.new(width: Extent, height: Extent) -> Trails {
   Trails {
     texture: graphics.create_writable_texture(width, height),
     drawn: List.filled(lab.fiber_count, 1),
+    order: List.filled_by(lab.fiber_count, id => id).sorted_by(id => random(-id)),
   }
 }
 
@@ -28,7 +33,9 @@ pub fn Trails.clear(edit self) {
 // Draws what has grown since the last call.
 pub fn Trails.catch_up(edit self, fibers: [Fiber], viewport: Viewport) {
   var pieces = List<Piece>()
-  for id, fiber in fibers {
+  for id in @order {
+    fiber = fibers[id]
+    if pieces.size >= pieces_per_frame { break }
     if @drawn[id] == fiber.trail.size { continue }
 
     // Most fibers are dim and a few are bright, so that single strands show in a thick bundle.

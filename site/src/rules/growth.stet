@@ -68,6 +68,8 @@ pub fn Growth.is_over(self) -> Bool { @fibers.all(fiber => fiber.stage is :lande
 
 pub fn Growth.step(edit self, minds_crowds: Bool) {
   @time += tip.step_seconds
+  if @is_over() { return }
+
   var tips_in: List<Size> = List.filled(cell_count, 0)
   for id in 0..@fibers.size {
     edit fiber = @fibers[id]

@@ -30,6 +30,6 @@ pub fn Lab.advance(edit self, seconds: F32, minds_crowds: Bool) {
   @progress += seconds / tip.step_seconds
   while @progress >= 1 {
     @progress -= 1
-    if edit @growth is some(growth) and not growth.is_over() { growth.step(minds_crowds) }
+    if edit @growth is some(growth) { growth.step(minds_crowds) }
   }
 }

@@ -1,0 +1,72 @@
+// The picture that the sheet receives. Each connection spreads its landing place's light over an
+// arbor, which starts out wide and is pruned as it matures. That's what sharpens the picture.
+import gpu
+import graphics { Frame, RenderPass, Texture }
+import shading { Quad, Rgb, Rgba, Vec2, mix, smoothstep, transparent }
+import ../rules/growth { Growth }
+import ../rules/lattice
+import ../rules/wiring { Light }
+import ./palette
+import ./viewport { Viewport }
+
+const young_radius: F32 = 5.5
+const pruned_radius: F32 = 1.25
+const pruning_seconds: F32 = 11
+
+// `light` and `maturity` run from 0 to 1. The address only tints it.
+pub data Arbor { at: Vec2, address: Vec2, light: F32, maturity: F32 }
+
+pub fn arbors(growth: Growth, shown: [Light]) -> List<Arbor> {
+  received = growth.wiring.transmit(shown)
+  var all = List<Arbor>()
+  for id, fiber in growth.fibers {
+    place = growth.wiring.places[id] else continue
+    :landed(time) = fiber.stage else panic("a connected fiber has landed")
+    all.push(Arbor {
+      at: lattice.center(place),
+      address: fiber.address(),
+      light: F32(received[place]) / (F32(growth.wiring.loads[place]) * 255),
+      maturity: smoothstep(0, pruning_seconds, growth.time - time),
+    })
+  }
+
+  all
+}
+
+fn Arbor.radius(self) -> F32 { mix(young_radius, pruned_radius, @maturity) }
+
+// Adds up the arbors' light. The alpha channel says how thickly they cover each point.
+pub fn gather(edit frame: Frame, all: gpu.Buffer<Arbor>, viewport: Viewport) -> Texture {
+  frame.render_to_texture(640, 360, transparent, (edit pass) => {
+    pass.camera = viewport.camera
+    pass.draw_quads(
+      all,
+      :sum,
+      arbor => Quad.square(arbor.at, arbor.radius()),
+      (pixel, arbor) => {
+        falloff = smoothstep(0.5, 0, (pixel.uv - 0.5).length())
+        cover = falloff * smoothstep(0, 0.03, arbor.maturity) / arbor.radius().powi(2)
+        (palette.lit(arbor.address) * arbor.light).opaque() * cover
+      },
+    )
+  })
+}
+
+// Lays a gathered pixel over the trails, which are dimmed beneath it so that the picture is clear.
+pub fn over(trails: Rgb, gathered: Rgba) -> Rgb {
+  trails * mix(1, 0.4, smoothstep(0, 0.25, gathered.a))
+    + gathered.rgb() * (0.7 / (gathered.a + 0.06))
+}
+
+// A dot on each landing place that has been taken.
+pub fn draw_synapses(edit pass: RenderPass, all: gpu.Buffer<Arbor>) {
+  pass.draw_quads(
+    all,
+    :add,
+    arbor => Quad.square(arbor.at, 0.36),
+    (pixel, arbor) => {
+      color = palette.lit(arbor.address) * (0.018 + arbor.light * arbor.maturity * 0.22)
+      color.with_alpha(smoothstep(0.5, 0.15, (pixel.uv - 0.5).length()))
+    },
+  )
+}
