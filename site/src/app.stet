@@ -26,7 +26,7 @@ task play {
   run while @screen is some(canvas)
 
   var lab = Lab(), kept: Scene? = none
-  lab.grow()
+  lab.handle(:grow)
   var last_frame = await Window.next_frame()
   loop {
     now = await Window.next_frame()

@@ -1,15 +1,21 @@
-// The student's bench, which holds all of the world's state.
+// The student's bench, which holds all of the world's state and carries out what they ask.
+import ./experiments { Experiment }
 import ./growth { Growth }
 import ./retina { Retina }
+import ./slides { Slide }
 import ./tip
-import ./tissue { Tissue }
+import ./tissue { Stroke, Tissue }
+import ./tools { Tool }
 
 pub const fiber_count = 5000
 
-// `edition` goes up whenever the tissue changes or the fibers start again, so that a drawing can
-// tell when what it has kept is stale. `progress` is how much of the growth's next step has passed.
+pub type Request = grow | run(Experiment) | alter(Tool, Stroke) | show(Slide) | doodle(Stroke)
+
+// `growth` is none while the tissue is being prepared. `edition` goes up whenever the tissue
+// changes or the fibers start again, so that a drawing can tell when what it has kept is stale.
+// `progress` is how much of the growth's next step has passed.
 pub type Lab {
-  pub retina: Retina,
+  pub readonly retina: Retina,
   pub readonly tissue: Tissue,
   pub readonly growth: Growth? = none,
   pub readonly edition: Int = 0,
@@ -19,10 +25,29 @@ pub type Lab {
 
 pub fn Lab.new() -> Lab { Lab { retina: Retina(fiber_count), tissue: Tissue() } }
 
-// Starts a new nerve on the tissue as it's been prepared.
-pub fn Lab.grow(edit self) {
+pub fn Lab.handle(edit self, request: Request) {
+  match request {
+    :grow => @grow()
+    :run(experiment) => {
+      @tissue = experiment.prepare()
+      @grow()
+    }
+    :alter(tool, stroke) => @alter(tool, stroke)
+    :show(slide) => @retina.show(slide)
+    :doodle(stroke) => @retina.doodle(stroke)
+  }
+}
+
+fn Lab.grow(edit self) {
   @edition += 1
   @growth = Growth(@tissue, fiber_count, @edition)
+}
+
+// The tissue can only be altered before growth begins, so any fibers are cleared away.
+fn Lab.alter(edit self, tool: Tool, stroke: Stroke) {
+  @edition += 1
+  @growth = none
+  tool.apply(edit @tissue, stroke)
 }
 
 pub fn Lab.advance(edit self, seconds: F32, minds_crowds: Bool) {

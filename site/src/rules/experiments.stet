@@ -1,0 +1,56 @@
+// Ready-made ways to prepare the sheet, loosely after experiments on fish, frogs and mice.
+import math { tau }
+import shading { Vec2, direction, smoothstep, vec2 }
+import ./anatomy { sheet_center }
+import ./tissue { Stroke, Tissue }
+
+const graft_center: Vec2 = sheet_center + vec2(10, 0)
+const graft_radius: F32 = 19
+
+pub table Experiment | label: Str {
+  untouched          | "Untouched"
+  half               | "Half removed"
+  scars              | "Scars"
+  whirlpool          | "Whirlpool"
+  graft              | "Turned graft"
+  mirror             | "Mirrored B"
+  knockout           | "No B"
+}
+
+pub table explanation(experiment: Experiment) -> Str {
+  :untouched => "Two chemicals, A and B, rise across the sheet. Each fiber seeks the mix of its own color."
+  :half      => "Half the fibers have lost their match. Crowding can squeeze them all onto what's left."
+  :scars     => "Some fibers feel their way around a barrier. Others give up, and land in the wrong place."
+  :whirlpool => "Both gradients have been stirred, and the fibers follow them faithfully."
+  :graft     => "A disc of the sheet has been given a quarter turn, chemicals and all."
+  :mirror    => "B rises from the middle toward both edges, so every fiber has two matches."
+  :knockout  => "Without B, a fiber knows how far to go, but not to which side."
+}
+
+pub fn Experiment.prepare(self) -> Tissue {
+  var tissue = Tissue()
+  match self {
+    :untouched => {}
+    :half => tissue.remove_half()
+    :scars => scar(edit tissue)
+    :whirlpool => tissue.regrade(
+      levels => levels.rotate(direction(smoothstep(1.15, -0.1, levels.length()) * 1.9))
+    )
+    :graft => tissue.turn_graft(graft_center, graft_radius, F32(tau) / 4)
+    :mirror => tissue.regrade(levels => vec2(levels.x, levels.y.abs() * 2 - 1))
+    :knockout => tissue.regrade(levels => vec2(levels.x, 0))
+  }
+
+  tissue
+}
+
+// Three pillars and two walls.
+fn scar(edit tissue: Tissue) {
+  for offset in [vec2(-23, 1), vec2(-15, -17), vec2(-17, 18)] {
+    tissue.paint_barrier(Stroke { from: sheet_center + offset, to: sheet_center + offset }, 2.4)
+  }
+
+  for (from, to) in [(vec2(2, -27), vec2(7, -5)), (vec2(0, 3), vec2(-3, 24))] {
+    tissue.paint_barrier(Stroke { from: sheet_center + from, to: sheet_center + to }, 1.2)
+  }
+}

@@ -1,0 +1,18 @@
+// The brushes with which the student prepares the tissue. A radius is in cells.
+import ./tissue { Stroke, Tissue }
+
+pub table Tool | label: Str | radius: F32 | purpose: Str {
+  barrier | "Barrier" | 1.2 | "Paint a wall that no fiber can cross"
+  smear | "Smear" | 15 | "Drag the gradients out of shape"
+  cut | "Cut" | 4 | "Cut away a part of the sheet"
+  heal | "Heal" | 8 | "Put the tissue back as it was"
+}
+
+pub fn Tool.apply(self, edit tissue: Tissue, stroke: Stroke) {
+  match self {
+    :barrier => tissue.paint_barrier(stroke, @radius)
+    :smear => tissue.smear(stroke, @radius)
+    :cut => tissue.cut(stroke, @radius)
+    :heal => tissue.heal(stroke, @radius)
+  }
+}
