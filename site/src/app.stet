@@ -2,7 +2,10 @@
 import browser
 import gpu
 import graphics
+import widgets/tooltips
+import ./controls
 import ./draw/scene { Scene }
+import ./panels
 import ./rules/lab { Lab }
 
 var screen: HTMLCanvasElement? = none
@@ -26,7 +29,6 @@ task play {
   run while @screen is some(canvas)
 
   var lab = Lab(), kept: Scene? = none
-  lab.handle(:grow)
   var last_frame = await Window.next_frame()
   loop {
     now = await Window.next_frame()
@@ -39,7 +41,7 @@ task play {
       continue
     }
 
-    lab.advance(seconds, true)
+    controls.drive(edit lab, seconds)
     graphics.resize_to_display(canvas)
     if kept?.fits(canvas) != true { kept = Scene(canvas) }
     if edit kept is some(scene) { scene.draw(canvas, lab) }
@@ -47,12 +49,17 @@ task play {
 }
 
 view Page() {
-  <main>
-    <canvas
-      role="img"
-      aria-label="Nerve fibers growing from an eye to a sheet of brain."
-      on.mount={@screen = element}
-    ></canvas>
-    if @has_gpu == false { <p>"This page needs WebGPU."</p> }
+  <main class="dark">
+    <panels.Heading/>
+    <div class="stage">
+      <canvas
+        role="img"
+        aria-label="Nerve fibers growing from an eye to a sheet of brain."
+        on.mount={@screen = element}
+      ></canvas>
+      if @has_gpu == false { <p role="alert">"This page needs WebGPU."</p> }
+    </div>
+    <panels.Toolbar/>
+    <tooltips.Tooltips/>
   </main>
 }

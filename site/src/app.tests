@@ -2,6 +2,7 @@ import shading { Vec2, vec2 }
 import test_tabs { BrowserTab, TestColor, css, open_blank_tab, open_tab, wait }
 import ./draw/viewport { Viewport }
 import ./rules/anatomy
+import ./rules/census { Census }
 
 with test_tabs
 
@@ -70,6 +71,13 @@ fn levels_below(tab: BrowserTab, top: Vec2, length: F32 = 3) -> Levels {
   Levels { median: levels[7], most: levels[14] }
 }
 
+fn counts(tab: BrowserTab) -> Census {
+  expect tab.texts(css("dt")) == ["Growing", "In place", "Elsewhere", "Withered"]
+  shown = tab.texts(css("dd"))
+    .map(text => text.replace(",", "").to_int() else panic("{text} isn't a count"))
+  Census { growing: shown[0], in_place: shown[1], elsewhere: shown[2], withered: shown[3] }
+}
+
 const above_nerve: Vec2 = vec2(84, 40)
 
 test "tips stream down the nerve and leave trails, and then the fish appears on the sheet" {
@@ -85,4 +93,32 @@ test "tips stream down the nerve and leave trails, and then the fish appears on 
   expect levels_below(tab, above_nerve, 6).median > 60
   expect levels_below(tab, anatomy.proper_spot(fish_body)).median > 200
   expect levels_below(tab, anatomy.proper_spot(open_water)).median < 100
+  census = counts(tab)
+  expect census.in_place > 4950 and census.in_place + census.elsewhere == 5000
+}
+
+test "on half a sheet, the fish is squeezed into the half that's left" {
+  set_time_limit(3m)
+  tab = open_world()
+  tab.click("Half removed")
+  tab.click("Fast")
+  expect tab.has_text(css("hgroup p"), "Half the fibers have lost their match.")
+  skip(tab, 15s)
+  expect levels_below(tab, anatomy.proper_spot(fish_body)).most < 25
+  expect levels_below(tab, anatomy.proper_spot(vec2(-0.22, 0.1))).median > 200
+  expect counts(tab).elsewhere > 4000
+}
+
+test "pausing stops the growth, and regrowing starts it again from the beginning" {
+  set_time_limit(2m)
+  tab = open_world()
+  tab.set_gpu_drawing(false)
+  wait(3s)
+  tab.click("Pause")
+  paused = counts(tab)
+  wait(1s)
+  expect counts(tab) == paused
+  tab.click("Regrow")
+  wait(1s)
+  expect 0 < counts(tab).growing < paused.growing / 4
 }

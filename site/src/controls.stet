@@ -1,0 +1,46 @@
+// What passes between the page and the Lab: the student's choices one way, and a report the other.
+import ./rules/census { Census }
+import ./rules/experiments { Experiment }
+import ./rules/lab { Lab, Request }
+import ./rules/slides { Slide }
+
+pub type Phase = preparing | growing | wired
+pub table Pace | label: Str | factor: F32 {
+  paused | "Pause" | 0
+  normal | "Play" | 1
+  fast | "Fast" | 3
+}
+
+// `experiment` is none once the student has altered the tissue by hand.
+pub var experiment: Experiment? = Experiment.untouched
+pub var pace = Pace.normal
+pub var minds_crowds = true
+var requests: List<Request> = [:grow]
+
+pub var phase = Phase.growing
+pub var census = Census {}
+pub var slide = Slide.fish
+
+pub fn ask(request: Request) {
+  if request is :run(chosen) { @experiment = chosen }
+  if request is :alter(_, _) { @experiment = none }
+  if request is :grow | :run(_) and @pace == :paused { @pace = :normal }
+  @requests.push(request)
+}
+
+pub fn set_pace(chosen: Pace) { @pace = chosen }
+pub fn set_minds_crowds(is_on: Bool) { @minds_crowds = is_on }
+
+// Passes on what has been asked since the last frame, moves the Lab on, and reads its state back.
+pub fn drive(edit lab: Lab, seconds: F32) {
+  for request in replace(edit @requests, []) { lab.handle(request) }
+  lab.advance(seconds * @pace.factor, @minds_crowds)
+
+  @slide = lab.retina.slide
+  if lab.growth is some(growth) {
+    @phase = if growth.is_over() { :wired } else { :growing }
+    @census = Census.of(growth.fibers)
+  } else {
+    (@phase, @census) = (:preparing, Census {})
+  }
+}

@@ -1,0 +1,80 @@
+// The words and buttons around the picture.
+import icons { Icon }
+import ./controls { Pace, Phase }
+import ./rules/experiments { Experiment }
+import ./rules/slides { Slide }
+
+pub view Heading() {
+  <header>
+    <hgroup>
+      <h1>"Nerves Find Their Places"</h1>
+      <p role="status">{caption(controls.experiment, controls.phase)}</p>
+    </hgroup>
+    <dl>
+      <Count label="Growing" count={controls.census.growing} tip="Still searching"/>
+      <Count label="In place" count={controls.census.in_place} tip="Landed where they would on an untouched sheet"/>
+      <Count label="Elsewhere" count={controls.census.elsewhere} tip="Landed somewhere else, and carry their light there"/>
+      <Count label="Withered" count={controls.census.withered} tip="Found no room, and carry nothing"/>
+    </dl>
+  </header>
+}
+
+fn caption(experiment: Experiment?, phase: Phase) -> Str {
+  if experiment is some(chosen) { return experiments.explanation(chosen) }
+  match phase {
+    :preparing => "Prepare the sheet as you like, and then press Grow."
+    :growing => "The fibers are growing over the sheet that you prepared."
+    :wired => "Your wiring is done. Draw on the eye to see where it sends each spot."
+  }
+}
+
+view Count(label: Str, count: Int, tip: Str) {
+  <div data-tip={tip} class.zero={count == 0}><dt>{label}</dt><dd>{count.with_commas()}</dd></div>
+}
+
+pub view Toolbar() {
+  <footer>
+    <Choices title="Show the eye">
+      for slide in Slide.all {
+        <button aria-pressed={controls.slide == slide} on.click={controls.ask(:show(slide))}>{slide.label}</button>
+      }
+    </Choices>
+    <Choices title="Try an experiment">
+      for experiment in Experiment.all {
+        <button aria-pressed={controls.experiment == experiment} on.click={controls.ask(:run(experiment))}>{experiment.label}</button>
+      }
+    </Choices>
+    <GrowthControls/>
+  </footer>
+}
+
+view GrowthControls() {
+  <Choices title="Growth">
+    <button class="primary" class.waiting={controls.phase == :preparing} on.click={controls.ask(:grow)}>
+      <Icon name={icons.sprout}/>
+      if controls.phase == :preparing { "Grow" } else { "Regrow" }
+    </button>
+    for pace in Pace.all {
+      <button aria-label={pace.label} data-tip={pace.label} aria-pressed={controls.pace == pace} on.click={controls.set_pace(pace)}>
+        <Icon name={pace_icon(pace)}/>
+      </button>
+    }
+    <label data-tip="Whether tips give way where it's crowded. Try it with half removed">
+      <input type="checkbox" role="switch" checked={controls.minds_crowds} on.change={controls.set_minds_crowds(checked)}/>
+      "Avoid crowds"
+    </label>
+  </Choices>
+}
+
+table pace_icon(pace: Pace) -> icons.Drawing {
+  :paused => icons.pause
+  :normal => icons.play
+  :fast => icons.fast_forward
+}
+
+view Choices(title: Str, children: view()) {
+  <section aria-label={title}>
+    <h2>{title}</h2>
+    <div class="choices">children()</div>
+  </section>
+}
