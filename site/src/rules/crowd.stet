@@ -2,11 +2,11 @@
 // take, seeps into the places next to it, and drains away wherever there's room to spare.
 import ./lattice { Cell, cell_count }
 
-// How much pressure one fiber too many adds in a step.
-const build_up: F32 = 4
+// How much pressure one fiber too many adds in a step. Much more makes a packed sheet slosh about.
+const build_up: F32 = 2.2
 
 // A place starts to feel crowded at this share of its capacity.
-const comfort: F32 = 0.93
+const comfort: F32 = 0.96
 
 // `is_place` marks the landing places. Nothing else holds any pressure.
 pub data Spot { is_place: Bool, has_room: Bool, pressure: F32 = 0 }

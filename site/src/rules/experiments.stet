@@ -34,7 +34,7 @@ pub fn Experiment.prepare(self) -> Tissue {
     :half => tissue.remove_half()
     :scars => scar(edit tissue)
     :whirlpool => tissue.regrade(
-      levels => levels.rotate(direction(smoothstep(1.15, -0.1, levels.length()) * 1.9))
+      levels => levels.rotate(direction(smoothstep(1.15, -0.1, levels.length()) * 1.6))
     )
     :graft => tissue.turn_graft(graft_center, graft_radius, F32(tau) / 4)
     :mirror => tissue.regrade(levels => vec2(levels.x, levels.y.abs() * 2 - 1))

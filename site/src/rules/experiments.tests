@@ -17,12 +17,21 @@ test "if the gradients are smoothly bent, fibers still land where the chemicals 
   expect mismatched(grown(each(Experiment.whirlpool, Experiment.mirror))).size < 100
 }
 
-test "a tip can't see past a graft's seam, so some are trapped along it" {
-  trapped = mismatched(grown(:graft))
-  expect 50 < trapped.size < 300
-  for fiber in trapped {
-    expect ((fiber.tip.position() - graft_center).length() - graft_radius).abs() < 5
+test "fibers cross a graft's seam, and their part of the map is turned with it" {
+  growth = grown(:graft)
+  expect mismatched(growth).size < 100
+
+  var belonging = 0, turned = 0
+  for fiber in growth.fibers {
+    offset = anatomy.proper_spot(fiber.address()) - graft_center
+    if offset.length() > graft_radius - 2 { continue }
+    belonging += 1
+    if (fiber.tip.position() - graft_center - vec2(-offset.y, offset.x)).length() < 2 {
+      turned += 1
+    }
   }
+
+  expect turned * 10 > belonging * 8
 }
 
 test "a mirrored gradient shares the fibers between its two halves" {

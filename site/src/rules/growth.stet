@@ -26,7 +26,7 @@ fn Fiber.new(address: Vec2, edit rng: random.Rng) -> Fiber {
   nature = Nature {
     address,
     speed: mix(17, 22, F32(rng.float())),
-    patience: mix(5, 22, F32(rng.float()).pow(0.7)),
+    patience: mix(3.5, 21, sqrt(F32(rng.float()))),
     grit: mix(0.4, 4.5, F32(rng.float())),
     shyness: mix(0.3, 2.6, F32(rng.float())),
   }

@@ -8,8 +8,12 @@ pub const steps_per_second = 30
 pub const step_seconds: F32 = 1 / F32(steps_per_second)
 
 // How hard a mismatch in each chemical pulls. B pulls harder, so fibers fan out as they arrive.
-const pull_of_a: F32 = 650
-const pull_of_b: F32 = 1250
+const pull_of_a: F32 = 850
+const pull_of_b: F32 = 1400
+
+// A chemical that changes by this much in one cell, as at a graft's seam, is too steep to read, and
+// a tip coasts straight over it.
+const numbing_slope: F32 = 0.18
 
 // A tip that has found nowhere to land withers after this many seconds.
 pub const lifetime: F32 = 48
@@ -70,6 +74,9 @@ fn Tip.wish(self, senses: Senses, minds_crowds: Bool) -> Vec2 {
   if senses.sheet.level <= 0 {
     return senses.scent.slope.normalize_or_zero() * @nature.speed
   }
+
+  steepness = max(senses.a.slope.length(), senses.b.slope.length())
+  if steepness > numbing_slope { return @velocity.normalize_or_zero() * (@nature.speed * 0.4) }
 
   toward_match = senses.a.slope * ((@nature.address.x - senses.a.at(@offset)) * pull_of_a)
     + senses.b.slope * ((@nature.address.y - senses.b.at(@offset)) * pull_of_b)
