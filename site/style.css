@@ -1,7 +1,7 @@
 @import "stet/look";
 @palette { color: #7fe0c3; gray: cool }
 
-:root { --font-size: 14px; --quiet: #98a0bd; --tray: #131728; }
+:root { --font-size: 13px; --quiet: #98a0bd; --tray: #131728; }
 html, body { height: 100%; }
 
 /* The background is the color of the dark around the world, so that the canvas has no edge. */
@@ -21,7 +21,7 @@ h1 { font: 400 1.6rem/1.2 "Iowan Old Style", Palatino, Georgia, serif; }
 hgroup p { position: relative; z-index: 1; height: 1lh; margin: 0.2rem 0 0; max-width: none; color: var(--quiet); }
 
 header dl { display: flex; gap: 0.5rem; margin: 0; }
-header dl div { width: 4.8rem; text-align: right; }
+header dl div { width: 5.4rem; text-align: right; }
 header dd { margin: 0; font-size: 1.4rem; font-weight: 300; font-variant-numeric: tabular-nums; }
 header .zero dd { color: #666e8c; }
 header dt, footer h2 {
@@ -33,16 +33,16 @@ header dt, footer h2 {
 }
 
 .stage { position: relative; overflow: hidden; }
-.stage canvas { position: absolute; inset: 0; width: 100%; height: 100%; touch-action: none; }
+.stage canvas { position: absolute; inset: 0; width: 100%; height: 100%; touch-action: none; cursor: crosshair; }
 .stage [role="alert"] { position: absolute; inset: 45% 0 auto; max-width: none; text-align: center; }
 
-main > footer { display: flex; flex-wrap: wrap; justify-content: center; gap: 0.5rem 1rem; padding: 0 1rem 1rem; }
+main > footer { display: flex; flex-wrap: wrap; justify-content: center; gap: 0.5rem 0.7rem; padding: 0 1rem 1rem; }
 footer section { max-width: 100%; }
 footer h2 { margin: 0 0 0.25rem 0.6rem; }
 .choices { display: flex; align-items: center; gap: 2px; padding: 3px; border-radius: 0.7rem; background: var(--tray); overflow-x: auto; }
 .choices > * { flex: none; white-space: nowrap; }
 .choices label { padding: 0 0.5rem; color: #b9c0d8; }
-.choices button { padding-inline: 0.6rem; border: 0; box-shadow: none; font-weight: 400; }
+.choices button { padding-inline: 0.5rem; border: 0; box-shadow: none; font-weight: 400; }
 .choices button:not(.primary) { color: #b9c0d8; background: none; }
 .choices button:not(.primary):hover { color: white; }
 .choices button:not(.primary)[aria-pressed="true"] { color: white; background: #303859; }

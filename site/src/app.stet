@@ -3,6 +3,7 @@ import browser
 import gpu
 import graphics
 import widgets/tooltips
+import ./brush
 import ./controls
 import ./draw/scene { Scene }
 import ./panels
@@ -44,7 +45,7 @@ task play {
     controls.drive(edit lab, seconds)
     graphics.resize_to_display(canvas)
     if kept?.fits(canvas) != true { kept = Scene(canvas) }
-    if edit kept is some(scene) { scene.draw(canvas, lab) }
+    if edit kept is some(scene) { scene.draw(canvas, lab, brush.outline()) }
   }
 }
 
@@ -54,8 +55,13 @@ view Page() {
     <div class="stage">
       <canvas
         role="img"
-        aria-label="Nerve fibers growing from an eye to a sheet of brain."
+        aria-label="Nerve fibers growing from an eye to a sheet of brain. Drag on the eye to doodle, or on the sheet to alter it."
         on.mount={@screen = element}
+        on.pointerdown={brush.press(event)}
+        on.pointermove={brush.move(event)}
+        on.pointerup={brush.lift(event)}
+        on.pointercancel={brush.lift(event)}
+        on.pointerleave={brush.leave()}
       ></canvas>
       if @has_gpu == false { <p role="alert">"This page needs WebGPU."</p> }
     </div>

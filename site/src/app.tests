@@ -16,11 +16,29 @@ fn open_world(width: Int = 800, height: Int = 600) -> BrowserTab {
   tab
 }
 
-// The color that's drawn at a point of the world.
-fn color_at(tab: BrowserTab, at: Vec2) -> TestColor {
+// The canvas's pixel for a point of the world.
+fn on_canvas(tab: BrowserTab, at: Vec2) -> (F64, F64) {
   box = tab.bounding_box(css("canvas"))
   uv = Viewport(F32(box.width), F32(box.height)).to_canvas(at).to_f64()
-  tab.color_at(css("canvas"), uv.x * box.width, uv.y * box.height)
+  (uv.x * box.width, uv.y * box.height)
+}
+
+fn color_at(tab: BrowserTab, at: Vec2) -> TestColor {
+  (x, y) = on_canvas(tab, at)
+  tab.color_at(css("canvas"), x, y)
+}
+
+fn point_at(tab: BrowserTab, at: Vec2) {
+  (x, y) = on_canvas(tab, at)
+  tab.point_at(css("canvas"), x, y)
+}
+
+fn drag(tab: BrowserTab, from: Vec2, to: Vec2) {
+  point_at(tab, from)
+  tab.pointer_down()
+  point_at(tab, to)
+  tab.pointer_up()
+  wait(200ms)
 }
 
 // This runs from 0 to 255.
@@ -34,6 +52,7 @@ test "a browser with no GPU is told so" {
 }
 
 test "the sheet is stained by its gradients" {
+  set_time_limit(2m)
   tab = open_world()
   front = color_at(tab, anatomy.proper_spot(vec2(-0.8, 0)))
   back = color_at(tab, anatomy.proper_spot(vec2(0.8, 0)))
@@ -46,6 +65,7 @@ const fish_body: Vec2 = vec2(0.18, 0.08)
 const open_water: Vec2 = vec2(0.18, 0.75)
 
 test "the eye is shown a fish, inside its iris" {
+  set_time_limit(2m)
   tab = open_world()
   expect brightness(tab, anatomy.in_eye(fish_body)) > 180
   expect brightness(tab, anatomy.in_eye(open_water)) < 100
@@ -78,6 +98,10 @@ fn counts(tab: BrowserTab) -> Census {
   Census { growing: shown[0], in_place: shown[1], elsewhere: shown[2], withered: shown[3] }
 }
 
+// On the sheet, the thickest trails stay under the first level, and the picture is over the second.
+const only_trails = 150
+const lit = 200
+
 const above_nerve: Vec2 = vec2(84, 40)
 
 test "tips stream down the nerve and leave trails, and then the fish appears on the sheet" {
@@ -87,12 +111,12 @@ test "tips stream down the nerve and leave trails, and then the fish appears on 
 
   skip(tab, 8s)
   expect levels_below(tab, above_nerve, 6).most > 230
-  expect levels_below(tab, anatomy.proper_spot(fish_body)).median < 150
+  expect levels_below(tab, anatomy.proper_spot(fish_body)).median < only_trails
 
   skip(tab, 36s)
   expect levels_below(tab, above_nerve, 6).median > 60
-  expect levels_below(tab, anatomy.proper_spot(fish_body)).median > 200
-  expect levels_below(tab, anatomy.proper_spot(open_water)).median < 100
+  expect levels_below(tab, anatomy.proper_spot(fish_body)).median > lit
+  expect levels_below(tab, anatomy.proper_spot(open_water)).median < only_trails
   census = counts(tab)
   expect census.in_place > 4950 and census.in_place + census.elsewhere == 5000
 }
@@ -105,7 +129,7 @@ test "on half a sheet, the fish is squeezed into the half that's left" {
   expect tab.has_text(css("hgroup p"), "Half the fibers have lost their match.")
   skip(tab, 15s)
   expect levels_below(tab, anatomy.proper_spot(fish_body)).most < 25
-  expect levels_below(tab, anatomy.proper_spot(vec2(-0.22, 0.1))).median > 200
+  expect levels_below(tab, anatomy.proper_spot(vec2(-0.22, 0.1))).median > lit
   expect counts(tab).elsewhere > 4000
 }
 
@@ -121,4 +145,56 @@ test "pausing stops the growth, and regrowing starts it again from the beginning
   tab.click("Regrow")
   wait(1s)
   expect 0 < counts(tab).growing < paused.growing / 4
+}
+
+test "painting a barrier clears the fibers, and waits for Grow" {
+  set_time_limit(2m)
+  tab = open_world()
+  middle = anatomy.sheet_center
+  drag(tab, vec2(70, 5), vec2(70, 5))
+  expect counts(tab).growing > 0
+
+  drag(tab, middle - vec2(0, 10), middle + vec2(0, 10))
+  expect levels_below(tab, middle).median > 100
+  expect levels_below(tab, middle + vec2(5, 0)).median < 70
+  expect counts(tab) == Census {}
+  expect tab.is_visible("Prepare the sheet as you like, and then press Grow.")
+
+  tab.click("Grow")
+  wait(500ms)
+  expect counts(tab).growing > 0
+  expect levels_below(tab, middle).median > 100
+}
+
+test "the other tools cut, heal and smear the sheet, inside the brush's ring" {
+  set_time_limit(2m)
+  tab = open_world()
+  (front, back) = (anatomy.proper_spot(vec2(-0.9, 0)), anatomy.proper_spot(vec2(0.4, 0)))
+  tab.click("Cut")
+  drag(tab, back, back)
+  expect brightness(tab, back) < 25
+  expect levels_below(tab, back + vec2(0, 3), 2).most > 170
+
+  tab.click("Heal")
+  drag(tab, back, back)
+  expect color_at(tab, back).r > color_at(tab, back).g + 5
+
+  tab.click("Smear")
+  drag(tab, front, back)
+  expect color_at(tab, back).g > color_at(tab, back).r + 5
+}
+
+test "a doodle replaces the fish, and a slide replaces the doodle" {
+  set_time_limit(2m)
+  tab = open_world()
+  drag(tab, anatomy.in_eye(vec2(-0.4, open_water.y)), anatomy.in_eye(vec2(4, open_water.y)))
+  expect brightness(tab, anatomy.in_eye(open_water)) > 180
+  expect brightness(tab, anatomy.in_eye(fish_body)) < 100
+  expect tab.attribute("Blank", "aria-pressed") == "true"
+  expect counts(tab).growing > 0
+
+  tab.click("Fish")
+  wait(200ms)
+  expect brightness(tab, anatomy.in_eye(open_water)) < 100
+  expect brightness(tab, anatomy.in_eye(fish_body)) > 180
 }

@@ -1,8 +1,10 @@
 // The words and buttons around the picture.
 import icons { Icon }
+import ./brush
 import ./controls { Pace, Phase }
 import ./rules/experiments { Experiment }
 import ./rules/slides { Slide }
+import ./rules/tools { Tool }
 
 pub view Heading() {
   <header>
@@ -34,7 +36,7 @@ view Count(label: Str, count: Int, tip: Str) {
 
 pub view Toolbar() {
   <footer>
-    <Choices title="Show the eye">
+    <Choices title="Show the eye, or draw on it">
       for slide in Slide.all {
         <button aria-pressed={controls.slide == slide} on.click={controls.ask(:show(slide))}>{slide.label}</button>
       }
@@ -42,6 +44,13 @@ pub view Toolbar() {
     <Choices title="Try an experiment">
       for experiment in Experiment.all {
         <button aria-pressed={controls.experiment == experiment} on.click={controls.ask(:run(experiment))}>{experiment.label}</button>
+      }
+    </Choices>
+    <Choices title="Or paint the sheet">
+      for tool in Tool.all {
+        <button aria-pressed={brush.tool == tool} data-tip={tool.purpose} on.click={brush.choose(tool)}>
+          {tool.label}
+        </button>
       }
     </Choices>
     <GrowthControls/>

@@ -2,7 +2,7 @@
 import gpu
 import graphics { RenderPass }
 import shading { Quad, Rgba, Vec2, abs, exp, noise, rgb, smoothstep, vec2 }
-import ../rules/anatomy { eye_center, eye_radius }
+import ../rules/anatomy { eye_center, eye_radius, iris_width }
 import ../rules/wiring { Light }
 import ./palette
 
@@ -35,7 +35,7 @@ fn eyeball(offset: Vec2) -> Rgba {
   (beyond, outward) = (offset.length() - eye_radius, offset.normalize_or_zero())
   streaks = noise(outward * 46 + vec2(beyond * 0.25, 0)) * noise(outward * 13)
   iris = palette.color_of(outward) * ((0.07 + streaks * 0.75) * smoothstep(4, 0.8, beyond))
-  edge = rgb(0.5, 0.56, 0.8) * (exp(-abs(beyond - 3.3) * 7) * 0.7)
+  edge = rgb(0.5, 0.56, 0.8) * (exp(-abs(beyond - iris_width) * 7) * 0.7)
   color = palette.night.mix(iris, smoothstep(0.5, 1, beyond)) + edge
-  color.with_alpha(smoothstep(4.2, 3.3, beyond) * 0.93)
+  color.with_alpha(smoothstep(4.2, iris_width, beyond) * 0.93)
 }

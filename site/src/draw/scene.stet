@@ -7,6 +7,7 @@ import ../rules/lab { Lab }
 import ./eye
 import ./film
 import ./ground
+import ./overlay { Ring }
 import ./picture
 import ./specks
 import ./trails { Trails }
@@ -39,7 +40,7 @@ pub fn Scene.fits(self, canvas: HTMLCanvasElement) -> Bool {
   @width == canvas.width and @height == canvas.height
 }
 
-pub fn Scene.draw(edit self, canvas: HTMLCanvasElement, lab: Lab) {
+pub fn Scene.draw(edit self, canvas: HTMLCanvasElement, lab: Lab, brush: Ring?) {
   @catch_up(lab)
   shown = lab.retina.light(F32(lab.time), @viewport.is_upright)
   arbors =
@@ -56,6 +57,7 @@ pub fn Scene.draw(edit self, canvas: HTMLCanvasElement, lab: Lab) {
     }
 
     eye.draw(edit pass, lab.retina.addresses, shown)
+    if brush is some(ring) { overlay.draw_rings(edit pass, [ring], @viewport.pixel) }
   })
 
   film.develop(frame, light, @viewport)

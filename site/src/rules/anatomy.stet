@@ -6,6 +6,7 @@ import shading { Vec2, direction, sin, smoothstep, sqrt, vec2 }
 
 pub const eye_center: Vec2 = vec2(30, 45)
 pub const eye_radius: F32 = 25
+pub const iris_width: F32 = 3.3
 pub const sheet_center: Vec2 = vec2(128, 45)
 pub const sheet_radius: F32 = 39.5
 
@@ -20,6 +21,8 @@ pub fn addresses(count: Size) -> List<Vec2> {
 }
 
 pub fn in_eye(address: Vec2) -> Vec2 { eye_center + address * eye_radius }
+
+pub fn is_on_eye(at: Vec2) -> Bool { (at - eye_center).length() < eye_radius + iris_width }
 
 // Where a fiber with this address belongs on an untouched sheet. No tip is told this.
 pub fn proper_spot(address: Vec2) -> Vec2 { sheet_center + address * map_radius }

@@ -12,7 +12,7 @@ pub table Experiment | label: Str {
   half               | "Half removed"
   scars              | "Scars"
   whirlpool          | "Whirlpool"
-  graft              | "Turned graft"
+  graft              | "Graft"
   mirror             | "Mirrored B"
   knockout           | "No B"
 }
