@@ -105,7 +105,7 @@ const lit = 200
 const above_nerve: Vec2 = vec2(84, 40)
 
 test "tips stream down the nerve and leave trails, and then the fish appears on the sheet" {
-  set_time_limit(3m)
+  set_time_limit(6m)
   tab = open_world()
   expect levels_below(tab, above_nerve, 6).most < 40
 
@@ -119,10 +119,22 @@ test "tips stream down the nerve and leave trails, and then the fish appears on 
   expect levels_below(tab, anatomy.proper_spot(open_water)).median < only_trails
   census = counts(tab)
   expect census.in_place > 4950 and census.in_place + census.elsewhere == 5000
+
+  // A doodle takes the same wiring, and the fibers under the pointer are traced.
+  drag(tab, anatomy.in_eye(open_water - vec2(0, 0.2)), anatomy.in_eye(open_water + vec2(0, 0.2)))
+  expect levels_below(tab, anatomy.proper_spot(open_water)).median > lit
+  expect levels_below(tab, anatomy.proper_spot(fish_body)).median < only_trails
+  tab.click("Blank")
+  wait(200ms)
+  on_the_way = anatomy.sheet_center + vec2(12, -1.5)
+  expect levels_below(tab, on_the_way).most < lit
+  point_at(tab, anatomy.in_eye(vec2(0.8, 0)))
+  wait(200ms)
+  expect levels_below(tab, on_the_way).most > lit
 }
 
 test "on half a sheet, the fish is squeezed into the half that's left" {
-  set_time_limit(3m)
+  set_time_limit(6m)
   tab = open_world()
   tab.click("Half removed")
   tab.click("Fast")

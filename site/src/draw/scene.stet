@@ -57,7 +57,7 @@ pub fn Scene.draw(edit self, canvas: HTMLCanvasElement, lab: Lab, brush: Ring?) 
     }
 
     eye.draw(edit pass, lab.retina.addresses, shown)
-    if brush is some(ring) { overlay.draw_rings(edit pass, [ring], @viewport.pixel) }
+    if brush is some(ring) { @draw_brush(edit pass, lab, ring) }
   })
 
   film.develop(frame, light, @viewport)
@@ -83,4 +83,9 @@ fn Scene.draw_layers(self, edit pass: RenderPass, received: Texture) {
     beneath = tissue.sample(pixel.uv).rgb() * (1 - fibers.a) + fibers.rgb() * 0.65
     picture.over(beneath, received.sample(pixel.uv))
   })
+}
+
+fn Scene.draw_brush(self, edit pass: RenderPass, lab: Lab, brush: Ring) {
+  if lab.growth is some(growth) { overlay.draw_traced(edit pass, growth.fibers, brush.at, @viewport.pixel) }
+  overlay.draw_rings(edit pass, [brush], @viewport.pixel)
 }

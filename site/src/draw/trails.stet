@@ -40,10 +40,7 @@ pub fn Trails.catch_up(edit self, fibers: [Fiber], viewport: Viewport) {
 
     // Most fibers are dim and a few are bright, so that single strands show in a thick bundle.
     color = (palette.color_of(fiber.address()) * (0.2 + random(id).powi(6) * 2)).with_alpha(0.5)
-    for k in @drawn[id]..fiber.trail.size {
-      pieces.push(Piece { from: fiber.trail[k - 1], to: fiber.trail[k], color })
-    }
-
+    add_pieces(edit pieces, fiber.trail[@drawn[id] - 1..], color)
     @drawn[id] = fiber.trail.size
   }
 
@@ -52,6 +49,10 @@ pub fn Trails.catch_up(edit self, fibers: [Fiber], viewport: Viewport) {
     pass.camera = viewport.camera
     draw_pieces(edit pass, pieces, max(viewport.pixel * 0.9, 0.1))
   })
+}
+
+pub fn add_pieces(edit pieces: List<Piece>, points: [Vec2], color: Rgba) {
+  for k in 1..points.size { pieces.push(Piece { from: points[k - 1], to: points[k], color }) }
 }
 
 pub fn draw_pieces(edit pass: RenderPass, pieces: [Piece], half_width: F32) {

@@ -1,0 +1,15 @@
+import shading { vec2 }
+import ./growth { Growth }
+import ./tissue { Tissue }
+
+test "dye at either end picks out a few fibers from the same spot of the eye" {
+  set_time_limit(60s)
+  var growth = Growth(Tissue(), 3000, 1)
+  while not growth.is_over() { growth.step(true) }
+  address = vec2(0.5, -0.3)
+  for drop in [anatomy.in_eye(address), anatomy.proper_spot(address)] {
+    dyed = growth.fibers.filter(fiber => is_dyed(fiber, drop))
+    expect 1 <= dyed.size <= 10
+    expect dyed.all(fiber => (fiber.address() - address).length() < 0.08)
+  }
+}
