@@ -24,7 +24,7 @@ header dl { display: flex; gap: 0.5rem; margin: 0; }
 header dl div { width: 5.4rem; text-align: right; }
 header dd { margin: 0; font-size: 1.4rem; font-weight: 300; font-variant-numeric: tabular-nums; }
 header .zero dd { color: #666e8c; }
-header dt, footer h2 {
+header dt, footer h2, .name {
   font-size: 0.68rem;
   font-weight: 500;
   letter-spacing: 0.08em;
@@ -34,6 +34,7 @@ header dt, footer h2 {
 
 .stage { position: relative; overflow: hidden; }
 .stage canvas { position: absolute; inset: 0; width: 100%; height: 100%; touch-action: none; cursor: crosshair; }
+.name { position: absolute; translate: -50% -50%; white-space: nowrap; pointer-events: none; user-select: none; }
 .stage [role="alert"] { position: absolute; inset: 45% 0 auto; max-width: none; text-align: center; }
 
 main > footer { display: flex; flex-wrap: wrap; justify-content: center; gap: 0.5rem 0.7rem; padding: 0 1rem 1rem; }

@@ -6,10 +6,13 @@ import widgets/tooltips
 import ./brush
 import ./controls
 import ./draw/scene { Scene }
+import ./draw/viewport { Viewport }
+import ./labels
 import ./panels
 import ./rules/lab { Lab }
 
 var screen: HTMLCanvasElement? = none
+var framing: Viewport? = none
 var has_gpu: Bool? = none
 
 // A browser may take its GPU away, as after a long sleep, and then have none for a while.
@@ -44,7 +47,11 @@ task play {
 
     controls.drive(edit lab, seconds)
     graphics.resize_to_display(canvas)
-    if kept?.fits(canvas) != true { kept = Scene(canvas) }
+    if kept?.fits(canvas) != true {
+      kept = Scene(canvas)
+      @framing = kept?.viewport
+    }
+
     if edit kept is some(scene) { scene.draw(canvas, lab, brush.outline()) }
   }
 }
@@ -63,6 +70,7 @@ view Page() {
         on.pointercancel={brush.lift(event)}
         on.pointerleave={brush.leave()}
       ></canvas>
+      if @framing is some(framing) { <labels.Labels framing={framing}/> }
       if @has_gpu == false { <p role="alert">"This page needs WebGPU."</p> }
     </div>
     <panels.Toolbar/>

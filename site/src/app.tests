@@ -4,6 +4,7 @@ import ./draw/viewport { Viewport }
 import ./rules/anatomy
 import ./rules/census { Census }
 
+// The GPU is drawn in software here, so each test that opens it asks for more time.
 with test_tabs
 
 fn open_world(width: Int = 800, height: Int = 600) -> BrowserTab {
@@ -52,7 +53,7 @@ test "a browser with no GPU is told so" {
 }
 
 test "the sheet is stained by its gradients" {
-  set_time_limit(2m)
+  set_time_limit(10m)
   tab = open_world()
   front = color_at(tab, anatomy.proper_spot(vec2(-0.8, 0)))
   back = color_at(tab, anatomy.proper_spot(vec2(0.8, 0)))
@@ -65,7 +66,7 @@ const fish_body: Vec2 = vec2(0.18, 0.08)
 const open_water: Vec2 = vec2(0.18, 0.75)
 
 test "the eye is shown a fish, inside its iris" {
-  set_time_limit(2m)
+  set_time_limit(10m)
   tab = open_world()
   expect brightness(tab, anatomy.in_eye(fish_body)) > 180
   expect brightness(tab, anatomy.in_eye(open_water)) < 100
@@ -105,7 +106,7 @@ const lit = 200
 const above_nerve: Vec2 = vec2(84, 40)
 
 test "tips stream down the nerve and leave trails, and then the fish appears on the sheet" {
-  set_time_limit(6m)
+  set_time_limit(10m)
   tab = open_world()
   expect levels_below(tab, above_nerve, 6).most < 40
 
@@ -119,6 +120,7 @@ test "tips stream down the nerve and leave trails, and then the fish appears on 
   expect levels_below(tab, anatomy.proper_spot(open_water)).median < only_trails
   census = counts(tab)
   expect census.in_place > 4950 and census.in_place + census.elsewhere == 5000
+  expect tab.has_text(css("hgroup p"), "The wiring is done.")
 
   // A doodle takes the same wiring, and the fibers under the pointer are traced.
   drag(tab, anatomy.in_eye(open_water - vec2(0, 0.2)), anatomy.in_eye(open_water + vec2(0, 0.2)))
@@ -134,7 +136,7 @@ test "tips stream down the nerve and leave trails, and then the fish appears on 
 }
 
 test "on half a sheet, the fish is squeezed into the half that's left" {
-  set_time_limit(6m)
+  set_time_limit(10m)
   tab = open_world()
   tab.click("Half removed")
   tab.click("Fast")
@@ -146,7 +148,7 @@ test "on half a sheet, the fish is squeezed into the half that's left" {
 }
 
 test "pausing stops the growth, and regrowing starts it again from the beginning" {
-  set_time_limit(2m)
+  set_time_limit(10m)
   tab = open_world()
   tab.set_gpu_drawing(false)
   wait(3s)
@@ -160,7 +162,7 @@ test "pausing stops the growth, and regrowing starts it again from the beginning
 }
 
 test "painting a barrier clears the fibers, and waits for Grow" {
-  set_time_limit(2m)
+  set_time_limit(10m)
   tab = open_world()
   middle = anatomy.sheet_center
   drag(tab, vec2(70, 5), vec2(70, 5))
@@ -179,7 +181,7 @@ test "painting a barrier clears the fibers, and waits for Grow" {
 }
 
 test "the other tools cut, heal and smear the sheet, inside the brush's ring" {
-  set_time_limit(2m)
+  set_time_limit(10m)
   tab = open_world()
   (front, back) = (anatomy.proper_spot(vec2(-0.9, 0)), anatomy.proper_spot(vec2(0.4, 0)))
   tab.click("Cut")
@@ -197,7 +199,7 @@ test "the other tools cut, heal and smear the sheet, inside the brush's ring" {
 }
 
 test "a doodle replaces the fish, and a slide replaces the doodle" {
-  set_time_limit(2m)
+  set_time_limit(10m)
   tab = open_world()
   drag(tab, anatomy.in_eye(vec2(-0.4, open_water.y)), anatomy.in_eye(vec2(4, open_water.y)))
   expect brightness(tab, anatomy.in_eye(open_water)) > 180
@@ -209,4 +211,28 @@ test "a doodle replaces the fish, and a slide replaces the doodle" {
   wait(200ms)
   expect brightness(tab, anatomy.in_eye(open_water)) < 100
   expect brightness(tab, anatomy.in_eye(fish_body)) > 180
+}
+
+test "on a phone the eye is above the brain, and the fish is still the right way up" {
+  set_time_limit(10m)
+  tab = open_world(390, 800)
+  expect not tab.overflows_horizontally(css("html"))
+  expect tab.texts(css(".name")) == ["Eye", "Optic nerve", "Brain"]
+  expect tab.bounding_box(css(".name", text: "Eye")).y + 150
+    < tab.bounding_box(css(".name", text: "Brain")).y
+
+  // The fish's chin is on the right of the screen, which is now the world's y.
+  expect brightness(tab, anatomy.in_eye(vec2(0.15, 0.62))) > 180
+  expect brightness(tab, anatomy.in_eye(vec2(0.62, 0.15))) < 100
+}
+
+test "the growth and its trails outlast a lost GPU" {
+  set_time_limit(10m)
+  tab = open_world()
+  skip(tab, 4s)
+  before = counts(tab).growing
+  tab.lose_gpu(missing_for: 1s)
+  wait(2500ms)
+  expect counts(tab).growing > before
+  expect levels_below(tab, above_nerve, 6).median > 60
 }

@@ -52,7 +52,9 @@ fn paint(stroke: Stroke) {
   controls.ask(if held.is_doodle { :doodle(stroke) } else { :alter(@tool, stroke) })
 }
 
-fn is_second_finger(event: PointerEvent) -> Bool { @drag is some(drag) and drag.pointer_id != event.id }
+fn is_second_finger(event: PointerEvent) -> Bool {
+  @drag is some(drag) and drag.pointer_id != event.id
+}
 
 fn in_world(event: PointerEvent) -> Vec2 {
   size = vec2(F32(event.width), F32(event.height)).max(vec2(1, 1))

@@ -5,10 +5,11 @@ import ./rules/lab { Lab, Request }
 import ./rules/slides { Slide }
 
 pub type Phase = preparing | growing | wired
+
 pub table Pace | label: Str | factor: F32 {
-  paused | "Pause" | 0
-  normal | "Play" | 1
-  fast | "Fast" | 3
+  paused       | "Pause"    | 0
+  normal       | "Play"     | 1
+  fast         | "Fast"     | 3
 }
 
 // `experiment` is none once the student has altered the tissue by hand.

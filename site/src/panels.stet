@@ -14,14 +14,30 @@ pub view Heading() {
     </hgroup>
     <dl>
       <Count label="Growing" count={controls.census.growing} tip="Still searching"/>
-      <Count label="In place" count={controls.census.in_place} tip="Landed where they would on an untouched sheet"/>
-      <Count label="Elsewhere" count={controls.census.elsewhere} tip="Landed somewhere else, and carry their light there"/>
-      <Count label="Withered" count={controls.census.withered} tip="Found no room, and carry nothing"/>
+      <Count
+        label="In place"
+        count={controls.census.in_place}
+        tip="Landed where they would on an untouched sheet"
+      />
+      <Count
+        label="Elsewhere"
+        count={controls.census.elsewhere}
+        tip="Landed somewhere else, and carry their light there"
+      />
+      <Count
+        label="Withered"
+        count={controls.census.withered}
+        tip="Found no room, and carry nothing"
+      />
     </dl>
   </header>
 }
 
 fn caption(experiment: Experiment?, phase: Phase) -> Str {
+  if experiment == :untouched and phase == :wired {
+    return "The wiring is done. Point to trace a fiber, draw on the eye, or try an experiment."
+  }
+
   if experiment is some(chosen) { return experiments.explanation(chosen) }
   match phase {
     :preparing => "Prepare the sheet as you like, and then press Grow."
@@ -38,17 +54,28 @@ pub view Toolbar() {
   <footer>
     <Choices title="Show the eye, or draw on it">
       for slide in Slide.all {
-        <button aria-pressed={controls.slide == slide} on.click={controls.ask(:show(slide))}>{slide.label}</button>
+        <button aria-pressed={controls.slide == slide} on.click={controls.ask(:show(slide))}>
+          {slide.label}
+        </button>
       }
     </Choices>
     <Choices title="Try an experiment">
       for experiment in Experiment.all {
-        <button aria-pressed={controls.experiment == experiment} on.click={controls.ask(:run(experiment))}>{experiment.label}</button>
+        <button
+          aria-pressed={controls.experiment == experiment}
+          on.click={controls.ask(:run(experiment))}
+        >
+          {experiment.label}
+        </button>
       }
     </Choices>
     <Choices title="Or paint the sheet">
       for tool in Tool.all {
-        <button aria-pressed={brush.tool == tool} data-tip={tool.purpose} on.click={brush.choose(tool)}>
+        <button
+          aria-pressed={brush.tool == tool}
+          data-tip={tool.purpose}
+          on.click={brush.choose(tool)}
+        >
           {tool.label}
         </button>
       }
@@ -59,17 +86,31 @@ pub view Toolbar() {
 
 view GrowthControls() {
   <Choices title="Growth">
-    <button class="primary" class.waiting={controls.phase == :preparing} on.click={controls.ask(:grow)}>
+    <button
+      class="primary"
+      class.waiting={controls.phase == :preparing}
+      on.click={controls.ask(:grow)}
+    >
       <Icon name={icons.sprout}/>
       if controls.phase == :preparing { "Grow" } else { "Regrow" }
     </button>
     for pace in Pace.all {
-      <button aria-label={pace.label} data-tip={pace.label} aria-pressed={controls.pace == pace} on.click={controls.set_pace(pace)}>
+      <button
+        aria-label={pace.label}
+        data-tip={pace.label}
+        aria-pressed={controls.pace == pace}
+        on.click={controls.set_pace(pace)}
+      >
         <Icon name={pace_icon(pace)}/>
       </button>
     }
     <label data-tip="Whether tips give way where it's crowded. Try it with half removed">
-      <input type="checkbox" role="switch" checked={controls.minds_crowds} on.change={controls.set_minds_crowds(checked)}/>
+      <input
+        type="checkbox"
+        role="switch"
+        checked={controls.minds_crowds}
+        on.change={controls.set_minds_crowds(checked)}
+      />
       "Avoid crowds"
     </label>
   </Choices>
@@ -78,7 +119,7 @@ view GrowthControls() {
 table pace_icon(pace: Pace) -> icons.Drawing {
   :paused => icons.pause
   :normal => icons.play
-  :fast => icons.fast_forward
+  :fast   => icons.fast_forward
 }
 
 view Choices(title: Str, children: view()) {

@@ -1,6 +1,6 @@
 // The last passes, which make bright things glow and put the picture on the canvas.
 import graphics { Frame, Texture }
-import shading { Vec2, black, exp, gray, tanh, transparent, vec2 }
+import shading { Vec2, black, exp, tanh, transparent, vec2 }
 import ./viewport { Viewport }
 
 const glow_width = 256

@@ -9,9 +9,10 @@ import ../rules/lattice
 import ../rules/tissue { Patch, Tissue }
 import ./palette
 
+// The alpha channel rises from 0 at any edge of the open sheet to 1 a few cells inside it.
 pub fn draw(edit pass: RenderPass, ground: Tissue, pixel_size: F32) {
   patches = gpu.Buffer.of(ground.patches)
-  pass.fill(pixel => {
+  pass.fill_with_alpha(:replace, pixel => {
     at = pixel.position_2d()
     patch = patch_at(patches.items(), at)
     lines = max(
@@ -22,6 +23,7 @@ pub fn draw(edit pass: RenderPass, ground: Tissue, pixel_size: F32) {
       .mix(sheet(at, patch, lines), smoothstep(-pixel_size, pixel_size, patch.sheet))
       .mix(palette.night, smoothstep(-1.8, 0, patch.barrier) * 0.8)
       .mix(barrier(at, patch), smoothstep(-pixel_size, pixel_size, patch.barrier))
+      .with_alpha(saturate(min(patch.sheet / 8, -patch.barrier / tissue.barrier_reach)))
   })
 }
 
@@ -47,10 +49,10 @@ fn contour(level: F32, change: F32) -> F32 {
 }
 
 fn sheet(at: Vec2, patch: Patch, lines: F32) -> Rgb {
-  stain = palette.color_of(patch.chemicals).mix(rgb(0.3, 0.35, 0.7), 0.25)
+  stain = palette.color_of(patch.chemicals).mix(rgb(0.25, 0.3, 0.8), 0.18)
   place = smoothstep(0.46, 0.3, distance_to_place(at))
   rim = exp(-abs(patch.sheet) * 4) * 0.35 + exp(-abs(patch.sheet) * 0.5) * 0.04
-  stain * (0.022 + place * 0.022 + lines * 0.08) + stain.mix(white, 0.25) * rim
+  stain * (0.016 + place * 0.034 + lines * 0.16) + stain.mix(white, 0.25) * rim
 }
 
 // The centers of the hexagons make two rectangular grids, one for even rows and one for odd.
@@ -61,16 +63,18 @@ fn distance_to_place(at: Vec2) -> F32 {
   min(even.length(), odd.length())
 }
 
-// A dashed outline remains where the sheet has been cut away.
+// A dashed outline remains where the sheet has been cut away, and a faint band shows the scent that
+// leads to it.
 fn surroundings(at: Vec2, patch: Patch) -> Rgb {
   offset = at - anatomy.sheet_center
   dashes = smoothstep(0, 0.4, sin(offset.y.atan2(offset.x) * 90))
   outline = smoothstep(0.22, 0.05, abs(anatomy.depth_in_sheet(at))) * dashes
-  halo = smoothstep(-4, 2, patch.sheet).powi(2)
-  palette.night + rgb(0.3, 0.36, 0.7) * (outline * 0.2 + halo * 0.04)
+  halo = exp(-abs(patch.sheet) * 1.6) * smoothstep(-3, -1, patch.sheet)
+  scent = exp(-abs(at.x - patch.scent)) * smoothstep(30, 12, abs(at.x - 74))
+  palette.night + rgb(0.3, 0.36, 0.7) * (outline * 0.2 + halo * 0.07 + scent * 0.014)
 }
 
 fn barrier(at: Vec2, patch: Patch) -> Rgb {
   grain = noise(at * 1.3) * 0.6 + noise(at * 3.7) * 0.4
-  rgb(0.62, 0.56, 0.5) * (0.16 + grain * 0.22 + exp(-abs(patch.barrier) * 3.5) * 0.7)
+  rgb(0.55, 0.62, 0.85) * (0.2 + grain * 0.2 + exp(-abs(patch.barrier) * 4) * 1.1)
 }

@@ -10,7 +10,7 @@ import ./palette
 import ./viewport { Viewport }
 
 const young_radius: F32 = 5.5
-const pruned_radius: F32 = 1.25
+const pruned_radius: F32 = 1.2
 const pruning_seconds: F32 = 11
 
 // `light` and `maturity` run from 0 to 1. The address only tints it.
@@ -52,11 +52,8 @@ pub fn gather(edit frame: Frame, all: gpu.Buffer<Arbor>, viewport: Viewport) -> 
   })
 }
 
-// Lays a gathered pixel over the trails, which are dimmed beneath it so that the picture is clear.
-pub fn over(trails: Rgb, gathered: Rgba) -> Rgb {
-  trails * mix(1, 0.4, smoothstep(0, 0.25, gathered.a))
-    + gathered.rgb() * (0.7 / (gathered.a + 0.06))
-}
+// The mean light of the arbors at a gathered pixel, which fades where they're sparse.
+pub fn glow(gathered: Rgba) -> Rgb { gathered.rgb() * (0.85 / (gathered.a + 0.16)) }
 
 // A dot on each landing place that has been taken.
 pub fn draw_synapses(edit pass: RenderPass, all: gpu.Buffer<Arbor>) {
@@ -65,7 +62,7 @@ pub fn draw_synapses(edit pass: RenderPass, all: gpu.Buffer<Arbor>) {
     :add,
     arbor => Quad.square(arbor.at, 0.36),
     (pixel, arbor) => {
-      color = palette.lit(arbor.address) * (0.018 + arbor.light * arbor.maturity * 0.22)
+      color = palette.lit(arbor.address) * (0.01 + arbor.light * arbor.maturity * 0.22)
       color.with_alpha(smoothstep(0.5, 0.15, (pixel.uv - 0.5).length()))
     },
   )

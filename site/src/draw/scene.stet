@@ -1,8 +1,8 @@
 // Puts the whole picture together, in layers from back to front.
 import browser
 import gpu
-import graphics { Extent, Frame, RenderPass, Sampler, Texture }
-import shading { Rgb, smoothstep, transparent }
+import graphics { Extent, Frame, RenderPass, Texture }
+import shading { smoothstep, transparent }
 import ../rules/lab { Lab }
 import ./eye
 import ./film
@@ -50,7 +50,7 @@ pub fn Scene.draw(edit self, canvas: HTMLCanvasElement, lab: Lab, brush: Ring?) 
   received = picture.gather(edit frame, arbors, @viewport)
   light = frame.render_to_texture(@ground.width, @ground.height, transparent, (edit pass) => {
     pass.camera = @viewport.camera
-    @draw_layers(edit pass, received)
+    @draw_layers(edit pass, received, arbors.size)
     picture.draw_synapses(edit pass, arbors)
     if lab.growth is some(growth) {
       specks.draw(edit pass, specks.all(growth, shown, lab.progress))
@@ -76,16 +76,22 @@ fn Scene.catch_up(edit self, lab: Lab) {
   if lab.growth is some(growth) { @trails.catch_up(growth.fibers, @viewport) }
 }
 
-fn Scene.draw_layers(self, edit pass: RenderPass, received: Texture) {
+// As more of the fibers connect, their trails dim on the sheet, so that the picture stands out.
+fn Scene.draw_layers(self, edit pass: RenderPass, received: Texture, connected: Size) {
   (tissue, strands) = (@ground, @trails.texture)
+  dimming = smoothstep(0, 1200, F32(connected)) * 0.65
   pass.fill(pixel => {
-    fibers = strands.sample(pixel.uv)
-    beneath = tissue.sample(pixel.uv).rgb() * (1 - fibers.a) + fibers.rgb() * 0.65
-    picture.over(beneath, received.sample(pixel.uv))
+    (base, fibers) = (tissue.sample(pixel.uv), strands.sample(pixel.uv))
+    beneath = base.rgb() * (1 - fibers.a) + fibers.rgb() * 0.7
+    beneath * (1 - dimming * base.a)
+      + picture.glow(received.sample(pixel.uv)) * smoothstep(0, 0.05, base.a)
   })
 }
 
 fn Scene.draw_brush(self, edit pass: RenderPass, lab: Lab, brush: Ring) {
-  if lab.growth is some(growth) { overlay.draw_traced(edit pass, growth.fibers, brush.at, @viewport.pixel) }
+  if lab.growth is some(growth) {
+    overlay.draw_traced(edit pass, growth.fibers, brush.at, @viewport.pixel)
+  }
+
   overlay.draw_rings(edit pass, [brush], @viewport.pixel)
 }

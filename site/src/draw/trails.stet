@@ -1,7 +1,7 @@
 // The fibers' trails. There are some 350,000 pieces in the end, so each is drawn only once, on a
 // texture that lasts.
 import gpu
-import graphics { Extent, RenderPass, Sampler, Texture }
+import graphics { Extent, RenderPass, Texture }
 import shading { Quad, Rgba, Vec2, abs, random, smoothstep, transparent }
 import ../rules/growth { Fiber }
 import ../rules/lab
@@ -39,7 +39,7 @@ pub fn Trails.catch_up(edit self, fibers: [Fiber], viewport: Viewport) {
     if @drawn[id] == fiber.trail.size { continue }
 
     // Most fibers are dim and a few are bright, so that single strands show in a thick bundle.
-    color = (palette.color_of(fiber.address()) * (0.2 + random(id).powi(6) * 2)).with_alpha(0.5)
+    color = (palette.color_of(fiber.address()) * (0.18 + random(id).powi(8) * 2.6)).with_alpha(0.5)
     add_pieces(edit pieces, fiber.trail[@drawn[id] - 1..], color)
     @drawn[id] = fiber.trail.size
   }
@@ -52,7 +52,9 @@ pub fn Trails.catch_up(edit self, fibers: [Fiber], viewport: Viewport) {
 }
 
 pub fn add_pieces(edit pieces: List<Piece>, points: [Vec2], color: Rgba) {
-  for k in 1..points.size { pieces.push(Piece { from: points[k - 1], to: points[k], color }) }
+  for k in 1..points.size {
+    pieces.push(Piece { from: points[k - 1], to: points[k], color })
+  }
 }
 
 pub fn draw_pieces(edit pass: RenderPass, pieces: [Piece], half_width: F32) {

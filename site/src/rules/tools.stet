@@ -2,10 +2,10 @@
 import ./tissue { Stroke, Tissue }
 
 pub table Tool | label: Str | radius: F32 | purpose: Str {
-  barrier | "Barrier" | 1.2 | "Paint a wall that no fiber can cross"
-  smear | "Smear" | 15 | "Drag the gradients out of shape"
-  cut | "Cut" | 4 | "Cut away a part of the sheet"
-  heal | "Heal" | 8 | "Put the tissue back as it was"
+  barrier      | "Barrier"  | 1.2         | "Paint a wall that no fiber can cross"
+  smear        | "Smear"    | 15          | "Drag the gradients out of shape"
+  cut          | "Cut"      | 4           | "Cut away a part of the sheet"
+  heal         | "Heal"     | 8           | "Put the tissue back as it was"
 }
 
 pub fn Tool.apply(self, edit tissue: Tissue, stroke: Stroke) {
