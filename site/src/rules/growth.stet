@@ -3,7 +3,7 @@ import random
 import shading { Vec2, mix, sqrt }
 import ./anatomy
 import ./crowd { Crowd }
-import ./lattice { cell_count }
+import ./lattice { Cell, cell_count }
 import ./senses
 import ./tip { Nature, Tip }
 import ./tissue { Tissue }
@@ -52,6 +52,22 @@ pub type Growth {
   pub readonly fibers: List<Fiber>,
   pub readonly time: F32 = 0,
 }
+  claim @wiring.places.size == @fibers.size and @wiring.capacities.size == cell_count
+  // The wiring has a connection for just those fibers that have landed, right where each tip is.
+  claim every id, fiber in @fibers { fiber.is_wired_to(@wiring.places[id]) }
+  // A cell of the open sheet can take two fibers, and any other cell none.
+  claim every cell, patch in @tissue.patches {
+    @wiring.capacities[cell] == (if patch.is_sheet() and not patch.is_barrier() { 2 } else { 0 })
+  }
+
+spec fn Fiber.is_wired_to(self, place: Size?) -> Bool {
+  if @stage is :landed(_) { place == @tip.cell } else { place is none }
+}
+
+// A tip moves no farther than the next cell, and never into a barrier.
+spec fn is_fair_move(tissue: Tissue, from: Cell, to: Cell) -> Bool {
+  to == from or (lattice.are_near(from, to) and not tissue.patches[to].is_barrier())
+}
 
 pub fn Growth.new(take tissue: Tissue, fiber_count: Size, seed: Int) -> Growth {
   var rng = random.new(seed)
@@ -67,6 +83,14 @@ pub fn Growth.new(take tissue: Tissue, fiber_count: Size, seed: Int) -> Growth {
 pub fn Growth.is_over(self) -> Bool { @fibers.all(fiber => fiber.stage is :landed(_) | :withered) }
 
 pub fn Growth.step(edit self, minds_crowds: Bool) {
+  claim @fibers.size == old @fibers.size and identical(@tissue, old @tissue)
+  claim every id, before in old @fibers {
+    is_fair_move(@tissue, before.tip.cell, @fibers[id].tip.cell)
+  }
+
+  // A fiber that has connected keeps that one connection.
+  claim every id, landing in old @wiring.places { landing is none or @wiring.places[id] == landing }
+
   @time += tip.step_seconds
   if @is_over() { return }
 
