@@ -2,7 +2,7 @@
 import gpu
 import graphics { RenderPass }
 import shading {
-  Rgb, Vec2, abs, exp, floor, fract, noise, rgb, saturate, sin, smoothstep, vec2, white,
+  Rgb, Vec2, abs, exp, fract, noise, rgb, saturate, sin, smoothstep, vec2, white,
 }
 import ../rules/anatomy
 import ../rules/lattice
@@ -14,7 +14,7 @@ pub fn draw(edit pass: RenderPass, ground: Tissue, pixel_size: F32) {
   patches = gpu.Buffer.of(ground.patches)
   pass.fill_with_alpha(:replace, pixel => {
     at = pixel.position_2d()
-    patch = patch_at(patches.items(), at)
+    patch = tissue.patch_at(patches.items(), at)
     lines = max(
       contour(patch.chemicals.x, pixel.width_of(_ => patch.chemicals.x)),
       contour(patch.chemicals.y, pixel.width_of(_ => patch.chemicals.y)),
@@ -25,21 +25,6 @@ pub fn draw(edit pass: RenderPass, ground: Tissue, pixel_size: F32) {
       .mix(barrier(at, patch), smoothstep(-pixel_size, pixel_size, patch.barrier))
       .with_alpha(saturate(min(patch.sheet / 8, -patch.barrier / tissue.barrier_reach)))
   })
-}
-
-// Blends the patches in the two rows of cells that a point lies between.
-fn patch_at(patches: [Patch], at: Vec2) -> Patch {
-  rows_down = at.y / lattice.row_height
-  row = floor(rows_down).to_int_clamped(0, lattice.rows - 2)
-  (upper, lower) = (patch_in_row(patches, row, at.x), patch_in_row(patches, row + 1, at.x))
-  upper + (lower - upper) * saturate(rows_down - F32(row))
-}
-
-fn patch_in_row(patches: [Patch], row: Int, x: F32) -> Patch {
-  along = x - F32(row % 2) * 0.5
-  column = floor(along).to_int_clamped(0, lattice.columns - 2)
-  (left, right) = (patches[lattice.cell_in(column, row)], patches[lattice.cell_in(column + 1, row)])
-  left + (right - left) * saturate(along - F32(column))
 }
 
 // Lines join the points where a chemical has the same level, as on a map of hills. `change` is how

@@ -1,5 +1,5 @@
 // The ground that the fibers grow over, and the ways in which the student can alter it.
-import shading { Vec2, direction, saturate, smoothstep }
+import shading { Vec2, direction, floor, saturate, smoothstep }
 import ./anatomy
 import ./lattice { cell_count }
 
@@ -114,14 +114,19 @@ pub fn Tissue.heal(edit self, stroke: Stroke, radius: F32) {
   })
 }
 
-// The levels of A and B at any point, going by how they slope around the cell that it's in.
-pub fn Tissue.chemicals_at(self, at: Vec2) -> Vec2 {
-  cell = lattice.cell_near(at)
-  offset = (at - lattice.center(cell)).map(part => part.clamp(-0.5, 0.5))
-  var levels = @patches[cell].chemicals
-  for side, way in lattice.directions {
-    levels += @patches[lattice.neighbor(cell, side)].chemicals * (way.dot(offset) / 3)
-  }
+pub fn Tissue.chemicals_at(self, at: Vec2) -> Vec2 { patch_at(@patches, at).chemicals }
 
-  levels
+// Blends the patches in the two rows of cells that a point lies between.
+pub fn patch_at(patches: [Patch], at: Vec2) -> Patch {
+  rows_down = at.y / lattice.row_height
+  row = floor(rows_down).to_int_clamped(0, lattice.rows - 2)
+  (upper, lower) = (patch_in_row(patches, row, at.x), patch_in_row(patches, row + 1, at.x))
+  upper + (lower - upper) * saturate(rows_down - F32(row))
+}
+
+fn patch_in_row(patches: [Patch], row: Int, x: F32) -> Patch {
+  along = x - F32(row % 2) * 0.5
+  column = floor(along).to_int_clamped(0, lattice.columns - 2)
+  (left, right) = (patches[lattice.cell_in(column, row)], patches[lattice.cell_in(column + 1, row)])
+  left + (right - left) * saturate(along - F32(column))
 }

@@ -56,3 +56,16 @@ test "a graft that's turned by a quarter has at its bottom what was on its right
   was_right = Tissue().chemicals_at(middle + vec2(10, 0))
   expect (tissue.chemicals_at(middle + vec2(0, 10)) - was_right).length() < 0.001
 }
+
+test "a long, slow scribble only mixes the levels that were there" {
+  set_time_limit(60s)
+  var tissue = Tissue()
+  for k in 0..1000 {
+    (from, to) = (direction(F32(k) * 0.1) * 6, direction(F32(k + 1) * 0.1) * 6)
+    tissue.smear(Stroke { from: middle + from, to: middle + to }, 15)
+  }
+
+  for cell, patch in tissue.patches {
+    if (lattice.center(cell) - middle).length() < 25 { expect patch.chemicals.length() < 0.75 }
+  }
+}
