@@ -236,3 +236,12 @@ test "the growth and its trails outlast a lost GPU" {
   expect counts(tab).growing > before
   expect levels_below(tab, above_nerve, 6).median > 60
 }
+
+test "if tips don't avoid crowds, those that keep their match on half a sheet aren't displaced" {
+  set_time_limit(10m)
+  tab = open_world()
+  tab.set_gpu_drawing(false)
+  for control in ["Avoid crowds", "Half removed", "Fast"] { tab.click(control) }
+  wait(12s)
+  expect 2300 < counts(tab).in_place < 2700
+}

@@ -1,6 +1,7 @@
 import shading { vec2 }
 import ./census { Census }
 import ./tissue { Stroke }
+import ./tools { Tool }
 
 fn grown(ground: Tissue, fiber_count: Size, minds_crowds: Bool = true) -> Growth {
   var growth = Growth(ground, fiber_count, 1)
@@ -60,4 +61,42 @@ test "a trail runs without a gap from a fiber's cell in the eye to its landing p
     expect (fiber.trail[fiber.trail.size - 1] - lattice.center(place)).length() < 0.6
     for k in 1..fiber.trail.size { expect (fiber.trail[k] - fiber.trail[k - 1]).length() < 2 }
   }
+}
+
+// A stroke whose ends can be anywhere in the world, or a little outside it.
+data Scribble { tool: Tool, from: (u8, u8), to: (u8, u8) }
+
+// Small numbers are generated most often, so they stand for the middle of the sheet.
+fn in_world(point: (u8, u8)) -> Vec2 {
+  (vec2(F32(point.0 +% 180), F32(point.1 +% 128)) / 255 * 1.2 - 0.1) * lattice.size
+}
+
+// Growth has to end within a minute, with each tip by its own cell and outside any barrier.
+fn expect_sound_growth(scribbles: [Scribble], minds_crowds: Bool) {
+  var ground = Tissue()
+  for scribble in scribbles {
+    scribble.tool.apply(edit ground, Stroke {
+      from: in_world(scribble.from),
+      to: in_world(scribble.to),
+    })
+  }
+
+  growth = grown(ground, 30, minds_crowds)
+  expect growth.time < 60
+  for fiber in growth.fibers {
+    expect (fiber.tip.position() - lattice.center(fiber.tip.cell)).length() < 1
+    expect not ground.patches[fiber.tip.cell].is_barrier()
+  }
+}
+
+test "growth is sound whatever is painted" (scribbles: [Scribble; 5], minds_crowds: Bool) {
+  set_time_limit(120s)
+  expect_sound_growth(scribbles, minds_crowds)
+}
+
+test "a tip that races along a slanting wall doesn't outrun its cell" {
+  smear = Scribble { tool: :smear, from: (211, 11), to: (96, 176) }
+  pillar = Scribble { tool: :barrier, from: (0, 0), to: (0, 0) }
+  wall = Scribble { tool: :barrier, from: (93, 150), to: (210, 10) }
+  expect_sound_growth([smear, pillar, wall], true)
 }

@@ -121,8 +121,10 @@ fn Tip.creep(edit self, shift: Vec2, is_open: [Bool; 6]) {
 
   if way_out is some(side) {
     @cell = lattice.neighbor(@cell, side)
-    @offset -= lattice.directions[side]
+
+    // A long step past a corner could leave the tip well outside its new cell too.
+    @offset = limit(@offset - lattice.directions[side], 0.85)
   }
 }
 
-fn limit(velocity: Vec2, speed: F32) -> Vec2 { velocity * (speed / max(velocity.length(), speed)) }
+fn limit(vector: Vec2, length: F32) -> Vec2 { vector * (length / max(vector.length(), length)) }
