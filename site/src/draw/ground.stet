@@ -1,9 +1,7 @@
 // The tissue: the sheet with its gradients and landing places, the barriers, and the dark around.
 import gpu
 import graphics { RenderPass }
-import shading {
-  Rgb, Vec2, abs, exp, fract, noise, rgb, saturate, sin, smoothstep, vec2, white,
-}
+import shading { Rgb, Vec2, abs, exp, fract, noise, rgb, saturate, sin, smoothstep, vec2, white }
 import ../rules/anatomy
 import ../rules/lattice
 import ../rules/tissue { Patch, Tissue }
