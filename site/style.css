@@ -55,6 +55,11 @@ footer h2 { margin: 0 0 0.25rem 0.6rem; }
 
 @keyframes beckon { to { background: white; } }
 
+/* This keeps the toolbar to one row on a small laptop. */
+@media (701px <= width <= 1400px) {
+  .choices button, .choices label { padding-inline: 0.42rem; font-size: 12px; }
+}
+
 @media (max-width: 700px) {
   main > header { flex-direction: column; padding: 0.6rem 1rem 0; }
   h1 { font-size: 1.25rem; }

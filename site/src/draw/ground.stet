@@ -46,15 +46,13 @@ fn distance_to_place(at: Vec2) -> F32 {
   min(even.length(), odd.length())
 }
 
-// A dashed outline remains where the sheet has been cut away, and a faint band shows the scent that
-// leads to it.
+// A dashed outline remains where the sheet has been cut away.
 fn surroundings(at: Vec2, patch: Patch) -> Rgb {
   offset = at - anatomy.sheet_center
   dashes = smoothstep(0, 0.4, sin(offset.y.atan2(offset.x) * 90))
   outline = smoothstep(0.22, 0.05, abs(anatomy.depth_in_sheet(at))) * dashes
   halo = exp(-abs(patch.sheet) * 1.6) * smoothstep(-3, -1, patch.sheet)
-  scent = exp(-abs(at.x - patch.scent)) * smoothstep(30, 12, abs(at.x - 74))
-  palette.night + rgb(0.3, 0.36, 0.7) * (outline * 0.2 + halo * 0.07 + scent * 0.014)
+  palette.night + rgb(0.3, 0.36, 0.7) * (outline * 0.2 + halo * 0.07)
 }
 
 fn barrier(at: Vec2, patch: Patch) -> Rgb {

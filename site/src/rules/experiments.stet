@@ -19,7 +19,7 @@ pub table Experiment | label: Str {
 
 pub table explanation(experiment: Experiment) -> Str {
   :untouched => "Two chemicals, A and B, rise across the sheet. Each fiber seeks the mix of its own color."
-  :half      => "Half the fibers have lost their match. Crowding can squeeze them all onto what's left."
+  :half      => "Half the fibers have lost their match. Crowding can squeeze the whole map onto what's left."
   :scars     => "Some fibers feel their way around a barrier. Others give up, and land in the wrong place."
   :whirlpool => "Both gradients have been stirred, and the fibers follow them faithfully."
   :graft     => "A disc of the sheet has been given a quarter turn, chemicals and all."
