@@ -229,11 +229,13 @@ test "on a phone the eye is above the brain, and the fish is still the right way
 test "the growth and its trails outlast a lost GPU" {
   set_time_limit(10m)
   tab = open_world()
-  skip(tab, 4s)
-  before = counts(tab).growing
+
+  // By now the last tips have left the nerve, so only trails can color it.
+  skip(tab, 14s)
+  before = counts(tab).in_place
   tab.lose_gpu(missing_for: 1s)
   wait(2500ms)
-  expect counts(tab).growing > before
+  expect counts(tab).in_place > before
   expect levels_below(tab, above_nerve, 6).median > 60
 }
 
