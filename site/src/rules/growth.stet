@@ -69,6 +69,10 @@ spec fn is_fair_move(tissue: Tissue, from: Cell, to: Cell) -> Bool {
   to == from or (lattice.are_near(from, to) and not tissue.patches[to].is_barrier())
 }
 
+spec fn Fiber.is_moving_at(self, time: F32) -> Bool {
+  @stage is :growing or (@stage is :waiting(until) and until <= time)
+}
+
 pub fn Growth.new(take tissue: Tissue, fiber_count: Size, seed: Int) -> Growth {
   var rng = random.new(seed)
   capacities = tissue.capacities()
@@ -84,8 +88,19 @@ pub fn Growth.is_over(self) -> Bool { @fibers.all(fiber => fiber.stage is :lande
 
 pub fn Growth.step(edit self, minds_crowds: Bool) {
   claim @fibers.size == old @fibers.size and identical(@tissue, old @tissue)
+  claim identical(@time, old @time + tip.step_seconds)
   claim every id, before in old @fibers {
     is_fair_move(@tissue, before.tip.cell, @fibers[id].tip.cell)
+  }
+
+  // A moving tip steers by the switch and by what it sensed from its own cell. The rest keep still.
+  claim every id, before in old @fibers {
+    if before.is_moving_at(@time) {
+      felt = senses.sense(@tissue, old @crowd, before.tip.cell)
+      identical(@fibers[id].tip, before.tip.advanced(felt, minds_crowds))
+    } else {
+      identical(@fibers[id], before)
+    }
   }
 
   // A fiber that has connected keeps that one connection.

@@ -67,6 +67,13 @@ pub fn Tip.advance(edit self, senses: Senses, minds_crowds: Bool) {
   @creep(@velocity * step_seconds, senses.is_open)
 }
 
+// What `advance` makes of a tip, for use in claims.
+pub fn Tip.advanced(self, senses: Senses, minds_crowds: Bool) -> Tip {
+  var next = self
+  next.advance(senses, minds_crowds)
+  next
+}
+
 // This rises from 0 to 1 while a tip is ready to land, but finds no room.
 fn Tip.desperation(self) -> F32 { saturate((@time_on_sheet - @nature.patience) / 14) }
 
@@ -128,3 +135,19 @@ fn Tip.creep(edit self, shift: Vec2, is_open: [Bool; 6]) {
 }
 
 fn limit(vector: Vec2, length: F32) -> Vec2 { vector * (length / max(vector.length(), length)) }
+
+// A tip can't steer by knowing where it is. Put in any other cell and given the same senses, it
+// would set off the same way.
+pub proof fn steering_ignores_position(
+  tip: Tip,
+  cell: Cell,
+  last_position: Vec2,
+  senses: Senses,
+  minds_crowds: Bool,
+) {
+  spec moved = Tip { ..tip, cell, last_position }
+  claim identical(
+    tip.advanced(senses, minds_crowds).velocity,
+    moved.advanced(senses, minds_crowds).velocity,
+  )
+}
