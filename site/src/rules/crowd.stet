@@ -30,10 +30,14 @@ pub fn Crowd.pressure_beside(self, cell: Cell, other: Cell) -> F32 {
 
 // For each cell, `loads` counts the fibers that have landed and `tips` those that are passing.
 pub fn Crowd.step(edit self, capacities: [Size], loads: [Size], tips: [Size]) {
+  require capacities.size == cell_count and loads.size == cell_count and tips.size == cell_count
+
+  claim every cell: Cell {
+    identical(@spots[cell], (old self).next_spot(cell, capacities[cell], loads[cell], tips[cell]))
+  }
+
   pressures = List.filled_by(cell_count, cell => {
-    if capacities[cell] == 0 { return F32(0) }
-    excess = F32(loads[cell]) + F32(tips[cell]) - F32(capacities[cell]) * comfort
-    max(@mean_pressure_around(cell) + excess * build_up, 0)
+    @next_pressure(cell, capacities[cell], loads[cell], tips[cell])
   })
 
   for cell in 0..cell_count {
@@ -42,8 +46,42 @@ pub fn Crowd.step(edit self, capacities: [Size], loads: [Size], tips: [Size]) {
   }
 }
 
+// What a step makes of one cell.
+pub spec fn Crowd.next_spot(self, cell: Cell, capacity: Size, load: Size, tips: Size) -> Spot {
+  Spot {
+    is_place: @spots[cell].is_place,
+    has_room: load < capacity,
+    pressure: @next_pressure(cell, capacity, load, tips),
+  }
+}
+
+fn Crowd.next_pressure(self, cell: Cell, capacity: Size, load: Size, tips: Size) -> F32 {
+  if capacity == 0 { return 0 }
+  excess = F32(load) + F32(tips) - F32(capacity) * comfort
+  max(@mean_pressure_around(cell) + excess * build_up, 0)
+}
+
 fn Crowd.mean_pressure_around(self, cell: Cell) -> F32 {
   var sum = @spots[cell].pressure
   for side in 0..6 { sum += @pressure_beside(cell, lattice.neighbor(cell, side)) }
   sum / 7
+}
+
+// In a step, crowding seeps no farther than the next cell.
+pub proof fn seepage_is_local(
+  crowd: Crowd,
+  other: Crowd,
+  cell: Cell,
+  capacity: Size,
+  load: Size,
+  tips: Size,
+) {
+  require every near: Cell {
+    if lattice.are_near(cell, near) { identical(crowd.spots[near], other.spots[near]) }
+  }
+
+  claim identical(
+    crowd.next_spot(cell, capacity, load, tips),
+    other.next_spot(cell, capacity, load, tips),
+  )
 }

@@ -73,6 +73,20 @@ spec fn Fiber.is_moving_at(self, time: F32) -> Bool {
   @stage is :growing or (@stage is :waiting(until) and until <= time)
 }
 
+// A moving tip steers by the switch and by what it senses from its own cell. The rest keep still.
+spec fn is_steered(
+  before: Fiber,
+  after: Fiber,
+  tissue: Tissue,
+  crowd: Crowd,
+  time: F32,
+  minds_crowds: Bool,
+) -> Bool {
+  if not before.is_moving_at(time) { return identical(after, before) }
+  felt = senses.sense(tissue, crowd, before.tip.cell)
+  identical(after.tip, before.tip.advanced(felt, minds_crowds))
+}
+
 pub fn Growth.new(take tissue: Tissue, fiber_count: Size, seed: Int) -> Growth {
   var rng = random.new(seed)
   capacities = tissue.capacities()
@@ -86,6 +100,10 @@ pub fn Growth.new(take tissue: Tissue, fiber_count: Size, seed: Int) -> Growth {
 
 pub fn Growth.is_over(self) -> Bool { @fibers.all(fiber => fiber.stage is :landed(_) | :withered) }
 
+pub spec fn tips_growing_in(cell: Cell, fibers: [Fiber]) -> Size {
+  fibers.count(fiber => fiber.stage is :growing and fiber.tip.cell == cell)
+}
+
 pub fn Growth.step(edit self, minds_crowds: Bool) {
   claim @fibers.size == old @fibers.size and identical(@tissue, old @tissue)
   claim identical(@time, old @time + tip.step_seconds)
@@ -93,24 +111,41 @@ pub fn Growth.step(edit self, minds_crowds: Bool) {
     is_fair_move(@tissue, before.tip.cell, @fibers[id].tip.cell)
   }
 
-  // A moving tip steers by the switch and by what it sensed from its own cell. The rest keep still.
   claim every id, before in old @fibers {
-    if before.is_moving_at(@time) {
-      felt = senses.sense(@tissue, old @crowd, before.tip.cell)
-      identical(@fibers[id].tip, before.tip.advanced(felt, minds_crowds))
-    } else {
-      identical(@fibers[id], before)
-    }
+    is_steered(before, @fibers[id], @tissue, old @crowd, @time, minds_crowds)
   }
 
   // A fiber that has connected keeps that one connection.
   claim every id, landing in old @wiring.places { landing is none or @wiring.places[id] == landing }
+
+  // The crowding in a cell builds from the fibers that are really there.
+  claim if not (old self).is_over() {
+    every cell: Cell {
+      (capacity, load) = (@wiring.capacities[cell], @wiring.loads[cell])
+      identical(
+        @crowd.spots[cell],
+        (old @crowd).next_spot(cell, capacity, load, tips_growing_in(cell, @fibers)),
+      )
+    }
+  }
 
   @time += tip.step_seconds
   if @is_over() { return }
 
   var tips_in: List<Size> = List.filled(cell_count, 0)
   for id in 0..@fibers.size {
+    invariant every k in id..@fibers.size { identical(@fibers[k], (old @fibers)[k]) }
+    invariant every k in 0..id {
+      is_fair_move(@tissue, (old @fibers)[k].tip.cell, @fibers[k].tip.cell)
+    }
+
+    invariant every k in 0..id {
+      is_steered((old @fibers)[k], @fibers[k], @tissue, @crowd, @time, minds_crowds)
+    }
+
+    invariant every cell: Cell { tips_in[cell] == tips_growing_in(cell, @fibers[..id]) }
+
+    spec done = @fibers[..id]
     edit fiber = @fibers[id]
     if fiber.stage is :waiting(until) and until <= @time { fiber.stage = :growing }
     if fiber.stage is not :growing { continue }
@@ -125,6 +160,7 @@ pub fn Growth.step(edit self, minds_crowds: Bool) {
     }
 
     fiber.extend_trail()
+    prove identical(@fibers[..id + 1], done + [@fibers[id]])
   }
 
   @crowd.step(@wiring.capacities, @wiring.loads, tips_in)

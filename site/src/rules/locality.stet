@@ -1,6 +1,7 @@
 // Proofs that nothing acts at a distance. Each takes a real step in two worlds that are alike
 // around one spot, however they differ elsewhere. The page never calls these.
-import ./growth { Growth }
+import ./crowd
+import ./growth { Growth, tips_growing_in }
 import ./lattice { Cell }
 import ./senses
 
@@ -25,4 +26,27 @@ pub fn steering_is_local(edit one: Growth, edit other: Growth, id: Size, minds_c
   proof senses.senses_are_local(one.tissue, one.crowd, other.tissue, other.crowd, cell)
   one.step(minds_crowds)
   other.step(minds_crowds)
+}
+
+// The crowding in a cell comes only from the fibers that are in it, and from the crowding that was
+// near it a step ago. So a distant crush takes a step to cross each cell on its way to a tip.
+pub fn crowding_is_local(edit one: Growth, edit other: Growth, cell: Cell, minds_crowds: Bool) {
+  proved require not one.is_over() and not other.is_over()
+  proved require are_alike_around(one, other, cell)
+
+  claim if one.wiring.loads[cell] == other.wiring.loads[cell]
+      and tips_growing_in(cell, one.fibers) == tips_growing_in(cell, other.fibers) {
+    identical(one.crowd.spots[cell], other.crowd.spots[cell])
+  }
+
+  one.step(minds_crowds)
+  other.step(minds_crowds)
+  proof crowd.seepage_is_local(
+    old one.crowd,
+    old other.crowd,
+    cell,
+    one.wiring.capacities[cell],
+    one.wiring.loads[cell],
+    tips_growing_in(cell, one.fibers),
+  )
 }
