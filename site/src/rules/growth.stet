@@ -87,7 +87,21 @@ spec fn is_steered(
   identical(after.tip, before.tip.advanced(felt, minds_crowds))
 }
 
+// A fiber that has moved lands only if it's ready, and then only a full cell turns it away. It
+// withers only of old age.
+spec fn Fiber.has_fair_fate(self, wiring: Wiring, time: F32) -> Bool {
+  require wiring.capacities.size == cell_count
+
+  if @stage is :landed(at) { return @tip.is_ready() and identical(at, time) }
+  is_full = wiring.loads[@tip.cell] == wiring.capacities[@tip.cell]
+  (is_full or not @tip.is_ready())
+    and if @tip.age > tip.lifetime { @stage is :withered } else { @stage is :growing }
+}
+
 pub fn Growth.new(take tissue: Tissue, fiber_count: Size, seed: Int) -> Growth {
+  claim identical(result.tissue, tissue) and result.fibers.size == fiber_count
+  claim every landing in result.wiring.places { landing is none }
+
   var rng = random.new(seed)
   capacities = tissue.capacities()
   Growth {
@@ -115,8 +129,12 @@ pub fn Growth.step(edit self, minds_crowds: Bool) {
     is_steered(before, @fibers[id], @tissue, old @crowd, @time, minds_crowds)
   }
 
+  claim every id, before in old @fibers {
+    if before.is_moving_at(@time) { @fibers[id].has_fair_fate(@wiring, @time) }
+  }
+
   // A fiber that has connected keeps that one connection.
-  claim every id, landing in old @wiring.places { landing is none or @wiring.places[id] == landing }
+  claim @wiring.extends(old @wiring)
 
   // The crowding in a cell builds from the fibers that are really there.
   claim if not (old self).is_over() {
@@ -136,32 +154,46 @@ pub fn Growth.step(edit self, minds_crowds: Bool) {
   for id in 0..@fibers.size {
     invariant every k in id..@fibers.size { identical(@fibers[k], (old @fibers)[k]) }
     invariant every k in 0..id {
-      is_fair_move(@tissue, (old @fibers)[k].tip.cell, @fibers[k].tip.cell)
+      is_steered((old @fibers)[k], @fibers[k], @tissue, @crowd, @time, minds_crowds)
     }
 
     invariant every k in 0..id {
-      is_steered((old @fibers)[k], @fibers[k], @tissue, @crowd, @time, minds_crowds)
+      if (old @fibers)[k].is_moving_at(@time) { @fibers[k].has_fair_fate(@wiring, @time) }
     }
 
     invariant every cell: Cell { tips_in[cell] == tips_growing_in(cell, @fibers[..id]) }
 
     spec done = @fibers[..id]
-    edit fiber = @fibers[id]
-    if fiber.stage is :waiting(until) and until <= @time { fiber.stage = :growing }
-    if fiber.stage is not :growing { continue }
-
-    fiber.tip.advance(senses.sense(@tissue, @crowd, fiber.tip.cell), minds_crowds)
-    if fiber.tip.is_ready() and @wiring.connect(id, fiber.tip.cell) {
-      fiber.stage = :landed(@time)
-    } else if fiber.tip.age > tip.lifetime {
-      fiber.stage = :withered
-    } else {
-      tips_in[fiber.tip.cell] += 1
-    }
-
-    fiber.extend_trail()
+    @step_fiber(id, minds_crowds)
+    if @fibers[id].stage is :growing { tips_in[@fibers[id].tip.cell] += 1 }
     prove identical(@fibers[..id + 1], done + [@fibers[id]])
   }
 
   @crowd.step(@wiring.capacities, @wiring.loads, tips_in)
+}
+
+fn Growth.step_fiber(edit self, id: Size, minds_crowds: Bool) {
+  proved require id < @fibers.size
+
+  spec before = (old @fibers)[id]
+  claim identical(self, Growth { ..old self, wiring: @wiring, fibers: @fibers })
+  claim @fibers.size == old @fibers.size
+  claim every other, fiber in old @fibers { other == id or identical(@fibers[other], fiber) }
+  claim @wiring.extends(old @wiring)
+  claim is_fair_move(@tissue, before.tip.cell, @fibers[id].tip.cell)
+  claim is_steered(before, @fibers[id], @tissue, @crowd, @time, minds_crowds)
+  claim if before.is_moving_at(@time) { @fibers[id].has_fair_fate(@wiring, @time) }
+
+  edit fiber = @fibers[id]
+  if fiber.stage is :waiting(until) and until <= @time { fiber.stage = :growing }
+  if fiber.stage is not :growing { return }
+
+  fiber.tip.advance(senses.sense(@tissue, @crowd, fiber.tip.cell), minds_crowds)
+  if fiber.tip.is_ready() and @wiring.connect(id, fiber.tip.cell) {
+    fiber.stage = :landed(@time)
+  } else if fiber.tip.age > tip.lifetime {
+    fiber.stage = :withered
+  }
+
+  fiber.extend_trail()
 }

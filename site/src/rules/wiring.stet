@@ -32,6 +32,14 @@ pub fn Wiring.new(fiber_count: Size, take capacities: List<Size>) -> Wiring {
 
 pub fn Wiring.has_room(self, place: Size) -> Bool { @loads[place] < @capacities[place] }
 
+// Every connection of the earlier wiring is still there, so no place has gained any room.
+pub spec fn Wiring.extends(self, earlier: Wiring) -> Bool {
+  @places.size == earlier.places.size
+    and @capacities == earlier.capacities
+    and (every fiber, landing in earlier.places { landing is none or @places[fiber] == landing })
+    and every place, load in earlier.loads { @loads[place] >= load }
+}
+
 // Returns false, and changes nothing, if the fiber has connected before or the place is full.
 pub fn Wiring.connect(edit self, fiber: Size, place: Size) -> Bool {
   require fiber < @places.size and place < @capacities.size
@@ -42,7 +50,7 @@ pub fn Wiring.connect(edit self, fiber: Size, place: Size) -> Bool {
   claim every other in 0..@places.size { other == fiber or @places[other] == (old @places)[other] }
 
   // A connection that has formed is never moved or broken.
-  claim every other, landing in old @places { landing is none or @places[other] == landing }
+  claim @extends(old self)
 
   if @places[fiber] is not none or not @has_room(place) { return false }
   @places[fiber] = place
