@@ -3,6 +3,8 @@ import test_tabs { BrowserTab, TestColor, css, open_blank_tab, open_tab, wait }
 import ./draw/viewport { Viewport }
 import ./rules/anatomy
 import ./rules/census { Census }
+import ./rules/slides { Slide }
+import ./rules/tools { Tool }
 
 // The GPU is drawn in software here, so each test that opens it asks for more time.
 with test_tabs
@@ -159,6 +161,27 @@ test "pausing stops the growth, and regrowing starts it again from the beginning
   tab.click("Regrow")
   wait(1s)
   expect 0 < counts(tab).growing < paused.growing / 4
+}
+
+test "slides, a doodle, the switch and a choice of tool all leave the wiring as it is" {
+  set_time_limit(10m)
+  tab = open_world()
+  tab.set_gpu_drawing(false)
+  tab.click("Fast")
+  wait(4s)
+  tab.click("Pause")
+  paused = counts(tab)
+  expect paused.in_place > 0
+
+  drag(tab, anatomy.eye_center, anatomy.sheet_center)
+  expect counts(tab) == paused
+  for control in Slide.all.map(slide => slide.label)
+      + Tool.all.map(tool => tool.label)
+      + ["Avoid crowds"] {
+    tab.click(control)
+    wait(200ms)
+    expect counts(tab) == paused
+  }
 }
 
 test "painting a barrier clears the fibers, and waits for Grow" {

@@ -23,6 +23,8 @@ pub var census = Census {}
 pub var slide = Slide.fish
 
 pub fn ask(request: Request) {
+  claim identical(@requests, old @requests + [request])
+
   if request is :run(chosen) { @experiment = chosen }
   if request is :alter(_, _) { @experiment = none }
   if request is :grow | :run(_) and @pace == :paused { @pace = :normal }
@@ -34,6 +36,11 @@ pub fn set_minds_crowds(is_on: Bool) { @minds_crowds = is_on }
 
 // Passes on what has been asked since the last frame, moves the Lab on, and reads its state back.
 pub fn drive(edit lab: Lab, seconds: F32) {
+  // A frame keeps every connection, unless the student has asked for new tissue or a new nerve.
+  claim if (old @requests).all(request => request is :show(_) | :doodle(_)) {
+    lab.keeps_wiring_of(old lab)
+  }
+
   for request in replace(edit @requests, []) { lab.handle(request) }
   lab.advance(seconds * @pace.factor, @minds_crowds)
 

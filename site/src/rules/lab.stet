@@ -22,14 +22,36 @@ pub type Lab {
   pub readonly progress: F32 = 0,
   pub readonly time: F64 = 0,
 }
+  // The fibers grow over the very tissue that the student sees, one from each of the eye's cells.
+  claim if @growth is some(growth) {
+    identical(growth.tissue, @tissue) and growth.fibers.size == fiber_count
+  }
 
 pub fn Lab.new() -> Lab { Lab { retina: Retina(fiber_count), tissue: Tissue() } }
 
+spec fn Lab.has_new_nerve(self) -> Bool {
+  @growth is some(growth) and every landing in growth.wiring.places { landing is none }
+}
+
+// Whether the earlier nerve is still there, with every connection that it had.
+pub spec fn Lab.keeps_wiring_of(self, earlier: Lab) -> Bool {
+  before = earlier.growth else return @growth is none
+  @growth is some(growth) and growth.wiring.extends(before.wiring)
+}
+
 pub fn Lab.handle(edit self, request: Request) {
+  claim match request {
+    // What the eye is shown makes no difference to anything else.
+    :show(_) | :doodle(_) => identical(self, Lab { ..old self, retina: @retina })
+    :grow => @has_new_nerve() and identical(@tissue, old @tissue) and @edition > old @edition
+    :run(_) => @has_new_nerve() and @edition > old @edition
+    :alter(_, _) => @growth is none and @edition > old @edition
+  }
+
   match request {
     :grow => @grow()
     :run(experiment) => {
-      @tissue = experiment.prepare()
+      (@tissue, @growth) = (experiment.prepare(), none)
       @grow()
     }
     :alter(tool, stroke) => @alter(tool, stroke)
@@ -51,6 +73,12 @@ fn Lab.alter(edit self, tool: Tool, stroke: Stroke) {
 }
 
 pub fn Lab.advance(edit self, seconds: F32, minds_crowds: Bool) {
+  claim @keeps_wiring_of(old self)
+  claim identical(self, Lab { ..old self, growth: @growth, progress: @progress, time: @time })
+
+  // The tips get the student's switch as it is, so it can't bring them news from afar.
+  claim before Growth.step(_, switch) { switch == minds_crowds }
+
   @time += seconds
   @progress += seconds / tip.step_seconds
   while @progress >= 1 {

@@ -23,3 +23,16 @@ test "what the eye is shown makes no difference to how the fibers grow" {
   doodling.advance(10, true)
   expect watching.growth == doodling.growth
 }
+
+test "no slide disturbs a nerve that has begun to connect" {
+  set_time_limit(60s)
+  var lab = Lab()
+  lab.handle(:grow)
+  lab.advance(12, true)
+  before = copy lab.growth
+  expect before is some(growth) and growth.wiring.loads.sum() > 0
+  for slide in Slide.all {
+    lab.handle(:show(slide))
+    expect lab.retina.slide == slide and lab.growth == before
+  }
+}
