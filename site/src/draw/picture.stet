@@ -16,10 +16,40 @@ const pruning_seconds: F32 = 11
 // `light` and `maturity` run from 0 to 1. The address only tints it.
 pub data Arbor { at: Vec2, address: Vec2, light: F32, maturity: F32 }
 
+spec fn connection_count(places: [Size?]) -> Int { places.count(landing => landing is not none) }
+
+// An arbor sits on its landing place, with the mean light of all the fibers that are connected
+// there, dark ones too.
+spec fn Arbor.shows(self, place: Size, places: [Size?], shown: [Light]) -> Bool {
+  total = wiring.carried(places, shown, place, shown.size)
+  sharing = places.count(landing => landing == place)
+  identical(@at, lattice.center(place)) and identical(@light, F32(total) / (F32(sharing) * 255))
+}
+
 pub fn arbors(growth: Growth, shown: [Light]) -> List<Arbor> {
+  require shown.size == growth.fibers.size
+
+  // There's one arbor for each connection, in the fibers' order, and no other.
+  spec places = growth.wiring.places
+  claim result.size == connection_count(places)
+  claim every id, landing in places {
+    if landing is some(place) {
+      result[connection_count(places[..id])].shows(place, places, shown)
+    }
+  }
+
+  // Light that falls only on unconnected fibers never shows.
+  claim if growth.wiring.is_unlit(shown) {
+    every arbor in result { arbor.light == 0 }
+  }
+
   received = growth.wiring.transmit(shown)
   var all = List<Arbor>()
   for id, fiber in growth.fibers {
+    invariant if growth.wiring.is_unlit(shown) {
+      every arbor in all { arbor.light == 0 }
+    }
+
     place = growth.wiring.places[id] else continue
     :landed(time) = fiber.stage else panic("a connected fiber has landed")
     all.push(Arbor {

@@ -38,3 +38,21 @@ test "impulses run only along fibers that are lit" {
   impulses = specks.all(growth, top_of_eye(), 0)
   expect impulses.size > 10 and impulses.all(impulse => impulse.address.y < -0.5)
 }
+
+test "a place that two fibers share shows the mean of their light" {
+  // Steep gradients draw the fibers together.
+  var tissue = Tissue()
+  tissue.regrade(levels => levels * 5)
+  var growth = Growth(tissue, 300, 1)
+  while not growth.is_over() { growth.step(true) }
+
+  place = growth.wiring.loads.find(2) else panic("no place is shared")
+  pair = List.filled_by(300, id => id).filter(id => growth.wiring.places[id] == place)
+  cases: List<(Light, Light, F32)> = [(255, 0, 0.5), (0, 255, 0.5), (255, 51, 0.6), (255, 255, 1)]
+  for (first, second, mean) in cases {
+    var shown: List<Light> = List.filled(300, 0)
+    (shown[pair[0]], shown[pair[1]]) = (first, second)
+    shining = arbors(growth, shown).filter(arbor => arbor.light > 0)
+    expect shining.map(arbor => (arbor.at, arbor.light)) == [(lattice.center(place), mean); 2]
+  }
+}

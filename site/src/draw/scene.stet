@@ -41,6 +41,12 @@ pub fn Scene.fits(self, canvas: HTMLCanvasElement) -> Bool {
 }
 
 pub fn Scene.draw(edit self, canvas: HTMLCanvasElement, lab: Lab, brush: Ring?) {
+  // The picture is made from the Lab's own nerve, and from the light that's on its eye.
+  claim before picture.arbors(nerve, light) {
+    identical(lab.growth, some(nerve))
+      and light == lab.retina.light(F32(lab.time), old @viewport.is_upright)
+  }
+
   @catch_up(lab)
   shown = lab.retina.light(F32(lab.time), @viewport.is_upright)
   arbors =

@@ -16,6 +16,16 @@ pub data Speck { at: Vec2, address: Vec2, radius: F32, brightness: F32 }
 
 // `progress` runs from 0 to 1 between one step of the growth and the next.
 pub fn all(growth: Growth, shown: [Light], progress: F32) -> List<Speck> {
+  require shown.size == growth.fibers.size
+
+  // Apart from the growing tips, only a fiber that's both connected and lit has a speck.
+  claim every speck in result {
+    any id, fiber in growth.fibers {
+      identical(speck.address, fiber.address())
+        and (fiber.stage is :growing or (growth.wiring.places[id] is not none and shown[id] > 0))
+    }
+  }
+
   time = growth.time + progress * step_seconds
   var specks = List<Speck>()
   for id, fiber in growth.fibers {

@@ -59,8 +59,12 @@ pub fn Wiring.connect(edit self, fiber: Size, place: Size) -> Bool {
 }
 
 // The light that reaches one place through the first `count` fibers.
-spec fn carried(places: [Size?], shown: [Light], place: Int, count: Int) -> Int {
+pub spec fn carried(places: [Size?], shown: [Light], place: Int, count: Int) -> Int {
   range_list(0, count).sum(fiber => if places[fiber] == place { Int(shown[fiber]) } else { 0 })
+}
+
+pub spec fn Wiring.is_unlit(self, shown: [Light]) -> Bool {
+  every fiber, landing in @places { landing is none or shown[fiber] == 0 }
 }
 
 // Given the light on each fiber's cell in the eye, this returns the light at each landing place.
@@ -72,8 +76,11 @@ pub fn Wiring.transmit(self, shown: [Light]) -> List<Int> {
     result[place] == carried(@places, shown, place, shown.size)
   }
 
-  // Nothing shows where no fiber has landed.
+  // Nothing shows where no fiber has landed, or anywhere if only loose fibers are lit.
   claim every place in 0..result.size { @loads[place] > 0 or result[place] == 0 }
+  claim if @is_unlit(shown) {
+    every light in result { light == 0 }
+  }
 
   var received = List.filled(@loads.size, 0)
   for fiber, landing in @places {
