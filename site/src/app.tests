@@ -262,11 +262,26 @@ test "the growth and its trails outlast a lost GPU" {
   expect levels_below(tab, above_nerve, 6).median > 60
 }
 
-test "if tips don't avoid crowds, those that keep their match on half a sheet aren't displaced" {
+test "if tips don't avoid crowds, half a sheet shows only its own half of the eye" {
   set_time_limit(10m)
   tab = open_world()
   tab.set_gpu_drawing(false)
   for control in ["Avoid crowds", "Half removed", "Fast"] { tab.click(control) }
   wait(12s)
   expect 2300 < counts(tab).in_place < 2700
+
+  skip(tab, 8s)
+  expect counts(tab).growing == 0 and 2100 < counts(tab).withered < 2300
+
+  // A line on the eye's withered half leaves the sheet dark, and one on its other half shows.
+  for (end, arrives) in [(vec2(1, 0), false), (vec2(-1, 0), true)] {
+    drag(tab, anatomy.in_eye(vec2(0.2, 0)), anatomy.in_eye(end))
+    point_at(tab, vec2(70, 5))  // Here it traces no fibers.
+    wait(200ms)
+    expect levels_below(tab, anatomy.in_eye(end * 0.6), 0.5).most > 180
+    for x in [F32(-0.8), -0.5, -0.2] {
+      level = levels_below(tab, anatomy.proper_spot(vec2(x, 0)), 0.5).median
+      expect if arrives { level > lit } else { level < only_trails }
+    }
+  }
 }

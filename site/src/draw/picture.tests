@@ -56,3 +56,17 @@ test "a place that two fibers share shows the mean of their light" {
     expect shining.map(arbor => (arbor.at, arbor.light)) == [(lattice.center(place), mean); 2]
   }
 }
+
+test "light on only the withered fibers leaves the picture dark, and sends no impulse" {
+  set_time_limit(120s)
+  var tissue = Tissue()
+  tissue.remove_half()
+  var growth = Growth(tissue, 5000, 1)
+  while not growth.is_over() { growth.step(false) }
+
+  shown: List<Light> = growth.fibers.map(fiber => if fiber.stage is :withered { 255 } else { 0 })
+  picture = arbors(growth, shown)
+  expect shown.count(light => light > 0) > 2000 and picture.size > 2500
+  expect picture.all(arbor => arbor.light == 0)
+  expect specks.all(growth, shown, 0).is_empty()
+}

@@ -39,10 +39,16 @@ test "competition squeezes the whole map, in order, onto half a sheet" {
 
 test "without competition, half a sheet takes only its own half of the eye" {
   set_time_limit(120s)
-  for fiber in grown(half_sheet(), 5000, minds_crowds: false).fibers {
+  fibers = grown(half_sheet(), 5000, minds_crowds: false).fibers
+  for fiber in fibers {
     if fiber.address().x < -0.2 { expect fiber.stage is :landed(_) }
     if fiber.address().x > 0.5 { expect fiber.tip.position().x > anatomy.sheet_center.x - 3 }
   }
+
+  // Of the 2,500 that have lost their match, only a few hundred find room along the cut.
+  count = Census.of(fibers)
+  expect 2100 < count.withered < 2300
+  expect count.in_place + count.elsewhere + count.withered == 5000
 }
 
 test "no fiber gets through a wall across the nerve, and they all wither" {
