@@ -1,3 +1,4 @@
+import ./census
 import ./growth { Fiber, Growth }
 
 fn grown(experiment: Experiment) -> Growth {
@@ -36,4 +37,40 @@ test "fibers cross a graft's seam, and their part of the map is turned with it" 
 
 test "a mirrored gradient shares the fibers between its two halves" {
   expect 250 < grown(:mirror).fibers.count(fiber => fiber.tip.position().y < sheet_center.y) < 750
+}
+
+test "most fibers get around a scar's wall, and the rest land in front of it" {
+  (from, to) = each((vec2(2, -27), vec2(7, -5)), (vec2(0, 3), vec2(-3, 24)))
+  wall = Stroke { from: sheet_center + from, to: sheet_center + to }
+  far_side = max(wall.from.x, wall.to.x)
+
+  var blocked = 0, around = 0, in_front = 0
+  for fiber in grown(:scars).fibers {
+    (spot, at) = (anatomy.proper_spot(fiber.address()), fiber.tip.position())
+    if spot.x < far_side + 5 or not (wall.from.y < spot.y < wall.to.y) { continue }
+    expect fiber.stage is :landed(_)
+    blocked += 1
+    if census.miss(fiber) <= 3 { around += 1 }
+    if at.x < far_side and wall.distance_to(at) < 6 { in_front += 1 }
+  }
+
+  expect around * 10 > blocked * 7 and in_front * 10 > blocked
+  expect (around + in_front) * 100 > blocked * 95
+}
+
+test "without B, fibers go the right distance, but pick a side by chance" {
+  var right_distance = 0, right_side = 0
+  for fiber in grown(:knockout).fibers {
+    (spot, at) = (anatomy.proper_spot(fiber.address()), fiber.tip.position())
+    expect fiber.stage is :landed(_)
+    if (at.x - spot.x).abs() < 2 { right_distance += 1 }
+    if (at.y < sheet_center.y) == (spot.y < sheet_center.y) { right_side += 1 }
+  }
+
+  expect right_distance > 980
+  expect 430 < right_side < 570
+}
+
+test "a whirlpool takes most fibers away from their proper spots" {
+  expect grown(:whirlpool).fibers.count(fiber => census.miss(fiber) > 3) > 850
 }
