@@ -13,6 +13,10 @@ pub fn miss(fiber: Fiber) -> F32 {
 }
 
 pub fn Census.of(fibers: [Fiber]) -> Census {
+  claim result.growing == fibers.count(fiber => fiber.stage is :growing)
+  claim result.withered == fibers.count(fiber => fiber.stage is :withered)
+  claim result.in_place + result.elsewhere == fibers.count(fiber => fiber.stage is :landed(_))
+
   var census = Census {}
   for fiber in fibers {
     match fiber.stage {
