@@ -11,6 +11,10 @@ import ./labels
 import ./panels
 import ./rules/lab { Lab }
 
+// Requests and time reach the Lab only by `controls.drive`, which claims to keep the wiring.
+claim never uses Lab.handle except [controls.drive]
+claim never uses Lab.advance except [controls.drive]
+
 var screen: HTMLCanvasElement? = none
 var framing: Viewport? = none
 var has_gpu: Bool? = none
