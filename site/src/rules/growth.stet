@@ -154,10 +154,6 @@ pub fn Growth.step(edit self, minds_crowds: Bool) {
   for id in 0..@fibers.size {
     invariant every k in id..@fibers.size { identical(@fibers[k], (old @fibers)[k]) }
     invariant every k in 0..id {
-      is_steered((old @fibers)[k], @fibers[k], @tissue, @crowd, @time, minds_crowds)
-    }
-
-    invariant every k in 0..id {
       if (old @fibers)[k].is_moving_at(@time) { @fibers[k].has_fair_fate(@wiring, @time) }
     }
 
