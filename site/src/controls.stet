@@ -41,8 +41,11 @@ pub fn drive(edit lab: Lab, seconds: F32) {
     lab.keeps_wiring_of(old lab)
   }
 
+  // The tips get the student's switch as it is.
+  claim before advance_at_pace(_, _, switch) { switch == @minds_crowds }
+
   for request in replace(edit @requests, []) { lab.handle(request) }
-  lab.advance(seconds * @pace.factor, @minds_crowds)
+  advance_at_pace(edit lab, seconds, @minds_crowds)
 
   @slide = lab.retina.slide
   if lab.growth is some(growth) {
@@ -51,4 +54,10 @@ pub fn drive(edit lab: Lab, seconds: F32) {
   } else {
     (@phase, @census) = (:preparing, Census {})
   }
+}
+
+fn advance_at_pace(edit lab: Lab, seconds: F32, avoids_crowds: Bool) {
+  claim before Lab.advance(_, _, switch) { switch == avoids_crowds }
+
+  lab.advance(seconds * @pace.factor, avoids_crowds)
 }
