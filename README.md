@@ -13,27 +13,38 @@ It's a toy, loosely based on the map from the retina to the tectum in fish and f
 
 ## The rules
 
-These are **proved**, however the tissue has been painted:
+These are **proved**, however the tissue has been painted. "Near" means the three rows and columns of cells around a spot.
 
-- **Each fiber connects at most once.** Within one growth, a connection is never moved or broken. A fiber has one only if it has landed, and it's in the cell where its tip is.
+- **Each fiber connects at most once.** It has a connection just when it has landed, in the cell where its tip is. It lands only when it's ready, and then only a full cell turns it away. It withers only of old age.
+- **A connection is never moved or broken** by time, a slide or a doodle. Grow and the experiments start a new nerve with no connections, and painting the sheet clears the old one.
 - **No landing place exceeds its capacity.** Each cell of the sheet takes two fibers. A cell that's cut away or under a barrier takes none.
-- **A tip senses only what's near it.** Two worlds that have the same tissue and crowding in the three rows and columns of cells around a tip feel the same to it. In a step, it moves no farther than the next cell, and never into a barrier's.
-- **The picture is carried by real connections.** The light at a landing place is exactly the sum of the light on the fibers that are connected there, rightly or wrongly. A place with none is dark.
+- **A tip steers only by what's near it.** If two worlds have the same tissue and crowding near a tip, a step moves it the same way in both. Its steering ignores which cell it's in, and the Avoid crowds switch reaches it unchanged. In a step, it moves no farther than the next cell, and never into a barrier's.
+- **Crowding seeps one cell in a step.** Until the growth is over, a cell's crowding comes only from the fibers that are in it, and from the crowding that was near it a step ago. So a distant crush is felt only once it has spread.
+- **The picture is carried by real connections.** It's made of one arbor for each connection, right or wrong, and no others. An arbor sits on its landing place, and has the mean light of the fibers that are connected there, dark ones included. Light that falls only on unconnected fibers leaves every arbor dark, and only a connected, lit fiber has an impulse.
+- **The counts** of growing, landed and withered fibers are worked out correctly.
 
-That a tip *steers* only by what it senses isn't a claim. It follows from `Tip.advance` being given nothing else but the Avoid crowds switch. Crowding is a pressure that seeps from cell to cell, so a distant crush is felt once it has spread. Off the sheet, a tip follows a third chemical, which marks the nerve's route.
+The proofs **stop** here:
+
+- They begin at a request, such as "show the cat". That a button or a drag makes the right one is only tested, and so is keeping the world when the window is resized or the GPU is lost.
+- They end at the lists of arbors and impulses. Handing those to the GPU and turning them into pixels is only tested.
+- They say what steering and crowding can depend on, and not that the formulas make a good map. Off the sheet, a tip follows a third chemical, which marks the nerve's route.
+- Those about the page's controls and its scene rest on Stet's experimental model of pages and GPUs.
 
 These are **only tested:**
 
-- On an untouched sheet every fiber lands, and over 99% land within three cells of their proper spots. Half a sheet gets a squeezed map, a turned graft a turned one, and a mirrored gradient shares the fibers between its halves. Each of these is tried with one seed.
-- Growth ends within a minute. A tip that finds no room withers, and carries nothing.
-- The tools, the slides, the counts and the spread of crowding.
-- All that's drawn, including the step from a landing place's light to pixels. Each connection spreads that light over a small arbor, which narrows with age. The page's tests open it on a software GPU, and read its pixels and text. It hasn't been tried on a real GPU.
+- On an untouched sheet every fiber lands, and over 99% land within three cells of their proper spots.
+- Each experiment does what its caption says. Half a sheet gets a squeezed map, and without Avoid crowds about 2,200 of the 5,000 fibers wither there. Most fibers get around a scar's wall, and over a tenth land in front of it. Without B, they go the right distance and pick a side by chance. They follow a whirlpool, a turned graft and a mirrored gradient. Most of these maps are tried with one seed, and all but the untouched and the half sheet with 1,000 fibers.
+- Growth ends within a minute, no fiber is born in a barrier, and none gets through a wall.
+- The tools, the slides, that crowding builds and drains, and which landed fibers count as in place.
+- All that's drawn, including an arbor's tint and its narrowing with age. The page's tests open it on a software GPU, and read its pixels and text. It hasn't been tried on a real GPU.
+
+That the eye's light has one entry for each fiber is **checked at run time,** in each frame.
 
 To check it all, run `stet prove --thorough` and `stet test --thorough --scripts`.
 
 ## The code
 
-- site/src/rules has the world, which needs no GPU. Start with wiring.stet and growth.stet, and then senses.stet and tip.stet.
+- site/src/rules has the world, which needs no GPU. Start with wiring.stet and growth.stet, and then senses.stet and tip.stet. locality.stet has the proofs that compare two worlds.
 - site/src/draw has the shaders, which scene.stet puts together.
 - site/src/app.stet and the files beside it are the page.
 
