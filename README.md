@@ -20,7 +20,7 @@ These are **proved**, however the tissue has been painted. "Near" means the thre
 - **No landing place exceeds its capacity.** Each cell of the sheet takes two fibers. A cell that's cut away or under a barrier takes none.
 - **A tip steers only by what's near it.** If two worlds have the same tissue and crowding near a tip, a step moves it the same way in both. Its steering ignores which cell it's in, and the Avoid crowds switch reaches it unchanged. In a step, it moves no farther than the next cell, and never into a barrier's.
 - **Crowding seeps one cell in a step.** Until the growth is over, a cell's crowding comes only from the fibers that are in it, and from the crowding that was near it a step ago. So a distant crush is felt only once it has spread.
-- **The picture is carried by real connections.** It's made of one arbor for each connection, right or wrong, and no others. An arbor sits on its landing place, and has the mean light of the fibers that are connected there, dark ones included. Light that falls only on unconnected fibers leaves every arbor dark, and only a connected, lit fiber has an impulse.
+- **The picture is carried by real connections.** It's made of one arbor for each connection, right or wrong, and no others. An arbor sits on its landing place, and has the mean light of the fibers that are connected there, dark ones included. Light that falls only on unconnected fibers leaves every arbor dark. Of the fibers that aren't growing, only one that's connected and lit can show an impulse.
 - **The counts** of growing, landed and withered fibers are worked out correctly.
 
 The proofs **stop** here:
