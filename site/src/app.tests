@@ -262,6 +262,18 @@ test "the growth and its trails outlast a lost GPU" {
   expect levels_below(tab, above_nerve, 6).median > 60
 }
 
+test "the growth goes on if the GPU is lost, and comes back, while the tab is hidden" {
+  set_time_limit(10m)
+  tab = open_world()
+  before = counts(tab).growing
+  tab.hide()
+  tab.lose_gpu(missing_for: 1s)
+  wait(5s)
+  tab.show()
+  wait(500ms)
+  expect counts(tab).growing > before
+}
+
 test "if tips don't avoid crowds, half a sheet shows only its own half of the eye" {
   set_time_limit(10m)
   tab = open_world()
