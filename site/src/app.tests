@@ -274,6 +274,25 @@ test "the growth goes on if the GPU is lost, and comes back, while the tab is hi
   expect counts(tab).growing > before
 }
 
+test "a barrier and a doodle are drawn again, however a lost GPU and a hidden tab overlap" {
+  set_time_limit(20m)
+  tab = open_world()
+  (wall, line) = (anatomy.sheet_center, anatomy.in_eye(open_water))
+  for middle in [wall, line] { drag(tab, middle - vec2(0, 5), middle + vec2(0, 5)) }
+
+  tab.set_frame_rate(1)
+  for missing_for in [0s, 3s] {
+    for hidden_for in [0s, 3s, 5s] {
+      tab.hide()
+      tab.lose_gpu(missing_for: missing_for)
+      wait(hidden_for)
+      tab.show()
+      wait(6s - hidden_for)
+      expect brightness(tab, wall) > 100 and levels_below(tab, line).most > 180
+    }
+  }
+}
+
 test "if tips don't avoid crowds, half a sheet shows only its own half of the eye" {
   set_time_limit(10m)
   tab = open_world()
