@@ -19,13 +19,17 @@ var screen: HTMLCanvasElement? = none
 var framing: Viewport? = none
 var has_gpu: Bool? = none
 
+// This stays set until there's a new Scene, since a hidden tab can lose one GPU and find another
+// between two frames.
+var is_scene_lost = false
+
 // A browser may take its GPU away, as after a long sleep, and then have none for a while.
 task find_gpu {
   loop {
     @has_gpu = await gpu.start()
     if @has_gpu == true {
       await gpu.lost()
-      @has_gpu = none
+      (@has_gpu, @is_scene_lost) = (none, true)
     }
 
     await sleep(2s)
@@ -44,16 +48,13 @@ task play {
     // A hidden tab gets no frames, so the gap is limited.
     seconds = F32(min(now - last_frame, 100.0) / 1000.0)
     last_frame = now
-    if @has_gpu != true {
-      kept = none
-      continue
-    }
+    if @has_gpu != true { continue }
 
     controls.drive(edit lab, seconds)
     graphics.resize_to_display(canvas)
-    if kept?.fits(canvas) != true {
+    if @is_scene_lost or kept?.fits(canvas) != true {
       kept = Scene(canvas)
-      @framing = kept?.viewport
+      (@framing, @is_scene_lost) = (kept?.viewport, false)
     }
 
     if edit kept is some(scene) { scene.draw(canvas, lab, brush.outline()) }
