@@ -51,6 +51,19 @@ test "without competition, half a sheet takes only its own half of the eye" {
   expect count.in_place + count.elsewhere + count.withered == 5000
 }
 
+// Sweeps the Cut tool from side to side over a rectangle.
+fn cut_by_hand(edit ground: Tissue, xs: (F32, F32), top: Int, bottom: Int) {
+  for y in top..=bottom {
+    Tool.cut.apply(edit ground, Stroke { from: vec2(xs.0, F32(y)), to: vec2(xs.1, F32(y)) })
+  }
+}
+
+test "if the upper half is cut away, along with where the nerve arrives, fibers land on the rest" {
+  var ground = Tissue()
+  cut_by_hand(edit ground, (80, 172), 0, 47)
+  expect Census.of(grown(ground, 300).fibers).withered == 0
+}
+
 test "no fiber gets through a wall across the nerve, and they all wither" {
   var ground = Tissue()
   ground.paint_barrier(Stroke { from: vec2(75, -9), to: vec2(75, 99) }, 1)
