@@ -113,6 +113,26 @@ test "growth is sound whatever is painted" (scribbles: [Scribble; 5], minds_crow
   expect_sound_growth(scribbles, minds_crowds)
 }
 
+// A sweep of the Cut or the Heal tool, which is as wide as several strokes.
+data Surgery { is_cut: Bool, from: (u8, u8), to: (u8, u8), radius: u8 }
+
+test "however the sheet is cut and healed, every fiber reaches what's left" (steps: [Surgery; 4]) {
+  set_time_limit(120s)
+  var ground = Tissue()
+  for step in steps {
+    stroke = Stroke { from: in_world(step.from), to: in_world(step.to) }
+    radius = F32(4 + step.radius % 28)
+    if step.is_cut { ground.cut(stroke, radius) } else { ground.heal(stroke, radius) }
+  }
+
+  if ground.capacities().sum() == 0 { return }
+  var growth = Growth(ground, 30, 1)
+  while not growth.fibers.all(fiber => ground.patches[fiber.tip.cell].is_sheet()) {
+    expect growth.time < 25
+    growth.step(true)
+  }
+}
+
 test "a tip that races along a slanting wall doesn't outrun its cell" {
   smear = Scribble { tool: :smear, from: (211, 11), to: (96, 176) }
   pillar = Scribble { tool: :barrier, from: (0, 0), to: (0, 0) }
