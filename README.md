@@ -27,7 +27,7 @@ The proofs **stop** here:
 
 - They begin at a request, such as "show the cat". That a button or a drag makes the right one is only tested, and so is keeping the world when the window is resized or the GPU is lost.
 - They end at the lists of arbors and impulses. Handing those to the GPU and turning them into pixels is only tested.
-- They say what steering and crowding can depend on, and not that the formulas make a good map. Off the sheet, a tip follows a third chemical, which marks the nerve's route.
+- They say what steering and crowding can depend on, and not that the formulas make a good map. Off the sheet, a tip follows a third chemical, which marks the nerve's route, and leads across a cut to what's left.
 - Those about the page's controls and its scene rest on Stet's experimental model of pages and GPUs.
 
 These are **only tested:**

@@ -36,7 +36,7 @@ pub fn depth_in_sheet(at: Vec2) -> F32 {
 
 // A third chemical, which leads tips from the eye to the sheet. It rises toward the brain, and
 // falls away on both sides of a winding ridge, along which the fibers gather into a nerve.
-pub fn scent(at: Vec2) -> F32 {
+pub fn route_scent(at: Vec2) -> F32 {
   ridge = eye_center.y
     + sin((at.x - 50) * 0.17) * 5.5 * smoothstep(44, 58, at.x) * smoothstep(88, 76, at.x)
   astray = max((at.y - ridge).abs() - 3, 0)

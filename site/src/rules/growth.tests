@@ -61,7 +61,22 @@ fn cut_by_hand(edit ground: Tissue, xs: (F32, F32), top: Int, bottom: Int) {
 test "if the upper half is cut away, along with where the nerve arrives, fibers land on the rest" {
   var ground = Tissue()
   cut_by_hand(edit ground, (80, 172), 0, 47)
-  expect Census.of(grown(ground, 300).fibers).withered == 0
+  growth = grown(ground, 300)
+
+  // Some that have lost their match press on a full place at the cut until they wither.
+  expect Census.of(growth.fibers).withered < 40
+  for fiber in growth.fibers {
+    expect fiber.stage is :landed(_) or growth.wiring.loads[fiber.tip.cell] == 2
+  }
+}
+
+test "a crumb that a cut has missed doesn't lure the nerve away from the sheet" {
+  var ground = Tissue()
+  cut_by_hand(edit ground, (80, 124), 0, 25)
+  cut_by_hand(edit ground, (80, 124), 36, 90)
+  cut_by_hand(edit ground, (102, 124), 26, 35)
+  expect ground.patches[lattice.cell_near(vec2(96, 30.5))].is_sheet()
+  expect grown(ground, 300).fibers.all(fiber => fiber.tip.position().x > 127)
 }
 
 test "no fiber gets through a wall across the nerve, and they all wither" {
@@ -113,6 +128,14 @@ test "growth is sound whatever is painted" (scribbles: [Scribble; 5], minds_crow
   expect_sound_growth(scribbles, minds_crowds)
 }
 
+fn expect_all_arrive(ground: Tissue, fiber_count: Size) {
+  var growth = Growth(ground, fiber_count, 1)
+  while not growth.fibers.all(fiber => ground.patches[fiber.tip.cell].is_sheet()) {
+    expect growth.time < 25
+    growth.step(true)
+  }
+}
+
 // A sweep of the Cut or the Heal tool, which is as wide as several strokes.
 data Surgery { is_cut: Bool, from: (u8, u8), to: (u8, u8), radius: u8 }
 
@@ -125,12 +148,13 @@ test "however the sheet is cut and healed, every fiber reaches what's left" (ste
     if step.is_cut { ground.cut(stroke, radius) } else { ground.heal(stroke, radius) }
   }
 
-  if ground.capacities().sum() == 0 { return }
-  var growth = Growth(ground, 30, 1)
-  while not growth.fibers.all(fiber => ground.patches[fiber.tip.cell].is_sheet()) {
-    expect growth.time < 25
-    growth.step(true)
-  }
+  if ground.capacities().sum() > 0 { expect_all_arrive(ground, 30) }
+}
+
+test "no tip stalls in the very middle of a cut" {
+  var ground = Tissue()
+  cut_by_hand(edit ground, (80, 172), 45, 45)
+  expect_all_arrive(ground, 1000)
 }
 
 test "a tip that races along a slanting wall doesn't outrun its cell" {

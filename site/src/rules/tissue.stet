@@ -2,12 +2,16 @@
 import shading { Vec2, direction, floor, saturate, smoothstep }
 import ./anatomy
 import ./lattice { cell_count }
+import ./remains
 
 // How many fibers one landing place can take. Each cell of the sheet is a landing place.
 pub const capacity = 2
 
 // A barrier's repellent seeps this far beyond its edge.
 pub const barrier_reach: F32 = 4
+
+// The sheet's own scent falls by 1 in each cell, and anywhere in a cut it outdoes the route's.
+const sheet_scent: F32 = 400
 
 // The tissue in one cell. `chemicals` has the levels of A and B. `sheet` and `barrier` say how deep
 // inside each of those the cell is, and are negative outside.
@@ -20,10 +24,20 @@ pub fn Patch.is_barrier(self) -> Bool { @barrier > 0 }
 fn untouched_patch(at: Vec2) -> Patch {
   Patch {
     chemicals: (at - anatomy.sheet_center) / anatomy.map_radius,
-    scent: anatomy.scent(at),
+    scent: scent_at(at, 0),
     sheet: anatomy.depth_in_sheet(at),
     barrier: -barrier_reach,
   }
+}
+
+// The scent leads along the nerve's route to the sheet's outline, and from there to what's left.
+fn scent_at(at: Vec2, steps_to_sheet: Int?) -> F32 {
+  if steps_to_sheet is some(steps) and anatomy.depth_in_sheet(at) > 0 {
+    // The tilt keeps a tip going if it's just as far from two edges.
+    return sheet_scent - F32(steps) + at.x * 0.1
+  }
+
+  anatomy.route_scent(at)
 }
 
 // A short, straight movement of a brush.
@@ -55,6 +69,14 @@ fn Tissue.alter(edit self, change: fn(Vec2, edit Patch)) {
   for cell in 0..cell_count { change(lattice.center(cell), edit @patches[cell]) }
 }
 
+// For a change that may move the sheet's edge, which the scent then has to follow.
+fn Tissue.reshape(edit self, change: fn(Vec2, edit Patch)) {
+  @alter(change)
+  for cell, steps in remains.distances(@patches.map(patch => patch.is_sheet())) {
+    @patches[cell].scent = scent_at(lattice.center(cell), steps)
+  }
+}
+
 // A barrier stops short of the eye, so that no fiber is born inside one.
 pub fn Tissue.paint_barrier(edit self, stroke: Stroke, radius: F32) {
   @alter((at, edit patch) => {
@@ -64,14 +86,14 @@ pub fn Tissue.paint_barrier(edit self, stroke: Stroke, radius: F32) {
 }
 
 pub fn Tissue.cut(edit self, stroke: Stroke, radius: F32) {
-  @alter((at, edit patch) => {
+  @reshape((at, edit patch) => {
     patch.sheet = min(patch.sheet, stroke.distance_to(at) - radius)
   })
 }
 
 // Removes the half of the sheet that's farther from the eye.
 pub fn Tissue.remove_half(edit self) {
-  @alter((at, edit patch) => {
+  @reshape((at, edit patch) => {
     patch.sheet = min(patch.sheet, anatomy.sheet_center.x + 0.25 - at.x)
   })
 }
@@ -104,7 +126,7 @@ pub fn Tissue.regrade(edit self, change: fn(Vec2) -> Vec2) {
 
 // Undoes every alteration under the brush.
 pub fn Tissue.heal(edit self, stroke: Stroke, radius: F32) {
-  @alter((at, edit patch) => {
+  @reshape((at, edit patch) => {
     grip = smoothstep(radius, radius * 0.6, stroke.distance_to(at))
     if grip == 0 { return }
     healthy = untouched_patch(at)
