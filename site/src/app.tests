@@ -203,6 +203,16 @@ test "painting a barrier clears the fibers, and waits for Grow" {
   expect levels_below(tab, middle).median > 100
 }
 
+test "a click with Smear, which moves nothing, leaves the fibers and the experiment alone" {
+  set_time_limit(10m)
+  tab = open_world()
+  tab.set_gpu_drawing(false)
+  tab.click("Smear")
+  drag(tab, anatomy.sheet_center, anatomy.sheet_center)
+  expect counts(tab).growing > 0
+  expect tab.attribute("Untouched", "aria-pressed") == "true"
+}
+
 test "the other tools cut, heal and smear the sheet, inside the brush's ring" {
   set_time_limit(10m)
   tab = open_world()
