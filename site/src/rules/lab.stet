@@ -45,7 +45,12 @@ pub fn Lab.handle(edit self, request: Request) {
     :show(_) | :doodle(_) => identical(self, Lab { ..old self, retina: @retina })
     :grow => @has_new_nerve() and identical(@tissue, old @tissue) and @edition > old @edition
     :run(_) => @has_new_nerve() and @edition > old @edition
-    :alter(_, _) => @growth is none and @edition > old @edition
+    // A stroke costs the student their wiring only if it gives them a different sheet.
+    :alter(tool, stroke) => if tool.applied(old @tissue, stroke).looks_like(old @tissue) {
+      identical(self, old self)
+    } else {
+      @growth is none and @edition > old @edition
+    }
   }
 
   match request {

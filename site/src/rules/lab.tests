@@ -1,3 +1,4 @@
+import shading { vec2 }
 import ./anatomy
 import ./lattice
 
@@ -12,6 +13,33 @@ test "altering the tissue clears the fibers, and the next nerve grows on what wa
   lab.handle(:grow)
   growth = lab.growth else panic("it should be growing")
   expect growth.wiring.capacities[lattice.cell_near(anatomy.sheet_center)] == 0
+}
+
+test "a stroke clears the fibers just if it leaves a mark" {
+  middle = anatomy.sheet_center
+  nudge = Stroke { from: middle, to: middle + vec2(0.1, 0) }
+  astray = Stroke { from: vec2(60, 5), to: vec2(70, 5) }
+  cases: List<(Experiment, Tool, Stroke, Bool)> = [
+    (:untouched, :barrier, astray, true),
+    (:untouched, :barrier, Stroke { from: vec2(60, -9), to: vec2(70, -9) }, false),
+    (:graft, :smear, nudge, true),
+    (:graft, :smear, dab, false),
+    (:graft, :smear, astray, false),
+    (:half, :cut, dab, true),
+    (:half, :cut, Stroke { from: middle + vec2(9, 0), to: middle + vec2(20, 0) }, false),
+    (:half, :cut, astray, false),
+    (:half, :heal, dab, true),
+    (:scars, :heal, dab, true),
+    (:graft, :heal, dab, true),
+    (:untouched, :heal, dab, false),
+  ]
+
+  for (experiment, tool, stroke, leaves_mark) in cases {
+    var lab = Lab()
+    lab.handle(:run(experiment))
+    lab.handle(:alter(tool, stroke))
+    expect (lab.growth is none) == leaves_mark
+  }
 }
 
 test "what the eye is shown makes no difference to how the fibers grow" {

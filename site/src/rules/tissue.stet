@@ -21,6 +21,13 @@ pub Patch is vector
 pub fn Patch.is_sheet(self) -> Bool { @sheet > 0 }
 pub fn Patch.is_barrier(self) -> Bool { @barrier > 0 }
 
+// The chemicals only count on the sheet, and only by more than a rounding error.
+fn Patch.looks_like(self, other: Patch) -> Bool {
+  @is_sheet() == other.is_sheet()
+    and @is_barrier() == other.is_barrier()
+    and (not @is_sheet() or (@chemicals - other.chemicals).length() < 0.0001)
+}
+
 fn untouched_patch(at: Vec2) -> Patch {
   Patch {
     chemicals: (at - anatomy.sheet_center) / anatomy.map_radius,
@@ -63,6 +70,14 @@ pub fn Tissue.capacities(self) -> List<Size> {
   }
 
   @patches.map(patch => if patch.is_sheet() and not patch.is_barrier() { capacity } else { 0 })
+}
+
+pub fn Tissue.looks_like(self, other: Tissue) -> Bool {
+  for cell, patch in @patches {
+    if not patch.looks_like(other.patches[cell]) { return false }
+  }
+
+  true
 }
 
 fn Tissue.alter(edit self, change: fn(Vec2, edit Patch)) {

@@ -16,3 +16,9 @@ pub fn Tool.apply(self, edit tissue: Tissue, stroke: Stroke) {
     :heal => tissue.heal(stroke, @radius)
   }
 }
+
+pub fn Tool.applied(self, tissue: Tissue, stroke: Stroke) -> Tissue {
+  var painted = tissue
+  @apply(edit painted, stroke)
+  painted
+}
