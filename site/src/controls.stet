@@ -12,12 +12,11 @@ pub table Pace | label: Str | factor: F32 {
   fast         | "Fast"     | 3
 }
 
-// `experiment` is none once the student has altered the tissue by hand.
-pub var experiment: Experiment? = Experiment.untouched
 pub var pace = Pace.normal
 pub var minds_crowds = true
 var requests: List<Request> = [:grow]
 
+pub var experiment: Experiment? = Experiment.untouched
 pub var phase = Phase.growing
 pub var census = Census {}
 pub var slide = Slide.fish
@@ -25,8 +24,6 @@ pub var slide = Slide.fish
 pub fn ask(request: Request) {
   claim identical(@requests, old @requests + [request])
 
-  if request is :run(chosen) { @experiment = chosen }
-  if request is :alter(_, _) { @experiment = none }
   if request is :grow | :run(_) and @pace == :paused { @pace = :normal }
   @requests.push(request)
 }
@@ -47,7 +44,7 @@ pub fn drive(edit lab: Lab, seconds: F32) {
   for request in replace(edit @requests, []) { lab.handle(request) }
   advance_at_pace(edit lab, seconds, @minds_crowds)
 
-  @slide = lab.retina.slide
+  (@slide, @experiment) = (lab.retina.slide, lab.experiment)
   if lab.growth is some(growth) {
     @phase = if growth.is_over() { :wired } else { :growing }
     @census = Census.of(growth.fibers)

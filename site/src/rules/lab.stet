@@ -13,10 +13,12 @@ pub type Request = grow | run(Experiment) | alter(Tool, Stroke) | show(Slide) | 
 
 // `growth` is none while the tissue is being prepared. `edition` goes up whenever the tissue
 // changes or the fibers start again, so that a drawing can tell when what it has kept is stale.
-// `progress` is how much of the growth's next step has passed.
+// `progress` is how much of the growth's next step has passed. `experiment` is none once the
+// student has altered the tissue by hand.
 pub type Lab {
   pub readonly retina: Retina,
   pub readonly tissue: Tissue,
+  pub readonly experiment: Experiment? = Experiment.untouched,
   pub readonly growth: Growth? = none,
   pub readonly edition: Int = 0,
   pub readonly progress: F32 = 0,
@@ -56,7 +58,7 @@ pub fn Lab.handle(edit self, request: Request) {
   match request {
     :grow => @grow()
     :run(experiment) => {
-      (@tissue, @growth) = (experiment.prepare(), none)
+      (@tissue, @experiment, @growth) = (experiment.prepare(), experiment, none)
       @grow()
     }
     :alter(tool, stroke) => @alter(tool, stroke)
@@ -72,9 +74,10 @@ fn Lab.grow(edit self) {
 
 // The tissue can only be altered before growth begins, so any fibers are cleared away.
 fn Lab.alter(edit self, tool: Tool, stroke: Stroke) {
+  painted = tool.applied(@tissue, stroke)
+  if painted.looks_like(@tissue) { return }
   @edition += 1
-  @growth = none
-  tool.apply(edit @tissue, stroke)
+  (@tissue, @experiment, @growth) = (painted, none, none)
 }
 
 pub fn Lab.advance(edit self, seconds: F32, minds_crowds: Bool) {

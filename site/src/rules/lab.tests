@@ -39,7 +39,20 @@ test "a stroke clears the fibers just if it leaves a mark" {
     lab.handle(:run(experiment))
     lab.handle(:alter(tool, stroke))
     expect (lab.growth is none) == leaves_mark
+    expect lab.experiment == if leaves_mark { none } else { experiment }
   }
+}
+
+test "the last trace of a half-healed barrier can still be healed" {
+  (middle, beside) = (anatomy.sheet_center, anatomy.sheet_center + vec2(5.5, 0))
+  var lab = Lab()
+  lab.handle(:alter(:barrier, dab))
+  lab.handle(:alter(:heal, Stroke { from: beside, to: beside }))
+  expect lab.tissue.capacities() == Tissue().capacities()
+  expect lab.tissue.patches[lattice.cell_near(middle)].barrier > -3.9
+
+  lab.handle(:alter(:heal, dab))
+  expect lab.tissue.patches[lattice.cell_near(middle)].barrier < -3.99
 }
 
 test "what the eye is shown makes no difference to how the fibers grow" {

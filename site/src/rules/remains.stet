@@ -25,7 +25,11 @@ fn main_pieces(is_sheet: [Bool]) -> List<Cell> {
 }
 
 // Spreads outward from some cells, and notes the steps to each. Returns all that it has covered.
-fn flood(take cells: List<Cell>, edit steps: List<Int?>, can_enter: fn(Cell) -> Bool) -> List<Cell> {
+fn flood(
+  take cells: List<Cell>,
+  edit steps: List<Int?>,
+  can_enter: fn(Cell) -> Bool,
+) -> List<Cell> {
   for cell in cells { steps[cell] = 0 }
   var done = 0, distance = 0
   while done < cells.size {

@@ -13,6 +13,8 @@ pub const barrier_reach: F32 = 4
 // The sheet's own scent falls by 1 in each cell, and anywhere in a cut it outdoes the route's.
 const sheet_scent: F32 = 400
 
+const rounding_error: F32 = 0.0001
+
 // The tissue in one cell. `chemicals` has the levels of A and B. `sheet` and `barrier` say how deep
 // inside each of those the cell is, and are negative outside.
 pub data Patch { chemicals: Vec2, scent: F32, sheet: F32, barrier: F32 }
@@ -21,11 +23,12 @@ pub Patch is vector
 pub fn Patch.is_sheet(self) -> Bool { @sheet > 0 }
 pub fn Patch.is_barrier(self) -> Bool { @barrier > 0 }
 
-// The chemicals only count on the sheet, and only by more than a rounding error.
+// Off the sheet, only a barrier makes a difference.
 fn Patch.looks_like(self, other: Patch) -> Bool {
-  @is_sheet() == other.is_sheet()
-    and @is_barrier() == other.is_barrier()
-    and (not @is_sheet() or (@chemicals - other.chemicals).length() < 0.0001)
+  change = self - other
+  if change.barrier.abs() > rounding_error { return false }
+  if not @is_sheet() and not other.is_sheet() { return true }
+  max(change.sheet.abs(), change.chemicals.length()) <= rounding_error
 }
 
 fn untouched_patch(at: Vec2) -> Patch {
