@@ -44,6 +44,14 @@ fn drag(tab: BrowserTab, from: Vec2, to: Vec2) {
   wait(200ms)
 }
 
+fn swipe(tab: BrowserTab, from: Vec2, to: Vec2) {
+  (start, end) = (on_canvas(tab, from), on_canvas(tab, to))
+  tab.finger_down(css("canvas"), start.0, start.1)
+  if from != to { tab.finger_move(css("canvas"), end.0, end.1) }
+  tab.finger_up()
+  wait(200ms)
+}
+
 // This runs from 0 to 255.
 fn brightness(tab: BrowserTab, at: Vec2) -> Int {
   color = color_at(tab, at)
@@ -211,6 +219,22 @@ test "a click with Smear, which moves nothing, leaves the fibers and the experim
   drag(tab, anatomy.sheet_center, anatomy.sheet_center)
   expect counts(tab).growing > 0
   expect tab.attribute("Untouched", "aria-pressed") == "true"
+}
+
+test "on a phone, a tap on the sheet traces the fibers there" {
+  set_time_limit(10m)
+  tab = open_world(390, 800)
+  for control in ["Blank", "Fast"] { tab.click(control) }
+  skip(tab, 7s)
+  tab.click("Pause")
+  paused = counts(tab)
+  on_the_way = anatomy.sheet_center + vec2(20, -1.5)
+  expect levels_below(tab, on_the_way).most < 230
+
+  spot = anatomy.proper_spot(vec2(0.8, 0))
+  swipe(tab, spot, spot)
+  expect counts(tab) == paused
+  expect levels_below(tab, on_the_way).most > 230
 }
 
 test "the other tools cut, heal and smear the sheet, inside the brush's ring" {
