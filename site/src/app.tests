@@ -237,6 +237,33 @@ test "on a phone, a tap on the sheet traces the fibers there" {
   expect levels_below(tab, on_the_way).most > 230
 }
 
+test "a tap, or a click on the background, keeps the fibers even if it slips, but a drag paints" {
+  set_time_limit(10m)
+  tab = open_world()
+  tab.set_gpu_drawing(false)
+  tab.click("Pause")
+  paused = counts(tab)
+  expect paused.growing > 0
+
+  (background, middle) = (vec2(70, 5), anatomy.sheet_center)
+  for tool in Tool.all {
+    tab.click(tool.label)
+    for slip in [vec2(0, 0), vec2(1, -1)] {
+      drag(tab, background, background + slip)
+      for spot in [background, middle] { swipe(tab, spot, spot + slip) }
+      expect counts(tab) == paused
+    }
+  }
+
+  // A drag paints from its very start. With no fibers left to trace, a tap then paints too.
+  tab.set_gpu_drawing(true)
+  tab.click("Barrier")
+  swipe(tab, middle, middle + vec2(0, 6))
+  expect counts(tab) == Census {}
+  swipe(tab, middle + vec2(9, 0), middle + vec2(9, 0))
+  expect brightness(tab, middle - vec2(0, 0.5)) > 100 and brightness(tab, middle + vec2(9, 0)) > 100
+}
+
 test "the other tools cut, heal and smear the sheet, inside the brush's ring" {
   set_time_limit(10m)
   tab = open_world()
