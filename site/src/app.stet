@@ -73,7 +73,7 @@ view Page() {
         on.pointermove={brush.move(event)}
         on.pointerup={brush.lift(event)}
         on.pointercancel={brush.lift(event)}
-        on.pointerleave={brush.leave()}
+        on.pointerleave={brush.leave(event)}
       ></canvas>
       if @framing is some(framing) { <labels.Labels framing={framing}/> }
       if @has_gpu == false { <p role="alert">"This page needs WebGPU."</p> }

@@ -8,8 +8,12 @@ import ./rules/retina
 import ./rules/tissue { Stroke }
 import ./rules/tools { Tool }
 
-// A drag that begins on the eye stays a doodle, even if it strays onto the tissue.
-data Drag { pointer_id: Int, is_doodle: Bool }
+// A click or a tap may slip by this many pixels without being a drag.
+const slip: F32 = 8
+
+// A drag that begins on the eye stays a doodle, even if it strays onto the tissue. It paints its
+// next stroke once it's more than `slack` cells from where that one begins, at `from`.
+data Drag { pointer_id: Int, is_doodle: Bool, from: Vec2, slack: F32 }
 
 pub var tool = Tool.barrier
 var position: Vec2? = none
@@ -17,18 +21,22 @@ var drag: Drag? = none
 
 pub fn choose(chosen: Tool) { @tool = chosen }
 
-// A stray click on the background does nothing, so that it doesn't clear the fibers.
+// A stray click on the background does nothing, so that it doesn't clear the fibers. Nor does a tap
+// on the fibers, since that's the only way for a finger to point at them.
 pub fn press(event: PointerEvent) {
   if event.button != 0 or @drag is not none { return }
-  at = in_world(event)
-  (@position, @drag) = (at, Drag { pointer_id: event.id, is_doodle: anatomy.is_on_eye(at) })
-  if anatomy.is_on_eye(at) or anatomy.depth_in_sheet(at) > 0 { paint(Stroke { from: at, to: at }) }
+  (at, slack) = (in_world(event), slip * viewport_of(event).pixel)
+  is_doodle = anatomy.is_on_eye(at)
+  (@position, @drag) = (at, Drag { pointer_id: event.id, is_doodle, from: at, slack })
+
+  is_pointing = event.touch and controls.phase != :preparing
+  if is_doodle or (anatomy.depth_in_sheet(at) > 0 and not is_pointing) { paint_to(at) }
 }
 
 pub fn move(event: PointerEvent) {
   if is_second_finger(event) { return }
   to = in_world(event)
-  if @position is some(from) and from != to { paint(Stroke { from, to }) }
+  if @drag is some(drag) and (to - drag.from).length() > drag.slack { paint_to(to) }
   @position = to
 }
 
@@ -36,8 +44,9 @@ pub fn lift(event: PointerEvent) {
   if not is_second_finger(event) { @drag = none }
 }
 
-pub fn leave() {
-  if @drag is none { @position = none }
+// A finger goes on pointing after it's lifted, since until then it hides what it points at.
+pub fn leave(event: PointerEvent) {
+  if @drag is none and not event.touch { @position = none }
 }
 
 // The ring that shows what a press would touch.
@@ -47,16 +56,20 @@ pub fn outline() -> Ring? {
   Ring { at, radius: if is_doodle { retina.pen_radius } else { @tool.radius } }
 }
 
-fn paint(stroke: Stroke) {
+fn paint_to(to: Vec2) {
   held = @drag else return
+  stroke = Stroke { from: held.from, to }
   controls.ask(if held.is_doodle { :doodle(stroke) } else { :alter(@tool, stroke) })
+  @drag = Drag { ..held, from: to, slack: 0 }
 }
 
 fn is_second_finger(event: PointerEvent) -> Bool {
   @drag is some(drag) and drag.pointer_id != event.id
 }
 
+fn viewport_of(event: PointerEvent) -> Viewport { Viewport(F32(event.width), F32(event.height)) }
+
 fn in_world(event: PointerEvent) -> Vec2 {
   size = vec2(F32(event.width), F32(event.height)).max(vec2(1, 1))
-  Viewport(size.x, size.y).to_world(vec2(F32(event.x), F32(event.y)) / size)
+  viewport_of(event).to_world(vec2(F32(event.x), F32(event.y)) / size)
 }
