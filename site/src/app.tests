@@ -310,6 +310,19 @@ test "on a phone the eye is above the brain, and the fish is still the right way
   expect brightness(tab, anatomy.in_eye(vec2(0.62, 0.15))) < 100
 }
 
+test "a doodle stays the right way up when a phone is turned" {
+  set_time_limit(10m)
+  tab = open_world(390, 800)
+
+  // The foot of the eye on the screen is along the world's x, and after the turn along its y.
+  (foot, turned_foot) = (anatomy.in_eye(vec2(0.7, 0)), anatomy.in_eye(vec2(0, 0.7)))
+  swipe(tab, foot, foot)
+  expect levels_below(tab, foot, 0.8).most > 180
+  tab.resize(800, 600)
+  wait(200ms)
+  expect levels_below(tab, turned_foot, 0.8).most > 180
+}
+
 test "the growth and its trails outlast a lost GPU" {
   set_time_limit(10m)
   tab = open_world()
