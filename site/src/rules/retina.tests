@@ -24,3 +24,27 @@ test "a doodle lights just the cells under the pen, until a slide wipes it" {
   retina.show(:blank)
   expect lit_count(retina) == 0
 }
+
+// The middle of all the light, along the screen's axes.
+fn middle_on_screen(retina: Retina, is_upright: Bool) -> Vec2 {
+  var sum = vec2(0, 0), total: F32 = 0
+  for cell, light in retina.light(0, is_upright) {
+    sum += retina.addresses[cell] * F32(light)
+    total += F32(light)
+  }
+
+  (if is_upright { vec2(sum.y, sum.x) } else { sum }) / total
+}
+
+fn on_eye(point: (i8, i8)) -> Vec2 { anatomy.in_eye(vec2(F32(point.0), F32(point.1)) / 200) }
+
+test "whatever the eye is shown stays put on a screen that turns" (
+  slide: Slide,
+  from: (i8, i8),
+  to: (i8, i8),
+) {
+  var retina = Retina(5000)
+  retina.show(slide)
+  if slide == :blank { retina.doodle(Stroke { from: on_eye(from), to: on_eye(to) }) }
+  expect (middle_on_screen(retina, true) - middle_on_screen(retina, false)).length() < 0.03
+}
