@@ -30,13 +30,18 @@ pub fn press(event: PointerEvent) {
   (@position, @drag) = (at, Drag { pointer_id: event.id, is_doodle, from: at, slack })
 
   is_pointing = event.touch and controls.phase != :preparing
-  if is_doodle or (anatomy.depth_in_sheet(at) > 0 and not is_pointing) { paint_to(at) }
+  if is_doodle or (anatomy.depth_in_sheet(at) > 0 and not is_pointing) {
+    paint_to(at, viewport_of(event))
+  }
 }
 
 pub fn move(event: PointerEvent) {
   if is_second_finger(event) { return }
   to = in_world(event)
-  if @drag is some(drag) and (to - drag.from).length() > drag.slack { paint_to(to) }
+  if @drag is some(drag) and (to - drag.from).length() > drag.slack {
+    paint_to(to, viewport_of(event))
+  }
+
   @position = to
 }
 
@@ -56,11 +61,20 @@ pub fn outline() -> Ring? {
   Ring { at, radius: if is_doodle { retina.pen_radius } else { @tool.radius } }
 }
 
-fn paint_to(to: Vec2) {
+fn paint_to(to: Vec2, viewport: Viewport) {
   held = @drag else return
-  stroke = Stroke { from: held.from, to }
-  controls.ask(if held.is_doodle { :doodle(stroke) } else { :alter(@tool, stroke) })
+  if held.is_doodle {
+    controls.ask(:doodle(Stroke { from: as_seen(held.from, viewport), to: as_seen(to, viewport) }))
+  } else {
+    controls.ask(:alter(@tool, Stroke { from: held.from, to }))
+  }
+
   @drag = Drag { ..held, from: to, slack: 0 }
+}
+
+// A point of a doodle, measured from the eye's center along the screen's axes.
+fn as_seen(at: Vec2, viewport: Viewport) -> Vec2 {
+  anatomy.eye_center + viewport.orient(at - anatomy.eye_center)
 }
 
 fn is_second_finger(event: PointerEvent) -> Bool {

@@ -7,34 +7,52 @@ import ./wiring { Light }
 
 pub const pen_radius: F32 = 1.2
 
-// `ink` is the doodle's brightness on each cell, from 0 to 1.
-pub type Retina { pub readonly addresses: List<Vec2>, pub readonly slide: Slide, ink: List<F32> }
+// The doodle's brightness on one cell, from 0 to 1, for each way that the world can be shown.
+data Ink { lying: F32 = 0, upright: F32 = 0 }
+
+pub type Retina { pub readonly addresses: List<Vec2>, pub readonly slide: Slide, ink: List<Ink> }
 
 pub fn Retina.new(cell_count: Size) -> Retina {
-  Retina { addresses: anatomy.addresses(cell_count), slide: :fish, ink: List.filled(cell_count, 0) }
+  Retina {
+    addresses: anatomy.addresses(cell_count),
+    slide: :fish,
+    ink: List.filled(cell_count, Ink {}),
+  }
 }
 
 // A slide wipes the doodle away.
 pub fn Retina.show(edit self, slide: Slide) {
   @slide = slide
-  @ink.fill(0)
+  @ink.fill(Ink {})
 }
 
-// A doodle takes the place of the slide.
+// A doodle takes the place of the slide. The stroke runs as it does on the screen.
 pub fn Retina.doodle(edit self, stroke: Stroke) {
   @slide = :blank
   for cell, address in @addresses {
-    distance = stroke.distance_to(anatomy.in_eye(address))
-    @ink[cell] = max(@ink[cell], smoothstep(pen_radius + 0.3, pen_radius - 0.3, distance))
+    edit ink = @ink[cell]
+    ink.lying = max(ink.lying, pen_mark(stroke, address))
+    ink.upright = max(ink.upright, pen_mark(stroke, swapped(address)))
   }
 }
 
-// The light on each cell. If the world is shown with x and y swapped, so is the slide, and then it
-// looks the right way up.
+fn pen_mark(stroke: Stroke, address: Vec2) -> F32 {
+  smoothstep(pen_radius + 0.3, pen_radius - 0.3, stroke.distance_to(anatomy.in_eye(address)))
+}
+
+fn swapped(address: Vec2) -> Vec2 { vec2(address.y, address.x) }
+
+// The light on each cell. If the world is shown with x and y swapped, so is what the eye sees, and
+// then it looks the right way up.
 pub fn Retina.light(self, time: F32, is_upright: Bool) -> List<Light> {
   List.filled_by(@addresses.size, cell => {
-    address = @addresses[cell]
-    on_slide = if is_upright { vec2(address.y, address.x) } else { address }
-    Light((max(@slide.brightness(on_slide, time), @ink[cell]) * 255).to_int_clamped(0, 255))
+    (address, ink) = (@addresses[cell], @ink[cell])
+    (on_slide, doodled) = if is_upright {
+      (swapped(address), ink.upright)
+    } else {
+      (address, ink.lying)
+    }
+
+    Light((max(@slide.brightness(on_slide, time), doodled) * 255).to_int_clamped(0, 255))
   })
 }

@@ -15,8 +15,10 @@ test "every slide but the blank one lights some of the eye, and leaves most of i
 test "a doodle lights just the cells under the pen, until a slide wipes it" {
   var retina = Retina(5000)
   retina.doodle(Stroke { from: anatomy.in_eye(vec2(0.5, -1)), to: anatomy.in_eye(vec2(0.5, 1)) })
-  for cell, light in retina.light(0, each(true, false)) {
-    from_line = (retina.addresses[cell].x - 0.5).abs()
+  is_upright = each(true, false)
+  for cell, light in retina.light(0, is_upright) {
+    address = retina.addresses[cell]
+    from_line = ((if is_upright { address.y } else { address.x }) - 0.5).abs()
     if from_line < 0.03 { expect light == 255 }
     if from_line > 0.07 { expect light == 0 }
   }
