@@ -34,6 +34,13 @@ test "a barrier can't be painted on the eye" {
   }
 }
 
+test "a slanting wall doesn't go on straight up past the world's edge" {
+  var tissue = Tissue()
+  tissue.paint_barrier(Stroke { from: vec2(60, 20), to: vec2(100, -20) }, 1.2)
+  expect patch_at(tissue.patches, vec2(80, 0)).is_barrier()
+  expect not patch_at(tissue.patches, vec2(80, -15)).is_barrier()
+}
+
 test "removing half leaves the half that's nearer the eye" {
   var tissue = Tissue()
   whole = tissue.capacities().sum()
