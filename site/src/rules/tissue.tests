@@ -41,6 +41,21 @@ test "a slanting wall doesn't go on straight up past the world's edge" {
   expect not patch_at(tissue.patches, vec2(80, -15)).is_barrier()
 }
 
+// A canvas can reach well beyond the world.
+fn on_canvas(point: (u8, u8)) -> Vec2 { vec2(F32(point.0), F32(point.1) * 0.6) - 35 }
+
+test "anywhere on a canvas, a barrier shows only under the brush" (from: (u8, u8), to: (u8, u8)) {
+  stroke = Stroke { from: on_canvas(from), to: on_canvas(to) }
+  var tissue = Tissue()
+  tissue.paint_barrier(stroke, 1.2)
+  for x in 0..256 by 2 {
+    for y in 0..256 by 3 {
+      at = on_canvas((u8(x), u8(y)))
+      expect stroke.distance_to(at) < 2 or not patch_at(tissue.patches, at).is_barrier()
+    }
+  }
+}
+
 test "removing half leaves the half that's nearer the eye" {
   var tissue = Tissue()
   whole = tissue.capacities().sum()
