@@ -156,12 +156,15 @@ pub fn Tissue.heal(edit self, stroke: Stroke, radius: F32) {
 
 pub fn Tissue.chemicals_at(self, at: Vec2) -> Vec2 { patch_at(@patches, at).chemicals }
 
-// Blends the patches in the two rows of cells that a point lies between.
+// Blends the patches in the two rows of cells that a point lies between. Past the world's edge
+// those are its last cells, but a barrier in them soon ends.
 pub fn patch_at(patches: [Patch], at: Vec2) -> Patch {
   rows_down = at.y / lattice.row_height
   row = floor(rows_down).to_int_clamped(0, lattice.rows - 2)
   (upper, lower) = (patch_in_row(patches, row, at.x), patch_in_row(patches, row + 1, at.x))
-  upper + (lower - upper) * saturate(rows_down - F32(row))
+  blend = upper + (lower - upper) * saturate(rows_down - F32(row))
+  beyond = (at - at.max(lattice.center(0)).min(lattice.center(cell_count - 1))).length()
+  Patch { ..blend, barrier: max(blend.barrier - beyond * 3, -barrier_reach) }
 }
 
 fn patch_in_row(patches: [Patch], row: Int, x: F32) -> Patch {
