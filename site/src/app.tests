@@ -390,3 +390,17 @@ test "if tips don't avoid crowds, half a sheet shows only its own half of the ey
     }
   }
 }
+
+test "the arrow keys doodle from the middle of the eye, while Space is held" {
+  set_time_limit(10m)
+  tab = open_world()
+  tab.press_in("Fish", "shift+tab")
+  tab.key_down("space")
+  for _ in 0..10 { tab.press("down") }
+  tab.key_up("space")
+  for _ in 0..10 { tab.press("right") }
+  wait(200ms)
+  expect tab.attribute("Blank", "aria-pressed") == "true"
+  expect levels_below(tab, anatomy.eye_center + vec2(0, 7)).most > 180
+  expect levels_below(tab, anatomy.eye_center + vec2(5, 9)).most < 100
+}
