@@ -404,3 +404,43 @@ test "the arrow keys doodle from the middle of the eye, while Space is held" {
   expect levels_below(tab, anatomy.eye_center + vec2(0, 7)).most > 180
   expect levels_below(tab, anatomy.eye_center + vec2(5, 9)).most < 100
 }
+
+test "the keyboard paints what the mouse does, with any tool, even on a tall screen" {
+  set_time_limit(10m)
+  tab = open_world(390, 800)
+  (from, to) = (anatomy.sheet_center - vec2(6, 0), anatomy.sheet_center + vec2(4, 0))
+  for tool in Tool.all {
+    tab.click(tool.label)
+    var pictures = List<List<Int>>()
+    for uses_keys in [false, true] {
+      tab.click("Half removed")
+      if uses_keys {
+        point_at(tab, from)
+        tab.press_in("Fish", "shift+tab")
+        tab.key_down("space")
+        tab.press("shift+down")
+        tab.key_up("space")
+        wait(200ms)
+      } else {
+        drag(tab, from, to)
+      }
+
+      expect tab.is_visible("Grow")
+      pictures.push(List.filled_by(16, k => brightness(tab, from + vec2(F32(k) - 2, 0))))
+    }
+
+    for k, level in pictures[0] { expect (level - pictures[1][k]).abs() <= 2 }
+  }
+}
+
+test "the keyboard reaches every tooltip" {
+  tab = open_tab("/")
+  var seen = Set<Text>()
+  for _ in 0..40 {
+    tab.press("tab")
+    wait(1s)
+    for tip in tab.texts(css("[role=tooltip]")) { _ = seen.add(tip) }
+  }
+
+  expect seen.size == tab.count(css("[data-tip]")) - tab.count(css("[data-tip] [data-tip]"))
+}
