@@ -34,6 +34,9 @@ header dt, footer h2, .name {
 
 .stage { position: relative; overflow: hidden; }
 .stage canvas { position: absolute; inset: 0; width: 100%; height: 100%; touch-action: none; cursor: crosshair; }
+.stage canvas:focus-visible { outline-offset: -2px; }
+#keys { position: absolute; bottom: 0; margin: 0.5rem; padding: 0.2rem 0.6rem; border-radius: 0.5rem; background: var(--tray); pointer-events: none; }
+canvas:not(:focus-visible) + #keys { display: none; }
 .name { position: absolute; translate: -50% -50%; white-space: nowrap; pointer-events: none; user-select: none; }
 .stage [role="alert"] { position: absolute; inset: 45% 0 auto; max-width: none; text-align: center; }
 

@@ -68,13 +68,19 @@ view Page() {
       <canvas
         role="img"
         aria-label="Nerve fibers growing from an eye to a sheet of brain. Drag on the eye to doodle, or on the sheet to alter it."
+        aria-describedby="keys"
+        tabindex="0"
         on.mount={@screen = element}
         on.pointerdown={brush.press(event)}
         on.pointermove={brush.move(event)}
         on.pointerup={brush.lift(event)}
         on.pointercancel={brush.lift(event)}
         on.pointerleave={brush.leave(event)}
+        on.keydown={if @framing is some(framing) { brush.press_key(event, framing) }}
+        on.keyup={if event.key == " " { brush.lift_key() }}
+        on.blur={brush.lift_key()}
       ></canvas>
+      <p id="keys">"Arrows move the brush, and faster with Shift. Hold Space to paint."</p>
       if @framing is some(framing) { <labels.Labels framing={framing}/> }
       if @has_gpu == false { <p role="alert">"This page needs WebGPU."</p> }
     </div>

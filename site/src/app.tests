@@ -444,3 +444,17 @@ test "the keyboard reaches every tooltip" {
 
   expect seen.size == tab.count(css("[data-tip]")) - tab.count(css("[data-tip] [data-tip]"))
 }
+
+test "a stray Space keeps the fibers, and isn't held once the focus has left" {
+  set_time_limit(10m)
+  tab = open_world()
+  tab.set_gpu_drawing(false)
+  point_at(tab, anatomy.sheet_center)
+  tab.focus(css("canvas"))
+  tab.key_down("space")
+  tab.focus("Play")
+  tab.key_up("space")
+  point_at(tab, anatomy.sheet_center + vec2(9, 0))
+  wait(200ms)
+  expect counts(tab).growing > 0
+}

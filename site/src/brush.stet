@@ -1,9 +1,11 @@
-// The pointer, which doodles on the eye and alters the tissue anywhere else.
+// The brush, which doodles on the eye and alters the tissue anywhere else. A mouse, a finger or the
+// keyboard moves it.
 import shading { Vec2, vec2 }
 import ./controls
 import ./draw/overlay { Ring }
 import ./draw/viewport { Viewport }
 import ./rules/anatomy
+import ./rules/lattice
 import ./rules/retina
 import ./rules/tissue { Stroke }
 import ./rules/tools { Tool }
@@ -12,8 +14,13 @@ import ./rules/tools { Tool }
 const slip: F32 = 8
 
 // A drag that begins on the eye stays a doodle, even if it strays onto the tissue. It paints its
-// next stroke once it's more than `slack` cells from where that one begins, at `from`.
-data Drag { pointer_id: Int, is_doodle: Bool, from: Vec2, slack: F32 }
+// next stroke once it's more than `slack` cells from where that one begins, at `from`. The
+// keyboard's has no `pointer_id`.
+data Drag { pointer_id: Int?, is_doodle: Bool, from: Vec2, slack: F32 }
+
+fn Drag.new(pointer_id: Int?, from: Vec2, slack: F32) -> Drag {
+  Drag { pointer_id, is_doodle: anatomy.is_on_eye(from), from, slack }
+}
 
 pub var tool = Tool.barrier
 var position: Vec2? = none
@@ -21,32 +28,18 @@ var drag: Drag? = none
 
 pub fn choose(chosen: Tool) { @tool = chosen }
 
-// A stray click on the background does nothing, so that it doesn't clear the fibers. Nor does a tap
-// on the fibers, since that's the only way for a finger to point at them.
 pub fn press(event: PointerEvent) {
-  if event.button != 0 or @drag is not none { return }
-  (at, slack) = (in_world(event), slip * viewport_of(event).pixel)
-  is_doodle = anatomy.is_on_eye(at)
-  (@position, @drag) = (at, Drag { pointer_id: event.id, is_doodle, from: at, slack })
-
-  is_pointing = event.touch and controls.phase != :preparing
-  if is_doodle or (anatomy.depth_in_sheet(at) > 0 and not is_pointing) {
-    paint_to(at, viewport_of(event))
-  }
+  if event.button != 0 { return }
+  (at, viewport) = (in_world(event), viewport_of(event))
+  begin(Drag(event.id, at, slip * viewport.pixel), viewport, is_click: not event.touch)
 }
 
 pub fn move(event: PointerEvent) {
-  if is_second_finger(event) { return }
-  to = in_world(event)
-  if @drag is some(drag) and (to - drag.from).length() > drag.slack {
-    paint_to(to, viewport_of(event))
-  }
-
-  @position = to
+  if is_free_for(event.id) { move_to(in_world(event), viewport_of(event)) }
 }
 
 pub fn lift(event: PointerEvent) {
-  if not is_second_finger(event) { @drag = none }
+  if is_free_for(event.id) { @drag = none }
 }
 
 // A finger goes on pointing after it's lifted, since until then it hides what it points at.
@@ -54,11 +47,51 @@ pub fn leave(event: PointerEvent) {
   if @drag is none and not event.touch { @position = none }
 }
 
+// An arrow moves the brush by a cell, or by ten with Shift, and Space holds it down.
+pub fn press_key(event: KeyEvent, viewport: Viewport) {
+  if event.ctrl or event.alt or event.meta or not is_free_for(none) { return }
+  at = @position else anatomy.eye_center
+  if event.key == " " {
+    event.prevent_default()
+    begin(Drag(none, at, 0), viewport, is_click: false)
+  } else if arrow(event.key) is some(way) {
+    event.prevent_default()
+    to = at + viewport.orient(if event.shift { way * 10 } else { way })
+    move_to(to.max(Vec2.zero()).min(lattice.size), viewport)
+  }
+}
+
+pub fn lift_key() {
+  if is_free_for(none) { @drag = none }
+}
+
+table arrow(key: Str) -> Vec2? {
+  "ArrowLeft"  => vec2(-1, 0)
+  "ArrowRight" => vec2(1, 0)
+  "ArrowUp"    => vec2(0, -1)
+  "ArrowDown"  => vec2(0, 1)
+  else         => none
+}
+
 // The ring that shows what a press would touch.
 pub fn outline() -> Ring? {
   at = try @position
   is_doodle = @drag?.is_doodle else anatomy.is_on_eye(at)
   Ring { at, radius: if is_doodle { retina.pen_radius } else { @tool.radius } }
+}
+
+// A stray click on the background does nothing, so that it doesn't clear the fibers. Nor does a
+// stray Space on the fibers, or a tap, which is the only way for a finger to point at them.
+fn begin(held: Drag, viewport: Viewport, is_click: Bool) {
+  if @drag is not none { return }
+  (@position, @drag) = (held.from, held)
+  may_dab = anatomy.depth_in_sheet(held.from) > 0 and (is_click or controls.phase == :preparing)
+  if held.is_doodle or may_dab { paint_to(held.from, viewport) }
+}
+
+fn move_to(to: Vec2, viewport: Viewport) {
+  if @drag is some(drag) and (to - drag.from).length() > drag.slack { paint_to(to, viewport) }
+  @position = to
 }
 
 fn paint_to(to: Vec2, viewport: Viewport) {
@@ -77,8 +110,10 @@ fn as_seen(at: Vec2, viewport: Viewport) -> Vec2 {
   anatomy.eye_center + viewport.orient(at - anatomy.eye_center)
 }
 
-fn is_second_finger(event: PointerEvent) -> Bool {
-  @drag is some(drag) and drag.pointer_id != event.id
+// While one pointer drags, the others and the keyboard are ignored.
+fn is_free_for(pointer_id: Int?) -> Bool {
+  held = @drag else return true
+  held.pointer_id == pointer_id
 }
 
 fn viewport_of(event: PointerEvent) -> Viewport { Viewport(F32(event.width), F32(event.height)) }

@@ -47,7 +47,9 @@ fn caption(experiment: Experiment?, phase: Phase) -> Str {
 }
 
 view Count(label: Str, count: Int, tip: Str) {
-  <div data-tip={tip} class.zero={count == 0}><dt>{label}</dt><dd>{count.with_commas()}</dd></div>
+  <div data-tip={tip} tabindex="0" class.zero={count == 0}>
+    <dt>{label}</dt><dd>{count.with_commas()}</dd>
+  </div>
 }
 
 pub view Toolbar() {
@@ -84,6 +86,8 @@ pub view Toolbar() {
   </footer>
 }
 
+const crowds_tip = "Whether tips give way where it's crowded. Try it with half removed"
+
 view GrowthControls() {
   <Choices title="Growth">
     <button
@@ -104,10 +108,11 @@ view GrowthControls() {
         <Icon name={pace_icon(pace)}/>
       </button>
     }
-    <label data-tip="Whether tips give way where it's crowded. Try it with half removed">
+    <label data-tip={crowds_tip}>
       <input
         type="checkbox"
         role="switch"
+        data-tip={crowds_tip}
         checked={controls.minds_crowds}
         on.change={controls.set_minds_crowds(checked)}
       />
