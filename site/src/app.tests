@@ -310,6 +310,17 @@ test "on a phone the eye is above the brain, and the fish is still the right way
   expect brightness(tab, anatomy.in_eye(vec2(0.62, 0.15))) < 100
 }
 
+test "no control is cut off by its tray, at any width" {
+  set_time_limit(10m)
+  tab = open_tab("/")
+  for width in [320, 390, 700, 701, 1280] {
+    tab.resize(width, 800)
+    for tray in 1..=4 {
+      expect not tab.overflows_horizontally(css("footer section:nth-child({tray}) .choices"))
+    }
+  }
+}
+
 test "a doodle stays the right way up when a phone is turned" {
   set_time_limit(10m)
   tab = open_world(390, 800)
