@@ -70,6 +70,6 @@ footer h2 { margin: 0 0 0.25rem 0.6rem; }
   header dl div { flex: 1; text-align: left; }
   header dd { font-size: 1.05rem; }
   main > footer { flex-wrap: nowrap; justify-content: start; overflow-x: auto; }
-  footer section { max-width: none; }
+  footer section { flex: none; max-width: none; }
   footer section:last-child { order: -1; }
 }
