@@ -416,6 +416,17 @@ test "the arrow keys doodle from the middle of the eye, while Space is held" {
   expect levels_below(tab, anatomy.eye_center + vec2(5, 9)).most < 100
 }
 
+test "the brush's ring shows on the bright fish" {
+  set_time_limit(10m)
+  tab = open_world()
+  middle = anatomy.in_eye(fish_body)
+  plain = List.filled_by(8, k => brightness(tab, middle + vec2(0, F32(k) / 4)))
+  point_at(tab, middle)
+  wait(100ms)
+  dimming = List.filled_by(8, k => plain[k] - brightness(tab, middle + vec2(0, F32(k) / 4)))
+  expect dimming.any(drop => drop > 30)
+}
+
 test "the keyboard paints what the mouse does, with any tool, even on a tall screen" {
   set_time_limit(10m)
   tab = open_world(390, 800)

@@ -32,14 +32,16 @@ pub fn draw_traced(edit pass: RenderPass, fibers: [Fiber], at: Vec2, pixel_size:
   draw_rings(edit pass, ends, pixel_size)
 }
 
+// A ring is white with dark edges, so that it shows on anything.
 pub fn draw_rings(edit pass: RenderPass, rings: [Ring], pixel_size: F32) {
   pass.draw_quads(
     gpu.Buffer.of(rings),
     :alpha,
-    ring => Quad.square(ring.at, ring.radius + 1),
+    ring => Quad.square(ring.at, ring.radius + pixel_size * 2 + 0.1),
     (pixel, ring) => {
       off_line = abs((pixel.position_2d() - ring.at).length() - ring.radius)
-      white.with_alpha(smoothstep(pixel_size + 0.06, 0, off_line) * 0.8)
+      color = white * smoothstep(pixel_size + 0.06, 0, off_line)
+      color.with_alpha(smoothstep(pixel_size * 2 + 0.1, pixel_size, off_line) * 0.8)
     },
   )
 }
