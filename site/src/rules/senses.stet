@@ -69,3 +69,23 @@ pub proof fn senses_are_local(
 
   claim identical(sense(tissue, crowd, cell), sense(other_tissue, other_crowd, cell))
 }
+
+// Two cells with the same surroundings feel the same, so a tip can't sense where it is.
+pub proof fn senses_ignore_position(
+  tissue: Tissue,
+  crowd: Crowd,
+  other_tissue: Tissue,
+  other_crowd: Crowd,
+  cell: Cell,
+  other: Cell,
+) {
+  require identical(tissue.patches[cell], other_tissue.patches[other])
+  require identical(crowd.spots[cell], other_crowd.spots[other])
+  require every side in 0..6 {
+    (here, there) = (lattice.neighbor(cell, side), lattice.neighbor(other, side))
+    identical(tissue.patches[here], other_tissue.patches[there])
+      and identical(crowd.spots[here], other_crowd.spots[there])
+  }
+
+  claim identical(sense(tissue, crowd, cell), sense(other_tissue, other_crowd, other))
+}

@@ -113,19 +113,10 @@ fn Tip.skirt_barrier(edit self, wish: Vec2, senses: Senses) -> Vec2 {
   wish.mix(along * pace, closeness)
 }
 
-// Moves a short way, which may be over one open side of the cell. A closed side holds it back.
+// Moves a short way, which may be over one open side of the cell.
 fn Tip.creep(edit self, shift: Vec2, is_open: [Bool; 6]) {
-  claim @cell == old @cell
-    or any side in 0..6 { is_open[side] and @cell == lattice.neighbor(old @cell, side) }
-
-  @offset += shift
-  var way_out: Side? = none, farthest: F32 = 0
-  for side, way in lattice.directions {
-    overshoot = @offset.dot(way) - 0.5
-    if overshoot > 0 and not is_open[side] { @offset -= way * overshoot }
-    if overshoot > farthest and is_open[side] { (way_out, farthest) = (side, overshoot) }
-  }
-
+  (offset, way_out) = meet_sides(@offset + shift, is_open)
+  @offset = offset
   if way_out is some(side) {
     @cell = lattice.neighbor(@cell, side)
 
@@ -134,10 +125,24 @@ fn Tip.creep(edit self, shift: Vec2, is_open: [Bool; 6]) {
   }
 }
 
+// Holds an offset back from the closed sides, and finds the open one that it's farthest beyond.
+fn meet_sides(wanted: Vec2, is_open: [Bool; 6]) -> (Vec2, Side?) {
+  claim if result.1 is some(side) { is_open[side] }
+
+  var offset = wanted, way_out: Side? = none, farthest: F32 = 0
+  for side, way in lattice.directions {
+    overshoot = offset.dot(way) - 0.5
+    if overshoot > 0 and not is_open[side] { offset -= way * overshoot }
+    if overshoot > farthest and is_open[side] { (way_out, farthest) = (side, overshoot) }
+  }
+
+  (offset, way_out)
+}
+
 fn limit(vector: Vec2, length: F32) -> Vec2 { vector * (length / max(vector.length(), length)) }
 
 // A tip can't steer by knowing where it is. Put in any other cell and given the same senses, it
-// would set off the same way.
+// would make the same move, be just as ready to land, and remember nothing different.
 pub proof fn steering_ignores_position(
   tip: Tip,
   cell: Cell,
@@ -145,9 +150,11 @@ pub proof fn steering_ignores_position(
   senses: Senses,
   minds_crowds: Bool,
 ) {
-  spec moved = Tip { ..tip, cell, last_position }
-  claim identical(
-    tip.advanced(senses, minds_crowds).velocity,
-    moved.advanced(senses, minds_crowds).velocity,
-  )
+  spec here = tip.advanced(senses, minds_crowds)
+  spec there = Tip { ..tip, cell, last_position }.advanced(senses, minds_crowds)
+  claim identical(there, Tip { ..here, cell: there.cell, last_position: there.last_position })
+  claim here.is_ready() == there.is_ready()
+  claim (here.cell == tip.cell and there.cell == cell) or any side in 0..6 {
+    here.cell == lattice.neighbor(tip.cell, side) and there.cell == lattice.neighbor(cell, side)
+  }
 }
