@@ -52,10 +52,13 @@ pub fn arbors(growth: Growth, shown: [Light]) -> List<Arbor> {
 
     place = growth.wiring.places[id] else continue
     :landed(time) = fiber.stage else panic("a connected fiber has landed")
+    prove growth.wiring.loads[place] > 0
+    light = F32(received[place]) / (F32(growth.wiring.loads[place]) * 255)
+    prove if received[place] == 0 { light == 0 }
     all.push(Arbor {
       at: lattice.center(place),
       address: fiber.address(),
-      light: F32(received[place]) / (F32(growth.wiring.loads[place]) * 255),
+      light,
       maturity: smoothstep(0, pruning_seconds, growth.time - time),
     })
   }

@@ -16,8 +16,12 @@ pub const map_radius: F32 = 34.5
 const golden_angle: F32 = 2.3999632
 
 // The eye's cells are packed like a sunflower's seeds, which covers it evenly for any count.
+pub fn address_of(cell: Int, count: Size) -> Vec2 {
+  direction(F32(cell) * golden_angle) * sqrt((F32(cell) + 0.5) / F32(count))
+}
+
 pub fn addresses(count: Size) -> List<Vec2> {
-  List.filled_by(count, k => direction(F32(k) * golden_angle) * sqrt((F32(k) + 0.5) / F32(count)))
+  List.filled_by(count, cell => address_of(cell, count))
 }
 
 pub fn in_eye(address: Vec2) -> Vec2 { eye_center + address * eye_radius }

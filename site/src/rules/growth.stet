@@ -55,6 +55,10 @@ pub type Growth {
   claim @wiring.places.size == @fibers.size and @wiring.capacities.size == cell_count
   // The wiring has a connection for just those fibers that have landed, right where each tip is.
   claim every id, fiber in @fibers { fiber.is_wired_to(@wiring.places[id]) }
+  // Each fiber keeps the address of its own cell in the eye, whose light it carries.
+  claim every id, fiber in @fibers {
+    identical(fiber.address(), anatomy.address_of(id, @fibers.size))
+  }
   // A cell of the open sheet can take two fibers, and any other cell none.
   claim every cell, patch in @tissue.patches {
     @wiring.capacities[cell] == (if patch.is_sheet() and not patch.is_barrier() { 2 } else { 0 })
@@ -102,14 +106,17 @@ pub fn Growth.new(take tissue: Tissue, fiber_count: Size, seed: Int) -> Growth {
   claim identical(result.tissue, tissue) and result.fibers.size == fiber_count
   claim every landing in result.wiring.places { landing is none }
 
-  var rng = random.new(seed)
-  capacities = tissue.capacities()
-  Growth {
-    tissue,
-    crowd: Crowd(capacities),
-    wiring: Wiring(fiber_count, capacities),
-    fibers: anatomy.addresses(fiber_count).map(address => Fiber(address, edit rng)),
+  var rng = random.new(seed), fibers = List<Fiber>()
+  for id in 0..fiber_count {
+    invariant every k, fiber in fibers {
+      identical(fiber.address(), anatomy.address_of(k, fiber_count))
+    }
+
+    fibers.push(Fiber(anatomy.address_of(id, fiber_count), edit rng))
   }
+
+  capacities = tissue.capacities()
+  Growth { tissue, crowd: Crowd(capacities), wiring: Wiring(fiber_count, capacities), fibers }
 }
 
 pub fn Growth.is_over(self) -> Bool { @fibers.all(fiber => fiber.stage is :landed(_) | :withered) }

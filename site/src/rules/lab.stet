@@ -24,6 +24,7 @@ pub type Lab {
   pub readonly progress: F32 = 0,
   pub readonly time: F64 = 0,
 }
+  claim @retina.addresses.size == fiber_count
   // The fibers grow over the very tissue that the student sees, one from each of the eye's cells.
   claim if @growth is some(growth) {
     identical(growth.tissue, @tissue) and growth.fibers.size == fiber_count

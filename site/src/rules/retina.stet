@@ -11,6 +11,9 @@ pub const pen_radius: F32 = 1.2
 data Ink { lying: F32 = 0, upright: F32 = 0 }
 
 pub type Retina { pub readonly addresses: List<Vec2>, pub readonly slide: Slide, ink: List<Ink> }
+  claim every cell, address in @addresses {
+    identical(address, anatomy.address_of(cell, @addresses.size))
+  }
 
 pub fn Retina.new(cell_count: Size) -> Retina {
   Retina {
