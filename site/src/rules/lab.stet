@@ -43,6 +43,8 @@ pub spec fn Lab.keeps_wiring_of(self, earlier: Lab) -> Bool {
 }
 
 pub fn Lab.handle(edit self, request: Request) {
+  // Only a slide or another stroke of the pen touches the student's doodle.
+  claim request is :show(_) | :doodle(_) or identical(@retina, old @retina)
   claim match request {
     // What the eye is shown makes no difference to anything else.
     :show(_) | :doodle(_) => identical(self, Lab { ..old self, retina: @retina })
@@ -52,7 +54,9 @@ pub fn Lab.handle(edit self, request: Request) {
     :alter(tool, stroke) => if tool.applied(old @tissue, stroke).looks_like(old @tissue) {
       identical(self, old self)
     } else {
-      @growth is none and @edition > old @edition
+      identical(@tissue, tool.applied(old @tissue, stroke))
+        and @growth is none
+        and @edition > old @edition
     }
   }
 

@@ -27,6 +27,17 @@ test "a doodle lights just the cells under the pen, until a slide wipes it" {
   expect lit_count(retina) == 0
 }
 
+test "a second stroke adds to the first" {
+  var retina = Retina(5000)
+  is_upright = each(true, false)
+  retina.doodle(Stroke { from: anatomy.eye_center, to: anatomy.in_eye(vec2(1, 0)) })
+  first = retina.light(0, is_upright)
+  retina.doodle(Stroke { from: anatomy.eye_center, to: anatomy.in_eye(vec2(0, -1)) })
+  both = retina.light(0, is_upright)
+  expect both != first
+  for cell, light in first { expect both[cell] >= light }
+}
+
 // The middle of all the light, along the screen's axes.
 fn middle_on_screen(retina: Retina, is_upright: Bool) -> Vec2 {
   var sum = vec2(0, 0), total: F32 = 0
