@@ -5,20 +5,30 @@ Five thousand nerve fibers grow from an eye to a sheet of brain. Each carries a 
     stet run    # serves it at http://127.0.0.1:8080, for a browser that has WebGPU
 
 - **Draw on the eye,** or show it a fish, a cat, a grid or a spiral.
-- **Point** at the eye or the sheet to trace the fibers there from end to end.
-- **Paint the sheet:** build barriers, smear the gradients, cut pieces away, or heal it. That clears the fibers, and **Grow** starts a new nerve.
-- **Try an experiment,** and paint over it if you like. With half the sheet removed, crowding alone squeezes the whole picture onto the rest. Turn off **Avoid crowds** and regrow, and only half of it arrives.
+- **Point** at the eye or the sheet to trace the fibers there from end to end. On a touch screen, tap the sheet.
+- **Paint the sheet:** build barriers, smear the gradients, cut pieces away, or heal it. Any change clears the fibers, and **Grow** starts a new nerve.
+- **Try an experiment,** and paint over it if you like. With half the sheet removed, crowding alone squeezes nearly the whole picture onto the rest. Turn off **Avoid crowds** and regrow, and only half of it arrives.
+- **With a keyboard,** Tab to the picture. The arrows move the brush, Shift makes them faster, and holding Space paints.
 
 It's a toy, loosely based on the map from the retina to the tectum in fish and frogs. The real map is inverted, and this one is kept upright so that the two pictures are easy to compare.
+
+## Questions for the owner
+
+The spec doesn't settle these.
+
+1. **Should a student's work be kept?** A slide wipes their doodle, an experiment replaces their sheet, and a reload loses both. One click on the sheet paints it, and so clears the wiring. There could be an Undo, and a copy saved in the browser.
+2. **Should a tip be able to cross a cut once it's on the sheet?** It clings to the first piece that it touches. So if one stroke of Cut leaves a sliver where the nerve arrives, about 4,800 fibers wither there, with the rest of the sheet empty behind it. A tip that finds no room could let go instead.
+3. **Should a fiber wither while there's room elsewhere?** Its chemicals can hold it against a full edge. About 150 wither on half a sheet, including half of the eye's far rim, with room for 850 left. About 15 do with Scars, and 600 if a cut runs along the midline. An old tip could stop caring about its match, but Avoid crowds would then matter less.
 
 ## The rules
 
 These are **proved**, however the tissue has been painted. "Near" means the three rows and columns of cells around a spot.
 
 - **Each fiber connects at most once.** It has a connection just when it has landed, in the cell where its tip is. It lands only when it's ready, and then only a full cell turns it away. It withers only of old age.
-- **A connection is never moved or broken** by time, a slide or a doodle. Grow and the experiments start a new nerve with no connections, and painting the sheet clears the old one.
+- **A connection is never moved or broken** by time, a slide or a doodle. Grow and the experiments start a new nerve with no connections, and a stroke clears the old one just if it's found to change the tissue. None of those three touches the doodle.
+- **Each fiber keeps the address** of the cell in the eye whose light it carries.
 - **No landing place exceeds its capacity.** Each cell of the sheet takes two fibers. A cell that's cut away or under a barrier takes none.
-- **A tip steers only by what's near it.** If two worlds have the same tissue and crowding near a tip, a step moves it the same way in both. Its steering ignores which cell it's in, and the Avoid crowds switch reaches it unchanged. In a step, it moves no farther than the next cell, and never into a barrier's.
+- **A tip steers only by what's near it.** If two worlds have the same tissue and crowding near a tip, a step moves it the same way in both. What it senses, how it moves and when it's ready all ignore which cell it's in, and the Avoid crowds switch reaches it unchanged. In a step, it moves no farther than the next cell, and never into a barrier's.
 - **Crowding seeps one cell in a step.** Until the growth is over, a cell's crowding comes only from the fibers that are in it, and from the crowding that was near it a step ago. So a distant crush is felt only once it has spread.
 - **The picture is carried by real connections.** It's made of one arbor for each connection, right or wrong, and no others. An arbor sits on its landing place, and has the mean light of the fibers that are connected there, dark ones included. Light that falls only on unconnected fibers leaves every arbor dark. Of the fibers that aren't growing, only one that's connected and lit can show an impulse.
 - **The counts** of growing, landed and withered fibers are worked out correctly.
@@ -27,7 +37,7 @@ The proofs **stop** here:
 
 - They begin at a request, such as "show the cat". That a button or a drag makes the right one is only tested, and so is keeping the world when the window is resized or the GPU is lost.
 - They end at the lists of arbors and impulses. Handing those to the GPU and turning them into pixels is only tested.
-- They say what steering and crowding can depend on, and not that the formulas make a good map. Off the sheet, a tip follows a third chemical, which marks the nerve's route, and leads across a cut to what's left.
+- They say what steering and crowding can depend on, and not that the formulas make a good map, or that the page takes any steps at all. Off the sheet, a tip follows a third chemical, which marks the nerve's route, and leads across a cut to what's left.
 - Those about the page's controls and its scene rest on Stet's experimental model of pages and GPUs.
 
 These are **only tested:**
@@ -35,7 +45,8 @@ These are **only tested:**
 - On an untouched sheet every fiber lands, and over 99% land within three cells of their proper spots.
 - Each experiment does what its caption says. Half a sheet gets a squeezed map, and without Avoid crowds about 2,200 of the 5,000 fibers wither there. Most fibers get around a scar's wall, and over a tenth land in front of it. Without B, they go the right distance and pick a side by chance. They follow a whirlpool, a turned graft and a mirrored gradient. Most of these maps are tried with one seed, and all but the untouched and the half sheet with 1,000 fibers.
 - Growth ends within a minute, no fiber is born in a barrier, and none gets through a wall.
-- The tools, the slides, that crowding builds and drains, and which landed fibers count as in place.
+- However the sheet is cut and healed, every fiber reaches some of what's left, if no barrier is in the way.
+- The tools, which strokes count as a change, the slides, that crowding builds and drains, and which landed fibers count as in place.
 - All that's drawn, including an arbor's tint and its narrowing with age. The page's tests open it on a software GPU, and read its pixels and text. It hasn't been tried on a real GPU.
 
 That the eye's light has one entry for each fiber is **checked at run time,** in each frame.
@@ -48,4 +59,4 @@ To check it all, run `stet prove --thorough` and `stet test --thorough --scripts
 - site/src/draw has the shaders, which scene.stet puts together.
 - site/src/app.stet and the files beside it are the page.
 
-The page uses Stet's look, icons and tooltips. It leaves out extra/zoomable and extra/gestures, since the whole world is always in view and a drag is a brush stroke, and widgets/shortcuts, since every command is one button that's always on the page.
+The page uses Stet's look, icons and tooltips. It leaves out extra/zoomable and extra/gestures, since the whole world is always in view and a drag is a brush stroke, and widgets/shortcuts, since every command is one button that's always on the page, and the brush needs a key that's held.
