@@ -163,3 +163,39 @@ test "a tip that races along a slanting wall doesn't outrun its cell" {
   wall = Scribble { tool: :barrier, from: (93, 150), to: (210, 10) }
   expect_sound_growth([smear, pillar, wall], true)
 }
+
+fn downward(x: F32) -> Stroke { Stroke { from: vec2(x, 0), to: vec2(x, 90) } }
+
+fn cut_along(strokes: [Stroke]) -> Tissue {
+  var ground = Tissue()
+  for stroke in strokes { Tool.cut.apply(edit ground, stroke) }
+  ground
+}
+
+test "fibers cross one stroke of Cut, and none lands in it" {
+  set_time_limit(120s)
+  slant = Stroke { from: vec2(90, 10), to: vec2(135, 90) }
+  stroke = each(downward(97), downward(110), downward(128), slant)
+  growth = grown(cut_along([stroke]), 5000)
+  count = Census.of(growth.fibers)
+  expect count.withered <= 300 and count.in_place >= 3000
+  for place in growth.wiring.places.filter_map(landing => landing) {
+    expect stroke.distance_to(lattice.center(place)) > Tool.cut.radius
+  }
+}
+
+test "fibers leave a sliver, and cross a wide gap to the far half" {
+  set_time_limit(120s)
+  fibers = grown(cut_along([F32(97), 103, 109, 115, 121].map(downward)), 5000).fibers
+  expect Census.of(fibers).withered <= 500
+  expect fibers.count(fiber => fiber.stage is :landed(_) and fiber.tip.position().x > 124) >= 4000
+}
+
+test "no fiber gets beyond a barrier in a cut, and they fill the sliver in front of it" {
+  set_time_limit(120s)
+  var ground = cut_along([downward(97)])
+  Tool.barrier.apply(edit ground, downward(97))
+  fibers = grown(ground, 5000).fibers
+  expect fibers.all(fiber => fiber.trail.all(at => at.x < 97))
+  expect Census.of(fibers) == Census { elsewhere: 300, withered: 4700 }
+}
