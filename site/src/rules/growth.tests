@@ -139,8 +139,7 @@ fn expect_all_arrive(ground: Tissue, fiber_count: Size) {
 // A sweep of the Cut or the Heal tool, which is as wide as several strokes.
 data Surgery { is_cut: Bool, from: (u8, u8), to: (u8, u8), radius: u8 }
 
-test "however the sheet is cut and healed, every fiber reaches what's left" (steps: [Surgery; 4]) {
-  set_time_limit(120s)
+fn operated(steps: [Surgery]) -> Tissue {
   var ground = Tissue()
   for step in steps {
     stroke = Stroke { from: in_world(step.from), to: in_world(step.to) }
@@ -148,7 +147,26 @@ test "however the sheet is cut and healed, every fiber reaches what's left" (ste
     if step.is_cut { ground.cut(stroke, radius) } else { ground.heal(stroke, radius) }
   }
 
+  ground
+}
+
+test "however the sheet is cut and healed, every fiber reaches what's left" (steps: [Surgery; 4]) {
+  set_time_limit(120s)
+  ground = operated(steps)
   if ground.capacities().sum() > 0 { expect_all_arrive(ground, 30) }
+}
+
+// So few fibers don't crowd each other, so only the tissue could keep one from its match.
+test "however the sheet is cut and healed, a fiber lands on its match if that's left" (
+  steps: [Surgery; 4],
+) {
+  set_time_limit(120s)
+  ground = operated(steps)
+  for fiber in grown(ground, 30).fibers {
+    spot = anatomy.proper_spot(fiber.address())
+    if tissue.patch_at(ground.patches, spot).sheet < 1.5 { continue }
+    expect fiber.stage is :landed(_) and census.miss(fiber) <= census.tolerance
+  }
 }
 
 test "no tip stalls in the very middle of a cut" {
