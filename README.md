@@ -14,11 +14,15 @@ It's a toy, loosely based on the map from the retina to the tectum in fish and f
 
 ## Questions for the owner
 
-The spec doesn't settle these.
+The spec doesn't settle this.
 
 1. **Should a student's work be kept?** A slide wipes their doodle, an experiment replaces their sheet, and a reload loses both. One click on the sheet paints it, and so clears the wiring. There could be an Undo, and a copy saved in the browser.
-2. **Should a tip be able to cross a cut once it's on the sheet?** It clings to the first piece that it touches. So if one stroke of Cut leaves a sliver where the nerve arrives, about 4,800 fibers wither there, with the rest of the sheet empty behind it. A tip that finds no room could let go instead.
-3. **Should a fiber wither while there's room elsewhere?** Its chemicals can hold it against a full edge. About 150 wither on half a sheet, including half of the eye's far rim, with room for 850 left. About 15 do with Scars, and 600 if a cut runs along the midline. An old tip could stop caring about its match, but Avoid crowds would then matter less.
+
+## Cuts and withering
+
+- **A cut takes away landing places, but only a barrier blocks the way.** The gradients carry on across any cut that lies between two parts of the sheet, however wide it is. So a fiber can cross to its match, whether or not it has touched the sheet already. Nothing lands in a cut, and no fiber strays into a missing half.
+- **Fibers whose match was cut away compete for what's left.** A tip that gets nowhere for a second in a cut, or on a crumb that's far from its match, gives up. It follows a scent to the nearest main piece, and stays on that one. A crumb is a piece under a quarter of the size of the largest that no barrier shuts it off from.
+- **A fiber may wither while there's room elsewhere,** if its chemicals hold it against a full edge. That's the competition. About 150 do on half a sheet, with room for 850 left.
 
 ## The rules
 
@@ -37,7 +41,7 @@ The proofs **stop** here:
 
 - They begin at a request, such as "show the cat". That a button or a drag makes the right one is only tested, and so is keeping the world when the window is resized or the GPU is lost.
 - They end at the lists of arbors and impulses. Handing those to the GPU and turning them into pixels is only tested.
-- They say what steering and crowding can depend on, and not that the formulas make a good map, or that the page takes any steps at all. Off the sheet, a tip follows a third chemical, which marks the nerve's route, and leads across a cut to what's left.
+- They say what steering and crowding can depend on, and not that the formulas make a good map, or that the page takes any steps at all. Besides A and B, the tissue has a scent, which marks the nerve's route and leads out of a cut, and marks on the cuts that can be crossed and on the main pieces. A tip senses those only near it, but they're laid down beforehand from the shape of the whole sheet, and that's only tested.
 - Those about the page's controls and its scene rest on Stet's experimental model of pages and GPUs.
 
 These are **only tested:**
@@ -45,7 +49,8 @@ These are **only tested:**
 - On an untouched sheet every fiber lands, and over 99% land within three cells of their proper spots.
 - Each experiment does what its caption says. Half a sheet gets a squeezed map, and without Avoid crowds about 2,200 of the 5,000 fibers wither there. Most fibers get around a scar's wall, and over a tenth land in front of it. Without B, they go the right distance and pick a side by chance. They follow a whirlpool, a turned graft and a mirrored gradient. Most of these maps are tried with one seed, and all but the untouched and the half sheet with 1,000 fibers.
 - Growth ends within a minute, no fiber is born in a barrier, and none gets through a wall.
-- However the sheet is cut and healed, every fiber reaches some of what's left, if no barrier is in the way.
+- However the sheet is cut and healed, every fiber reaches some of what's left, if no barrier is in the way. If it isn't crowded, it lands on its match when that's left, a cell and a half or more from any edge.
+- With 5,000 fibers, at most 300 wither after one of four strokes of Cut, and at most 500 at a wide gap. A barrier in a cut stops them all, and an island in a missing half doesn't trap them.
 - The tools, which strokes count as a change, the slides, that crowding builds and drains, and which landed fibers count as in place.
 - All that's drawn, including an arbor's tint and its narrowing with age. The page's tests open it on a software GPU, and read its pixels and text. It hasn't been tried on a real GPU.
 

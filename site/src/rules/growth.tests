@@ -24,7 +24,9 @@ test "on an untouched sheet, every fiber lands, and nearly all in place" {
 
 test "competition squeezes the whole map, in order, onto half a sheet" {
   set_time_limit(120s)
-  squeezed = grown(half_sheet(), 5000).fibers.count(fiber => {
+  fibers = grown(half_sheet(), 5000).fibers
+  expect Census.of(fibers).withered <= 250
+  squeezed = fibers.count(fiber => {
     if fiber.stage is not :landed(_) { return false }
 
     // Each row of the eye is spread between the sheet's round edge and its cut.
@@ -76,7 +78,39 @@ test "a crumb that a cut has missed doesn't lure the nerve away from the sheet" 
   cut_by_hand(edit ground, (80, 124), 36, 90)
   cut_by_hand(edit ground, (102, 124), 26, 35)
   expect ground.patches[lattice.cell_near(vec2(96, 30.5))].is_sheet()
-  expect grown(ground, 300).fibers.all(fiber => fiber.tip.position().x > 127)
+  for fiber in grown(ground, 300).fibers {
+    expect fiber.tip.position().x > 127 or (fiber.stage is :landed(_) and census.miss(fiber) < 1)
+  }
+}
+
+test "no fiber strays into a missing half, though some cross a cut on their way" {
+  var ground = half_sheet()
+  if each(false, true) { Tool.cut.apply(edit ground, downward(110)) }
+  for fiber in grown(ground, 300).fibers {
+    expect fiber.trail.all(at => at.x < anatomy.sheet_center.x + 1)
+  }
+}
+
+test "an island in a missing half gets its own fibers, and doesn't trap the rest" {
+  set_time_limit(120s)
+  island = vec2(150, 45)
+  var ground = half_sheet()
+  Tool.heal.apply(edit ground, Stroke { from: island, to: island })
+  fibers = grown(ground, 5000).fibers
+  expect Census.of(fibers).withered <= 250
+  for fiber in fibers {
+    if (anatomy.proper_spot(fiber.address()) - island).length() > 3 { continue }
+    expect fiber.stage is :landed(_) and (fiber.tip.position() - island).length() < 8
+  }
+}
+
+test "fibers that meet a barrier at the far side of a cut turn back, and land" {
+  set_time_limit(120s)
+  var ground = cut_along([downward(128)])
+  Tool.barrier.apply(edit ground, downward(131))
+  fibers = grown(ground, 5000).fibers
+  expect fibers.all(fiber => fiber.trail.all(at => at.x < 131))
+  expect Census.of(fibers).withered <= 250
 }
 
 test "no fiber gets through a wall across the nerve, and they all wither" {

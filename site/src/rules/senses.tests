@@ -19,6 +19,20 @@ test "a barrier and a cut edge each close the sides that face them" {
   left = anatomy.sheet_center - vec2(2.8, 0)
   ground.paint_barrier(Stroke { from: left - vec2(0, 9), to: left + vec2(0, 9) }, 2)
   senses = sense_middle(ground)
-  expect senses.is_open == [false, false, true, false, true, false]
+  expect senses.is_open == [true, true, true, false, true, true]
+  for bounds in [senses.span, senses.main_piece] {
+    expect bounds.is_inside and bounds.allows[..3] == [false, false, true]
+    expect bounds.allows[4..] == [true, false]
+  }
+
   expect senses.barrier.slope.x < -0.9
+}
+
+test "a cut with more of the sheet beyond it is spanned, but is no part of a main piece" {
+  var ground = Tissue()
+  right = anatomy.sheet_center + vec2(4.2, 0)
+  ground.cut(Stroke { from: right - vec2(0, 50), to: right + vec2(0, 50) }, 4)
+  senses = sense_middle(ground)
+  expect senses.span == Bounds { is_inside: true, allows: [true; 6] }
+  expect senses.main_piece.allows == [false, false, true, true, true, false]
 }

@@ -1,8 +1,11 @@
 // The growing end of a fiber. It steers by its own address and by its Senses, and is given nothing
 // else. Speeds are in cells per second.
+//
+// It seeks its match over all that the sheet spans, cuts included. If that leaves it stranded, it
+// gives up, follows the scent to a main piece, and makes the best of that one.
 import shading { Vec2, direction, random, saturate, smoothstep }
 import ./lattice { Cell, Side }
-import ./senses { Senses }
+import ./senses { Bounds, Senses }
 
 pub const steps_per_second = 30
 pub const step_seconds: F32 = 1 / F32(steps_per_second)
@@ -15,6 +18,13 @@ const pull_of_b: F32 = 1400
 // a tip coasts straight over it.
 const numbing_slope: F32 = 0.18
 
+// A stranded tip gives up if it can't get this many cells from one spot in this many seconds.
+const headway: F32 = 3
+const persistence: F32 = 1
+
+// A pull that's weaker than this means that a tip is within a few cells of its match.
+const faint_pull: F32 = 5
+
 // A tip that has found nowhere to land withers after this many seconds.
 pub const lifetime: F32 = 48
 
@@ -25,6 +35,7 @@ pub data Nature { address: Vec2, speed: F32, patience: F32, grit: F32, shyness: 
 
 // `offset` is from the center of its cell. `whim` is the angle in which it's idly wandering.
 // `last_position` is where it was a step ago, which is only kept so that it can be drawn smoothly.
+// `drift` and `time_stranded` are counted from when it last made headway.
 pub type Tip {
   pub readonly nature: Nature,
   pub readonly cell: Cell,
@@ -34,6 +45,8 @@ pub type Tip {
   pub readonly age: F32 = 0,
   time_on_sheet: F32 = 0,
   time_detouring: F32 = 0,
+  time_stranded: F32 = 0,
+  drift: Vec2 = Vec2.zero(),
   whim: F32,
   seed: u32,
 }
@@ -64,7 +77,32 @@ pub fn Tip.advance(edit self, senses: Senses, minds_crowds: Bool) {
   wish = @skirt_barrier(limit(@wish(senses, minds_crowds), @nature.speed), senses)
   wander = direction(@whim) * (0.25 + wish.length() * 0.2 + @desperation() * 4)
   @velocity = @velocity.mix(wish + wander, 0.2)
-  @creep(@velocity * step_seconds, senses.is_open)
+  moved = @creep(@velocity * step_seconds, @open_sides(senses))
+  if not @has_given_up() { @note_headway(moved, senses) }
+}
+
+fn Tip.has_given_up(self) -> Bool { @time_stranded > persistence }
+
+fn Tip.bounds(self, senses: Senses) -> Bounds {
+  if @has_given_up() { senses.main_piece } else { senses.span }
+}
+
+fn Tip.open_sides(self, senses: Senses) -> [Bool; 6] {
+  var is_open = @bounds(senses).allows
+  for side in 0..6 { is_open[side] = is_open[side] and senses.is_open[side] }
+  is_open
+}
+
+fn Tip.note_headway(edit self, moved: Vec2, senses: Senses) {
+  @drift += moved
+  if @is_stranded(senses) { @time_stranded += step_seconds }
+  if @drift.length() > headway { (@drift, @time_stranded) = (Vec2.zero(), 0) }
+}
+
+// It's no use staying in a cut, or on a crumb that's far from its match.
+fn Tip.is_stranded(self, senses: Senses) -> Bool {
+  if not senses.span.is_inside or senses.main_piece.is_inside { return false }
+  senses.sheet.level <= 0 or @pull(senses).length() > faint_pull
 }
 
 // What `advance` makes of a tip, for use in claims.
@@ -78,18 +116,40 @@ pub fn Tip.advanced(self, senses: Senses, minds_crowds: Bool) -> Tip {
 fn Tip.desperation(self) -> F32 { saturate((@time_on_sheet - @nature.patience) / 14) }
 
 fn Tip.wish(self, senses: Senses, minds_crowds: Bool) -> Vec2 {
-  if senses.sheet.level <= 0 {
+  if not @bounds(senses).is_inside {
     return senses.scent.slope.normalize_or_zero() * @nature.speed
   }
 
   steepness = max(senses.a.slope.length(), senses.b.slope.length())
   if steepness > numbing_slope { return @velocity.normalize_or_zero() * (@nature.speed * 0.4) }
 
-  toward_match = senses.a.slope * ((@nature.address.x - senses.a.at(@offset)) * pull_of_a)
-    + senses.b.slope * ((@nature.address.y - senses.b.at(@offset)) * pull_of_b)
+  // A stranded tip hurries, so it soon finds out whether its match is still there.
+  pull = @pull(senses)
+  toward_match = if @is_stranded(senses) {
+    slide_within(pull + pull.normalize_or_zero() * (@nature.speed * 0.4), senses.span)
+  } else {
+    pull
+  }
+
   toward_room = senses.room.slope * (if @is_ready() { 6 } else { 0 })
   away_from_crowd = senses.pressure.slope * (if minds_crowds { -1 } else { 0 })
   toward_match + toward_room + away_from_crowd
+}
+
+fn Tip.pull(self, senses: Senses) -> Vec2 {
+  senses.a.slope * ((@nature.address.x - senses.a.at(@offset)) * pull_of_a)
+    + senses.b.slope * ((@nature.address.y - senses.b.at(@offset)) * pull_of_b)
+}
+
+// Leaves out the parts of a wish that lead out of bounds, so that a tip doesn't snag on their
+// jagged edge. The parts along all six sides add up to one and a half times the wish.
+fn slide_within(wish: Vec2, bounds: Bounds) -> Vec2 {
+  var sum = Vec2.zero()
+  for side, way in lattice.directions {
+    if bounds.allows[side] { sum += way * max(wish.dot(way), 0) }
+  }
+
+  sum / 1.5
 }
 
 // A tip that meets a barrier follows it in whichever way it was already leaning. Once its grit has
@@ -113,9 +173,10 @@ fn Tip.skirt_barrier(edit self, wish: Vec2, senses: Senses) -> Vec2 {
   wish.mix(along * pace, closeness)
 }
 
-// Moves a short way, which may be over one open side of the cell.
-fn Tip.creep(edit self, shift: Vec2, is_open: [Bool; 6]) {
+// Moves a short way, which may be over one open side of the cell. Returns how far it got.
+fn Tip.creep(edit self, shift: Vec2, is_open: [Bool; 6]) -> Vec2 {
   (offset, way_out) = meet_sides(@offset + shift, is_open)
+  moved = offset - @offset
   @offset = offset
   if way_out is some(side) {
     @cell = lattice.neighbor(@cell, side)
@@ -123,6 +184,8 @@ fn Tip.creep(edit self, shift: Vec2, is_open: [Bool; 6]) {
     // A long step past a corner could leave the tip well outside its new cell too.
     @offset = limit(@offset - lattice.directions[side], 0.85)
   }
+
+  moved
 }
 
 // Holds an offset back from the closed sides, and finds the open one that it's farthest beyond.

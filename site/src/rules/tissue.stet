@@ -15,15 +15,22 @@ const sheet_scent: F32 = 400
 
 const rounding_error: F32 = 0.0001
 
+// Which cells the whole sheet covers.
+const is_in_outline: List<Bool> =
+  List.filled_by(cell_count, cell => anatomy.depth_in_sheet(lattice.center(cell)) > 0)
+
 // The tissue in one cell. `chemicals` has the levels of A and B. `sheet` and `barrier` say how deep
-// inside each of those the cell is, and are negative outside.
-pub data Patch { chemicals: Vec2, scent: F32, sheet: F32, barrier: F32 }
+// inside each of those the cell is, and are negative outside. `span` is 1 on the sheet and in a cut
+// between two parts of it, and `main_piece` is 1 where the scent leads. Elsewhere they're 0.
+pub data Patch { chemicals: Vec2, scent: F32, sheet: F32, barrier: F32, span: F32, main_piece: F32 }
 pub Patch is vector
 
 pub fn Patch.is_sheet(self) -> Bool { @sheet > 0 }
 pub fn Patch.is_barrier(self) -> Bool { @barrier > 0 }
+pub fn Patch.is_spanned(self) -> Bool { @span > 0 }
+pub fn Patch.is_main_piece(self) -> Bool { @main_piece > 0 }
 
-// Off the sheet, only a barrier makes a difference.
+// Off the sheet, only a barrier shows.
 fn Patch.looks_like(self, other: Patch) -> Bool {
   change = self - other
   if change.barrier.abs() > rounding_error { return false }
@@ -32,12 +39,19 @@ fn Patch.looks_like(self, other: Patch) -> Bool {
 }
 
 fn untouched_patch(at: Vec2) -> Patch {
+  sheet = anatomy.depth_in_sheet(at)
   Patch {
     chemicals: (at - anatomy.sheet_center) / anatomy.map_radius,
     scent: scent_at(at, 0),
-    sheet: anatomy.depth_in_sheet(at),
+    sheet,
     barrier: -barrier_reach,
+    span: mark(sheet > 0),
+    main_piece: mark(sheet > 0),
   }
+}
+
+fn mark(is_there: Bool) -> F32 {
+  if is_there { 1 } else { 0 }
 }
 
 // The scent leads along the nerve's route to the sheet's outline, and from there to what's left.
@@ -87,11 +101,23 @@ fn Tissue.alter(edit self, change: fn(Vec2, edit Patch)) {
   for cell in 0..cell_count { change(lattice.center(cell), edit @patches[cell]) }
 }
 
-// For a change that may move the sheet's edge, which the scent then has to follow.
+// For a change that may move the sheet's edge.
 fn Tissue.reshape(edit self, change: fn(Vec2, edit Patch)) {
   @alter(change)
-  for cell, steps in remains.distances(@patches.map(patch => patch.is_sheet())) {
-    @patches[cell].scent = scent_at(lattice.center(cell), steps)
+  @survey()
+}
+
+// Brings the scent, the span and the main pieces up to date, which only vary within the outline.
+fn Tissue.survey(edit self) {
+  is_sheet = @patches.map(patch => patch.is_sheet())
+  is_clear =
+    List.filled_by(cell_count, cell => is_in_outline[cell] and not @patches[cell].is_barrier())
+  is_spanned = remains.span(is_sheet)
+  for cell, steps in remains.distances(is_sheet, is_clear) {
+    if not is_in_outline[cell] { continue }
+    edit patch = @patches[cell]
+    patch.scent = scent_at(lattice.center(cell), steps)
+    (patch.span, patch.main_piece) = (mark(is_spanned[cell]), mark(steps == 0))
   }
 }
 
@@ -101,6 +127,9 @@ pub fn Tissue.paint_barrier(edit self, stroke: Stroke, radius: F32) {
     beyond_eye = (at - anatomy.eye_center).length() - anatomy.eye_radius - barrier_reach
     patch.barrier = max(patch.barrier, min(radius - stroke.distance_to(at), beyond_eye))
   })
+
+  // It blocks the scent, which only matters where there's a cut to lead tips out of.
+  if @patches.count(patch => patch.is_sheet()) < is_in_outline.count(is_in => is_in) { @survey() }
 }
 
 pub fn Tissue.cut(edit self, stroke: Stroke, radius: F32) {
