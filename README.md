@@ -12,11 +12,15 @@ Five thousand nerve fibers grow from an eye to a sheet of brain. Each carries a 
 
 It's a toy, loosely based on the map from the retina to the tectum in fish and frogs. The real map is inverted, and this one is kept upright so that the two pictures are easy to compare.
 
-## Questions for the owner
+## Undo
 
-The spec doesn't settle this.
+**Undo,** Ctrl+Z or Cmd+Z takes back the latest step. The last ten are kept, through a resize or a lost GPU, and there's no redo. **Nothing is saved in the browser, so a reload starts afresh.**
 
-1. **Should a student's work be kept?** A slide wipes their doodle, an experiment replaces their sheet, and a reload loses both. One click on the sheet paints it, and so clears the wiring. There could be an Undo, and a copy saved in the browser.
+- **A step** is one whole drag, click, tap or hold of Space that paints the sheet or draws on the eye. So is choosing a slide, running an experiment, Grow or Regrow. If one of those comes in the middle of a drag, as from a second finger, the rest of the drag is a new step.
+- **These are no step:** a stroke or a slide that changes nothing, tracing, and the growth that starts when the page opens. Nor are the tool, the pace and Avoid crowds, which Undo leaves as they are.
+- **Undoing a slide or a doodle** restores what the eye was shown, and nothing else. The fibers aren't wound back.
+- **Undoing any other step** restores the sheet, the experiment, the caption and the very fibers that were there just before it, if there were any. An unfinished growth carries on from there. What the eye is shown stays.
+- **During a drag,** Undo ends the drag first.
 
 ## Cuts and withering
 
