@@ -14,7 +14,7 @@ pub table Pace | label: Str | factor: F32 {
 
 pub var pace = Pace.normal
 pub var minds_crowds = true
-var requests: List<Request> = [:grow]
+var requests: List<Request> = []
 
 pub var experiment: Experiment? = Experiment.untouched
 pub var phase = Phase.growing

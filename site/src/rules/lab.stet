@@ -9,12 +9,41 @@ import ./tools { Tool }
 
 pub const fiber_count = 5000
 
-pub type Request = grow | run(Experiment) | alter(Tool, Stroke) | show(Slide) | doodle(Stroke)
+const most_steps = 10
+
+// The strokes that follow a `begin_drag` make one step.
+pub type Request =
+  | grow
+  | run(Experiment)
+  | begin_drag
+  | alter(Tool, Stroke)
+  | show(Slide)
+  | doodle(Stroke)
+  | undo
+
+// The sheet and its fibers, as the Lab once had them.
+type Snapshot { tissue: Tissue, experiment: Experiment?, growth: Growth?, progress: F32 }
+  claim grows_over(@growth, @tissue)
+
+// What one of the student's steps replaced, and Undo brings back.
+type Step = eye(Retina) | sheet(Snapshot)
+
+spec fn Step.fits_eye(self) -> Bool {
+  :eye(retina) = self else return true
+  retina.addresses.size == fiber_count
+}
+
+// The fibers grow over the very tissue that the student sees, one from each of the eye's cells.
+spec fn grows_over(nerve: Growth?, tissue: Tissue) -> Bool {
+  growth = nerve else return true
+  identical(growth.tissue, tissue) and growth.fibers.size == fiber_count
+}
 
 // `growth` is none while the tissue is being prepared. `edition` goes up whenever the tissue
-// changes or the fibers start again, so that a drawing can tell when what it has kept is stale.
+// changes or the fibers are replaced, so that a drawing can tell when what it has kept is stale.
 // `progress` is how much of the growth's next step has passed. `experiment` is none once the
-// student has altered the tissue by hand.
+// student has altered the tissue by hand. `is_mid_drag` means that the latest of the `steps` is a
+// drag's, which its next stroke can join.
 pub type Lab {
   pub readonly retina: Retina,
   pub readonly tissue: Tissue,
@@ -23,14 +52,22 @@ pub type Lab {
   pub readonly edition: Int = 0,
   pub readonly progress: F32 = 0,
   pub readonly time: F64 = 0,
+  steps: List<Step> = [],
+  is_mid_drag: Bool = false,
 }
   claim @retina.addresses.size == fiber_count
-  // The fibers grow over the very tissue that the student sees, one from each of the eye's cells.
-  claim if @growth is some(growth) {
-    identical(growth.tissue, @tissue) and growth.fibers.size == fiber_count
-  }
+  claim grows_over(@growth, @tissue)
+  claim @steps.size <= 10
+  claim every step in @steps { step.fits_eye() }
 
-pub fn Lab.new() -> Lab { Lab { retina: Retina(fiber_count), tissue: Tissue() } }
+// A nerve is growing from the start, which is no step of the student's.
+pub fn Lab.new() -> Lab {
+  var lab = Lab { retina: Retina(fiber_count), tissue: Tissue() }
+  lab.grow()
+  lab
+}
+
+pub fn Lab.can_undo(self) -> Bool { not @steps.is_empty() }
 
 spec fn Lab.has_new_nerve(self) -> Bool {
   @growth is some(growth) and every landing in growth.wiring.places { landing is none }
@@ -42,12 +79,26 @@ pub spec fn Lab.keeps_wiring_of(self, earlier: Lab) -> Bool {
   @growth is some(growth) and growth.wiring.extends(before.wiring)
 }
 
+// The latest step is used up, and just what it replaced is back.
+spec fn Lab.has_undone(self, earlier: Lab) -> Bool {
+  latest = earlier.steps.last() else return identical(self, Lab { ..earlier, is_mid_drag: false })
+  identical(@steps, earlier.steps[..earlier.steps.size - 1]) and match latest {
+    :eye(retina) => identical(self, Lab { ..earlier, retina, steps: @steps, is_mid_drag: false })
+    :sheet(before) => identical(@snapshot(), before)
+      and identical((@retina, @time), (earlier.retina, earlier.time))
+      and @edition > earlier.edition
+  }
+}
+
 pub fn Lab.handle(edit self, request: Request) {
-  // Only a slide or another stroke of the pen touches the student's doodle.
-  claim request is :show(_) | :doodle(_) or identical(@retina, old @retina)
+  // Only a slide, another stroke of the pen or Undo touches the student's doodle.
+  claim request is :show(_) | :doodle(_) | :undo or identical(@retina, old @retina)
   claim match request {
     // What the eye is shown makes no difference to anything else.
-    :show(_) | :doodle(_) => identical(self, Lab { ..old self, retina: @retina })
+    :show(_) | :doodle(_) =>
+      identical(self, Lab { ..old self, retina: @retina, steps: @steps, is_mid_drag: @is_mid_drag })
+    :begin_drag => identical(self, Lab { ..old self, is_mid_drag: false })
+    :undo => @has_undone(old self)
     :grow => @has_new_nerve() and identical(@tissue, old @tissue) and @edition > old @edition
     :run(_) => @has_new_nerve() and @edition > old @edition
     // A stroke costs the student their wiring only if it gives them a different sheet.
@@ -61,14 +112,20 @@ pub fn Lab.handle(edit self, request: Request) {
   }
 
   match request {
-    :grow => @grow()
+    :grow => {
+      @record(:sheet(@snapshot()))
+      @grow()
+    }
     :run(experiment) => {
+      @record(:sheet(@snapshot()))
       (@tissue, @experiment, @growth) = (experiment.prepare(), experiment, none)
       @grow()
     }
+    :begin_drag => @is_mid_drag = false
     :alter(tool, stroke) => @alter(tool, stroke)
-    :show(slide) => @retina.show(slide)
-    :doodle(stroke) => @retina.doodle(stroke)
+    :show(slide) => @show(slide)
+    :doodle(stroke) => @doodle(stroke)
+    :undo => @undo()
   }
 }
 
@@ -81,8 +138,48 @@ fn Lab.grow(edit self) {
 fn Lab.alter(edit self, tool: Tool, stroke: Stroke) {
   painted = tool.applied(@tissue, stroke)
   if painted.looks_like(@tissue) { return }
+  if not (@is_mid_drag and @steps.last() is some(:sheet(_))) { @record(:sheet(@snapshot())) }
   @edition += 1
-  (@tissue, @experiment, @growth) = (painted, none, none)
+  (@tissue, @experiment, @growth, @is_mid_drag) = (painted, none, none, true)
+}
+
+fn Lab.show(edit self, slide: Slide) {
+  before = copy @retina
+  @retina.show(slide)
+  if @retina != before { @record(:eye(before)) }
+}
+
+fn Lab.doodle(edit self, stroke: Stroke) {
+  before = copy @retina
+  @retina.doodle(stroke)
+  if @retina == before { return }
+  if not (@is_mid_drag and @steps.last() is some(:eye(_))) { @record(:eye(before)) }
+  @is_mid_drag = true
+}
+
+fn Lab.snapshot(self) -> Snapshot {
+  Snapshot { tissue: @tissue, experiment: @experiment, growth: @growth, progress: @progress }
+}
+
+fn Lab.record(edit self, take step: Step) {
+  proved require step.fits_eye()
+
+  if @steps.size == most_steps { _ = @steps.remove(0) }
+  @steps.push(step)
+  @is_mid_drag = false
+}
+
+fn Lab.undo(edit self) {
+  @is_mid_drag = false
+  step = @steps.pop() else return
+  match take step {
+    :eye(retina) => @retina = retina
+    :sheet(before) => {
+      Snapshot { tissue, experiment, growth, progress } = take before
+      (@tissue, @experiment, @growth, @progress) = (tissue, experiment, growth, progress)
+      @edition += 1
+    }
+  }
 }
 
 pub fn Lab.advance(edit self, seconds: F32, minds_crowds: Bool) {

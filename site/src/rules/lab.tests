@@ -1,4 +1,4 @@
-import shading { vec2 }
+import shading { Vec2, vec2 }
 import ./anatomy
 import ./lattice
 
@@ -75,5 +75,110 @@ test "no slide disturbs a nerve that has begun to connect" {
   for slide in Slide.all {
     lab.handle(:show(slide))
     expect lab.retina.slide == slide and lab.growth == before
+  }
+}
+
+// All that the student can see of the sheet, and that its future depends on.
+fn sheet_of(lab: Lab) -> (Tissue, Experiment?, Growth?, F32) {
+  (lab.tissue, lab.experiment, lab.growth, lab.progress)
+}
+
+test "a growth that's brought back carries on as if it had never been away" {
+  set_time_limit(60s)
+  var lab = Lab()
+  lab.handle(:run(:graft))
+  lab.advance(10.01, true)
+  var undisturbed = copy lab
+  lab.handle(each(Request.grow, Request.run(:half), Request.alter(:cut, dab)))
+  lab.advance(0.51, true)
+  edition = lab.edition
+  lab.handle(:undo)
+  expect sheet_of(lab) == sheet_of(undisturbed) and lab.edition > edition
+
+  lab.advance(1, true)
+  undisturbed.advance(1, true)
+  expect sheet_of(lab) == sheet_of(undisturbed)
+}
+
+test "the opening growth is no step, and nor is a slide or a stroke that changes nothing" {
+  var lab = Lab()
+  for request in [Request.show(:fish), :begin_drag, :alter(:smear, dab), :alter(:heal, dab)] {
+    lab.handle(request)
+    expect lab.growth is not none and not lab.can_undo()
+  }
+
+  dot = Stroke { from: anatomy.eye_center, to: anatomy.eye_center }
+  for request in [Request.doodle(dot), :begin_drag, :doodle(dot), :undo] { lab.handle(request) }
+  expect lab.retina == Lab().retina and not lab.can_undo()
+}
+
+test "Blank is a step if it wipes a doodle" {
+  var lab = Lab()
+  lab.handle(:doodle(Stroke { from: anatomy.eye_center, to: anatomy.eye_center }))
+  doodled = copy lab.retina
+  for request in [Request.show(:blank), :show(:blank), :undo] { lab.handle(request) }
+  expect lab.retina == doodled
+}
+
+test "Grow in the middle of a drag is a step of its own, and so is the rest of the drag" {
+  var lab = Lab()
+  for request in [Request.begin_drag, :alter(:barrier, dab), :grow] { lab.handle(request) }
+  before = sheet_of(lab)
+  for request in [Request.alter(:cut, dab), :undo] { lab.handle(request) }
+  expect sheet_of(lab) == before
+}
+
+// A drag goes through some points. There are few, so that it often changes nothing.
+type Deed =
+  | grow
+  | run(Experiment)
+  | show(Slide)
+  | paint(Tool, [u8; 3])
+  | draw([u8; 3])
+  | wait
+  | undo
+
+fn drag_through(points: [u8], middle: Vec2) -> List<Stroke> {
+  spots = points.map(point => middle + vec2(F32(point % 3), F32(point / 3 % 2)) * 9)
+  List.filled_by(spots.size - 1, k => Stroke { from: spots[k], to: spots[k + 1] })
+}
+
+fn perform(edit lab: Lab, deed: Deed) {
+  if deed is :paint(_, _) | :draw(_) { lab.handle(:begin_drag) }
+  match deed {
+    :grow => lab.handle(:grow)
+    :run(experiment) => lab.handle(:run(experiment))
+    :show(slide) => lab.handle(:show(slide))
+    :paint(tool, points) => for stroke in drag_through(points, anatomy.sheet_center) {
+      lab.handle(:alter(tool, stroke))
+    }
+    :draw(points) => for stroke in drag_through(points, anatomy.eye_center) {
+      lab.handle(:doodle(stroke))
+    }
+    :wait => lab.advance(0.05, true)
+    :undo => lab.handle(:undo)
+  }
+}
+
+// The model keeps what the whole Lab showed before each deed that was a step, however many.
+test "Undo takes back each of the last ten steps in turn, and no more" (deeds: [Deed; 20]) {
+  set_time_limit(120s)
+  var lab = Lab(), deepest = 0
+  var model = List<(Bool, Retina, (Tissue, Experiment?, Growth?, F32))>()
+  for deed in deeds + List.filled(11, Deed.undo) {
+    var (retina, sheet) = (lab.retina, sheet_of(lab))
+    perform(edit lab, deed)
+    if deed is :undo {
+      if model.size > deepest - 10 and model.pop() is some((was_on_eye, old_retina, old_sheet)) {
+        if was_on_eye { retina = old_retina } else { sheet = old_sheet }
+      }
+
+      expect lab.retina == retina and sheet_of(lab) == sheet
+    } else if deed is :grow | :run(_) or lab.retina != retina or lab.tissue != sheet.0 {
+      model.push((deed is :show(_) | :draw(_), retina, sheet))
+    }
+
+    deepest = max(deepest, model.size)
+    expect lab.can_undo() == (model.size > max(deepest - 10, 0))
   }
 }
