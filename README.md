@@ -68,4 +68,4 @@ To check it all, run `stet prove --thorough` and `stet test --thorough --scripts
 - site/src/draw has the shaders, which scene.stet puts together.
 - site/src/app.stet and the files beside it are the page.
 
-The page uses Stet's look, icons and tooltips. It leaves out extra/zoomable and extra/gestures, since the whole world is always in view and a drag is a brush stroke, and widgets/shortcuts, since every command is one button that's always on the page, and the brush needs a key that's held.
+The page uses Stet's look, icons, tooltips and shortcuts, though the brush reads its own keys, since it needs one that's held. It leaves out extra/zoomable and extra/gestures, since the whole world is always in view and a drag is a brush stroke, and extra/undo, which swaps one whole value and keeps a redo, where a step here restores just the eye or just the sheet.

@@ -48,7 +48,7 @@ footer h2 { margin: 0 0 0.25rem 0.6rem; }
 .choices label { padding: 0 0.5rem; color: #b9c0d8; }
 .choices button { padding-inline: 0.5rem; border: 0; box-shadow: none; font-weight: 400; }
 .choices button:not(.primary) { color: #b9c0d8; background: none; }
-.choices button:not(.primary):hover { color: white; }
+.choices button:not(.primary):enabled:hover { color: white; }
 .choices button:not(.primary)[aria-pressed="true"] { color: white; background: #303859; }
 .choices .primary { width: 6.2rem; font-weight: 600; }
 

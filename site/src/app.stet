@@ -2,6 +2,7 @@
 import browser
 import gpu
 import graphics
+import widgets/shortcuts
 import widgets/tooltips
 import ./brush
 import ./controls
@@ -9,11 +10,13 @@ import ./draw/scene { Scene }
 import ./draw/viewport { Viewport }
 import ./labels
 import ./panels
-import ./rules/lab { Lab }
+import ./rules/lab { Lab, Request }
 
 // Requests and time reach the Lab only by `controls.drive`, which claims to keep the wiring.
 claim never uses Lab.handle except [controls.drive]
 claim never uses Lab.advance except [controls.drive]
+
+const undo_command = shortcuts.Command { id: Request.undo, label: "Undo", keys: "mod+z" }
 
 var screen: HTMLCanvasElement? = none
 var framing: Viewport? = none
@@ -62,7 +65,12 @@ task play {
 }
 
 view Page() {
-  <main class="dark">
+  var listener = shortcuts.Listener()
+
+  <main
+    class="dark"
+    on.keydown={if @listener.press(event, [undo_command]) is not none { brush.undo() }}
+  >
     <panels.Heading/>
     <div class="stage">
       <canvas

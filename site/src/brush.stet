@@ -53,7 +53,9 @@ pub fn press_key(event: KeyEvent, viewport: Viewport) {
   at = @position else anatomy.eye_center
   if event.key == " " {
     event.prevent_default()
-    begin(Drag(none, at, 0), viewport, is_click: false)
+
+    // A key that's held repeats, which mustn't start again a drag that Undo has ended.
+    if not event.repeat { begin(Drag(none, at, 0), viewport, is_click: false) }
   } else if arrow(event.key) is some(way) {
     event.prevent_default()
     to = at + viewport.orient(if event.shift { way * 10 } else { way })
@@ -63,6 +65,12 @@ pub fn press_key(event: KeyEvent, viewport: Viewport) {
 
 pub fn lift_key() {
   if is_free_for(none) { @drag = none }
+}
+
+// Any drag ends first, so that it's taken back whole and paints no more.
+pub fn undo() {
+  @drag = none
+  controls.ask(:undo)
 }
 
 table arrow(key: Str) -> Vec2? {
@@ -85,6 +93,7 @@ pub fn outline() -> Ring? {
 fn begin(held: Drag, viewport: Viewport, is_click: Bool) {
   if @drag is not none { return }
   (@position, @drag) = (held.from, held)
+  controls.ask(:begin_drag)
   may_dab = anatomy.depth_in_sheet(held.from) > 0 and (is_click or controls.phase == :preparing)
   if held.is_doodle or may_dab { paint_to(held.from, viewport) }
 }

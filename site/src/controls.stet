@@ -20,6 +20,7 @@ pub var experiment: Experiment? = Experiment.untouched
 pub var phase = Phase.growing
 pub var census = Census {}
 pub var slide = Slide.fish
+pub var can_undo = false
 
 pub fn ask(request: Request) {
   claim identical(@requests, old @requests + [request])
@@ -33,8 +34,9 @@ pub fn set_minds_crowds(is_on: Bool) { @minds_crowds = is_on }
 
 // Passes on what has been asked since the last frame, moves the Lab on, and reads its state back.
 pub fn drive(edit lab: Lab, seconds: F32) {
-  // A frame keeps every connection, unless the student has asked for new tissue or a new nerve.
-  claim if (old @requests).all(request => request is :show(_) | :doodle(_)) {
+  // A frame keeps every connection, unless the student has asked for new tissue, a new nerve or
+  // Undo.
+  claim if (old @requests).all(request => request is :show(_) | :begin_drag | :doodle(_)) {
     lab.keeps_wiring_of(old lab)
   }
 
@@ -44,7 +46,7 @@ pub fn drive(edit lab: Lab, seconds: F32) {
   for request in replace(edit @requests, []) { lab.handle(request) }
   advance_at_pace(edit lab, seconds, @minds_crowds)
 
-  (@slide, @experiment) = (lab.retina.slide, lab.experiment)
+  (@slide, @experiment, @can_undo) = (lab.retina.slide, lab.experiment, lab.can_undo())
   if lab.growth is some(growth) {
     @phase = if growth.is_over() { :wired } else { :growing }
     @census = Census.of(growth.fibers)

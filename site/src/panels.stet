@@ -98,6 +98,13 @@ view GrowthControls() {
       <Icon name={icons.sprout}/>
       if controls.phase == :preparing { "Grow" } else { "Regrow" }
     </button>
+    <button
+      disabled={not controls.can_undo}
+      aria-keyshortcuts="Control+Z Meta+Z"
+      on.click={brush.undo()}
+    >
+      "Undo"
+    </button>
     for pace in Pace.all {
       <button
         aria-label={pace.label}
