@@ -69,7 +69,14 @@ footer h2 { margin: 0 0 0.25rem 0.6rem; }
   hgroup p { height: 2lh; }
   header dl div { flex: 1; text-align: left; }
   header dd { font-size: 1.05rem; }
-  main > footer { flex-wrap: nowrap; justify-content: start; overflow-x: auto; }
+}
+
+/* However a phone is held, the toolbar is one row that scrolls, with Grow and Undo in view. */
+@media (max-width: 700px), (max-height: 500px) {
+  main { grid-template-rows: auto minmax(7rem, 1fr) auto; }
+  main > footer { flex-wrap: nowrap; justify-content: start; overflow-x: auto; padding-inline: 0.5rem; }
   footer section { flex: none; max-width: none; }
   footer section:last-child { order: -1; }
+  .choices .primary { width: 5.4rem; }
+  .choices label { padding-inline: 0.3rem; }
 }

@@ -321,6 +321,20 @@ test "no control is cut off by its tray, at any width" {
   }
 }
 
+test "on a phone, however it's held, Undo is in view beside Grow" {
+  set_time_limit(10m)
+  tab = open_tab("/")
+  for (short, long) in [(320, 568), (375, 667), (390, 844), (430, 932)] {
+    for (width, height) in [(short, long), (long, short)] {
+      tab.resize(width, height)
+      (grow, button) = (tab.bounding_box("Regrow"), tab.bounding_box("Undo"))
+      expect 0 <= button.x - (grow.x + grow.width) < 5 and (button.y - grow.y).abs() < 2
+      expect grow.x >= 0 and button.x + button.width <= F64(width)
+      expect button.y >= 0 and button.y + button.height <= F64(height)
+    }
+  }
+}
+
 test "a doodle stays the right way up when a phone is turned" {
   set_time_limit(10m)
   tab = open_world(390, 800)
