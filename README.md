@@ -8,6 +8,7 @@ Five thousand nerve fibers grow from an eye to a sheet of brain. Each carries a 
 - **Point** at the eye or the sheet to trace the fibers there from end to end. On a touch screen, tap the sheet.
 - **Paint the sheet:** build barriers, smear the gradients, cut pieces away, or heal it. Any change clears the fibers, and **Grow** starts a new nerve.
 - **Try an experiment,** and paint over it if you like. With half the sheet removed, crowding alone squeezes nearly the whole picture onto the rest. Turn off **Avoid crowds** and regrow, and only half of it arrives.
+- **Undo** a slip, and the wiring, the sheet or the doodle comes back.
 - **With a keyboard,** Tab to the picture. The arrows move the brush, Shift makes them faster, and holding Space paints.
 
 It's a toy, loosely based on the map from the retina to the tectum in fish and frogs. The real map is inverted, and this one is kept upright so that the two pictures are easy to compare.
@@ -34,6 +35,7 @@ These are **proved**, however the tissue has been painted. "Near" means the thre
 
 - **Each fiber connects at most once.** It has a connection just when it has landed, in the cell where its tip is. It lands only when it's ready, and then only a full cell turns it away. It withers only of old age.
 - **A connection is never moved or broken** by time, a slide or a doodle. Grow and the experiments start a new nerve with no connections, and a stroke clears the old one just if it's found to change the tissue. None of those three touches the doodle.
+- **One Undo brings back exactly what was there,** however much time has passed. After Grow, an experiment, or a drag from its first stroke that changes the sheet, that's the sheet, the experiment and the fibers, and the eye is left alone. After a slide or a doodle, it's what the eye was shown, and no connection is lost. However many steps are taken back, the fibers are on the very sheet that they grew over.
 - **Each fiber keeps the address** of the cell in the eye whose light it carries.
 - **No landing place exceeds its capacity.** Each cell of the sheet takes two fibers. A cell that's cut away or under a barrier takes none.
 - **A tip steers only by what's near it.** If two worlds have the same tissue and crowding near a tip, a step moves it the same way in both. What it senses, how it moves and when it's ready all ignore which cell it's in, and the Avoid crowds switch reaches it unchanged. In a step, it moves no farther than the next cell, and never into a barrier's.
@@ -55,6 +57,7 @@ These are **only tested:**
 - Growth ends within a minute, no fiber is born in a barrier, and none gets through a wall.
 - However the sheet is cut and healed, every fiber reaches some of what's left, if no barrier is in the way. If it isn't crowded, it lands on its match when that's left, a cell and a half or more from any edge.
 - With 5,000 fibers, at most 300 wither after one of four strokes of Cut, and at most 500 at a wide gap. A barrier in a cut stops them all, and an island in a missing half doesn't trap them.
+- That several Undos take back the last ten steps in turn, and that a slide or a doodle that changes nothing is no step.
 - The tools, which strokes count as a change, the slides, that crowding builds and drains, and which landed fibers count as in place.
 - All that's drawn, including an arbor's tint and its narrowing with age. The page's tests open it on a software GPU, and read its pixels and text. It hasn't been tried on a real GPU.
 
@@ -64,7 +67,7 @@ To check it all, run `stet prove --thorough` and `stet test --thorough --scripts
 
 ## The code
 
-- site/src/rules has the world, which needs no GPU. Start with wiring.stet and growth.stet, and then senses.stet and tip.stet. locality.stet has the proofs that compare two worlds.
+- site/src/rules has the world, which needs no GPU. Start with wiring.stet and growth.stet, and then senses.stet and tip.stet. locality.stet has the proofs that compare two worlds, and reversal.stet those about Undo.
 - site/src/draw has the shaders, which scene.stet puts together.
 - site/src/app.stet and the files beside it are the page.
 

@@ -22,11 +22,11 @@ pub type Request =
   | undo
 
 // The sheet and its fibers, as the Lab once had them.
-type Snapshot { tissue: Tissue, experiment: Experiment?, growth: Growth?, progress: F32 }
+pub type Snapshot { tissue: Tissue, experiment: Experiment?, growth: Growth?, progress: F32 }
   claim grows_over(@growth, @tissue)
 
 // What one of the student's steps replaced, and Undo brings back.
-type Step = eye(Retina) | sheet(Snapshot)
+pub type Step = eye(Retina) | sheet(Snapshot)
 
 spec fn Step.fits_eye(self) -> Bool {
   :eye(retina) = self else return true
@@ -52,8 +52,8 @@ pub type Lab {
   pub readonly edition: Int = 0,
   pub readonly progress: F32 = 0,
   pub readonly time: F64 = 0,
-  steps: List<Step> = [],
-  is_mid_drag: Bool = false,
+  pub readonly steps: List<Step> = [],
+  pub readonly is_mid_drag: Bool = false,
 }
   claim @retina.addresses.size == fiber_count
   claim grows_over(@growth, @tissue)

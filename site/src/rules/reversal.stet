@@ -1,0 +1,84 @@
+// Proofs that Undo brings back exactly what was there. Each takes a real step, lets any amount of
+// time pass, and presses Undo once. The page never calls these.
+import ./lab { Lab, Request }
+import ./tissue { Stroke }
+import ./tools { Tool }
+
+spec fn has_sheet_of(now: Lab, earlier: Lab) -> Bool {
+  identical(now.tissue, earlier.tissue)
+    and identical(now.experiment, earlier.experiment)
+    and identical(now.growth, earlier.growth)
+    and identical(now.progress, earlier.progress)
+}
+
+pub fn new_nerve_is_undone(edit bench: Lab, request: Request, seconds: F32, minds_crowds: Bool) {
+  proved require request is :grow | :run(_)
+
+  claim has_sheet_of(bench, old bench) and identical(bench.retina, old bench.retina)
+
+  bench.handle(request)
+  bench.advance(seconds, minds_crowds)
+  bench.handle(:undo)
+}
+
+// The drag's first stroke changes the sheet, and the `rest` may or may not.
+pub fn painting_is_undone(
+  edit bench: Lab,
+  tool: Tool,
+  first: Stroke,
+  rest: [Stroke],
+  seconds: F32,
+  minds_crowds: Bool,
+) {
+  proved require not tool.applied(bench.tissue, first).looks_like(bench.tissue)
+
+  claim has_sheet_of(bench, old bench) and identical(bench.retina, old bench.retina)
+
+  bench.handle(:begin_drag)
+  bench.handle(:alter(tool, first))
+  spec begun = bench
+  for stroke in rest {
+    invariant bench.is_mid_drag and identical(bench.steps, begun.steps)
+
+    bench.advance(seconds, minds_crowds)
+    bench.handle(:alter(tool, stroke))
+  }
+
+  bench.advance(seconds, minds_crowds)
+  bench.handle(:undo)
+}
+
+// The step is a slide, or a drag on the eye. Returns false if its `first` request changes nothing.
+pub fn showing_is_undone(
+  edit bench: Lab,
+  first: Request,
+  rest: [Stroke],
+  seconds: F32,
+  minds_crowds: Bool,
+) -> Bool {
+  proved require first is :doodle(_) or (first is :show(_) and rest.is_empty())
+
+  claim if result {
+    identical(bench.retina, old bench.retina)
+  } else {
+    bench.retina == old bench.retina
+  }
+
+  claim bench.keeps_wiring_of(old bench)
+
+  before = copy bench.retina
+  bench.handle(:begin_drag)
+  bench.handle(first)
+  if bench.retina == before { return false }
+  spec begun = bench
+  for stroke in rest {
+    invariant bench.is_mid_drag == begun.is_mid_drag and identical(bench.steps, begun.steps)
+
+    bench.advance(seconds, minds_crowds)
+    bench.handle(:doodle(stroke))
+  }
+
+  bench.advance(seconds, minds_crowds)
+  bench.handle(:undo)
+  true
+}
