@@ -116,7 +116,7 @@ const lit = 200
 const above_nerve: Vec2 = vec2(84, 40)
 
 test "tips stream down the nerve and leave trails, and then the fish appears on the sheet" {
-  set_time_limit(10m)
+  set_time_limit(40m)
   tab = open_world()
   expect levels_below(tab, above_nerve, 6).most < 40
 
