@@ -15,7 +15,7 @@ It's a toy, loosely based on the map from the retina to the tectum in fish and f
 
 ## Undo
 
-**Undo,** Ctrl+Z or Cmd+Z takes back the latest step. The last ten are kept, through a resize or a lost GPU, and there's no redo. **Nothing is saved in the browser, so a reload starts afresh.**
+**Undo,** Ctrl+Z or Cmd+Z takes back the latest step. The last ten are kept, through a resize or a lost GPU, and there's no redo. One that holds a full-grown nerve takes about 25 MB. **Nothing is saved in the browser, so a reload starts afresh.**
 
 - **A step** is one whole drag, click, tap or hold of Space that paints the sheet or draws on the eye. So is choosing a slide, running an experiment, Grow or Regrow. If one of those comes in the middle of a drag, as from a second finger, the rest of the drag is a new step.
 - **These are no step:** a stroke or a slide that changes nothing, tracing, and the growth that starts when the page opens. Nor are the tool, the pace and Avoid crowds, which Undo leaves as they are.

@@ -84,7 +84,8 @@ spec fn Lab.has_undone(self, earlier: Lab) -> Bool {
   latest = earlier.steps.last() else return identical(self, Lab { ..earlier, is_mid_drag: false })
   identical(@steps, earlier.steps[..earlier.steps.size - 1]) and match latest {
     :eye(retina) => identical(self, Lab { ..earlier, retina, steps: @steps, is_mid_drag: false })
-    :sheet(before) => identical(@snapshot(), before)
+    :sheet(before) => identical((@tissue, @experiment), (before.tissue, before.experiment))
+      and identical((@growth, @progress), (before.growth, before.progress))
       and identical((@retina, @time), (earlier.retina, earlier.time))
       and @edition > earlier.edition
   }
@@ -113,12 +114,12 @@ pub fn Lab.handle(edit self, request: Request) {
 
   match request {
     :grow => {
-      @record(:sheet(@snapshot()))
+      @put_sheet_away()
       @grow()
     }
     :run(experiment) => {
-      @record(:sheet(@snapshot()))
-      (@tissue, @experiment, @growth) = (experiment.prepare(), experiment, none)
+      @put_sheet_away()
+      (@tissue, @experiment) = (experiment.prepare(), experiment)
       @grow()
     }
     :begin_drag => @is_mid_drag = false
@@ -138,7 +139,7 @@ fn Lab.grow(edit self) {
 fn Lab.alter(edit self, tool: Tool, stroke: Stroke) {
   painted = tool.applied(@tissue, stroke)
   if painted.looks_like(@tissue) { return }
-  if not (@is_mid_drag and @steps.last() is some(:sheet(_))) { @record(:sheet(@snapshot())) }
+  if not (@is_mid_drag and @steps.last() is some(:sheet(_))) { @put_sheet_away() }
   @edition += 1
   (@tissue, @experiment, @growth, @is_mid_drag) = (painted, none, none, true)
 }
@@ -157,8 +158,15 @@ fn Lab.doodle(edit self, stroke: Stroke) {
   @is_mid_drag = true
 }
 
-fn Lab.snapshot(self) -> Snapshot {
-  Snapshot { tissue: @tissue, experiment: @experiment, growth: @growth, progress: @progress }
+// Records the sheet as a step. Its fibers are moved there, since they're slow to copy.
+fn Lab.put_sheet_away(edit self) {
+  growth = @growth.take()
+  @record(:sheet(Snapshot {
+    tissue: @tissue,
+    experiment: @experiment,
+    growth,
+    progress: @progress,
+  }))
 }
 
 fn Lab.record(edit self, take step: Step) {
