@@ -1,5 +1,5 @@
 // Finds what's left of a sheet that has been cut: how far each cell is from it, and what it spans.
-import ./lattice { Cell, cell_count }
+import ./lattice { Cell, cell_count, columns, rows }
 
 // A piece is a crumb if the largest one is over this many times its size.
 const crumb_ratio = 4
@@ -59,41 +59,49 @@ fn flood(
 // For each cell, whether it's inside a rubber band around all that's left. So a cut is spanned
 // where it lies between two parts of the sheet, and a missing half isn't.
 pub fn span(is_sheet: [Bool]) -> List<Bool> {
-  cells = List.filled_by(cell_count, cell => Cell(cell)).filter(cell => is_sheet[cell])
-  [first, .., last] = cells else return is_sheet
-  points = cells.map(point_of)
-  band = half_band(points) + half_band(points.reversed())
-  List.filled_by(cell_count, cell => {
-    at = point_of(cell)
-    is_sheet[cell] or (first < cell < last and band.all(((from, to)) => turn(from, to, at) >= 0))
-  })
-}
-
-// A cell's center in whole numbers, so that rounding can't move it across the band.
-data Point { x: Int, y: Int }
-
-fn point_of(cell: Cell) -> Point {
-  row = cell / lattice.columns
-  Point { x: cell % lattice.columns * 2 + row % 2, y: row }
-}
-
-// This is positive if the way from `a` through `b` to `c` turns clockwise.
-fn turn(a: Point, b: Point, c: Point) -> Int {
-  (b.x - a.x) * (c.y - a.y) - (b.y - a.y) * (c.x - a.x)
-}
-
-// The band's straight stretches, going clockwise from the first of some sorted points to the last.
-fn half_band(points: [Point]) -> List<(Point, Point)> {
-  var stretches = List<(Point, Point)>()
-  for k in 1..points.size {
-    var from = points[k - 1]
-    while stretches.last() is some((start, end)) and turn(start, end, points[k]) <= 0 {
-      from = start
-      _ = stretches.pop()
+  (lefts, rights) = (band_reaches(is_sheet, -1), band_reaches(is_sheet, 1))
+  var is_spanned = List.filled(cell_count, false)
+  for row in 0..rows {
+    (some(left), some(right)) = (lefts[row], rights[row]) else continue
+    for column in 0..columns {
+      is_spanned[row * columns + column] = -left <= x_of(column, row) <= right
     }
-
-    stretches.push((from, points[k]))
   }
 
-  stretches
+  is_spanned
+}
+
+// Positions are in rows and half cells, so that rounding can't move a cell across the band.
+data Point { x: Int, y: Int }
+
+fn x_of(column: Int, row: Int) -> Int { column * 2 + row % 2 }
+
+// How far the band reaches in each row, to the right if `way` is 1, or to the left if it's -1.
+fn band_reaches(is_sheet: [Bool], way: Int) -> List<Int?> {
+  var reaches: List<Int?> = List.filled(rows, none), corners = List<Point>()
+  for row in 0..rows {
+    cells = is_sheet[row * columns..(row + 1) * columns]
+    column =
+      (if way > 0 { cells.find_last_where(is_in => is_in) } else { cells.find(true) }) else continue
+    end = Point { x: x_of(column, row) * way, y: row }
+
+    // The band lifts off any corner that it now passes outside of.
+    while corners is [.., earlier, last] and last.x <= x_between(earlier, end, last.y) {
+      _ = corners.pop()
+    }
+
+    if corners.last() is some(last) {
+      for y in last.y..row { reaches[y] = x_between(last, end, y) }
+    }
+
+    reaches[row] = end.x
+    corners.push(end)
+  }
+
+  reaches
+}
+
+// Where the line through two points crosses a row, rounded down.
+fn x_between(upper: Point, lower: Point, y: Int) -> Int {
+  upper.x + ((lower.x - upper.x) * (y - upper.y)).floor_div(lower.y - upper.y)
 }

@@ -1,6 +1,10 @@
 // Small numbers are generated most often, so the cells are kept close together.
 fn cell_at(point: (u8, u8)) -> Cell { lattice.cell_in(point.0 % 16, point.1 % 16) }
 
+fn point_of(cell: Cell) -> Point {
+  Point { x: (lattice.center(cell).x * 2).to_int_clamped(), y: cell / columns }
+}
+
 fn is_in_triangle(at: Point, a: Point, b: Point, c: Point) -> Bool {
   (xs, ys) = ([a.x, b.x, c.x].sorted(), [a.y, b.y, c.y].sorted())
   sides = [(a, b), (b, c), (c, a)].map(((from, to)) => {
