@@ -2,18 +2,14 @@
 import shading { Vec2 }
 import ./crowd { Crowd }
 import ./lattice { Cell }
-import ./tissue { Tissue }
+import ./tissue { Ground, Tissue }
 
 // How much of something there is at a cell's center, and which way it rises.
 pub data Cue { level: F32, slope: Vec2 }
 
 pub fn Cue.at(self, offset: Vec2) -> F32 { @level + @slope.dot(offset) }
 
-// Some ground that a tip keeps to once it's inside. `allows` says which of the cell's sides it may
-// cross while it does.
-pub data Bounds { is_inside: Bool, allows: [Bool; 6] }
-
-// `is_open` says, for each side of the cell, that there's no barrier beyond it.
+// `beside` has the ground beyond each side of the cell.
 pub data Senses {
   a: Cue,
   b: Cue,
@@ -22,16 +18,15 @@ pub data Senses {
   barrier: Cue,
   pressure: Cue,
   room: Cue,
-  span: Bounds,
-  main_piece: Bounds,
-  is_open: [Bool; 6],
+  ground: Ground,
+  beside: [Ground; 6],
 }
 
 pub fn sense(tissue: Tissue, crowd: Crowd, cell: Cell) -> Senses {
-  var around: [Cell; 6] = [cell; 6], is_open = [false; 6]
+  var around: [Cell; 6] = [cell; 6], beside = [Ground.outside; 6]
   for side in 0..6 {
     around[side] = lattice.neighbor(cell, side)
-    is_open[side] = not tissue.patches[around[side]].is_barrier()
+    beside[side] = tissue.patches[around[side]].ground()
   }
 
   Senses {
@@ -42,19 +37,9 @@ pub fn sense(tissue: Tissue, crowd: Crowd, cell: Cell) -> Senses {
     barrier: feel(cell, around, near => tissue.patches[near].barrier),
     pressure: feel(cell, around, near => crowd.pressure_beside(cell, near)),
     room: feel(cell, around, near => if crowd.spots[near].has_room { 1 } else { 0 }),
-    span: feel_bounds(cell, around, near => tissue.patches[near].is_spanned()),
-    main_piece: feel_bounds(cell, around, near => tissue.patches[near].is_main_piece()),
-    is_open,
+    ground: tissue.patches[cell].ground(),
+    beside,
   }
-}
-
-inline fn feel_bounds(cell: Cell, around: [Cell; 6], is_inside: fn(Cell) -> Bool) -> Bounds {
-  var bounds = Bounds { is_inside: is_inside(cell), allows: [true; 6] }
-  for side in 0..6 {
-    bounds.allows[side] = is_inside(around[side]) or not bounds.is_inside
-  }
-
-  bounds
 }
 
 inline fn feel(cell: Cell, around: [Cell; 6], level_in: fn(Cell) -> F32) -> Cue {

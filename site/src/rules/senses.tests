@@ -10,21 +10,16 @@ test "A rises to the right, and B rises downward" {
   senses = sense_middle(Tissue())
   expect (senses.a.slope * anatomy.map_radius - vec2(1, 0)).length() < 0.001
   expect (senses.b.slope * anatomy.map_radius - vec2(0, 1)).length() < 0.001
-  expect senses.is_open == [true; 6]
+  expect senses.ground == :main_piece and senses.beside == [Ground.main_piece; 6]
 }
 
-test "a barrier and a cut edge each close the sides that face them" {
+test "a barrier and a cut edge are each felt on the sides that face them" {
   var ground = Tissue()
   ground.remove_half()
   left = anatomy.sheet_center - vec2(2.8, 0)
   ground.paint_barrier(Stroke { from: left - vec2(0, 9), to: left + vec2(0, 9) }, 2)
   senses = sense_middle(ground)
-  expect senses.is_open == [true, true, true, false, true, true]
-  for bounds in [senses.span, senses.main_piece] {
-    expect bounds.is_inside and bounds.allows[..3] == [false, false, true]
-    expect bounds.allows[4..] == [true, false]
-  }
-
+  expect senses.beside == [Ground.outside, :outside, :main_piece, :barrier, :main_piece, :outside]
   expect senses.barrier.slope.x < -0.9
 }
 
@@ -33,6 +28,5 @@ test "a cut with more of the sheet beyond it is spanned, but is no part of a mai
   right = anatomy.sheet_center + vec2(4.2, 0)
   ground.cut(Stroke { from: right - vec2(0, 50), to: right + vec2(0, 50) }, 4)
   senses = sense_middle(ground)
-  expect senses.span == Bounds { is_inside: true, allows: [true; 6] }
-  expect senses.main_piece.allows == [false, false, true, true, true, false]
+  expect senses.beside == [Ground.span, :span, :main_piece, :main_piece, :main_piece, :span]
 }

@@ -5,7 +5,8 @@
 // gives up, follows the scent to a main piece, and makes the best of that one.
 import shading { Vec2, direction, random, saturate, smoothstep }
 import ./lattice { Cell, Side }
-import ./senses { Bounds, Senses }
+import ./senses { Senses }
+import ./tissue { Ground }
 
 pub const steps_per_second = 30
 pub const step_seconds: F32 = 1 / F32(steps_per_second)
@@ -35,7 +36,8 @@ pub data Nature { address: Vec2, speed: F32, patience: F32, grit: F32, shyness: 
 
 // `offset` is from the center of its cell. `whim` is the angle in which it's idly wandering.
 // `last_position` is where it was a step ago, which is only kept so that it can be drawn smoothly.
-// `drift` and `time_stranded` are counted from when it last made headway.
+// `drift` is how far it has got since it was stranded. That and `time_stranded` start again
+// whenever it makes headway.
 pub type Tip {
   pub readonly nature: Nature,
   pub readonly cell: Cell,
@@ -83,26 +85,30 @@ pub fn Tip.advance(edit self, senses: Senses, minds_crowds: Bool) {
 
 fn Tip.has_given_up(self) -> Bool { @time_stranded > persistence }
 
-fn Tip.bounds(self, senses: Senses) -> Bounds {
-  if @has_given_up() { senses.main_piece } else { senses.span }
+fn Tip.keeps_to(self, ground: Ground) -> Bool {
+  ground == :main_piece or (ground == :span and not @has_given_up())
 }
 
+// A tip never enters a barrier, or leaves the ground that it keeps to.
 fn Tip.open_sides(self, senses: Senses) -> [Bool; 6] {
-  var is_open = @bounds(senses).allows
-  for side in 0..6 { is_open[side] = is_open[side] and senses.is_open[side] }
+  var is_open = [false; 6]
+  for side, ground in senses.beside {
+    is_open[side] = ground != :barrier and (@keeps_to(ground) or not @keeps_to(senses.ground))
+  }
+
   is_open
 }
 
 fn Tip.note_headway(edit self, moved: Vec2, senses: Senses) {
-  @drift += moved
   if @is_stranded(senses) { @time_stranded += step_seconds }
+  if @time_stranded == 0 { return }
+  @drift += moved
   if @drift.length() > headway { (@drift, @time_stranded) = (Vec2.zero(), 0) }
 }
 
 // It's no use staying in a cut, or on a crumb that's far from its match.
 fn Tip.is_stranded(self, senses: Senses) -> Bool {
-  if not senses.span.is_inside or senses.main_piece.is_inside { return false }
-  senses.sheet.level <= 0 or @pull(senses).length() > faint_pull
+  senses.ground == :span and (senses.sheet.level <= 0 or @pull(senses).length() > faint_pull)
 }
 
 // What `advance` makes of a tip, for use in claims.
@@ -116,7 +122,7 @@ pub fn Tip.advanced(self, senses: Senses, minds_crowds: Bool) -> Tip {
 fn Tip.desperation(self) -> F32 { saturate((@time_on_sheet - @nature.patience) / 14) }
 
 fn Tip.wish(self, senses: Senses, minds_crowds: Bool) -> Vec2 {
-  if not @bounds(senses).is_inside {
+  if not @keeps_to(senses.ground) {
     return senses.scent.slope.normalize_or_zero() * @nature.speed
   }
 
@@ -126,7 +132,7 @@ fn Tip.wish(self, senses: Senses, minds_crowds: Bool) -> Vec2 {
   // A stranded tip hurries, so it soon finds out whether its match is still there.
   pull = @pull(senses)
   toward_match = if @is_stranded(senses) {
-    slide_within(pull + pull.normalize_or_zero() * (@nature.speed * 0.4), senses.span)
+    slide_along_span(pull + pull.normalize_or_zero() * (@nature.speed * 0.4), senses.beside)
   } else {
     pull
   }
@@ -141,12 +147,12 @@ fn Tip.pull(self, senses: Senses) -> Vec2 {
     + senses.b.slope * ((@nature.address.y - senses.b.at(@offset)) * pull_of_b)
 }
 
-// Leaves out the parts of a wish that lead out of bounds, so that a tip doesn't snag on their
+// Leaves out the parts of a wish that lead out of the span, so that a tip doesn't snag on its
 // jagged edge. The parts along all six sides add up to one and a half times the wish.
-fn slide_within(wish: Vec2, bounds: Bounds) -> Vec2 {
+fn slide_along_span(wish: Vec2, beside: [Ground; 6]) -> Vec2 {
   var sum = Vec2.zero()
   for side, way in lattice.directions {
-    if bounds.allows[side] { sum += way * max(wish.dot(way), 0) }
+    if beside[side] != :outside { sum += way * max(wish.dot(way), 0) }
   }
 
   sum / 1.5

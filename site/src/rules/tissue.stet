@@ -27,8 +27,14 @@ pub Patch is vector
 
 pub fn Patch.is_sheet(self) -> Bool { @sheet > 0 }
 pub fn Patch.is_barrier(self) -> Bool { @barrier > 0 }
-pub fn Patch.is_spanned(self) -> Bool { @span > 0 }
-pub fn Patch.is_main_piece(self) -> Bool { @main_piece > 0 }
+
+// What a tip would find underfoot. A `span` is a crumb, or a cut between two parts of the sheet.
+pub type Ground = barrier | main_piece | span | outside
+
+pub fn Patch.ground(self) -> Ground {
+  if @is_barrier() { return :barrier }
+  if @main_piece > 0 { :main_piece } else if @span > 0 { :span } else { :outside }
+}
 
 // Off the sheet, only a barrier shows.
 fn Patch.looks_like(self, other: Patch) -> Bool {
