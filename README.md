@@ -55,7 +55,7 @@ These are **only tested:**
 - On an untouched sheet every fiber lands, and over 99% land within three cells of their proper spots.
 - Each experiment does what its caption says. Half a sheet gets a squeezed map, and without Avoid crowds about 2,200 of the 5,000 fibers wither there. Most fibers get around a scar's wall, and over a tenth land in front of it. Without B, they go the right distance and pick a side by chance. They follow a whirlpool, a turned graft and a mirrored gradient. Most of these maps are tried with one seed, and all but the untouched and the half sheet with 1,000 fibers.
 - Growth ends within a minute, no fiber is born in a barrier, and none gets through a wall.
-- However the sheet is cut and healed, every fiber reaches some of what's left, if no barrier is in the way. If it isn't crowded, it lands on its match when that's left, a cell and a half or more from any edge.
+- However the sheet is cut and healed, every fiber reaches some of what's left, if no barrier is in the way. If the gradients are untouched and it isn't crowded, it lands on its match when that's left, a cell and a half or more from any edge.
 - With 5,000 fibers, at most 300 wither after one of four strokes of Cut, and at most 500 at a wide gap. A barrier in a cut stops them all, and an island in a missing half doesn't trap them.
 - That several Undos take back the last ten steps in turn, and that a slide or a doodle that changes nothing is no step.
 - The tools, which strokes count as a change, the slides, that crowding builds and drains, and which landed fibers count as in place.
