@@ -8,19 +8,39 @@ Five thousand nerve fibers grow from an eye to a sheet of brain. Each carries a 
 - **Point** at the eye or the sheet to trace the fibers there from end to end. On a touch screen, tap the sheet.
 - **Paint the sheet:** build barriers, smear the gradients, cut pieces away, or heal it. Any change clears the fibers, and **Grow** starts a new nerve.
 - **Try an experiment,** and paint over it if you like. With half the sheet removed, crowding alone squeezes nearly the whole picture onto the rest. Turn off **Avoid crowds** and regrow, and only half of it arrives.
-- **Undo** a slip, and the wiring, the sheet or the doodle comes back.
+- **Operate on the eye:** choose a ready-made one, or kill its cells, revive them and turn it by hand.
+- **Undo** a slip, and the wiring, the eye, the sheet or the doodle comes back.
 - **With a keyboard,** Tab to the picture. The arrows move the brush, Shift makes them faster, and holding Space paints.
 
 It's a toy, loosely based on the map from the retina to the tectum in fish and frogs. The real map is inverted, and this one is kept upright so that the two pictures are easy to compare.
+
+## The eye
+
+Each cell lies at a spot in the eye, and has an address. Its fiber seeks that address, and carries the light that falls on that spot. Distances are in the world's cells, and the eye is 50 across.
+
+- **A ready-made eye** replaces the cells, and starts a new growth over the sheet as it is. In **Half an eye,** the half that's farther from the brain is dead. **Turned** has had a half turn. In **Doubled,** each cell of the far half has the address and color of its mirror image in the near half.
+- **A drag that begins on the eye** uses the eye's tool, and never alters the sheet. **Pen** doodles, **Lesion** kills the cells within 4, and **Revive** brings back those within 8, with the addresses that they had. While there are fibers, a tap or a Space with Lesion or Revive only traces.
+- **Turn** gives the eye a quarter turn, clockwise on the screen. Cells take their addresses, colors and lesions with them, and the slide and the doodle stay upright.
+- **A change by hand** clears the fibers until Grow, and leaves no ready-made eye chosen. A stroke that changes no cell does nothing.
+- **A dead cell** is gray. It sends no fiber, shows no light, is in no count and can't be traced. A doodle over it shows once it's revived. With no cell alive, Grow is disabled, and an experiment changes the sheet and grows nothing.
+- **The sheet's experiments and tools leave the eye alone,** and no operation changes the slide or the doodle.
+
+## Judging the map
+
+**In place** goes by a fiber's address, so it can't tell a shifted map from a scrambled one. **In order** can. It takes every pair of landed fibers whose cells lie within 1 of each other, and shows the percentage, rounded down, whose landing places are within 4.5 of each other. With no such pair, it's a dash.
+
+## The controls
+
+They're grouped by eye, sheet and growth. Each is at most two taps away, with no scrolling, and Grow and Undo are always in view.
 
 ## Undo
 
 **Undo,** Ctrl+Z or Cmd+Z takes back the latest step. The last ten are kept, through a resize or a lost GPU, and there's no redo. One that holds a full-grown nerve takes about 25 MB. **Nothing is saved in the browser, so a reload starts afresh.**
 
-- **A step** is one whole drag, click, tap or hold of Space that paints the sheet or draws on the eye. So is choosing a slide, running an experiment, Grow or Regrow. If one of those comes in the middle of a drag, as from a second finger, the rest of the drag is a new step.
-- **These are no step:** a stroke or a slide that changes nothing, tracing, and the growth that starts when the page opens. Nor are the tool, the pace and Avoid crowds, which Undo leaves as they are.
+- **A step** is one whole drag, click, tap or hold of Space that paints the sheet, or that draws or operates on the eye. So is choosing a slide or an eye, running an experiment, Turn, Grow or Regrow. If one of those comes in the middle of a drag, as from a second finger, the rest of the drag is a new step.
+- **These are no step:** a stroke or a slide that changes nothing, tracing, and the growth that starts when the page opens. Nor are the tools, the pace and Avoid crowds, which Undo leaves as they are.
 - **Undoing a slide or a doodle** restores what the eye was shown, and nothing else. The fibers aren't wound back.
-- **Undoing any other step** restores the sheet, the experiment, the caption and the very fibers that were there just before it, if there were any. An unfinished growth carries on from there. What the eye is shown stays.
+- **Undoing any other step** restores the eye's cells, the sheet, the chosen eye and experiment, the caption and the very fibers that were there just before it, if there were any. An unfinished growth carries on from there. What the eye is shown stays.
 - **During a drag,** Undo ends the drag first.
 
 ## Cuts and withering
