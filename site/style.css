@@ -13,15 +13,15 @@ main {
   background: #080a15;
 }
 
-main > header { display: flex; justify-content: space-between; gap: 0.5rem 2rem; padding: 1rem 1.5rem 0; }
-hgroup { flex: 1; }
-h1 { font: 400 1.6rem/1.2 "Iowan Old Style", Palatino, Georgia, serif; }
+main > header { display: grid; grid-template: "title counts" "caption counts" 1fr / 1fr auto; column-gap: 1.5rem; padding: 1rem 1.5rem 0; }
+hgroup { display: contents; }
+h1 { grid-area: title; margin: 0; font: 400 1.6rem/1.2 "Iowan Old Style", Palatino, Georgia, serif; }
 
 /* The caption's height is fixed, so that the picture doesn't move under the brush when it changes. */
-hgroup p { position: relative; z-index: 1; height: 1lh; margin: 0.2rem 0 0; max-width: none; color: var(--quiet); }
+hgroup p { grid-area: caption; position: relative; z-index: 1; height: 1lh; margin: 0.2rem 0 0; max-width: none; color: var(--quiet); }
 
-header dl { display: flex; gap: 0.5rem; margin: 0; }
-header dl div { width: 5.4rem; text-align: right; }
+header dl { grid-area: counts; display: flex; justify-content: space-between; gap: 1.1rem; margin: 0; }
+header dl div { text-align: right; white-space: nowrap; }
 header dd { margin: 0; font-size: 1.4rem; font-weight: 300; font-variant-numeric: tabular-nums; }
 header .zero dd { color: #666e8c; }
 header dt, footer h2, .name {
@@ -40,11 +40,13 @@ canvas:not(:focus-visible) + #keys { display: none; }
 .name { position: absolute; translate: -50% -50%; white-space: nowrap; pointer-events: none; user-select: none; }
 .stage [role="alert"] { position: absolute; inset: 45% 0 auto; max-width: none; text-align: center; }
 
-main > footer { display: flex; flex-wrap: wrap; justify-content: center; gap: 0.5rem 0.7rem; padding: 0 1rem 1rem; }
-footer section { max-width: 100%; }
-footer h2 { margin: 0 0 0.25rem 0.6rem; }
-.choices { display: flex; align-items: center; gap: 2px; padding: 3px; border-radius: 0.7rem; background: var(--tray); overflow-x: auto; }
-.choices > * { flex: none; white-space: nowrap; }
+/* With room, the eye's trays make one row, and those of the sheet and the growth make another. */
+main > footer { display: grid; grid-template-columns: auto auto auto; justify-content: center; align-items: end; gap: 0.3rem 0.5rem; padding: 0 1rem 0.6rem; }
+.group { display: flex; justify-content: center; gap: 0.5rem; }
+.group.eye { grid-column: 1 / -1; }
+footer h2 { margin: 0 0 0.1rem 0.6rem; white-space: nowrap; }
+.choices { display: flex; align-items: center; gap: 2px; padding: 3px; border-radius: 0.7rem; background: var(--tray); }
+.choices > * { white-space: nowrap; }
 .choices label { padding: 0 0.5rem; color: #b9c0d8; }
 .choices button { padding-inline: 0.5rem; border: 0; box-shadow: none; font-weight: 400; }
 .choices button:not(.primary) { color: #b9c0d8; background: none; }
@@ -58,25 +60,49 @@ footer h2 { margin: 0 0 0.25rem 0.6rem; }
 
 @keyframes beckon { to { background: white; } }
 
-/* This keeps the toolbar to one row on a small laptop. */
-@media (701px <= width <= 1400px) {
+/* Otherwise one group is open beside the tabs, and its trays have two rows. Each group is just as
+   high as the others, so that the picture keeps still. */
+main > footer.tabbed { grid-template: "tabs group" "grow group" / 10.5rem minmax(0, 32rem); gap: 0.2rem 0.6rem; padding: 0 0.5rem 0.4rem; }
+.tabbed [role="tablist"] { grid-area: tabs; gap: 0; margin: 0; }
+.tabbed [role="tab"] { flex: auto; justify-content: center; padding-inline: 0; }
+.tabbed .grow-and-undo { grid-area: grow; }
+.tabbed .grow-and-undo > * { flex: auto; }
+.tabbed .group { grid-area: group; gap: 0.3rem; padding: 0; }
+.tabbed .tray { flex: 1; }
+.tabbed .choices { padding: 2px; }
+.tabbed .tray .choices > * { flex: 1 0 40%; padding-inline: 0; }
+.tabbed .tray .choices { flex-wrap: wrap; height: 4.375rem; }
+.tabbed .experiments { flex: 2.4; }
+.tabbed .experiments .choices button { flex-basis: 20%; }
+.tabbed .experiments .choices button:nth-child(-n + 3), .tabbed :is(.slides, .paces) .choices button { flex-basis: 28%; }
+.tabbed .paces .choices label { flex: none; margin-inline: auto; }
+
+@media (max-width: 1400px) {
   .choices button, .choices label { padding-inline: 0.42rem; font-size: 12px; }
 }
 
-@media (max-width: 700px) {
-  main > header { flex-direction: column; padding: 0.6rem 1rem 0; }
-  h1 { font-size: 1.25rem; }
-  hgroup p { height: 2lh; }
-  header dl div { flex: 1; text-align: left; }
-  header dd { font-size: 1.05rem; }
+@media (max-width: 1079px) {
+  main > header { grid-template: "title counts" "caption caption" / 1fr auto; align-items: center; padding: 0.4rem 1rem 0; }
+  hgroup p { margin: 0; }
 }
 
-/* However a phone is held, the toolbar is one row that scrolls, with Grow and Undo in view. */
 @media (max-width: 700px), (max-height: 500px) {
   main { grid-template-rows: auto minmax(7rem, 1fr) auto; }
-  main > footer { flex-wrap: nowrap; justify-content: start; overflow-x: auto; padding-inline: 0.5rem; }
-  footer section { flex: none; max-width: none; }
-  footer section:last-child { order: -1; }
+  main > header { padding-top: 0.4rem; }
+  h1 { font-size: 1.25rem; }
+  header dd { font-size: 1.05rem; line-height: 1.2; }
+  footer h2 { display: none; }
   .choices .primary { width: 5.4rem; }
-  .choices label { padding-inline: 0.3rem; }
+}
+
+@media (max-width: 640px) {
+  main > header { grid-template: "title" "caption" "counts" / 100%; padding-inline: 0.75rem; }
+  hgroup p { height: 2lh; }
+  header dl { gap: 0; }
+  header dl div { text-align: left; }
+}
+
+/* On an upright phone, the tabs share a row with Grow and Undo, under the open group. */
+@media (max-width: 520px) {
+  main > footer.tabbed { grid-template: "group group" "tabs grow" / 1fr 9rem; }
 }

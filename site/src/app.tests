@@ -1,8 +1,9 @@
 import shading { Vec2, sin, vec2 }
-import test_tabs { BrowserTab, TestColor, css, open_blank_tab, open_tab, wait }
+import test_tabs { BrowserTab, TestColor, css, open_blank_tab, open_tab, role, wait }
 import ./draw/viewport { Viewport }
 import ./rules/anatomy
 import ./rules/census { Census }
+import ./rules/experiments { Experiment }
 import ./rules/slides { Slide }
 import ./rules/tools { Tool }
 
@@ -17,6 +18,23 @@ fn open_world(width: Int = 800, height: Int = 600) -> BrowserTab {
   tab.visit("/")
   wait(300ms)
   tab
+}
+
+// Opens the control's group, if it's behind a tab.
+fn reveal_control(tab: BrowserTab, control: Str) {
+  for group in ["Eye", "Sheet", "Growth"] {
+    if not tab.is_visible(control) { tab.click(role(:tab, group)) }
+  }
+}
+
+fn choose(tab: BrowserTab, control: Str) {
+  reveal_control(tab, control)
+  tab.click(control)
+}
+
+fn is_chosen(tab: BrowserTab, control: Str) -> Bool {
+  reveal_control(tab, control)
+  tab.attribute(control, "aria-pressed") == "true"
 }
 
 // The canvas's pixel for a point of the world.
@@ -136,7 +154,7 @@ test "tips stream down the nerve and leave trails, and then the fish appears on 
   drag(tab, anatomy.in_eye(open_water - vec2(0, 0.2)), anatomy.in_eye(open_water + vec2(0, 0.2)))
   expect levels_below(tab, anatomy.proper_spot(open_water)).median > lit
   expect levels_below(tab, anatomy.proper_spot(fish_body)).median < only_trails
-  tab.click("Blank")
+  choose(tab, "Blank")
   wait(200ms)
   on_the_way = anatomy.sheet_center + vec2(12, -1.5)
   expect levels_below(tab, on_the_way).most < lit
@@ -148,8 +166,8 @@ test "tips stream down the nerve and leave trails, and then the fish appears on 
 test "on half a sheet, the fish is squeezed into the half that's left" {
   set_time_limit(10m)
   tab = open_world()
-  tab.click("Half removed")
-  tab.click("Fast")
+  choose(tab, "Half removed")
+  choose(tab, "Fast")
   expect tab.has_text(css("hgroup p"), "Half the fibers have lost their match.")
   skip(tab, 15s)
   expect levels_below(tab, anatomy.proper_spot(fish_body)).most < 25
@@ -162,7 +180,7 @@ test "pausing stops the growth, and regrowing starts it again from the beginning
   tab = open_world()
   tab.set_gpu_drawing(false)
   wait(3s)
-  tab.click("Pause")
+  choose(tab, "Pause")
   paused = counts(tab)
   wait(1s)
   expect counts(tab) == paused
@@ -175,9 +193,9 @@ test "slides, a doodle, the switch and a choice of tool all leave the wiring as 
   set_time_limit(10m)
   tab = open_world()
   tab.set_gpu_drawing(false)
-  tab.click("Fast")
+  choose(tab, "Fast")
   wait(4s)
-  tab.click("Pause")
+  choose(tab, "Pause")
   paused = counts(tab)
   expect paused.in_place > 0
 
@@ -186,7 +204,7 @@ test "slides, a doodle, the switch and a choice of tool all leave the wiring as 
   for control in Slide.all.map(slide => slide.label)
       + Tool.all.map(tool => tool.label)
       + ["Avoid crowds"] {
-    tab.click(control)
+    choose(tab, control)
     wait(200ms)
     expect counts(tab) == paused
   }
@@ -215,18 +233,18 @@ test "a click with Smear, which moves nothing, leaves the fibers and the experim
   set_time_limit(10m)
   tab = open_world()
   tab.set_gpu_drawing(false)
-  tab.click("Smear")
+  choose(tab, "Smear")
   drag(tab, anatomy.sheet_center, anatomy.sheet_center)
   expect counts(tab).growing > 0
-  expect tab.attribute("Untouched", "aria-pressed") == "true"
+  expect is_chosen(tab, "Untouched")
 }
 
 test "on a phone, a tap on the sheet traces the fibers there" {
   set_time_limit(10m)
   tab = open_world(390, 800)
-  for control in ["Blank", "Fast"] { tab.click(control) }
+  for control in ["Blank", "Fast"] { choose(tab, control) }
   skip(tab, 7s)
-  tab.click("Pause")
+  choose(tab, "Pause")
   paused = counts(tab)
   on_the_way = anatomy.sheet_center + vec2(20, -1.5)
   expect levels_below(tab, on_the_way).most < 230
@@ -241,13 +259,13 @@ test "a tap, or a click on the background, keeps the fibers even if it slips, bu
   set_time_limit(10m)
   tab = open_world()
   tab.set_gpu_drawing(false)
-  tab.click("Pause")
+  choose(tab, "Pause")
   paused = counts(tab)
   expect paused.growing > 0
 
   (background, middle) = (vec2(70, 5), anatomy.sheet_center)
   for tool in Tool.all {
-    tab.click(tool.label)
+    choose(tab, tool.label)
     for slip in [vec2(0, 0), vec2(1, -1)] {
       drag(tab, background, background + slip)
       for spot in [background, middle] { swipe(tab, spot, spot + slip) }
@@ -257,7 +275,7 @@ test "a tap, or a click on the background, keeps the fibers even if it slips, bu
 
   // A drag paints from its very start. With no fibers left to trace, a tap then paints too.
   tab.set_gpu_drawing(true)
-  tab.click("Barrier")
+  choose(tab, "Barrier")
   swipe(tab, middle, middle + vec2(0, 6))
   expect counts(tab) == Census {}
   swipe(tab, middle + vec2(9, 0), middle + vec2(9, 0))
@@ -268,16 +286,16 @@ test "the other tools cut, heal and smear the sheet, inside the brush's ring" {
   set_time_limit(10m)
   tab = open_world()
   (front, back) = (anatomy.proper_spot(vec2(-0.9, 0)), anatomy.proper_spot(vec2(0.4, 0)))
-  tab.click("Cut")
+  choose(tab, "Cut")
   drag(tab, back, back)
   expect brightness(tab, back) < 25
   expect levels_below(tab, back + vec2(0, 3), 2).most > 170
 
-  tab.click("Heal")
+  choose(tab, "Heal")
   drag(tab, back, back)
   expect color_at(tab, back).r > color_at(tab, back).g + 5
 
-  tab.click("Smear")
+  choose(tab, "Smear")
   drag(tab, front, back)
   expect color_at(tab, back).g > color_at(tab, back).r + 5
 }
@@ -288,10 +306,10 @@ test "a doodle replaces the fish, and a slide replaces the doodle" {
   drag(tab, anatomy.in_eye(vec2(-0.4, open_water.y)), anatomy.in_eye(vec2(4, open_water.y)))
   expect brightness(tab, anatomy.in_eye(open_water)) > 180
   expect brightness(tab, anatomy.in_eye(fish_body)) < 100
-  expect tab.attribute("Blank", "aria-pressed") == "true"
+  expect is_chosen(tab, "Blank")
   expect counts(tab).growing > 0
 
-  tab.click("Fish")
+  choose(tab, "Fish")
   wait(200ms)
   expect brightness(tab, anatomy.in_eye(open_water)) < 100
   expect brightness(tab, anatomy.in_eye(fish_body)) > 180
@@ -310,15 +328,72 @@ test "on a phone the eye is above the brain, and the fish is still the right way
   expect brightness(tab, anatomy.in_eye(vec2(0.62, 0.15))) < 100
 }
 
-test "no control is cut off by its tray, at any width" {
+// Nothing scrolls, and all of the words are in the window, whole and clear of each other.
+fn expect_tidy(tab: BrowserTab, width: Int, height: Int) {
+  expect tab.bounding_box(css("main")).height == F64(height)
+  expect not tab.overflows_horizontally(css("html"))
+  words = tab.bounding_boxes(css("h1, h2, hgroup span, dt, dd, .name, button, label"))
+    .filter(box => box.width > 0)
+  expect words.size > 15
+  for k, box in words {
+    expect box.x >= 0 and box.x + box.width <= F64(width)
+    expect box.y >= 0 and box.y + box.height <= F64(height)
+    for other in words[..k] { expect not box.overlaps(other) }
+  }
+}
+
+// Each has the height that its canvas had before the controls were grouped.
+const windows: List<(Int, Int, F32)> = [
+  (320, 568, 375),
+  (390, 800, 607),
+  (568, 320, 127),
+  (667, 375, 182),
+  (700, 800, 607),
+  (701, 800, 596),
+  (800, 390, 250),
+  (1100, 700, 496),
+  (1280, 800, 660),
+]
+
+test "in any window, each control is whole and at most two taps away, and the picture keeps its size" {
   set_time_limit(10m)
   tab = open_tab("/")
-  for width in [320, 390, 700, 701, 1280] {
-    tab.resize(width, 800)
-    for tray in 1..=4 {
-      expect not tab.overflows_horizontally(css("footer section:nth-child({tray}) .choices"))
+  everything = Slide.all.map(slide => slide.label)
+    + Experiment.all.map(experiment => experiment.label)
+    + Tool.all.map(tool => tool.label)
+    + ["Pause", "Play", "Fast", "Avoid crowds"]
+  for (width, height, old_height) in windows {
+    tab.resize(width, height)
+    canvas = tab.bounding_box(css("canvas"))
+    scale = Viewport(F32(width), old_height).pixel / Viewport(F32(width), F32(canvas.height)).pixel
+    expect scale >= 0.9 and canvas.width == F64(width)
+
+    var reached = Set<Text>()
+    for group in ["Eye", "Sheet", "Growth"] {
+      if width < 1080 { tab.click(role(:tab, group)) }
+      expect_tidy(tab, width, height)
+      expect tab.bounding_box(css("canvas")) == canvas
+      expect tab.is_visible("Regrow") and tab.is_visible("Undo")
+      for control in everything.filter(label => tab.is_visible(label)) {
+        expect not tab.overflows_horizontally(control)
+        _ = reached.add(control)
+      }
     }
+
+    expect reached.size == everything.size
   }
+}
+
+test "on a phone, the keyboard opens a group and works its controls" {
+  tab = open_tab("/")
+  tab.resize(390, 800)
+  tab.press_in(role(:tab, "Eye"), "right")
+  for _ in 0..20 {
+    if not tab.is_focused("Heal") { tab.press("tab") }
+  }
+
+  tab.press("enter")
+  expect tab.attribute("Heal", "aria-pressed") == "true"
 }
 
 test "on a phone, however it's held, Undo is in view beside Grow" {
@@ -396,7 +471,7 @@ test "if tips don't avoid crowds, half a sheet shows only its own half of the ey
   set_time_limit(10m)
   tab = open_world()
   tab.set_gpu_drawing(false)
-  for control in ["Avoid crowds", "Half removed", "Fast"] { tab.click(control) }
+  for control in ["Avoid crowds", "Half removed", "Fast"] { choose(tab, control) }
   wait(12s)
   expect 2300 < counts(tab).in_place < 2700
 
@@ -419,13 +494,13 @@ test "if tips don't avoid crowds, half a sheet shows only its own half of the ey
 test "the arrow keys doodle from the middle of the eye, while Space is held" {
   set_time_limit(10m)
   tab = open_world()
-  tab.press_in("Fish", "shift+tab")
+  tab.press_in(role(:tab, "Eye"), "shift+tab")
   tab.key_down("space")
   for _ in 0..10 { tab.press("down") }
   tab.key_up("space")
   for _ in 0..10 { tab.press("right") }
   wait(200ms)
-  expect tab.attribute("Blank", "aria-pressed") == "true"
+  expect is_chosen(tab, "Blank")
   expect levels_below(tab, anatomy.eye_center + vec2(0, 7)).most > 180
   expect levels_below(tab, anatomy.eye_center + vec2(5, 9)).most < 100
 }
@@ -446,13 +521,13 @@ test "the keyboard paints what the mouse does, with any tool, even on a tall scr
   tab = open_world(390, 800)
   (from, to) = (anatomy.sheet_center - vec2(6, 0), anatomy.sheet_center + vec2(4, 0))
   for tool in Tool.all {
-    tab.click(tool.label)
+    choose(tab, tool.label)
     var pictures = List<List<Int>>()
     for uses_keys in [false, true] {
-      tab.click("Half removed")
+      choose(tab, "Half removed")
       if uses_keys {
         point_at(tab, from)
-        tab.press_in("Fish", "shift+tab")
+        tab.press_in(role(:tab, "Sheet"), "shift+tab")
         tab.key_down("space")
         tab.press("shift+down")
         tab.key_up("space")
@@ -488,7 +563,7 @@ test "a stray Space keeps the fibers, and isn't held once the focus has left" {
   point_at(tab, anatomy.sheet_center)
   tab.focus(css("canvas"))
   tab.key_down("space")
-  tab.focus("Play")
+  tab.focus("Regrow")
   tab.key_up("space")
   point_at(tab, anatomy.sheet_center + vec2(9, 0))
   wait(200ms)
@@ -523,9 +598,9 @@ fn overview(tab: BrowserTab) -> List<Int> {
 test "one Undo takes back a whole winding wall, and brings back the graft and its wiring" {
   set_time_limit(40m)
   tab = open_world()
-  for control in ["Graft", "Fast"] { tab.click(control) }
+  for control in ["Graft", "Fast"] { choose(tab, control) }
   skip(tab, 14s)
-  tab.click("Pause")
+  choose(tab, "Pause")
   (census, caption, picture) = (counts(tab), tab.texts(css("hgroup p")), overview(tab))
   expect census.growing == 0 and census.in_place > 3000 and picture.any(level => level > lit)
 
@@ -542,7 +617,7 @@ test "one Undo takes back a whole winding wall, and brings back the graft and it
   undo(tab)
   wait(500ms)  // The trails take a few frames to draw again.
   expect counts(tab) == census and tab.texts(css("hgroup p")) == caption
-  expect tab.attribute("Graft", "aria-pressed") == "true"
+  expect is_chosen(tab, "Graft")
   expect overview(tab) == picture
 }
 
@@ -550,7 +625,7 @@ test "Undo takes back a slide and then each stroke of a doodle, and never a conn
   set_time_limit(40m)
   tab = open_world()
   expect tab.is_disabled("Undo")
-  for control in ["Smear", "Fish"] { tab.click(control) }
+  for control in ["Smear", "Fish"] { choose(tab, control) }
   drag(tab, anatomy.sheet_center, anatomy.sheet_center)
   expect tab.is_disabled("Undo")
 
@@ -562,7 +637,7 @@ test "Undo takes back a slide and then each stroke of a doodle, and never a conn
     drag(tab, anatomy.in_eye(line - vec2(0.3, 0)), anatomy.in_eye(line + vec2(0.3, 0)))
   }
 
-  tab.click("Cat")
+  choose(tab, "Cat")
   wait(200ms)
   for (slide, lines) in [
     ("Blank", [true, true]),
@@ -572,7 +647,7 @@ test "Undo takes back a slide and then each stroke of a doodle, and never a conn
     expect counts(tab).in_place > landed
     landed = counts(tab).in_place
     undo(tab)
-    expect tab.attribute(slide, "aria-pressed") == "true"
+    expect is_chosen(tab, slide)
     expect [has_ink(tab, first), has_ink(tab, second)] == lines
   }
 
@@ -586,22 +661,23 @@ test "Undo brings back a half-grown nerve, still paused, and then the wall befor
   paint_wall(tab, wall)
   tab.click("Grow")
   skip(tab, 19s)
-  tab.click("Pause")
+  choose(tab, "Pause")
   halfway = counts(tab)
   expect halfway.growing > 1000 and halfway.in_place > 500
 
-  tab.click("Whirlpool")
+  choose(tab, "Whirlpool")
   wait(300ms)
   expect not has_wall(tab, wall)
-  for control in ["Pause", "Heal", "Avoid crowds"] { tab.click(control) }
+  for control in ["Pause", "Heal", "Avoid crowds"] { choose(tab, control) }
   undo(tab)
   wait(500ms)
   expect has_wall(tab, wall) and counts(tab) == halfway
   expect tab.is_visible("The fibers are growing over the sheet that you prepared.")
-  for control in ["Pause", "Heal"] { expect tab.attribute(control, "aria-pressed") == "true" }
+  for control in ["Pause", "Heal"] { expect is_chosen(tab, control) }
+  reveal_control(tab, "Avoid crowds")
   expect not tab.is_checked("Avoid crowds")
 
-  tab.click("Play")
+  choose(tab, "Play")
   wait(300ms)
   expect halfway.in_place < counts(tab).in_place < halfway.in_place + 200
   undo(tab)
@@ -634,7 +710,7 @@ test "Undo ends a drag, by mouse or by keyboard, and then takes it back" {
   set_time_limit(10m)
   tab = open_world()
   tab.set_gpu_drawing(false)
-  tab.click("Pause")
+  choose(tab, "Pause")
   paused = counts(tab)
   for uses_keys in [false, true] {
     point_at(tab, anatomy.sheet_center)

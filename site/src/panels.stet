@@ -1,5 +1,7 @@
 // The words and buttons around the picture.
 import icons { Icon }
+import viewport
+import widgets/tabs
 import ./brush
 import ./controls { Pace, Phase }
 import ./rules/experiments { Experiment }
@@ -10,7 +12,7 @@ pub view Heading() {
   <header>
     <hgroup>
       <h1>"Nerves Find Their Places"</h1>
-      <p role="status">{caption(controls.experiment, controls.phase)}</p>
+      <p role="status"><span>{caption(controls.experiment, controls.phase)}</span></p>
     </hgroup>
     <dl>
       <Count label="Growing" count={controls.census.growing} tip="Still searching"/>
@@ -52,59 +54,82 @@ view Count(label: Str, count: Int, tip: Str) {
   </div>
 }
 
+table Group | label: Str {
+  eye       | "Eye"
+  sheet     | "Sheet"
+  growth    | "Growth"
+}
+
+// A window with room for all of the groups shows them at once, and any other has a tab for each.
 pub view Toolbar() {
-  <footer>
-    <Choices title="Show the eye, or draw on it">
-      for slide in Slide.all {
-        <button aria-pressed={controls.slide == slide} on.click={controls.ask(:show(slide))}>
-          {slide.label}
-        </button>
+  var open = Group.eye
+  live has_room = viewport.width >= 1080 and viewport.height > 500
+
+  <footer class.tabbed={not @has_room}>
+    if @has_room {
+      for group in Group.all {
+        <section class="group {group.name}" aria-label={group.label}>
+          <Trays group={group}/>
+        </section>
       }
-    </Choices>
-    <Choices title="Try an experiment">
-      for experiment in Experiment.all {
-        <button
-          aria-pressed={controls.experiment == experiment}
-          on.click={controls.ask(:run(experiment))}
-        >
-          {experiment.label}
-        </button>
-      }
-    </Choices>
-    <Choices title="Or paint the sheet">
-      for tool in Tool.all {
-        <button
-          aria-pressed={brush.tool == tool}
-          data-tip={tool.purpose}
-          on.click={brush.choose(tool)}
-        >
-          {tool.label}
-        </button>
-      }
-    </Choices>
-    <GrowthControls/>
+    } else {
+      <tabs.Tabs
+        id="groups"
+        aria-label="Controls"
+        items={Group.all}
+        selected={@open}
+        on.select={@open = value}
+      >
+        view label(group) { {group.label} }
+      </tabs.Tabs>
+      <tabs.Panel id="groups" class="group {@open.name}"><Trays group={@open}/></tabs.Panel>
+    }
+    <GrowAndUndo/>
   </footer>
+}
+
+view Trays(group: Group) {
+  match group {
+    :eye => <EyeTrays/>
+    :sheet => <SheetTrays/>
+    :growth => <GrowthTray/>
+  }
+}
+
+view EyeTrays() {
+  <Tray title="Show the eye, or draw on it" kind="slides">
+    for slide in Slide.all {
+      <button aria-pressed={controls.slide == slide} on.click={controls.ask(:show(slide))}>
+        {slide.label}
+      </button>
+    }
+  </Tray>
+}
+
+view SheetTrays() {
+  <Tray title="Experiment on the sheet" kind="experiments">
+    for experiment in Experiment.all {
+      <button
+        aria-pressed={controls.experiment == experiment}
+        on.click={controls.ask(:run(experiment))}
+      >
+        {experiment.label}
+      </button>
+    }
+  </Tray>
+  <Tray title="Or paint it" kind="tools">
+    for tool in Tool.all {
+      <button aria-pressed={brush.tool == tool} data-tip={tool.purpose} on.click={brush.choose(tool)}>
+        {tool.label}
+      </button>
+    }
+  </Tray>
 }
 
 const crowds_tip = "Whether tips give way where it's crowded. Try it with half removed"
 
-view GrowthControls() {
-  <Choices title="Growth">
-    <button
-      class="primary"
-      class.waiting={controls.phase == :preparing}
-      on.click={controls.ask(:grow)}
-    >
-      <Icon name={icons.sprout}/>
-      if controls.phase == :preparing { "Grow" } else { "Regrow" }
-    </button>
-    <button
-      disabled={not controls.can_undo}
-      aria-keyshortcuts="Control+Z Meta+Z"
-      on.click={brush.undo()}
-    >
-      "Undo"
-    </button>
+view GrowthTray() {
+  <Tray title="Growth" kind="paces">
     for pace in Pace.all {
       <button
         aria-label={pace.label}
@@ -125,7 +150,27 @@ view GrowthControls() {
       />
       "Avoid crowds"
     </label>
-  </Choices>
+  </Tray>
+}
+
+view GrowAndUndo() {
+  <div class="choices grow-and-undo">
+    <button
+      class="primary"
+      class.waiting={controls.phase == :preparing}
+      on.click={controls.ask(:grow)}
+    >
+      <Icon name={icons.sprout}/>
+      if controls.phase == :preparing { "Grow" } else { "Regrow" }
+    </button>
+    <button
+      disabled={not controls.can_undo}
+      aria-keyshortcuts="Control+Z Meta+Z"
+      on.click={brush.undo()}
+    >
+      "Undo"
+    </button>
+  </div>
 }
 
 table pace_icon(pace: Pace) -> icons.Drawing {
@@ -134,9 +179,9 @@ table pace_icon(pace: Pace) -> icons.Drawing {
   :fast   => icons.fast_forward
 }
 
-view Choices(title: Str, children: view()) {
-  <section aria-label={title}>
+view Tray(title: Str, kind: Literal, children: view()) {
+  <div class="tray {kind}" role="group" aria-label={title}>
     <h2>{title}</h2>
     <div class="choices">children()</div>
-  </section>
+  </div>
 }
