@@ -2,7 +2,6 @@
 import gpu
 import graphics { RenderPass }
 import shading { Quad, Vec2, abs, black, smoothstep, white }
-import ../rules/anatomy
 import ../rules/growth { Fiber }
 import ../rules/tracer
 import ./palette
@@ -21,7 +20,7 @@ pub fn draw_traced(edit pass: RenderPass, fibers: [Fiber], at: Vec2, pixel_size:
     if ends.size >= 2 * most_traced { break }
     color = palette.lit(fiber.address()).mix(white, 0.4).opaque()
     trails.add_pieces(edit pieces, fiber.trail, color)
-    ends.push(Ring { at: anatomy.in_eye(fiber.address()), radius: 0.25 })
+    ends.push(Ring { at: fiber.origin, radius: 0.25 })
     ends.push(Ring { at: fiber.tip.position(), radius: 0.25 })
   }
 

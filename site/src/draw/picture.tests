@@ -1,5 +1,6 @@
 import shading { vec2 }
 import ../rules/anatomy
+import ../rules/eye { Eye }
 import ../rules/tissue { Tissue }
 import ./specks
 
@@ -7,7 +8,7 @@ import ./specks
 fn miswired() -> Growth {
   var tissue = Tissue()
   tissue.regrade(levels => vec2(levels.x, -levels.y))
-  Growth(tissue, 300, 1)
+  Growth(Eye(300), tissue, 1)
 }
 
 fn top_of_eye() -> List<Light> {
@@ -43,7 +44,7 @@ test "a place that two fibers share shows the mean of their light" {
   // Steep gradients draw the fibers together.
   var tissue = Tissue()
   tissue.regrade(levels => levels * 5)
-  var growth = Growth(tissue, 300, 1)
+  var growth = Growth(Eye(300), tissue, 1)
   while not growth.is_over() { growth.step(true) }
 
   place = growth.wiring.loads.find(2) else panic("no place is shared")
@@ -61,7 +62,7 @@ test "light on only the withered fibers leaves the picture dark, and sends no im
   set_time_limit(120s)
   var tissue = Tissue()
   tissue.remove_half()
-  var growth = Growth(tissue, 5000, 1)
+  var growth = Growth(Eye(5000), tissue, 1)
   while not growth.is_over() { growth.step(false) }
 
   shown: List<Light> = growth.fibers.map(fiber => if fiber.stage is :withered { 255 } else { 0 })

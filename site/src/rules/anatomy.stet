@@ -1,7 +1,8 @@
 // Where the eye, the optic nerve and the sheet of brain are.
 //
-// An *address* names a spot in the eye. It's a point of the unit disc, and its x and y are also the
-// levels of the two chemicals, A and B, that a fiber from that spot looks for on the sheet.
+// A *spot* in the eye is a point of the unit disc. So is an *address*, whose x and y are the levels
+// of the two chemicals, A and B, that a fiber looks for on the sheet. Until the eye is operated on,
+// each cell's address is its spot.
 import shading { Vec2, direction, sin, smoothstep, sqrt, vec2 }
 
 pub const eye_center: Vec2 = vec2(30, 45)
@@ -24,7 +25,7 @@ pub fn addresses(count: Size) -> List<Vec2> {
   List.filled_by(count, cell => address_of(cell, count))
 }
 
-pub fn in_eye(address: Vec2) -> Vec2 { eye_center + address * eye_radius }
+pub fn in_eye(spot: Vec2) -> Vec2 { eye_center + spot * eye_radius }
 
 pub fn is_on_eye(at: Vec2) -> Bool { (at - eye_center).length() < eye_radius + iris_width }
 

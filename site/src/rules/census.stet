@@ -20,7 +20,7 @@ pub fn Census.of(fibers: [Fiber]) -> Census {
   var census = Census {}
   for fiber in fibers {
     match fiber.stage {
-      :waiting(_) => continue
+      :absent | :waiting(_) => continue
       :growing => census.growing += 1
       :landed(_) if miss(fiber) <= tolerance => census.in_place += 1
       :landed(_) => census.elsewhere += 1

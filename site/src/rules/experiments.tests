@@ -1,8 +1,9 @@
 import ./census
+import ./eye { Eye }
 import ./growth { Fiber, Growth }
 
 fn grown(experiment: Experiment) -> Growth {
-  var growth = Growth(experiment.prepare(), 1000, 1)
+  var growth = Growth(Eye(1000), experiment.prepare(), 1)
   while not growth.is_over() { growth.step(true) }
   growth
 }

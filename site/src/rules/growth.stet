@@ -3,6 +3,7 @@ import random
 import shading { Vec2, mix, sqrt }
 import ./anatomy
 import ./crowd { Crowd }
+import ./eye { Eye, Receptor }
 import ./lattice { Cell, cell_count }
 import ./senses
 import ./tip { Nature, Tip }
@@ -15,27 +16,42 @@ const trail_spacing: F32 = 1.1
 // Fibers go on setting out for this many seconds.
 const sprouting_time: F32 = 9
 
-pub type Stage = waiting(until: F32) | growing | landed(at: F32) | withered
+// Each of the eye's cells has a Fiber, but a dead cell's is `absent`, and stays so.
+pub type Stage = absent | waiting(until: F32) | growing | landed(at: F32) | withered
 
-pub type Fiber { pub readonly tip: Tip, pub readonly stage: Stage, pub readonly trail: List<Vec2> }
+// `origin` is where its cell lies in the world.
+pub type Fiber {
+  pub readonly origin: Vec2,
+  pub readonly tip: Tip,
+  pub readonly stage: Stage,
+  pub readonly trail: List<Vec2>,
+}
 
 pub fn Fiber.address(self) -> Vec2 { @tip.nature.address }
 
 // A few pioneers set out first, and the rest follow in a swelling flood.
-fn Fiber.new(address: Vec2, edit rng: random.Rng) -> Fiber {
+fn Fiber.new(cell: Receptor, edit rng: random.Rng) -> Fiber {
   nature = Nature {
-    address,
+    address: cell.address,
     speed: mix(17, 22, F32(rng.float())),
     patience: mix(3.5, 21, sqrt(F32(rng.float()))),
     grit: mix(0.4, 4.5, F32(rng.float())),
     shyness: mix(0.3, 2.6, F32(rng.float())),
   }
 
+  origin = anatomy.in_eye(cell.spot)
   Fiber {
-    tip: Tip(nature, anatomy.in_eye(address), u32.wrap(rng.next())),
-    stage: :waiting(sqrt(F32(rng.float())) * sprouting_time),
-    trail: [anatomy.in_eye(address)],
+    origin,
+    tip: Tip(nature, origin, u32.wrap(rng.next())),
+    stage: if cell.is_alive { :waiting(sqrt(F32(rng.float())) * sprouting_time) } else { :absent },
+    trail: [origin],
   }
+}
+
+spec fn Fiber.is_from(self, cell: Receptor) -> Bool {
+  identical(@address(), cell.address)
+    and identical(@origin, anatomy.in_eye(cell.spot))
+    and (@stage is not :absent) == cell.is_alive
 }
 
 fn Fiber.extend_trail(edit self) {
@@ -46,6 +62,7 @@ fn Fiber.extend_trail(edit self) {
 
 // `time` is in seconds.
 pub type Growth {
+  pub readonly eye: Eye,
   pub readonly tissue: Tissue,
   pub readonly crowd: Crowd,
   pub readonly wiring: Wiring,
@@ -55,10 +72,10 @@ pub type Growth {
   claim @wiring.places.size == @fibers.size and @wiring.capacities.size == cell_count
   // The wiring has a connection for just those fibers that have landed, right where each tip is.
   claim every id, fiber in @fibers { fiber.is_wired_to(@wiring.places[id]) }
-  // Each fiber keeps the address of its own cell in the eye, whose light it carries.
-  claim every id, fiber in @fibers {
-    identical(fiber.address(), anatomy.address_of(id, @fibers.size))
-  }
+  // Each fiber keeps the address of its own cell in the eye, whose light it carries. Every living
+  // cell sends one, and no dead cell does.
+  claim @fibers.size == @eye.cells.size
+  claim every id, fiber in @fibers { fiber.is_from(@eye.cells[id]) }
   // A cell of the open sheet can take two fibers, and any other cell none.
   claim every cell, patch in @tissue.patches {
     @wiring.capacities[cell] == (if patch.is_sheet() and not patch.is_barrier() { 2 } else { 0 })
@@ -102,24 +119,24 @@ spec fn Fiber.has_fair_fate(self, wiring: Wiring, time: F32) -> Bool {
     and if @tip.age > tip.lifetime { @stage is :withered } else { @stage is :growing }
 }
 
-pub fn Growth.new(take tissue: Tissue, fiber_count: Size, seed: Int) -> Growth {
-  claim identical(result.tissue, tissue) and result.fibers.size == fiber_count
+pub fn Growth.new(take eye: Eye, take tissue: Tissue, seed: Int) -> Growth {
+  claim identical(result.eye, eye) and identical(result.tissue, tissue)
   claim every landing in result.wiring.places { landing is none }
 
   var rng = random.new(seed), fibers = List<Fiber>()
-  for id in 0..fiber_count {
-    invariant every k, fiber in fibers {
-      identical(fiber.address(), anatomy.address_of(k, fiber_count))
-    }
+  for cell in eye.cells {
+    invariant every k, fiber in fibers { fiber.is_from(eye.cells[k]) }
 
-    fibers.push(Fiber(anatomy.address_of(id, fiber_count), edit rng))
+    fibers.push(Fiber(cell, edit rng))
   }
 
   capacities = tissue.capacities()
-  Growth { tissue, crowd: Crowd(capacities), wiring: Wiring(fiber_count, capacities), fibers }
+  Growth { eye, tissue, crowd: Crowd(capacities), wiring: Wiring(fibers.size, capacities), fibers }
 }
 
-pub fn Growth.is_over(self) -> Bool { @fibers.all(fiber => fiber.stage is :landed(_) | :withered) }
+pub fn Growth.is_over(self) -> Bool {
+  @fibers.all(fiber => fiber.stage is :absent | :landed(_) | :withered)
+}
 
 pub spec fn tips_growing_in(cell: Cell, fibers: [Fiber]) -> Size {
   fibers.count(fiber => fiber.stage is :growing and fiber.tip.cell == cell)
@@ -127,6 +144,7 @@ pub spec fn tips_growing_in(cell: Cell, fibers: [Fiber]) -> Size {
 
 pub fn Growth.step(edit self, minds_crowds: Bool) {
   claim @fibers.size == old @fibers.size and identical(@tissue, old @tissue)
+  claim identical(@eye, old @eye)
   claim identical(@time, old @time + tip.step_seconds)
   claim every id, before in old @fibers {
     is_fair_move(@tissue, before.tip.cell, @fibers[id].tip.cell)

@@ -4,7 +4,7 @@ import ./tissue { Stroke }
 import ./tools { Tool }
 
 fn grown(ground: Tissue, fiber_count: Size, minds_crowds: Bool = true) -> Growth {
-  var growth = Growth(ground, fiber_count, 1)
+  var growth = Growth(Eye(fiber_count), ground, 1)
   while not growth.is_over() { growth.step(minds_crowds) }
   growth
 }
@@ -163,7 +163,7 @@ test "growth is sound whatever is painted" (scribbles: [Scribble; 5], minds_crow
 }
 
 fn expect_all_arrive(ground: Tissue, fiber_count: Size) {
-  var growth = Growth(ground, fiber_count, 1)
+  var growth = Growth(Eye(fiber_count), ground, 1)
   while not growth.fibers.all(fiber => ground.patches[fiber.tip.cell].is_sheet()) {
     expect growth.time < 25
     growth.step(true)

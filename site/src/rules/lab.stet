@@ -1,5 +1,6 @@
 // The student's bench, which holds all of the world's state and carries out what they ask.
 import ./experiments { Experiment }
+import ./eye { Eye }
 import ./growth { Growth }
 import ./retina { Retina }
 import ./slides { Slide }
@@ -132,7 +133,7 @@ pub fn Lab.handle(edit self, request: Request) {
 
 fn Lab.grow(edit self) {
   @edition += 1
-  @growth = Growth(@tissue, fiber_count, @edition)
+  @growth = Growth(Eye(fiber_count), @tissue, @edition)
 }
 
 // The tissue can only be altered before growth begins, so any fibers are cleared away.

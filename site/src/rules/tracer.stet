@@ -7,7 +7,7 @@ const drop_radius: F32 = 1.1
 
 // On the eye, the dye takes in the fibers' cells. Anywhere else, it takes in their tips.
 pub fn is_dyed(fiber: Fiber, drop: Vec2) -> Bool {
-  if fiber.stage is :waiting(_) { return false }
-  end = if anatomy.is_on_eye(drop) { anatomy.in_eye(fiber.address()) } else { fiber.tip.position() }
+  if fiber.stage is :absent | :waiting(_) { return false }
+  end = if anatomy.is_on_eye(drop) { fiber.origin } else { fiber.tip.position() }
   (end - drop).length() < drop_radius
 }
