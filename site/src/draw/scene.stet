@@ -44,11 +44,11 @@ pub fn Scene.draw(edit self, canvas: HTMLCanvasElement, lab: Lab, brush: Ring?) 
   // The picture is made from the Lab's own nerve, and from the light that's on its eye.
   claim before picture.arbors(nerve, light) {
     identical(lab.growth, some(nerve))
-      and light == lab.retina.light(F32(lab.time), old @viewport.is_upright)
+      and light == lab.retina.light(lab.eye, F32(lab.time), old @viewport.is_upright)
   }
 
   @catch_up(lab)
-  shown = lab.retina.light(F32(lab.time), @viewport.is_upright)
+  shown = lab.retina.light(lab.eye, F32(lab.time), @viewport.is_upright)
   arbors =
     gpu.Buffer.of(if lab.growth is some(growth) { picture.arbors(growth, shown) } else { [] })
 
@@ -62,7 +62,7 @@ pub fn Scene.draw(edit self, canvas: HTMLCanvasElement, lab: Lab, brush: Ring?) 
       specks.draw(edit pass, specks.all(growth, shown, lab.progress))
     }
 
-    eye.draw(edit pass, lab.retina.addresses, shown)
+    eye.draw(edit pass, lab.eye, shown)
     if brush is some(ring) { @draw_brush(edit pass, lab, ring) }
   })
 

@@ -41,6 +41,12 @@ pub fn Eye.new(cell_count: Size, turns: Turns = 0, is_doubled: Bool = false) -> 
   Eye { cells, turns, is_doubled }
 }
 
+// The address that a cell at this spot would have.
+pub fn address_at(spot: Vec2, turns: Turns, is_doubled: Bool) -> Vec2 {
+  home = turned(spot, (4 - turns) % 4)
+  if is_doubled { folded(home) } else { home }
+}
+
 // Kills the cells that are farther from the brain than the eye's center is.
 pub fn Eye.kill_far_half(edit self) {
   for edit cell in @cells {

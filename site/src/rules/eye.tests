@@ -8,6 +8,12 @@ test "a quarter turn takes the top of the eye to the side that faces the brain" 
     == [vec2(0.1, -1), vec2(1, 0.1), vec2(-0.1, 1), vec2(-1, -0.1)]
 }
 
+test "a cell's address can be told from where it lies" (turns: Turns, is_doubled: Bool) {
+  for cell in Eye(100, turns: turns, is_doubled: is_doubled).cells {
+    expect address_at(cell.spot, turns, is_doubled) == cell.address
+  }
+}
+
 test "a fiber sets out from where its cell lies, and lands where its address says" {
   eye = Eye(200, turns: each(0, 1, 2, 3), is_doubled: each(false, true))
   var growth = Growth(eye, Tissue(), 1)

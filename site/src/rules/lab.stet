@@ -31,7 +31,7 @@ pub type Step = eye(Retina) | sheet(Snapshot)
 
 spec fn Step.fits_eye(self) -> Bool {
   :eye(retina) = self else return true
-  retina.addresses.size == fiber_count
+  retina.cell_count == fiber_count
 }
 
 // The fibers grow over the very tissue that the student sees, one from each of the eye's cells.
@@ -47,6 +47,7 @@ spec fn grows_over(nerve: Growth?, tissue: Tissue) -> Bool {
 // drag's, which its next stroke can join.
 pub type Lab {
   pub readonly retina: Retina,
+  pub readonly eye: Eye,
   pub readonly tissue: Tissue,
   pub readonly experiment: Experiment? = Experiment.untouched,
   pub readonly growth: Growth? = none,
@@ -56,14 +57,14 @@ pub type Lab {
   pub readonly steps: List<Step> = [],
   pub readonly is_mid_drag: Bool = false,
 }
-  claim @retina.addresses.size == fiber_count
+  claim @retina.cell_count == fiber_count and @eye.cells.size == fiber_count
   claim grows_over(@growth, @tissue)
   claim @steps.size <= 10
   claim every step in @steps { step.fits_eye() }
 
 // A nerve is growing from the start, which is no step of the student's.
 pub fn Lab.new() -> Lab {
-  var lab = Lab { retina: Retina(fiber_count), tissue: Tissue() }
+  var lab = Lab { retina: Retina(fiber_count), eye: Eye(fiber_count), tissue: Tissue() }
   lab.grow()
   lab
 }
@@ -133,7 +134,7 @@ pub fn Lab.handle(edit self, request: Request) {
 
 fn Lab.grow(edit self) {
   @edition += 1
-  @growth = Growth(Eye(fiber_count), @tissue, @edition)
+  @growth = Growth(@eye, @tissue, @edition)
 }
 
 // The tissue can only be altered before growth begins, so any fibers are cleared away.

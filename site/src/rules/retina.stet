@@ -1,61 +1,74 @@
-// What the eye sees: a slide, or the student's own doodle. It has one cell for each fiber.
+// What the eye sees: a slide, or the student's own doodle. Those are the world outside, so they
+// stay upright however the eye is turned.
 import shading { Vec2, smoothstep, vec2 }
 import ./anatomy
+import ./eye { Eye, Turns }
 import ./slides { Slide }
 import ./tissue { Stroke }
 import ./wiring { Light }
 
 pub const pen_radius: F32 = 1.2
+const pen_blur: F32 = 0.3
 
-// The doodle's brightness on one cell, from 0 to 1, for each way that the world can be shown.
-data Ink { lying: F32 = 0, upright: F32 = 0 }
+// A cell can be at this many spots on the screen: after each turn of the eye, in a world that's
+// shown lying or upright.
+const poses = 8
 
-pub type Retina { pub readonly addresses: List<Vec2>, pub readonly slide: Slide, ink: List<Ink> }
-  claim every cell, address in @addresses {
-    identical(address, anatomy.address_of(cell, @addresses.size))
-  }
+// `ink` has the doodle's brightness, from 0 to 1, on each cell in each of its poses.
+pub type Retina { pub readonly cell_count: Size, pub readonly slide: Slide, ink: List<F32> }
+  claim @ink.size == @cell_count * poses
+
+fn ink_index(cell: Size, turns: Turns, is_upright: Bool) -> Int {
+  cell * poses + turns * 2 + (if is_upright { 1 } else { 0 })
+}
 
 pub fn Retina.new(cell_count: Size) -> Retina {
-  Retina {
-    addresses: anatomy.addresses(cell_count),
-    slide: :fish,
-    ink: List.filled(cell_count, Ink {}),
-  }
+  Retina { cell_count, slide: :fish, ink: List.filled(cell_count * poses, F32(0)) }
 }
 
 // A slide wipes the doodle away.
 pub fn Retina.show(edit self, slide: Slide) {
   @slide = slide
-  @ink.fill(Ink {})
+  @ink.fill(0)
 }
 
 // A doodle takes the place of the slide. The stroke runs as it does on the screen.
 pub fn Retina.doodle(edit self, stroke: Stroke) {
   @slide = :blank
-  for cell, address in @addresses {
-    edit ink = @ink[cell]
-    ink.lying = max(ink.lying, pen_mark(stroke, address))
-    ink.upright = max(ink.upright, pen_mark(stroke, swapped(address)))
+  nearest = stroke.distance_to(anatomy.eye_center) - pen_radius - pen_blur
+  farthest = stroke.farthest_from(anatomy.eye_center) + pen_radius + pen_blur
+  for cell in 0..@cell_count {
+    // In every pose it's just as far from the center, so most cells are out of the pen's reach.
+    home = anatomy.address_of(cell, @cell_count)
+    if not (nearest <= home.length() * anatomy.eye_radius <= farthest) { continue }
+    for turns in 0..4 {
+      for is_upright in [false, true] {
+        edit ink = @ink[ink_index(cell, turns, is_upright)]
+        ink = max(ink, pen_mark(stroke, on_screen(eye.turned(home, turns), is_upright)))
+      }
+    }
   }
 }
 
-fn pen_mark(stroke: Stroke, address: Vec2) -> F32 {
-  smoothstep(pen_radius + 0.3, pen_radius - 0.3, stroke.distance_to(anatomy.in_eye(address)))
+fn pen_mark(stroke: Stroke, spot: Vec2) -> F32 {
+  smoothstep(pen_radius + pen_blur, pen_radius - pen_blur, stroke.distance_to(anatomy.in_eye(spot)))
 }
 
-fn swapped(address: Vec2) -> Vec2 { vec2(address.y, address.x) }
+// If the world is shown with x and y swapped, so is what the eye sees, and then it looks the right
+// way up.
+fn on_screen(spot: Vec2, is_upright: Bool) -> Vec2 {
+  if is_upright { vec2(spot.y, spot.x) } else { spot }
+}
 
-// The light on each cell. If the world is shown with x and y swapped, so is what the eye sees, and
-// then it looks the right way up.
-pub fn Retina.light(self, time: F32, is_upright: Bool) -> List<Light> {
-  List.filled_by(@addresses.size, cell => {
-    (address, ink) = (@addresses[cell], @ink[cell])
-    (on_slide, doodled) = if is_upright {
-      (swapped(address), ink.upright)
-    } else {
-      (address, ink.lying)
-    }
+// The light that each cell takes in, from where it now lies.
+pub fn Retina.light(self, seer: Eye, time: F32, is_upright: Bool) -> List<Light> {
+  require seer.cells.size == @cell_count
 
-    Light((max(@slide.brightness(on_slide, time), doodled) * 255).to_int_clamped(0, 255))
+  List.filled_by(@cell_count, id => {
+    cell = seer.cells[id]
+    if not cell.is_alive { return 0 }
+    on_slide = @slide.brightness(on_screen(cell.spot, is_upright), time)
+    doodled = @ink[ink_index(id, seer.turns, is_upright)]
+    Light((max(on_slide, doodled) * 255).to_int_clamped(0, 255))
   })
 }

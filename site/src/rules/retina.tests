@@ -1,5 +1,9 @@
+fn light_on_whole_eye(retina: Retina, time: F32, is_upright: Bool) -> List<Light> {
+  retina.light(Eye(retina.cell_count), time, is_upright)
+}
+
 fn lit_count(retina: Retina, time: F32 = 0) -> Int {
-  retina.light(time, false).count(light => light > 127)
+  light_on_whole_eye(retina, time, false).count(light => light > 127)
 }
 
 test "every slide but the blank one lights some of the eye, and leaves most of it dark" {
@@ -16,9 +20,10 @@ test "a doodle lights just the cells under the pen, until a slide wipes it" {
   var retina = Retina(5000)
   retina.doodle(Stroke { from: anatomy.in_eye(vec2(0.5, -1)), to: anatomy.in_eye(vec2(0.5, 1)) })
   is_upright = each(true, false)
-  for cell, light in retina.light(0, is_upright) {
-    address = retina.addresses[cell]
-    from_line = ((if is_upright { address.y } else { address.x }) - 0.5).abs()
+  seer = Eye(5000, turns: each(0, 1, 2, 3), is_doubled: each(false, true))
+  for cell, light in retina.light(seer, 0, is_upright) {
+    spot = seer.cells[cell].spot
+    from_line = ((if is_upright { spot.y } else { spot.x }) - 0.5).abs()
     if from_line < 0.03 { expect light == 255 }
     if from_line > 0.07 { expect light == 0 }
   }
@@ -31,18 +36,18 @@ test "a second stroke adds to the first" {
   var retina = Retina(5000)
   is_upright = each(true, false)
   retina.doodle(Stroke { from: anatomy.eye_center, to: anatomy.in_eye(vec2(1, 0)) })
-  first = retina.light(0, is_upright)
+  first = light_on_whole_eye(retina, 0, is_upright)
   retina.doodle(Stroke { from: anatomy.eye_center, to: anatomy.in_eye(vec2(0, -1)) })
-  both = retina.light(0, is_upright)
+  both = light_on_whole_eye(retina, 0, is_upright)
   expect both != first
   for cell, light in first { expect both[cell] >= light }
 }
 
 // The middle of all the light, along the screen's axes.
-fn middle_on_screen(retina: Retina, is_upright: Bool) -> Vec2 {
+fn middle_on_screen(retina: Retina, seer: Eye, is_upright: Bool) -> Vec2 {
   var sum = vec2(0, 0), total: F32 = 0
-  for cell, light in retina.light(0, is_upright) {
-    sum += retina.addresses[cell] * F32(light)
+  for cell, light in retina.light(seer, 0, is_upright) {
+    sum += seer.cells[cell].spot * F32(light)
     total += F32(light)
   }
 
@@ -51,7 +56,8 @@ fn middle_on_screen(retina: Retina, is_upright: Bool) -> Vec2 {
 
 fn on_eye(point: (i8, i8)) -> Vec2 { anatomy.in_eye(vec2(F32(point.0), F32(point.1)) / 200) }
 
-test "whatever the eye is shown stays put on a screen that turns" (
+test "whatever the eye is shown stays put, however the screen and the eye are turned" (
+  turns: Turns,
   slide: Slide,
   from: (i8, i8),
   to: (i8, i8),
@@ -59,5 +65,39 @@ test "whatever the eye is shown stays put on a screen that turns" (
   var retina = Retina(5000)
   retina.show(slide)
   if slide == :blank { retina.doodle(Stroke { from: on_eye(from), to: on_eye(to) }) }
-  expect (middle_on_screen(retina, true) - middle_on_screen(retina, false)).length() < 0.03
+  middle = middle_on_screen(retina, Eye(5000), false)
+  for is_upright in [false, true] {
+    expect (middle_on_screen(retina, Eye(5000, turns: turns), is_upright) - middle).length() < 0.03
+  }
+}
+
+test "the pen misses no cell, wherever the stroke and the cell are" (
+  from: (i8, i8),
+  to: (i8, i8),
+  turns: Turns,
+) {
+  stroke = Stroke { from: on_eye(from), to: on_eye(to) * 1.2 }
+  var retina = Retina(5000)
+  retina.doodle(stroke)
+  seer = Eye(5000, turns: turns)
+  for cell, light in retina.light(seer, 0, false) {
+    distance = stroke.distance_to(anatomy.in_eye(seer.cells[cell].spot))
+    if distance < 1.45 { expect light > 0 }
+    if distance > 1.5 { expect light == 0 }
+  }
+}
+
+test "a dead cell takes in no light, from a slide or a doodle" {
+  var retina = Retina(5000), seer = Eye(5000)
+  if each(false, true) {
+    retina.doodle(Stroke { from: vec2(0, 45), to: vec2(60, 45) })
+  }
+
+  whole = retina.light(seer, 0, false)
+  seer.kill_far_half()
+  half = retina.light(seer, 0, false)
+  expect half != whole
+  for id, cell in seer.cells {
+    expect half[id] == if cell.spot.x < 0 { 0 } else { whole[id] }
+  }
 }
