@@ -4,6 +4,7 @@ import ./draw/viewport { Viewport }
 import ./rules/anatomy
 import ./rules/census { Census }
 import ./rules/experiments { Experiment }
+import ./rules/operations { Operation }
 import ./rules/slides { Slide }
 import ./rules/tools { Tool }
 
@@ -359,6 +360,7 @@ test "in any window, each control is whole and at most two taps away, and the pi
   set_time_limit(10m)
   tab = open_tab("/")
   everything = Slide.all.map(slide => slide.label)
+    + Operation.all.map(operation => operation.label)
     + Experiment.all.map(experiment => experiment.label)
     + Tool.all.map(tool => tool.label)
     + ["Pause", "Play", "Fast", "Avoid crowds"]
@@ -731,5 +733,71 @@ test "Undo ends a drag, by mouse or by keyboard, and then takes it back" {
 
     if uses_keys { tab.key_up("space") } else { tab.pointer_up() }
     expect tab.is_disabled("Undo")
+  }
+}
+
+fn caption_of(tab: BrowserTab) -> Text { tab.texts(css("hgroup p"))[0] }
+
+// A scar is gray all over, where living cells have color, or the dark between them.
+fn is_dead(tab: BrowserTab, at: Vec2) -> Bool {
+  List.filled_by(8, k => color_at(tab, at + vec2(F32(k) * 0.3 - 1, 0))).all(color => {
+    30 < color.g < 100 and (color.r - color.g).abs() < 6 and (color.b - color.g).abs() < 6
+  })
+}
+
+test "half an eye looks dead and shows no light, on whichever sheet it's tried" {
+  set_time_limit(10m)
+  tab = open_world()
+  (tail, head) = (anatomy.in_eye(vec2(-0.6, 0.08)), anatomy.in_eye(fish_body))
+  expect is_chosen(tab, "Whole") and brightness(tab, tail) > 180
+  for control in ["Pause", "Half an eye"] { choose(tab, control) }
+  wait(200ms)
+  expect is_dead(tab, tail) and brightness(tab, head) > 180 and is_chosen(tab, "Play")
+  expect caption_of(tab).starts_with("The half of the eye that's farther from the brain is dead")
+
+  for control in ["Half removed", "Blank"] { choose(tab, control) }
+  wait(200ms)
+  expect is_chosen(tab, "Half an eye") and is_chosen(tab, "Half removed")
+  expect caption_of(tab).contains("eye is dead")
+    and caption_of(tab).contains("sheet has been removed")
+  expect is_dead(tab, tail) and not is_dead(tab, head)
+
+  choose(tab, "Untouched")
+  wait(100ms)
+  expect is_chosen(tab, "Half an eye") and not is_chosen(tab, "Whole")
+}
+
+test "the fish is upright in a turned eye, and upside down on the sheet" {
+  set_time_limit(20m)
+  tab = open_world()
+  for control in ["Turned", "Fast"] { choose(tab, control) }
+  skip(tab, 14s)
+  expect counts(tab).in_place >= 4900
+  (chin, behind_tail) = (vec2(0.62, 0.15), vec2(-0.9, 0.08))
+  expect brightness(tab, anatomy.in_eye(chin)) > 180
+  expect levels_below(tab, anatomy.proper_spot(chin * -1), 1).median > lit
+  expect levels_below(tab, anatomy.proper_spot(behind_tail * -1), 1).median < only_trails
+
+  drag(tab, vec2(30, 30), vec2(30, 30))
+  point_at(tab, vec2(70, 5))
+  wait(200ms)
+  expect levels_below(tab, vec2(128, 65.2), 1).median > lit
+  expect levels_below(tab, vec2(128, 23.8), 1).median < only_trails
+}
+
+test "the iris and the cells show their addresses' colors, in a turned or a doubled eye" {
+  set_time_limit(10m)
+  tab = open_world()
+  for (control, is_far_side_red, is_near_side_red) in [
+    ("Whole", false, true),
+    ("Turned", true, false),
+    ("Doubled", true, true),
+  ] {
+    choose(tab, control)
+    wait(100ms)
+    for spot in [vec2(-1.06, 0), vec2(-0.6, 0.08), vec2(0.62, 0.15), vec2(1.06, 0)] {
+      color = color_at(tab, anatomy.in_eye(spot))
+      expect (color.r > color.g) == if spot.x < 0 { is_far_side_red } else { is_near_side_red }
+    }
   }
 }

@@ -2,6 +2,7 @@
 import ./rules/census { Census }
 import ./rules/experiments { Experiment }
 import ./rules/lab { Lab, Request }
+import ./rules/operations { Operation }
 import ./rules/slides { Slide }
 
 pub type Phase = preparing | growing | wired
@@ -16,6 +17,7 @@ pub var pace = Pace.normal
 pub var minds_crowds = true
 var requests: List<Request> = []
 
+pub var operation: Operation? = Operation.whole
 pub var experiment: Experiment? = Experiment.untouched
 pub var phase = Phase.growing
 pub var census = Census {}
@@ -25,7 +27,7 @@ pub var can_undo = false
 pub fn ask(request: Request) {
   claim identical(@requests, old @requests + [request])
 
-  if request is :grow | :run(_) and @pace == :paused { @pace = :normal }
+  if request is :grow | :run(_) | :operate(_) and @pace == :paused { @pace = :normal }
   @requests.push(request)
 }
 
@@ -47,6 +49,7 @@ pub fn drive(edit lab: Lab, seconds: F32) {
   advance_at_pace(edit lab, seconds, @minds_crowds)
 
   (@slide, @experiment, @can_undo) = (lab.retina.slide, lab.experiment, lab.can_undo())
+  @operation = lab.operation
   if lab.growth is some(growth) {
     @phase = if growth.is_over() { :wired } else { :growing }
     @census = Census.of(growth.fibers)

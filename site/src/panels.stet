@@ -3,8 +3,10 @@ import icons { Icon }
 import viewport
 import widgets/tabs
 import ./brush
-import ./controls { Pace, Phase }
+import ./captions
+import ./controls { Pace }
 import ./rules/experiments { Experiment }
+import ./rules/operations { Operation }
 import ./rules/slides { Slide }
 import ./rules/tools { Tool }
 
@@ -12,7 +14,7 @@ pub view Heading() {
   <header>
     <hgroup>
       <h1>"Nerves Find Their Places"</h1>
-      <p role="status"><span>{caption(controls.experiment, controls.phase)}</span></p>
+      <p role="status"><span>{captions.caption(controls.operation, controls.experiment, controls.phase)}</span></p>
     </hgroup>
     <dl>
       <Count label="Growing" count={controls.census.growing} tip="Still searching"/>
@@ -33,19 +35,6 @@ pub view Heading() {
       />
     </dl>
   </header>
-}
-
-fn caption(experiment: Experiment?, phase: Phase) -> Str {
-  if experiment == :untouched and phase == :wired {
-    return "The wiring is done. Point to trace a fiber, draw on the eye, or try an experiment."
-  }
-
-  if experiment is some(chosen) { return experiments.explanation(chosen) }
-  match phase {
-    :preparing => "Prepare the sheet as you like, and then press Grow."
-    :growing => "The fibers are growing over the sheet that you prepared."
-    :wired => "Your wiring is done. Draw on the eye to see where it sends each spot."
-  }
 }
 
 view Count(label: Str, count: Int, tip: Str) {
@@ -97,7 +86,14 @@ view Trays(group: Group) {
 }
 
 view EyeTrays() {
-  <Tray title="Show the eye, or draw on it" kind="slides">
+  <Tray title="Operate on the eye" kind="operations">
+    for operation in Operation.all {
+      <button aria-pressed={controls.operation == operation} on.click={controls.ask(:operate(operation))}>
+        {operation.label}
+      </button>
+    }
+  </Tray>
+  <Tray title="Show it a slide" kind="slides">
     for slide in Slide.all {
       <button aria-pressed={controls.slide == slide} on.click={controls.ask(:show(slide))}>
         {slide.label}

@@ -2,6 +2,7 @@
 import ./experiments { Experiment }
 import ./eye { Eye }
 import ./growth { Growth }
+import ./operations { Operation }
 import ./retina { Retina }
 import ./slides { Slide }
 import ./tip
@@ -16,28 +17,37 @@ const most_steps = 10
 pub type Request =
   | grow
   | run(Experiment)
+  | operate(Operation)
   | begin_drag
   | alter(Tool, Stroke)
   | show(Slide)
   | doodle(Stroke)
   | undo
 
-// The sheet and its fibers, as the Lab once had them.
-pub type Snapshot { tissue: Tissue, experiment: Experiment?, growth: Growth?, progress: F32 }
-  claim grows_over(@growth, @tissue)
+// The eye, the sheet and the fibers between them, as the Lab once had them.
+pub type Snapshot {
+  eye: Eye,
+  operation: Operation?,
+  tissue: Tissue,
+  experiment: Experiment?,
+  growth: Growth?,
+  progress: F32,
+}
+  claim @eye.cells.size == fiber_count
+  claim grows_between(@growth, @eye, @tissue)
 
 // What one of the student's steps replaced, and Undo brings back.
-pub type Step = eye(Retina) | sheet(Snapshot)
+pub type Step = sight(Retina) | specimen(Snapshot)
 
 spec fn Step.fits_eye(self) -> Bool {
-  :eye(retina) = self else return true
+  :sight(retina) = self else return true
   retina.cell_count == fiber_count
 }
 
-// The fibers grow over the very tissue that the student sees, one from each of the eye's cells.
-spec fn grows_over(nerve: Growth?, tissue: Tissue) -> Bool {
+// The fibers grow from the very eye that the student sees, and over the very tissue.
+spec fn grows_between(nerve: Growth?, eye: Eye, tissue: Tissue) -> Bool {
   growth = nerve else return true
-  identical(growth.tissue, tissue) and growth.fibers.size == fiber_count
+  identical(growth.eye, eye) and identical(growth.tissue, tissue)
 }
 
 // `growth` is none while the tissue is being prepared. `edition` goes up whenever the tissue
@@ -48,6 +58,7 @@ spec fn grows_over(nerve: Growth?, tissue: Tissue) -> Bool {
 pub type Lab {
   pub readonly retina: Retina,
   pub readonly eye: Eye,
+  pub readonly operation: Operation? = Operation.whole,
   pub readonly tissue: Tissue,
   pub readonly experiment: Experiment? = Experiment.untouched,
   pub readonly growth: Growth? = none,
@@ -58,7 +69,7 @@ pub type Lab {
   pub readonly is_mid_drag: Bool = false,
 }
   claim @retina.cell_count == fiber_count and @eye.cells.size == fiber_count
-  claim grows_over(@growth, @tissue)
+  claim grows_between(@growth, @eye, @tissue)
   claim @steps.size <= 10
   claim every step in @steps { step.fits_eye() }
 
@@ -85,8 +96,9 @@ pub spec fn Lab.keeps_wiring_of(self, earlier: Lab) -> Bool {
 spec fn Lab.has_undone(self, earlier: Lab) -> Bool {
   latest = earlier.steps.last() else return identical(self, Lab { ..earlier, is_mid_drag: false })
   identical(@steps, earlier.steps[..earlier.steps.size - 1]) and match latest {
-    :eye(retina) => identical(self, Lab { ..earlier, retina, steps: @steps, is_mid_drag: false })
-    :sheet(before) => identical((@tissue, @experiment), (before.tissue, before.experiment))
+    :sight(retina) => identical(self, Lab { ..earlier, retina, steps: @steps, is_mid_drag: false })
+    :specimen(before) => identical((@tissue, @experiment), (before.tissue, before.experiment))
+      and identical((@eye, @operation), (before.eye, before.operation))
       and identical((@growth, @progress), (before.growth, before.progress))
       and identical((@retina, @time), (earlier.retina, earlier.time))
       and @edition > earlier.edition
@@ -96,6 +108,11 @@ spec fn Lab.has_undone(self, earlier: Lab) -> Bool {
 pub fn Lab.handle(edit self, request: Request) {
   // Only a slide, another stroke of the pen or Undo touches the student's doodle.
   claim request is :show(_) | :doodle(_) | :undo or identical(@retina, old @retina)
+
+  // The sheet's experiments and tools leave the eye alone, and an operation leaves the sheet alone.
+  claim request is :operate(_) | :undo or identical((@eye, @operation), old (@eye, @operation))
+  claim request is :run(_) | :alter(_, _) | :undo
+    or identical((@tissue, @experiment), old (@tissue, @experiment))
   claim match request {
     // What the eye is shown makes no difference to anything else.
     :show(_) | :doodle(_) =>
@@ -104,6 +121,10 @@ pub fn Lab.handle(edit self, request: Request) {
     :undo => @has_undone(old self)
     :grow => @has_new_nerve() and identical(@tissue, old @tissue) and @edition > old @edition
     :run(_) => @has_new_nerve() and @edition > old @edition
+    :operate(operation) => @has_new_nerve()
+      and @edition > old @edition
+      and identical(@eye, operation.prepare(fiber_count))
+      and @operation == operation
     // A stroke costs the student their wiring only if it gives them a different sheet.
     :alter(tool, stroke) => if tool.applied(old @tissue, stroke).looks_like(old @tissue) {
       identical(self, old self)
@@ -116,12 +137,17 @@ pub fn Lab.handle(edit self, request: Request) {
 
   match request {
     :grow => {
-      @put_sheet_away()
+      @put_specimen_away()
       @grow()
     }
     :run(experiment) => {
-      @put_sheet_away()
+      @put_specimen_away()
       (@tissue, @experiment) = (experiment.prepare(), experiment)
+      @grow()
+    }
+    :operate(operation) => {
+      @put_specimen_away()
+      (@eye, @operation) = (operation.prepare(fiber_count), operation)
       @grow()
     }
     :begin_drag => @is_mid_drag = false
@@ -141,7 +167,7 @@ fn Lab.grow(edit self) {
 fn Lab.alter(edit self, tool: Tool, stroke: Stroke) {
   painted = tool.applied(@tissue, stroke)
   if painted.looks_like(@tissue) { return }
-  if not (@is_mid_drag and @steps.last() is some(:sheet(_))) { @put_sheet_away() }
+  if not (@is_mid_drag and @steps.last() is some(:specimen(_))) { @put_specimen_away() }
   @edition += 1
   (@tissue, @experiment, @growth, @is_mid_drag) = (painted, none, none, true)
 }
@@ -149,21 +175,23 @@ fn Lab.alter(edit self, tool: Tool, stroke: Stroke) {
 fn Lab.show(edit self, slide: Slide) {
   before = copy @retina
   @retina.show(slide)
-  if @retina != before { @record(:eye(before)) }
+  if @retina != before { @record(:sight(before)) }
 }
 
 fn Lab.doodle(edit self, stroke: Stroke) {
   before = copy @retina
   @retina.doodle(stroke)
   if @retina == before { return }
-  if not (@is_mid_drag and @steps.last() is some(:eye(_))) { @record(:eye(before)) }
+  if not (@is_mid_drag and @steps.last() is some(:sight(_))) { @record(:sight(before)) }
   @is_mid_drag = true
 }
 
-// Records the sheet as a step. Its fibers are moved there, since they're slow to copy.
-fn Lab.put_sheet_away(edit self) {
+// Records the eye and the sheet as a step. The fibers are moved there, since they're slow to copy.
+fn Lab.put_specimen_away(edit self) {
   growth = @growth.take()
-  @record(:sheet(Snapshot {
+  @record(:specimen(Snapshot {
+    eye: @eye,
+    operation: @operation,
     tissue: @tissue,
     experiment: @experiment,
     growth,
@@ -183,10 +211,11 @@ fn Lab.undo(edit self) {
   @is_mid_drag = false
   step = @steps.pop() else return
   match take step {
-    :eye(retina) => @retina = retina
-    :sheet(before) => {
-      Snapshot { tissue, experiment, growth, progress } = take before
-      (@tissue, @experiment, @growth, @progress) = (tissue, experiment, growth, progress)
+    :sight(retina) => @retina = retina
+    :specimen(before) => {
+      Snapshot { eye, operation, tissue, experiment, growth, progress } = take before
+      (@eye, @operation, @tissue, @experiment) = (eye, operation, tissue, experiment)
+      (@growth, @progress) = (growth, progress)
       @edition += 1
     }
   }

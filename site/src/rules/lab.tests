@@ -78,9 +78,9 @@ test "no slide disturbs a nerve that has begun to connect" {
   }
 }
 
-// All that the student can see of the sheet, and that its future depends on.
-fn sheet_of(lab: Lab) -> (Tissue, Experiment?, Growth?, F32) {
-  (lab.tissue, lab.experiment, lab.growth, lab.progress)
+// All that the student can see of the eye and the sheet, and that their future depends on.
+fn specimen_of(lab: Lab) -> (Tissue, Eye, Experiment?, Operation?, Growth?, F32) {
+  (lab.tissue, lab.eye, lab.experiment, lab.operation, lab.growth, lab.progress)
 }
 
 test "a growth that's brought back carries on as if it had never been away" {
@@ -89,15 +89,17 @@ test "a growth that's brought back carries on as if it had never been away" {
   lab.handle(:run(:graft))
   lab.advance(10.01, true)
   var undisturbed = copy lab
-  lab.handle(each(Request.grow, Request.run(:half), Request.alter(:cut, dab)))
+  lab.handle(
+    each(Request.grow, Request.run(:half), Request.operate(:half), Request.alter(:cut, dab))
+  )
   lab.advance(0.51, true)
   edition = lab.edition
   lab.handle(:undo)
-  expect sheet_of(lab) == sheet_of(undisturbed) and lab.edition > edition
+  expect specimen_of(lab) == specimen_of(undisturbed) and lab.edition > edition
 
   lab.advance(1, true)
   undisturbed.advance(1, true)
-  expect sheet_of(lab) == sheet_of(undisturbed)
+  expect specimen_of(lab) == specimen_of(undisturbed)
 }
 
 test "the opening growth is no step, and nor is a slide or a stroke that changes nothing" {
@@ -123,15 +125,16 @@ test "Blank is a step if it wipes a doodle" {
 test "Grow in the middle of a drag is a step of its own, and so is the rest of the drag" {
   var lab = Lab()
   for request in [Request.begin_drag, :alter(:barrier, dab), :grow] { lab.handle(request) }
-  before = sheet_of(lab)
+  before = specimen_of(lab)
   for request in [Request.alter(:cut, dab), :undo] { lab.handle(request) }
-  expect sheet_of(lab) == before
+  expect specimen_of(lab) == before
 }
 
 // A drag goes through some points. There are few, so that it often changes nothing.
 type Deed =
   | grow
   | run(Experiment)
+  | operate(Operation)
   | show(Slide)
   | paint(Tool, [u8; 3])
   | draw([u8; 3])
@@ -148,6 +151,7 @@ fn perform(edit lab: Lab, deed: Deed) {
   match deed {
     :grow => lab.handle(:grow)
     :run(experiment) => lab.handle(:run(experiment))
+    :operate(operation) => lab.handle(:operate(operation))
     :show(slide) => lab.handle(:show(slide))
     :paint(tool, points) => for stroke in drag_through(points, anatomy.sheet_center) {
       lab.handle(:alter(tool, stroke))
@@ -164,18 +168,20 @@ fn perform(edit lab: Lab, deed: Deed) {
 test "Undo takes back each of the last ten steps in turn, and no more" (deeds: [Deed; 20]) {
   set_time_limit(120s)
   var lab = Lab(), deepest = 0
-  var model = List<(Bool, Retina, (Tissue, Experiment?, Growth?, F32))>()
+  var model = List<(Bool, Retina, (Tissue, Eye, Experiment?, Operation?, Growth?, F32))>()
   for deed in deeds + List.filled(11, Deed.undo) {
-    var (retina, sheet) = (lab.retina, sheet_of(lab))
+    var (retina, specimen) = (lab.retina, specimen_of(lab))
     perform(edit lab, deed)
     if deed is :undo {
-      if model.size > deepest - 10 and model.pop() is some((was_on_eye, old_retina, old_sheet)) {
-        if was_on_eye { retina = old_retina } else { sheet = old_sheet }
+      if model.size > deepest - 10 and model.pop() is some((was_shown, old_retina, old_specimen)) {
+        if was_shown { retina = old_retina } else { specimen = old_specimen }
       }
 
-      expect lab.retina == retina and sheet_of(lab) == sheet
-    } else if deed is :grow | :run(_) or lab.retina != retina or lab.tissue != sheet.0 {
-      model.push((deed is :show(_) | :draw(_), retina, sheet))
+      expect lab.retina == retina and specimen_of(lab) == specimen
+    } else if deed is :grow | :run(_) | :operate(_)
+        or lab.retina != retina
+        or lab.tissue != specimen.0 {
+      model.push((deed is :show(_) | :draw(_), retina, specimen))
     }
 
     deepest = max(deepest, model.size)

@@ -4,17 +4,19 @@ import ./lab { Lab, Request }
 import ./tissue { Stroke }
 import ./tools { Tool }
 
-spec fn has_sheet_of(now: Lab, earlier: Lab) -> Bool {
-  identical(now.tissue, earlier.tissue)
+spec fn has_specimen_of(now: Lab, earlier: Lab) -> Bool {
+  identical(now.eye, earlier.eye)
+    and identical(now.operation, earlier.operation)
+    and identical(now.tissue, earlier.tissue)
     and identical(now.experiment, earlier.experiment)
     and identical(now.growth, earlier.growth)
     and identical(now.progress, earlier.progress)
 }
 
 pub fn new_nerve_is_undone(edit bench: Lab, request: Request, seconds: F32, minds_crowds: Bool) {
-  proved require request is :grow | :run(_)
+  proved require request is :grow | :run(_) | :operate(_)
 
-  claim has_sheet_of(bench, old bench) and identical(bench.retina, old bench.retina)
+  claim has_specimen_of(bench, old bench) and identical(bench.retina, old bench.retina)
 
   bench.handle(request)
   bench.advance(seconds, minds_crowds)
@@ -32,7 +34,7 @@ pub fn painting_is_undone(
 ) {
   proved require not tool.applied(bench.tissue, first).looks_like(bench.tissue)
 
-  claim has_sheet_of(bench, old bench) and identical(bench.retina, old bench.retina)
+  claim has_specimen_of(bench, old bench) and identical(bench.retina, old bench.retina)
 
   bench.handle(:begin_drag)
   bench.handle(:alter(tool, first))

@@ -1,0 +1,108 @@
+import shading { Vec2, vec2 }
+import ./census { Census }
+import ./growth { Growth }
+import ./lab { Lab, Request }
+import ./lattice
+import ./tissue { Stroke }
+import ./tracer
+
+// Makes the requests, and lets the growth run to its end.
+pub fn grow_out(edit bench: Lab, requests: [Request], minds_crowds: Bool = true) {
+  for request in requests { bench.handle(request) }
+  while not nerve(bench).is_over() { bench.advance(1, minds_crowds) }
+}
+
+pub fn nerve(bench: Lab) -> read Growth { bench.growth else panic("there should be fibers") }
+
+pub fn counts(bench: Lab) -> Census { Census.of(nerve(bench).fibers) }
+
+pub fn total(bench: Lab) -> Int {
+  census = counts(bench)
+  census.growing + census.in_place + census.elsewhere + census.withered
+}
+
+// The landing places that get any light from the eye.
+pub fn lit_places(bench: Lab) -> List<Vec2> {
+  var lit = List<Vec2>()
+  for place, light in nerve(bench).wiring.transmit(bench.retina.light(bench.eye, 0, false)) {
+    if light > 0 { lit.push(lattice.center(place)) }
+  }
+
+  lit
+}
+
+// One click of Pen on Blank.
+pub fn dot(edit bench: Lab, at: Vec2) {
+  for request in [Request.show(:blank), :begin_drag, :doodle(Stroke { from: at, to: at })] {
+    bench.handle(request)
+  }
+}
+
+pub fn lights_only(bench: Lab, near: Vec2, within: F32 = 5) -> Bool {
+  lit = lit_places(bench)
+  lit.any(at => (at - near).length() < 1.5) and lit.all(at => (at - near).length() < within)
+}
+
+test "half an eye passes over the near half of the sheet, and brings only the fish's head" {
+  set_time_limit(120s)
+  var bench = Lab()
+  grow_out(edit bench, [:operate(:half)])
+  fibers = nerve(bench).fibers
+  expect 2490 <= total(bench) <= 2510 and counts(bench).in_place >= 2450
+  expect fibers.count(fiber => fiber.stage is :landed(_) and fiber.tip.position().x < 125) <= 10
+  expect lit_places(bench).count(at => at.x > 128) > 400
+  expect not fibers.any(fiber => tracer.is_dyed(fiber, vec2(15, 45)))
+  dot(edit bench, vec2(15, 45))
+  expect lit_places(bench).is_empty()
+}
+
+test "half an eye settles for the wrong half of the sheet, if its tips avoid crowds" {
+  set_time_limit(120s)
+  var bench = Lab()
+  grow_out(edit bench, [:operate(:half), :run(:half)])
+  expect bench.operation == :half and bench.experiment == :half
+  expect counts(bench).in_place <= 50 and counts(bench).withered <= 250
+  expect lit_places(bench).size > 300
+
+  grow_out(edit bench, [:grow], minds_crowds: false)
+  expect counts(bench).withered > 1800
+  bench.handle(:run(:untouched))
+  expect bench.operation == :half and nerve(bench).eye == Operation.half.prepare(5000)
+}
+
+test "a turned eye sends its picture upside down" {
+  set_time_limit(120s)
+  var bench = Lab()
+  grow_out(edit bench, [:operate(:turned)])
+  expect counts(bench).in_place >= 4900
+  dot(edit bench, vec2(30, 30))
+  expect lights_only(bench, vec2(128, 66))
+}
+
+test "both halves of a doubled eye light the same half of the sheet" {
+  set_time_limit(120s)
+  var bench = Lab()
+  grow_out(edit bench, [:operate(:doubled)])
+  expect counts(bench).withered <= 50
+  for at in [vec2(15, 45), vec2(45, 45)] {
+    dot(edit bench, at)
+    expect lights_only(bench, vec2(149, 45))
+  }
+
+  dyed = nerve(bench).fibers.filter(fiber => tracer.is_dyed(fiber, vec2(149, 45)))
+  expect dyed.any(fiber => fiber.origin.x < 20) and dyed.any(fiber => fiber.origin.x > 40)
+}
+
+test "an eye is tried on the sheet as it is, and is shown what the last one was" {
+  var bench = Lab()
+  bench.handle(:alter(:cut, Stroke { from: vec2(128, 0), to: vec2(128, 90) }))
+  dot(edit bench, vec2(15, 45))
+  before = copy bench
+  for operation in Operation.all {
+    bench.handle(:operate(operation))
+    expect nerve(bench).tissue == before.tissue and bench.retina == before.retina
+  }
+
+  bench.handle(:operate(:whole))
+  expect bench.eye == before.eye
+}
