@@ -72,6 +72,8 @@ main > footer.tabbed { grid-template: "tabs group" "grow group" / 10.5rem minmax
 .tabbed .choices { padding: 2px; }
 .tabbed .tray .choices > * { flex: 1 0 40%; padding-inline: 0; }
 .tabbed .tray .choices { flex-wrap: wrap; height: 4.375rem; }
+.tabbed .operations { flex: 1.4; }
+.tabbed .slides { flex: 1.1; }
 .tabbed .experiments { flex: 2.4; }
 .tabbed .experiments .choices button { flex-basis: 20%; }
 .tabbed .experiments .choices button:nth-child(-n + 3), .tabbed :is(.slides, .paces) .choices button { flex-basis: 28%; }

@@ -75,7 +75,7 @@ view Page() {
     <div class="stage">
       <canvas
         role="img"
-        aria-label="Nerve fibers growing from an eye to a sheet of brain. Drag on the eye to doodle, or on the sheet to alter it."
+        aria-label="Nerve fibers growing from an eye to a sheet of brain. Drag on the eye to doodle or operate, or on the sheet to alter it."
         aria-describedby="keys"
         tabindex="0"
         on.mount={@screen = element}

@@ -6,7 +6,7 @@ import ./rules/census { Census }
 import ./rules/experiments { Experiment }
 import ./rules/operations { Operation }
 import ./rules/slides { Slide }
-import ./rules/tools { Tool }
+import ./rules/tools { EyeTool, Tool }
 
 // The GPU is drawn in software here, so each test that opens it asks for more time.
 with test_tabs
@@ -204,6 +204,7 @@ test "slides, a doodle, the switch and a choice of tool all leave the wiring as 
   expect counts(tab) == paused
   for control in Slide.all.map(slide => slide.label)
       + Tool.all.map(tool => tool.label)
+      + EyeTool.all.map(tool => tool.label)
       + ["Avoid crowds"] {
     choose(tab, control)
     wait(200ms)
@@ -361,6 +362,7 @@ test "in any window, each control is whole and at most two taps away, and the pi
   tab = open_tab("/")
   everything = Slide.all.map(slide => slide.label)
     + Operation.all.map(operation => operation.label)
+    + EyeTool.all.map(tool => tool.label)
     + Experiment.all.map(experiment => experiment.label)
     + Tool.all.map(tool => tool.label)
     + ["Pause", "Play", "Fast", "Avoid crowds"]
@@ -549,7 +551,7 @@ test "the keyboard paints what the mouse does, with any tool, even on a tall scr
 test "the keyboard reaches every tooltip" {
   tab = open_tab("/")
   var seen = Set<Text>()
-  for _ in 0..40 {
+  for _ in 0..50 {
     tab.press("tab")
     wait(1s)
     for tip in tab.texts(css("[role=tooltip]")) { _ = seen.add(tip) }
@@ -800,4 +802,78 @@ test "the iris and the cells show their addresses' colors, in a turned or a doub
       expect (color.r > color.g) == if spot.x < 0 { is_far_side_red } else { is_near_side_red }
     }
   }
+}
+
+test "a stray tap or Space with Lesion or Revive keeps the fibers, but a click clears them" {
+  set_time_limit(10m)
+  tab = open_world()
+  tab.set_gpu_drawing(false)
+  expect is_chosen(tab, "Pen")
+  choose(tab, "Half an eye")
+  wait(500ms)
+  choose(tab, "Pause")
+  (paused, middle) = (counts(tab), anatomy.eye_center)
+  expect paused.growing > 0
+  for tool in ["Lesion", "Revive"] {
+    choose(tab, tool)
+    for slip in [vec2(0, 0), vec2(1, -1)] { swipe(tab, middle, middle + slip) }
+    tab.press_in(css("canvas"), "space")
+    wait(100ms)
+    expect counts(tab) == paused and is_chosen(tab, "Half an eye")
+
+    drag(tab, middle, middle)
+    expect counts(tab) == Census {} and not is_chosen(tab, "Half an eye")
+    expect caption_of(tab) == "You've operated on the eye. The sheet is untouched. Press Grow."
+    undo(tab)
+    expect counts(tab) == paused and is_chosen(tab, "Half an eye")
+  }
+}
+
+test "a drag of Lesion from the eye spares the sheet, and one from the sheet spares the eye" {
+  set_time_limit(10m)
+  tab = open_world()
+  choose(tab, "Lesion")
+  drag(tab, vec2(45, 30), vec2(128, 30))
+  expect is_dead(tab, vec2(45, 32.5)) and not is_dead(tab, vec2(45, 35.5))
+  expect is_chosen(tab, "Untouched") and is_chosen(tab, "Fish") and not has_wall(tab, vec2(120, 30))
+
+  drag(tab, vec2(128, 60), vec2(30, 60))
+  expect has_wall(tab, vec2(120, 60)) and not is_dead(tab, vec2(35, 60))
+
+  // With no fibers to lose, the keyboard's Space kills cells too.
+  tab.press_in(css("canvas"), "space")
+  tab.press("shift+up")
+  wait(100ms)
+  expect is_dead(tab, vec2(30, 60))
+}
+
+test "with every cell killed, Grow is disabled until there's a new eye" {
+  set_time_limit(10m)
+  tab = open_world()
+  tab.set_gpu_drawing(false)
+  choose(tab, "Lesion")
+  point_at(tab, anatomy.eye_center)
+  tab.pointer_down()
+  for y in 20..=70 by 5 {
+    for x in [F32(2), 58] { point_at(tab, vec2(x, F32(y))) }
+  }
+
+  tab.pointer_up()
+  for control in ["Lesion", "Graft"] {
+    choose(tab, control)
+    wait(500ms)
+    expect counts(tab) == Census {} and tab.is_disabled("Grow")
+    expect caption_of(tab).starts_with("No cell in the eye is alive")
+  }
+
+  choose(tab, "Whole")
+  wait(500ms)
+  expect counts(tab).growing > 0 and is_chosen(tab, "Graft") and tab.is_enabled("Regrow")
+  for _ in 0..2 {
+    undo(tab)
+    expect tab.is_disabled("Grow")
+  }
+
+  undo(tab)
+  expect counts(tab).growing > 0 and tab.is_disabled("Undo")
 }

@@ -1,4 +1,4 @@
-// The brush, which doodles on the eye and alters the tissue anywhere else. A mouse, a finger or the
+// The brush, which has one tool for the eye and another for the tissue. A mouse, a finger or the
 // keyboard moves it.
 import shading { Vec2, vec2 }
 import ./controls
@@ -6,27 +6,28 @@ import ./draw/overlay { Ring }
 import ./draw/viewport { Viewport }
 import ./rules/anatomy
 import ./rules/lattice
-import ./rules/retina
 import ./rules/tissue { Stroke }
-import ./rules/tools { Tool }
+import ./rules/tools { EyeTool, Tool }
 
 // A click or a tap may slip by this many pixels without being a drag.
 const slip: F32 = 8
 
-// A drag that begins on the eye stays a doodle, even if it strays onto the tissue. It paints its
+// A drag that begins on the eye keeps its tool, even if it strays onto the tissue. It paints its
 // next stroke once it's more than `slack` cells from where that one begins, at `from`. The
 // keyboard's has no `pointer_id`.
-data Drag { pointer_id: Int?, is_doodle: Bool, from: Vec2, slack: F32 }
+data Drag { pointer_id: Int?, is_for_eye: Bool, from: Vec2, slack: F32 }
 
 fn Drag.new(pointer_id: Int?, from: Vec2, slack: F32) -> Drag {
-  Drag { pointer_id, is_doodle: anatomy.is_on_eye(from), from, slack }
+  Drag { pointer_id, is_for_eye: anatomy.is_on_eye(from), from, slack }
 }
 
 pub var tool = Tool.barrier
+pub var eye_tool = EyeTool.pen
 var position: Vec2? = none
 var drag: Drag? = none
 
 pub fn choose(chosen: Tool) { @tool = chosen }
+pub fn choose_for_eye(chosen: EyeTool) { @eye_tool = chosen }
 
 pub fn press(event: PointerEvent) {
   if event.button != 0 { return }
@@ -84,8 +85,8 @@ table arrow(key: Str) -> Vec2? {
 // The ring that shows what a press would touch.
 pub fn outline() -> Ring? {
   at = try @position
-  is_doodle = @drag?.is_doodle else anatomy.is_on_eye(at)
-  Ring { at, radius: if is_doodle { retina.pen_radius } else { @tool.radius } }
+  is_for_eye = @drag?.is_for_eye else anatomy.is_on_eye(at)
+  Ring { at, radius: if is_for_eye { @eye_tool.radius } else { @tool.radius } }
 }
 
 // A stray click on the background does nothing, so that it doesn't clear the fibers. Nor does a
@@ -94,8 +95,9 @@ fn begin(held: Drag, viewport: Viewport, is_click: Bool) {
   if @drag is not none { return }
   (@position, @drag) = (held.from, held)
   controls.ask(:begin_drag)
-  may_dab = anatomy.depth_in_sheet(held.from) > 0 and (is_click or controls.phase == :preparing)
-  if held.is_doodle or may_dab { paint_to(held.from, viewport) }
+  is_on_target = held.is_for_eye or anatomy.depth_in_sheet(held.from) > 0
+  may_dab = is_on_target and (is_click or controls.phase == :preparing)
+  if may_dab or (held.is_for_eye and @eye_tool == :pen) { paint_to(held.from, viewport) }
 }
 
 fn move_to(to: Vec2, viewport: Viewport) {
@@ -105,11 +107,13 @@ fn move_to(to: Vec2, viewport: Viewport) {
 
 fn paint_to(to: Vec2, viewport: Viewport) {
   held = @drag else return
-  if held.is_doodle {
-    controls.ask(:doodle(Stroke { from: as_seen(held.from, viewport), to: as_seen(to, viewport) }))
-  } else {
-    controls.ask(:alter(@tool, Stroke { from: held.from, to }))
-  }
+  stroke = Stroke { from: held.from, to }
+  controls.ask(match @eye_tool {
+    _ if not held.is_for_eye => :alter(@tool, stroke)
+    :pen => :doodle(Stroke { from: as_seen(held.from, viewport), to: as_seen(to, viewport) })
+    :lesion => :lesion(stroke)
+    :revive => :revive(stroke)
+  })
 
   @drag = Drag { ..held, from: to, slack: 0 }
 }

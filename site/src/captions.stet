@@ -4,7 +4,16 @@ import ./rules/experiments { Experiment }
 import ./rules/operations { Operation }
 
 // There's room to explain one of them in full, or to sum up both.
-pub fn caption(operation: Operation?, experiment: Experiment?, phase: Phase) -> Text {
+pub fn caption(
+  operation: Operation?,
+  experiment: Experiment?,
+  phase: Phase,
+  can_grow: Bool,
+) -> Text {
+  if not can_grow {
+    return "No cell in the eye is alive, so nothing can grow. Revive some, or choose an eye."
+  }
+
   if operation is some(chosen) {
     explanation = operations.explanation(chosen) else return about_sheet(experiment, phase)
     if experiment == :untouched { return explanation }

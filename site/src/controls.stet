@@ -22,6 +22,7 @@ pub var experiment: Experiment? = Experiment.untouched
 pub var phase = Phase.growing
 pub var census = Census {}
 pub var slide = Slide.fish
+pub var can_grow = true
 pub var can_undo = false
 
 pub fn ask(request: Request) {
@@ -36,8 +37,8 @@ pub fn set_minds_crowds(is_on: Bool) { @minds_crowds = is_on }
 
 // Passes on what has been asked since the last frame, moves the Lab on, and reads its state back.
 pub fn drive(edit lab: Lab, seconds: F32) {
-  // A frame keeps every connection, unless the student has asked for new tissue, a new nerve or
-  // Undo.
+  // A frame keeps every connection, unless the student has asked for new tissue, a new eye, a
+  // new nerve or Undo.
   claim if (old @requests).all(request => request is :show(_) | :begin_drag | :doodle(_)) {
     lab.keeps_wiring_of(old lab)
   }
@@ -49,7 +50,7 @@ pub fn drive(edit lab: Lab, seconds: F32) {
   advance_at_pace(edit lab, seconds, @minds_crowds)
 
   (@slide, @experiment, @can_undo) = (lab.retina.slide, lab.experiment, lab.can_undo())
-  @operation = lab.operation
+  (@operation, @can_grow) = (lab.operation, lab.eye.has_living_cell())
   if lab.growth is some(growth) {
     @phase = if growth.is_over() { :wired } else { :growing }
     @census = Census.of(growth.fibers)

@@ -8,13 +8,15 @@ import ./controls { Pace }
 import ./rules/experiments { Experiment }
 import ./rules/operations { Operation }
 import ./rules/slides { Slide }
-import ./rules/tools { Tool }
+import ./rules/tools { EyeTool, Tool }
 
 pub view Heading() {
+  live caption = captions.caption(controls.operation, controls.experiment, controls.phase, controls.can_grow)
+
   <header>
     <hgroup>
       <h1>"Nerves Find Their Places"</h1>
-      <p role="status"><span>{captions.caption(controls.operation, controls.experiment, controls.phase)}</span></p>
+      <p role="status"><span>{@caption}</span></p>
     </hgroup>
     <dl>
       <Count label="Growing" count={controls.census.growing} tip="Still searching"/>
@@ -93,6 +95,13 @@ view EyeTrays() {
       </button>
     }
   </Tray>
+  <Tray title="Or work by hand" kind="tools">
+    for tool in EyeTool.all {
+      <button aria-pressed={brush.eye_tool == tool} data-tip={tool.purpose} on.click={brush.choose_for_eye(tool)}>
+        {tool.label}
+      </button>
+    }
+  </Tray>
   <Tray title="Show it a slide" kind="slides">
     for slide in Slide.all {
       <button aria-pressed={controls.slide == slide} on.click={controls.ask(:show(slide))}>
@@ -153,7 +162,8 @@ view GrowAndUndo() {
   <div class="choices grow-and-undo">
     <button
       class="primary"
-      class.waiting={controls.phase == :preparing}
+      class.waiting={controls.phase == :preparing and controls.can_grow}
+      disabled={not controls.can_grow}
       on.click={controls.ask(:grow)}
     >
       <Icon name={icons.sprout}/>

@@ -1,6 +1,7 @@
 // The eye's cells, and the surgery that can be done on them.
 import shading { Vec2, vec2 }
 import ./anatomy
+import ./tissue { Stroke }
 
 // Quarter turns from the world's x toward its y.
 pub type Turns = Int where 0 <= it < 4
@@ -51,5 +52,24 @@ pub fn address_at(spot: Vec2, turns: Turns, is_doubled: Bool) -> Vec2 {
 pub fn Eye.kill_far_half(edit self) {
   for edit cell in @cells {
     if cell.spot.x < 0 { cell.is_alive = false }
+  }
+}
+
+pub fn Eye.has_living_cell(self) -> Bool { @cells.any(cell => cell.is_alive) }
+
+// A stroke that kills or revives the cells within a radius of it.
+pub data Treatment { stroke: Stroke, radius: F32, leaves_alive: Bool }
+
+fn Treatment.changes(self, cell: Receptor) -> Bool {
+  cell.is_alive != @leaves_alive and @stroke.distance_to(anatomy.in_eye(cell.spot)) <= @radius
+}
+
+pub fn Eye.is_changed_by(self, treatment: Treatment) -> Bool {
+  @cells.any(cell => treatment.changes(cell))
+}
+
+pub fn Eye.treat(edit self, treatment: Treatment) {
+  for edit cell in @cells {
+    if treatment.changes(cell) { cell.is_alive = treatment.leaves_alive }
   }
 }

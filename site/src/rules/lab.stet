@@ -1,13 +1,14 @@
 // The student's bench, which holds all of the world's state and carries out what they ask.
+import ./anatomy
 import ./experiments { Experiment }
-import ./eye { Eye }
+import ./eye { Eye, Receptor, Treatment }
 import ./growth { Growth }
 import ./operations { Operation }
 import ./retina { Retina }
 import ./slides { Slide }
 import ./tip
 import ./tissue { Stroke, Tissue }
-import ./tools { Tool }
+import ./tools { EyeTool, Tool }
 
 pub const fiber_count = 5000
 
@@ -20,6 +21,8 @@ pub type Request =
   | operate(Operation)
   | begin_drag
   | alter(Tool, Stroke)
+  | lesion(Stroke)
+  | revive(Stroke)
   | show(Slide)
   | doodle(Stroke)
   | undo
@@ -50,11 +53,11 @@ spec fn grows_between(nerve: Growth?, eye: Eye, tissue: Tissue) -> Bool {
   identical(growth.eye, eye) and identical(growth.tissue, tissue)
 }
 
-// `growth` is none while the tissue is being prepared. `edition` goes up whenever the tissue
-// changes or the fibers are replaced, so that a drawing can tell when what it has kept is stale.
-// `progress` is how much of the growth's next step has passed. `experiment` is none once the
-// student has altered the tissue by hand. `is_mid_drag` means that the latest of the `steps` is a
-// drag's, which its next stroke can join.
+// `growth` is none while the eye or the tissue is being prepared. `edition` goes up whenever one of
+// those changes or the fibers are replaced, so that a drawing can tell when what it has kept is
+// stale. `progress` is how much of the growth's next step has passed. `operation` is none once the
+// student has altered the eye by hand, as `experiment` is for the tissue. `is_mid_drag` means that
+// the latest of the `steps` is a drag's, which its next stroke can join.
 pub type Lab {
   pub readonly retina: Retina,
   pub readonly eye: Eye,
@@ -82,7 +85,9 @@ pub fn Lab.new() -> Lab {
 
 pub fn Lab.can_undo(self) -> Bool { not @steps.is_empty() }
 
+// A nerve with no connections has set out, unless there's no cell alive to send one.
 spec fn Lab.has_new_nerve(self) -> Bool {
+  if not @eye.has_living_cell() { return @growth is none }
   @growth is some(growth) and every landing in growth.wiring.places { landing is none }
 }
 
@@ -90,6 +95,20 @@ spec fn Lab.has_new_nerve(self) -> Bool {
 pub spec fn Lab.keeps_wiring_of(self, earlier: Lab) -> Bool {
   before = earlier.growth else return @growth is none
   @growth is some(growth) and growth.wiring.extends(before.wiring)
+}
+
+// The cells within the radius are left alive or dead, and nothing else about any cell is changed.
+// That costs the student their wiring and their chosen eye just if some cell wasn't so already.
+spec fn Lab.has_treated(self, earlier: Lab, stroke: Stroke, radius: F32, is_alive: Bool) -> Bool {
+  (every id, cell in earlier.eye.cells {
+    is_touched = stroke.distance_to(anatomy.in_eye(cell.spot)) <= radius
+    identical(@eye.cells[id], if is_touched { Receptor { ..cell, is_alive } } else { cell })
+  })
+    and if every id, cell in earlier.eye.cells { @eye.cells[id].is_alive == cell.is_alive } {
+      identical(self, earlier)
+    } else {
+      @growth is none and @operation is none and @edition > earlier.edition
+    }
 }
 
 // The latest step is used up, and just what it replaced is back.
@@ -110,7 +129,8 @@ pub fn Lab.handle(edit self, request: Request) {
   claim request is :show(_) | :doodle(_) | :undo or identical(@retina, old @retina)
 
   // The sheet's experiments and tools leave the eye alone, and an operation leaves the sheet alone.
-  claim request is :operate(_) | :undo or identical((@eye, @operation), old (@eye, @operation))
+  claim request is :operate(_) | :lesion(_) | :revive(_) | :undo
+    or identical((@eye, @operation), old (@eye, @operation))
   claim request is :run(_) | :alter(_, _) | :undo
     or identical((@tissue, @experiment), old (@tissue, @experiment))
   claim match request {
@@ -119,12 +139,18 @@ pub fn Lab.handle(edit self, request: Request) {
       identical(self, Lab { ..old self, retina: @retina, steps: @steps, is_mid_drag: @is_mid_drag })
     :begin_drag => identical(self, Lab { ..old self, is_mid_drag: false })
     :undo => @has_undone(old self)
-    :grow => @has_new_nerve() and identical(@tissue, old @tissue) and @edition > old @edition
+    :grow => if @eye.has_living_cell() {
+      @has_new_nerve() and @edition > old @edition
+    } else {
+      identical(self, old self)
+    }
     :run(_) => @has_new_nerve() and @edition > old @edition
     :operate(operation) => @has_new_nerve()
       and @edition > old @edition
       and identical(@eye, operation.prepare(fiber_count))
       and @operation == operation
+    :lesion(stroke) => @has_treated(old self, stroke, 4, false)
+    :revive(stroke) => @has_treated(old self, stroke, 8, true)
     // A stroke costs the student their wiring only if it gives them a different sheet.
     :alter(tool, stroke) => if tool.applied(old @tissue, stroke).looks_like(old @tissue) {
       identical(self, old self)
@@ -136,7 +162,7 @@ pub fn Lab.handle(edit self, request: Request) {
   }
 
   match request {
-    :grow => {
+    :grow => if @eye.has_living_cell() {
       @put_specimen_away()
       @grow()
     }
@@ -152,6 +178,10 @@ pub fn Lab.handle(edit self, request: Request) {
     }
     :begin_drag => @is_mid_drag = false
     :alter(tool, stroke) => @alter(tool, stroke)
+    :lesion(stroke) =>
+      @treat(Treatment { stroke, radius: EyeTool.lesion.radius, leaves_alive: false })
+    :revive(stroke) =>
+      @treat(Treatment { stroke, radius: EyeTool.revive.radius, leaves_alive: true })
     :show(slide) => @show(slide)
     :doodle(stroke) => @doodle(stroke)
     :undo => @undo()
@@ -160,16 +190,28 @@ pub fn Lab.handle(edit self, request: Request) {
 
 fn Lab.grow(edit self) {
   @edition += 1
-  @growth = Growth(@eye, @tissue, @edition)
+  @growth = if @eye.has_living_cell() { Growth(@eye, @tissue, @edition) } else { none }
 }
 
-// The tissue can only be altered before growth begins, so any fibers are cleared away.
 fn Lab.alter(edit self, tool: Tool, stroke: Stroke) {
   painted = tool.applied(@tissue, stroke)
   if painted.looks_like(@tissue) { return }
+  @clear_for_stroke()
+  (@tissue, @experiment) = (painted, none)
+}
+
+fn Lab.treat(edit self, treatment: Treatment) {
+  if not @eye.is_changed_by(treatment) { return }
+  @clear_for_stroke()
+  @eye.treat(treatment)
+  @operation = none
+}
+
+// The tissue and the eye can only be altered before growth begins, so any fibers are cleared away.
+fn Lab.clear_for_stroke(edit self) {
   if not (@is_mid_drag and @steps.last() is some(:specimen(_))) { @put_specimen_away() }
   @edition += 1
-  (@tissue, @experiment, @growth, @is_mid_drag) = (painted, none, none, true)
+  (@growth, @is_mid_drag) = (none, true)
 }
 
 fn Lab.show(edit self, slide: Slide) {

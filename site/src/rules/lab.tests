@@ -138,6 +138,7 @@ type Deed =
   | show(Slide)
   | paint(Tool, [u8; 3])
   | draw([u8; 3])
+  | treat(kills: Bool, points: [u8; 3])
   | wait
   | undo
 
@@ -147,7 +148,7 @@ fn drag_through(points: [u8], middle: Vec2) -> List<Stroke> {
 }
 
 fn perform(edit lab: Lab, deed: Deed) {
-  if deed is :paint(_, _) | :draw(_) { lab.handle(:begin_drag) }
+  if deed is :paint(_, _) | :draw(_) | :treat(_, _) { lab.handle(:begin_drag) }
   match deed {
     :grow => lab.handle(:grow)
     :run(experiment) => lab.handle(:run(experiment))
@@ -158,6 +159,9 @@ fn perform(edit lab: Lab, deed: Deed) {
     }
     :draw(points) => for stroke in drag_through(points, anatomy.eye_center) {
       lab.handle(:doodle(stroke))
+    }
+    :treat(kills, points) => for stroke in drag_through(points, anatomy.eye_center - vec2(9, 0)) {
+      lab.handle(if kills { :lesion(stroke) } else { :revive(stroke) })
     }
     :wait => lab.advance(0.05, true)
     :undo => lab.handle(:undo)
@@ -180,10 +184,11 @@ test "Undo takes back each of the last ten steps in turn, and no more" (deeds: [
       expect lab.retina == retina and specimen_of(lab) == specimen
     } else if deed is :grow | :run(_) | :operate(_)
         or lab.retina != retina
-        or lab.tissue != specimen.0 {
+        or (lab.tissue, lab.eye) != (specimen.0, specimen.1) {
       model.push((deed is :show(_) | :draw(_), retina, specimen))
     }
 
+    if lab.growth is some(growth) { expect growth.eye == lab.eye and growth.tissue == lab.tissue }
     deepest = max(deepest, model.size)
     expect lab.can_undo() == (model.size > max(deepest - 10, 0))
   }

@@ -106,3 +106,58 @@ test "an eye is tried on the sheet as it is, and is shown what the last one was"
   bench.handle(:operate(:whole))
   expect bench.eye == before.eye
 }
+
+fn click(at: Vec2) -> Stroke { Stroke { from: at, to: at } }
+
+test "a lesion leaves a dark hole in the fish, and a second one there does nothing" {
+  set_time_limit(120s)
+  var bench = Lab()
+  bench.handle(:lesion(click(vec2(30, 45))))
+  expect bench.growth is none and bench.operation is none and bench.experiment == :untouched
+  grow_out(edit bench, [:grow])
+  expect total(bench) == 4872
+  expect lit_places(bench).all(at => (at - vec2(128, 45)).length() > 3.5)
+  expect lit_places(bench).any(at => (at - vec2(128, 45)).length() < 6)
+
+  before = copy bench
+  for request in [Request.lesion(click(vec2(30, 45))), :revive(click(vec2(30, 58)))] {
+    bench.handle(request)
+    expect bench == before
+  }
+
+  bench.handle(:show(:cat))
+  expect bench.eye == before.eye
+}
+
+test "Revive brings cells back as they were, and a doodle over them then shows" {
+  var bench = Lab()
+  bench.handle(:operate(each(Operation.whole, Operation.turned, Operation.doubled)))
+  before = copy bench.eye
+  bench.handle(:lesion(click(vec2(15, 45))))
+  dot(edit bench, vec2(15, 45))
+  expect bench.retina.light(bench.eye, 0, false).all(light => light == 0)
+
+  bench.handle(:revive(click(vec2(15, 49.5))))
+  expect bench.eye != before
+  bench.handle(:revive(click(vec2(15, 41.1))))
+  expect bench.eye == before and bench.operation is none
+  expect bench.retina.light(bench.eye, 0, false).has(255)
+}
+
+test "with no cell alive, Grow is no step, and an experiment only changes the sheet" {
+  var bench = Lab()
+  for y in 20..=70 by 5 {
+    bench.handle(:lesion(Stroke { from: vec2(0, F32(y)), to: vec2(60, F32(y)) }))
+  }
+
+  before = copy bench
+  bench.handle(:grow)
+  expect bench == before and not bench.eye.has_living_cell()
+
+  bench.handle(:run(:graft))
+  expect bench.growth is none and bench.experiment == :graft and bench.tissue != before.tissue
+  graft = copy bench.tissue
+  bench.handle(:operate(:whole))
+  expect nerve(bench).tissue == graft
+  expect nerve(bench).fibers.count(fiber => fiber.stage is :waiting(_)) == 5000
+}

@@ -1,4 +1,5 @@
-// The brushes with which the student prepares the tissue. A radius is in cells.
+// The brushes with which the student prepares the tissue and the eye. A radius is in cells.
+import ./retina { pen_radius }
 import ./tissue { Stroke, Tissue }
 
 pub table Tool | label: Str | radius: F32 | purpose: Str {
@@ -21,4 +22,10 @@ pub fn Tool.applied(self, tissue: Tissue, stroke: Stroke) -> Tissue {
   var painted = tissue
   @apply(edit painted, stroke)
   painted
+}
+
+pub table EyeTool | label: Str | radius: F32 | purpose: Str {
+  pen | "Pen" | pen_radius | "Doodle on the eye"
+  lesion | "Lesion" | 4 | "Kill cells in the eye"
+  revive | "Revive" | 8 | "Bring dead cells back to life"
 }
