@@ -92,7 +92,7 @@ view Page() {
       if @framing is some(framing) { <labels.Labels framing={framing}/> }
       if @has_gpu == false { <p role="alert">"This page needs WebGPU."</p> }
     </div>
-    <panels.Toolbar/>
+    <panels.Toolbar is_upright={@framing?.is_upright == true}/>
     <tooltips.Tooltips/>
   </main>
 }

@@ -365,7 +365,7 @@ test "in any window, each control is whole and at most two taps away, and the pi
     + EyeTool.all.map(tool => tool.label)
     + Experiment.all.map(experiment => experiment.label)
     + Tool.all.map(tool => tool.label)
-    + ["Pause", "Play", "Fast", "Avoid crowds"]
+    + ["Turn", "Pause", "Play", "Fast", "Avoid crowds"]
   for (width, height, old_height) in windows {
     tab.resize(width, height)
     canvas = tab.bounding_box(css("canvas"))
@@ -876,4 +876,27 @@ test "with every cell killed, Grow is disabled until there's a new eye" {
 
   undo(tab)
   expect counts(tab).growing > 0 and tab.is_disabled("Undo")
+}
+
+test "Turn takes a dead patch from the top of the eye to its right, however the screen is held" {
+  set_time_limit(10m)
+  (width, height) = each((800, 600), (390, 800))
+  tab = open_world(width, height)
+  viewport = Viewport(F32(width), F32(height))
+  top = anatomy.eye_center + viewport.orient(vec2(0, -15))
+  right = anatomy.eye_center + viewport.orient(vec2(15, 0))
+  chin = anatomy.in_eye(viewport.orient(vec2(0.62, 0.2)))
+  choose(tab, "Lesion")
+  drag(tab, top, top)
+  point_at(tab, vec2(70, 5))
+  wait(100ms)
+  expect is_dead(tab, top) and brightness(tab, chin) > 180
+
+  choose(tab, "Turn")
+  wait(200ms)
+  expect is_dead(tab, right) and not is_dead(tab, top) and brightness(tab, chin) > 180
+  expect brightness(tab, anatomy.in_eye(viewport.orient(vec2(-0.6, 0.08)))) > 180
+
+  for _ in 0..2 { undo(tab) }
+  expect not is_dead(tab, right) and not is_dead(tab, top) and is_chosen(tab, "Whole")
 }

@@ -52,7 +52,7 @@ table Group | label: Str {
 }
 
 // A window with room for all of the groups shows them at once, and any other has a tab for each.
-pub view Toolbar() {
+pub view Toolbar(is_upright: Bool) {
   var open = Group.eye
   live has_room = viewport.width >= 1080 and viewport.height > 500
 
@@ -60,7 +60,7 @@ pub view Toolbar() {
     if @has_room {
       for group in Group.all {
         <section class="group {group.name}" aria-label={group.label}>
-          <Trays group={group}/>
+          <Trays group={group} is_upright={is_upright}/>
         </section>
       }
     } else {
@@ -73,21 +73,21 @@ pub view Toolbar() {
       >
         view label(group) { {group.label} }
       </tabs.Tabs>
-      <tabs.Panel id="groups" class="group {@open.name}"><Trays group={@open}/></tabs.Panel>
+      <tabs.Panel id="groups" class="group {@open.name}"><Trays group={@open} is_upright={is_upright}/></tabs.Panel>
     }
     <GrowAndUndo/>
   </footer>
 }
 
-view Trays(group: Group) {
+view Trays(group: Group, is_upright: Bool) {
   match group {
-    :eye => <EyeTrays/>
+    :eye => <EyeTrays is_upright={is_upright}/>
     :sheet => <SheetTrays/>
     :growth => <GrowthTray/>
   }
 }
 
-view EyeTrays() {
+view EyeTrays(is_upright: Bool) {
   <Tray title="Operate on the eye" kind="operations">
     for operation in Operation.all {
       <button aria-pressed={controls.operation == operation} on.click={controls.ask(:operate(operation))}>
@@ -101,6 +101,7 @@ view EyeTrays() {
         {tool.label}
       </button>
     }
+    <button data-tip="Give the eye a quarter turn, clockwise" on.click={controls.ask(:turn(is_upright))}>"Turn"</button>
   </Tray>
   <Tray title="Show it a slide" kind="slides">
     for slide in Slide.all {

@@ -73,3 +73,8 @@ pub fn Eye.treat(edit self, treatment: Treatment) {
     if treatment.changes(cell) { cell.is_alive = treatment.leaves_alive }
   }
 }
+
+pub fn Eye.turn(edit self, turns: Turns) {
+  @turns = (@turns + turns) % 4
+  for edit cell in @cells { cell.spot = turned(cell.spot, turns) }
+}

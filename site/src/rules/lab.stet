@@ -1,4 +1,5 @@
 // The student's bench, which holds all of the world's state and carries out what they ask.
+import shading { vec2 }
 import ./anatomy
 import ./experiments { Experiment }
 import ./eye { Eye, Receptor, Treatment }
@@ -14,7 +15,8 @@ pub const fiber_count = 5000
 
 const most_steps = 10
 
-// The strokes that follow a `begin_drag` make one step.
+// The strokes that follow a `begin_drag` make one step. A turn is clockwise on the screen, so it
+// says whether the world is shown upright.
 pub type Request =
   | grow
   | run(Experiment)
@@ -23,6 +25,7 @@ pub type Request =
   | alter(Tool, Stroke)
   | lesion(Stroke)
   | revive(Stroke)
+  | turn(is_upright: Bool)
   | show(Slide)
   | doodle(Stroke)
   | undo
@@ -111,6 +114,19 @@ spec fn Lab.has_treated(self, earlier: Lab, stroke: Stroke, radius: F32, is_aliv
     }
 }
 
+// On the screen, whose y runs down, each cell has gone a quarter turn clockwise, with its address
+// and its lesion.
+spec fn Lab.has_turned(self, earlier: Lab, is_upright: Bool) -> Bool {
+  @growth is none
+    and @operation is none
+    and @edition > earlier.edition
+    and every id, cell in earlier.eye.cells {
+      (before, after) = (retina.on_screen(cell.spot, is_upright), @eye.cells[id])
+      identical(retina.on_screen(after.spot, is_upright), vec2(-before.y, before.x))
+        and identical(after, Receptor { ..cell, spot: after.spot })
+    }
+}
+
 // The latest step is used up, and just what it replaced is back.
 spec fn Lab.has_undone(self, earlier: Lab) -> Bool {
   latest = earlier.steps.last() else return identical(self, Lab { ..earlier, is_mid_drag: false })
@@ -129,7 +145,7 @@ pub fn Lab.handle(edit self, request: Request) {
   claim request is :show(_) | :doodle(_) | :undo or identical(@retina, old @retina)
 
   // The sheet's experiments and tools leave the eye alone, and an operation leaves the sheet alone.
-  claim request is :operate(_) | :lesion(_) | :revive(_) | :undo
+  claim request is :operate(_) | :lesion(_) | :revive(_) | :turn(_) | :undo
     or identical((@eye, @operation), old (@eye, @operation))
   claim request is :run(_) | :alter(_, _) | :undo
     or identical((@tissue, @experiment), old (@tissue, @experiment))
@@ -151,6 +167,7 @@ pub fn Lab.handle(edit self, request: Request) {
       and @operation == operation
     :lesion(stroke) => @has_treated(old self, stroke, 4, false)
     :revive(stroke) => @has_treated(old self, stroke, 8, true)
+    :turn(is_upright) => @has_turned(old self, is_upright)
     // A stroke costs the student their wiring only if it gives them a different sheet.
     :alter(tool, stroke) => if tool.applied(old @tissue, stroke).looks_like(old @tissue) {
       identical(self, old self)
@@ -182,6 +199,7 @@ pub fn Lab.handle(edit self, request: Request) {
       @treat(Treatment { stroke, radius: EyeTool.lesion.radius, leaves_alive: false })
     :revive(stroke) =>
       @treat(Treatment { stroke, radius: EyeTool.revive.radius, leaves_alive: true })
+    :turn(is_upright) => @turn(is_upright)
     :show(slide) => @show(slide)
     :doodle(stroke) => @doodle(stroke)
     :undo => @undo()
@@ -204,6 +222,14 @@ fn Lab.treat(edit self, treatment: Treatment) {
   if not @eye.is_changed_by(treatment) { return }
   @clear_for_stroke()
   @eye.treat(treatment)
+  @operation = none
+}
+
+// An upright screen swaps x and y, which mirrors the world.
+fn Lab.turn(edit self, is_upright: Bool) {
+  @put_specimen_away()
+  @edition += 1
+  @eye.turn(if is_upright { 3 } else { 1 })
   @operation = none
 }
 

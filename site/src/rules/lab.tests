@@ -139,6 +139,7 @@ type Deed =
   | paint(Tool, [u8; 3])
   | draw([u8; 3])
   | treat(kills: Bool, points: [u8; 3])
+  | turn(is_upright: Bool)
   | wait
   | undo
 
@@ -163,6 +164,7 @@ fn perform(edit lab: Lab, deed: Deed) {
     :treat(kills, points) => for stroke in drag_through(points, anatomy.eye_center - vec2(9, 0)) {
       lab.handle(if kills { :lesion(stroke) } else { :revive(stroke) })
     }
+    :turn(is_upright) => lab.handle(:turn(is_upright))
     :wait => lab.advance(0.05, true)
     :undo => lab.handle(:undo)
   }

@@ -1,4 +1,5 @@
 import shading { Vec2, vec2 }
+import ./anatomy
 import ./census { Census }
 import ./growth { Growth }
 import ./lab { Lab, Request }
@@ -160,4 +161,40 @@ test "with no cell alive, Grow is no step, and an experiment only changes the sh
   bench.handle(:operate(:whole))
   expect nerve(bench).tissue == graft
   expect nerve(bench).fibers.count(fiber => fiber.stage is :waiting(_)) == 5000
+}
+
+test "a turn by hand turns the picture, and four bring it back, while the doodle stays put" {
+  set_time_limit(120s)
+  var bench = Lab()
+  dot(edit bench, vec2(30, 30))
+  bench.handle(:turn(false))
+  expect bench.growth is none and bench.operation is none
+  grow_out(edit bench, [:grow])
+  expect lights_only(bench, vec2(107, 45))
+
+  grow_out(edit bench, [:turn(false), :turn(false), :turn(false), :grow])
+  expect lights_only(bench, vec2(128, 24))
+  expect bench.eye == Lab().eye and bench.operation is none
+}
+
+test "a lesion turns with the eye, and Undo takes back Revive, Grow, the turn and the lesion" {
+  set_time_limit(120s)
+  var bench = Lab()
+  opening = copy bench
+  grow_out(edit bench, [:begin_drag, :lesion(click(vec2(30, 30))), :turn(false), :grow])
+  for cell in bench.eye.cells {
+    expect cell.is_alive == ((anatomy.in_eye(cell.spot) - vec2(45, 45)).length() > 4)
+  }
+
+  grown = copy bench
+  for request in [Request.begin_drag, :revive(click(vec2(45, 38))), :revive(click(vec2(45, 52)))] {
+    bench.handle(request)
+  }
+
+  expect bench.growth is none and bench.eye.cells.all(cell => cell.is_alive)
+  bench.handle(:undo)
+  expect bench.eye == grown.eye and bench.growth == grown.growth
+  for _ in 0..3 { bench.handle(:undo) }
+  expect bench.eye == opening.eye and bench.growth == opening.growth
+  expect bench.operation == :whole and not bench.can_undo()
 }

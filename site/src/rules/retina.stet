@@ -56,7 +56,7 @@ fn pen_mark(stroke: Stroke, spot: Vec2) -> F32 {
 
 // If the world is shown with x and y swapped, so is what the eye sees, and then it looks the right
 // way up.
-fn on_screen(spot: Vec2, is_upright: Bool) -> Vec2 {
+pub fn on_screen(spot: Vec2, is_upright: Bool) -> Vec2 {
   if is_upright { vec2(spot.y, spot.x) } else { spot }
 }
 

@@ -13,8 +13,9 @@ spec fn has_specimen_of(now: Lab, earlier: Lab) -> Bool {
     and identical(now.progress, earlier.progress)
 }
 
-pub fn new_nerve_is_undone(edit bench: Lab, request: Request, seconds: F32, minds_crowds: Bool) {
-  proved require request is :grow | :run(_) | :operate(_)
+pub fn button_is_undone(edit bench: Lab, request: Request, seconds: F32, minds_crowds: Bool) {
+  proved require request is :run(_) | :operate(_) | :turn(_)
+    or (request is :grow and bench.eye.has_living_cell())
 
   claim has_specimen_of(bench, old bench) and identical(bench.retina, old bench.retina)
 
