@@ -101,10 +101,17 @@ main > footer.tabbed { grid-template: "tabs group" "grow group" / 10.5rem minmax
   main > header { grid-template: "title" "caption" "counts" / 100%; padding-inline: 0.75rem; }
   hgroup p { height: 2lh; }
   header dl { gap: 0; }
+  header dt { letter-spacing: 0.03em; }
   header dl div { text-align: left; }
 }
 
 /* On an upright phone, the tabs share a row with Grow and Undo, under the open group. */
 @media (max-width: 520px) {
   main > footer.tabbed { grid-template: "group group" "tabs grow" / 1fr 9rem; }
+}
+
+@media (max-width: 359px) {
+  hgroup p { font-size: 12px; }
+  header dt { font-size: 0.6rem; letter-spacing: 0; }
+  .tray .choices button { font-size: 11px; }
 }

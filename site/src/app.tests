@@ -122,11 +122,13 @@ fn levels_below(tab: BrowserTab, top: Vec2, length: F32 = 3) -> Levels {
 }
 
 fn counts(tab: BrowserTab) -> Census {
-  expect tab.texts(css("dt")) == ["Growing", "In place", "Elsewhere", "Withered"]
-  shown = tab.texts(css("dd"))
+  expect tab.texts(css("dt")) == ["Growing", "In place", "Elsewhere", "Withered", "In order"]
+  shown = tab.texts(css("dd"))[..4]
     .map(text => text.replace(",", "").to_int() else panic("{text} isn't a count"))
   Census { growing: shown[0], in_place: shown[1], elsewhere: shown[2], withered: shown[3] }
 }
+
+fn in_order(tab: BrowserTab) -> Text { tab.texts(css("dd"))[4] }
 
 // On the sheet, the thickest trails stay under the first level, and the picture is over the second.
 const only_trails = 150
@@ -774,7 +776,7 @@ test "the fish is upright in a turned eye, and upside down on the sheet" {
   tab = open_world()
   for control in ["Turned", "Fast"] { choose(tab, control) }
   skip(tab, 14s)
-  expect counts(tab).in_place >= 4900
+  expect counts(tab).in_place >= 4900 and in_order(tab) is "99%" | "100%"
   (chin, behind_tail) = (vec2(0.62, 0.15), vec2(-0.9, 0.08))
   expect brightness(tab, anatomy.in_eye(chin)) > 180
   expect levels_below(tab, anatomy.proper_spot(chin * -1), 1).median > lit
@@ -862,7 +864,7 @@ test "with every cell killed, Grow is disabled until there's a new eye" {
   for control in ["Lesion", "Graft"] {
     choose(tab, control)
     wait(500ms)
-    expect counts(tab) == Census {} and tab.is_disabled("Grow")
+    expect counts(tab) == Census {} and in_order(tab) == "–" and tab.is_disabled("Grow")
     expect caption_of(tab).starts_with("No cell in the eye is alive")
   }
 
@@ -899,4 +901,49 @@ test "Turn takes a dead patch from the top of the eye to its right, however the 
 
   for _ in 0..2 { undo(tab) }
   expect not is_dead(tab, right) and not is_dead(tab, top) and is_chosen(tab, "Whole")
+}
+
+test "In order keeps up with the growth, and Undo brings it back with the lesion and the fibers" {
+  set_time_limit(20m)
+  tab = open_world()
+  tab.set_gpu_drawing(false)
+  expect in_order(tab) == "–"
+  for control in ["No B", "Lesion"] { choose(tab, control) }
+  drag(tab, vec2(30, 30), vec2(30, 30))
+  for control in ["Turn", "Grow", "Fast"] {
+    choose(tab, control)
+    wait(100ms)
+  }
+
+  var seen = Set<Text>()
+  while counts(tab).growing > 0 {
+    _ = seen.add(in_order(tab))
+    wait(1s)
+  }
+
+  (census, noted, caption) = (counts(tab), in_order(tab), caption_of(tab))
+  expect seen.has("–") and seen.size > 2 and "15%" <= noted <= "22%" and noted.size == 3
+  expect census.in_place + census.elsewhere + census.withered is 4869..=4875
+
+  choose(tab, "Revive")
+  drag(tab, vec2(45, 35), vec2(45, 55))
+  expect counts(tab) == Census {} and in_order(tab) == "–"
+  undo(tab)
+  expect (counts(tab), in_order(tab), caption_of(tab)) == (census, noted, caption)
+  tab.set_gpu_drawing(true)
+  wait(200ms)
+  expect is_dead(tab, vec2(45, 45))
+}
+
+test "every caption fits, and the names on the picture are clear of it" {
+  set_time_limit(20m)
+  (width, height) = each((390, 800), (800, 390), (1100, 700), (320, 568))
+  tab = open_world(width, height)
+  tab.set_gpu_drawing(false)
+  for control in Experiment.all.map(experiment => experiment.label)
+      + ["Half removed", "Half an eye", "Turn", "Untouched", "Half an eye", "Turned", "Doubled"] {
+    choose(tab, control)
+    wait(100ms)
+    expect_tidy(tab, width, height)
+  }
 }

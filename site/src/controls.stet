@@ -1,8 +1,10 @@
 // What passes between the page and the Lab: the student's choices one way, and a report the other.
 import ./rules/census { Census }
 import ./rules/experiments { Experiment }
-import ./rules/lab { Lab, Request }
+import ./rules/eye { Eye }
+import ./rules/lab { Lab, Request, fiber_count }
 import ./rules/operations { Operation }
+import ./rules/order
 import ./rules/slides { Slide }
 
 pub type Phase = preparing | growing | wired
@@ -21,9 +23,12 @@ pub var operation: Operation? = Operation.whole
 pub var experiment: Experiment? = Experiment.untouched
 pub var phase = Phase.growing
 pub var census = Census {}
+pub var in_order: Int? = none
 pub var slide = Slide.fish
 pub var can_grow = true
 pub var can_undo = false
+
+var neighbors = order.neighbors(Eye(fiber_count))
 
 pub fn ask(request: Request) {
   claim identical(@requests, old @requests + [request])
@@ -54,8 +59,9 @@ pub fn drive(edit lab: Lab, seconds: F32) {
   if lab.growth is some(growth) {
     @phase = if growth.is_over() { :wired } else { :growing }
     @census = Census.of(growth.fibers)
+    @in_order = order.percentage(@neighbors, growth.wiring.places)
   } else {
-    (@phase, @census) = (:preparing, Census {})
+    (@phase, @census, @in_order) = (:preparing, Census {}, none)
   }
 }
 

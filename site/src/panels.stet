@@ -35,14 +35,22 @@ pub view Heading() {
         count={controls.census.withered}
         tip="Found no room, and carry nothing"
       />
+      <Figure
+        label="In order"
+        text={controls.in_order.map(percent => "{percent}%") else "–"}
+        is_faint={controls.in_order is none}
+        tip="Of the landed pairs that are neighbors in the eye, the share that are neighbors on the sheet too"
+      />
     </dl>
   </header>
 }
 
 view Count(label: Str, count: Int, tip: Str) {
-  <div data-tip={tip} tabindex="0" class.zero={count == 0}>
-    <dt>{label}</dt><dd>{count.with_commas()}</dd>
-  </div>
+  <Figure label={label} text={count.with_commas()} is_faint={count == 0} tip={tip}/>
+}
+
+view Figure(label: Str, text: Str, is_faint: Bool, tip: Str) {
+  <div data-tip={tip} tabindex="0" class.zero={is_faint}><dt>{label}</dt><dd>{text}</dd></div>
 }
 
 table Group | label: Str {

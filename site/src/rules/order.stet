@@ -1,0 +1,41 @@
+// An onlooker's measure of whether neighbors in the eye are still neighbors on the sheet.
+import ./anatomy { eye_radius }
+import ./eye { Eye }
+import ./lattice
+
+// How many cells apart two neighbors can be, in the eye and then on the sheet.
+const reach_in_eye: F32 = 1
+const reach_on_sheet: F32 = 4.5
+
+// Two of the eye's cells, and so their fibers.
+pub type Pair = (Size, Size)
+
+// No operation changes these, since a turn moves all of the cells together.
+pub fn neighbors(seer: Eye) -> List<Pair> {
+  reach = reach_in_eye / eye_radius
+  var pairs = List<Pair>()
+  for id, cell in seer.cells {
+    // Later cells lie farther out, so the search can stop at one that's well out of reach.
+    limit = (cell.spot.length() + reach * 1.01).powi(2)
+    for other in id + 1..seer.cells.size {
+      spot = seer.cells[other].spot
+      if spot.length_squared() > limit { break }
+      if (spot - cell.spot).length_squared() <= reach * reach { pairs.push((id, other)) }
+    }
+  }
+
+  pairs
+}
+
+// Of the pairs that have both landed, the percentage that are still neighbors, rounded down.
+// `places` has each fiber's landing place.
+pub fn percentage(pairs: [Pair], places: [Size?]) -> Int? {
+  var landed = 0, close = 0
+  for (first, second) in pairs {
+    (some(one), some(other)) = (places[first], places[second]) else continue
+    landed += 1
+    if (lattice.center(one) - lattice.center(other)).length() <= reach_on_sheet { close += 1 }
+  }
+
+  if landed == 0 { none } else { close * 100 / landed }
+}
