@@ -30,6 +30,9 @@ pub var can_undo = false
 
 var neighbors = order.neighbors(Eye(fiber_count))
 
+// The Lab's edition, and how many fibers had landed, when `in_order` was last worked out.
+var judged = (0, 0)
+
 pub fn ask(request: Request) {
   claim identical(@requests, old @requests + [request])
 
@@ -59,10 +62,15 @@ pub fn drive(edit lab: Lab, seconds: F32) {
   if lab.growth is some(growth) {
     @phase = if growth.is_over() { :wired } else { :growing }
     @census = Census.of(growth.fibers)
-    @in_order = order.percentage(@neighbors, growth.wiring.places)
+    judge(growth.wiring.places, (lab.edition, @census.in_place + @census.elsewhere))
   } else {
     (@phase, @census, @in_order) = (:preparing, Census {}, none)
   }
+}
+
+// A connection never moves, so the order only changes with the nerve, or when a fiber lands.
+fn judge(places: [Size?], version: (Int, Int)) {
+  if version != @judged { (@judged, @in_order) = (version, order.percentage(@neighbors, places)) }
 }
 
 fn advance_at_pace(edit lab: Lab, seconds: F32, avoids_crowds: Bool) {

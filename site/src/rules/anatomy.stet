@@ -18,8 +18,11 @@ const golden_angle: F32 = 2.3999632
 
 // The eye's cells are packed like a sunflower's seeds, which covers it evenly for any count.
 pub fn address_of(cell: Int, count: Size) -> Vec2 {
-  direction(F32(cell) * golden_angle) * sqrt((F32(cell) + 0.5) / F32(count))
+  direction(F32(cell) * golden_angle) * remoteness(cell, count)
 }
+
+// How far a cell is from the eye's center, from 0 to 1. Later cells are farther out.
+pub fn remoteness(cell: Int, count: Size) -> F32 { sqrt((F32(cell) + 0.5) / F32(count)) }
 
 pub fn addresses(count: Size) -> List<Vec2> {
   List.filled_by(count, cell => address_of(cell, count))

@@ -39,8 +39,9 @@ pub fn Retina.doodle(edit self, stroke: Stroke) {
   farthest = stroke.farthest_from(anatomy.eye_center) + pen_radius + pen_blur
   for cell in 0..@cell_count {
     // In every pose it's just as far from the center, so most cells are out of the pen's reach.
+    distance = anatomy.remoteness(cell, @cell_count) * anatomy.eye_radius
+    if distance < nearest or distance > farthest { continue }
     home = anatomy.address_of(cell, @cell_count)
-    if not (nearest <= home.length() * anatomy.eye_radius <= farthest) { continue }
     for turns in 0..4 {
       for is_upright in [false, true] {
         edit ink = @ink[ink_index(cell, turns, is_upright)]
