@@ -70,7 +70,9 @@ pub fn drive(edit lab: Lab, seconds: F32) {
 
 // A connection never moves, so the order only changes with the nerve, or when a fiber lands.
 fn judge(places: [Size?], version: (Int, Int)) {
-  if version != @judged { (@judged, @in_order) = (version, order.percentage(@neighbors, places)) }
+  if version != @judged {
+    (@judged, @in_order) = (version, order.percentage(@neighbors, places))
+  }
 }
 
 fn advance_at_pace(edit lab: Lab, seconds: F32, avoids_crowds: Bool) {

@@ -11,7 +11,8 @@ import ./rules/slides { Slide }
 import ./rules/tools { EyeTool, Tool }
 
 pub view Heading() {
-  live caption = captions.caption(controls.operation, controls.experiment, controls.phase, controls.can_grow)
+  live caption =
+    captions.caption(controls.operation, controls.experiment, controls.phase, controls.can_grow)
 
   <header>
     <hgroup>
@@ -81,7 +82,9 @@ pub view Toolbar(is_upright: Bool) {
       >
         view label(group) { {group.label} }
       </tabs.Tabs>
-      <tabs.Panel id="groups" class="group {@open.name}"><Trays group={@open} is_upright={is_upright}/></tabs.Panel>
+      <tabs.Panel id="groups" class="group {@open.name}">
+        <Trays group={@open} is_upright={is_upright}/>
+      </tabs.Panel>
     }
     <GrowAndUndo/>
   </footer>
@@ -98,18 +101,30 @@ view Trays(group: Group, is_upright: Bool) {
 view EyeTrays(is_upright: Bool) {
   <Tray title="Operate on the eye" kind="operations">
     for operation in Operation.all {
-      <button aria-pressed={controls.operation == operation} on.click={controls.ask(:operate(operation))}>
+      <button
+        aria-pressed={controls.operation == operation}
+        on.click={controls.ask(:operate(operation))}
+      >
         {operation.label}
       </button>
     }
   </Tray>
   <Tray title="Or work by hand" kind="tools">
     for tool in EyeTool.all {
-      <button aria-pressed={brush.eye_tool == tool} data-tip={tool.purpose} on.click={brush.choose_for_eye(tool)}>
+      <button
+        aria-pressed={brush.eye_tool == tool}
+        data-tip={tool.purpose}
+        on.click={brush.choose_for_eye(tool)}
+      >
         {tool.label}
       </button>
     }
-    <button data-tip="Give the eye a quarter turn, clockwise" on.click={controls.ask(:turn(is_upright))}>"Turn"</button>
+    <button
+      data-tip="Give the eye a quarter turn, clockwise"
+      on.click={controls.ask(:turn(is_upright))}
+    >
+      "Turn"
+    </button>
   </Tray>
   <Tray title="Show it a slide" kind="slides">
     for slide in Slide.all {
@@ -133,7 +148,11 @@ view SheetTrays() {
   </Tray>
   <Tray title="Or paint it" kind="tools">
     for tool in Tool.all {
-      <button aria-pressed={brush.tool == tool} data-tip={tool.purpose} on.click={brush.choose(tool)}>
+      <button
+        aria-pressed={brush.tool == tool}
+        data-tip={tool.purpose}
+        on.click={brush.choose(tool)}
+      >
         {tool.label}
       </button>
     }

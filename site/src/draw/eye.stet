@@ -50,8 +50,9 @@ fn draw_dead(edit pass: RenderPass, dead: [Vec2]) {
     (pixel, _) => {
       at = pixel.position_2d()
       hatch = smoothstep(0.3, 0.1, abs(fract((at.x + at.y) * 0.4) - 0.5))
-      (rgb(1, 1, 1) * mix(0.02, 0.085, hatch))
-        .with_alpha(smoothstep(0.5, 0.35, (pixel.uv - 0.5).length()))
+      (rgb(1, 1, 1) * mix(0.02, 0.085, hatch)).with_alpha(
+        smoothstep(0.5, 0.35, (pixel.uv - 0.5).length())
+      )
     },
   )
 }

@@ -8,14 +8,14 @@ const graft_center: Vec2 = sheet_center + vec2(10, 0)
 const graft_radius: F32 = 19
 
 // The `summary` is for a caption that has to speak of the eye too, and is true of any eye.
-pub table Experiment | label: Str | summary: Str {
-  untouched          | "Untouched" | "The sheet is untouched."
+pub table Experiment | label: Str     | summary: Str {
+  untouched          | "Untouched"    | "The sheet is untouched."
   half               | "Half removed" | "The far half of the sheet has been removed."
-  scars              | "Scars" | "Scars lie across the sheet."
-  whirlpool          | "Whirlpool" | "The sheet's gradients have been stirred."
-  graft              | "Graft" | "A disc of the sheet has been turned."
-  mirror             | "Mirrored B" | "B is mirrored across the sheet."
-  knockout           | "No B" | "The sheet has no B."
+  scars              | "Scars"        | "Scars lie across the sheet."
+  whirlpool          | "Whirlpool"    | "The sheet's gradients have been stirred."
+  graft              | "Graft"        | "A disc of the sheet has been turned."
+  mirror             | "Mirrored B"   | "B is mirrored across the sheet."
+  knockout           | "No B"         | "The sheet has no B."
 }
 
 pub table explanation(experiment: Experiment) -> Str {

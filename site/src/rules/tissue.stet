@@ -79,7 +79,9 @@ pub fn Stroke.distance_to(self, at: Vec2) -> F32 {
   (at - @from - span * along).length()
 }
 
-pub fn Stroke.farthest_from(self, at: Vec2) -> F32 { max((@from - at).length(), (@to - at).length()) }
+pub fn Stroke.farthest_from(self, at: Vec2) -> F32 {
+  max((@from - at).length(), (@to - at).length())
+}
 
 pub type Tissue { pub readonly patches: List<Patch> } where patches.size == cell_count
 

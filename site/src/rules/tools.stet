@@ -25,7 +25,7 @@ pub fn Tool.applied(self, tissue: Tissue, stroke: Stroke) -> Tissue {
 }
 
 pub table EyeTool | label: Str | radius: F32 | purpose: Str {
-  pen | "Pen" | pen_radius | "Doodle on the eye"
-  lesion | "Lesion" | 4 | "Kill cells in the eye"
-  revive | "Revive" | 8 | "Bring dead cells back to life"
+  pen             | "Pen"      | pen_radius  | "Doodle on the eye"
+  lesion          | "Lesion"   | 4           | "Kill cells in the eye"
+  revive          | "Revive"   | 8           | "Bring dead cells back to life"
 }
