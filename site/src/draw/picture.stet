@@ -43,6 +43,11 @@ pub fn arbors(growth: Growth, shown: [Light]) -> List<Arbor> {
     every arbor in result { arbor.light == 0 }
   }
 
+  // Nor does light that falls only on dead cells.
+  claim if (every id, cell in growth.eye.cells { shown[id] == 0 or not cell.is_alive }) {
+    every arbor in result { arbor.light == 0 }
+  }
+
   received = growth.wiring.transmit(shown)
   var all = List<Arbor>()
   for id, fiber in growth.fibers {

@@ -75,6 +75,11 @@ pub fn Eye.treat(edit self, treatment: Treatment) {
 }
 
 pub fn Eye.turn(edit self, turns: Turns) {
+  claim @cells.size == old @cells.size
+  claim every id, cell in old @cells {
+    identical(@cells[id], Receptor { ..cell, spot: turned(cell.spot, turns) })
+  }
+
   @turns = (@turns + turns) % 4
   for edit cell in @cells { cell.spot = turned(cell.spot, turns) }
 }

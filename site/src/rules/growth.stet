@@ -76,6 +76,7 @@ pub type Growth {
   // cell sends one, and no dead cell does.
   claim @fibers.size == @eye.cells.size
   claim every id, fiber in @fibers { fiber.is_from(@eye.cells[id]) }
+  claim every id, cell in @eye.cells { cell.is_alive or @wiring.places[id] is none }
   // A cell of the open sheet can take two fibers, and any other cell none.
   claim every cell, patch in @tissue.patches {
     @wiring.capacities[cell] == (if patch.is_sheet() and not patch.is_barrier() { 2 } else { 0 })

@@ -1,4 +1,6 @@
 // Ready-made eyes, after the classic operations on fish and frogs.
+import shading { vec2 }
+import ./anatomy
 import ./eye { Eye }
 
 // The `summary` is for a caption that has to speak of the sheet too.
@@ -18,6 +20,14 @@ pub table explanation(operation: Operation) -> Str? {
 }
 
 pub fn Operation.prepare(self, cell_count: Size) -> Eye {
+  claim result.cells.size == cell_count
+  claim every id, cell in result.cells {
+    home = anatomy.address_of(id, cell_count)
+    identical(cell.spot, if self == :turned { vec2(-home.x, -home.y) } else { home })
+      and identical(cell.address, if self == :doubled { vec2(home.x.abs(), home.y) } else { home })
+      and cell.is_alive == not (self == :half and home.x < 0)
+  }
+
   var prepared =
     Eye(cell_count, turns: if self == :turned { 2 } else { 0 }, is_doubled: self == :doubled)
   if self == :half { prepared.kill_far_half() }

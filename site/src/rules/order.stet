@@ -27,11 +27,32 @@ pub fn neighbors(seer: Eye) -> List<Pair> {
   pairs
 }
 
+spec fn has_landed(pair: Pair, places: [Size?]) -> Bool {
+  places[pair.0] is not none and places[pair.1] is not none
+}
+
+spec fn has_landed_close(pair: Pair, places: [Size?]) -> Bool {
+  places[pair.0] is some(one)
+    and places[pair.1] is some(other)
+    and (lattice.center(one) - lattice.center(other)).length() <= 4.5
+}
+
 // Of the pairs that have both landed, the percentage that are still neighbors, rounded down.
 // `places` has each fiber's landing place.
 pub fn percentage(pairs: [Pair], places: [Size?]) -> Int? {
+  spec all = pairs.count(pair => has_landed(pair, places))
+  spec ordered = pairs.count(pair => has_landed_close(pair, places))
+  claim if result is some(percent) {
+    all > 0 and percent * all <= ordered * 100 < (percent + 1) * all
+  } else {
+    all == 0
+  }
+
   var landed = 0, close = 0
-  for (first, second) in pairs {
+  for done, (first, second) in pairs {
+    invariant landed == pairs[..done].count(pair => has_landed(pair, places))
+    invariant close == pairs[..done].count(pair => has_landed_close(pair, places))
+
     (some(one), some(other)) = (places[first], places[second]) else continue
     landed += 1
     if (lattice.center(one) - lattice.center(other)).length() <= reach_on_sheet { close += 1 }

@@ -51,6 +51,36 @@ pub fn painting_is_undone(
   bench.handle(:undo)
 }
 
+// The step is a drag of Lesion or Revive. Returns false if its `first` stroke changes no cell.
+pub fn surgery_is_undone(
+  edit bench: Lab,
+  first: Request,
+  rest: [Request],
+  seconds: F32,
+  minds_crowds: Bool,
+) -> Bool {
+  proved require first is :lesion(_) | :revive(_)
+  proved require every request in rest { request is :lesion(_) | :revive(_) }
+
+  claim has_specimen_of(bench, old bench) and identical(bench.retina, old bench.retina)
+
+  edition = bench.edition
+  bench.handle(:begin_drag)
+  bench.handle(first)
+  if bench.edition == edition { return false }
+  spec begun = bench
+  for request in rest {
+    invariant bench.is_mid_drag and identical(bench.steps, begun.steps)
+
+    bench.advance(seconds, minds_crowds)
+    bench.handle(request)
+  }
+
+  bench.advance(seconds, minds_crowds)
+  bench.handle(:undo)
+  true
+}
+
 // The step is a slide, or a drag on the eye. Returns false if its `first` request changes nothing.
 pub fn showing_is_undone(
   edit bench: Lab,
