@@ -24,7 +24,7 @@ header dl { grid-area: counts; display: flex; justify-content: space-between; ga
 header dl div { text-align: right; white-space: nowrap; }
 header dd { margin: 0; font-size: 1.4rem; font-weight: 300; font-variant-numeric: tabular-nums; }
 header .zero dd { color: #666e8c; }
-header dt, footer h2, .name {
+header dt, footer h2, .group::before, .name {
   font-size: 0.68rem;
   font-weight: 500;
   letter-spacing: 0.08em;
@@ -83,6 +83,12 @@ main > footer.tabbed { grid-template: "tabs group" "grow group" / 10.5rem minmax
   .choices button, .choices label { padding-inline: 0.42rem; font-size: 12px; }
 }
 
+/* A laptop's window is short, so there each group has its name beside it, in place of the headings. */
+@media (min-width: 1200px) and (max-height: 799px) {
+  footer h2 { display: none; }
+  section.group::before { content: attr(aria-label); align-self: center; margin-left: 0.4rem; }
+}
+
 @media (max-width: 1079px) {
   main > header { grid-template: "title counts" "caption caption" / 1fr auto; align-items: center; padding: 0.4rem 1rem 0; }
   hgroup p { margin: 0; }
@@ -114,4 +120,9 @@ main > footer.tabbed { grid-template: "tabs group" "grow group" / 10.5rem minmax
   hgroup p { font-size: 12px; }
   header dt { font-size: 0.6rem; letter-spacing: 0; }
   .tray .choices button { font-size: 11px; }
+}
+
+/* In a window that's both narrow and short, the picture needs the title's room. */
+@media (max-width: 520px) and (max-height: 480px) {
+  h1 { font-size: 0; }
 }

@@ -350,12 +350,14 @@ fn expect_tidy(tab: BrowserTab, width: Int, height: Int) {
 const windows: List<(Int, Int, F32)> = [
   (320, 568, 375),
   (390, 800, 607),
+  (480, 320, 127),
   (568, 320, 127),
   (667, 375, 182),
   (700, 800, 607),
   (701, 800, 596),
   (800, 390, 250),
   (1100, 700, 496),
+  (1280, 600, 460),
   (1280, 800, 660),
 ]
 
