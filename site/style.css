@@ -54,6 +54,9 @@ footer h2 { margin: 0 0 0.1rem 0.6rem; white-space: nowrap; }
 .choices button:not(.primary)[aria-pressed="true"] { color: white; background: #303859; }
 .choices .primary { width: 6.2rem; font-weight: 600; }
 
+/* A tooltip may lie over the row of controls above, so the pointer passes through it. */
+[role="tooltip"] { pointer-events: none; }
+
 @media (prefers-reduced-motion: no-preference) {
   .waiting { animation: beckon 0.9s infinite alternate; }
 }

@@ -2,6 +2,7 @@
 import browser
 import gpu
 import graphics
+import widgets/floating
 import widgets/shortcuts
 import widgets/tooltips
 import ./brush
@@ -93,6 +94,6 @@ view Page() {
       if @has_gpu == false { <p role="alert">"This page needs WebGPU."</p> }
     </div>
     <panels.Toolbar is_upright={@framing?.is_upright == true}/>
-    <tooltips.Tooltips/>
+    <tooltips.Tooltips placement={floating.Placement { side: :top, align: :center }}/>
   </main>
 }

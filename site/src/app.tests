@@ -392,6 +392,22 @@ test "in any window, each control is whole and at most two taps away, and the pi
   }
 }
 
+test "a tooltip doesn't hide Grow, or keep the pointer from the control under it" {
+  set_time_limit(10m)
+  tab = open_tab("/")
+  tab.resize(390, 800)
+  tab.hover("Turn")
+  wait(1s)
+  tip = tab.bounding_box(role(:tooltip))
+  expect tip.overlaps(tab.bounding_box("Lesion")) and not tip.overlaps(tab.bounding_box("Regrow"))
+  tab.click("Lesion")
+  expect is_chosen(tab, "Lesion")
+
+  tab.hover(css("dt", text: "In order"))
+  wait(1s)
+  expect tab.has_text(role(:tooltip), "neighbors in the eye")
+}
+
 test "on a phone, the keyboard opens a group and works its controls" {
   tab = open_tab("/")
   tab.resize(390, 800)
