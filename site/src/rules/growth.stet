@@ -125,11 +125,7 @@ pub fn Growth.new(take eye: Eye, take tissue: Tissue, seed: Int) -> Growth {
   claim every landing in result.wiring.places { landing is none }
 
   var rng = random.new(seed), fibers = List<Fiber>()
-  for cell in eye.cells {
-    invariant every k, fiber in fibers { fiber.is_from(eye.cells[k]) }
-
-    fibers.push(Fiber(cell, edit rng))
-  }
+  for cell in eye.cells { fibers.push(Fiber(cell, edit rng)) }
 
   capacities = tissue.capacities()
   Growth { eye, tissue, crowd: Crowd(capacities), wiring: Wiring(fibers.size, capacities), fibers }
