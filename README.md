@@ -20,9 +20,9 @@ Each cell lies at a spot in the eye, and has an address. Its fiber seeks that ad
 
 - **A ready-made eye** replaces the cells, and starts a new growth over the sheet as it is. In **Half an eye,** the half that's farther from the brain is dead. **Turned** has had a half turn. In **Doubled,** each cell of the far half has the address and color of its mirror image in the near half.
 - **A drag that begins on the eye** uses the eye's tool, and never alters the sheet. **Pen** doodles, **Lesion** kills the cells within 4, and **Revive** brings back those within 8, with the addresses that they had. While there are fibers, a tap or a Space with Lesion or Revive only traces.
-- **Turn** gives the eye a quarter turn, clockwise on the screen. Cells take their addresses, colors and lesions with them, and the slide and the doodle stay upright.
+- **Turn** gives the eye a quarter turn, clockwise on the screen. Cells take their addresses, colors and lesions with them, as the iris does its colors, and the slide and the doodle stay upright.
 - **A change by hand** clears the fibers until Grow, and leaves no ready-made eye chosen. A stroke that changes no cell does nothing.
-- **A dead cell** is gray. It sends no fiber, shows no light, is in no count and can't be traced. A doodle over it shows once it's revived. With no cell alive, Grow is disabled, and an experiment changes the sheet and grows nothing.
+- **A dead cell** is gray and hatched. It sends no fiber, shows no light, is in no count and can't be traced. A doodle over it shows once it's revived. With no cell alive, Grow is disabled, and an experiment changes the sheet and grows nothing.
 - **The sheet's experiments and tools leave the eye alone,** and no operation changes the slide or the doodle.
 
 ## Judging the map
@@ -31,7 +31,7 @@ Each cell lies at a spot in the eye, and has an address. Its fiber seeks that ad
 
 ## The controls
 
-They're grouped by eye, sheet and growth. Each is at most two taps away, with no scrolling, and Grow and Undo are always in view.
+They're grouped by eye, sheet and growth. A window that's at least 1,080 wide and over 500 high shows them all, and any other has a tab for each group. So each is at most two taps away, with no scrolling, and Grow and Undo are always in view. The caption explains an eye or an experiment in full, and sums them up if both the eye and the sheet have been changed.
 
 ## Undo
 
@@ -51,21 +51,23 @@ They're grouped by eye, sheet and growth. Each is at most two taps away, with no
 
 ## The rules
 
-These are **proved**, however the tissue has been painted. "Near" means the three rows and columns of cells around a spot.
+These are **proved**, however the tissue has been painted and the eye operated on. "Near" means the three rows and columns of cells around a spot.
 
 - **Each fiber connects at most once.** It has a connection just when it has landed, in the cell where its tip is. It lands only when it's ready, and then only a full cell turns it away. It withers only of old age.
-- **A connection is never moved or broken** by time, a slide or a doodle. Grow and the experiments start a new nerve with no connections, and a stroke clears the old one just if it's found to change the tissue. None of those three touches the doodle.
-- **One Undo brings back exactly what was there,** however much time has passed. After Grow, an experiment, or a drag from its first stroke that changes the sheet, that's the sheet, the experiment and the fibers, and the eye is left alone. After a slide or a doodle, it's what the eye was shown, and no connection is lost. However many steps are taken back, the fibers are on the very sheet that they grew over.
-- **Each fiber keeps the address** of the cell in the eye whose light it carries.
+- **A connection is never moved or broken** by time, a slide or a doodle. Grow, the experiments and the ready-made eyes start a new nerve with no connections, if any cell is alive. Turn clears the old one, and a stroke does just if it changes a cell or is found to change the tissue. None of those touches the slide or the doodle.
+- **One Undo brings back exactly what was there,** however much time has passed. After Grow, an experiment, a ready-made eye, Turn, or a drag from its first stroke that changes the sheet or a cell, that's the cells, the sheet, the chosen eye and experiment, and the fibers, and what the eye is shown stays. After a slide or a doodle, it's what the eye was shown, and no connection is lost. However many steps are taken back, the fibers are from the very eye, and on the very sheet, that they grew with.
+- **Each fiber keeps the address** of the cell in the eye whose light it carries. That's the slide's light at the spot where the cell now lies, or the doodle's if that's brighter. Which ink lies at that spot is only tested.
+- **A dead cell sends no fiber,** and every living one does. A dead cell has no connection and takes in no light, and light on dead cells alone would leave every arbor dark.
+- **Each operation does just what's said above** to each cell's spot, address and life, and leaves the sheet alone. The sheet's experiments and tools leave the eye alone.
 - **No landing place exceeds its capacity.** Each cell of the sheet takes two fibers. A cell that's cut away or under a barrier takes none.
 - **A tip steers only by what's near it.** If two worlds have the same tissue and crowding near a tip, a step moves it the same way in both. What it senses, how it moves and when it's ready all ignore which cell it's in, and the Avoid crowds switch reaches it unchanged. In a step, it moves no farther than the next cell, and never into a barrier's.
 - **Crowding seeps one cell in a step.** Until the growth is over, a cell's crowding comes only from the fibers that are in it, and from the crowding that was near it a step ago. So a distant crush is felt only once it has spread.
 - **The picture is carried by real connections.** It's made of one arbor for each connection, right or wrong, and no others. An arbor sits on its landing place, and has the mean light of the fibers that are connected there, dark ones included. Light that falls only on unconnected fibers leaves every arbor dark. Of the fibers that aren't growing, only one that's connected and lit can show an impulse.
-- **The counts** of growing, landed and withered fibers are worked out correctly.
+- **The counts** of growing, landed and withered fibers are worked out correctly, and so is In order from a list of pairs. Finding the pairs, and keeping the figure up to date, are only tested.
 
 The proofs **stop** here:
 
-- They begin at a request, such as "show the cat". That a button or a drag makes the right one is only tested, and so is keeping the world when the window is resized or the GPU is lost.
+- They begin at a request, such as "show the cat". That a button or a drag makes the right one, with the right way up for Turn, is only tested, and so is keeping the world when the window is resized or the GPU is lost.
 - They end at the lists of arbors and impulses. Handing those to the GPU and turning them into pixels is only tested.
 - They say what steering and crowding can depend on, and not that the formulas make a good map, or that the page takes any steps at all. Besides A and B, the tissue has a scent, which marks the nerve's route and leads out of a cut, and marks on the cuts that can be crossed and on the main pieces. A tip senses those only near it, but they're laid down beforehand from the shape of the whole sheet, and that's only tested.
 - Those about the page's controls and its scene rest on Stet's experimental model of pages and GPUs.
@@ -74,11 +76,13 @@ These are **only tested:**
 
 - On an untouched sheet every fiber lands, and over 99% land within three cells of their proper spots.
 - Each experiment does what its caption says. Half a sheet gets a squeezed map, and without Avoid crowds about 2,200 of the 5,000 fibers wither there. Most fibers get around a scar's wall, and over a tenth land in front of it. Without B, they go the right distance and pick a side by chance. They follow a whirlpool, a turned graft and a mirrored gradient. Most of these maps are tried with one seed, and all but the untouched and the half sheet with 1,000 fibers.
+- Half an eye fills its own half of the sheet, or the wrong half if that's all there is. A turned eye's picture is upside down, a doubled eye's is folded, and a lesion leaves a hole. Each fiber sets out from where its cell lies, and is traced there. In order ends at 99% or more on an untouched sheet, about 97% on half of one, 93% on Whirlpool and 18% on No B. These are tried with 5,000 cells and one seed.
+- In eleven windows from 320 to 1,280 wide, no words overlap, nothing scrolls, and the picture has at least nine tenths of the size that it had before the controls were grouped. That's with the test browser's fonts.
 - Growth ends within a minute, no fiber is born in a barrier, and none gets through a wall.
 - However the sheet is cut and healed, every fiber reaches some of what's left, if no barrier is in the way. If the gradients are untouched and it isn't crowded, it lands on its match when that's left, a cell and a half or more from any edge.
 - With 5,000 fibers, at most 300 wither after one of four strokes of Cut, and at most 500 at a wide gap. A barrier in a cut stops them all, and an island in a missing half doesn't trap them.
 - That several Undos take back the last ten steps in turn, and that a slide or a doodle that changes nothing is no step.
-- The tools, which strokes count as a change, the slides, that crowding builds and drains, and which landed fibers count as in place.
+- The sheet's tools, which of their strokes count as a change, the pen, the captions, the slides, that crowding builds and drains, and which landed fibers count as in place.
 - All that's drawn, including an arbor's tint and its narrowing with age. The page's tests open it on a software GPU, and read its pixels and text. It hasn't been tried on a real GPU.
 
 That the eye's light has one entry for each fiber is **checked at run time,** in each frame.
@@ -87,8 +91,8 @@ To check it all, run `stet prove --thorough` and `stet test --thorough --scripts
 
 ## The code
 
-- site/src/rules has the world, which needs no GPU. Start with wiring.stet and growth.stet, and then senses.stet and tip.stet. locality.stet has the proofs that compare two worlds, and reversal.stet those about Undo.
+- site/src/rules has the world, which needs no GPU. Start with eye.stet, wiring.stet and growth.stet, and then senses.stet and tip.stet. locality.stet has the proofs that compare two worlds, and reversal.stet those about Undo.
 - site/src/draw has the shaders, which scene.stet puts together.
 - site/src/app.stet and the files beside it are the page.
 
-The page uses Stet's look, icons, tooltips and shortcuts, though the brush reads its own keys, since it needs one that's held. It leaves out extra/zoomable and extra/gestures, since the whole world is always in view and a drag is a brush stroke, and extra/undo, which swaps one whole value and keeps a redo, where a step here restores just the eye or just the sheet.
+The page uses Stet's look, icons, tabs, tooltips and shortcuts, though the brush reads its own keys, since it needs one that's held. It leaves out extra/zoomable and extra/gestures, since the whole world is always in view and a drag is a brush stroke, and extra/undo, which swaps one whole value and keeps a redo, where a step here restores either what the eye is shown or all the rest. It leaves out widgets/menus, since a popover would cover the picture and hide what's chosen.
