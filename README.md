@@ -14,6 +14,15 @@ Five thousand nerve fibers grow from an eye to a sheet of brain. Each carries a 
 
 It's a toy, loosely based on the map from the retina to the tectum in fish and frogs. The real map is inverted, and this one is kept upright so that the two pictures are easy to compare.
 
+## Room
+
+**Room** is how many fibers each landing place takes: 1, 2 or 3, and 2 at first. A cut or a barrier takes none. It's a setting, which Grow, the experiments, the eyes, the tools and Undo leave as it is, and it never alters the eye, the sheet, the slide or the doodle.
+
+- **Tips that are still searching feel a change at once,** or when a pause ends. So do those of a growth that Undo brings back. A fiber that has landed stays where it is, and one that has withered stays withered.
+- **Lowering it evicts nobody.** A place that already holds more than the new Room keeps those fibers, and is simply full: its capacity comes down only as far as what it holds. Every other place takes the new Room, and so does every place after Regrow.
+
+**An open question for the owner:** is that the right answer to lowering Room? Giving such a place the new Room would put it over its capacity, or else break a connection, and the rules below forbid both. The other ways to keep them are to refuse the lower number, or to hold it back until Regrow, and then a student couldn't try it in mid-growth.
+
 ## The eye
 
 Each cell lies at a spot in the eye, and has an address. Its fiber seeks that address, and carries the light that falls on that spot. Distances are in the world's cells, and the eye is 50 across.
@@ -38,7 +47,7 @@ They're grouped by eye, sheet and growth. A window that's at least 1,080 wide an
 **Undo,** Ctrl+Z or Cmd+Z takes back the latest step. The last ten are kept, through a resize or a lost GPU, and there's no redo. One that holds a full-grown nerve takes about 25 MB. **Nothing is saved in the browser, so a reload starts afresh.**
 
 - **A step** is one whole drag, click, tap or hold of Space that paints the sheet, or that draws or operates on the eye. So is choosing a slide or an eye, running an experiment, Turn, Grow or Regrow. If one of those comes in the middle of a drag, as from a second finger, the rest of the drag is a new step.
-- **These are no step:** a stroke or a slide that changes nothing, tracing, and the growth that starts when the page opens. Nor are the tools, the pace and Avoid crowds, which Undo leaves as they are.
+- **These are no step:** a stroke or a slide that changes nothing, tracing, and the growth that starts when the page opens. Nor are the tools, the pace, Avoid crowds and Room, which Undo leaves as they are.
 - **Undoing a slide or a doodle** restores what the eye was shown, and nothing else. The fibers aren't wound back.
 - **Undoing any other step** restores the eye's cells, the sheet, the chosen eye and experiment, the caption and the very fibers that were there just before it, if there were any. An unfinished growth carries on from there. What the eye is shown stays.
 - **During a drag,** Undo ends the drag first.
