@@ -6,6 +6,7 @@ import ./rules/lab { Lab, Request, fiber_count }
 import ./rules/operations { Operation }
 import ./rules/order
 import ./rules/slides { Slide }
+import ./rules/tissue { usual_room }
 
 pub type Phase = preparing | growing | wired
 
@@ -76,7 +77,7 @@ fn judge(places: [Size?], version: (Int, Int)) {
 }
 
 fn advance_at_pace(edit lab: Lab, seconds: F32, avoids_crowds: Bool) {
-  claim before Lab.advance(_, _, switch) { switch == avoids_crowds }
+  claim before Lab.advance(_, _, switch, _) { switch == avoids_crowds }
 
-  lab.advance(seconds * @pace.factor, avoids_crowds)
+  lab.advance(seconds * @pace.factor, avoids_crowds, usual_room)
 }

@@ -40,10 +40,18 @@ pub fn Crowd.step(edit self, capacities: [Size], loads: [Size], tips: [Size]) {
     @next_pressure(cell, capacities[cell], loads[cell], tips[cell])
   })
 
-  for cell in 0..cell_count {
-    @spots[cell].pressure = pressures[cell]
-    @spots[cell].has_room = loads[cell] < capacities[cell]
+  for cell in 0..cell_count { @spots[cell].pressure = pressures[cell] }
+  @mark_room(capacities, loads)
+}
+
+pub fn Crowd.mark_room(edit self, capacities: [Size], loads: [Size]) {
+  require capacities.size == cell_count and loads.size == cell_count
+
+  claim every cell, before in old @spots {
+    identical(@spots[cell], Spot { ..before, has_room: loads[cell] < capacities[cell] })
   }
+
+  for cell in 0..cell_count { @spots[cell].has_room = loads[cell] < capacities[cell] }
 }
 
 // What a step makes of one cell.

@@ -2,12 +2,12 @@
 import random
 import shading { Vec2, mix, sqrt }
 import ./anatomy
-import ./crowd { Crowd }
+import ./crowd { Crowd, Spot }
 import ./eye { Eye, Receptor }
 import ./lattice { Cell, cell_count }
 import ./senses
 import ./tip { Nature, Tip }
-import ./tissue { Tissue }
+import ./tissue { Room, Tissue, usual_room }
 import ./wiring { Wiring }
 
 // A trail gets a new point once its tip is this many cells beyond the last.
@@ -60,13 +60,14 @@ fn Fiber.extend_trail(edit self) {
   if gap >= trail_spacing or @stage is not :growing { @trail.push(at) }
 }
 
-// `time` is in seconds.
+// `room` is what the tips have last been given. `time` is in seconds.
 pub type Growth {
   pub readonly eye: Eye,
   pub readonly tissue: Tissue,
   pub readonly crowd: Crowd,
   pub readonly wiring: Wiring,
   pub readonly fibers: List<Fiber>,
+  pub readonly room: Room = usual_room,
   pub readonly time: F32 = 0,
 }
   claim @wiring.places.size == @fibers.size and @wiring.capacities.size == cell_count
@@ -77,10 +78,14 @@ pub type Growth {
   claim @fibers.size == @eye.cells.size
   claim every id, fiber in @fibers { fiber.is_from(@eye.cells[id]) }
   claim every id, cell in @eye.cells { cell.is_alive or @wiring.places[id] is none }
-  // A cell of the open sheet can take two fibers, and any other cell none.
+  // A cell of the open sheet can take `room` fibers, and any other cell none. One that took more
+  // before the room was lowered is full.
   claim every cell, patch in @tissue.patches {
-    @wiring.capacities[cell] == (if patch.is_sheet() and not patch.is_barrier() { 2 } else { 0 })
+    is_open = patch.is_sheet() and not patch.is_barrier()
+    @wiring.capacities[cell] == (if is_open { max(@room, @wiring.loads[cell]) } else { 0 })
   }
+  // However the room has been changed, no place holds more than the largest allows.
+  claim every load in @wiring.loads { load <= 3 }
 
 spec fn Fiber.is_wired_to(self, place: Size?) -> Bool {
   if @stage is :landed(_) { place == @tip.cell } else { place is none }
@@ -127,8 +132,30 @@ pub fn Growth.new(take eye: Eye, take tissue: Tissue, seed: Int) -> Growth {
   var rng = random.new(seed), fibers = List<Fiber>()
   for cell in eye.cells { fibers.push(Fiber(cell, edit rng)) }
 
-  capacities = tissue.capacities()
+  capacities = tissue.capacities(usual_room)
   Growth { eye, tissue, crowd: Crowd(capacities), wiring: Wiring(fibers.size, capacities), fibers }
+}
+
+pub fn Growth.set_room(edit self, room: Room) {
+  // No fiber moves, lands, withers or comes back, and the eye and the tissue stay as they are.
+  claim identical(self, Growth { ..old self, room, wiring: @wiring, crowd: @crowd })
+  claim @wiring.places == old @wiring.places and @wiring.loads == old @wiring.loads
+
+  // The tips feel a change in their very next step, and each cell tells only of its own room.
+  claim if room == old @room {
+    identical(self, old self)
+  } else {
+    every cell, before in old @crowd.spots {
+      patch = @tissue.patches[cell]
+      has_room = patch.is_sheet() and not patch.is_barrier() and @wiring.loads[cell] < room
+      identical(@crowd.spots[cell], Spot { ..before, has_room })
+    }
+  }
+
+  if room == @room { return }
+  @room = room
+  @wiring.set_capacities(@tissue.capacities(room))
+  @crowd.mark_room(@wiring.capacities, @wiring.loads)
 }
 
 pub fn Growth.is_over(self) -> Bool {
@@ -141,7 +168,7 @@ pub spec fn tips_growing_in(cell: Cell, fibers: [Fiber]) -> Size {
 
 pub fn Growth.step(edit self, minds_crowds: Bool) {
   claim @fibers.size == old @fibers.size and identical(@tissue, old @tissue)
-  claim identical(@eye, old @eye)
+  claim identical(@eye, old @eye) and @room == old @room
   claim identical(@time, old @time + tip.step_seconds)
   claim every id, before in old @fibers {
     is_fair_move(@tissue, before.tip.cell, @fibers[id].tip.cell)

@@ -187,7 +187,7 @@ fn operated(steps: [Surgery]) -> Tissue {
 test "however the sheet is cut and healed, every fiber reaches what's left" (steps: [Surgery; 4]) {
   set_time_limit(120s)
   ground = operated(steps)
-  if ground.capacities().sum() > 0 { expect_all_arrive(ground, 30) }
+  if ground.capacities(2).sum() > 0 { expect_all_arrive(ground, 30) }
 }
 
 // So few fibers don't crowd each other, so only the tissue could keep one from its match.

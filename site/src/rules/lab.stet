@@ -8,7 +8,7 @@ import ./operations { Operation }
 import ./retina { Retina }
 import ./slides { Slide }
 import ./tip
-import ./tissue { Stroke, Tissue }
+import ./tissue { Room, Stroke, Tissue }
 import ./tools { EyeTool, Tool }
 
 pub const fiber_count = 5000
@@ -97,7 +97,7 @@ spec fn Lab.has_new_nerve(self) -> Bool {
 // Whether the earlier nerve is still there, with every connection that it had.
 pub spec fn Lab.keeps_wiring_of(self, earlier: Lab) -> Bool {
   before = earlier.growth else return @growth is none
-  @growth is some(growth) and growth.wiring.extends(before.wiring)
+  @growth is some(growth) and growth.wiring.keeps_connections_of(before.wiring)
 }
 
 // The cells within the radius are left alive or dead, and nothing else about any cell is changed.
@@ -289,17 +289,20 @@ fn Lab.undo(edit self) {
   }
 }
 
-pub fn Lab.advance(edit self, seconds: F32, minds_crowds: Bool) {
+pub fn Lab.advance(edit self, seconds: F32, minds_crowds: Bool, room: Room) {
   claim @keeps_wiring_of(old self)
   claim identical(self, Lab { ..old self, growth: @growth, progress: @progress, time: @time })
 
-  // The tips get the student's switch as it is, so it can't bring them news from afar.
-  claim before Growth.step(_, switch) { switch == minds_crowds }
+  // The tips get the student's switch and room as they are, so those can't bring news from afar.
+  claim before Growth.step(nerve, switch) { switch == minds_crowds and nerve.room == room }
 
   @time += seconds
   @progress += seconds / tip.step_seconds
   while @progress >= 1 {
     @progress -= 1
-    if edit @growth is some(growth) { growth.step(minds_crowds) }
+    if edit @growth is some(growth) {
+      growth.set_room(room)
+      growth.step(minds_crowds)
+    }
   }
 }

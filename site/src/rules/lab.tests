@@ -48,7 +48,7 @@ test "the last trace of a half-healed barrier can still be healed" {
   var lab = Lab()
   lab.handle(:alter(:barrier, dab))
   lab.handle(:alter(:heal, Stroke { from: beside, to: beside }))
-  expect lab.tissue.capacities() == Tissue().capacities()
+  expect lab.tissue.capacities(2) == Tissue().capacities(2)
   expect lab.tissue.patches[lattice.cell_near(middle)].barrier > -3.9
 
   lab.handle(:alter(:heal, dab))
@@ -60,8 +60,8 @@ test "what the eye is shown makes no difference to how the fibers grow" {
   watching.handle(:run(:scars))
   doodling.handle(:run(:scars))
   doodling.handle(:doodle(Stroke { from: anatomy.eye_center, to: anatomy.sheet_center }))
-  watching.advance(10, true)
-  doodling.advance(10, true)
+  watching.advance(10, true, 2)
+  doodling.advance(10, true, 2)
   expect watching.growth == doodling.growth
 }
 
@@ -69,7 +69,7 @@ test "no slide disturbs a nerve that has begun to connect" {
   set_time_limit(60s)
   var lab = Lab()
   lab.handle(:grow)
-  lab.advance(12, true)
+  lab.advance(12, true, 2)
   before = copy lab.growth
   expect before is some(growth) and growth.wiring.loads.sum() > 0
   for slide in Slide.all {
@@ -87,18 +87,18 @@ test "a growth that's brought back carries on as if it had never been away" {
   set_time_limit(60s)
   var lab = Lab()
   lab.handle(:run(:graft))
-  lab.advance(10.01, true)
+  lab.advance(10.01, true, 2)
   var undisturbed = copy lab
   lab.handle(
     each(Request.grow, Request.run(:half), Request.operate(:half), Request.alter(:cut, dab))
   )
-  lab.advance(0.51, true)
+  lab.advance(0.51, true, 2)
   edition = lab.edition
   lab.handle(:undo)
   expect specimen_of(lab) == specimen_of(undisturbed) and lab.edition > edition
 
-  lab.advance(1, true)
-  undisturbed.advance(1, true)
+  lab.advance(1, true, 2)
+  undisturbed.advance(1, true, 2)
   expect specimen_of(lab) == specimen_of(undisturbed)
 }
 
@@ -165,7 +165,7 @@ fn perform(edit lab: Lab, deed: Deed) {
       lab.handle(if kills { :lesion(stroke) } else { :revive(stroke) })
     }
     :turn(is_upright) => lab.handle(:turn(is_upright))
-    :wait => lab.advance(0.05, true)
+    :wait => lab.advance(0.05, true, 2)
     :undo => lab.handle(:undo)
   }
 }

@@ -31,7 +31,7 @@ pub fn steering_is_local(edit one: Growth, edit other: Growth, id: Size, minds_c
 // The crowding in a cell comes only from the fibers that are in it, and from the crowding that was
 // near it a step ago. So a distant crush takes a step to cross each cell on its way to a tip.
 pub fn crowding_is_local(edit one: Growth, edit other: Growth, cell: Cell, minds_crowds: Bool) {
-  proved require not one.is_over() and not other.is_over()
+  proved require not one.is_over() and not other.is_over() and one.room == other.room
   proved require are_alike_around(one, other, cell)
 
   claim if one.wiring.loads[cell] == other.wiring.loads[cell]

@@ -4,13 +4,13 @@ import ./census { Census }
 import ./growth { Growth }
 import ./lab { Lab, Request }
 import ./lattice
-import ./tissue { Stroke }
+import ./tissue { Room, Stroke }
 import ./tracer
 
 // Makes the requests, and lets the growth run to its end.
-pub fn grow_out(edit bench: Lab, requests: [Request], minds_crowds: Bool = true) {
+pub fn grow_out(edit bench: Lab, requests: [Request], minds_crowds: Bool = true, room: Room = 2) {
   for request in requests { bench.handle(request) }
-  while not nerve(bench).is_over() { bench.advance(1, minds_crowds) }
+  while not nerve(bench).is_over() { bench.advance(1, minds_crowds, room) }
 }
 
 pub fn nerve(bench: Lab) -> read Growth { bench.growth else panic("there should be fibers") }

@@ -1,7 +1,7 @@
 // Proofs that Undo brings back exactly what was there. Each takes a real step, lets any amount of
 // time pass, and presses Undo once. The page never calls these.
 import ./lab { Lab, Request }
-import ./tissue { Stroke }
+import ./tissue { Room, Stroke }
 import ./tools { Tool }
 
 spec fn has_specimen_of(now: Lab, earlier: Lab) -> Bool {
@@ -13,14 +13,20 @@ spec fn has_specimen_of(now: Lab, earlier: Lab) -> Bool {
     and identical(now.progress, earlier.progress)
 }
 
-pub fn button_is_undone(edit bench: Lab, request: Request, seconds: F32, minds_crowds: Bool) {
+pub fn button_is_undone(
+  edit bench: Lab,
+  request: Request,
+  seconds: F32,
+  minds_crowds: Bool,
+  room: Room,
+) {
   proved require request is :run(_) | :operate(_) | :turn(_)
     or (request is :grow and bench.eye.has_living_cell())
 
   claim has_specimen_of(bench, old bench) and identical(bench.retina, old bench.retina)
 
   bench.handle(request)
-  bench.advance(seconds, minds_crowds)
+  bench.advance(seconds, minds_crowds, room)
   bench.handle(:undo)
 }
 
@@ -32,6 +38,7 @@ pub fn painting_is_undone(
   rest: [Stroke],
   seconds: F32,
   minds_crowds: Bool,
+  room: Room,
 ) {
   proved require not tool.applied(bench.tissue, first).looks_like(bench.tissue)
 
@@ -43,11 +50,11 @@ pub fn painting_is_undone(
   for stroke in rest {
     invariant bench.is_mid_drag and identical(bench.steps, begun.steps)
 
-    bench.advance(seconds, minds_crowds)
+    bench.advance(seconds, minds_crowds, room)
     bench.handle(:alter(tool, stroke))
   }
 
-  bench.advance(seconds, minds_crowds)
+  bench.advance(seconds, minds_crowds, room)
   bench.handle(:undo)
 }
 
@@ -58,6 +65,7 @@ pub fn surgery_is_undone(
   rest: [Request],
   seconds: F32,
   minds_crowds: Bool,
+  room: Room,
 ) -> Bool {
   proved require first is :lesion(_) | :revive(_)
   proved require every request in rest { request is :lesion(_) | :revive(_) }
@@ -72,11 +80,11 @@ pub fn surgery_is_undone(
   for request in rest {
     invariant bench.is_mid_drag and identical(bench.steps, begun.steps)
 
-    bench.advance(seconds, minds_crowds)
+    bench.advance(seconds, minds_crowds, room)
     bench.handle(request)
   }
 
-  bench.advance(seconds, minds_crowds)
+  bench.advance(seconds, minds_crowds, room)
   bench.handle(:undo)
   true
 }
@@ -88,6 +96,7 @@ pub fn showing_is_undone(
   rest: [Stroke],
   seconds: F32,
   minds_crowds: Bool,
+  room: Room,
 ) -> Bool {
   proved require first is :doodle(_) or (first is :show(_) and rest.is_empty())
 
@@ -107,11 +116,11 @@ pub fn showing_is_undone(
   for stroke in rest {
     invariant bench.is_mid_drag == begun.is_mid_drag and identical(bench.steps, begun.steps)
 
-    bench.advance(seconds, minds_crowds)
+    bench.advance(seconds, minds_crowds, room)
     bench.handle(:doodle(stroke))
   }
 
-  bench.advance(seconds, minds_crowds)
+  bench.advance(seconds, minds_crowds, room)
   bench.handle(:undo)
   true
 }

@@ -3,7 +3,7 @@ import ./anatomy
 import ./tissue { Stroke }
 
 fn sense_middle(ground: Tissue) -> Senses {
-  sense(ground, Crowd(ground.capacities()), lattice.cell_near(anatomy.sheet_center))
+  sense(ground, Crowd(ground.capacities(2)), lattice.cell_near(anatomy.sheet_center))
 }
 
 test "A rises to the right, and B rises downward" {

@@ -7,7 +7,7 @@ const middle: Vec2 = anatomy.sheet_center
 
 // Where a lone tip is, twenty seconds after it leaves the eye.
 fn end_of_journey(ground: Tissue, address: Vec2, grit: F32 = 5) -> Vec2 {
-  nobody = Crowd(ground.capacities())
+  nobody = Crowd(ground.capacities(2))
   nature = Nature { address, speed: 20, patience: 30, grit, shyness: 1 }
   var tip = Tip(nature, anatomy.in_eye(address), 7)
   for _ in 0..20 * steps_per_second { tip.advance(senses.sense(ground, nobody, tip.cell), true) }
@@ -41,7 +41,7 @@ test "a tip at its match is pushed off it by pressure, if it minds crowds" {
   nature = Nature { address: Vec2.zero(), speed: 20, patience: 30, grit: 0, shyness: 1 }
   var tip = Tip(nature, middle, 7)
   minds_crowds = each(true, false)
-  nobody = Crowd(ground.capacities())
+  nobody = Crowd(ground.capacities(2))
   for _ in 0..steps_per_second {
     felt = senses.sense(ground, nobody, tip.cell)
     pressure = senses.Cue { level: 50, slope: vec2(10, 0) }

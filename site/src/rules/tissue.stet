@@ -5,7 +5,9 @@ import ./lattice { cell_count }
 import ./remains
 
 // How many fibers one landing place can take. Each cell of the sheet is a landing place.
-pub const capacity = 2
+pub type Room = Size where 1 <= it <= 3
+
+pub const usual_room: Room = 2
 
 // A barrier's repellent seeps this far beyond its edge.
 pub const barrier_reach: F32 = 4
@@ -90,13 +92,13 @@ pub fn Tissue.new() -> Tissue {
 }
 
 // How many fibers can land in each cell.
-pub fn Tissue.capacities(self) -> List<Size> {
+pub fn Tissue.capacities(self, room: Room) -> List<Size> {
   claim result.size == cell_count
   claim every cell, patch in @patches {
-    result[cell] == (if patch.is_sheet() and not patch.is_barrier() { 2 } else { 0 })
+    result[cell] == (if patch.is_sheet() and not patch.is_barrier() { room } else { 0 })
   }
 
-  @patches.map(patch => if patch.is_sheet() and not patch.is_barrier() { capacity } else { 0 })
+  @patches.map(patch => if patch.is_sheet() and not patch.is_barrier() { room } else { 0 })
 }
 
 pub fn Tissue.looks_like(self, other: Tissue) -> Bool {

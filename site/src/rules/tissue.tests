@@ -4,11 +4,11 @@ import shading { vec2 }
 const middle: Vec2 = anatomy.sheet_center
 const downward = Stroke { from: middle - vec2(0, 5), to: middle + vec2(0, 5) }
 
-fn room_at(tissue: Tissue, at: Vec2) -> Int { tissue.capacities()[lattice.cell_near(at)] }
+fn room_at(tissue: Tissue, at: Vec2) -> Int { tissue.capacities(2)[lattice.cell_near(at)] }
 
 test "on an untouched sheet, the chemicals at a fiber's proper spot match its address" {
   tissue = Tissue()
-  capacities = tissue.capacities()
+  capacities = tissue.capacities(2)
   for address in anatomy.addresses(200) {
     spot = anatomy.proper_spot(address)
     expect (tissue.chemicals_at(spot) - address).length() < 0.001
@@ -23,7 +23,7 @@ test "nothing can land under a barrier or in a cut, until it's healed" {
   expect room_at(tissue, middle + vec2(3, 4)) == 2
 
   tissue.heal(downward, 6)
-  expect tissue.capacities() == Tissue().capacities()
+  expect tissue.capacities(2) == Tissue().capacities(2)
 }
 
 test "a barrier can't be painted on the eye" {
@@ -58,9 +58,9 @@ test "anywhere on a canvas, a barrier shows only under the brush" (from: (u8, u8
 
 test "removing half leaves the half that's nearer the eye" {
   var tissue = Tissue()
-  whole = tissue.capacities().sum()
+  whole = tissue.capacities(2).sum()
   tissue.remove_half()
-  expect 49 <= tissue.capacities().sum() * 100 / whole <= 50
+  expect 49 <= tissue.capacities(2).sum() * 100 / whole <= 50
   expect room_at(tissue, middle - vec2(2, 0)) == 2
   expect room_at(tissue, middle + vec2(2, 0)) == 0
 }

@@ -1,5 +1,6 @@
 // Which fiber has connected to which landing place, and the picture that those connections carry.
-// Other modules can only change a Wiring by `connect`, so its rules hold however the tips behave.
+// Other modules can only change a Wiring by `connect` and `set_capacities`, so its rules hold
+// however the tips behave.
 
 // How brightly one of the eye's cells is lit.
 pub type Light = u8
@@ -32,12 +33,27 @@ pub fn Wiring.new(fiber_count: Size, take capacities: List<Size>) -> Wiring {
 
 pub fn Wiring.has_room(self, place: Size) -> Bool { @loads[place] < @capacities[place] }
 
-// Every connection of the earlier wiring is still there, so no place has gained any room.
-pub spec fn Wiring.extends(self, earlier: Wiring) -> Bool {
+// Every connection of the earlier wiring is still there.
+pub spec fn Wiring.keeps_connections_of(self, earlier: Wiring) -> Bool {
   @places.size == earlier.places.size
-    and @capacities == earlier.capacities
+    and @loads.size == earlier.loads.size
     and (every fiber, landing in earlier.places { landing is none or @places[fiber] == landing })
     and every place, load in earlier.loads { @loads[place] >= load }
+}
+
+// With the same capacities too, no place has gained any room.
+pub spec fn Wiring.extends(self, earlier: Wiring) -> Bool {
+  @keeps_connections_of(earlier) and @capacities == earlier.capacities
+}
+
+// A connection can't be broken, so a place that holds more than is wanted keeps them, and is full.
+pub fn Wiring.set_capacities(edit self, wanted: [Size]) {
+  require wanted.size == @capacities.size
+
+  claim identical(self, Wiring { ..old self, capacities: @capacities })
+  claim every place, load in @loads { @capacities[place] == max(wanted[place], load) }
+
+  @capacities = List.filled_by(wanted.size, place => max(wanted[place], @loads[place]))
 }
 
 // Returns false, and changes nothing, if the fiber has connected before or the place is full.

@@ -1,0 +1,158 @@
+import ./anatomy
+import ./census { Census }
+import ./eye { Eye }
+import ./growth { Growth }
+import ./lab { Lab }
+import ./operations { counts, grow_out, nerve }
+import ./order
+import ./senses
+import ./tissue { Room, Stroke, Tissue }
+
+fn landed(bench: Lab) -> Int { nerve(bench).wiring.loads.sum() }
+
+fn in_order(bench: Lab) -> Int? {
+  order.percentage(order.neighbors(bench.eye), nerve(bench).wiring.places)
+}
+
+// Whether every fiber that had landed or withered is just as it was.
+fn keeps_settled(bench: Lab, earlier: Lab) -> Bool {
+  for id, fiber in nerve(earlier).fibers {
+    if fiber.stage is :landed(_) | :withered and nerve(bench).fibers[id] != fiber { return false }
+  }
+
+  true
+}
+
+test "at Room 2, half a sheet is wired just as it was before Room could be set" {
+  set_time_limit(120s)
+  var bench = Lab()
+  grow_out(edit bench, [:run(:half)], room: 2)
+  expect counts(bench) == Census { in_place: 258, elsewhere: 4593, withered: 149 }
+}
+
+test "at Room 1 the map spreads, and without Avoid crowds a tenth of it withers" {
+  set_time_limit(120s)
+  var bench = Lab()
+  grow_out(edit bench, [:grow], room: 1)
+  expect counts(bench).withered <= 50 and 3100 <= counts(bench).in_place <= 3500
+  expect nerve(bench).wiring.loads.max() == 1
+
+  grow_out(edit bench, [:grow], minds_crowds: false, room: 1)
+  expect 450 <= counts(bench).withered <= 650
+}
+
+test "half a sheet is too small at Room 1, and more room afterward brings no fiber back" {
+  set_time_limit(120s)
+  var bench = Lab()
+  grow_out(edit bench, [:run(:half)], room: 1)
+  expect 2100 <= counts(bench).withered <= 2200
+
+  before = copy bench
+  bench.advance(5, true, 3)
+  expect nerve(bench).fibers == nerve(before).fibers and in_order(bench) == in_order(before)
+}
+
+test "half a sheet is squeezed less at Room 3" {
+  set_time_limit(120s)
+  var bench = Lab()
+  grow_out(edit bench, [:run(:half)], room: 3)
+  expect 1350 <= counts(bench).in_place <= 1650 and counts(bench).withered <= 200
+  expect nerve(bench).wiring.loads.max() == 3
+}
+
+test "more room in mid-growth saves the tips that are searching, and moves no connection" {
+  set_time_limit(120s)
+  var bench = Lab()
+  bench.handle(:run(:half))
+  bench.advance(35, true, 1)
+  expect 2800 <= landed(bench) <= 2900 and 2100 <= counts(bench).growing <= 2200
+
+  before = copy bench
+  bench.advance(0, true, 3)
+  expect bench == before
+  grow_out(edit bench, [], room: 3)
+  expect counts(bench).withered <= 150 and keeps_settled(bench, before)
+}
+
+test "a doubled eye loses fibers and order at Room 1, and neither at Room 3" {
+  set_time_limit(120s)
+  var bench = Lab()
+  grow_out(edit bench, [:operate(:doubled)], room: 1)
+  expect 350 <= counts(bench).withered <= 500
+  expect in_order(bench) is some(55..=68)
+
+  grow_out(edit bench, [:grow], room: 3)
+  expect counts(bench).withered == 0 and counts(bench).in_place >= 4950
+  expect in_order(bench) is some(99..=100)
+}
+
+test "less room in mid-growth evicts nobody, and only the empty places take another fiber" {
+  set_time_limit(120s)
+  var bench = Lab()
+  bench.handle(:run(:half))
+  bench.advance(22, true, 3)
+  before = copy bench
+  held = nerve(before).wiring.loads
+  expect held.has(2) and held.has(3) and counts(bench).growing > 1000
+
+  grow_out(edit bench, [], room: 1)
+  expect keeps_settled(bench, before) and landed(bench) > landed(before) + 500
+  for place, load in nerve(bench).wiring.loads {
+    expect if held[place] > 0 { load == held[place] } else { load <= 1 }
+  }
+}
+
+test "a growth that Undo brings back keeps its connections, and goes on at the room that's chosen" {
+  set_time_limit(120s)
+  (earlier, later): (Room, Room) = each((1, 3), (3, 1))
+  var bench = Lab()
+  bench.handle(:operate(:doubled))
+  bench.advance(16, true, earlier)
+  var undisturbed = copy bench
+  bench.handle(:grow)
+  bench.advance(1, true, later)
+  bench.handle(:undo)
+  expect bench.growth == undisturbed.growth
+
+  bench.advance(1, true, later)
+  undisturbed.advance(1, true, later)
+  expect bench.growth == undisturbed.growth and nerve(bench).room == later
+}
+
+// Steep gradients draw the fibers together, so that a few of them are crowded.
+fn funnel() -> Growth {
+  var ground = Tissue()
+  ground.regrade(levels => levels * 5)
+  ground.cut(Stroke { from: anatomy.sheet_center, to: anatomy.sheet_center }, 1)
+  Growth(Eye(400), ground, 1)
+}
+
+test "a tip senses new room beside it before another step is taken" {
+  var growth = funnel()
+  growth.set_room(1)
+  while growth.wiring.loads.sum() < 20 { growth.step(true) }
+  place = growth.wiring.loads.find(1) else panic("some have landed")
+  for (room, level) in [(Room(2), F32(1)), (1, 0), (3, 1)] {
+    growth.set_room(room)
+    expect senses.sense(growth.tissue, growth.crowd, place).room.level == level
+  }
+}
+
+test "however the room is changed, a place only takes a fiber while it's under it" {
+  set_time_limit(120s)
+  rooms: [Room; 3] = [each(1, 2, 3), each(1, 2, 3), each(1, 2, 3)]
+  var growth = funnel(), turn = 0
+  while not growth.is_over() {
+    (room, held) = (rooms[turn % 3], copy growth.wiring.loads)
+    growth.set_room(room)
+    for _ in 0..120 { growth.step(true) }
+    for place, load in growth.wiring.loads {
+      expect load == held[place] or held[place] < load <= room
+      expect load == 0 or growth.tissue.patches[place].is_sheet()
+    }
+
+    turn += 1
+  }
+
+  expect growth.wiring.loads.max() == rooms.max() and growth.time < 61
+}
