@@ -40,19 +40,20 @@ canvas:not(:focus-visible) + #keys { display: none; }
 .name { position: absolute; translate: -50% -50%; white-space: nowrap; pointer-events: none; user-select: none; }
 .stage [role="alert"] { position: absolute; inset: 45% 0 auto; max-width: none; text-align: center; }
 
-/* With room, the eye's trays make one row, and those of the sheet and the growth make another. */
-main > footer { display: grid; grid-template-columns: auto auto auto; justify-content: center; align-items: end; gap: 0.3rem 0.5rem; padding: 0 1rem 0.6rem; }
-.group { display: flex; justify-content: center; gap: 0.5rem; }
-.group.eye { grid-column: 1 / -1; }
+/* With room, the eye's trays are over the sheet's, and beside them the growth's are over Grow. */
+main > footer { display: grid; grid-template: auto auto / auto auto; grid-auto-flow: column; justify-content: center; align-items: end; gap: 0.3rem 0.5rem; padding: 0 1rem 0.6rem; }
+.group { display: flex; align-items: end; gap: 0.5rem; }
 footer h2 { margin: 0 0 0.1rem 0.6rem; white-space: nowrap; }
 .choices { display: flex; align-items: center; gap: 2px; padding: 3px; border-radius: 0.7rem; background: var(--tray); }
 .choices > * { white-space: nowrap; }
-.choices label { padding: 0 0.5rem; color: #b9c0d8; }
+.choices label, .rooms span { padding: 0 0.5rem; color: #b9c0d8; }
 .choices button { padding-inline: 0.5rem; border: 0; box-shadow: none; font-weight: 400; }
 .choices button:not(.primary) { color: #b9c0d8; background: none; }
 .choices button:not(.primary):enabled:hover { color: white; }
 .choices button:not(.primary)[aria-pressed="true"] { color: white; background: #303859; }
 .choices .primary { width: 6.2rem; font-weight: 600; }
+.grow-and-undo > * { flex: auto; }
+.rooms button { min-width: 1.75rem; }
 
 /* A tooltip may lie over the row of controls above, so the pointer passes through it. */
 [role="tooltip"] { pointer-events: none; }
@@ -69,7 +70,6 @@ main > footer.tabbed { grid-template: "tabs group" "grow group" / 10.5rem minmax
 .tabbed [role="tablist"] { grid-area: tabs; gap: 0; margin: 0; }
 .tabbed [role="tab"] { flex: auto; justify-content: center; padding-inline: 0; }
 .tabbed .grow-and-undo { grid-area: grow; }
-.tabbed .grow-and-undo > * { flex: auto; }
 .tabbed .group { grid-area: group; gap: 0.3rem; padding: 0; }
 .tabbed .tray { flex: 1; }
 .tabbed .choices { padding: 2px; }
@@ -81,9 +81,12 @@ main > footer.tabbed { grid-template: "tabs group" "grow group" / 10.5rem minmax
 .tabbed .experiments .choices button { flex-basis: 20%; }
 .tabbed .experiments .choices button:nth-child(-n + 3), .tabbed :is(.slides, .paces) .choices button { flex-basis: 28%; }
 .tabbed .paces .choices label { flex: none; margin-inline: auto; }
+.tabbed .rooms { flex: 0.8; flex-wrap: wrap; height: 4.375rem; }
+.tabbed .rooms span { flex: 100%; text-align: center; }
+.tabbed .rooms button { flex: 1; }
 
 @media (max-width: 1400px) {
-  .choices button, .choices label { padding-inline: 0.42rem; font-size: 12px; }
+  .choices button, .choices label, .rooms span { padding-inline: 0.42rem; font-size: 12px; }
 }
 
 /* A laptop's window is short, so there each group has its name beside it, in place of the headings. */

@@ -192,7 +192,7 @@ test "pausing stops the growth, and regrowing starts it again from the beginning
   expect 0 < counts(tab).growing < paused.growing / 4
 }
 
-test "slides, a doodle, the switch and a choice of tool all leave the wiring as it is" {
+test "slides, a doodle, the switch, Room and a choice of tool all leave the wiring as it is" {
   set_time_limit(10m)
   tab = open_world()
   tab.set_gpu_drawing(false)
@@ -207,7 +207,7 @@ test "slides, a doodle, the switch and a choice of tool all leave the wiring as 
   for control in Slide.all.map(slide => slide.label)
       + Tool.all.map(tool => tool.label)
       + EyeTool.all.map(tool => tool.label)
-      + ["Avoid crowds"] {
+      + ["Avoid crowds", "Room 1", "Room 3"] {
     choose(tab, control)
     wait(200ms)
     expect counts(tab) == paused
@@ -336,7 +336,7 @@ test "on a phone the eye is above the brain, and the fish is still the right way
 fn expect_tidy(tab: BrowserTab, width: Int, height: Int) {
   expect tab.bounding_box(css("main")).height == F64(height)
   expect not tab.overflows_horizontally(css("html"))
-  words = tab.bounding_boxes(css("h1, h2, hgroup span, dt, dd, .name, button, label"))
+  words = tab.bounding_boxes(css("h1, h2, hgroup span, dt, dd, .name, button, label, .rooms span"))
     .filter(box => box.width > 0)
   expect words.size > 15
   for k, box in words {
@@ -369,7 +369,7 @@ test "in any window, each control is whole and at most two taps away, and the pi
     + EyeTool.all.map(tool => tool.label)
     + Experiment.all.map(experiment => experiment.label)
     + Tool.all.map(tool => tool.label)
-    + ["Turn", "Pause", "Play", "Fast", "Avoid crowds"]
+    + ["Turn", "Pause", "Play", "Fast", "Avoid crowds", "Room 1", "Room 2", "Room 3"]
   for (width, height, old_height) in windows {
     tab.resize(width, height)
     canvas = tab.bounding_box(css("canvas"))
@@ -963,5 +963,127 @@ test "every caption fits, and the names on the picture are clear of it" {
     choose(tab, control)
     wait(100ms)
     expect_tidy(tab, width, height)
+  }
+}
+
+fn chosen_room(tab: BrowserTab) -> List<Text> {
+  reveal_control(tab, "Room 1")
+  tab.texts(css(".rooms [aria-pressed=true]"))
+}
+
+fn open_paused() -> BrowserTab {
+  tab = open_world()
+  tab.set_gpu_drawing(false)
+  choose(tab, "Pause")
+  tab
+}
+
+fn finish_growth(tab: BrowserTab) -> Census {
+  choose(tab, "Fast")
+  wait(1s)
+  while counts(tab).growing > 0 { wait(1s) }
+  counts(tab)
+}
+
+test "choosing a Room is no step and ends no pause, and Regrow then spreads the map" {
+  set_time_limit(10m)
+  tab = open_paused()
+  paused = counts(tab)
+  expect chosen_room(tab) == ["2"]
+  for room in ["3", "1"] {
+    choose(tab, "Room {room}")
+    wait(500ms)
+    expect chosen_room(tab) == [room] and tab.is_disabled("Undo")
+    expect is_chosen(tab, "Pause") and counts(tab) == paused
+  }
+
+  tab.click("Regrow")
+  census = finish_growth(tab)
+  expect census.withered <= 50 and 3100 <= census.in_place <= 3500
+}
+
+test "Grow, the experiments, the eyes, the tools and Undo all leave Room as it is" {
+  set_time_limit(10m)
+  tab = open_paused()
+  choose(tab, "Room 1")
+  for control in ["Regrow", "Half removed", "Doubled", "Turn", "Cut", "Grow"] {
+    choose(tab, control)
+    wait(100ms)
+    expect chosen_room(tab) == ["1"]
+  }
+
+  paint_wall(tab, vec2(110, 45))
+  expect counts(tab) == Census {} and chosen_room(tab) == ["1"]
+  choose(tab, "Room 3")
+  undo(tab)
+  expect tab.is_visible("Regrow") and chosen_room(tab) == ["3"]
+}
+
+test "a finished map keeps its counts and its order at any other Room, and still shows the fish" {
+  set_time_limit(20m)
+  tab = open_paused()
+  for control in ["Room 1", "Half removed"] { choose(tab, control) }
+  census = finish_growth(tab)
+  expect 2100 <= census.withered <= 2200
+
+  order = in_order(tab)
+  choose(tab, "Room 3")
+  wait(1s)
+  expect (counts(tab), in_order(tab)) == (census, order)
+
+  tab.click("Regrow")
+  roomy = finish_growth(tab)
+  expect 1350 <= roomy.in_place <= 1650 and roomy.withered <= 200
+  choose(tab, "Room 1")
+  skip(tab, 1s)
+  expect counts(tab) == roomy
+  expect levels_below(tab, anatomy.proper_spot(vec2(-0.22, 0.1))).median > lit
+}
+
+test "tips that are jostling at Room 1 find places at Room 3, once the pause ends" {
+  set_time_limit(10m)
+  tab = open_paused()
+  for control in ["Room 1", "Half removed"] { choose(tab, control) }
+  wait(35s)
+  choose(tab, "Pause")
+  paused = counts(tab)
+  expect 2800 <= paused.in_place + paused.elsewhere <= 2900 and 2100 <= paused.growing <= 2200
+
+  choose(tab, "Room 3")
+  wait(1s)
+  expect counts(tab) == paused
+  choose(tab, "Play")
+  wait(200ms)
+  expect counts(tab).growing < paused.growing - 1000
+  expect finish_growth(tab).withered <= 150
+}
+
+test "Room is chosen by keyboard alone, takes nothing from the picture, and outlasts a resize" {
+  set_time_limit(10m)
+
+  // Each has the height that its canvas had before there was Room.
+  (width, height, old_height) = each((390, 800, 579.1), (800, 390, 245.7), (1100, 700, 510.7))
+  tab = open_tab("/")
+  tab.resize(width, height)
+  for _ in 0..50 {
+    if tab.count(css(".rooms :focus")) > 0 { break }
+    is_on_wrong_tab = tab.count(css("[role=tab]:focus")) > 0 and not tab.is_visible("Room")
+    tab.press(if is_on_wrong_tab { "right" } else { "tab" })
+  }
+
+  for _ in 0..2 { tab.press("tab") }
+  wait(1s)
+  expect tab.has_text(role(:tooltip), "How many fibers each landing place takes")
+  tab.press("space")
+  expect chosen_room(tab) == ["3"]
+  canvas = tab.bounding_box(css("canvas"))
+  expect canvas.width == F64(width) and canvas.height >= old_height
+  expect_tidy(tab, width, height)
+
+  // The last three are the narrowest that show every control, in each of its styles.
+  for (across, down) in [(800, 390), (390, 800), (1080, 700), (1200, 700), (1401, 700)] {
+    tab.resize(across, down)
+    expect chosen_room(tab) == ["3"]
+    expect_tidy(tab, across, down)
   }
 }

@@ -6,7 +6,7 @@ import ./rules/lab { Lab, Request, fiber_count }
 import ./rules/operations { Operation }
 import ./rules/order
 import ./rules/slides { Slide }
-import ./rules/tissue { usual_room }
+import ./rules/tissue { Room, usual_room }
 
 pub type Phase = preparing | growing | wired
 
@@ -18,6 +18,7 @@ pub table Pace | label: Str | factor: F32 {
 
 pub var pace = Pace.normal
 pub var minds_crowds = true
+pub var room = usual_room
 var requests: List<Request> = []
 
 pub var operation: Operation? = Operation.whole
@@ -43,6 +44,7 @@ pub fn ask(request: Request) {
 
 pub fn set_pace(chosen: Pace) { @pace = chosen }
 pub fn set_minds_crowds(is_on: Bool) { @minds_crowds = is_on }
+pub fn set_room(chosen: Room) { @room = chosen }
 
 // Passes on what has been asked since the last frame, moves the Lab on, and reads its state back.
 pub fn drive(edit lab: Lab, seconds: F32) {
@@ -52,11 +54,11 @@ pub fn drive(edit lab: Lab, seconds: F32) {
     lab.keeps_wiring_of(old lab)
   }
 
-  // The tips get the student's switch as it is.
-  claim before advance_at_pace(_, _, switch) { switch == @minds_crowds }
+  // The tips get the student's switch and room as they are.
+  claim before advance_at_pace(_, _, switch, given) { switch == @minds_crowds and given == @room }
 
   for request in replace(edit @requests, []) { lab.handle(request) }
-  advance_at_pace(edit lab, seconds, @minds_crowds)
+  advance_at_pace(edit lab, seconds, @minds_crowds, @room)
 
   (@slide, @experiment, @can_undo) = (lab.retina.slide, lab.experiment, lab.can_undo())
   (@operation, @can_grow) = (lab.operation, lab.eye.has_living_cell())
@@ -76,8 +78,8 @@ fn judge(places: [Size?], version: (Int, Int)) {
   }
 }
 
-fn advance_at_pace(edit lab: Lab, seconds: F32, avoids_crowds: Bool) {
-  claim before Lab.advance(_, _, switch, _) { switch == avoids_crowds }
+fn advance_at_pace(edit lab: Lab, seconds: F32, avoids_crowds: Bool, chosen_room: Room) {
+  claim before Lab.advance(_, _, switch, given) { switch == avoids_crowds and given == chosen_room }
 
-  lab.advance(seconds * @pace.factor, avoids_crowds, usual_room)
+  lab.advance(seconds * @pace.factor, avoids_crowds, chosen_room)
 }

@@ -94,7 +94,7 @@ view Trays(group: Group, is_upright: Bool) {
   match group {
     :eye => <EyeTrays is_upright={is_upright}/>
     :sheet => <SheetTrays/>
-    :growth => <GrowthTray/>
+    :growth => <GrowthTrays/>
   }
 }
 
@@ -161,7 +161,10 @@ view SheetTrays() {
 
 const crowds_tip = "Whether tips give way where it's crowded. Try it with half removed"
 
-view GrowthTray() {
+const room_tip =
+  "How many fibers each landing place takes. Those that have landed stay if you lower it"
+
+view GrowthTrays() {
   <Tray title="Growth" kind="paces">
     for pace in Pace.all {
       <button
@@ -184,6 +187,19 @@ view GrowthTray() {
       "Avoid crowds"
     </label>
   </Tray>
+  <div class="choices rooms" role="group" aria-label="Room" data-tip={room_tip}>
+    <span>"Room"</span>
+    for room in 1..=3 {
+      <button
+        aria-label="Room {room}"
+        data-tip={room_tip}
+        aria-pressed={controls.room == room}
+        on.click={controls.set_room(room)}
+      >
+        "{room}"
+      </button>
+    }
+  </div>
 }
 
 view GrowAndUndo() {
