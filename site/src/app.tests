@@ -959,7 +959,8 @@ test "every caption fits, and the names on the picture are clear of it" {
   tab = open_world(width, height)
   tab.set_gpu_drawing(false)
   for control in Experiment.all.map(experiment => experiment.label)
-      + ["Half removed", "Half an eye", "Turn", "Untouched", "Half an eye", "Turned", "Doubled"] {
+      + ["Half removed", "Room 1"]
+      + ["Half an eye", "Turn", "Untouched", "Half an eye", "Turned", "Doubled"] {
     choose(tab, control)
     wait(100ms)
     expect_tidy(tab, width, height)
@@ -1024,12 +1025,13 @@ test "a finished map keeps its counts and its order at any other Room, and still
   tab = open_paused()
   for control in ["Room 1", "Half removed"] { choose(tab, control) }
   census = finish_growth(tab)
-  expect 2100 <= census.withered <= 2200
+  expect 2100 <= census.withered <= 2200 and caption_of(tab).ends_with("too small for a whole eye.")
 
   order = in_order(tab)
   choose(tab, "Room 3")
   wait(1s)
   expect (counts(tab), in_order(tab)) == (census, order)
+  expect caption_of(tab).contains("Crowding can squeeze the whole map")
 
   tab.click("Regrow")
   roomy = finish_growth(tab)

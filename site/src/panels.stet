@@ -11,8 +11,9 @@ import ./rules/slides { Slide }
 import ./rules/tools { EyeTool, Tool }
 
 pub view Heading() {
-  live caption =
-    captions.caption(controls.operation, controls.experiment, controls.phase, controls.can_grow)
+  live caption = captions.caption(
+    controls.operation, controls.experiment, controls.phase, controls.can_grow, controls.room,
+  )
 
   <header>
     <hgroup>

@@ -2,7 +2,7 @@
 import math { tau }
 import shading { Vec2, direction, smoothstep, vec2 }
 import ./anatomy { sheet_center }
-import ./tissue { Stroke, Tissue }
+import ./tissue { Room, Stroke, Tissue }
 
 const graft_center: Vec2 = sheet_center + vec2(10, 0)
 const graft_radius: F32 = 19
@@ -18,14 +18,15 @@ pub table Experiment | label: Str     | summary: Str {
   knockout           | "No B"         | "The sheet has no B."
 }
 
-pub table explanation(experiment: Experiment) -> Str {
-  :untouched => "Two chemicals, A and B, rise across the sheet. Each fiber seeks the mix of its own color."
-  :half      => "Half the fibers have lost their match. Crowding can squeeze the whole map onto what's left."
-  :scars     => "Some fibers feel their way around a barrier. Others give up, and land in the wrong place."
-  :whirlpool => "Both gradients have been stirred, and the fibers follow them faithfully."
-  :graft     => "A disc of the sheet has been given a quarter turn, chemicals and all."
-  :mirror    => "B rises from the middle toward both edges, so every fiber has two matches."
-  :knockout  => "Without B, a fiber knows how far to go, but not to which side."
+pub table explanation(experiment: Experiment, room: Room) -> Str {
+  :untouched | _ => "Two chemicals, A and B, rise across the sheet. Each fiber seeks the mix of its own color."
+  :half      | 1 => "Half the fibers have lost their match. At Room 1, what's left is too small for a whole eye."
+  :half      | _ => "Half the fibers have lost their match. Crowding can squeeze the whole map onto what's left."
+  :scars     | _ => "Some fibers feel their way around a barrier. Others give up, and land in the wrong place."
+  :whirlpool | _ => "Both gradients have been stirred, and the fibers follow them faithfully."
+  :graft     | _ => "A disc of the sheet has been given a quarter turn, chemicals and all."
+  :mirror    | _ => "B rises from the middle toward both edges, so every fiber has two matches."
+  :knockout  | _ => "Without B, a fiber knows how far to go, but not to which side."
 }
 
 pub fn Experiment.prepare(self) -> Tissue {

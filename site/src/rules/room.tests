@@ -1,5 +1,6 @@
 import ./anatomy
 import ./census { Census }
+import ./experiments { Experiment }
 import ./eye { Eye }
 import ./growth { Growth }
 import ./lab { Lab }
@@ -117,6 +118,25 @@ test "a growth that Undo brings back keeps its connections, and goes on at the r
   bench.advance(1, true, later)
   undisturbed.advance(1, true, later)
   expect bench.growth == undisturbed.growth and nerve(bench).room == later
+}
+
+// At Room 1 even an untouched map spreads, so a fiber may be a fifth of the map's radius astray.
+test "the other experiments do what their captions say at Rooms 1 and 3, within a minute" {
+  set_time_limit(120s)
+  experiment = each(Experiment.all.filter(experiment => experiment != :half))
+  var bench = Lab()
+  grow_out(edit bench, [:run(experiment)], room: each(1, 3))
+  misses = nerve(bench).fibers
+    .filter(fiber => fiber.stage is :landed(_))
+    .map(fiber => bench.tissue.chemicals_at(fiber.tip.position()) - fiber.address())
+  astray = misses.count(miss => miss.length() > 0.2)
+  expect misses.size > 4600 and nerve(bench).time < 60
+  match experiment {
+    :knockout => expect misses.count(miss => miss.x.abs() > 0.2) < 10 and astray > 3500
+    :scars => expect 250 < astray < 500
+    :graft | :mirror => expect astray < 450
+    else => expect astray < 100
+  }
 }
 
 // Steep gradients draw the fibers together, so that a few of them are crowded.
