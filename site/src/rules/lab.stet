@@ -293,6 +293,18 @@ pub fn Lab.advance(edit self, seconds: F32, minds_crowds: Bool, room: Room) {
   claim @keeps_wiring_of(old self)
   claim identical(self, Lab { ..old self, growth: @growth, progress: @progress, time: @time })
 
+  // Whatever the room was before, no place takes a fiber that brings it over this one, and no fiber
+  // that has landed or withered stirs again.
+  claim if old @growth is some(before) and @growth is some(after) {
+    every place, load in after.wiring.loads { load == before.wiring.loads[place] or load <= room }
+  }
+
+  claim if old @growth is some(before) and @growth is some(after) {
+    every id, fiber in before.fibers {
+      if fiber.stage is :landed(_) | :withered { identical(after.fibers[id], fiber) }
+    }
+  }
+
   // The tips get the student's switch and room as they are, so those can't bring news from afar.
   claim before Growth.step(nerve, switch) { switch == minds_crowds and nerve.room == room }
 
