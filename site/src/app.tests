@@ -1025,7 +1025,7 @@ test "a finished map keeps its counts and its order at any other Room, and still
   tab = open_paused()
   for control in ["Room 1", "Half removed"] { choose(tab, control) }
   census = finish_growth(tab)
-  expect 2100 <= census.withered <= 2200 and caption_of(tab).ends_with("too small for a whole eye.")
+  expect 2100 <= census.withered <= 2200 and caption_of(tab).contains("has too few places")
 
   order = in_order(tab)
   choose(tab, "Room 3")

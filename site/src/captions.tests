@@ -1,7 +1,7 @@
 test caption {
   :whole, :half, :wired, true, 2       => "Half the fibers have lost their match. Crowding can squeeze the whole map onto what's left."
   :whole, :half, :wired, true, 3       => "Half the fibers have lost their match. Crowding can squeeze the whole map onto what's left."
-  :whole, :half, :wired, true, 1       => "Half the fibers have lost their match. At Room 1, what's left is too small for a whole eye."
+  :whole, :half, :wired, true, 1       => "Half the fibers have lost their match. At Room 1, what's left has too few places for them all."
   :whole, none, :preparing, true, 2    => "Prepare the sheet as you like, and then press Grow."
   :turned, :untouched, :wired, true, 2 => "The eye has been given a half turn, but its fibers still seek their old places."
   :half, :half, :growing, true, 2      => "The far half of the eye is dead. The far half of the sheet has been removed."

@@ -20,7 +20,7 @@ pub table Experiment | label: Str     | summary: Str {
 
 pub table explanation(experiment: Experiment, room: Room) -> Str {
   :untouched | _ => "Two chemicals, A and B, rise across the sheet. Each fiber seeks the mix of its own color."
-  :half      | 1 => "Half the fibers have lost their match. At Room 1, what's left is too small for a whole eye."
+  :half      | 1 => "Half the fibers have lost their match. At Room 1, what's left has too few places for them all."
   :half      | _ => "Half the fibers have lost their match. Crowding can squeeze the whole map onto what's left."
   :scars     | _ => "Some fibers feel their way around a barrier. Others give up, and land in the wrong place."
   :whirlpool | _ => "Both gradients have been stirred, and the fibers follow them faithfully."
