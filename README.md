@@ -1,18 +1,23 @@
 # Nerves Find Their Places
 
-Five thousand nerve fibers grow from an eye to a sheet of brain. Each carries a chemical address from its spot in the eye, shown as its color, and follows two gradients in search of the same mix. What the eye sees appears on the sheet as they connect, first as a blur and then sharply, through whatever wiring resulted. That takes about forty seconds.
+Five thousand nerve fibers grow from an eye to a sheet of brain. Each carries a chemical address from its spot in the eye, shown as its color, and follows two gradients in search of the same mix. What the eye sees appears on the sheet as they connect, first as a blur and then sharply, through whatever wiring resulted. That takes about forty seconds, and up to a minute where it's crowded.
 
     stet run    # serves it at http://127.0.0.1:8080, for a browser that has WebGPU
 
 - **Draw on the eye,** or show it a fish, a cat, a grid or a spiral.
 - **Point** at the eye or the sheet to trace the fibers there from end to end. On a touch screen, tap the sheet.
 - **Paint the sheet:** build barriers, smear the gradients, cut pieces away, or heal it. Any change clears the fibers, and **Grow** starts a new nerve.
-- **Try an experiment,** and paint over it if you like. With half the sheet removed, crowding alone squeezes nearly the whole picture onto the rest. Turn off **Avoid crowds** and regrow, and only half of it arrives.
+- **Try an experiment,** and paint over it if you like. With half the sheet removed, at Room 2 or 3, crowding alone squeezes nearly the whole picture onto the rest. Turn off **Avoid crowds** and regrow, and only half of it arrives.
+- **Set the Room,** even in mid-growth, to see how much of that squeeze is due to scarcity.
 - **Operate on the eye:** choose a ready-made one, or kill its cells, revive them and turn it by hand.
 - **Undo** a slip, and the wiring, the eye, the sheet or the doodle comes back.
 - **With a keyboard,** Tab to the picture. The arrows move the brush, Shift makes them faster, and holding Space paints.
 
 It's a toy, loosely based on the map from the retina to the tectum in fish and frogs. The real map is inverted, and this one is kept upright so that the two pictures are easy to compare.
+
+## An open question
+
+**What should lowering Room do to a place that already holds more?** Giving it the new Room would put it over its capacity, or else break a connection, and the rules below forbid both. So for now it keeps its fibers and takes no more. The other ways to keep those rules are to refuse the lower number, or to hold it back until Regrow, and then a student couldn't try it in mid-growth.
 
 ## Room
 
@@ -20,8 +25,6 @@ It's a toy, loosely based on the map from the retina to the tectum in fish and f
 
 - **Tips that are still searching feel a change at once,** or when a pause ends. So do those of a growth that Undo brings back. A fiber that has landed stays where it is, and one that has withered stays withered.
 - **Lowering it evicts nobody.** A place that already holds more than the new Room keeps those fibers, and is simply full: its capacity comes down only as far as what it holds. Every other place takes the new Room, and so does every place after Regrow.
-
-**An open question for the owner:** is that the right answer to lowering Room? Giving such a place the new Room would put it over its capacity, or else break a connection, and the rules below forbid both. The other ways to keep them are to refuse the lower number, or to hold it back until Regrow, and then a student couldn't try it in mid-growth.
 
 ## The eye
 
@@ -56,33 +59,36 @@ They're grouped by eye, sheet and growth. A window that's at least 1,080 wide an
 
 - **A cut takes away landing places, but only a barrier blocks the way.** The gradients carry on across any cut that lies between two parts of the sheet, however wide it is. So a fiber can cross to its match, whether or not it has touched the sheet already. Nothing lands in a cut, and no fiber strays into a missing half.
 - **Fibers whose match was cut away compete for what's left.** A tip that gets nowhere for a second in a cut, or on a crumb that's far from its match, gives up. It follows a scent to the nearest main piece, and stays on that one. A crumb is a piece under a quarter of the size of the largest that no barrier shuts it off from.
-- **A fiber may wither while there's room elsewhere,** if its chemicals hold it against a full edge. That's the competition. About 150 do on half a sheet, with room for 850 left.
+- **A fiber may wither while there's room elsewhere,** if its chemicals hold it against a full edge. That's the competition. At Room 2, about 150 do on half a sheet, with room for 850 left. At Room 1 that sheet fills up, and about 2,150 do.
 
 ## The rules
 
-These are **proved**, however the tissue has been painted and the eye operated on. "Near" means the three rows and columns of cells around a spot.
+These are **proved**, however the tissue has been painted, the eye operated on and the Room set. "Near" means the three rows and columns of cells around a spot.
 
 - **Each fiber connects at most once.** It has a connection just when it has landed, in the cell where its tip is. It lands only when it's ready, and then only a full cell turns it away. It withers only of old age.
-- **A connection is never moved or broken** by time, a slide or a doodle. Grow, the experiments and the ready-made eyes start a new nerve with no connections, if any cell is alive. Turn clears the old one, and a stroke does just if it changes a cell or is found to change the tissue. None of those touches the slide or the doodle.
+- **A connection is never moved or broken** by time, a change of Room, a slide or a doodle, and none of those revives a withered fiber. Grow, the experiments and the ready-made eyes start a new nerve with no connections, if any cell is alive. Turn clears the old one, and a stroke does just if it changes a cell or is found to change the tissue. None of those touches the slide or the doodle.
 - **One Undo brings back exactly what was there,** however much time has passed. After Grow, an experiment, a ready-made eye, Turn, or a drag from its first stroke that changes the sheet or a cell, that's the cells, the sheet, the chosen eye and experiment, and the fibers, and what the eye is shown stays. After a slide or a doodle, it's what the eye was shown, and no connection is lost. However many steps are taken back, the fibers are from the very eye, and on the very sheet, that they grew with.
 - **Each fiber keeps the address** of the cell in the eye whose light it carries. That's the slide's light at the spot where the cell now lies, or the doodle's if that's brighter. Which ink lies at that spot is only tested.
 - **A dead cell sends no fiber,** and every living one does. A dead cell has no connection and takes in no light, and light on dead cells alone would leave every arbor dark.
 - **Each operation does just what's said above** to each cell's spot, address and life, and leaves the sheet alone. The sheet's experiments and tools leave the eye alone.
-- **No landing place exceeds its capacity.** Each cell of the sheet takes two fibers. A cell that's cut away or under a barrier takes none.
-- **A tip steers only by what's near it.** If two worlds have the same tissue and crowding near a tip, a step moves it the same way in both. What it senses, how it moves and when it's ready all ignore which cell it's in, and the Avoid crowds switch reaches it unchanged. In a step, it moves no farther than the next cell, and never into a barrier's.
-- **Crowding seeps one cell in a step.** Until the growth is over, a cell's crowding comes only from the fibers that are in it, and from the crowding that was near it a step ago. So a distant crush is felt only once it has spread.
+- **No landing place exceeds its capacity.** A cell of the sheet takes as many fibers as Room says, or is full if it already held more when Room was lowered. No cell takes a fiber that would bring it over the Room that's chosen, and none ever holds more than three. A cell that's cut away or under a barrier takes none.
+- **A change of Room** is felt in the tips' very next step, and alters nothing in the eye, the sheet, the slide, the doodle or the steps to undo.
+- **A tip steers only by what's near it.** If two worlds have the same tissue and crowding near a tip, a step moves it the same way in both. What it senses, how it moves and when it's ready all ignore which cell it's in, and the Avoid crowds switch and Room reach the growth unchanged. In a step, it moves no farther than the next cell, and never into a barrier's.
+- **Crowding seeps one cell in a step.** Until the growth is over, a cell's crowding comes only from Room, from the fibers that are in it, and from the crowding that was near it a step ago. So a distant crush is felt only once it has spread.
 - **The picture is carried by real connections.** It's made of one arbor for each connection, right or wrong, and no others. An arbor sits on its landing place, and has the mean light of the fibers that are connected there, dark ones included. Light that falls only on unconnected fibers leaves every arbor dark. Of the fibers that aren't growing, only one that's connected and lit can show an impulse.
 - **The counts** of growing, landed and withered fibers are worked out correctly, and so is In order from a list of pairs. Finding the pairs, and keeping the figure up to date, are only tested.
 
 The proofs **stop** here:
 
-- They begin at a request, such as "show the cat". That a button or a drag makes the right one, with the right way up for Turn, is only tested, and so is keeping the world when the window is resized or the GPU is lost.
+- They begin at a request, such as "show the cat", or at a setting. That a button or a drag makes the right one, with the right way up for Turn, is only tested, and so is keeping the world when the window is resized or the GPU is lost.
 - They end at the lists of arbors and impulses. Handing those to the GPU and turning them into pixels is only tested.
 - They say what steering and crowding can depend on, and not that the formulas make a good map, or that the page takes any steps at all. Besides A and B, the tissue has a scent, which marks the nerve's route and leads out of a cut, and marks on the cuts that can be crossed and on the main pieces. A tip senses those only near it, but they're laid down beforehand from the shape of the whole sheet, and that's only tested.
 - Those about the page's controls and its scene rest on Stet's experimental model of pages and GPUs.
 
-These are **only tested:**
+These are **only tested,** at Room 2 unless they say otherwise:
 
+- At Room 1 the map spreads, so about 3,300 are in place on an untouched sheet, and a doubled eye loses about 400. At Room 3 half a sheet has about 1,500 in place, where Room 2 has about 250. Raising Room in mid-growth saves nearly all of the tips that are jostling. At Rooms 1 and 3 each experiment still does what its caption says, to within a fifth of the map's radius, and Half removed has its own caption at Room 1. These are tried with 5,000 fibers and one seed.
+- That only its own buttons change Room, that it ends no pause, and that the picture at 390 by 800, 800 by 390 and 1,100 by 700 is as large as it was without it.
 - On an untouched sheet every fiber lands, and over 99% land within three cells of their proper spots.
 - Each experiment does what its caption says. Half a sheet gets a squeezed map, and without Avoid crowds about 2,200 of the 5,000 fibers wither there. Most fibers get around a scar's wall, and over a tenth land in front of it. Without B, they go the right distance and pick a side by chance. They follow a whirlpool, a turned graft and a mirrored gradient. Most of these maps are tried with one seed, and all but the untouched and the half sheet with 1,000 fibers.
 - Half an eye fills its own half of the sheet, or the wrong half if that's all there is. A turned eye's picture is upside down, a doubled eye's is folded, and a lesion leaves a hole. Each fiber sets out from where its cell lies, and is traced there. In order ends at 99% or more on an untouched sheet, about 97% on half of one, 93% on Whirlpool and 18% on No B. These are tried with 5,000 cells and one seed.
