@@ -968,7 +968,7 @@ test "every caption fits, and the names on the picture are clear of it" {
 }
 
 fn chosen_room(tab: BrowserTab) -> List<Text> {
-  reveal_control(tab, "Room 1")
+  reveal_control(tab, "Avoid crowds")
   tab.texts(css(".rooms [aria-pressed=true]"))
 }
 
