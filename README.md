@@ -63,27 +63,30 @@ They're grouped by eye, sheet and growth. A window that's at least 1,080 wide an
 
 ## The rules
 
-These are **proved**, however the tissue has been painted, the eye operated on and the Room set. "Near" means the three rows and columns of cells around a spot.
+These are **proved**, however the sheet has been painted, the eye operated on and the Room set. The world is a grid of small hexagons, and each one on the sheet is a landing place. "Near" means the three rows and columns of hexagons around a spot, and a "tick" is a thirtieth of a second of growth.
 
-- **Each fiber connects at most once.** It has a connection just when it has landed, in the cell where its tip is. It lands only when it's ready, and then only a full cell turns it away. It withers only of old age.
-- **A connection is never moved or broken** by time, a change of Room, a slide or a doodle, and none of those revives a withered fiber. Grow, the experiments and the ready-made eyes start a new nerve with no connections, if any cell is alive. Turn clears the old one, and a stroke does just if it changes a cell or is found to change the tissue. None of those touches the slide or the doodle.
-- **One Undo brings back exactly what was there,** however much time has passed. After Grow, an experiment, a ready-made eye, Turn, or a drag from its first stroke that changes the sheet or a cell, that's the cells, the sheet, the chosen eye and experiment, and the fibers, and what the eye is shown stays. After a slide or a doodle, it's what the eye was shown, and no connection is lost. However many steps are taken back, the fibers are from the very eye, and on the very sheet, that they grew with.
-- **Each fiber keeps the address** of the cell in the eye whose light it carries. That's the slide's light at the spot where the cell now lies, or the doodle's if that's brighter. Which ink lies at that spot is only tested.
-- **A dead cell sends no fiber,** and every living one does. A dead cell has no connection and takes in no light, and light on dead cells alone would leave every arbor dark.
-- **Each operation does just what's said above** to each cell's spot, address and life, and leaves the sheet alone. The sheet's experiments and tools leave the eye alone.
-- **No landing place exceeds its capacity.** A cell of the sheet takes as many fibers as Room says, or is full if it already held more when Room was lowered. No cell takes a fiber that would bring it over the Room that's chosen, and none ever holds more than three. A cell that's cut away or under a barrier takes none.
-- **A change of Room** is felt in the tips' very next step, and alters nothing in the eye, the sheet, the slide, the doodle or the steps to undo.
-- **A tip steers only by what's near it.** If two worlds have the same tissue and crowding near a tip, a step moves it the same way in both. What it senses, how it moves and when it's ready all ignore which cell it's in, and the Avoid crowds switch and Room reach the growth unchanged. In a step, it moves no farther than the next cell, and never into a barrier's.
-- **Crowding seeps one cell in a step.** Until the growth is over, a cell's crowding comes only from Room, from the fibers that are in it, and from the crowding that was near it a step ago. So a distant crush is felt only once it has spread.
-- **The picture is carried by real connections.** It's made of one arbor for each connection, right or wrong, and no others. An arbor sits on its landing place, and has the mean light of the fibers that are connected there, dark ones included. Light that falls only on unconnected fibers leaves every arbor dark. Of the fibers that aren't growing, only one that's connected and lit can show an impulse.
-- **The counts** of growing, landed and withered fibers are worked out correctly, and so is In order from a list of pairs. Finding the pairs, and keeping the figure up to date, are only tested.
+- **Each fiber connects at most once,** at the place where its tip lands. It lands only when it has searched for long enough, and then only a lack of room turns it away. It withers only of old age.
+- **No place takes a fiber beyond the chosen Room,** and none refuses one while it's under that. A cut or a barrier takes none. A place that filled at a higher Room keeps its fibers, so it can hold more than Room now shows, but never more than three.
+- **A change of Room** reaches the tips in the next tick. It alters nothing in the eye, the sheet, the slide, the doodle or the steps to undo.
+- **Time, Room, a slide and a doodle never move or break a connection,** or revive a withered fiber.
+- **Changing the eye or the sheet clears the fibers,** and keeps the slide and the doodle. So do Grow, the experiments and the ready-made eyes, which then start a new nerve if any cell is alive. A stroke on the eye that kills or revives no cell keeps the fibers. That an idle stroke on the sheet keeps them is only tested.
+- **One Undo brings back exactly what the latest step replaced,** however much time has passed. After a slide or a doodle, that's what the eye was shown, and no connection is lost. After any other step, it's the eye, the sheet, the chosen eye and experiment, and the fibers. However many steps are taken back, the fibers come with the eye and the sheet that they grew with.
+- **Each fiber keeps its cell's address, and carries its cell's light.** The cell sees the slide at the spot where it now lies, or the doodle if that's brighter. Finding the doodle's ink at that spot is only tested.
+- **Every living cell has a fiber, and no dead cell does.** A dead cell takes in no light, and adds none to the picture.
+- **The ready-made eyes, Turn, Lesion and Revive** do to each cell just what "The eye" says, and leave the sheet alone. Measuring how far a cell is from a stroke is only tested. The sheet's experiments and tools leave the eye alone.
+- **A tip steers only by what's near it.** If two worlds have the same tissue and crowding near a tip, it moves the same way in both, and it can't tell where it is. It gets Avoid crowds and Room just as they're set. In a tick it moves no farther than the next hexagon, and never into a barrier. But the tissue that's near it can reflect a distant cut, as the first gap below says.
+- **Crowding spreads by one hexagon in a tick.** While fibers are growing, a place's crowding comes only from Room, the fibers that are there, and the crowding that was near it a tick ago.
+- **The picture is carried by real connections.** It's made of one patch of light, or arbor, for each connection, right or wrong, and no others. An arbor sits on its landing place, and has the mean light of all the fibers connected there, dark ones included. Light that falls only on unconnected fibers leaves every arbor dark.
+- **Each moving speck has the color of a real fiber:** one that's growing, or for an impulse, one that's connected and lit.
+- **The numbers of growing, landed and withered fibers** are counted correctly, and In order is the right percentage of the pairs that it's given. Splitting the landed into In place and Elsewhere, and finding the pairs, are only tested.
 
-The proofs **stop** here:
+The proofs leave these **gaps:**
 
-- They begin at a request, such as "show the cat", or at a setting. That a button or a drag makes the right one, with the right way up for Turn, is only tested, and so is keeping the world when the window is resized or the GPU is lost.
-- They end at the lists of arbors and impulses. Handing those to the GPU and turning them into pixels is only tested.
-- They say what steering and crowding can depend on, and not that the formulas make a good map, or that the page takes any steps at all. Besides A and B, the tissue has a scent, which marks the nerve's route and leads out of a cut, and marks on the cuts that can be crossed and on the main pieces. A tip senses those only near it, but they're laid down beforehand from the shape of the whole sheet, and that's only tested.
-- Those about the page's controls and its scene rest on Stet's experimental model of pages and GPUs.
+- **The tissue holds more than A and B.** It has a scent, which marks the nerve's route and leads out of a cut. It also has marks on the main pieces, and on the cuts that can be crossed. A tip senses these only nearby, but they're laid down beforehand from the shape of the whole sheet, so a distant cut can change where it goes. Laying them down is only tested.
+- **They don't say that the map is a good one,** or that the page lets the fibers grow at all. They only limit what steering and crowding can depend on.
+- **They begin at a request,** such as "turn the eye", or at a setting. It's only tested that a button or a drag makes the right one, with the right way up for Turn, and that the page passes it on. So is keeping the world when the window is resized or the GPU is lost.
+- **They end before the screen.** Drawing the arbors and the specks, and showing up-to-date counts, are only tested.
+- **Those about the page's controls and its scene** rest on Stet's experimental model of pages and GPUs.
 
 These are **only tested,** at Room 2 unless they say otherwise:
 
