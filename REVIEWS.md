@@ -35,3 +35,36 @@ README.md names each of these gaps, so none is counted as a bug.
 - **Random sheets:** On 500 of up to 41 cuts and heals, each of 200 fibers reached the sheet. There and on 1,500 simpler ones, only an odd fiber missed a match that was left, as a few do on an untouched sheet.
 - **The page:** Ctrl+Z after a click on the title and after a resize, a drag that ends off the canvas, two fingers, a canceled touch, Undo of a finished map, 150 random steps, and windows from 100 by 100 to 5,120 by 1,440. In 33 more windows from 320 to 1,920 wide, nothing overlapped or scrolled.
 - **Not tried:** A real GPU, a real phone, or the frame rate.
+
+## 2027-01-08, at e14633a
+
+A second look at the same code, where the review above didn't go. Its two bugs are still open. Points are in the world's cells, unless they're called pixels. Both new bugs were seen on the page.
+
+### Bugs
+
+**1. A wall that Heal has wiped out can still stop fibers, with nothing there to see.**
+
+- **Input:** On a fresh page of 1,100 by 700, drag Barrier from (73, 1) to (73, 89), across the nerve. Drag Heal from (79.3, 1) to (79.3, 89), in eight movements. The whole wall passes inside the ring, and vanishes. Press Grow.
+- **Right answer:** The nerve runs straight, and none wither, as on an untouched sheet. Heal promises to "put the tissue back as it was", the world looks untouched, and README.md says that "only a barrier blocks the way". If some of the wall is meant to be left, it has to show.
+- **What it did:** 218 withered. A thick band of fibers turned aside in empty space, and ran along the wall's old line to the top of the world. The student sees nothing to explain it, or to heal.
+- **Also on the sheet:** With the wall at x = 110 and Heal at 116.3, only a faint shadow is left. Yet 692 landed elsewhere, where about 15 should, In order was 84%, and a seam ran through the fish's tail.
+- **How far it goes, on the Lab:** It starts when Heal's center passes about 5 cells from the wall, on either side. At 6.5, with no cell of barrier left, 295 wither at the first wall, and 1,161 land elsewhere at the second. A slow drag, of one cell a movement, makes those 118 and 419. Within 3 cells, the wall is really gone.
+
+**2. In a window where the picture's area is square, the brush lands far from the pointer.**
+
+- **Input:** Open the page at 600 by 787. The eye is drawn on the left, and the brain on the right. Drag across the eye with Pen, from the canvas's pixel (70, 300) to (140, 300). Then drag down the brain with Barrier, from (450, 240) to (450, 360).
+- **Right answer:** A line on the eye, which keeps the fibers, and then a wall down the brain. That's what 600 by 786 gives. README.md says that a drag that begins on the eye "never alters the sheet".
+- **What it did:** The first drag drew no doodle. It painted a speck of barrier far above the nerve, and cleared the fibers. The second painted a level wall in the dark, below the brain and to its left. Undo brings the fibers back, but the brush is no use until the window changes size.
+- **How far it goes:** A finger's doodle cleared the fibers in the same way at 360 by 581 and 375 by 596 with a pixel ratio of 2, and at 390 by 611 with 3. So it's rare, at one height for each of those widths, but a phone can't be resized out of it. The heights are with the test browser's fonts. Six nearly square canvases from 800 to 1,100 wide were fine.
+
+### For the owner to decide
+
+- **A finger can't open any tooltip.** Neither a tap nor a long press on Room shows one, and nor does a tap on In order. So on a phone, nothing says what those two mean.
+- **Undo can hold about three times the memory that README.md gives.** An ordinary nerve took 28 MB, against its "about 25". After a Barrier from (60, 30) to (130, 89), which crowds the fibers into a corner, one took about 85 MB. Ten of those were kept and undone without a fault here, but they might be too much for a phone.
+- **A click of Pen on the iris blanks the slide, and draws nothing.** Try (30, 17.7). Undo brings the fish back.
+
+### What else was tried, and held
+
+- **5,000 fibers, on the Lab:** 25 seeds on an untouched sheet, where none withered and at least 4,980 were in place. 24 walls across or along the nerve, or close to the eye. Each experiment healed all over, which gave the untouched map back. A wall healed by clicks along it. Sixteen smears with and without a cut through them, one smear at six speeds, and heavy scrubbing. A sheet cut away altogether, and then one island. Each ready-made eye with a lesion, through four Turns, lying and upright. All ended without a panic.
+- **The page:** Pixel ratios from 1 to 3, a canvas of over four million pixels, an experiment and Undo while the GPU is missing, Ctrl+Shift+Z, which undoes nothing, and eleven full growths followed by ten Undos.
+- **Not tried:** A real GPU, a real phone, or the frame rate.
