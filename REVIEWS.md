@@ -38,11 +38,19 @@ README.md names each of these gaps, so none is counted as a bug.
 
 ## 2027-01-08, at e14633a
 
-A second look at the same code, where the review above didn't go. Its two bugs are still open. Points are in the world's cells, unless they're called pixels. Both new bugs were seen on the page.
+A second look at the same code, where the review above didn't go. Its two bugs are still open. Points are in the world's cells, unless they're called pixels. All three new bugs were seen on the page.
 
 ### Bugs
 
-**1. A wall that Heal has wiped out can still stop fibers, with nothing there to see.**
+**1. On a touch screen, the lower row of controls spills under Regrow and Undo, or off the window.**
+
+- **Input:** Open the page at 390 by 800 on a touch screen, which in a test is `add_touch_screen()` before `visit`. Tap the Sheet tab. Tap Cut, 10 pixels below its center, which is still 12 inside the button.
+- **Right answer:** Cut is chosen, and the fibers stay. README.md says that each control is two taps away "with no scrolling", and that no words overlap. The ticket names this window and 800 by 390, where nothing may be cut off.
+- **What it did:** It pressed Regrow, which threw the growth away. The same tap on Heal pressed Undo, which has no redo. Whirlpool, Graft, Mirrored B, No B, Cut and Heal hang out of their trays, with their labels on the trays' edge, and the bottom third of each overlaps a tab, Regrow or Undo. The Eye group overlaps them too. It's the same at 320, 360 and 430 wide.
+- **Held sideways:** At 800 by 390, the six buttons in the lower row of Eye, and the six of Sheet, run 16 pixels off the window. Their labels touch its edge, and the page scrolls. They run off at 667 by 375 and on a tablet of 820 by 1,100 too. At 800 by 390 the canvas is 217 high, which is under the nine tenths of 250 that README.md gives.
+- **To compare:** The Growth group fits, and so does everything at 1,100 by 700. None of the project's tests adds a touch screen, so its "phone" tests have a mouse's layout.
+
+**2. A wall that Heal has wiped out can still stop fibers, with nothing there to see.**
 
 - **Input:** On a fresh page of 1,100 by 700, drag Barrier from (73, 1) to (73, 89), across the nerve. Drag Heal from (79.3, 1) to (79.3, 89), in eight movements. The whole wall passes inside the ring, and vanishes. Press Grow.
 - **Right answer:** The nerve runs straight, and none wither, as on an untouched sheet. Heal promises to "put the tissue back as it was", the world looks untouched, and README.md says that "only a barrier blocks the way". If some of the wall is meant to be left, it has to show.
@@ -50,12 +58,12 @@ A second look at the same code, where the review above didn't go. Its two bugs a
 - **Also on the sheet:** With the wall at x = 110 and Heal at 116.3, only a faint shadow is left. Yet 692 landed elsewhere, where about 15 should, In order was 84%, and a seam ran through the fish's tail.
 - **How far it goes, on the Lab:** It starts when Heal's center passes about 5 cells from the wall, on either side. At 6.5, with no cell of barrier left, 295 wither at the first wall, and 1,161 land elsewhere at the second. A slow drag, of one cell a movement, makes those 118 and 419. Within 3 cells, the wall is really gone.
 
-**2. In a window where the picture's area is square, the brush lands far from the pointer.**
+**3. In a window where the picture's area is square, the brush lands far from the pointer.**
 
 - **Input:** Open the page at 600 by 787. The eye is drawn on the left, and the brain on the right. Drag across the eye with Pen, from the canvas's pixel (70, 300) to (140, 300). Then drag down the brain with Barrier, from (450, 240) to (450, 360).
 - **Right answer:** A line on the eye, which keeps the fibers, and then a wall down the brain. That's what 600 by 786 gives. README.md says that a drag that begins on the eye "never alters the sheet".
 - **What it did:** The first drag drew no doodle. It painted a speck of barrier far above the nerve, and cleared the fibers. The second painted a level wall in the dark, below the brain and to its left. Undo brings the fibers back, but the brush is no use until the window changes size.
-- **How far it goes:** A finger's doodle cleared the fibers in the same way at 360 by 581 and 375 by 596 with a pixel ratio of 2, and at 390 by 611 with 3. So it's rare, at one height for each of those widths, but a phone can't be resized out of it. The heights are with the test browser's fonts. Six nearly square canvases from 800 to 1,100 wide were fine.
+- **How far it goes:** A doodle cleared the fibers in the same way at 360 by 581 and 375 by 596 with a pixel ratio of 2, and at 390 by 611 with 1 or 3. It's rare, since a pixel more or less of height cures it. These heights are with the test browser's fonts and a mouse's layout, and a touch screen's wasn't tried. Six nearly square canvases from 800 to 1,100 wide were fine.
 
 ### For the owner to decide
 
