@@ -11,9 +11,10 @@ import ./rules/tools { EyeTool, Tool }
 // The GPU is drawn in software here, so each test that opens it asks for more time.
 with test_tabs
 
-fn open_world(width: Int = 800, height: Int = 600) -> BrowserTab {
+fn open_world(width: Int = 800, height: Int = 600, is_touch: Bool = false) -> BrowserTab {
   tab = open_blank_tab()
   tab.add_gpu()
+  if is_touch { tab.add_touch_screen() }
   tab.resize(width, height)
   tab.set_frame_rate(10)
   tab.visit("/")
@@ -1087,5 +1088,28 @@ test "Room is chosen by keyboard alone, takes nothing from the picture, and outl
     tab.resize(across, down)
     expect chosen_room(tab) == ["3"]
     expect_tidy(tab, across, down)
+  }
+}
+
+fn tap_inside_bottom_edge(tab: BrowserTab, control: Str) {
+  box = tab.bounding_box(control)
+  tab.finger_down(css("html"), box.x + box.width / 2, box.y + box.height - 3)
+  tab.finger_up()
+  wait(200ms)
+}
+
+test "on a touch screen, a tap low on Cut or Heal chooses it, and keeps the fibers" {
+  set_time_limit(10m)
+  tab = open_world(390, 800, is_touch: true)
+  tab.set_gpu_drawing(false)
+  tab.click("Regrow")
+  wait(1s)
+  choose(tab, "Pause")
+  paused = counts(tab)
+  expect paused.growing > 0
+  for tool in ["Cut", "Heal"] {
+    reveal_control(tab, tool)
+    tap_inside_bottom_edge(tab, tool)
+    expect is_chosen(tab, tool) and counts(tab) == paused
   }
 }
