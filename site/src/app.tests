@@ -1,5 +1,5 @@
 import shading { Vec2, sin, vec2 }
-import test_tabs { BrowserTab, TestColor, css, open_blank_tab, open_tab, role, wait }
+import test_tabs { BoundingBox, BrowserTab, TestColor, css, open_blank_tab, open_tab, role, wait }
 import ./draw/viewport { Viewport }
 import ./rules/anatomy
 import ./rules/census { Census }
@@ -19,6 +19,14 @@ fn open_world(width: Int = 800, height: Int = 600, is_touch: Bool = false) -> Br
   tab.set_frame_rate(10)
   tab.visit("/")
   wait(300ms)
+  tab
+}
+
+// With no GPU, the page has all of its words and controls, but no picture.
+fn open_page(is_touch: Bool) -> BrowserTab {
+  tab = open_blank_tab()
+  if is_touch { tab.add_touch_screen() }
+  tab.visit("/")
   tab
 }
 
@@ -333,7 +341,15 @@ test "on a phone the eye is above the brain, and the fish is still the right way
   expect brightness(tab, anatomy.in_eye(vec2(0.62, 0.15))) < 100
 }
 
-// Nothing scrolls, and all of the words are in the window, whole and clear of each other.
+fn is_inside(box: BoundingBox, frame: BoundingBox) -> Bool {
+  frame.x <= box.x
+    and box.x + box.width <= frame.x + frame.width
+    and frame.y <= box.y
+    and box.y + box.height <= frame.y + frame.height
+}
+
+// Nothing scrolls, and all of the words are in the window, whole and clear of each other. Each
+// control is inside its tray.
 fn expect_tidy(tab: BrowserTab, width: Int, height: Int) {
   expect tab.bounding_box(css("main")).height == F64(height)
   expect not tab.overflows_horizontally(css("html"))
@@ -345,11 +361,17 @@ fn expect_tidy(tab: BrowserTab, width: Int, height: Int) {
     expect box.y >= 0 and box.y + box.height <= F64(height)
     for other in words[..k] { expect not box.overlaps(other) }
   }
+
+  trays = tab.bounding_boxes(css(".choices"))
+  for control in tab.bounding_boxes(css(".choices > *")) {
+    expect trays.any(tray => is_inside(control, tray))
+  }
 }
 
 // Each has the height that its canvas had before the controls were grouped.
 const windows: List<(Int, Int, F32)> = [
   (320, 568, 375),
+  (320, 700, 507),
   (390, 800, 607),
   (480, 320, 127),
   (568, 320, 127),
@@ -357,6 +379,7 @@ const windows: List<(Int, Int, F32)> = [
   (700, 800, 607),
   (701, 800, 596),
   (800, 390, 250),
+  (820, 1100, 896),
   (1100, 700, 496),
   (1280, 600, 460),
   (1280, 800, 660),
@@ -364,7 +387,8 @@ const windows: List<(Int, Int, F32)> = [
 
 test "in any window, each control is whole and at most two taps away, and the picture keeps its size" {
   set_time_limit(10m)
-  tab = open_tab("/")
+  is_touch = each(false, true)
+  tab = open_page(is_touch)
   everything = Slide.all.map(slide => slide.label)
     + Operation.all.map(operation => operation.label)
     + EyeTool.all.map(tool => tool.label)
@@ -375,7 +399,7 @@ test "in any window, each control is whole and at most two taps away, and the pi
     tab.resize(width, height)
     canvas = tab.bounding_box(css("canvas"))
     scale = Viewport(F32(width), old_height).pixel / Viewport(F32(width), F32(canvas.height)).pixel
-    expect scale >= 0.9 and canvas.width == F64(width)
+    expect scale >= (if is_touch { 0.8 } else { 0.9 }) and canvas.width == F64(width)
 
     var reached = Set<Text>()
     for group in ["Eye", "Sheet", "Growth"] {
@@ -423,7 +447,7 @@ test "on a phone, the keyboard opens a group and works its controls" {
 
 test "on a phone, however it's held, Undo is in view beside Grow" {
   set_time_limit(10m)
-  tab = open_tab("/")
+  tab = open_page(each(false, true))
   for (short, long) in [(320, 568), (375, 667), (390, 844), (430, 932)] {
     for (width, height) in [(short, long), (long, short)] {
       tab.resize(width, height)
@@ -957,7 +981,7 @@ test "In order keeps up with the growth, and Undo brings it back with the lesion
 test "every caption fits, and the names on the picture are clear of it" {
   set_time_limit(20m)
   (width, height) = each((390, 800), (800, 390), (1100, 700), (320, 568))
-  tab = open_world(width, height)
+  tab = open_world(width, height, is_touch: each(false, true))
   tab.set_gpu_drawing(false)
   for control in Experiment.all.map(experiment => experiment.label)
       + ["Half removed", "Room 1"]
@@ -1112,4 +1136,25 @@ test "on a touch screen, a tap low on Cut or Heal chooses it, and keeps the fibe
     tap_inside_bottom_edge(tab, tool)
     expect is_chosen(tab, tool) and counts(tab) == paused
   }
+}
+
+// Whether a box on the page lies over any of the eye or the sheet.
+fn covers_tissue(tab: BrowserTab, box: BoundingBox) -> Bool {
+  canvas = tab.bounding_box(css("canvas"))
+  viewport = Viewport(F32(canvas.width), F32(canvas.height))
+  [box.x, box.x + box.width].any(x => [box.y, box.y + box.height].any(y => {
+    at = viewport.to_world(vec2(F32(x / canvas.width), F32((y - canvas.y) / canvas.height)))
+    anatomy.is_on_eye(at) or anatomy.depth_in_sheet(at) > 0
+  }))
+}
+
+test "on a touch screen the sheet is still large, and the nerve's name is clear of it" {
+  set_time_limit(10m)
+  (width, height, least) = each((390, 800, 235.0), (800, 390, 165.0))
+  tab = open_world(width, height, is_touch: true)
+
+  // The sheet is at least 77 cells across, whichever way it's measured.
+  (top, bottom) = (on_canvas(tab, vec2(128, 6.5)), on_canvas(tab, vec2(128, 83.5)))
+  expect max(bottom.0 - top.0, bottom.1 - top.1) >= least
+  expect not covers_tissue(tab, tab.bounding_box(css(".name", text: "Optic nerve")))
 }
