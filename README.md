@@ -43,7 +43,7 @@ Each cell lies at a spot in the eye, and has an address. Its fiber seeks that ad
 
 ## The controls
 
-They're grouped by eye, sheet and growth. A window that's at least 1,080 wide and over 500 high shows them all, and any other has a tab for each group. So each is at most two taps away, with no scrolling, and Grow and Undo are always in view. The caption explains an eye or an experiment in full, and sums them up if both the eye and the sheet have been changed.
+They're grouped by eye, sheet and growth. A window that's at least 1,080 wide and over 500 high shows them all, and any other has a tab for each group. So each is at most two taps away, with no scrolling, and Grow and Undo are always in view. On a touch screen the buttons are taller and the picture is a little smaller, unless the window is under 360 high. The caption explains an eye or an experiment in full, and sums them up if both the eye and the sheet have been changed.
 
 ## Undo
 
@@ -92,10 +92,11 @@ These are **only tested,** at Room 2 unless they say otherwise:
 
 - At Room 1 the map spreads, so about 3,300 are in place on an untouched sheet, and a doubled eye loses about 400. At Room 3 half a sheet has about 1,500 in place, where Room 2 has about 250. Raising Room in mid-growth saves nearly all of the tips that are jostling. At Rooms 1 and 3 each experiment still does what its caption says, to within a fifth of the map's radius, and Half removed has its own caption at Room 1. These are tried with 5,000 fibers and one seed.
 - That only its own buttons change Room, that it ends no pause, and that the picture at 390 by 800, 800 by 390 and 1,100 by 700 is as large as it was without it.
+- Each experiment and each ready-made eye gives a known map at each Room, fiber for fiber, with one seed.
 - On an untouched sheet every fiber lands, and over 99% land within three cells of their proper spots.
 - Each experiment does what its caption says. Half a sheet gets a squeezed map, and without Avoid crowds about 2,200 of the 5,000 fibers wither there. Most fibers get around a scar's wall, and over a tenth land in front of it. Without B, they go the right distance and pick a side by chance. They follow a whirlpool, a turned graft and a mirrored gradient. Most of these maps are tried with one seed, and all but the untouched and the half sheet with 1,000 fibers.
 - Half an eye fills its own half of the sheet, or the wrong half if that's all there is. A turned eye's picture is upside down, a doubled eye's is folded, and a lesion leaves a hole. Each fiber sets out from where its cell lies, and is traced there. In order ends at 99% or more on an untouched sheet, about 97% on half of one, 93% on Whirlpool and 18% on No B. These are tried with 5,000 cells and one seed.
-- In eleven windows from 320 to 1,280 wide, no words overlap, nothing scrolls, and the picture has at least nine tenths of the size that it had before the controls were grouped. That's with the test browser's fonts.
+- In thirteen windows from 320 to 1,280 wide, with a mouse and on a touch screen, each control is inside its tray, no words overlap, and nothing scrolls. The picture has at least nine tenths of the size that it had before the controls were grouped, or four fifths on a touch screen. That's with the test browser's fonts.
 - Growth ends within a minute, no fiber is born in a barrier, and none gets through a wall.
 - However the sheet is cut and healed, every fiber reaches some of what's left, if no barrier is in the way. If the gradients are untouched and it isn't crowded, it lands on its match when that's left, a cell and a half or more from any edge.
 - With 5,000 fibers, at most 300 wither after one of four strokes of Cut, and at most 500 at a wide gap. A barrier in a cut stops them all, and an island in a missing half doesn't trap them.

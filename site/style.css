@@ -1,14 +1,22 @@
 @import "stet/look";
 @palette { color: #7fe0c3; gray: cool }
 
-:root { --font-size: 13px; --quiet: #98a0bd; --tray: #131728; }
+:root { --font-size: 13px; --quiet: #98a0bd; --tray: #131728; --control: 2rem; }
 html, body { height: 100%; }
 
-/* The background is the color of the dark around the world, so that the canvas has no edge. */
+/* The buttons and their trays all take their heights from --control. A finger gets taller ones,
+   unless the window is too short for them. */
+@media (pointer: coarse) and (min-height: 360px) {
+  :root { --control: 2.75rem; }
+}
+
+/* The background is the color of the dark around the world, so that the canvas has no edge. The look
+   would enlarge the text on a touch screen, where the caption wouldn't fit. */
 main {
   display: grid;
   grid-template: auto minmax(16rem, 1fr) auto / minmax(0, 1fr);
   min-height: 100%;
+  font-size: var(--font-size);
   color: #e8ebf7;
   background: #080a15;
 }
@@ -47,7 +55,7 @@ footer h2 { margin: 0 0 0.1rem 0.6rem; white-space: nowrap; }
 .choices { display: flex; align-items: center; gap: 2px; padding: 3px; border-radius: 0.7rem; background: var(--tray); }
 .choices > * { white-space: nowrap; }
 .choices label, .rooms span { padding: 0 0.5rem; color: #b9c0d8; }
-.choices button { padding-inline: 0.5rem; border: 0; box-shadow: none; font-weight: 400; }
+.choices button { min-height: var(--control); padding-inline: 0.5rem; border: 0; box-shadow: none; font-weight: 400; }
 .choices button:not(.primary) { color: #b9c0d8; background: none; }
 .choices button:not(.primary):enabled:hover { color: white; }
 .choices button:not(.primary)[aria-pressed="true"] { color: white; background: #303859; }
@@ -68,20 +76,20 @@ footer h2 { margin: 0 0 0.1rem 0.6rem; white-space: nowrap; }
    high as the others, so that the picture keeps still. */
 main > footer.tabbed { grid-template: "tabs group" "grow group" / 10.5rem minmax(0, 32rem); gap: 0.2rem 0.6rem; padding: 0 0.5rem 0.4rem; }
 .tabbed [role="tablist"] { grid-area: tabs; gap: 0; margin: 0; }
-.tabbed [role="tab"] { flex: auto; justify-content: center; padding-inline: 0; }
+.tabbed [role="tab"] { flex: auto; justify-content: center; min-height: calc(var(--control) + 6px); padding-inline: 0; }
 .tabbed .grow-and-undo { grid-area: grow; }
 .tabbed .group { grid-area: group; gap: 0.3rem; padding: 0; }
 .tabbed .tray { flex: 1; }
 .tabbed .choices { padding: 2px; }
 .tabbed .tray .choices > * { flex: 1 0 40%; padding-inline: 0; }
-.tabbed .tray .choices { flex-wrap: wrap; height: 4.375rem; }
+.tabbed .tray .choices, .tabbed .rooms { flex-wrap: wrap; height: calc(var(--control) * 2 + 6px); }
 .tabbed .operations { flex: 1.4; }
 .tabbed .slides { flex: 1.1; }
 .tabbed .experiments { flex: 2.4; }
 .tabbed .experiments .choices button { flex-basis: 20%; }
 .tabbed .experiments .choices button:nth-child(-n + 3), .tabbed :is(.slides, .paces) .choices button { flex-basis: 28%; }
 .tabbed .paces .choices label { flex: none; margin-inline: auto; }
-.tabbed .rooms { flex: 0.8; flex-wrap: wrap; height: 4.375rem; }
+.tabbed .rooms { flex: 0.8; }
 .tabbed .rooms span { flex: 100%; text-align: center; }
 .tabbed .rooms button { flex: 1; }
 
@@ -107,6 +115,11 @@ main > footer.tabbed { grid-template: "tabs group" "grow group" / 10.5rem minmax
   header dd { font-size: 1.05rem; line-height: 1.2; }
   footer h2 { display: none; }
   .choices .primary { width: 5.4rem; }
+}
+
+/* Taller buttons leave a smaller picture, with less room between the eye and the sheet. */
+@media (pointer: coarse) and (max-height: 500px) {
+  .name { font-size: 0.6rem; letter-spacing: 0.03em; }
 }
 
 @media (max-width: 640px) {
