@@ -195,3 +195,23 @@ test "Undo takes back each of the last ten steps in turn, and no more" (deeds: [
     expect lab.can_undo() == (model.size > max(deepest - 10, 0))
   }
 }
+
+// A drag from the top of the world to the bottom, in some equal movements.
+fn drag_down(edit lab: Lab, tool: Tool, x: F32, movements: Int = 1) {
+  lab.handle(:begin_drag)
+  ys = List.filled_by(movements + 1, k => 1 + F32(k) * 88 / F32(movements))
+  for k in 0..movements {
+    lab.handle(:alter(tool, Stroke { from: vec2(x, ys[k]), to: vec2(x, ys[k + 1]) }))
+  }
+}
+
+test "a wall that has passed inside Heal's ring is gone, however Heal is dragged" {
+  set_time_limit(120s)
+  x: F32 = each(73, 110)
+  var lab = Lab()
+  drag_down(edit lab, :barrier, x)
+  drag_down(edit lab, :heal, x + 6.3, movements: each(1, 8, 88))
+  operations.grow_out(edit lab, [:grow])
+  expect operations.counts(lab).withered == 0 and operations.counts(lab).in_place >= 4950
+  expect lab.tissue == Tissue()
+}
