@@ -1,4 +1,5 @@
 import math { tau }
+import random
 import shading { vec2 }
 
 const middle: Vec2 = anatomy.sheet_center
@@ -89,5 +90,61 @@ test "a long, slow scribble only mixes the levels that were there" {
 
   for cell, patch in tissue.patches {
     if (lattice.center(cell) - middle).length() < 25 { expect patch.chemicals.length() < 0.75 }
+  }
+}
+
+// A point that's up to `spread` from another, along each axis.
+pub fn scattered(edit rng: random.Rng, at: Vec2, spread: F32) -> Vec2 {
+  at + (vec2(F32(rng.float()), F32(rng.float())) * 2 - 1) * spread
+}
+
+pub fn stroke_near(edit rng: random.Rng, at: Vec2, spread: F32) -> Stroke {
+  Stroke { from: scattered(edit rng, at, spread), to: scattered(edit rng, at, spread) }
+}
+
+// Whether the ground is drawn as barrier here, over a spot that's half a cell across or more.
+fn shows_barrier(tissue: Tissue, at: Vec2) -> Bool {
+  lattice.directions.all(way => {
+    in_view = (at + way * 0.25).max(Vec2.zero()).min(lattice.center(cell_count - 1))
+    patch_at(tissue.patches, in_view).is_barrier()
+  })
+}
+
+// Whatever blocks or repels a tip does so as a barrier that's in plain view would, to within two
+// cells.
+fn expect_barriers_to_show(tissue: Tissue) {
+  felt = List
+    .filled_by(cell_count, cell => (lattice.center(cell), tissue.patches[cell].barrier))
+    .filter(((_, level)) => level > -barrier_reach)
+  seen = felt.filter(((at, _)) => shows_barrier(tissue, at))
+  for (at, level) in felt {
+    expect seen.any(((spot, _)) => (spot - at).length() < 2 - level)
+  }
+}
+
+test "however it's painted and healed, a barrier that tips can feel is one that shows" (seed: u32) {
+  set_time_limit(120s)
+  var rng = random.new(seed), tissue = Tissue()
+
+  // These are on the sheet, on the iris, and just past two edges of the world.
+  spots = [middle, anatomy.in_eye(vec2(1.1, 0)), vec2(73, -3), vec2(175, 92)]
+  spot = spots[rng.below(spots.size)]
+  for _ in 0..3 {
+    tissue.paint_barrier(stroke_near(edit rng, spot, 6), 1.2)
+    expect_barriers_to_show(tissue)
+
+    stroke = stroke_near(edit rng, scattered(edit rng, spot, 12), 3)
+    before = copy tissue
+    tissue.heal(stroke, 8)
+    expect_barriers_to_show(tissue)
+
+    // Heal clears all that's in its ring, and leaves the wall beyond it standing.
+    for cell, patch in tissue.patches {
+      distance = stroke.distance_to(lattice.center(cell))
+      if distance < 8 { expect not patch.is_barrier() }
+      if distance > 11 {
+        expect patch.is_barrier() == before.patches[cell].is_barrier()
+      }
+    }
   }
 }
