@@ -55,6 +55,10 @@ They're grouped by eye, sheet and growth. A window that's at least 1,080 wide an
 - **Undoing any other step** restores the eye's cells, the sheet, the chosen eye and experiment, the caption and the very fibers that were there just before it, if there were any. An unfinished growth carries on from there. What the eye is shown stays.
 - **During a drag,** Undo ends the drag first.
 
+## Painting the sheet
+
+- **A barrier that can't be seen turns no fiber aside.** Heal takes away all of a barrier that's inside its ring, and any sliver beside that's too thin to see. What's left shows, and tips shy away from nothing else. Nor does Barrier leave anything unseen on the iris or at the world's edge.
+
 ## Cuts and withering
 
 - **A cut takes away landing places, but only a barrier blocks the way.** The gradients carry on across any cut that lies between two parts of the sheet, however wide it is. So a fiber can cross to its match, whether or not it has touched the sheet already. Nothing lands in a cut, and no fiber strays into a missing half.
@@ -97,6 +101,7 @@ These are **only tested,** at Room 2 unless they say otherwise:
 - Each experiment does what its caption says. Half a sheet gets a squeezed map, and without Avoid crowds about 2,200 of the 5,000 fibers wither there. Most fibers get around a scar's wall, and over a tenth land in front of it. Without B, they go the right distance and pick a side by chance. They follow a whirlpool, a turned graft and a mirrored gradient. Most of these maps are tried with one seed, and all but the untouched and the half sheet with 1,000 fibers.
 - Half an eye fills its own half of the sheet, or the wrong half if that's all there is. A turned eye's picture is upside down, a doubled eye's is folded, and a lesion leaves a hole. Each fiber sets out from where its cell lies, and is traced there. In order ends at 99% or more on an untouched sheet, about 97% on half of one, 93% on Whirlpool and 18% on No B. These are tried with 5,000 cells and one seed.
 - In thirteen windows from 320 to 1,280 wide, with a mouse and on a touch screen, each control is inside its tray, no words overlap, and nothing scrolls. The picture has at least nine tenths of the size that it had before the controls were grouped, or four fifths on a touch screen. That's with the test browser's fonts.
+- However Barrier and Heal are used, whatever blocks or repels a tip is drawn as a barrier, to within two cells. A wall that's healed by the edge of the ring leaves the tissue untouched.
 - Growth ends within a minute, no fiber is born in a barrier, and none gets through a wall.
 - However the sheet is cut and healed, every fiber reaches some of what's left, if no barrier is in the way. If the gradients are untouched and it isn't crowded, it lands on its match when that's left, a cell and a half or more from any edge.
 - With 5,000 fibers, at most 300 wither after one of four strokes of Cut, and at most 500 at a wide gap. A barrier in a cut stops them all, and an island in a missing half doesn't trap them.

@@ -1158,3 +1158,29 @@ test "on a touch screen the sheet is still large, and the nerve's name is clear 
   expect max(bottom.0 - top.0, bottom.1 - top.1) >= least
   expect not covers_tissue(tab, tab.bounding_box(css(".name", text: "Optic nerve")))
 }
+
+fn drag_down(tab: BrowserTab, tool: Str, x: F32) {
+  choose(tab, tool)
+  drag(tab, vec2(x, 1), vec2(x, 89))
+}
+
+// The brightness along a level line, with the brush out of the way.
+fn levels_across(tab: BrowserTab, middle: Vec2) -> List<Int> {
+  point_at(tab, vec2(70, 5))
+  wait(100ms)
+  List.filled_by(24, k => brightness(tab, middle + vec2(F32(k) / 4 - 3, 0)))
+}
+
+test "a healed wall leaves no shadow, and a sliver that Heal has missed is bright" {
+  set_time_limit(10m)
+  tab = open_world(1100, 700)
+  choose(tab, "Pause")
+  middle = vec2(110, 45)
+  untouched = levels_across(tab, middle)
+  drag_down(tab, "Barrier", 110)
+  drag_down(tab, "Heal", 118.3)
+  expect levels_across(tab, middle).any(level => level > 130)
+
+  drag_down(tab, "Heal", 116.3)
+  expect levels_across(tab, middle) == untouched
+}

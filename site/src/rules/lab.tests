@@ -22,6 +22,8 @@ test "a stroke clears the fibers just if it leaves a mark" {
   cases: List<(Experiment, Tool, Stroke, Bool)> = [
     (:untouched, :barrier, astray, true),
     (:untouched, :barrier, Stroke { from: vec2(60, -9), to: vec2(70, -9) }, false),
+    (:untouched, :barrier, Stroke { from: vec2(60, -2), to: vec2(70, -2) }, false),
+    (:untouched, :barrier, Stroke { from: vec2(57, 40), to: vec2(57, 50) }, false),
     (:graft, :smear, nudge, true),
     (:graft, :smear, dab, false),
     (:graft, :smear, astray, false),
@@ -43,15 +45,12 @@ test "a stroke clears the fibers just if it leaves a mark" {
   }
 }
 
-test "the last trace of a half-healed barrier can still be healed" {
+test "a barrier that's healed by the edge of the ring leaves no trace" {
   (middle, beside) = (anatomy.sheet_center, anatomy.sheet_center + vec2(5.5, 0))
   var lab = Lab()
   lab.handle(:alter(:barrier, dab))
   lab.handle(:alter(:heal, Stroke { from: beside, to: beside }))
   expect lab.tissue.capacities(2) == Tissue().capacities(2)
-  expect lab.tissue.patches[lattice.cell_near(middle)].barrier > -3.9
-
-  lab.handle(:alter(:heal, dab))
   expect lab.tissue.patches[lattice.cell_near(middle)].barrier < -3.99
 }
 

@@ -12,6 +12,11 @@ pub const usual_room: Room = 2
 // A barrier's repellent seeps this far beyond its edge.
 pub const barrier_reach: F32 = 4
 
+// A barrier is plain to see around any cell that's `core_depth` inside it. The edge of a whole
+// stroke is always within `core_reach` of such a cell.
+const core_depth: F32 = 0.5
+const core_reach: F32 = 1.7
+
 // The sheet's own scent falls by 1 in each cell, and anywhere in a cut it outdoes the route's.
 const sheet_scent: F32 = 400
 
@@ -133,12 +138,27 @@ fn Tissue.survey(edit self) {
   }
 }
 
+// Wipes away any barrier that's too thin to see, and any repellent that has no barrier to seep
+// from. Those are left where Heal, the eye or the world's edge takes a part of a stroke.
+fn Tissue.clear_unseen_barrier(edit self) {
+  is_core = @patches.map(patch => patch.barrier >= core_depth)
+  for cell in 0..cell_count {
+    edit patch = @patches[cell]
+    if is_core[cell] or patch.barrier == -barrier_reach { continue }
+    gap = lattice.distance_to_nearest(cell, near => is_core[near])
+    limit = gap.map(distance => max(core_reach - distance, -barrier_reach)) else -barrier_reach
+    patch.barrier = min(patch.barrier, limit)
+  }
+}
+
 // A barrier stops short of the eye, so that no fiber is born inside one.
 pub fn Tissue.paint_barrier(edit self, stroke: Stroke, radius: F32) {
   @alter((at, edit patch) => {
     beyond_eye = (at - anatomy.eye_center).length() - anatomy.eye_radius - barrier_reach
     patch.barrier = max(patch.barrier, min(radius - stroke.distance_to(at), beyond_eye))
   })
+
+  @clear_unseen_barrier()
 
   // It blocks the scent, which only matters where there's a cut to lead tips out of.
   if @patches.count(patch => patch.is_sheet()) < is_in_outline.count(is_in => is_in) { @survey() }
@@ -183,16 +203,21 @@ pub fn Tissue.regrade(edit self, change: fn(Vec2) -> Vec2) {
   @alter((_, edit patch) => { patch.chemicals = change(patch.chemicals) })
 }
 
-// Undoes every alteration under the brush.
+// Undoes every alteration under the brush. A barrier is cut off cleanly at the brush's ring, and
+// the rest is blended in toward that.
 pub fn Tissue.heal(edit self, stroke: Stroke, radius: F32) {
-  @reshape((at, edit patch) => {
-    grip = smoothstep(radius, radius * 0.6, stroke.distance_to(at))
+  @alter((at, edit patch) => {
+    distance = stroke.distance_to(at)
+    patch.barrier = min(patch.barrier, max(distance - radius, -barrier_reach))
+    grip = smoothstep(radius, radius * 0.6, distance)
     if grip == 0 { return }
     healthy = untouched_patch(at)
     patch.chemicals = patch.chemicals.mix(healthy.chemicals, grip)
     patch.sheet += (healthy.sheet - patch.sheet) * grip
-    patch.barrier += (healthy.barrier - patch.barrier) * grip
   })
+
+  @clear_unseen_barrier()
+  @survey()
 }
 
 pub fn Tissue.chemicals_at(self, at: Vec2) -> Vec2 { patch_at(@patches, at).chemicals }
