@@ -1184,3 +1184,30 @@ test "a healed wall leaves no shadow, and a sliver that Heal has missed is brigh
   drag_down(tab, "Heal", 116.3)
   expect levels_across(tab, middle) == untouched
 }
+
+fn speaks_of_another_room(tab: BrowserTab) -> Bool {
+  caption_of(tab).contains("another Room") and caption_of(tab).contains("Regrow")
+}
+
+test "a map that grew at Room 3 isn't passed off as Room 1's, even when Undo brings it back" {
+  set_time_limit(20m)
+  tab = open_world(1100, 700)
+  tab.set_gpu_drawing(false)
+  for control in ["Room 3", "Half removed"] { choose(tab, control) }
+  (roomy, caption) = (finish_growth(tab), caption_of(tab))
+  expect roomy.withered <= 200 and not speaks_of_another_room(tab)
+
+  choose(tab, "Room 1")
+  wait(200ms)
+  expect counts(tab) == roomy and not caption_of(tab).contains("Room 1")
+  expect speaks_of_another_room(tab)
+  choose(tab, "Room 3")
+  expect caption_of(tab) == caption
+
+  for control in ["Regrow", "Room 1"] { choose(tab, control) }
+  undo(tab)
+  expect counts(tab) == roomy and speaks_of_another_room(tab)
+  tab.click("Regrow")
+  expect 2100 <= finish_growth(tab).withered <= 2200 and not speaks_of_another_room(tab)
+  expect caption_of(tab).contains("At Room 1, what's left has too few places")
+}
