@@ -1,3 +1,4 @@
+import random
 import shading { Vec2, sin, vec2 }
 import test_tabs { BoundingBox, BrowserTab, TestColor, css, open_blank_tab, open_tab, role, wait }
 import ./draw/viewport { Viewport }
@@ -1210,4 +1211,55 @@ test "a map that grew at Room 3 isn't passed off as Room 1's, even when Undo bri
   tab.click("Regrow")
   expect 2100 <= finish_growth(tab).withered <= 2200 and not speaks_of_another_room(tab)
   expect caption_of(tab).contains("At Room 1, what's left has too few places")
+}
+
+fn play_for(tab: BrowserTab, time: Duration) {
+  choose(tab, "Play")
+  wait(time)
+  choose(tab, "Pause")
+}
+
+// The model has the Rooms at which the fibers on view have grown, and those of each earlier step.
+test "whatever the student does, the page speaks of another Room just if the fibers grew at one" {
+  set_time_limit(20m)
+  tab = open_world(1100, 700)
+  tab.set_gpu_drawing(false)
+  var rng = random.new(each(1, 2)), room = 2, grown_at: List<Int>? = [2]
+  var steps = List<List<Int>?>(), warnings = 0
+  play_for(tab, 1s)
+  for _ in 0..40 {
+    match rng.below(8) {
+      0..=2 => {
+        room = 1 + rng.below(3)
+        choose(tab, "Room {room}")
+      }
+      3 => {
+        play_for(tab, 300ms)
+        if edit grown_at is some(rooms) { rooms.push(room) }
+      }
+      4 => {
+        steps.push(replace(edit grown_at, [room]))
+        choose(tab, ["Half removed", "Scars", "Doubled", "Whole"][rng.below(4)])
+        play_for(tab, 1s)
+      }
+      5 => {
+        steps.push(grown_at.take())
+        choose(tab, "Turn")
+      }
+      else => if not tab.is_disabled("Undo") {
+        grown_at = steps.pop() else panic("there should be a step")
+        undo(tab)
+      }
+    }
+
+    wait(100ms)
+    is_misleading = grown_at is some(rooms) and rooms.any(other => other != room)
+    expect speaks_of_another_room(tab) == is_misleading
+    if is_misleading {
+      expect not caption_of(tab).contains("At Room") and not caption_of(tab).contains("squeeze")
+      warnings += 1
+    }
+  }
+
+  expect 5 <= warnings <= 35
 }
