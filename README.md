@@ -15,16 +15,13 @@ Five thousand nerve fibers grow from an eye to a sheet of brain. Each carries a 
 
 It's a toy, loosely based on the map from the retina to the tectum in fish and frogs. The real map is inverted, and this one is kept upright so that the two pictures are easy to compare.
 
-## An open question
-
-**What should lowering Room do to a place that already holds more?** Giving it the new Room would put it over its capacity, or else break a connection, and the rules below forbid both. So for now it keeps its fibers and takes no more. The other ways to keep those rules are to refuse the lower number, or to hold it back until Regrow, and then a student couldn't try it in mid-growth.
-
 ## Room
 
 **Room** is how many fibers each landing place takes: 1, 2 or 3, and 2 at first. A cut or a barrier takes none. It's a setting, which Grow, the experiments, the eyes, the tools and Undo leave as it is, and it never alters the eye, the sheet, the slide or the doodle.
 
 - **Tips that are still searching feel a change at once,** or when a pause ends. So do those of a growth that Undo brings back. A fiber that has landed stays where it is, and one that has withered stays withered.
 - **Lowering it evicts nobody.** A place that already holds more than the new Room keeps those fibers, and is simply full: its capacity comes down only as far as what it holds. Every other place takes the new Room, and so does every place after Regrow.
+- **No map is passed off as another Room's.** If the fibers on view did any of their growing at a Room other than the chosen one, the caption says so in place of its usual words, and points to Regrow. That goes for a growth that Undo brings back too. A Room that was only chosen during a pause, or after the end, doesn't count.
 
 ## The eye
 
@@ -72,6 +69,7 @@ These are **proved**, however the sheet has been painted, the eye operated on an
 - **Each fiber connects at most once,** at the place where its tip lands. It lands only when it has searched for long enough, and then only a lack of room turns it away. It withers only of old age.
 - **No place takes a fiber beyond the chosen Room,** and none refuses one while it's under that. A cut or a barrier takes none. A place that filled at a higher Room keeps its fibers, so it can hold more than Room now shows, but never more than three.
 - **A change of Room** reaches the tips in the next tick. It alters nothing in the eye, the sheet, the slide, the doodle or the steps to undo.
+- **A growth notes each Room at which any of its fibers has moved,** and no other. Given a note of some Room but the chosen one, the caption says just that the fibers grew at another Room, and to press Regrow. That it's silent about this otherwise, and that the page shows it, are only tested.
 - **Time, Room, a slide and a doodle never move or break a connection,** or revive a withered fiber.
 - **Changing the eye or the sheet clears the fibers,** and keeps the slide and the doodle. So do Grow, the experiments and the ready-made eyes, which then start a new nerve if any cell is alive. A stroke on the eye that kills or revives no cell keeps the fibers. That an idle stroke on the sheet keeps them is only tested.
 - **One Undo brings back exactly what the latest step replaced,** however much time has passed. After a slide or a doodle, that's what the eye was shown, and no connection is lost. After any other step, it's the eye, the sheet, the chosen eye and experiment, and the fibers. However many steps are taken back, the fibers come with the eye and the sheet that they grew with.

@@ -27,6 +27,7 @@ h1 { grid-area: title; margin: 0; font: 400 1.6rem/1.2 "Iowan Old Style", Palati
 
 /* The caption's height is fixed, so that the picture doesn't move under the brush when it changes. */
 hgroup p { grid-area: caption; position: relative; z-index: 1; height: 1lh; margin: 0.2rem 0 0; max-width: none; color: var(--quiet); }
+hgroup p.notice { color: #ffd28a; }
 
 header dl { grid-area: counts; display: flex; justify-content: space-between; gap: 1.1rem; margin: 0; }
 header dl div { text-align: right; white-space: nowrap; }

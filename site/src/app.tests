@@ -985,7 +985,7 @@ test "every caption fits, and the names on the picture are clear of it" {
   tab = open_world(width, height, is_touch: each(false, true))
   tab.set_gpu_drawing(false)
   for control in Experiment.all.map(experiment => experiment.label)
-      + ["Half removed", "Room 1"]
+      + ["Room 1", "Half removed"]
       + ["Half an eye", "Turn", "Untouched", "Half an eye", "Turned", "Doubled"] {
     choose(tab, control)
     wait(100ms)
@@ -1057,10 +1057,11 @@ test "a finished map keeps its counts and its order at any other Room, and still
   choose(tab, "Room 3")
   wait(1s)
   expect (counts(tab), in_order(tab)) == (census, order)
-  expect caption_of(tab).contains("Crowding can squeeze the whole map")
+  expect speaks_of_another_room(tab)
 
   tab.click("Regrow")
   roomy = finish_growth(tab)
+  expect caption_of(tab).contains("Crowding can squeeze the whole map")
   expect 1350 <= roomy.in_place <= 1650 and roomy.withered <= 200
   choose(tab, "Room 1")
   skip(tab, 1s)
@@ -1227,7 +1228,7 @@ test "whatever the student does, the page speaks of another Room just if the fib
   var rng = random.new(each(1, 2)), room = 2, grown_at: List<Int>? = [2]
   var steps = List<List<Int>?>(), warnings = 0
   play_for(tab, 1s)
-  for _ in 0..40 {
+  for _ in 0..60 {
     match rng.below(8) {
       0..=2 => {
         room = 1 + rng.below(3)
@@ -1261,5 +1262,45 @@ test "whatever the student does, the page speaks of another Room just if the fib
     }
   }
 
-  expect 5 <= warnings <= 35
+  expect 5 <= warnings <= 55
+}
+
+test "a Room that's only chosen in a pause leaves no mark, but two seconds at it do" {
+  set_time_limit(10m)
+  tab = open_world(1100, 700)
+  tab.set_gpu_drawing(false)
+  play_for(tab, 20s)
+  for control in ["Room 3", "Room 2"] {
+    choose(tab, control)
+    wait(200ms)
+  }
+
+  play_for(tab, 1s)
+  expect not speaks_of_another_room(tab)
+
+  choose(tab, "Room 3")
+  play_for(tab, 2s)
+  choose(tab, "Room 2")
+  expect speaks_of_another_room(tab)
+  _ = finish_growth(tab)
+  expect speaks_of_another_room(tab)
+  paint_wall(tab, anatomy.sheet_center)
+  expect counts(tab) == Census {} and not speaks_of_another_room(tab)
+}
+
+test "the words about another Room fit, with any tab open" {
+  set_time_limit(10m)
+  tab = open_world(is_touch: each(false, true))
+  tab.set_gpu_drawing(false)
+  choose(tab, "Room 1")
+  play_for(tab, 1s)
+  for (width, height) in [(320, 568), (390, 800), (641, 360), (800, 390), (1100, 700)] {
+    tab.resize(width, height)
+    wait(100ms)
+    for control in ["Pen", "Cut", "Room 3", "Room 1"] {
+      choose(tab, control)
+      expect speaks_of_another_room(tab)
+      expect_tidy(tab, width, height)
+    }
+  }
 }

@@ -4,14 +4,35 @@ import ./rules/experiments { Experiment }
 import ./rules/operations { Operation }
 import ./rules/tissue { Room }
 
-// There's room to explain one of them in full, or to sum up both.
+const grew_elsewhere =
+  "These fibers grew at another Room. Press Regrow to see what this Room gives."
+
+const grew_partly_elsewhere =
+  "These fibers grew partly at another Room. Press Regrow to see what this Room gives."
+
+pub fn is_of_another_room(grown_at: [Room], room: Room) -> Bool {
+  grown_at.any(other => other != room)
+}
+
+// There's room to explain one of them in full, or to sum up both. `grown_at` has each Room at which
+// the fibers have done some of their growing.
 pub fn caption(
   operation: Operation?,
   experiment: Experiment?,
   phase: Phase,
   can_grow: Bool,
   room: Room,
+  grown_at: [Room],
 ) -> Text {
+  // Nothing else is said of a map that the chosen Room didn't make alone.
+  claim if any other in grown_at { other != room } {
+    result == grew_elsewhere or result == grew_partly_elsewhere
+  }
+
+  if is_of_another_room(grown_at, room) {
+    return if grown_at.has(room) { grew_partly_elsewhere } else { grew_elsewhere }
+  }
+
   if not can_grow {
     return "No cell in the eye is alive, so nothing can grow. Revive some, or choose an eye."
   }

@@ -24,6 +24,7 @@ var requests: List<Request> = []
 pub var operation: Operation? = Operation.whole
 pub var experiment: Experiment? = Experiment.untouched
 pub var phase = Phase.growing
+pub var grown_at: List<Room> = []
 pub var census = Census {}
 pub var in_order: Int? = none
 pub var slide = Slide.fish
@@ -57,6 +58,9 @@ pub fn drive(edit lab: Lab, seconds: F32) {
   // The tips get the student's switch and room as they are.
   claim before advance_at_pace(_, _, switch, given) { switch == @minds_crowds and given == @room }
 
+  // The page is told at which rooms the fibers on view have grown.
+  claim if lab.growth is some(growth) { @grown_at == growth.grown_at } else { @grown_at.is_empty() }
+
   for request in replace(edit @requests, []) { lab.handle(request) }
   advance_at_pace(edit lab, seconds, @minds_crowds, @room)
 
@@ -64,10 +68,10 @@ pub fn drive(edit lab: Lab, seconds: F32) {
   (@operation, @can_grow) = (lab.operation, lab.eye.has_living_cell())
   if lab.growth is some(growth) {
     @phase = if growth.is_over() { :wired } else { :growing }
-    @census = Census.of(growth.fibers)
+    (@census, @grown_at) = (Census.of(growth.fibers), growth.grown_at)
     judge(growth.wiring.places, (lab.edition, @census.in_place + @census.elsewhere))
   } else {
-    (@phase, @census, @in_order) = (:preparing, Census {}, none)
+    (@phase, @census, @in_order, @grown_at) = (:preparing, Census {}, none, [])
   }
 }
 

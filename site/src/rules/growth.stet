@@ -54,13 +54,23 @@ spec fn Fiber.is_from(self, cell: Receptor) -> Bool {
     and (@stage is not :absent) == cell.is_alive
 }
 
+// Whether it has set out by this time, and is still searching.
+fn Fiber.is_due(self, time: F32) -> Bool {
+  match @stage {
+    :waiting(until) => until <= time
+    :growing => true
+    :absent | :landed(_) | :withered => false
+  }
+}
+
 fn Fiber.extend_trail(edit self) {
   at = @tip.position()
   gap = (at - @trail[@trail.size - 1]).length()
   if gap >= trail_spacing or @stage is not :growing { @trail.push(at) }
 }
 
-// `room` is what the tips have last been given. `time` is in seconds.
+// `room` is what the tips have last been given, and `grown_at` has each room at which any of them
+// has moved. `time` is in seconds.
 pub type Growth {
   pub readonly eye: Eye,
   pub readonly tissue: Tissue,
@@ -68,6 +78,7 @@ pub type Growth {
   pub readonly wiring: Wiring,
   pub readonly fibers: List<Fiber>,
   pub readonly room: Room = usual_room,
+  pub readonly grown_at: List<Room> = [],
   pub readonly time: F32 = 0,
 }
   claim @wiring.places.size == @fibers.size and @wiring.capacities.size == cell_count
@@ -128,6 +139,7 @@ spec fn Fiber.has_fair_fate(self, wiring: Wiring, time: F32) -> Bool {
 pub fn Growth.new(take eye: Eye, take tissue: Tissue, seed: Int) -> Growth {
   claim identical(result.eye, eye) and identical(result.tissue, tissue)
   claim every landing in result.wiring.places { landing is none }
+  claim result.grown_at.is_empty()
 
   var rng = random.new(seed), fibers = List<Fiber>()
   for cell in eye.cells { fibers.push(Fiber(cell, edit rng)) }
@@ -182,6 +194,12 @@ pub fn Growth.step(edit self, minds_crowds: Bool) {
     if before.is_moving_at(@time) { @fibers[id].has_fair_fate(@wiring, @time) }
   }
 
+  // The room is noted just if some fiber grows at it.
+  claim every room: Room {
+    @grown_at.has(room) == ((old @grown_at).has(room)
+      or (room == @room and any before in old @fibers { before.is_moving_at(@time) }))
+  }
+
   // A fiber that has connected keeps that one connection.
   claim @wiring.extends(old @wiring)
 
@@ -198,6 +216,7 @@ pub fn Growth.step(edit self, minds_crowds: Bool) {
 
   @time += tip.step_seconds
   if @is_over() { return }
+  if not @grown_at.has(@room) and @fibers.any(fiber => fiber.is_due(@time)) { @grown_at.push(@room) }
 
   var tips_in: List<Size> = List.filled(cell_count, 0)
   for id in 0..@fibers.size {
@@ -230,9 +249,9 @@ fn Growth.step_fiber(edit self, id: Size, minds_crowds: Bool) {
   claim if before.is_moving_at(@time) { @fibers[id].has_fair_fate(@wiring, @time) }
 
   edit fiber = @fibers[id]
-  if fiber.stage is :waiting(until) and until <= @time { fiber.stage = :growing }
-  if fiber.stage is not :growing { return }
+  if not fiber.is_due(@time) { return }
 
+  fiber.stage = :growing
   fiber.tip.advance(senses.sense(@tissue, @crowd, fiber.tip.cell), minds_crowds)
   if fiber.tip.is_ready() and @wiring.connect(id, fiber.tip.cell) {
     fiber.stage = :landed(@time)
