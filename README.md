@@ -55,10 +55,11 @@ They're grouped by eye, sheet and growth. A window that's at least 1,080 wide an
 ## Painting the sheet
 
 - **A barrier that can't be seen turns no fiber aside.** Heal takes away all of a barrier that's inside its ring, and any sliver beside that's too thin to see. What's left shows, and tips shy away from nothing else. Nor does Barrier leave anything unseen on the iris or at the world's edge.
+- **Nothing done behind a closed wall changes the map in front of it.** A tool does act on all that's inside its ring, even across a wall. Each Grow also has its own luck, so two maps differ a little whatever was done.
 
 ## Cuts and withering
 
-- **A cut takes away landing places, but only a barrier blocks the way.** The gradients carry on across any cut that lies between two parts of the sheet, however wide it is. So a fiber can cross to its match, whether or not it has touched the sheet already. Nothing lands in a cut, and no fiber strays into a missing half.
+- **A cut takes away landing places, but only a barrier blocks the way.** The gradients carry on across any cut that lies between two parts of the sheet, however wide it is, unless a barrier shuts those off from each other. So a fiber can cross to its match, whether or not it has touched the sheet already. Nothing lands in a cut, and no fiber strays into a missing half.
 - **Fibers whose match was cut away compete for what's left.** A tip that gets nowhere for a second in a cut, or on a crumb that's far from its match, gives up. It follows a scent to the nearest main piece, and stays on that one. A crumb is a piece under a quarter of the size of the largest that no barrier shuts it off from.
 - **A fiber may wither while there's room elsewhere,** if its chemicals hold it against a full edge. That's the competition. At Room 2, about 150 do on half a sheet, with room for 850 left. At Room 1 that sheet fills up, and about 2,150 do.
 
@@ -84,7 +85,7 @@ These are **proved**, however the sheet has been painted, the eye operated on an
 
 The proofs leave these **gaps:**
 
-- **The tissue holds more than A and B.** It has a scent, which marks the nerve's route and leads out of a cut. It also has marks on the main pieces, and on the cuts that can be crossed. A tip senses these only nearby, but they're laid down beforehand from the shape of the whole sheet, so a distant cut can change where it goes. Laying them down is only tested.
+- **The tissue holds more than A and B.** It has a scent, which marks the nerve's route and leads out of a cut. It also has marks on the main pieces, and on the cuts that can be crossed. A tip senses these only nearby, but they're laid down beforehand from the shape of all of the sheet that no barrier shuts off, so a distant cut can change where it goes. Laying them down is only tested, and so is that a tip feels nothing that's done behind a closed wall.
 - **They don't say that the map is a good one,** or that the page lets the fibers grow at all. They only limit what steering and crowding can depend on.
 - **They begin at a request,** such as "turn the eye", or at a setting. It's only tested that a button or a drag makes the right one, with the right way up for Turn, and that the page passes it on. So is keeping the world when the window is resized or the GPU is lost.
 - **They end before the screen.** Drawing the arbors and the specks, and showing up-to-date counts, are only tested.
@@ -102,6 +103,7 @@ These are **only tested,** at Room 2 unless they say otherwise:
 - However Barrier and Heal are used, whatever blocks or repels a tip is drawn as a barrier, to within two cells. A wall that's healed by the edge of the ring leaves the tissue untouched.
 - Growth ends within a minute, no fiber is born in a barrier, and none gets through a wall.
 - However the sheet is cut and healed, every fiber reaches some of what's left, if no barrier is in the way. If the gradients are untouched and it isn't crowded, it lands on its match when that's left, a cell and a half or more from any edge.
+- Two pieces in front of a wall both fill, and with the same seed a cut behind it moves no fiber.
 - With 5,000 fibers, at most 300 wither after one of four strokes of Cut, and at most 500 at a wide gap. A barrier in a cut stops them all, and an island in a missing half doesn't trap them.
 - That several Undos take back the last ten steps in turn, and that a slide or a doodle that changes nothing is no step.
 - The sheet's tools, which of their strokes count as a change, the pen, the captions, the slides, that crowding builds and drains, and which landed fibers count as in place.

@@ -196,8 +196,9 @@ pub fn Growth.step(edit self, minds_crowds: Bool) {
 
   // The room is noted just if some fiber grows at it.
   claim every room: Room {
-    @grown_at.has(room) == ((old @grown_at).has(room)
-      or (room == @room and any before in old @fibers { before.is_moving_at(@time) }))
+    @grown_at.has(room)
+      == ((old @grown_at).has(room)
+        or (room == @room and any before in old @fibers { before.is_moving_at(@time) }))
   }
 
   // A fiber that has connected keeps that one connection.
@@ -216,7 +217,9 @@ pub fn Growth.step(edit self, minds_crowds: Bool) {
 
   @time += tip.step_seconds
   if @is_over() { return }
-  if not @grown_at.has(@room) and @fibers.any(fiber => fiber.is_due(@time)) { @grown_at.push(@room) }
+  if not @grown_at.has(@room) and @fibers.any(fiber => fiber.is_due(@time)) {
+    @grown_at.push(@room)
+  }
 
   var tips_in: List<Size> = List.filled(cell_count, 0)
   for id in 0..@fibers.size {

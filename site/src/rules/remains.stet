@@ -4,37 +4,44 @@ import ./lattice { Cell, cell_count, columns, rows }
 // A piece is a crumb if the largest one is over this many times its size.
 const crumb_ratio = 4
 
-// For each cell, the steps over clear cells to the nearest piece that isn't a crumb, or none if
-// there's no way to any. Pieces that are walled off from the rest are only compared with each
-// other.
-pub fn distances(is_sheet: [Bool], is_clear: [Bool]) -> List<Int?> {
-  var steps: List<Int?> = List.filled(cell_count, none)
-  loop {
-    unreached =
-      List.filled_by(cell_count, cell => is_sheet[cell] and is_clear[cell] and steps[cell] is none)
-    if not unreached.has(true) { return steps }
-    _ = flood(main_pieces(unreached), edit steps, (from, _) => is_clear[from])
+// For each cell, `steps` is how far it is to the nearest piece that isn't a crumb, or none if
+// there's no way to any. `is_spanned` marks the sheet, and any cut between two parts of it.
+pub data Remains { steps: List<Int?>, is_spanned: List<Bool> }
+
+// A region is a stretch of clear cells. Each is surveyed from its own pieces alone, so it gets no
+// news from behind a barrier.
+pub fn Remains.of(is_sheet: [Bool], is_clear: [Bool]) -> Remains {
+  var steps: List<Int?> = List.filled(cell_count, none), is_spanned = List.filled(cell_count, false)
+  var in_region = copy steps, in_piece = copy steps
+  every_cell: List<Cell> = List.filled_by(cell_count, cell => cell)
+  for region in stretches(every_cell, edit in_region, cell => is_clear[cell]) {
+    pieces = stretches(region, edit in_piece, cell => is_clear[cell] and is_sheet[cell])
+    largest = pieces.map(piece => piece.size).max() else continue
+    main_pieces = pieces.filter(piece => piece.size * crumb_ratio >= largest)
+    _ = flood(main_pieces.flat_map(piece => piece), edit steps, cell => is_clear[cell])
+
+    band = Band.around(pieces.flat_map(piece => piece))
+    for cell in region { is_spanned[cell] = band.holds(cell) }
   }
+
+  Remains { steps, is_spanned }
 }
 
-fn main_pieces(is_sheet: [Bool]) -> List<Cell> {
-  var steps: List<Int?> = List.filled(cell_count, none)
-  var pieces = List<List<Cell>>(), largest = 0
-  for cell in 0..cell_count {
-    if not is_sheet[cell] or steps[cell] is not none { continue }
-    piece = flood([cell], edit steps, (_, to) => is_sheet[to])
-    largest = max(largest, piece.size)
-    pieces.push(piece)
+// The unbroken stretches of one kind of cell that begin among some cells. `seen` notes them.
+fn stretches(cells: [Cell], edit seen: List<Int?>, is_in: fn(Cell) -> Bool) -> List<List<Cell>> {
+  var found = List<List<Cell>>()
+  for cell in cells {
+    if is_in(cell) and seen[cell] is none { found.push(flood([cell], edit seen, is_in)) }
   }
 
-  pieces.filter(piece => piece.size * crumb_ratio >= largest).flat_map(piece => piece)
+  found
 }
 
 // Spreads outward from some cells, and notes the steps to each. Returns all that it has covered.
 fn flood(
   take cells: List<Cell>,
   edit steps: List<Int?>,
-  can_spread: fn(Cell, Cell) -> Bool,
+  can_enter: fn(Cell) -> Bool,
 ) -> List<Cell> {
   for cell in cells { steps[cell] = 0 }
   var done = 0, distance = 0
@@ -44,7 +51,7 @@ fn flood(
     for k in done..ring_end {
       for side in 0..6 {
         next = lattice.neighbor(cells[k], side)
-        if steps[next] is not none or not can_spread(cells[k], next) { continue }
+        if steps[next] is not none or not can_enter(next) { continue }
         steps[next] = distance
         cells.push(next)
       }
@@ -56,34 +63,35 @@ fn flood(
   cells
 }
 
-// For each cell, whether it's inside a rubber band around all that's left. So a cut is spanned
-// where it lies between two parts of the sheet, and a missing half isn't.
-pub fn span(is_sheet: [Bool]) -> List<Bool> {
-  (lefts, rights) = (band_reaches(is_sheet, -1), band_reaches(is_sheet, 1))
-  var is_spanned = List.filled(cell_count, false)
-  for row in 0..rows {
-    (some(left), some(right)) = (lefts[row], rights[row]) else continue
-    for column in 0..columns {
-      is_spanned[row * columns + column] = -left <= x_of(column, row) <= right
-    }
-  }
+// A rubber band around some pieces. It takes in a cut that lies between two parts of the sheet,
+// but not a missing half.
+type Band { lefts: List<Int?>, rights: List<Int?> }
 
-  is_spanned
+fn Band.around(cells: [Cell]) -> Band {
+  Band { lefts: band_reaches(cells, -1), rights: band_reaches(cells, 1) }
+}
+
+fn Band.holds(self, cell: Cell) -> Bool {
+  (some(left), some(right)) = (@lefts[cell / columns], @rights[cell / columns]) else return false
+  -left <= x_of(cell) <= right
 }
 
 // Positions are in rows and half cells, so that rounding can't move a cell across the band.
 data Point { x: Int, y: Int }
 
-fn x_of(column: Int, row: Int) -> Int { column * 2 + row % 2 }
+fn x_of(cell: Cell) -> Int { cell % columns * 2 + cell / columns % 2 }
 
 // How far the band reaches in each row, to the right if `way` is 1, or to the left if it's -1.
-fn band_reaches(is_sheet: [Bool], way: Int) -> List<Int?> {
+fn band_reaches(cells: [Cell], way: Int) -> List<Int?> {
   var reaches: List<Int?> = List.filled(rows, none), corners = List<Point>()
+  for cell in cells {
+    (x, row) = (x_of(cell) * way, cell / columns)
+    reaches[row] = max(reaches[row] else x, x)
+  }
+
   for row in 0..rows {
-    cells = is_sheet[row * columns..(row + 1) * columns]
-    column =
-      (if way > 0 { cells.find_last_where(is_in => is_in) } else { cells.find(true) }) else continue
-    end = Point { x: x_of(column, row) * way, y: row }
+    x = reaches[row] else continue
+    end = Point { x, y: row }
 
     // The band lifts off any corner that it now passes outside of.
     while corners is [.., earlier, last] and last.x <= x_between(earlier, end, last.y) {
@@ -94,7 +102,6 @@ fn band_reaches(is_sheet: [Bool], way: Int) -> List<Int?> {
       for y in last.y..row { reaches[y] = x_between(last, end, y) }
     }
 
-    reaches[row] = end.x
     corners.push(end)
   }
 

@@ -20,7 +20,8 @@ test "a cell is spanned just if it lies among three cells of the sheet" (points:
   set_time_limit(120s)
   cells = points[..each(0, 1, 2, 6)].map(cell_at)
   corners = cells.map(point_of)
-  is_spanned = span(List.filled_by(cell_count, cell => cells.has(cell)))
+  is_sheet = List.filled_by(cell_count, cell => cells.has(cell))
+  is_spanned = Remains.of(is_sheet, List.filled(cell_count, true)).is_spanned
   for row in 0..18 {
     for column in 0..18 {
       cell = lattice.cell_in(column, row)

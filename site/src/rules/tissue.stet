@@ -2,7 +2,7 @@
 import shading { Vec2, direction, floor, saturate, smoothstep }
 import ./anatomy
 import ./lattice { cell_count }
-import ./remains
+import ./remains { Remains }
 
 // How many fibers one landing place can take. Each cell of the sheet is a landing place.
 pub type Room = Size where 1 <= it <= 3
@@ -129,12 +129,12 @@ fn Tissue.survey(edit self) {
   is_sheet = @patches.map(patch => patch.is_sheet())
   is_clear =
     List.filled_by(cell_count, cell => is_in_outline[cell] and not @patches[cell].is_barrier())
-  is_spanned = remains.span(is_sheet)
-  for cell, steps in remains.distances(is_sheet, is_clear) {
+  left = Remains.of(is_sheet, is_clear)
+  for cell, steps in left.steps {
     if not is_in_outline[cell] { continue }
     edit patch = @patches[cell]
     patch.scent = scent_at(lattice.center(cell), steps)
-    (patch.span, patch.main_piece) = (mark(is_spanned[cell]), mark(steps == 0))
+    (patch.span, patch.main_piece) = (mark(left.is_spanned[cell]), mark(steps == 0))
   }
 }
 
@@ -160,8 +160,14 @@ pub fn Tissue.paint_barrier(edit self, stroke: Stroke, radius: F32) {
 
   @clear_unseen_barrier()
 
-  // It blocks the scent, which only matters where there's a cut to lead tips out of.
-  if @patches.count(patch => patch.is_sheet()) < is_in_outline.count(is_in => is_in) { @survey() }
+  // The sheet's scent doesn't enter a barrier. Unless there's a cut, a survey would do no more.
+  if @patches.count(patch => patch.is_sheet()) < is_in_outline.count(is_in => is_in) {
+    @survey()
+  } else {
+    @alter((at, edit patch) => {
+      if patch.is_barrier() { patch.scent = scent_at(at, none) }
+    })
+  }
 }
 
 pub fn Tissue.cut(edit self, stroke: Stroke, radius: F32) {
