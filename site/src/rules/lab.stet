@@ -91,7 +91,9 @@ pub fn Lab.can_undo(self) -> Bool { not @steps.is_empty() }
 // A nerve with no connections has set out, unless there's no cell alive to send one.
 spec fn Lab.has_new_nerve(self) -> Bool {
   if not @eye.has_living_cell() { return @growth is none }
-  @growth is some(growth) and growth.grown_at.is_empty() and every landing in growth.wiring.places { landing is none }
+  @growth is some(growth)
+    and growth.grown_at.is_empty()
+    and every landing in growth.wiring.places { landing is none }
 }
 
 // Whether the earlier nerve is still there, with every connection that it had.
@@ -307,12 +309,17 @@ pub fn Lab.advance(edit self, seconds: F32, minds_crowds: Bool, room: Room) {
 
   // No fiber stirs unless this room is noted. No other is, and none is forgotten.
   claim if old @growth is some(before) and @growth is some(after) {
-    after.grown_at.has(room) or every id, fiber in before.fibers { identical(after.fibers[id], fiber) }
+    after.grown_at.has(room)
+      or every id, fiber in before.fibers { identical(after.fibers[id], fiber) }
   }
 
   claim if old @growth is some(before) and @growth is some(after) {
     every other: Room {
-      if before.grown_at.has(other) { after.grown_at.has(other) } else { other == room or not after.grown_at.has(other) }
+      if before.grown_at.has(other) {
+        after.grown_at.has(other)
+      } else {
+        other == room or not after.grown_at.has(other)
+      }
     }
   }
 

@@ -54,14 +54,16 @@ pub fn neighbor(cell: Cell, side: Side) -> Cell {
   cell_in(column + column_steps[side] + shift, row + row_steps[side])
 }
 
-// The ways from a cell's center to each center that's within ten cells, nearest first.
+const farthest_search: F32 = 10
+
+// The ways from a cell's center to the centers around it, nearest first.
 const surroundings: List<Vec2> = List
   .filled_by(cell_count, cell => center(cell) - center(cell_in(12, 12)))
-  .filter(way => way.length() < 10)
+  .filter(way => way.length() < farthest_search)
   .sorted_by(way => way.length())
 
-// How far it is to the nearest cell of some kind, or none if that's ten cells or more.
-pub fn distance_to_nearest(cell: Cell, is_wanted: fn(Cell) -> Bool) -> F32? {
+// How far it is to the nearest cell of some kind, up to `farthest_search`.
+pub fn distance_to_nearest(cell: Cell, is_wanted: fn(Cell) -> Bool) -> F32 {
   at = center(cell)
   for way in surroundings {
     near = cell_near(at + way)
@@ -70,5 +72,5 @@ pub fn distance_to_nearest(cell: Cell, is_wanted: fn(Cell) -> Bool) -> F32? {
     if is_wanted(near) and (center(near) - at - way).length() < 0.1 { return way.length() }
   }
 
-  none
+  farthest_search
 }

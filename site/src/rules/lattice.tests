@@ -17,6 +17,6 @@ test "the nearest of some cells is found, even at the world's edge" (points: [(u
   cells = points.map(point => cell_in(point.0 % 16, point.1 % 16))
   gaps = cells[1..].map(cell => (center(cell) - center(cells[0])).length())
   nearest = min(gaps[0], min(gaps[1], gaps[2]))
-  found = distance_to_nearest(cells[0], cell => cells[1..].has(cell)) else 10
+  found = distance_to_nearest(cells[0], cell => cells[1..].has(cell))
   expect (found - min(nearest, 10)).abs() < 0.001
 }

@@ -140,14 +140,14 @@ fn Tissue.survey(edit self) {
 
 // Wipes away any barrier that's too thin to see, and any repellent that has no barrier to seep
 // from. Those are left where Heal, the eye or the world's edge takes a part of a stroke.
-fn Tissue.clear_unseen_barrier(edit self) {
-  is_core = @patches.map(patch => patch.barrier >= core_depth)
+fn Tissue.clear_unseen_barrier(edit self, stroke: Stroke, radius: F32) {
+  reach = radius + core_depth + core_reach + barrier_reach
   for cell in 0..cell_count {
-    edit patch = @patches[cell]
-    if is_core[cell] or patch.barrier == -barrier_reach { continue }
-    gap = lattice.distance_to_nearest(cell, near => is_core[near])
-    limit = gap.map(distance => max(core_reach - distance, -barrier_reach)) else -barrier_reach
-    patch.barrier = min(patch.barrier, limit)
+    level = @patches[cell].barrier
+    if not (-barrier_reach < level < core_depth) { continue }
+    if stroke.distance_to(lattice.center(cell)) > reach { continue }
+    gap = lattice.distance_to_nearest(cell, near => @patches[near].barrier >= core_depth)
+    @patches[cell].barrier = max(min(level, core_reach - gap), -barrier_reach)
   }
 }
 
@@ -158,7 +158,7 @@ pub fn Tissue.paint_barrier(edit self, stroke: Stroke, radius: F32) {
     patch.barrier = max(patch.barrier, min(radius - stroke.distance_to(at), beyond_eye))
   })
 
-  @clear_unseen_barrier()
+  @clear_unseen_barrier(stroke, radius)
 
   // The sheet's scent doesn't enter a barrier. Unless there's a cut, a survey would do no more.
   if @patches.count(patch => patch.is_sheet()) < is_in_outline.count(is_in => is_in) {
@@ -222,7 +222,7 @@ pub fn Tissue.heal(edit self, stroke: Stroke, radius: F32) {
     patch.sheet += (healthy.sheet - patch.sheet) * grip
   })
 
-  @clear_unseen_barrier()
+  @clear_unseen_barrier(stroke, radius)
   @survey()
 }
 
