@@ -1304,3 +1304,26 @@ test "the words about another Room fit, with any tab open" {
     }
   }
 }
+
+test "a click of Heal on healthy tissue, or a Cut that misses the sheet, is no step" {
+  set_time_limit(10m)
+  tab = open_world(1100, 700)
+  tab.set_gpu_drawing(false)
+  for control in ["Half removed", "Heal"] { choose(tab, control) }
+  census = finish_growth(tab)
+  for x in [F32(104), 112, 116, 119] {
+    drag(tab, vec2(x, 45), vec2(x, 45))
+    expect counts(tab) == census and is_chosen(tab, "Half removed")
+  }
+
+  drag(tab, vec2(126, 45), vec2(126, 45))
+  expect counts(tab) == Census {} and not is_chosen(tab, "Half removed")
+  undo(tab)
+  expect counts(tab) == census
+  undo(tab)
+  expect is_chosen(tab, "Untouched") and tab.is_disabled("Undo")
+
+  choose(tab, "Cut")
+  drag(tab, vec2(159.2, 76.2), vec2(168, 85))
+  expect counts(tab).growing > 0 and is_chosen(tab, "Untouched") and tab.is_disabled("Undo")
+}
