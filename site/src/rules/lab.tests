@@ -1,3 +1,4 @@
+import random
 import shading { Vec2, vec2 }
 import ./anatomy
 import ./lattice
@@ -213,4 +214,43 @@ test "a wall that has passed inside Heal's ring is gone, however Heal is dragged
   operations.grow_out(edit lab, [:grow])
   expect operations.counts(lab).withered == 0 and operations.counts(lab).in_place >= 4950
   expect lab.tissue == Tissue()
+}
+
+const untouched_places: List<Size> = Tissue().capacities(1)
+
+// Whether there's work for Barrier, Cut or Heal within some distance of a stroke.
+fn has_work(ground: Tissue, tool: Tool, stroke: Stroke, radius: F32) -> Bool {
+  places = ground.capacities(1)
+  for cell, patch in ground.patches {
+    is_wanting = match tool {
+      :barrier => not patch.is_barrier()
+      :cut => places[cell] > 0
+      else => patch.is_barrier() or places[cell] < untouched_places[cell]
+    }
+
+    if is_wanting and stroke.distance_to(lattice.center(cell)) < radius { return true }
+  }
+
+  false
+}
+
+test "a stroke is a step if it has work to do inside its ring, and no step if it has none" (
+  seed: u32,
+) {
+  set_time_limit(120s)
+  var rng = random.new(seed), lab = Lab()
+  lab.handle(:run([Experiment.untouched, :half, :scars][rng.below(3)]))
+  spot = tissue.scattered(edit rng, anatomy.sheet_center, 35)
+  for _ in 0..6 {
+    // Heal fades out toward its ring, so only the middle of that is sure to do its work.
+    (tool, sure, most) =
+      [(Tool.barrier, F32(1.19), F32(1.21)), (:cut, 3.99, 4.01), (:heal, 4.8, 8.5)][rng.below(3)]
+    stroke = tissue.stroke_near(edit rng, tissue.scattered(edit rng, spot, 7), 1)
+    before = copy lab
+    lab.handle(:alter(tool, stroke))
+    if not has_work(before.tissue, tool, stroke, most) { expect lab == before }
+    if has_work(before.tissue, tool, stroke, sure) {
+      expect lab.growth is none and lab.tissue != before.tissue and lab.can_undo()
+    }
+  }
 }
