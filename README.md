@@ -55,6 +55,7 @@ They're grouped by eye, sheet and growth. A window that's at least 1,080 wide an
 ## Painting the sheet
 
 - **A barrier that can't be seen turns no fiber aside.** Heal takes away all of a barrier that's inside its ring, and any sliver beside that's too thin to see. What's left shows, and tips shy away from nothing else. Nor does Barrier leave anything unseen on the iris or at the world's edge.
+- **A stroke changes the sheet** if it makes or takes away a landing place or a hexagon of barrier, or alters a place's chemicals. Any other stroke does nothing: it keeps the fibers and the chosen experiment, and is no step.
 - **Nothing done behind a closed wall changes the map in front of it.** A tool does act on all that's inside its ring, even across a wall. Each Grow also has its own luck, so two maps differ a little whatever was done.
 
 ## Cuts and withering
@@ -105,8 +106,9 @@ These are **only tested,** at Room 2 unless they say otherwise:
 - However the sheet is cut and healed, every fiber reaches some of what's left, if no barrier is in the way. If the gradients are untouched and it isn't crowded, it lands on its match when that's left, a cell and a half or more from any edge.
 - Two pieces in front of a wall both fill, and with the same seed a cut behind it moves no fiber.
 - With 5,000 fibers, at most 300 wither after one of four strokes of Cut, and at most 500 at a wide gap. A barrier in a cut stops them all, and an island in a missing half doesn't trap them.
+- A stroke of Barrier, Cut or Heal with nothing to do inside its ring is no step, and one with work in the middle of its ring is. A healed cut leaves no edge to glow.
 - That several Undos take back the last ten steps in turn, and that a slide or a doodle that changes nothing is no step.
-- The sheet's tools, which of their strokes count as a change, the pen, the captions, the slides, that crowding builds and drains, and which landed fibers count as in place.
+- The sheet's tools, the pen, the captions, the slides, that crowding builds and drains, and which landed fibers count as in place.
 - All that's drawn, including an arbor's tint and its narrowing with age. The page's tests open it on a software GPU, and read its pixels and text. It hasn't been tried on a real GPU.
 
 That the eye's light has one entry for each fiber is **checked at run time,** in each frame.

@@ -17,6 +17,9 @@ pub const barrier_reach: F32 = 4
 const core_depth: F32 = 0.5
 const core_reach: F32 = 1.7
 
+// An edge of the sheet is drawn with a glow, which reaches this far in.
+pub const glow_reach: F32 = 8
+
 // The sheet's own scent falls by 1 in each cell, and anywhere in a cut it outdoes the route's.
 const sheet_scent: F32 = 400
 
@@ -43,12 +46,12 @@ pub fn Patch.ground(self) -> Ground {
   if @main_piece > 0 { :main_piece } else if @span > 0 { :span } else { :outside }
 }
 
-// Off the sheet, only a barrier shows.
+// What counts is whether it's a barrier or a landing place, and a place's chemicals. How far it is
+// from an edge doesn't, since a brush shifts that in cells that it leaves as they were.
 fn Patch.looks_like(self, other: Patch) -> Bool {
-  change = self - other
-  if change.barrier.abs() > rounding_error { return false }
-  if not @is_sheet() and not other.is_sheet() { return true }
-  max(change.sheet.abs(), change.chemicals.length()) <= rounding_error
+  if @is_barrier() or other.is_barrier() { return @is_barrier() == other.is_barrier() }
+  if not @is_sheet() or not other.is_sheet() { return @is_sheet() == other.is_sheet() }
+  (@chemicals - other.chemicals).length() <= rounding_error
 }
 
 fn untouched_patch(at: Vec2) -> Patch {
@@ -223,7 +226,24 @@ pub fn Tissue.heal(edit self, stroke: Stroke, radius: F32) {
   })
 
   @clear_unseen_barrier(stroke, radius)
+  @clear_healed_edge(stroke, radius)
   @survey()
+}
+
+// A cut's edge glows for some way into the sheet, beyond the ring that heals it. That glow has to
+// go with the cut, since healing it alone would be no change.
+fn Tissue.clear_healed_edge(edit self, stroke: Stroke, radius: F32) {
+  for cell in 0..cell_count {
+    (at, level) = (lattice.center(cell), @patches[cell].sheet)
+    if not (0 < level < glow_reach) or stroke.distance_to(at) > radius + glow_reach { continue }
+    gap = lattice.distance_to_nearest(
+      cell,
+      near => is_in_outline[near] and not @patches[near].is_sheet(),
+    )
+
+    // The edge may be over a cell nearer than the nearest cell that's cut.
+    @patches[cell].sheet = max(level, min(gap - 1.2, anatomy.depth_in_sheet(at)))
+  }
 }
 
 pub fn Tissue.chemicals_at(self, at: Vec2) -> Vec2 { patch_at(@patches, at).chemicals }

@@ -148,3 +148,16 @@ test "however it's painted and healed, a barrier that tips can feel is one that 
     }
   }
 }
+
+test "a cut that's healed by the edge of the ring leaves no edge to glow" {
+  at = each(middle, middle + vec2(0, 36))
+  var tissue = Tissue()
+  tissue.cut(Stroke { from: at, to: at }, 4)
+  for way in [vec2(3.5, 0), vec2(0, 2), vec2(-2, 0)] {
+    if not tissue.looks_like(Tissue()) { tissue.heal(Stroke { from: at + way, to: at + way }, 8) }
+  }
+
+  for cell, patch in Tissue().patches {
+    expect min(tissue.patches[cell].sheet, glow_reach) > min(patch.sheet, glow_reach) - 0.001
+  }
+}
