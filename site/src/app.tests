@@ -1327,3 +1327,14 @@ test "a click of Heal on healthy tissue, or a Cut that misses the sheet, is no s
   drag(tab, vec2(159.2, 76.2), vec2(168, 85))
   expect counts(tab).growing > 0 and is_chosen(tab, "Untouched") and tab.is_disabled("Undo")
 }
+
+test "on a square canvas, Pen doodles on the eye, and keeps the fibers" {
+  set_time_limit(10m)
+  tab = open_world(600, 787)
+  tab.point_at(css("canvas"), 70, 300)
+  tab.pointer_down()
+  tab.point_at(css("canvas"), 140, 300)
+  tab.pointer_up()
+  wait(200ms)
+  expect counts(tab).growing > 0 and is_chosen(tab, "Blank")
+}
