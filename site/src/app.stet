@@ -17,6 +17,9 @@ import ./rules/lab { Lab, Request }
 claim never uses Lab.handle except [controls.drive]
 claim never uses Lab.advance except [controls.drive]
 
+// There's one framing of the world, the one that's drawn. Another could differ from it by rounding.
+claim never uses Viewport.new except [Scene.new]
+
 const undo_command = shortcuts.Command { id: Request.undo, label: "Undo", keys: "mod+z" }
 
 var screen: HTMLCanvasElement? = none

@@ -48,10 +48,15 @@ fn is_chosen(tab: BrowserTab, control: Str) -> Bool {
   tab.attribute(control, "aria-pressed") == "true"
 }
 
+fn as_drawn(tab: BrowserTab) -> Viewport {
+  sizes = ["width", "height"].map(name => tab.attribute(css("canvas"), name)?.to_int() else panic("no {name}"))
+  Viewport(F32(sizes[0]), F32(sizes[1]))
+}
+
 // The canvas's pixel for a point of the world.
 fn on_canvas(tab: BrowserTab, at: Vec2) -> (F64, F64) {
   box = tab.bounding_box(css("canvas"))
-  uv = Viewport(F32(box.width), F32(box.height)).to_canvas(at).to_f64()
+  uv = as_drawn(tab).to_canvas(at).to_f64()
   (uv.x * box.width, uv.y * box.height)
 }
 
@@ -1143,7 +1148,7 @@ test "on a touch screen, a tap low on Cut or Heal chooses it, and keeps the fibe
 // Whether a box on the page lies over any of the eye or the sheet.
 fn covers_tissue(tab: BrowserTab, box: BoundingBox) -> Bool {
   canvas = tab.bounding_box(css("canvas"))
-  viewport = Viewport(F32(canvas.width), F32(canvas.height))
+  viewport = as_drawn(tab)
   [box.x, box.x + box.width].any(x => [box.y, box.y + box.height].any(y => {
     at = viewport.to_world(vec2(F32(x / canvas.width), F32((y - canvas.y) / canvas.height)))
     anatomy.is_on_eye(at) or anatomy.depth_in_sheet(at) > 0
@@ -1337,4 +1342,35 @@ test "on a square canvas, Pen doodles on the eye, and keeps the fibers" {
   tab.pointer_up()
   wait(200ms)
   expect counts(tab).growing > 0 and is_chosen(tab, "Blank")
+}
+
+// The heights at which the canvas is square are near the middle of each range.
+test "however nearly square the canvas is, a stroke lands under the pointer" {
+  set_time_limit(20m)
+  (width, lowest, highest, is_touch, pixel_ratio) = each(
+    (600, 780, 795, false, 1.0),
+    (390, 605, 620, false, 1.0),
+    (390, 645, 649, true, 3.0),
+    (600, 809, 813, true, 1.0),
+  )
+
+  tab = open_world(width, lowest, is_touch: is_touch)
+  for control in ["Blank", "Pause"] { choose(tab, control) }
+  (paused, eye, brain) = (counts(tab), anatomy.eye_center, anatomy.sheet_center)
+  expect paused.growing > 0 and not as_drawn(tab).is_upright
+  for height in lowest..=highest {
+    tab.resize(width, height, pixel_ratio: pixel_ratio)
+    wait(100ms)
+    for (middle, reach) in [(eye, vec2(10, 0)), (brain, vec2(0, 15))] {
+      (from, to) = (middle - reach, middle + reach)
+      expect brightness(tab, middle) < 100
+      if is_touch { swipe(tab, from, to) } else { drag(tab, from, to) }
+      expect brightness(tab, middle) > 100
+      expect counts(tab) == if middle == eye { paused } else { Census {} }
+    }
+
+    for _ in 0..2 { tab.click("Undo") }
+  }
+
+  expect as_drawn(tab).is_upright
 }
