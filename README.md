@@ -54,6 +54,7 @@ They're grouped by eye, sheet and growth. A window that's at least 1,080 wide an
 
 ## Painting the sheet
 
+- **A tap or a stroke acts on what's drawn under it,** whatever the window's shape.
 - **A barrier that can't be seen turns no fiber aside.** Heal takes away all of a barrier that's inside its ring, and any sliver beside that's too thin to see. What's left shows, and tips shy away from nothing else. Nor does Barrier leave anything unseen on the iris or at the world's edge.
 - **A stroke changes the sheet** if it makes or takes away a landing place or a hexagon of barrier, or alters a place's chemicals. Any other stroke does nothing: it keeps the fibers and the chosen experiment, and is no step.
 - **Nothing done behind a closed wall changes the map in front of it.** A tool does act on all that's inside its ring, even across a wall. Each Grow also has its own luck, so two maps differ a little whatever was done.
@@ -96,6 +97,7 @@ These are **only tested,** at Room 2 unless they say otherwise:
 
 - At Room 1 the map spreads, so about 3,300 are in place on an untouched sheet, and a doubled eye loses about 400. At Room 3 half a sheet has about 1,500 in place, where Room 2 has about 250. Raising Room in mid-growth saves nearly all of the tips that are jostling. At Rooms 1 and 3 each experiment still does what its caption says, to within a fifth of the map's radius, and Half removed has its own caption at Room 1. These are tried with 5,000 fibers and one seed.
 - That only its own buttons change Room, that it ends no pause, and that the picture at 390 by 800, 800 by 390 and 1,100 by 700 is as large as it was without it.
+- A stroke lands under the pointer at each height around a square canvas, with a mouse or a finger. The compiler checks that only the scene works out a framing, so the brush has no other to use.
 - Each experiment and each ready-made eye gives a known map at each Room, fiber for fiber, with one seed.
 - On an untouched sheet every fiber lands, and over 99% land within three cells of their proper spots.
 - Each experiment does what its caption says. Half a sheet gets a squeezed map, and without Avoid crowds about 2,200 of the 5,000 fibers wither there. Most fibers get around a scar's wall, and over a tenth land in front of it. Without B, they go the right distance and pick a side by chance. They follow a whirlpool, a turned graft and a mirrored gradient. Most of these maps are tried with one seed, and all but the untouched and the half sheet with 1,000 fibers.

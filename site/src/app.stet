@@ -83,8 +83,8 @@ view Page() {
         aria-describedby="keys"
         tabindex="0"
         on.mount={@screen = element}
-        on.pointerdown={brush.press(event)}
-        on.pointermove={brush.move(event)}
+        on.pointerdown={if @framing is some(framing) { brush.press(event, framing) }}
+        on.pointermove={if @framing is some(framing) { brush.move(event, framing) }}
         on.pointerup={brush.lift(event)}
         on.pointercancel={brush.lift(event)}
         on.pointerleave={brush.leave(event)}

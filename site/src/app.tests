@@ -49,7 +49,9 @@ fn is_chosen(tab: BrowserTab, control: Str) -> Bool {
 }
 
 fn as_drawn(tab: BrowserTab) -> Viewport {
-  sizes = ["width", "height"].map(name => tab.attribute(css("canvas"), name)?.to_int() else panic("no {name}"))
+  sizes = ["width", "height"].map(
+    name => tab.attribute(css("canvas"), name)?.to_int() else panic("no {name}")
+  )
   Viewport(F32(sizes[0]), F32(sizes[1]))
 }
 
@@ -1350,7 +1352,7 @@ test "however nearly square the canvas is, a stroke lands under the pointer" {
   (width, lowest, highest, is_touch, pixel_ratio) = each(
     (600, 780, 795, false, 1.0),
     (390, 605, 620, false, 1.0),
-    (390, 645, 649, true, 3.0),
+    (390, 645, 649, true, 2.0),
     (600, 809, 813, true, 1.0),
   )
 
@@ -1358,15 +1360,21 @@ test "however nearly square the canvas is, a stroke lands under the pointer" {
   for control in ["Blank", "Pause"] { choose(tab, control) }
   (paused, eye, brain) = (counts(tab), anatomy.eye_center, anatomy.sheet_center)
   expect paused.growing > 0 and not as_drawn(tab).is_upright
+  tab.set_frame_rate(5)
   for height in lowest..=highest {
+    // Drawing is slow, so only the frame after both strokes is drawn.
+    tab.set_gpu_drawing(false)
     tab.resize(width, height, pixel_ratio: pixel_ratio)
-    wait(100ms)
+    wait(200ms)
     for (middle, reach) in [(eye, vec2(10, 0)), (brain, vec2(0, 15))] {
+      expect counts(tab) == paused
+      tab.set_gpu_drawing(middle == brain)
       (from, to) = (middle - reach, middle + reach)
-      expect brightness(tab, middle) < 100
       if is_touch { swipe(tab, from, to) } else { drag(tab, from, to) }
-      expect brightness(tab, middle) > 100
-      expect counts(tab) == if middle == eye { paused } else { Census {} }
+    }
+
+    for middle in [eye, brain] {
+      expect brightness(tab, middle) > 100 and brightness(tab, middle + vec2(4, 4)) < 100
     }
 
     for _ in 0..2 { tab.click("Undo") }

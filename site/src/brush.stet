@@ -29,14 +29,16 @@ var drag: Drag? = none
 pub fn choose(chosen: Tool) { @tool = chosen }
 pub fn choose_for_eye(chosen: EyeTool) { @eye_tool = chosen }
 
-pub fn press(event: PointerEvent) {
+pub fn press(event: PointerEvent, viewport: Viewport) {
   if event.button != 0 { return }
-  (at, viewport) = (in_world(event), viewport_of(event))
-  begin(Drag(event.id, at, slip * viewport.pixel), viewport, is_click: not event.touch)
+
+  // The viewport's own pixels are the screen's, which may be smaller than the page's.
+  slack = slip * viewport.camera.size.x / size_of(event).max_abs_component()
+  begin(Drag(event.id, in_world(event, viewport), slack), viewport, is_click: not event.touch)
 }
 
-pub fn move(event: PointerEvent) {
-  if is_free_for(event.id) { move_to(in_world(event), viewport_of(event)) }
+pub fn move(event: PointerEvent, viewport: Viewport) {
+  if is_free_for(event.id) { move_to(in_world(event, viewport), viewport) }
 }
 
 pub fn lift(event: PointerEvent) {
@@ -129,9 +131,8 @@ fn is_free_for(pointer_id: Int?) -> Bool {
   held.pointer_id == pointer_id
 }
 
-fn viewport_of(event: PointerEvent) -> Viewport { Viewport(F32(event.width), F32(event.height)) }
+fn size_of(event: PointerEvent) -> Vec2 { vec2(F32(event.width), F32(event.height)).max(vec2(1, 1)) }
 
-fn in_world(event: PointerEvent) -> Vec2 {
-  size = vec2(F32(event.width), F32(event.height)).max(vec2(1, 1))
-  viewport_of(event).to_world(vec2(F32(event.x), F32(event.y)) / size)
+fn in_world(event: PointerEvent, viewport: Viewport) -> Vec2 {
+  viewport.to_world(vec2(F32(event.x), F32(event.y)) / size_of(event))
 }
