@@ -131,7 +131,9 @@ fn is_free_for(pointer_id: Int?) -> Bool {
   held.pointer_id == pointer_id
 }
 
-fn size_of(event: PointerEvent) -> Vec2 { vec2(F32(event.width), F32(event.height)).max(vec2(1, 1)) }
+fn size_of(event: PointerEvent) -> Vec2 {
+  vec2(F32(event.width), F32(event.height)).max(vec2(1, 1))
+}
 
 fn in_world(event: PointerEvent, viewport: Viewport) -> Vec2 {
   viewport.to_world(vec2(F32(event.x), F32(event.y)) / size_of(event))

@@ -12,13 +12,16 @@ import ./rules/tools { EyeTool, Tool }
 
 pub view Heading() {
   live caption = captions.caption(
-    controls.operation, controls.experiment, controls.phase, controls.can_grow, controls.room, controls.grown_at,
+    controls.operation, controls.experiment, controls.phase, controls.can_grow, controls.room,
+    controls.grown_at,
   )
 
   <header>
     <hgroup>
       <h1>"Nerves Find Their Places"</h1>
-      <p role="status" class.notice={captions.is_of_another_room(controls.grown_at, controls.room)}><span>{@caption}</span></p>
+      <p role="status" class.notice={captions.is_of_another_room(controls.grown_at, controls.room)}>
+        <span>{@caption}</span>
+      </p>
     </hgroup>
     <dl>
       <Count label="Growing" count={controls.census.growing} tip="Still searching"/>

@@ -21,7 +21,9 @@ pub fn draw(edit pass: RenderPass, ground: Tissue, pixel_size: F32) {
       .mix(sheet(at, patch, lines), smoothstep(-pixel_size, pixel_size, patch.sheet))
       .mix(palette.night, smoothstep(-1.8, 0, patch.barrier) * 0.8)
       .mix(barrier(at, patch), smoothstep(-pixel_size, pixel_size, patch.barrier))
-      .with_alpha(saturate(min(patch.sheet / tissue.glow_reach, -patch.barrier / tissue.barrier_reach)))
+      .with_alpha(
+        saturate(min(patch.sheet / tissue.glow_reach, -patch.barrier / tissue.barrier_reach))
+      )
   })
 }
 
