@@ -65,6 +65,14 @@ They're grouped by eye, sheet and growth. A window that's at least 1,080 wide an
 - **Fibers whose match was cut away compete for what's left.** A tip that gets nowhere for a second in a cut, or on a crumb that's far from its match, gives up. It follows a scent to the nearest main piece, and stays on that one. A crumb is a piece under a quarter of the size of the largest that no barrier shuts it off from.
 - **A fiber may wither while there's room elsewhere,** if its chemicals hold it against a full edge. That's the competition. At Room 2, about 150 do on half a sheet, with room for 850 left. At Room 1 that sheet fills up, and about 2,150 do.
 
+## Limits
+
+- A finger can't open a tooltip.
+- A step of Undo that holds a crowded nerve can take about 85 MB.
+- A click of Pen on the iris blanks the slide, and draws nothing.
+- A window under about 300 high scrolls.
+- On a small touch screen, such as 320 by 568, the label Optic nerve runs over the eye and the sheet.
+
 ## The rules
 
 These are **proved**, however the sheet has been painted, the eye operated on and the Room set. The world is a grid of small hexagons, and each one on the sheet is a landing place. "Near" means the three rows and columns of hexagons around a spot, and a "tick" is a thirtieth of a second of growth.
