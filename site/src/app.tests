@@ -1,6 +1,6 @@
 import random
 import shading { Vec2, sin, vec2 }
-import test_tabs { BoundingBox, BrowserTab, TestColor, css, open_blank_tab, open_tab, role, wait }
+import test_tabs { BoundingBox, BrowserTab, css, open_tab, role, wait }
 import ./draw/viewport { Viewport }
 import ./rules/anatomy
 import ./rules/census { Census }
@@ -8,91 +8,14 @@ import ./rules/experiments { Experiment }
 import ./rules/operations { Operation }
 import ./rules/slides { Slide }
 import ./rules/tools { EyeTool, Tool }
+import ./tests/helpers {
+  above_nerve, as_drawn, brightness, caption_of, choose, chosen_room, color_at, counts, drag,
+  expect_tidy, finish_growth, fish_body, has_wall, in_order, is_chosen, is_dead, levels_below, lit,
+  on_canvas, only_trails, open_page, open_paused, open_water, open_world, paint_wall, play_for,
+  point_at, reveal_control, skip, speaks_of_another_room, swipe, undo,
+}
 
-// The GPU is drawn in software here, so each test that opens it asks for more time.
 with test_tabs
-
-fn open_world(width: Int = 800, height: Int = 600, is_touch: Bool = false) -> BrowserTab {
-  tab = open_blank_tab()
-  tab.add_gpu()
-  if is_touch { tab.add_touch_screen() }
-  tab.resize(width, height)
-  tab.set_frame_rate(10)
-  tab.visit("/")
-  wait(300ms)
-  tab
-}
-
-// With no GPU, the page has all of its words and controls, but no picture.
-fn open_page(is_touch: Bool) -> BrowserTab {
-  tab = open_blank_tab()
-  if is_touch { tab.add_touch_screen() }
-  tab.visit("/")
-  tab
-}
-
-// Opens the control's group, if it's behind a tab.
-fn reveal_control(tab: BrowserTab, control: Str) {
-  for group in ["Eye", "Sheet", "Growth"] {
-    if not tab.is_visible(control) { tab.click(role(:tab, group)) }
-  }
-}
-
-fn choose(tab: BrowserTab, control: Str) {
-  reveal_control(tab, control)
-  tab.click(control)
-}
-
-fn is_chosen(tab: BrowserTab, control: Str) -> Bool {
-  reveal_control(tab, control)
-  tab.attribute(control, "aria-pressed") == "true"
-}
-
-fn as_drawn(tab: BrowserTab) -> Viewport {
-  sizes = ["width", "height"].map(
-    name => tab.attribute(css("canvas"), name)?.to_int() else panic("no {name}")
-  )
-  Viewport(F32(sizes[0]), F32(sizes[1]))
-}
-
-// The canvas's pixel for a point of the world.
-fn on_canvas(tab: BrowserTab, at: Vec2) -> (F64, F64) {
-  box = tab.bounding_box(css("canvas"))
-  uv = as_drawn(tab).to_canvas(at).to_f64()
-  (uv.x * box.width, uv.y * box.height)
-}
-
-fn color_at(tab: BrowserTab, at: Vec2) -> TestColor {
-  (x, y) = on_canvas(tab, at)
-  tab.color_at(css("canvas"), x, y)
-}
-
-fn point_at(tab: BrowserTab, at: Vec2) {
-  (x, y) = on_canvas(tab, at)
-  tab.point_at(css("canvas"), x, y)
-}
-
-fn drag(tab: BrowserTab, from: Vec2, to: Vec2) {
-  point_at(tab, from)
-  tab.pointer_down()
-  point_at(tab, to)
-  tab.pointer_up()
-  wait(200ms)
-}
-
-fn swipe(tab: BrowserTab, from: Vec2, to: Vec2) {
-  (start, end) = (on_canvas(tab, from), on_canvas(tab, to))
-  tab.finger_down(css("canvas"), start.0, start.1)
-  if from != to { tab.finger_move(css("canvas"), end.0, end.1) }
-  tab.finger_up()
-  wait(200ms)
-}
-
-// This runs from 0 to 255.
-fn brightness(tab: BrowserTab, at: Vec2) -> Int {
-  color = color_at(tab, at)
-  max(color.r, max(color.g, color.b))
-}
 
 test "a browser with no GPU is told so" {
   expect open_tab("/").is_visible("This page needs WebGPU.")
@@ -107,10 +30,6 @@ test "the sheet is stained by its gradients" {
   expect brightness(tab, vec2(75, 5)) < 25
 }
 
-// Addresses in the first slide.
-const fish_body: Vec2 = vec2(0.18, 0.08)
-const open_water: Vec2 = vec2(0.18, 0.75)
-
 test "the eye is shown a fish, inside its iris" {
   set_time_limit(10m)
   tab = open_world()
@@ -118,40 +37,6 @@ test "the eye is shown a fish, inside its iris" {
   expect brightness(tab, anatomy.in_eye(open_water)) < 100
   expect brightness(tab, anatomy.in_eye(vec2(-1.06, 0))) > 45
 }
-
-// Lets the world run on quickly, by not drawing it. Changing the window's size by a pixel then has
-// the page draw the trails that were missed.
-fn skip(tab: BrowserTab, time: Duration) {
-  tab.set_gpu_drawing(false)
-  wait(time)
-  tab.set_gpu_drawing(true)
-  window = tab.bounding_box(css("html"))
-  tab.resize(window.width.to_int_clamped() + 1, window.height.to_int_clamped())
-  wait(700ms)
-}
-
-// The brightness along a line. A thin trail or a speck changes the most, but not the median.
-data Levels { median: Int, most: Int }
-
-fn levels_below(tab: BrowserTab, top: Vec2, length: F32 = 3) -> Levels {
-  levels = List.filled_by(15, k => brightness(tab, top + vec2(0, F32(k) * length / 15))).sorted()
-  Levels { median: levels[7], most: levels[14] }
-}
-
-fn counts(tab: BrowserTab) -> Census {
-  expect tab.texts(css("dt")) == ["Growing", "In place", "Elsewhere", "Withered", "In order"]
-  shown = tab.texts(css("dd"))[..4]
-    .map(text => text.replace(",", "").to_int() else panic("{text} isn't a count"))
-  Census { growing: shown[0], in_place: shown[1], elsewhere: shown[2], withered: shown[3] }
-}
-
-fn in_order(tab: BrowserTab) -> Text { tab.texts(css("dd"))[4] }
-
-// On the sheet, the thickest trails stay under the first level, and the picture is over the second.
-const only_trails = 150
-const lit = 200
-
-const above_nerve: Vec2 = vec2(84, 40)
 
 test "tips stream down the nerve and leave trails, and then the fish appears on the sheet" {
   set_time_limit(40m)
@@ -347,33 +232,6 @@ test "on a phone the eye is above the brain, and the fish is still the right way
   // The fish's chin is on the right of the screen, which is now the world's y.
   expect brightness(tab, anatomy.in_eye(vec2(0.15, 0.62))) > 180
   expect brightness(tab, anatomy.in_eye(vec2(0.62, 0.15))) < 100
-}
-
-fn is_inside(box: BoundingBox, frame: BoundingBox) -> Bool {
-  frame.x <= box.x
-    and box.x + box.width <= frame.x + frame.width
-    and frame.y <= box.y
-    and box.y + box.height <= frame.y + frame.height
-}
-
-// Nothing scrolls, and all of the words are in the window, whole and clear of each other. Each
-// control is inside its tray.
-fn expect_tidy(tab: BrowserTab, width: Int, height: Int) {
-  expect tab.bounding_box(css("main")).height == F64(height)
-  expect not tab.overflows_horizontally(css("html"))
-  words = tab.bounding_boxes(css("h1, h2, hgroup span, dt, dd, .name, button, label, .rooms span"))
-    .filter(box => box.width > 0)
-  expect words.size > 15
-  for k, box in words {
-    expect box.x >= 0 and box.x + box.width <= F64(width)
-    expect box.y >= 0 and box.y + box.height <= F64(height)
-    for other in words[..k] { expect not box.overlaps(other) }
-  }
-
-  trays = tab.bounding_boxes(css(".choices"))
-  for control in tab.bounding_boxes(css(".choices > *")) {
-    expect trays.any(tray => is_inside(control, tray))
-  }
 }
 
 // Each has the height that its canvas had before the controls were grouped.
@@ -627,20 +485,9 @@ test "a stray Space keeps the fibers, and isn't held once the focus has left" {
   expect counts(tab).growing > 0
 }
 
-fn undo(tab: BrowserTab) {
-  tab.click("Undo")
-  wait(200ms)
-}
-
-fn has_wall(tab: BrowserTab, at: Vec2) -> Bool {
-  levels_below(tab, at - vec2(0, 0.3), 0.6).median > 100
-}
-
 fn has_ink(tab: BrowserTab, address: Vec2) -> Bool {
   levels_below(tab, anatomy.in_eye(address) - vec2(0, 1.5)).most > 180
 }
-
-fn paint_wall(tab: BrowserTab, at: Vec2) { drag(tab, at - vec2(0, 2), at + vec2(0, 2)) }
 
 // The brightness here and there along the nerve and over the sheet, with nothing traced.
 fn overview(tab: BrowserTab) -> List<Int> {
@@ -789,15 +636,6 @@ test "Undo ends a drag, by mouse or by keyboard, and then takes it back" {
     if uses_keys { tab.key_up("space") } else { tab.pointer_up() }
     expect tab.is_disabled("Undo")
   }
-}
-
-fn caption_of(tab: BrowserTab) -> Text { tab.texts(css("hgroup p"))[0] }
-
-// A scar is gray all over, where living cells have color, or the dark between them.
-fn is_dead(tab: BrowserTab, at: Vec2) -> Bool {
-  List.filled_by(8, k => color_at(tab, at + vec2(F32(k) * 0.3 - 1, 0))).all(color => {
-    30 < color.g < 100 and (color.r - color.g).abs() < 6 and (color.b - color.g).abs() < 6
-  })
 }
 
 test "half an eye looks dead and shows no light, on whichever sheet it's tried" {
@@ -1000,25 +838,6 @@ test "every caption fits, and the names on the picture are clear of it" {
   }
 }
 
-fn chosen_room(tab: BrowserTab) -> List<Text> {
-  reveal_control(tab, "Avoid crowds")
-  tab.texts(css(".rooms [aria-pressed=true]"))
-}
-
-fn open_paused() -> BrowserTab {
-  tab = open_world()
-  tab.set_gpu_drawing(false)
-  choose(tab, "Pause")
-  tab
-}
-
-fn finish_growth(tab: BrowserTab) -> Census {
-  choose(tab, "Fast")
-  wait(1s)
-  while counts(tab).growing > 0 { wait(1s) }
-  counts(tab)
-}
-
 test "choosing a Room is no step and ends no pause, and Regrow then spreads the map" {
   set_time_limit(10m)
   tab = open_paused()
@@ -1194,10 +1013,6 @@ test "a healed wall leaves no shadow, and a sliver that Heal has missed is brigh
   expect levels_across(tab, middle) == untouched
 }
 
-fn speaks_of_another_room(tab: BrowserTab) -> Bool {
-  caption_of(tab).contains("another Room") and caption_of(tab).contains("Regrow")
-}
-
 test "a map that grew at Room 3 isn't passed off as Room 1's, even when Undo brings it back" {
   set_time_limit(20m)
   tab = open_world(1100, 700)
@@ -1219,12 +1034,6 @@ test "a map that grew at Room 3 isn't passed off as Room 1's, even when Undo bri
   tab.click("Regrow")
   expect 2100 <= finish_growth(tab).withered <= 2200 and not speaks_of_another_room(tab)
   expect caption_of(tab).contains("At Room 1, what's left has too few places")
-}
-
-fn play_for(tab: BrowserTab, time: Duration) {
-  choose(tab, "Play")
-  wait(time)
-  choose(tab, "Pause")
 }
 
 // The model has the Rooms at which the fibers on view have grown, and those of each earlier step.
