@@ -27,9 +27,15 @@ pub fn open_page(is_touch: Bool) -> BrowserTab {
   tab
 }
 
-pub fn open_paused() -> BrowserTab {
-  tab = open_world()
+// This is much quicker, for a test that only reads the page's words.
+pub fn open_undrawn(width: Int = 800, height: Int = 600, is_touch: Bool = false) -> BrowserTab {
+  tab = open_world(width, height, is_touch: is_touch)
   tab.set_gpu_drawing(false)
+  tab
+}
+
+pub fn open_paused() -> BrowserTab {
+  tab = open_undrawn()
   choose(tab, "Pause")
   tab
 }
@@ -81,6 +87,9 @@ pub fn finish_growth(tab: BrowserTab) -> Census {
 
 // Pointing and painting
 
+// This is clear of the eye, the nerve and the sheet.
+pub const background: Vec2 = vec2(70, 5)
+
 pub fn as_drawn(tab: BrowserTab) -> Viewport {
   sizes = ["width", "height"].map(
     name => tab.attribute(css("canvas"), name)?.to_int() else panic("no {name}")
@@ -99,6 +108,9 @@ pub fn point_at(tab: BrowserTab, at: Vec2) {
   (x, y) = on_canvas(tab, at)
   tab.point_at(css("canvas"), x, y)
 }
+
+// Then no fiber is traced, and the brush's ring is out of the way.
+pub fn point_at_nothing(tab: BrowserTab) { point_at(tab, background) }
 
 pub fn drag(tab: BrowserTab, from: Vec2, to: Vec2) {
   point_at(tab, from)
