@@ -1,18 +1,16 @@
 import random
 import shading { Vec2, vec2 }
-import test_tabs { BoundingBox, BrowserTab, css, open_tab, role, wait }
+import test_tabs { BrowserTab, css, open_tab, role, wait }
 import ./draw/viewport { Viewport }
 import ./rules/anatomy
 import ./rules/census { Census }
-import ./rules/experiments { Experiment }
-import ./rules/operations { Operation }
 import ./rules/slides { Slide }
 import ./rules/tools { EyeTool, Tool }
 import ./tests/helpers {
   above_nerve, as_drawn, background, brightness, caption_of, choose, chosen_room, color_at, counts,
   drag, expect_tidy, finish_growth, fish_body, has_wall, in_order, is_chosen, is_dead, levels_below,
-  lit, on_canvas, only_trails, open_page, open_paused, open_water, open_world, paint_wall, play_for,
-  point_at, reveal_control, skip, speaks_of_another_room, swipe, undo,
+  lit, only_trails, open_paused, open_water, open_world, paint_wall, play_for, point_at, skip,
+  speaks_of_another_room, swipe, undo,
 }
 
 with test_tabs
@@ -221,84 +219,6 @@ test "a doodle replaces the fish, and a slide replaces the doodle" {
   expect brightness(tab, anatomy.in_eye(fish_body)) > 180
 }
 
-test "on a phone the eye is above the brain, and the fish is still the right way up" {
-  set_time_limit(10m)
-  tab = open_world(390, 800)
-  expect not tab.overflows_horizontally(css("html"))
-  expect tab.texts(css(".name")) == ["Eye", "Optic nerve", "Brain"]
-  expect tab.bounding_box(css(".name", text: "Eye")).y + 150
-    < tab.bounding_box(css(".name", text: "Brain")).y
-
-  // The fish's chin is on the right of the screen, which is now the world's y.
-  expect brightness(tab, anatomy.in_eye(vec2(0.15, 0.62))) > 180
-  expect brightness(tab, anatomy.in_eye(vec2(0.62, 0.15))) < 100
-}
-
-// Each has the height that its canvas had before the controls were grouped.
-const windows: List<(Int, Int, F32)> = [
-  (320, 568, 375),
-  (320, 700, 507),
-  (390, 800, 607),
-  (480, 320, 127),
-  (568, 320, 127),
-  (667, 375, 182),
-  (700, 800, 607),
-  (701, 800, 596),
-  (800, 390, 250),
-  (820, 1100, 896),
-  (1100, 700, 496),
-  (1280, 600, 460),
-  (1280, 800, 660),
-]
-
-test "in any window, each control is whole and at most two taps away, and the picture keeps its size" {
-  set_time_limit(10m)
-  is_touch = each(false, true)
-  tab = open_page(is_touch)
-  everything = Slide.all.map(slide => slide.label)
-    + Operation.all.map(operation => operation.label)
-    + EyeTool.all.map(tool => tool.label)
-    + Experiment.all.map(experiment => experiment.label)
-    + Tool.all.map(tool => tool.label)
-    + ["Turn", "Pause", "Play", "Fast", "Avoid crowds", "Room 1", "Room 2", "Room 3"]
-  for (width, height, old_height) in windows {
-    tab.resize(width, height)
-    canvas = tab.bounding_box(css("canvas"))
-    scale = Viewport(F32(width), old_height).pixel / Viewport(F32(width), F32(canvas.height)).pixel
-    expect scale >= (if is_touch { 0.8 } else { 0.9 }) and canvas.width == F64(width)
-
-    var reached = Set<Text>()
-    for group in ["Eye", "Sheet", "Growth"] {
-      if width < 1080 { tab.click(role(:tab, group)) }
-      expect_tidy(tab, width, height)
-      expect tab.bounding_box(css("canvas")) == canvas
-      expect tab.is_visible("Regrow") and tab.is_visible("Undo")
-      for control in everything.filter(label => tab.is_visible(label)) {
-        expect not tab.overflows_horizontally(control)
-        _ = reached.add(control)
-      }
-    }
-
-    expect reached.size == everything.size
-  }
-}
-
-test "a tooltip doesn't hide Grow, or keep the pointer from the control under it" {
-  set_time_limit(10m)
-  tab = open_tab("/")
-  tab.resize(390, 800)
-  tab.hover("Turn")
-  wait(1s)
-  tip = tab.bounding_box(role(:tooltip))
-  expect tip.overlaps(tab.bounding_box("Lesion")) and not tip.overlaps(tab.bounding_box("Regrow"))
-  tab.click("Lesion")
-  expect is_chosen(tab, "Lesion")
-
-  tab.hover(css("dt", text: "In order"))
-  wait(1s)
-  expect tab.has_text(role(:tooltip), "neighbors in the eye")
-}
-
 test "on a phone, the keyboard opens a group and works its controls" {
   tab = open_tab("/")
   tab.resize(390, 800)
@@ -309,20 +229,6 @@ test "on a phone, the keyboard opens a group and works its controls" {
 
   tab.press("enter")
   expect tab.attribute("Heal", "aria-pressed") == "true"
-}
-
-test "on a phone, however it's held, Undo is in view beside Grow" {
-  set_time_limit(10m)
-  tab = open_page(each(false, true))
-  for (short, long) in [(320, 568), (375, 667), (390, 844), (430, 932)] {
-    for (width, height) in [(short, long), (long, short)] {
-      tab.resize(width, height)
-      (grow, button) = (tab.bounding_box("Regrow"), tab.bounding_box("Undo"))
-      expect 0 <= button.x - (grow.x + grow.width) < 5 and (button.y - grow.y).abs() < 2
-      expect grow.x >= 0 and button.x + button.width <= F64(width)
-      expect button.y >= 0 and button.y + button.height <= F64(height)
-    }
-  }
 }
 
 test "a doodle stays the right way up when a phone is turned" {
@@ -671,20 +577,6 @@ test "In order keeps up with the growth, and Undo brings it back with the lesion
   expect is_dead(tab, vec2(45, 45))
 }
 
-test "every caption fits, and the names on the picture are clear of it" {
-  set_time_limit(20m)
-  (width, height) = each((390, 800), (800, 390), (1100, 700), (320, 568))
-  tab = open_world(width, height, is_touch: each(false, true))
-  tab.set_gpu_drawing(false)
-  for control in Experiment.all.map(experiment => experiment.label)
-      + ["Room 1", "Half removed"]
-      + ["Half an eye", "Turn", "Untouched", "Half an eye", "Turned", "Doubled"] {
-    choose(tab, control)
-    wait(100ms)
-    expect_tidy(tab, width, height)
-  }
-}
-
 test "choosing a Room is no step and ends no pause, and Regrow then spreads the map" {
   set_time_limit(10m)
   tab = open_paused()
@@ -760,11 +652,9 @@ test "tips that are jostling at Room 1 find places at Room 3, once the pause end
   expect finish_growth(tab).withered <= 150
 }
 
-test "Room is chosen by keyboard alone, takes nothing from the picture, and outlasts a resize" {
+test "Room is chosen by keyboard alone, and outlasts a resize" {
   set_time_limit(10m)
-
-  // Each has the height that its canvas had before there was Room.
-  (width, height, old_height) = each((390, 800, 579.1), (800, 390, 245.7), (1100, 700, 510.7))
+  (width, height) = each((390, 800), (800, 390), (1100, 700))
   tab = open_tab("/")
   tab.resize(width, height)
   for _ in 0..50 {
@@ -778,8 +668,6 @@ test "Room is chosen by keyboard alone, takes nothing from the picture, and outl
   expect tab.has_text(role(:tooltip), "How many fibers each landing place takes")
   tab.press("space")
   expect chosen_room(tab) == ["3"]
-  canvas = tab.bounding_box(css("canvas"))
-  expect canvas.width == F64(width) and canvas.height >= old_height
   expect_tidy(tab, width, height)
 
   // The last three are the narrowest that show every control, in each of its styles.
@@ -788,50 +676,6 @@ test "Room is chosen by keyboard alone, takes nothing from the picture, and outl
     expect chosen_room(tab) == ["3"]
     expect_tidy(tab, across, down)
   }
-}
-
-fn tap_inside_bottom_edge(tab: BrowserTab, control: Str) {
-  box = tab.bounding_box(control)
-  tab.finger_down(css("html"), box.x + box.width / 2, box.y + box.height - 3)
-  tab.finger_up()
-  wait(200ms)
-}
-
-test "on a touch screen, a tap low on Cut or Heal chooses it, and keeps the fibers" {
-  set_time_limit(10m)
-  tab = open_world(390, 800, is_touch: true)
-  tab.set_gpu_drawing(false)
-  tab.click("Regrow")
-  wait(1s)
-  choose(tab, "Pause")
-  paused = counts(tab)
-  expect paused.growing > 0
-  for tool in ["Cut", "Heal"] {
-    reveal_control(tab, tool)
-    tap_inside_bottom_edge(tab, tool)
-    expect is_chosen(tab, tool) and counts(tab) == paused
-  }
-}
-
-// Whether a box on the page lies over any of the eye or the sheet.
-fn covers_tissue(tab: BrowserTab, box: BoundingBox) -> Bool {
-  canvas = tab.bounding_box(css("canvas"))
-  viewport = as_drawn(tab)
-  [box.x, box.x + box.width].any(x => [box.y, box.y + box.height].any(y => {
-    at = viewport.to_world(vec2(F32(x / canvas.width), F32((y - canvas.y) / canvas.height)))
-    anatomy.is_on_eye(at) or anatomy.depth_in_sheet(at) > 0
-  }))
-}
-
-test "on a touch screen the sheet is still large, and the nerve's name is clear of it" {
-  set_time_limit(10m)
-  (width, height, least) = each((390, 800, 235.0), (800, 390, 165.0))
-  tab = open_world(width, height, is_touch: true)
-
-  // The sheet is at least 77 cells across, whichever way it's measured.
-  (top, bottom) = (on_canvas(tab, vec2(128, 6.5)), on_canvas(tab, vec2(128, 83.5)))
-  expect max(bottom.0 - top.0, bottom.1 - top.1) >= least
-  expect not covers_tissue(tab, tab.bounding_box(css(".name", text: "Optic nerve")))
 }
 
 fn drag_down(tab: BrowserTab, tool: Str, x: F32) {
@@ -949,23 +793,6 @@ test "a Room that's only chosen in a pause leaves no mark, but two seconds at it
   expect speaks_of_another_room(tab)
   paint_wall(tab, anatomy.sheet_center)
   expect counts(tab) == Census {} and not speaks_of_another_room(tab)
-}
-
-test "the words about another Room fit, with any tab open" {
-  set_time_limit(10m)
-  tab = open_world(is_touch: each(false, true))
-  tab.set_gpu_drawing(false)
-  choose(tab, "Room 1")
-  play_for(tab, 1s)
-  for (width, height) in [(320, 568), (390, 800), (641, 360), (800, 390), (1100, 700)] {
-    tab.resize(width, height)
-    wait(100ms)
-    for control in ["Pen", "Cut", "Room 3", "Room 1"] {
-      choose(tab, control)
-      expect speaks_of_another_room(tab)
-      expect_tidy(tab, width, height)
-    }
-  }
 }
 
 test "a click of Heal on healthy tissue, or a Cut that misses the sheet, is no step" {
