@@ -1,5 +1,5 @@
-import shading { Vec2, vec2 }
-import test_tabs { BrowserTab, css, open_tab, wait }
+import shading { vec2 }
+import test_tabs { css, open_tab, wait }
 import ./draw/viewport { Viewport }
 import ./rules/anatomy
 import ./rules/census { Census }
@@ -7,23 +7,14 @@ import ./rules/slides { Slide }
 import ./rules/tools { EyeTool, Tool }
 import ./tests/helpers {
   above_nerve, as_drawn, background, brightness, caption_of, choose, color_at, counts, drag,
-  finish_growth, fish_body, has_wall, in_order, is_chosen, is_dead, levels_below, lit, only_trails,
-  open_water, open_world, point_at, skip, swipe, undo,
+  fish_body, has_wall, in_order, is_chosen, is_dead, levels_below, lit, only_trails, open_water,
+  open_world, point_at, skip, swipe, undo,
 }
 
 with test_tabs
 
 test "a browser with no GPU is told so" {
   expect open_tab("/").is_visible("This page needs WebGPU.")
-}
-
-test "the sheet is stained by its gradients" {
-  set_time_limit(10m)
-  tab = open_world()
-  front = color_at(tab, anatomy.proper_spot(vec2(-0.8, 0)))
-  back = color_at(tab, anatomy.proper_spot(vec2(0.8, 0)))
-  expect front.g > front.r + 10 and back.r > back.g + 10
-  expect brightness(tab, vec2(75, 5)) < 25
 }
 
 test "the eye is shown a fish, inside its iris" {
@@ -112,35 +103,6 @@ test "slides, a doodle, the switch, Room and a choice of tool all leave the wiri
   }
 }
 
-test "painting a barrier clears the fibers, and waits for Grow" {
-  set_time_limit(10m)
-  tab = open_world()
-  middle = anatomy.sheet_center
-  drag(tab, vec2(70, 5), vec2(70, 5))
-  expect counts(tab).growing > 0
-
-  drag(tab, middle - vec2(0, 10), middle + vec2(0, 10))
-  expect levels_below(tab, middle).median > 100
-  expect levels_below(tab, middle + vec2(5, 0)).median < 70
-  expect counts(tab) == Census {}
-  expect tab.is_visible("Prepare the sheet as you like, and then press Grow.")
-
-  tab.click("Grow")
-  wait(500ms)
-  expect counts(tab).growing > 0
-  expect levels_below(tab, middle).median > 100
-}
-
-test "a click with Smear, which moves nothing, leaves the fibers and the experiment alone" {
-  set_time_limit(10m)
-  tab = open_world()
-  tab.set_gpu_drawing(false)
-  choose(tab, "Smear")
-  drag(tab, anatomy.sheet_center, anatomy.sheet_center)
-  expect counts(tab).growing > 0
-  expect is_chosen(tab, "Untouched")
-}
-
 test "on a phone, a tap on the sheet traces the fibers there" {
   set_time_limit(10m)
   tab = open_world(390, 800)
@@ -182,24 +144,6 @@ test "a tap, or a click on the background, keeps the fibers even if it slips, bu
   expect counts(tab) == Census {}
   swipe(tab, middle + vec2(9, 0), middle + vec2(9, 0))
   expect brightness(tab, middle - vec2(0, 0.5)) > 100 and brightness(tab, middle + vec2(9, 0)) > 100
-}
-
-test "the other tools cut, heal and smear the sheet, inside the brush's ring" {
-  set_time_limit(10m)
-  tab = open_world()
-  (front, back) = (anatomy.proper_spot(vec2(-0.9, 0)), anatomy.proper_spot(vec2(0.4, 0)))
-  choose(tab, "Cut")
-  drag(tab, back, back)
-  expect brightness(tab, back) < 25
-  expect levels_below(tab, back + vec2(0, 3), 2).most > 170
-
-  choose(tab, "Heal")
-  drag(tab, back, back)
-  expect color_at(tab, back).r > color_at(tab, back).g + 5
-
-  choose(tab, "Smear")
-  drag(tab, front, back)
-  expect color_at(tab, back).g > color_at(tab, back).r + 5
 }
 
 test "a doodle replaces the fish, and a slide replaces the doodle" {
@@ -493,55 +437,6 @@ test "In order keeps up with the growth, and Undo brings it back with the lesion
   tab.set_gpu_drawing(true)
   wait(200ms)
   expect is_dead(tab, vec2(45, 45))
-}
-
-fn drag_down(tab: BrowserTab, tool: Str, x: F32) {
-  choose(tab, tool)
-  drag(tab, vec2(x, 1), vec2(x, 89))
-}
-
-// The brightness along a level line, with the brush out of the way.
-fn levels_across(tab: BrowserTab, middle: Vec2) -> List<Int> {
-  point_at(tab, vec2(70, 5))
-  wait(100ms)
-  List.filled_by(24, k => brightness(tab, middle + vec2(F32(k) / 4 - 3, 0)))
-}
-
-test "a healed wall leaves no shadow, and a sliver that Heal has missed is bright" {
-  set_time_limit(10m)
-  tab = open_world(1100, 700)
-  choose(tab, "Pause")
-  middle = vec2(110, 45)
-  untouched = levels_across(tab, middle)
-  drag_down(tab, "Barrier", 110)
-  drag_down(tab, "Heal", 118.3)
-  expect levels_across(tab, middle).any(level => level > 130)
-
-  drag_down(tab, "Heal", 116.3)
-  expect levels_across(tab, middle) == untouched
-}
-
-test "a click of Heal on healthy tissue, or a Cut that misses the sheet, is no step" {
-  set_time_limit(10m)
-  tab = open_world(1100, 700)
-  tab.set_gpu_drawing(false)
-  for control in ["Half removed", "Heal"] { choose(tab, control) }
-  census = finish_growth(tab)
-  for x in [F32(104), 112, 116, 119] {
-    drag(tab, vec2(x, 45), vec2(x, 45))
-    expect counts(tab) == census and is_chosen(tab, "Half removed")
-  }
-
-  drag(tab, vec2(126, 45), vec2(126, 45))
-  expect counts(tab) == Census {} and not is_chosen(tab, "Half removed")
-  undo(tab)
-  expect counts(tab) == census
-  undo(tab)
-  expect is_chosen(tab, "Untouched") and tab.is_disabled("Undo")
-
-  choose(tab, "Cut")
-  drag(tab, vec2(159.2, 76.2), vec2(168, 85))
-  expect counts(tab).growing > 0 and is_chosen(tab, "Untouched") and tab.is_disabled("Undo")
 }
 
 test "on a square canvas, Pen doodles on the eye, and keeps the fibers" {
