@@ -1,7 +1,8 @@
+// A browser may have no GPU, or take it away for a while.
 import shading { vec2 }
 import test_tabs { open_tab, wait }
-import ./rules/anatomy
-import ./tests/helpers {
+import ../rules/anatomy
+import ./helpers {
   above_nerve, brightness, counts, drag, levels_below, open_water, open_world, skip,
 }
 
