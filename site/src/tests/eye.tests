@@ -5,9 +5,9 @@ import ../draw/viewport { Viewport }
 import ../rules/anatomy
 import ../rules/census { Census }
 import ./helpers {
-  brightness, caption_of, choose, color_at, counts, drag, fish_body, has_wall, in_order, is_chosen,
-  is_dead, levels_below, lit, only_trails, open_undrawn, open_water, open_world, point_at,
-  point_at_nothing, skip, swipe, undo,
+  brightness, caption_of, choose, color_at, counts, drag, finish_growth, fish_body, has_wall,
+  in_order, is_chosen, is_dead, levels_below, lit, only_trails, open_undrawn, open_water,
+  open_world, point_at, point_at_nothing, skip, swipe, undo,
 }
 
 with test_tabs
@@ -198,4 +198,15 @@ test "Turn takes a dead patch from the top of the eye to its right, however the 
 
   for _ in 0..2 { undo(tab) }
   expect not is_dead(tab, right) and not is_dead(tab, top) and is_chosen(tab, "Whole")
+}
+
+test "a doubled eye that's been lesioned and turned gives a known map, over scars at Room 1" {
+  set_time_limit(10m)
+  tab = open_undrawn(1100, 700)
+  for control in ["Room 1", "Doubled", "Scars", "Lesion"] { choose(tab, control) }
+  drag(tab, vec2(20, 45), vec2(40, 45))
+  for control in ["Turn", "Grow"] { choose(tab, control) }
+  expect finish_growth(tab) == Census { in_place: 889, elsewhere: 3161, withered: 416 }
+  expect in_order(tab) == "55%"
+  expect caption_of(tab) == "You've operated on the eye. Scars lie across the sheet."
 }

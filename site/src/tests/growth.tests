@@ -6,8 +6,9 @@ import ../rules/census { Census }
 import ../rules/slides { Slide }
 import ../rules/tools { EyeTool, Tool }
 import ./helpers {
-  above_nerve, caption_of, choose, counts, drag, fish_body, in_order, is_dead, levels_below, lit,
-  only_trails, open_undrawn, open_water, open_world, point_at, point_at_nothing, skip, undo,
+  above_nerve, caption_of, choose, counts, drag, fish_body, in_order, is_chosen, is_dead,
+  levels_below, lit, only_trails, open_undrawn, open_water, open_world, point_at, point_at_nothing,
+  skip, undo,
 }
 
 with test_tabs
@@ -140,4 +141,33 @@ test "In order keeps up with the growth, and Undo brings it back with the lesion
   tab.set_gpu_drawing(true)
   wait(200ms)
   expect is_dead(tab, vec2(45, 45))
+}
+
+test "Regrow ends a pause, Turn and Undo don't, and Fast stays chosen" {
+  set_time_limit(10m)
+  tab = open_undrawn(1100, 700)
+  for (control, pace) in [
+    ("Half removed", "Play"),
+    ("Pause", "Pause"),
+    ("Turn", "Pause"),
+    ("Undo", "Pause"),
+    ("Regrow", "Play"),
+    ("Fast", "Fast"),
+    ("Regrow", "Fast"),
+    ("Graft", "Fast"),
+  ] {
+    choose(tab, control)
+    wait(200ms)
+    expect is_chosen(tab, pace)
+  }
+}
+
+test "Fast gives the same growth as Play, in a third of the time" {
+  set_time_limit(10m)
+  (pace, time) = each(("Play", 18s), ("Fast", 6s))
+  tab = open_undrawn(1100, 700)
+  for control in [pace, "Graft"] { choose(tab, control) }
+  wait(time)
+  choose(tab, "Pause")
+  expect counts(tab) == Census { growing: 4457, in_place: 302, elsewhere: 241 }
 }

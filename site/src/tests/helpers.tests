@@ -120,10 +120,19 @@ pub fn drag(tab: BrowserTab, from: Vec2, to: Vec2) {
   wait(200ms)
 }
 
+pub fn put_finger(tab: BrowserTab, at: Vec2, finger: Int = 1) {
+  (x, y) = on_canvas(tab, at)
+  tab.finger_down(css("canvas"), x, y, finger: finger)
+}
+
+pub fn slide_finger(tab: BrowserTab, to: Vec2, finger: Int = 1) {
+  (x, y) = on_canvas(tab, to)
+  tab.finger_move(css("canvas"), x, y, finger: finger)
+}
+
 pub fn swipe(tab: BrowserTab, from: Vec2, to: Vec2) {
-  (start, end) = (on_canvas(tab, from), on_canvas(tab, to))
-  tab.finger_down(css("canvas"), start.0, start.1)
-  if from != to { tab.finger_move(css("canvas"), end.0, end.1) }
+  put_finger(tab, from)
+  if from != to { slide_finger(tab, to) }
   tab.finger_up()
   wait(200ms)
 }

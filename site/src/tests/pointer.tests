@@ -5,8 +5,8 @@ import ../rules/anatomy
 import ../rules/census { Census }
 import ../rules/tools { Tool }
 import ./helpers {
-  as_drawn, background, brightness, choose, counts, drag, fish_body, is_chosen, levels_below,
-  open_paused, open_world, point_at, skip, swipe,
+  as_drawn, background, brightness, choose, counts, drag, fish_body, has_wall, is_chosen,
+  levels_below, open_paused, open_world, point_at, put_finger, skip, slide_finger, swipe, undo,
 }
 
 with test_tabs
@@ -109,4 +109,44 @@ test "however nearly square the canvas is, a stroke lands under the pointer" {
   }
 
   expect as_drawn(tab).is_upright
+}
+
+test "while one finger is down, a second finger paints nothing and doesn't end its drag" {
+  set_time_limit(10m)
+  tab = open_world(1100, 700, is_touch: true)
+  choose(tab, "Pause")
+  paused = counts(tab)
+  expect paused.growing > 0
+  put_finger(tab, vec2(110, 30))
+  put_finger(tab, vec2(145, 30), finger: 2)
+  slide_finger(tab, vec2(145, 60), finger: 2)
+  tab.finger_up(finger: 2)
+  wait(200ms)
+  expect counts(tab) == paused
+
+  slide_finger(tab, vec2(110, 60))
+  tab.finger_up()
+  wait(200ms)
+  expect has_wall(tab, vec2(110, 45)) and not has_wall(tab, vec2(145, 45))
+  undo(tab)
+  expect counts(tab) == paused and tab.is_disabled("Undo")
+}
+
+test "an interrupted touch ends its drag, so the next finger paints a wall of its own" {
+  set_time_limit(10m)
+  tab = open_world(1100, 700, is_touch: true)
+  choose(tab, "Pause")
+  paused = counts(tab)
+  expect paused.growing > 0
+  put_finger(tab, vec2(110, 30))
+  slide_finger(tab, vec2(110, 60))
+  tab.cancel_touch()
+  swipe(tab, vec2(145, 30), vec2(145, 60))
+  spots = [vec2(110, 45), vec2(128, 45), vec2(145, 45)]
+  expect spots.map(spot => has_wall(tab, spot)) == [true, false, true]
+
+  undo(tab)
+  expect spots.map(spot => has_wall(tab, spot)) == [true, false, false] and counts(tab) == Census {}
+  undo(tab)
+  expect counts(tab) == paused
 }

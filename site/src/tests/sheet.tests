@@ -4,8 +4,8 @@ import test_tabs { BrowserTab, wait }
 import ../rules/anatomy
 import ../rules/census { Census }
 import ./helpers {
-  background, brightness, choose, color_at, counts, drag, finish_growth, is_chosen, levels_below,
-  open_undrawn, open_world, point_at_nothing, undo,
+  background, brightness, choose, color_at, counts, drag, finish_growth, in_order, is_chosen,
+  levels_below, open_undrawn, open_world, point_at_nothing, undo,
 }
 
 with test_tabs
@@ -111,4 +111,22 @@ test "a click of Heal on healthy tissue, or a Cut that misses the sheet, is no s
   choose(tab, "Cut")
   drag(tab, vec2(159.2, 76.2), vec2(168, 85))
   expect counts(tab).growing > 0 and is_chosen(tab, "Untouched") and tab.is_disabled("Undo")
+}
+
+test "a sheet that all four tools have worked on gives a known map" {
+  set_time_limit(10m)
+  tab = open_undrawn(1100, 700)
+  for (tool, from, to) in [
+    ("Smear", vec2(120, 35), vec2(135, 50)),
+    ("Cut", vec2(110, 1), vec2(110, 89)),
+    ("Barrier", vec2(140, 20), vec2(140, 60)),
+    ("Heal", vec2(110, 60), vec2(140, 60)),
+  ] {
+    choose(tab, tool)
+    drag(tab, from, to)
+  }
+
+  tab.click("Grow")
+  expect finish_growth(tab) == Census { in_place: 3524, elsewhere: 1446, withered: 30 }
+  expect in_order(tab) == "92%"
 }

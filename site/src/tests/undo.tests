@@ -4,9 +4,9 @@ import test_tabs { BrowserTab, css, wait }
 import ../rules/anatomy
 import ../rules/census { Census }
 import ./helpers {
-  brightness, caption_of, choose, counts, drag, fish_body, has_wall, is_chosen, levels_below, lit,
-  open_paused, open_water, open_world, paint_wall, point_at, point_at_nothing, reveal_control, skip,
-  undo,
+  brightness, caption_of, choose, counts, drag, finish_growth, fish_body, has_wall, is_chosen,
+  levels_below, lit, open_paused, open_undrawn, open_water, open_world, paint_wall, point_at,
+  point_at_nothing, reveal_control, skip, undo,
 }
 
 with test_tabs
@@ -159,5 +159,33 @@ test "Undo ends a drag, by mouse or by keyboard, and then takes it back" {
 
     if uses_keys { tab.key_up("space") } else { tab.pointer_up() }
     expect tab.is_disabled("Undo")
+  }
+}
+
+test "a click of Pen on the iris blanks the slide, and one Undo brings back the fish" {
+  set_time_limit(10m)
+  tab = open_undrawn(1100, 700)
+  census = finish_growth(tab)
+  expect census == Census { in_place: 4991, elsewhere: 9 }
+
+  drag(tab, vec2(30, 17.7), vec2(30, 17.7))
+  expect is_chosen(tab, "Blank") and counts(tab) == census
+  undo(tab)
+  expect is_chosen(tab, "Fish") and counts(tab) == census and tab.is_disabled("Undo")
+}
+
+test "Ctrl+Shift+Z undoes nothing, and neither it nor Ctrl+Y redoes anything" {
+  set_time_limit(10m)
+  tab = open_undrawn(1100, 700)
+  choose(tab, "Graft")
+  for (keys, experiment) in [
+    ("ctrl+shift+z", "Graft"),
+    ("ctrl+z", "Untouched"),
+    ("ctrl+shift+z", "Untouched"),
+    ("ctrl+y", "Untouched"),
+  ] {
+    tab.press(keys)
+    wait(200ms)
+    expect is_chosen(tab, experiment)
   }
 }
