@@ -1,14 +1,15 @@
 import shading { vec2 }
 import ../rules/anatomy
 import ../rules/eye { Eye }
+import ../rules/helpers { grown, half_sheet }
 import ../rules/tissue { Tissue }
 import ./specks
 
-// A nerve whose fibers all land upside down, because B has been reversed.
-fn miswired() -> Growth {
+// B has been reversed, so the fibers all land upside down.
+fn flipped_sheet() -> Tissue {
   var tissue = Tissue()
   tissue.regrade(levels => vec2(levels.x, -levels.y))
-  Growth(Eye(300), tissue, 1)
+  tissue
 }
 
 fn top_of_eye() -> List<Light> {
@@ -16,26 +17,23 @@ fn top_of_eye() -> List<Light> {
 }
 
 test "light on the top of the eye shows at the bottom of an upside-down wiring" {
-  var growth = miswired()
-  expect arbors(growth, top_of_eye()).is_empty()
-  while not growth.is_over() { growth.step(true) }
+  expect arbors(Growth(Eye(300), flipped_sheet(), 1), top_of_eye()).is_empty()
 
+  growth = grown(Eye(300), flipped_sheet())
   shining = arbors(growth, top_of_eye()).filter(arbor => arbor.light > 0)
   expect shining.size == top_of_eye().count(light => light > 0)
   expect shining.all(arbor => arbor.light == 1 and arbor.at.y > anatomy.sheet_center.y + 12)
 }
 
 test "the newest arbor is wide, and all are narrow in the end" {
-  var growth = miswired()
-  while not growth.is_over() { growth.step(true) }
+  var growth = grown(Eye(300), flipped_sheet())
   expect arbors(growth, top_of_eye()).any(arbor => arbor.radius() > 5)
   for _ in 0..400 { growth.step(true) }
   expect arbors(growth, top_of_eye()).all(arbor => arbor.radius() < 1.3)
 }
 
 test "impulses run only along fibers that are lit" {
-  var growth = miswired()
-  while not growth.is_over() { growth.step(true) }
+  growth = grown(Eye(300), flipped_sheet())
   impulses = specks.all(growth, top_of_eye(), 0)
   expect impulses.size > 10 and impulses.all(impulse => impulse.address.y < -0.5)
 }
@@ -44,8 +42,7 @@ test "a place that two fibers share shows the mean of their light" {
   // Steep gradients draw the fibers together.
   var tissue = Tissue()
   tissue.regrade(levels => levels * 5)
-  var growth = Growth(Eye(300), tissue, 1)
-  while not growth.is_over() { growth.step(true) }
+  growth = grown(Eye(300), tissue)
 
   place = growth.wiring.loads.find(2) else panic("no place is shared")
   pair = List.filled_by(300, id => id).filter(id => growth.wiring.places[id] == place)
@@ -60,10 +57,7 @@ test "a place that two fibers share shows the mean of their light" {
 
 test "light on only the withered fibers leaves the picture dark, and sends no impulse" {
   set_time_limit(120s)
-  var tissue = Tissue()
-  tissue.remove_half()
-  var growth = Growth(Eye(5000), tissue, 1)
-  while not growth.is_over() { growth.step(false) }
+  growth = grown(Eye(5000), half_sheet(), minds_crowds: false)
 
   shown: List<Light> = growth.fibers.map(fiber => if fiber.stage is :withered { 255 } else { 0 })
   picture = arbors(growth, shown)

@@ -1,12 +1,7 @@
 import ./census
 import ./eye { Eye }
 import ./growth { Fiber, Growth }
-
-fn grown(experiment: Experiment) -> Growth {
-  var growth = Growth(Eye(1000), experiment.prepare(), 1)
-  while not growth.is_over() { growth.step(true) }
-  growth
-}
+import ./helpers { grown }
 
 // The fibers that ended up where the chemicals don't match their address.
 fn mismatched(growth: Growth) -> List<Fiber> {
@@ -16,11 +11,12 @@ fn mismatched(growth: Growth) -> List<Fiber> {
 }
 
 test "if the gradients are smoothly bent, fibers still land where the chemicals match them" {
-  expect mismatched(grown(each(Experiment.whirlpool, Experiment.mirror))).size < 100
+  experiment = each(Experiment.whirlpool, Experiment.mirror)
+  expect mismatched(grown(Eye(1000), experiment.prepare())).size < 100
 }
 
 test "fibers cross a graft's seam, and their part of the map is turned with it" {
-  growth = grown(:graft)
+  growth = grown(Eye(1000), Experiment.graft.prepare())
   expect mismatched(growth).size < 100
 
   var belonging = 0, turned = 0
@@ -37,7 +33,8 @@ test "fibers cross a graft's seam, and their part of the map is turned with it" 
 }
 
 test "a mirrored gradient shares the fibers between its two halves" {
-  expect 250 < grown(:mirror).fibers.count(fiber => fiber.tip.position().y < sheet_center.y) < 750
+  fibers = grown(Eye(1000), Experiment.mirror.prepare()).fibers
+  expect 250 < fibers.count(fiber => fiber.tip.position().y < sheet_center.y) < 750
 }
 
 test "most fibers get around a scar's wall, and the rest land in front of it" {
@@ -46,7 +43,7 @@ test "most fibers get around a scar's wall, and the rest land in front of it" {
   far_side = max(wall.from.x, wall.to.x)
 
   var blocked = 0, around = 0, in_front = 0
-  for fiber in grown(:scars).fibers {
+  for fiber in grown(Eye(1000), Experiment.scars.prepare()).fibers {
     (spot, at) = (anatomy.proper_spot(fiber.address()), fiber.tip.position())
     if spot.x < far_side + 5 or not (wall.from.y < spot.y < wall.to.y) { continue }
     expect fiber.stage is :landed(_)
@@ -61,7 +58,7 @@ test "most fibers get around a scar's wall, and the rest land in front of it" {
 
 test "without B, fibers go the right distance, but pick a side by chance" {
   var right_distance = 0, right_side = 0
-  for fiber in grown(:knockout).fibers {
+  for fiber in grown(Eye(1000), Experiment.knockout.prepare()).fibers {
     (spot, at) = (anatomy.proper_spot(fiber.address()), fiber.tip.position())
     expect fiber.stage is :landed(_)
     if (at.x - spot.x).abs() < 2 { right_distance += 1 }
@@ -73,5 +70,6 @@ test "without B, fibers go the right distance, but pick a side by chance" {
 }
 
 test "a whirlpool takes most fibers away from their proper spots" {
-  expect grown(:whirlpool).fibers.count(fiber => census.miss(fiber) > 3) > 850
+  fibers = grown(Eye(1000), Experiment.whirlpool.prepare()).fibers
+  expect fibers.count(fiber => census.miss(fiber) > 3) > 850
 }

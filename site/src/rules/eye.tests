@@ -1,5 +1,5 @@
-import ./growth { Growth }
 import ./census { Census }
+import ./helpers { grown }
 import ./tissue { Tissue }
 import ./tracer
 
@@ -16,8 +16,7 @@ test "a cell's address can be told from where it lies" (turns: Turns, is_doubled
 
 test "a fiber sets out from where its cell lies, and lands where its address says" {
   eye = Eye(200, turns: each(0, 1, 2, 3), is_doubled: each(false, true))
-  var growth = Growth(eye, Tissue(), 1)
-  while not growth.is_over() { growth.step(true) }
+  growth = grown(eye, Tissue())
   var astray = 0
   for id, fiber in growth.fibers {
     cell = eye.cells[id]
@@ -33,8 +32,7 @@ test "a fiber sets out from where its cell lies, and lands where its address say
 test "a dead cell sends no fiber, is in no count and can't be traced" {
   var eye = Eye(200)
   eye.kill_far_half()
-  var growth = Growth(eye, Tissue(), 1)
-  while not growth.is_over() { growth.step(true) }
+  growth = grown(eye, Tissue())
   expect Census.of(growth.fibers) == Census { in_place: eye.cells.count(cell => cell.spot.x >= 0) }
   for id, fiber in growth.fibers {
     cell = eye.cells[id]

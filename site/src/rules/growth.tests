@@ -1,30 +1,19 @@
 import shading { vec2 }
 import ./census { Census }
+import ./helpers { grown, half_sheet }
 import ./tissue { Stroke }
 import ./tools { Tool }
 
-fn grown(ground: Tissue, fiber_count: Size, minds_crowds: Bool = true) -> Growth {
-  var growth = Growth(Eye(fiber_count), ground, 1)
-  while not growth.is_over() { growth.step(minds_crowds) }
-  growth
-}
-
-fn half_sheet() -> Tissue {
-  var ground = Tissue()
-  ground.remove_half()
-  ground
-}
-
 test "on an untouched sheet, every fiber lands, and nearly all in place" {
   set_time_limit(120s)
-  count = Census.of(grown(Tissue(), 5000).fibers)
+  count = Census.of(grown(Eye(5000), Tissue()).fibers)
   expect count.in_place + count.elsewhere == 5000
   expect count.in_place > 4950
 }
 
 test "competition squeezes the whole map, in order, onto half a sheet" {
   set_time_limit(120s)
-  fibers = grown(half_sheet(), 5000).fibers
+  fibers = grown(Eye(5000), half_sheet()).fibers
   expect Census.of(fibers).withered <= 250
   squeezed = fibers.count(fiber => {
     if fiber.stage is not :landed(_) { return false }
@@ -41,7 +30,7 @@ test "competition squeezes the whole map, in order, onto half a sheet" {
 
 test "without competition, half a sheet takes only its own half of the eye" {
   set_time_limit(120s)
-  fibers = grown(half_sheet(), 5000, minds_crowds: false).fibers
+  fibers = grown(Eye(5000), half_sheet(), minds_crowds: false).fibers
   for fiber in fibers {
     if fiber.address().x < -0.2 { expect fiber.stage is :landed(_) }
     if fiber.address().x > 0.5 { expect fiber.tip.position().x > anatomy.sheet_center.x - 3 }
@@ -63,7 +52,7 @@ fn cut_by_hand(edit ground: Tissue, xs: (F32, F32), top: Int, bottom: Int) {
 test "if the upper half is cut away, along with where the nerve arrives, fibers land on the rest" {
   var ground = Tissue()
   cut_by_hand(edit ground, (80, 172), 0, 47)
-  growth = grown(ground, 300)
+  growth = grown(Eye(300), ground)
 
   // Some that have lost their match press on a full place at the cut until they wither.
   expect Census.of(growth.fibers).withered < 40
@@ -78,7 +67,7 @@ test "a crumb that a cut has missed doesn't lure the nerve away from the sheet" 
   cut_by_hand(edit ground, (80, 124), 36, 90)
   cut_by_hand(edit ground, (102, 124), 26, 35)
   expect ground.patches[lattice.cell_near(vec2(96, 30.5))].is_sheet()
-  for fiber in grown(ground, 300).fibers {
+  for fiber in grown(Eye(300), ground).fibers {
     expect fiber.tip.position().x > 127 or (fiber.stage is :landed(_) and census.miss(fiber) < 1)
   }
 }
@@ -86,7 +75,7 @@ test "a crumb that a cut has missed doesn't lure the nerve away from the sheet" 
 test "no fiber strays into a missing half, though some cross a cut on their way" {
   var ground = half_sheet()
   if each(false, true) { Tool.cut.apply(edit ground, downward(110)) }
-  for fiber in grown(ground, 300).fibers {
+  for fiber in grown(Eye(300), ground).fibers {
     expect fiber.trail.all(at => at.x < anatomy.sheet_center.x + 1)
   }
 }
@@ -96,7 +85,7 @@ test "an island in a missing half gets its own fibers, and doesn't trap the rest
   island = vec2(150, 45)
   var ground = half_sheet()
   Tool.heal.apply(edit ground, Stroke { from: island, to: island })
-  fibers = grown(ground, 5000).fibers
+  fibers = grown(Eye(5000), ground).fibers
   expect Census.of(fibers).withered <= 250
   for fiber in fibers {
     if (anatomy.proper_spot(fiber.address()) - island).length() > 3 { continue }
@@ -108,7 +97,7 @@ test "fibers that meet a barrier at the far side of a cut turn back, and land" {
   set_time_limit(120s)
   var ground = cut_along([downward(128)])
   Tool.barrier.apply(edit ground, downward(131))
-  fibers = grown(ground, 5000).fibers
+  fibers = grown(Eye(5000), ground).fibers
   expect fibers.all(fiber => fiber.trail.all(at => at.x < 131))
   expect Census.of(fibers).withered <= 250
 }
@@ -116,13 +105,13 @@ test "fibers that meet a barrier at the far side of a cut turn back, and land" {
 test "no fiber gets through a wall across the nerve, and they all wither" {
   var ground = Tissue()
   ground.paint_barrier(Stroke { from: vec2(75, -9), to: vec2(75, 99) }, 1)
-  growth = grown(ground, 200)
+  growth = grown(Eye(200), ground)
   expect Census.of(growth.fibers) == Census { withered: 200 }
   expect growth.fibers.all(fiber => fiber.trail.all(at => at.x < 75))
 }
 
 test "a trail runs without a gap from a fiber's cell in the eye to its landing place" {
-  growth = grown(Tissue(), 100)
+  growth = grown(Eye(100), Tissue())
   for id, fiber in growth.fibers {
     place = growth.wiring.places[id] else panic("fiber {id} didn't land")
     expect fiber.trail[0] == anatomy.in_eye(fiber.address())
@@ -149,7 +138,7 @@ fn expect_sound_growth(scribbles: [Scribble], minds_crowds: Bool) {
     })
   }
 
-  growth = grown(ground, 30, minds_crowds)
+  growth = grown(Eye(30), ground, minds_crowds)
   expect growth.time < 60
   for fiber in growth.fibers {
     expect (fiber.tip.position() - lattice.center(fiber.tip.cell)).length() < 1
@@ -196,7 +185,7 @@ test "however the sheet is cut and healed, a fiber lands on its match if that's 
 ) {
   set_time_limit(120s)
   ground = operated(steps)
-  for fiber in grown(ground, 30).fibers {
+  for fiber in grown(Eye(30), ground).fibers {
     spot = anatomy.proper_spot(fiber.address())
     if tissue.patch_at(ground.patches, spot).sheet < 1.5 { continue }
     expect fiber.stage is :landed(_) and census.miss(fiber) <= census.tolerance
@@ -228,7 +217,7 @@ test "fibers cross one stroke of Cut, and none lands in it" {
   set_time_limit(120s)
   slant = Stroke { from: vec2(90, 10), to: vec2(135, 90) }
   stroke = each(downward(97), downward(110), downward(128), slant)
-  growth = grown(cut_along([stroke]), 5000)
+  growth = grown(Eye(5000), cut_along([stroke]))
   count = Census.of(growth.fibers)
   expect count.withered <= 300 and count.in_place >= 3000
   for place in growth.wiring.places.filter_map(landing => landing) {
@@ -238,7 +227,7 @@ test "fibers cross one stroke of Cut, and none lands in it" {
 
 test "fibers leave a sliver, and cross a wide gap to the far half" {
   set_time_limit(120s)
-  fibers = grown(cut_along([F32(97), 103, 109, 115, 121].map(downward)), 5000).fibers
+  fibers = grown(Eye(5000), cut_along([F32(97), 103, 109, 115, 121].map(downward))).fibers
   expect Census.of(fibers).withered <= 500
   expect fibers.count(fiber => fiber.stage is :landed(_) and fiber.tip.position().x > 124) >= 4000
 }
@@ -247,7 +236,7 @@ test "no fiber gets beyond a barrier in a cut, and they fill the sliver in front
   set_time_limit(120s)
   var ground = cut_along([downward(97)])
   Tool.barrier.apply(edit ground, downward(97))
-  fibers = grown(ground, 5000).fibers
+  fibers = grown(Eye(5000), ground).fibers
   expect fibers.all(fiber => fiber.trail.all(at => at.x < 97))
   expect Census.of(fibers) == Census { elsewhere: 300, withered: 4700 }
 }

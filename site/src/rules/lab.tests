@@ -1,6 +1,7 @@
 import random
 import shading { Vec2, vec2 }
 import ./anatomy
+import ./helpers { counts, grow_out }
 import ./lattice
 
 const dab = Stroke { from: anatomy.sheet_center, to: anatomy.sheet_center }
@@ -211,8 +212,8 @@ test "a wall that has passed inside Heal's ring is gone, however Heal is dragged
   var lab = Lab()
   drag_down(edit lab, :barrier, x)
   drag_down(edit lab, :heal, x + 6.3, movements: each(1, 8, 88))
-  operations.grow_out(edit lab, [:grow])
-  expect operations.counts(lab).withered == 0 and operations.counts(lab).in_place >= 4950
+  grow_out(edit lab, [:grow])
+  expect counts(lab).withered == 0 and counts(lab).in_place >= 4950
   expect lab.tissue == Tissue()
 }
 

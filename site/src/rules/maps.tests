@@ -1,7 +1,8 @@
 // The maps that the ready-made eyes and the experiments give, down to each fiber's landing place.
 import ./experiments { Experiment }
+import ./helpers { grow_out, nerve }
 import ./lab { Lab }
-import ./operations { Operation, grow_out, nerve }
+import ./operations { Operation }
 import ./tissue { Room }
 
 fn fingerprint(operation: Operation, experiment: Experiment, room: Room) -> Int {

@@ -1,29 +1,18 @@
 import shading { Vec2, vec2 }
 import ./anatomy
-import ./census { Census }
-import ./growth { Growth }
+import ./helpers { counts, grow_out, nerve }
 import ./lab { Lab, Request }
 import ./lattice
 import ./tissue { Room, Stroke }
 import ./tracer
 
-// Makes the requests, and lets the growth run to its end.
-pub fn grow_out(edit bench: Lab, requests: [Request], minds_crowds: Bool = true, room: Room = 2) {
-  for request in requests { bench.handle(request) }
-  while not nerve(bench).is_over() { bench.advance(1, minds_crowds, room) }
-}
-
-pub fn nerve(bench: Lab) -> read Growth { bench.growth else panic("there should be fibers") }
-
-pub fn counts(bench: Lab) -> Census { Census.of(nerve(bench).fibers) }
-
-pub fn total(bench: Lab) -> Int {
+fn total(bench: Lab) -> Int {
   census = counts(bench)
   census.growing + census.in_place + census.elsewhere + census.withered
 }
 
 // The landing places that get any light from the eye.
-pub fn lit_places(bench: Lab) -> List<Vec2> {
+fn lit_places(bench: Lab) -> List<Vec2> {
   var lit = List<Vec2>()
   for place, light in nerve(bench).wiring.transmit(bench.retina.light(bench.eye, 0, false)) {
     if light > 0 { lit.push(lattice.center(place)) }
@@ -33,13 +22,13 @@ pub fn lit_places(bench: Lab) -> List<Vec2> {
 }
 
 // One click of Pen on Blank.
-pub fn dot(edit bench: Lab, at: Vec2) {
+fn dot(edit bench: Lab, at: Vec2) {
   for request in [Request.show(:blank), :begin_drag, :doodle(Stroke { from: at, to: at })] {
     bench.handle(request)
   }
 }
 
-pub fn lights_only(bench: Lab, near: Vec2, within: F32 = 5) -> Bool {
+fn lights_only(bench: Lab, near: Vec2, within: F32 = 5) -> Bool {
   lit = lit_places(bench)
   lit.any(at => (at - near).length() < 1.5) and lit.all(at => (at - near).length() < within)
 }

@@ -1,6 +1,6 @@
 import ./experiments { Experiment }
+import ./helpers { grow_out, in_order }
 import ./lab { Lab }
-import ./operations { grow_out, nerve }
 
 test "the neighbors are every pair of cells within 1, however the eye is turned" {
   set_time_limit(120s)
@@ -27,8 +27,6 @@ test "only pairs that have both landed count, and the percentage is rounded down
   expect percentage([(0, 3)], places) == 0
   expect percentage([(0, 4), (4, 1)], places) is none and percentage([], places) is none
 }
-
-fn in_order(bench: Lab) -> Int? { percentage(neighbors(bench.eye), nerve(bench).wiring.places) }
 
 test "a squeezed or a stirred map is still in order, and one without B isn't" {
   set_time_limit(120s)

@@ -3,17 +3,12 @@ import ./census { Census }
 import ./experiments { Experiment }
 import ./eye { Eye }
 import ./growth { Growth }
+import ./helpers { counts, grow_out, in_order, nerve }
 import ./lab { Lab }
-import ./operations { counts, grow_out, nerve }
-import ./order
 import ./senses
 import ./tissue { Room, Stroke, Tissue }
 
 fn landed(bench: Lab) -> Int { nerve(bench).wiring.loads.sum() }
-
-fn in_order(bench: Lab) -> Int? {
-  order.percentage(order.neighbors(bench.eye), nerve(bench).wiring.places)
-}
 
 // Whether every fiber that had landed or withered is just as it was.
 fn keeps_settled(bench: Lab, earlier: Lab) -> Bool {

@@ -1,5 +1,6 @@
 import shading { vec2 }
 import ./anatomy
+import ./helpers { half_sheet }
 import ./tissue { Stroke }
 
 fn sense_middle(ground: Tissue) -> Senses {
@@ -14,8 +15,7 @@ test "A rises to the right, and B rises downward" {
 }
 
 test "a barrier and a cut edge are each felt on the sides that face them" {
-  var ground = Tissue()
-  ground.remove_half()
+  var ground = half_sheet()
   left = anatomy.sheet_center - vec2(2.8, 0)
   ground.paint_barrier(Stroke { from: left - vec2(0, 9), to: left + vec2(0, 9) }, 2)
   senses = sense_middle(ground)

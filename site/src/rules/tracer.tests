@@ -1,12 +1,11 @@
 import shading { vec2 }
 import ./eye { Eye }
-import ./growth { Growth }
+import ./helpers { grown }
 import ./tissue { Tissue }
 
 test "dye at either end picks out a few fibers from the same spot of the eye" {
   set_time_limit(60s)
-  var growth = Growth(Eye(3000), Tissue(), 1)
-  while not growth.is_over() { growth.step(true) }
+  growth = grown(Eye(3000), Tissue())
   address = vec2(0.5, -0.3)
   for drop in [anatomy.in_eye(address), anatomy.proper_spot(address)] {
     dyed = growth.fibers.filter(fiber => is_dyed(fiber, drop))

@@ -6,6 +6,7 @@ import ./census { Census }
 import ./crowd { Crowd }
 import ./eye { Eye }
 import ./growth { Growth }
+import ./helpers { grown }
 import ./lattice { Cell }
 import ./order
 import ./senses { Cue, Senses }
@@ -16,25 +17,19 @@ fn line(from: (F32, F32), to: (F32, F32)) -> Stroke {
   Stroke { from: vec2(from.0, from.1), to: vec2(to.0, to.1) }
 }
 
-fn grown(ground: Tissue) -> Growth {
-  var growth = Growth(Eye(5000), ground, 1)
-  while not growth.is_over() { growth.step(true) }
-  growth
-}
-
 test "two pieces in front of a wall both fill, whether or not the far side is cut" {
   set_time_limit(120s)
   y: F32 = each(38, 32)
   var ground = Tissue()
   Tool.barrier.apply(edit ground, line((122, 1), (122, 89)))
   Tool.cut.apply(edit ground, line((80, y), (120, y)))
-  growth = grown(ground)
+  growth = grown(Eye(5000), ground)
   expect 1100 <= Census.of(growth.fibers).withered <= 1300
   in_order = order.percentage(order.neighbors(growth.eye), growth.wiring.places)
   if y == 38 { expect in_order is some(93..=100) }
 
   Tool.cut.apply(edit ground, line((126, 45), (171, 45)))
-  expect grown(ground).wiring.places == growth.wiring.places
+  expect grown(Eye(5000), ground).wiring.places == growth.wiring.places
 }
 
 // Every cell that a tip could get to from the eye.
