@@ -1,6 +1,6 @@
 import shading { vec2 }
 import ./census { Census }
-import ./helpers { grown, half_sheet }
+import ./helpers { dab, downward, grown, half_sheet }
 import ./tissue { Stroke }
 import ./tools { Tool }
 
@@ -84,7 +84,7 @@ test "an island in a missing half gets its own fibers, and doesn't trap the rest
   set_time_limit(120s)
   island = vec2(150, 45)
   var ground = half_sheet()
-  Tool.heal.apply(edit ground, Stroke { from: island, to: island })
+  Tool.heal.apply(edit ground, dab(island))
   fibers = grown(Eye(5000), ground).fibers
   expect Census.of(fibers).withered <= 250
   for fiber in fibers {
@@ -104,7 +104,7 @@ test "fibers that meet a barrier at the far side of a cut turn back, and land" {
 
 test "no fiber gets through a wall across the nerve, and they all wither" {
   var ground = Tissue()
-  ground.paint_barrier(Stroke { from: vec2(75, -9), to: vec2(75, 99) }, 1)
+  ground.paint_barrier(downward(75, top: -9, bottom: 99), 1)
   growth = grown(Eye(200), ground)
   expect Census.of(growth.fibers) == Census { withered: 200 }
   expect growth.fibers.all(fiber => fiber.trail.all(at => at.x < 75))
@@ -205,8 +205,6 @@ test "a tip that races along a slanting wall doesn't outrun its cell" {
   expect_sound_growth([smear, pillar, wall], true)
 }
 
-fn downward(x: F32) -> Stroke { Stroke { from: vec2(x, 0), to: vec2(x, 90) } }
-
 fn cut_along(strokes: [Stroke]) -> Tissue {
   var ground = Tissue()
   for stroke in strokes { Tool.cut.apply(edit ground, stroke) }
@@ -227,7 +225,7 @@ test "fibers cross one stroke of Cut, and none lands in it" {
 
 test "fibers leave a sliver, and cross a wide gap to the far half" {
   set_time_limit(120s)
-  fibers = grown(Eye(5000), cut_along([F32(97), 103, 109, 115, 121].map(downward))).fibers
+  fibers = grown(Eye(5000), cut_along([F32(97), 103, 109, 115, 121].map(x => downward(x)))).fibers
   expect Census.of(fibers).withered <= 500
   expect fibers.count(fiber => fiber.stage is :landed(_) and fiber.tip.position().x > 124) >= 4000
 }

@@ -1,10 +1,31 @@
 // What the tests of the rules share.
+import random
+import shading { Vec2, vec2 }
 import ./census { Census }
 import ./eye { Eye }
 import ./growth { Growth }
 import ./lab { Lab, Request }
 import ./order
-import ./tissue { Room, Tissue }
+import ./tissue { Room, Stroke, Tissue }
+
+// Strokes
+
+// A click, which doesn't move.
+pub fn dab(at: Vec2) -> Stroke { Stroke { from: at, to: at } }
+
+// Unless it's told otherwise, this crosses the whole world.
+pub fn downward(x: F32, top: F32 = 0, bottom: F32 = 90) -> Stroke {
+  Stroke { from: vec2(x, top), to: vec2(x, bottom) }
+}
+
+// A point that's up to `spread` from another, along each axis.
+pub fn scattered(edit rng: random.Rng, at: Vec2, spread: F32) -> Vec2 {
+  at + (vec2(F32(rng.float()), F32(rng.float())) * 2 - 1) * spread
+}
+
+pub fn stroke_near(edit rng: random.Rng, at: Vec2, spread: F32) -> Stroke {
+  Stroke { from: scattered(edit rng, at, spread), to: scattered(edit rng, at, spread) }
+}
 
 // Growing a nerve without a Lab
 

@@ -1,41 +1,40 @@
 import random
 import shading { Vec2, vec2 }
 import ./anatomy
-import ./helpers { counts, grow_out }
+import ./helpers { counts, dab, downward, grow_out, scattered, stroke_near }
 import ./lattice
 
-const dab = Stroke { from: anatomy.sheet_center, to: anatomy.sheet_center }
+const middle: Vec2 = anatomy.sheet_center
 
 test "altering the tissue clears the fibers, and the next nerve grows on what was prepared" {
   var lab = Lab()
   lab.handle(:grow)
-  lab.handle(:alter(each(Tool.barrier, Tool.cut), dab))
+  lab.handle(:alter(each(Tool.barrier, Tool.cut), dab(middle)))
   expect lab.growth is none
 
   lab.handle(:grow)
   growth = lab.growth else panic("it should be growing")
-  expect growth.wiring.capacities[lattice.cell_near(anatomy.sheet_center)] == 0
+  expect growth.wiring.capacities[lattice.cell_near(middle)] == 0
 }
 
 test "a stroke clears the fibers just if it leaves a mark" {
-  middle = anatomy.sheet_center
   nudge = Stroke { from: middle, to: middle + vec2(0.1, 0) }
   astray = Stroke { from: vec2(60, 5), to: vec2(70, 5) }
   cases: List<(Experiment, Tool, Stroke, Bool)> = [
     (:untouched, :barrier, astray, true),
     (:untouched, :barrier, Stroke { from: vec2(60, -9), to: vec2(70, -9) }, false),
     (:untouched, :barrier, Stroke { from: vec2(60, -2), to: vec2(70, -2) }, false),
-    (:untouched, :barrier, Stroke { from: vec2(57, 40), to: vec2(57, 50) }, false),
+    (:untouched, :barrier, downward(57, top: 40, bottom: 50), false),
     (:graft, :smear, nudge, true),
-    (:graft, :smear, dab, false),
+    (:graft, :smear, dab(middle), false),
     (:graft, :smear, astray, false),
-    (:half, :cut, dab, true),
+    (:half, :cut, dab(middle), true),
     (:half, :cut, Stroke { from: middle + vec2(9, 0), to: middle + vec2(20, 0) }, false),
     (:half, :cut, astray, false),
-    (:half, :heal, dab, true),
-    (:scars, :heal, dab, true),
-    (:graft, :heal, dab, true),
-    (:untouched, :heal, dab, false),
+    (:half, :heal, dab(middle), true),
+    (:scars, :heal, dab(middle), true),
+    (:graft, :heal, dab(middle), true),
+    (:untouched, :heal, dab(middle), false),
   ]
 
   for (experiment, tool, stroke, leaves_mark) in cases {
@@ -48,10 +47,10 @@ test "a stroke clears the fibers just if it leaves a mark" {
 }
 
 test "a barrier that's healed by the edge of the ring leaves no trace" {
-  (middle, beside) = (anatomy.sheet_center, anatomy.sheet_center + vec2(5.5, 0))
+  beside = middle + vec2(5.5, 0)
   var lab = Lab()
-  lab.handle(:alter(:barrier, dab))
-  lab.handle(:alter(:heal, Stroke { from: beside, to: beside }))
+  lab.handle(:alter(:barrier, dab(middle)))
+  lab.handle(:alter(:heal, dab(beside)))
   expect lab.tissue.capacities(2) == Tissue().capacities(2)
   expect lab.tissue.patches[lattice.cell_near(middle)].barrier < -3.99
 }
@@ -60,7 +59,7 @@ test "what the eye is shown makes no difference to how the fibers grow" {
   var watching = Lab(), doodling = Lab()
   watching.handle(:run(:scars))
   doodling.handle(:run(:scars))
-  doodling.handle(:doodle(Stroke { from: anatomy.eye_center, to: anatomy.sheet_center }))
+  doodling.handle(:doodle(Stroke { from: anatomy.eye_center, to: middle }))
   watching.advance(10, true, 2)
   doodling.advance(10, true, 2)
   expect watching.growth == doodling.growth
@@ -91,7 +90,7 @@ test "a growth that's brought back carries on as if it had never been away" {
   lab.advance(10.01, true, 2)
   var undisturbed = copy lab
   lab.handle(
-    each(Request.grow, Request.run(:half), Request.operate(:half), Request.alter(:cut, dab))
+    each(Request.grow, Request.run(:half), Request.operate(:half), Request.alter(:cut, dab(middle)))
   )
   lab.advance(0.51, true, 2)
   edition = lab.edition
@@ -105,19 +104,24 @@ test "a growth that's brought back carries on as if it had never been away" {
 
 test "the opening growth is no step, and nor is a slide or a stroke that changes nothing" {
   var lab = Lab()
-  for request in [Request.show(:fish), :begin_drag, :alter(:smear, dab), :alter(:heal, dab)] {
+  for request in [
+    Request.show(:fish),
+    :begin_drag,
+    :alter(:smear, dab(middle)),
+    :alter(:heal, dab(middle)),
+  ] {
     lab.handle(request)
     expect lab.growth is not none and not lab.can_undo()
   }
 
-  dot = Stroke { from: anatomy.eye_center, to: anatomy.eye_center }
+  dot = dab(anatomy.eye_center)
   for request in [Request.doodle(dot), :begin_drag, :doodle(dot), :undo] { lab.handle(request) }
   expect lab.retina == Lab().retina and not lab.can_undo()
 }
 
 test "Blank is a step if it wipes a doodle" {
   var lab = Lab()
-  lab.handle(:doodle(Stroke { from: anatomy.eye_center, to: anatomy.eye_center }))
+  lab.handle(:doodle(dab(anatomy.eye_center)))
   doodled = copy lab.retina
   for request in [Request.show(:blank), :show(:blank), :undo] { lab.handle(request) }
   expect lab.retina == doodled
@@ -125,9 +129,9 @@ test "Blank is a step if it wipes a doodle" {
 
 test "Grow in the middle of a drag is a step of its own, and so is the rest of the drag" {
   var lab = Lab()
-  for request in [Request.begin_drag, :alter(:barrier, dab), :grow] { lab.handle(request) }
+  for request in [Request.begin_drag, :alter(:barrier, dab(middle)), :grow] { lab.handle(request) }
   before = specimen_of(lab)
-  for request in [Request.alter(:cut, dab), :undo] { lab.handle(request) }
+  for request in [Request.alter(:cut, dab(middle)), :undo] { lab.handle(request) }
   expect specimen_of(lab) == before
 }
 
@@ -144,8 +148,8 @@ type Deed =
   | wait
   | undo
 
-fn drag_through(points: [u8], middle: Vec2) -> List<Stroke> {
-  spots = points.map(point => middle + vec2(F32(point % 3), F32(point / 3 % 2)) * 9)
+fn drag_through(points: [u8], start: Vec2) -> List<Stroke> {
+  spots = points.map(point => start + vec2(F32(point % 3), F32(point / 3 % 2)) * 9)
   List.filled_by(spots.size - 1, k => Stroke { from: spots[k], to: spots[k + 1] })
 }
 
@@ -156,7 +160,7 @@ fn perform(edit lab: Lab, deed: Deed) {
     :run(experiment) => lab.handle(:run(experiment))
     :operate(operation) => lab.handle(:operate(operation))
     :show(slide) => lab.handle(:show(slide))
-    :paint(tool, points) => for stroke in drag_through(points, anatomy.sheet_center) {
+    :paint(tool, points) => for stroke in drag_through(points, middle) {
       lab.handle(:alter(tool, stroke))
     }
     :draw(points) => for stroke in drag_through(points, anatomy.eye_center) {
@@ -202,7 +206,7 @@ fn drag_down(edit lab: Lab, tool: Tool, x: F32, movements: Int = 1) {
   lab.handle(:begin_drag)
   ys = List.filled_by(movements + 1, k => 1 + F32(k) * 88 / F32(movements))
   for k in 0..movements {
-    lab.handle(:alter(tool, Stroke { from: vec2(x, ys[k]), to: vec2(x, ys[k + 1]) }))
+    lab.handle(:alter(tool, downward(x, top: ys[k], bottom: ys[k + 1])))
   }
 }
 
@@ -241,12 +245,12 @@ test "a stroke is a step if it has work to do inside its ring, and no step if it
   set_time_limit(120s)
   var rng = random.new(seed), lab = Lab()
   lab.handle(:run([Experiment.untouched, :half, :scars][rng.below(3)]))
-  spot = tissue.scattered(edit rng, anatomy.sheet_center, 35)
+  spot = scattered(edit rng, middle, 35)
   for _ in 0..6 {
     // Heal fades out toward its ring, so only the middle of that is sure to do its work.
     (tool, sure, most) =
       [(Tool.barrier, F32(1.19), F32(1.21)), (:cut, 3.99, 4.01), (:heal, 4.8, 8.5)][rng.below(3)]
-    stroke = tissue.stroke_near(edit rng, tissue.scattered(edit rng, spot, 7), 1)
+    stroke = stroke_near(edit rng, scattered(edit rng, spot, 7), 1)
     before = copy lab
     lab.handle(:alter(tool, stroke))
     if not has_work(before.tissue, tool, stroke, most) { expect lab == before }

@@ -1,9 +1,9 @@
 import shading { Vec2, vec2 }
 import ./anatomy
-import ./helpers { counts, grow_out, nerve }
+import ./helpers { counts, dab, downward, grow_out, nerve }
 import ./lab { Lab, Request }
 import ./lattice
-import ./tissue { Room, Stroke }
+import ./tissue { Stroke }
 import ./tracer
 
 fn total(bench: Lab) -> Int {
@@ -23,9 +23,7 @@ fn lit_places(bench: Lab) -> List<Vec2> {
 
 // One click of Pen on Blank.
 fn dot(edit bench: Lab, at: Vec2) {
-  for request in [Request.show(:blank), :begin_drag, :doodle(Stroke { from: at, to: at })] {
-    bench.handle(request)
-  }
+  for request in [Request.show(:blank), :begin_drag, :doodle(dab(at))] { bench.handle(request) }
 }
 
 fn lights_only(bench: Lab, near: Vec2, within: F32 = 5) -> Bool {
@@ -85,7 +83,7 @@ test "both halves of a doubled eye light the same half of the sheet" {
 
 test "an eye is tried on the sheet as it is, and is shown what the last one was" {
   var bench = Lab()
-  bench.handle(:alter(:cut, Stroke { from: vec2(128, 0), to: vec2(128, 90) }))
+  bench.handle(:alter(:cut, downward(128)))
   dot(edit bench, vec2(15, 45))
   before = copy bench
   for operation in Operation.all {
@@ -97,12 +95,10 @@ test "an eye is tried on the sheet as it is, and is shown what the last one was"
   expect bench.eye == before.eye
 }
 
-fn click(at: Vec2) -> Stroke { Stroke { from: at, to: at } }
-
 test "a lesion leaves a dark hole in the fish, and a second one there does nothing" {
   set_time_limit(120s)
   var bench = Lab()
-  bench.handle(:lesion(click(vec2(30, 45))))
+  bench.handle(:lesion(dab(vec2(30, 45))))
   expect bench.growth is none and bench.operation is none and bench.experiment == :untouched
   grow_out(edit bench, [:grow])
   expect total(bench) == 4872
@@ -110,7 +106,7 @@ test "a lesion leaves a dark hole in the fish, and a second one there does nothi
   expect lit_places(bench).any(at => (at - vec2(128, 45)).length() < 6)
 
   before = copy bench
-  for request in [Request.lesion(click(vec2(30, 45))), :revive(click(vec2(30, 58)))] {
+  for request in [Request.lesion(dab(vec2(30, 45))), :revive(dab(vec2(30, 58)))] {
     bench.handle(request)
     expect bench == before
   }
@@ -123,13 +119,13 @@ test "Revive brings cells back as they were, and a doodle over them then shows" 
   var bench = Lab()
   bench.handle(:operate(each(Operation.whole, Operation.turned, Operation.doubled)))
   before = copy bench.eye
-  bench.handle(:lesion(click(vec2(15, 45))))
+  bench.handle(:lesion(dab(vec2(15, 45))))
   dot(edit bench, vec2(15, 45))
   expect bench.retina.light(bench.eye, 0, false).all(light => light == 0)
 
-  bench.handle(:revive(click(vec2(15, 49.5))))
+  bench.handle(:revive(dab(vec2(15, 49.5))))
   expect bench.eye != before
-  bench.handle(:revive(click(vec2(15, 41.1))))
+  bench.handle(:revive(dab(vec2(15, 41.1))))
   expect bench.eye == before and bench.operation is none
   expect bench.retina.light(bench.eye, 0, false).has(255)
 }
@@ -170,13 +166,13 @@ test "a lesion turns with the eye, and Undo takes back Revive, Grow, the turn an
   set_time_limit(120s)
   var bench = Lab()
   opening = copy bench
-  grow_out(edit bench, [:begin_drag, :lesion(click(vec2(30, 30))), :turn(false), :grow])
+  grow_out(edit bench, [:begin_drag, :lesion(dab(vec2(30, 30))), :turn(false), :grow])
   for cell in bench.eye.cells {
     expect cell.is_alive == ((anatomy.in_eye(cell.spot) - vec2(45, 45)).length() > 4)
   }
 
   grown = copy bench
-  for request in [Request.begin_drag, :revive(click(vec2(45, 38))), :revive(click(vec2(45, 52)))] {
+  for request in [Request.begin_drag, :revive(dab(vec2(45, 38))), :revive(dab(vec2(45, 52)))] {
     bench.handle(request)
   }
 

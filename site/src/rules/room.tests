@@ -3,10 +3,10 @@ import ./census { Census }
 import ./experiments { Experiment }
 import ./eye { Eye }
 import ./growth { Growth }
-import ./helpers { counts, grow_out, in_order, nerve }
+import ./helpers { counts, dab, grow_out, in_order, nerve }
 import ./lab { Lab }
 import ./senses
-import ./tissue { Room, Stroke, Tissue }
+import ./tissue { Room, Tissue }
 
 fn landed(bench: Lab) -> Int { nerve(bench).wiring.loads.sum() }
 
@@ -138,7 +138,7 @@ test "the other experiments do what their captions say at Rooms 1 and 3, within 
 fn funnel() -> Growth {
   var ground = Tissue()
   ground.regrade(levels => levels * 5)
-  ground.cut(Stroke { from: anatomy.sheet_center, to: anatomy.sheet_center }, 1)
+  ground.cut(dab(anatomy.sheet_center), 1)
   Growth(Eye(400), ground, 1)
 }
 

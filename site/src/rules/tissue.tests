@@ -1,9 +1,10 @@
 import math { tau }
 import random
 import shading { vec2 }
+import ./helpers { dab, downward, scattered, stroke_near }
 
 const middle: Vec2 = anatomy.sheet_center
-const downward = Stroke { from: middle - vec2(0, 5), to: middle + vec2(0, 5) }
+const through_middle = downward(middle.x, top: middle.y - 5, bottom: middle.y + 5)
 
 fn room_at(tissue: Tissue, at: Vec2) -> Int { tissue.capacities(2)[lattice.cell_near(at)] }
 
@@ -19,11 +20,16 @@ test "on an untouched sheet, the chemicals at a fiber's proper spot match its ad
 
 test "nothing can land under a barrier or in a cut, until it's healed" {
   var tissue = Tissue()
-  if each(true, false) { tissue.paint_barrier(downward, 2) } else { tissue.cut(downward, 2) }
+  if each(true, false) {
+    tissue.paint_barrier(through_middle, 2)
+  } else {
+    tissue.cut(through_middle, 2)
+  }
+
   expect room_at(tissue, middle + vec2(1, 4)) == 0
   expect room_at(tissue, middle + vec2(3, 4)) == 2
 
-  tissue.heal(downward, 6)
+  tissue.heal(through_middle, 6)
   expect tissue.capacities(2) == Tissue().capacities(2)
 }
 
@@ -68,7 +74,7 @@ test "removing half leaves the half that's nearer the eye" {
 
 test "a smear drags the chemicals under the brush, and no others" {
   var tissue = Tissue()
-  tissue.smear(downward, 8)
+  tissue.smear(through_middle, 8)
   expect tissue.chemicals_at(middle).y < -0.15
   expect tissue.chemicals_at(middle + vec2(12, 0)).y.abs() < 0.001
 }
@@ -91,15 +97,6 @@ test "a long, slow scribble only mixes the levels that were there" {
   for cell, patch in tissue.patches {
     if (lattice.center(cell) - middle).length() < 25 { expect patch.chemicals.length() < 0.75 }
   }
-}
-
-// A point that's up to `spread` from another, along each axis.
-pub fn scattered(edit rng: random.Rng, at: Vec2, spread: F32) -> Vec2 {
-  at + (vec2(F32(rng.float()), F32(rng.float())) * 2 - 1) * spread
-}
-
-pub fn stroke_near(edit rng: random.Rng, at: Vec2, spread: F32) -> Stroke {
-  Stroke { from: scattered(edit rng, at, spread), to: scattered(edit rng, at, spread) }
 }
 
 // Whether the ground is drawn as barrier here, over a spot that's half a cell across or more.
@@ -152,9 +149,9 @@ test "however it's painted and healed, a barrier that tips can feel is one that 
 test "a cut that's healed by the edge of the ring leaves no edge to glow" {
   at = each(middle, middle + vec2(0, 36))
   var tissue = Tissue()
-  tissue.cut(Stroke { from: at, to: at }, 4)
+  tissue.cut(dab(at), 4)
   for way in [vec2(3.5, 0), vec2(0, 2), vec2(-2, 0)] {
-    if not tissue.looks_like(Tissue()) { tissue.heal(Stroke { from: at + way, to: at + way }, 8) }
+    if not tissue.looks_like(Tissue()) { tissue.heal(dab(at + way), 8) }
   }
 
   for cell, patch in Tissue().patches {

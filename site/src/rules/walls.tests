@@ -5,30 +5,25 @@ import ./anatomy
 import ./census { Census }
 import ./crowd { Crowd }
 import ./eye { Eye }
-import ./growth { Growth }
-import ./helpers { grown }
+import ./helpers { downward, grown, stroke_near }
 import ./lattice { Cell }
 import ./order
 import ./senses { Cue, Senses }
-import ./tissue { Stroke, Tissue, stroke_near }
+import ./tissue { Stroke, Tissue }
 import ./tools { Tool }
-
-fn line(from: (F32, F32), to: (F32, F32)) -> Stroke {
-  Stroke { from: vec2(from.0, from.1), to: vec2(to.0, to.1) }
-}
 
 test "two pieces in front of a wall both fill, whether or not the far side is cut" {
   set_time_limit(120s)
   y: F32 = each(38, 32)
   var ground = Tissue()
-  Tool.barrier.apply(edit ground, line((122, 1), (122, 89)))
-  Tool.cut.apply(edit ground, line((80, y), (120, y)))
+  Tool.barrier.apply(edit ground, downward(122, top: 1, bottom: 89))
+  Tool.cut.apply(edit ground, Stroke { from: vec2(80, y), to: vec2(120, y) })
   growth = grown(Eye(5000), ground)
   expect 1100 <= Census.of(growth.fibers).withered <= 1300
   in_order = order.percentage(order.neighbors(growth.eye), growth.wiring.places)
   if y == 38 { expect in_order is some(93..=100) }
 
-  Tool.cut.apply(edit ground, line((126, 45), (171, 45)))
+  Tool.cut.apply(edit ground, Stroke { from: vec2(126, 45), to: vec2(171, 45) })
   expect grown(Eye(5000), ground).wiring.places == growth.wiring.places
 }
 
@@ -59,7 +54,11 @@ fn felt_in(cells: Set<Cell>, ground: Tissue) -> List<Senses> {
 test "whatever is painted behind a closed wall, a tip in front of it feels the same" (seed: u32) {
   set_time_limit(120s)
   var rng = random.new(seed), ground = Tissue()
-  wall = line((95 + F32(rng.float()) * 50, -5), (95 + F32(rng.float()) * 50, 95))
+  wall = Stroke {
+    from: vec2(95 + F32(rng.float()) * 50, -5),
+    to: vec2(95 + F32(rng.float()) * 50, 95),
+  }
+
   backward = vec2(100, wall.from.x - wall.to.x).normalize_or_zero()
   Tool.barrier.apply(edit ground, wall)
 
