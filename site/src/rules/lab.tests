@@ -79,8 +79,24 @@ test "no slide disturbs a nerve that has begun to connect" {
 }
 
 // All that the student can see of the eye and the sheet, and that their future depends on.
-fn specimen_of(lab: Lab) -> (Tissue, Eye, Experiment?, Operation?, Growth?, F32) {
-  (lab.tissue, lab.eye, lab.experiment, lab.operation, lab.growth, lab.progress)
+data Observed {
+  tissue: Tissue,
+  eye: Eye,
+  experiment: Experiment?,
+  operation: Operation?,
+  growth: Growth?,
+  progress: F32,
+}
+
+fn observe(lab: Lab) -> Observed {
+  Observed {
+    tissue: lab.tissue,
+    eye: lab.eye,
+    experiment: lab.experiment,
+    operation: lab.operation,
+    growth: lab.growth,
+    progress: lab.progress,
+  }
 }
 
 test "a growth that's brought back carries on as if it had never been away" {
@@ -95,11 +111,11 @@ test "a growth that's brought back carries on as if it had never been away" {
   lab.advance(0.51, true, 2)
   edition = lab.edition
   lab.handle(:undo)
-  expect specimen_of(lab) == specimen_of(undisturbed) and lab.edition > edition
+  expect observe(lab) == observe(undisturbed) and lab.edition > edition
 
   lab.advance(1, true, 2)
   undisturbed.advance(1, true, 2)
-  expect specimen_of(lab) == specimen_of(undisturbed)
+  expect observe(lab) == observe(undisturbed)
 }
 
 test "the opening growth is no step, and nor is a slide or a stroke that changes nothing" {
@@ -130,9 +146,9 @@ test "Blank is a step if it wipes a doodle" {
 test "Grow in the middle of a drag is a step of its own, and so is the rest of the drag" {
   var lab = Lab()
   for request in [Request.begin_drag, :alter(:barrier, dab(middle)), :grow] { lab.handle(request) }
-  before = specimen_of(lab)
+  before = observe(lab)
   for request in [Request.alter(:cut, dab(middle)), :undo] { lab.handle(request) }
-  expect specimen_of(lab) == before
+  expect observe(lab) == before
 }
 
 // A drag goes through some points. There are few, so that it often changes nothing.
@@ -175,24 +191,27 @@ fn perform(edit lab: Lab, deed: Deed) {
   }
 }
 
-// The model keeps what the whole Lab showed before each deed that was a step, however many.
+// What the whole Lab showed before a deed. `was_shown` means that the deed was a slide or a doodle.
+data Memory { was_shown: Bool, retina: Retina, observed: Observed }
+
+// The model has a Memory of each deed that was a step, however many.
 test "Undo takes back each of the last ten steps in turn, and no more" (deeds: [Deed; 20]) {
   set_time_limit(120s)
   var lab = Lab(), deepest = 0
-  var model = List<(Bool, Retina, (Tissue, Eye, Experiment?, Operation?, Growth?, F32))>()
+  var model = List<Memory>()
   for deed in deeds + List.filled(11, Deed.undo) {
-    var (retina, specimen) = (lab.retina, specimen_of(lab))
+    var (retina, observed) = (lab.retina, observe(lab))
     perform(edit lab, deed)
     if deed is :undo {
-      if model.size > deepest - 10 and model.pop() is some((was_shown, old_retina, old_specimen)) {
-        if was_shown { retina = old_retina } else { specimen = old_specimen }
+      if model.size > deepest - 10 and model.pop() is some(memory) {
+        if memory.was_shown { retina = memory.retina } else { observed = memory.observed }
       }
 
-      expect lab.retina == retina and specimen_of(lab) == specimen
+      expect lab.retina == retina and observe(lab) == observed
     } else if deed is :grow | :run(_) | :operate(_)
         or lab.retina != retina
-        or (lab.tissue, lab.eye) != (specimen.0, specimen.1) {
-      model.push((deed is :show(_) | :draw(_), retina, specimen))
+        or (lab.tissue, lab.eye) != (observed.tissue, observed.eye) {
+      model.push(Memory { was_shown: deed is :show(_) | :draw(_), retina, observed })
     }
 
     if lab.growth is some(growth) { expect growth.eye == lab.eye and growth.tissue == lab.tissue }
