@@ -6,7 +6,7 @@ import ./draw/overlay { Ring }
 import ./draw/viewport { Viewport }
 import ./rules/anatomy
 import ./rules/lattice
-import ./rules/tissue { Stroke }
+import ./rules/stroke { Stroke }
 import ./rules/tools { EyeTool, Tool }
 
 // A click or a tap may slip by this many pixels without being a drag.

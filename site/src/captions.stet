@@ -2,7 +2,7 @@
 import ./controls { Phase }
 import ./rules/experiments { Experiment }
 import ./rules/operations { Operation }
-import ./rules/tissue { Room }
+import ./rules/room { Room }
 
 const grew_elsewhere =
   "These fibers grew at another Room. Press Regrow to see what this Room gives."

@@ -5,8 +5,8 @@ import ./rules/eye { Eye }
 import ./rules/lab { Lab, Request, fiber_count }
 import ./rules/operations { Operation }
 import ./rules/order
+import ./rules/room { Room, usual_room }
 import ./rules/slides { Slide }
-import ./rules/tissue { Room, usual_room }
 
 pub type Phase = preparing | growing | wired
 

@@ -2,7 +2,9 @@
 import math { tau }
 import shading { Vec2, direction, smoothstep, vec2 }
 import ./anatomy { sheet_center }
-import ./tissue { Room, Stroke, Tissue }
+import ./room { Room }
+import ./stroke { Stroke }
+import ./tissue { Tissue }
 
 const graft_center: Vec2 = sheet_center + vec2(10, 0)
 const graft_radius: F32 = 19

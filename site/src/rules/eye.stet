@@ -1,7 +1,7 @@
 // The eye's cells, and the surgery that can be done on them.
 import shading { Vec2, vec2 }
 import ./anatomy
-import ./tissue { Stroke }
+import ./stroke { Stroke }
 
 // Quarter turns from the world's x toward its y.
 pub type Turns = Int where 0 <= it < 4

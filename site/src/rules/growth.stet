@@ -5,9 +5,10 @@ import ./anatomy
 import ./crowd { Crowd, Spot }
 import ./eye { Eye, Receptor }
 import ./lattice { Cell, cell_count }
+import ./room { Room, usual_room }
 import ./senses
 import ./tip { Nature, Tip }
-import ./tissue { Room, Tissue, usual_room }
+import ./tissue { Tissue }
 import ./wiring { Wiring }
 
 // A trail gets a new point once its tip is this many cells beyond the last.

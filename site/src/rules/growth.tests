@@ -1,7 +1,8 @@
 import shading { vec2 }
 import ./census { Census }
 import ./helpers { dab, downward, grown, half_sheet }
-import ./tissue { Stroke }
+import ./stroke { Stroke }
+import ./tissue
 import ./tools { Tool }
 
 test "on an untouched sheet, every fiber lands, and nearly all in place" {

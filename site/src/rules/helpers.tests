@@ -6,7 +6,9 @@ import ./eye { Eye }
 import ./growth { Growth }
 import ./lab { Lab, Request }
 import ./order
-import ./tissue { Room, Stroke, Tissue }
+import ./room { Room }
+import ./stroke { Stroke }
+import ./tissue { Tissue }
 
 // Strokes
 

@@ -6,9 +6,11 @@ import ./eye { Eye, Receptor, Treatment }
 import ./growth { Growth }
 import ./operations { Operation }
 import ./retina { Retina }
+import ./room { Room }
 import ./slides { Slide }
+import ./stroke { Stroke }
 import ./tip
-import ./tissue { Room, Stroke, Tissue }
+import ./tissue { Tissue }
 import ./tools { EyeTool, Tool }
 
 pub const fiber_count = 5000

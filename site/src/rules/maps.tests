@@ -3,7 +3,7 @@ import ./experiments { Experiment }
 import ./helpers { grow_out, nerve }
 import ./lab { Lab }
 import ./operations { Operation }
-import ./tissue { Room }
+import ./room { Room }
 
 fn fingerprint(operation: Operation, experiment: Experiment, room: Room) -> Int {
   var bench = Lab(), sum = 0

@@ -3,7 +3,7 @@ import ./anatomy
 import ./helpers { counts, dab, downward, grow_out, nerve }
 import ./lab { Lab, Request }
 import ./lattice
-import ./tissue { Stroke }
+import ./stroke { Stroke }
 import ./tracer
 
 fn total(bench: Lab) -> Int {

@@ -4,7 +4,7 @@ import shading { Vec2, smoothstep, vec2 }
 import ./anatomy
 import ./eye { Eye, Turns }
 import ./slides { Slide }
-import ./tissue { Stroke }
+import ./stroke { Stroke }
 import ./wiring { Light }
 
 pub const pen_radius: F32 = 1.2

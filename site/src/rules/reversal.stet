@@ -1,7 +1,8 @@
 // Proofs that Undo brings back exactly what was there. Each takes a real step, lets any amount of
 // time pass, and presses Undo once. The page never calls these.
 import ./lab { Lab, Request }
-import ./tissue { Room, Stroke }
+import ./room { Room }
+import ./stroke { Stroke }
 import ./tools { Tool }
 
 spec fn has_specimen_of(now: Lab, earlier: Lab) -> Bool {

@@ -6,7 +6,7 @@ import ./growth { Growth }
 import ./helpers { counts, dab, grow_out, in_order, nerve }
 import ./lab { Lab }
 import ./senses
-import ./tissue { Room, Tissue }
+import ./tissue { Tissue }
 
 fn landed(bench: Lab) -> Int { nerve(bench).wiring.loads.sum() }
 

@@ -1,7 +1,7 @@
 import shading { vec2 }
 import ./anatomy
 import ./helpers { half_sheet }
-import ./tissue { Stroke }
+import ./stroke { Stroke }
 
 fn sense_middle(ground: Tissue) -> Senses {
   sense(ground, Crowd(ground.capacities(2)), lattice.cell_near(anatomy.sheet_center))

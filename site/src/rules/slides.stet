@@ -2,7 +2,7 @@
 // outside the picture's bright parts.
 import math { tau }
 import shading { Vec2, abs, fract, sin, smoothstep, vec2 }
-import ./tissue { Stroke }
+import ./stroke { Stroke }
 
 pub table Slide | label: Str {
   fish          | "Fish"

@@ -1,7 +1,8 @@
 import shading { vec2 }
 import ./anatomy
 import ./crowd { Crowd }
-import ./tissue { Stroke, Tissue }
+import ./stroke { Stroke }
+import ./tissue { Tissue }
 
 const middle: Vec2 = anatomy.sheet_center
 

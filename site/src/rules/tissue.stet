@@ -3,11 +3,8 @@ import shading { Vec2, direction, floor, saturate, smoothstep }
 import ./anatomy
 import ./lattice { cell_count }
 import ./remains { Remains }
-
-// How many fibers one landing place can take. Each cell of the sheet is a landing place.
-pub type Room = Size where 1 <= it <= 3
-
-pub const usual_room: Room = 2
+import ./room { Room }
+import ./stroke { Stroke }
 
 // A barrier's repellent seeps this far beyond its edge.
 pub const barrier_reach: F32 = 4
@@ -78,19 +75,6 @@ fn scent_at(at: Vec2, steps_to_sheet: Int?) -> F32 {
   }
 
   anatomy.route_scent(at)
-}
-
-// A short, straight movement of a brush.
-pub data Stroke { from: Vec2, to: Vec2 }
-
-pub fn Stroke.distance_to(self, at: Vec2) -> F32 {
-  span = @to - @from
-  along = saturate((at - @from).dot(span) / max(span.length_squared(), 0.000001))
-  (at - @from - span * along).length()
-}
-
-pub fn Stroke.farthest_from(self, at: Vec2) -> F32 {
-  max((@from - at).length(), (@to - at).length())
 }
 
 pub type Tissue { pub readonly patches: List<Patch> } where patches.size == cell_count

@@ -1,6 +1,7 @@
 // The brushes with which the student prepares the tissue and the eye. A radius is in cells.
 import ./retina { pen_radius }
-import ./tissue { Stroke, Tissue }
+import ./stroke { Stroke }
+import ./tissue { Tissue }
 
 pub table Tool | label: Str | radius: F32 | purpose: Str {
   barrier      | "Barrier"  | 1.2         | "Paint a wall that no fiber can cross"

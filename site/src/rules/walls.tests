@@ -9,7 +9,8 @@ import ./helpers { downward, grown, stroke_near }
 import ./lattice { Cell }
 import ./order
 import ./senses { Cue, Senses }
-import ./tissue { Stroke, Tissue }
+import ./stroke { Stroke }
+import ./tissue { Tissue }
 import ./tools { Tool }
 
 test "two pieces in front of a wall both fill, whether or not the far side is cut" {
