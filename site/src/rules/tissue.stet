@@ -1,7 +1,7 @@
 // The ground that the fibers grow over, and the ways in which the student can alter it.
 import shading { Vec2, direction, floor, saturate, smoothstep }
 import ./anatomy
-import ./lattice { cell_count }
+import ./lattice { Cell, cell_count }
 import ./remains { Remains }
 import ./room { Room }
 import ./stroke { Stroke }
@@ -25,6 +25,9 @@ const rounding_error: F32 = 0.0001
 // Which cells the whole sheet covers.
 const is_in_outline: List<Bool> =
   List.filled_by(cell_count, cell => anatomy.depth_in_sheet(lattice.center(cell)) > 0)
+
+const outline: List<Cell> =
+  List.filled_by(cell_count, cell => Cell(cell)).filter(cell => is_in_outline[cell])
 
 // The tissue in one cell. `chemicals` has the levels of A and B. `sheet` and `barrier` say how deep
 // inside each of those the cell is, and are negative outside. `span` is 1 on the sheet and in a cut
@@ -55,7 +58,7 @@ fn untouched_patch(at: Vec2) -> Patch {
   sheet = anatomy.depth_in_sheet(at)
   Patch {
     chemicals: (at - anatomy.sheet_center) / anatomy.map_radius,
-    scent: scent_at(at, 0),
+    scent: scent_at(at, if sheet > 0 { 0 } else { none }),
     sheet,
     barrier: -barrier_reach,
     span: mark(sheet > 0),
@@ -68,13 +71,12 @@ fn mark(is_there: Bool) -> F32 {
 }
 
 // The scent leads along the nerve's route to the sheet's outline, and from there to what's left.
+// There are no `steps_to_sheet` outside the outline, or where a barrier shuts the way.
 fn scent_at(at: Vec2, steps_to_sheet: Int?) -> F32 {
-  if steps_to_sheet is some(steps) and anatomy.depth_in_sheet(at) > 0 {
-    // The tilt keeps a tip going if it's just as far from two edges.
-    return sheet_scent - F32(steps) + at.x * 0.1
-  }
+  steps = steps_to_sheet else return anatomy.route_scent(at)
 
-  anatomy.route_scent(at)
+  // The tilt keeps a tip going if it's just as far from two edges.
+  sheet_scent - F32(steps) + at.x * 0.1
 }
 
 pub type Tissue { pub readonly patches: List<Patch> } where patches.size == cell_count
@@ -113,12 +115,14 @@ fn Tissue.reshape(edit self, change: fn(Vec2, edit Patch)) {
 
 // Brings the scent, the span and the main pieces up to date, which only vary within the outline.
 fn Tissue.survey(edit self) {
-  is_sheet = @patches.map(patch => patch.is_sheet())
-  is_clear =
-    List.filled_by(cell_count, cell => is_in_outline[cell] and not @patches[cell].is_barrier())
+  var is_sheet = List.filled(cell_count, false), is_clear = List.filled(cell_count, false)
+  for cell in outline {
+    (is_sheet[cell], is_clear[cell]) = (@patches[cell].is_sheet(), not @patches[cell].is_barrier())
+  }
+
   left = Remains.of(is_sheet, is_clear)
-  for cell, steps in left.steps {
-    if not is_in_outline[cell] { continue }
+  for cell in outline {
+    steps = left.steps[cell]
     edit patch = @patches[cell]
     patch.scent = scent_at(lattice.center(cell), steps)
     (patch.span, patch.main_piece) = (mark(left.is_spanned[cell]), mark(steps == 0))
@@ -141,20 +145,14 @@ fn Tissue.clear_unseen_barrier(edit self, stroke: Stroke, radius: F32) {
 // A barrier stops short of the eye, so that no fiber is born inside one.
 pub fn Tissue.paint_barrier(edit self, stroke: Stroke, radius: F32) {
   @alter((at, edit patch) => {
+    depth = radius - stroke.distance_to(at)
+    if depth <= patch.barrier { return }
     beyond_eye = (at - anatomy.eye_center).length() - anatomy.eye_radius - barrier_reach
-    patch.barrier = max(patch.barrier, min(radius - stroke.distance_to(at), beyond_eye))
+    patch.barrier = max(patch.barrier, min(depth, beyond_eye))
   })
 
   @clear_unseen_barrier(stroke, radius)
-
-  // The sheet's scent doesn't enter a barrier. Unless there's a cut, a survey would do no more.
-  if @patches.count(patch => patch.is_sheet()) < is_in_outline.count(is_in => is_in) {
-    @survey()
-  } else {
-    @alter((at, edit patch) => {
-      if patch.is_barrier() { patch.scent = scent_at(at, none) }
-    })
-  }
+  @survey()
 }
 
 pub fn Tissue.cut(edit self, stroke: Stroke, radius: F32) {
