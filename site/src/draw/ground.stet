@@ -4,6 +4,7 @@ import graphics { RenderPass }
 import shading { Rgb, Vec2, abs, exp, fract, noise, rgb, saturate, sin, smoothstep, vec2, white }
 import ../rules/anatomy
 import ../rules/lattice
+import ../rules/sampling
 import ../rules/tissue { Patch, Tissue }
 import ./palette
 
@@ -12,7 +13,7 @@ pub fn draw(edit pass: RenderPass, ground: Tissue, pixel_size: F32) {
   patches = gpu.Buffer.of(ground.patches)
   pass.fill_with_alpha(:replace, pixel => {
     at = pixel.position_2d()
-    patch = tissue.patch_at(patches.items(), at)
+    patch = sampling.patch_at(patches.items(), at)
     lines = max(
       contour(patch.chemicals.x, pixel.width_of(_ => patch.chemicals.x)),
       contour(patch.chemicals.y, pixel.width_of(_ => patch.chemicals.y)),

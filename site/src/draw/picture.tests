@@ -8,7 +8,7 @@ import ./specks
 // B has been reversed, so the fibers all land upside down.
 fn flipped_sheet() -> Tissue {
   var tissue = Tissue()
-  tissue.regrade(levels => vec2(levels.x, -levels.y))
+  tissue.regrade((_, levels) => vec2(levels.x, -levels.y))
   tissue
 }
 
@@ -41,7 +41,7 @@ test "impulses run only along fibers that are lit" {
 test "a place that two fibers share shows the mean of their light" {
   // Steep gradients draw the fibers together.
   var tissue = Tissue()
-  tissue.regrade(levels => levels * 5)
+  tissue.regrade((_, levels) => levels * 5)
   growth = grown(Eye(300), tissue)
 
   place = growth.wiring.loads.find(2) else panic("no place is shared")

@@ -2,7 +2,10 @@
 import math { tau }
 import shading { Vec2, direction, smoothstep, vec2 }
 import ./anatomy { sheet_center }
+import ./lattice
+import ./painting
 import ./room { Room }
+import ./sampling
 import ./stroke { Stroke }
 import ./tissue { Tissue }
 
@@ -35,26 +38,54 @@ pub fn Experiment.prepare(self) -> Tissue {
   var tissue = Tissue()
   match self {
     :untouched => {}
-    :half => tissue.remove_half()
+    :half => remove_half(edit tissue)
     :scars => scar(edit tissue)
     :whirlpool => tissue.regrade(
-      levels => levels.rotate(direction(smoothstep(1.15, -0.1, levels.length()) * 1.6))
+      (_, levels) => levels.rotate(direction(smoothstep(1.15, -0.1, levels.length()) * 1.6))
     )
-    :graft => tissue.turn_graft(graft_center, graft_radius, F32(tau) / 4)
-    :mirror => tissue.regrade(levels => vec2(levels.x, levels.y.abs() * 2 - 1))
-    :knockout => tissue.regrade(levels => vec2(levels.x, 0))
+    :graft => turn_graft(edit tissue, graft_center, graft_radius, F32(tau) / 4)
+    :mirror => tissue.regrade((_, levels) => vec2(levels.x, levels.y.abs() * 2 - 1))
+    :knockout => tissue.regrade((_, levels) => vec2(levels.x, 0))
   }
 
   tissue
 }
 
+// Removes the half of the sheet that's farther from the eye. The cells' centers come at every half
+// cell across, so the edge is a quarter past the middle, where it runs through none of them.
+fn remove_half(edit tissue: Tissue) {
+  edge = sheet_center.x + 0.25
+  tissue.reshape((edit patches) => {
+    for cell, edit patch in patches {
+      patch.sheet = min(patch.sheet, edge - lattice.center(cell).x)
+    }
+  })
+}
+
+// Lifts out a disc of the sheet, and puts it back turned clockwise by an angle in radians.
+fn turn_graft(edit tissue: Tissue, middle: Vec2, radius: F32, angle: F32) {
+  before = copy tissue
+  tissue.regrade((at, levels) => {
+    if (at - middle).length() >= radius { return levels }
+    sampling.chemicals_at(before, middle + (at - middle).rotate(direction(-angle)))
+  })
+}
+
 // Three pillars and two walls.
 fn scar(edit tissue: Tissue) {
   for offset in [vec2(-23, 1), vec2(-15, -17), vec2(-17, 18)] {
-    tissue.paint_barrier(Stroke { from: sheet_center + offset, to: sheet_center + offset }, 2.4)
+    painting.paint_barrier(
+      edit tissue,
+      Stroke { from: sheet_center + offset, to: sheet_center + offset },
+      2.4,
+    )
   }
 
   for (from, to) in [(vec2(2, -27), vec2(7, -5)), (vec2(0, 3), vec2(-3, 24))] {
-    tissue.paint_barrier(Stroke { from: sheet_center + from, to: sheet_center + to }, 1.2)
+    painting.paint_barrier(
+      edit tissue,
+      Stroke { from: sheet_center + from, to: sheet_center + to },
+      1.2,
+    )
   }
 }

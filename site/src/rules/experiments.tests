@@ -6,7 +6,7 @@ import ./helpers { grown }
 // The fibers that ended up where the chemicals don't match their address.
 fn mismatched(growth: Growth) -> List<Fiber> {
   growth.fibers.filter(fiber => {
-    (growth.tissue.chemicals_at(fiber.tip.position()) - fiber.address()).length() > 0.1
+    (sampling.chemicals_at(growth.tissue, fiber.tip.position()) - fiber.address()).length() > 0.1
   })
 }
 
@@ -72,4 +72,20 @@ test "without B, fibers go the right distance, but pick a side by chance" {
 test "a whirlpool takes most fibers away from their proper spots" {
   fibers = grown(Eye(1000), Experiment.whirlpool.prepare()).fibers
   expect fibers.count(fiber => census.miss(fiber) > 3) > 850
+}
+
+test "removing half leaves the half that's nearer the eye" {
+  var tissue = Tissue()
+  whole = tissue.capacities(2).sum()
+  remove_half(edit tissue)
+  expect 49 <= tissue.capacities(2).sum() * 100 / whole <= 50
+  expect tissue.capacities(2)[lattice.cell_near(sheet_center - vec2(2, 0))] == 2
+  expect tissue.capacities(2)[lattice.cell_near(sheet_center + vec2(2, 0))] == 0
+}
+
+test "a graft that's turned by a quarter has at its bottom what was on its right" {
+  var tissue = Tissue()
+  turn_graft(edit tissue, sheet_center, 15, F32(tau) / 4)
+  was_right = sampling.chemicals_at(Tissue(), sheet_center + vec2(10, 0))
+  expect (sampling.chemicals_at(tissue, sheet_center + vec2(0, 10)) - was_right).length() < 0.001
 }

@@ -1,8 +1,9 @@
 import shading { vec2 }
 import ./census { Census }
 import ./helpers { dab, downward, grown, half_sheet }
+import ./painting
+import ./sampling
 import ./stroke { Stroke }
-import ./tissue
 import ./tools { Tool }
 
 test "on an untouched sheet, every fiber lands, and nearly all in place" {
@@ -105,7 +106,7 @@ test "fibers that meet a barrier at the far side of a cut turn back, and land" {
 
 test "no fiber gets through a wall across the nerve, and they all wither" {
   var ground = Tissue()
-  ground.paint_barrier(downward(75, top: -9, bottom: 99), 1)
+  painting.paint_barrier(edit ground, downward(75, top: -9, bottom: 99), 1)
   growth = grown(Eye(200), ground)
   expect Census.of(growth.fibers) == Census { withered: 200 }
   expect growth.fibers.all(fiber => fiber.trail.all(at => at.x < 75))
@@ -168,7 +169,11 @@ fn operated(steps: [Surgery]) -> Tissue {
   for step in steps {
     stroke = Stroke { from: in_world(step.from), to: in_world(step.to) }
     radius = F32(4 + step.radius % 28)
-    if step.is_cut { ground.cut(stroke, radius) } else { ground.heal(stroke, radius) }
+    if step.is_cut {
+      painting.cut(edit ground, stroke, radius)
+    } else {
+      painting.heal(edit ground, stroke, radius)
+    }
   }
 
   ground
@@ -188,7 +193,7 @@ test "however the sheet is cut and healed, a fiber lands on its match if that's 
   ground = operated(steps)
   for fiber in grown(Eye(30), ground).fibers {
     spot = anatomy.proper_spot(fiber.address())
-    if tissue.patch_at(ground.patches, spot).sheet < 1.5 { continue }
+    if sampling.patch_at(ground.patches, spot).sheet < 1.5 { continue }
     expect fiber.stage is :landed(_) and census.miss(fiber) <= census.tolerance
   }
 }

@@ -2,6 +2,7 @@
 import random
 import shading { Vec2, vec2 }
 import ./census { Census }
+import ./experiments { Experiment }
 import ./eye { Eye }
 import ./growth { Growth }
 import ./lab { Lab, Request }
@@ -31,11 +32,7 @@ pub fn stroke_near(edit rng: random.Rng, at: Vec2, spread: F32) -> Stroke {
 
 // Growing a nerve without a Lab
 
-pub fn half_sheet() -> Tissue {
-  var tissue = Tissue()
-  tissue.remove_half()
-  tissue
-}
+pub fn half_sheet() -> Tissue { Experiment.half.prepare() }
 
 // A growth that has run to its end, at the usual Room and always with the same seed.
 pub fn grown(eye: Eye, tissue: Tissue, minds_crowds: Bool = true) -> Growth {

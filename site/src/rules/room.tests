@@ -5,6 +5,8 @@ import ./eye { Eye }
 import ./growth { Growth }
 import ./helpers { counts, dab, grow_out, in_order, nerve }
 import ./lab { Lab }
+import ./painting
+import ./sampling
 import ./senses
 import ./tissue { Tissue }
 
@@ -123,7 +125,7 @@ test "the other experiments do what their captions say at Rooms 1 and 3, within 
   grow_out(edit bench, [:run(experiment)], room: each(1, 3))
   misses = nerve(bench).fibers
     .filter(fiber => fiber.stage is :landed(_))
-    .map(fiber => bench.tissue.chemicals_at(fiber.tip.position()) - fiber.address())
+    .map(fiber => sampling.chemicals_at(bench.tissue, fiber.tip.position()) - fiber.address())
   astray = misses.count(miss => miss.length() > 0.2)
   expect misses.size > 4600 and nerve(bench).time < 60
   match experiment {
@@ -137,8 +139,8 @@ test "the other experiments do what their captions say at Rooms 1 and 3, within 
 // Steep gradients draw the fibers together, so that a few of them are crowded.
 fn funnel() -> Growth {
   var ground = Tissue()
-  ground.regrade(levels => levels * 5)
-  ground.cut(dab(anatomy.sheet_center), 1)
+  ground.regrade((_, levels) => levels * 5)
+  painting.cut(edit ground, dab(anatomy.sheet_center), 1)
   Growth(Eye(400), ground, 1)
 }
 

@@ -1,6 +1,7 @@
 import shading { vec2 }
 import ./anatomy
 import ./helpers { half_sheet }
+import ./painting
 import ./stroke { Stroke }
 
 fn sense_middle(ground: Tissue) -> Senses {
@@ -17,7 +18,7 @@ test "A rises to the right, and B rises downward" {
 test "a barrier and a cut edge are each felt on the sides that face them" {
   var ground = half_sheet()
   left = anatomy.sheet_center - vec2(2.8, 0)
-  ground.paint_barrier(Stroke { from: left - vec2(0, 9), to: left + vec2(0, 9) }, 2)
+  painting.paint_barrier(edit ground, Stroke { from: left - vec2(0, 9), to: left + vec2(0, 9) }, 2)
   senses = sense_middle(ground)
   expect senses.beside == [Ground.outside, :outside, :main_piece, :barrier, :main_piece, :outside]
   expect senses.barrier.slope.x < -0.9
@@ -26,7 +27,7 @@ test "a barrier and a cut edge are each felt on the sides that face them" {
 test "a cut with more of the sheet beyond it is spanned, but is no part of a main piece" {
   var ground = Tissue()
   right = anatomy.sheet_center + vec2(4.2, 0)
-  ground.cut(Stroke { from: right - vec2(0, 50), to: right + vec2(0, 50) }, 4)
+  painting.cut(edit ground, Stroke { from: right - vec2(0, 50), to: right + vec2(0, 50) }, 4)
   senses = sense_middle(ground)
   expect senses.beside == [Ground.span, :span, :main_piece, :main_piece, :main_piece, :span]
 }

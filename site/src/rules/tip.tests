@@ -1,6 +1,7 @@
 import shading { vec2 }
 import ./anatomy
 import ./crowd { Crowd }
+import ./painting
 import ./stroke { Stroke }
 import ./tissue { Tissue }
 
@@ -24,14 +25,18 @@ test "a lone tip finds its proper spot" {
 
 test "a tip follows the chemicals, even if they lie" {
   var ground = Tissue()
-  ground.regrade(levels => vec2(levels.x, -levels.y))
+  ground.regrade((_, levels) => vec2(levels.x, -levels.y))
   mirrored = anatomy.proper_spot(vec2(0.3, -0.6))
   expect (end_of_journey(ground, vec2(0.3, 0.6)) - mirrored).length() < 1
 }
 
 test "a tip with grit gets around a barrier, and one without stays in front of it" {
   var ground = Tissue()
-  ground.paint_barrier(Stroke { from: middle - vec2(0, 15), to: middle + vec2(0, 15) }, 1.5)
+  painting.paint_barrier(
+    edit ground,
+    Stroke { from: middle - vec2(0, 15), to: middle + vec2(0, 15) },
+    1.5,
+  )
   address = vec2(0.6, 0.1)
   expect (end_of_journey(ground, address) - anatomy.proper_spot(address)).length() < 1
   expect middle.x - 5 < end_of_journey(ground, address, grit: 0).x < middle.x

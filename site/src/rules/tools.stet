@@ -1,4 +1,5 @@
 // The brushes with which the student prepares the tissue and the eye. A radius is in cells.
+import ./painting
 import ./retina { pen_radius }
 import ./stroke { Stroke }
 import ./tissue { Tissue }
@@ -12,10 +13,10 @@ pub table Tool | label: Str | radius: F32 | purpose: Str {
 
 pub fn Tool.apply(self, edit tissue: Tissue, stroke: Stroke) {
   match self {
-    :barrier => tissue.paint_barrier(stroke, @radius)
-    :smear => tissue.smear(stroke, @radius)
-    :cut => tissue.cut(stroke, @radius)
-    :heal => tissue.heal(stroke, @radius)
+    :barrier => painting.paint_barrier(edit tissue, stroke, @radius)
+    :smear => painting.smear(edit tissue, stroke, @radius)
+    :cut => painting.cut(edit tissue, stroke, @radius)
+    :heal => painting.heal(edit tissue, stroke, @radius)
   }
 }
 
