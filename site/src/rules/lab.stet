@@ -11,7 +11,7 @@ import ./slides { Slide }
 import ./stroke { Stroke }
 import ./tip
 import ./tissue { Tissue }
-import ./tools { EyeTool, Tool }
+import ./tools { EyeTool, Tool, counts_as_change }
 
 pub const fiber_count = 5000
 
@@ -173,12 +173,12 @@ pub fn Lab.handle(edit self, request: Request) {
     :revive(stroke) => @has_treated(old self, stroke, 8, true)
     :turn(is_upright) => @has_turned(old self, is_upright)
     // A stroke costs the student their wiring only if it gives them a different sheet.
-    :alter(tool, stroke) => if tool.applied(old @tissue, stroke).looks_like(old @tissue) {
-      identical(self, old self)
-    } else {
+    :alter(tool, stroke) => if counts_as_change(old @tissue, tool.applied(old @tissue, stroke)) {
       identical(@tissue, tool.applied(old @tissue, stroke))
         and @growth is none
         and @edition > old @edition
+    } else {
+      identical(self, old self)
     }
   }
 
@@ -217,7 +217,7 @@ fn Lab.grow(edit self) {
 
 fn Lab.alter(edit self, tool: Tool, stroke: Stroke) {
   painted = tool.applied(@tissue, stroke)
-  if painted.looks_like(@tissue) { return }
+  if not counts_as_change(@tissue, painted) { return }
   @clear_for_stroke()
   (@tissue, @experiment) = (painted, none)
 }

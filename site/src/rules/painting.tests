@@ -2,6 +2,7 @@ import random
 import shading { Vec2, direction, vec2 }
 import ./helpers { dab, downward, scattered, stroke_near }
 import ./sampling { patch_at }
+import ./tools { counts_as_change }
 
 const middle: Vec2 = anatomy.sheet_center
 const through_middle = downward(middle.x, top: middle.y - 5, bottom: middle.y + 5)
@@ -103,7 +104,7 @@ test "a cut that's healed by the edge of the ring leaves no edge to glow" {
   var tissue = Tissue()
   cut(edit tissue, dab(at), 4)
   for way in [vec2(3.5, 0), vec2(0, 2), vec2(-2, 0)] {
-    if not tissue.looks_like(Tissue()) { heal(edit tissue, dab(at + way), 8) }
+    if counts_as_change(Tissue(), tissue) { heal(edit tissue, dab(at + way), 8) }
   }
 
   for cell, patch in Tissue().patches {

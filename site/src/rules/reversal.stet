@@ -3,7 +3,7 @@
 import ./lab { Lab, Request }
 import ./room { Room }
 import ./stroke { Stroke }
-import ./tools { Tool }
+import ./tools { Tool, counts_as_change }
 
 spec fn has_specimen_of(now: Lab, earlier: Lab) -> Bool {
   identical(now.eye, earlier.eye)
@@ -41,7 +41,7 @@ pub fn painting_is_undone(
   minds_crowds: Bool,
   room: Room,
 ) {
-  proved require not tool.applied(bench.tissue, first).looks_like(bench.tissue)
+  proved require counts_as_change(bench.tissue, tool.applied(bench.tissue, first))
 
   claim has_specimen_of(bench, old bench) and identical(bench.retina, old bench.retina)
 

@@ -14,8 +14,6 @@ pub const glow_reach: F32 = 8
 // The sheet's own scent falls by 1 in each cell, and anywhere in a cut it outdoes the route's.
 const sheet_scent: F32 = 400
 
-const rounding_error: F32 = 0.0001
-
 // Which cells the whole sheet covers.
 pub const is_in_outline: List<Bool> =
   List.filled_by(cell_count, cell => anatomy.depth_in_sheet(lattice.center(cell)) > 0)
@@ -38,14 +36,6 @@ pub type Ground = barrier | main_piece | span | outside
 pub fn Patch.ground(self) -> Ground {
   if @is_barrier() { return :barrier }
   if @main_piece > 0 { :main_piece } else if @span > 0 { :span } else { :outside }
-}
-
-// What counts is whether it's a barrier or a landing place, and a place's chemicals. How far it is
-// from an edge doesn't, since a brush shifts that in cells that it leaves as they were.
-fn Patch.looks_like(self, other: Patch) -> Bool {
-  if @is_barrier() or other.is_barrier() { return @is_barrier() == other.is_barrier() }
-  if not @is_sheet() or not other.is_sheet() { return @is_sheet() == other.is_sheet() }
-  (@chemicals - other.chemicals).length() <= rounding_error
 }
 
 pub fn untouched_patch(at: Vec2) -> Patch {
@@ -90,14 +80,6 @@ pub fn Tissue.capacities(self, room: Room) -> List<Size> {
   }
 
   @patches.map(patch => if patch.is_sheet() and not patch.is_barrier() { room } else { 0 })
-}
-
-pub fn Tissue.looks_like(self, other: Tissue) -> Bool {
-  for cell, patch in @patches {
-    if not patch.looks_like(other.patches[cell]) { return false }
-  }
-
-  true
 }
 
 // Replaces each cell's levels of A and B, by a function of its center and of what they were.
