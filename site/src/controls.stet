@@ -59,14 +59,18 @@ pub fn drive(edit lab: Lab, seconds: F32) {
   claim before advance_at_pace(_, _, switch, given) { switch == @minds_crowds and given == @room }
 
   // The page is told at which rooms the fibers on view have grown.
-  claim if lab.growth is some(growth) { @grown_at == growth.grown_at } else { @grown_at.is_empty() }
+  claim if lab.specimen.growth is some(growth) {
+    @grown_at == growth.grown_at
+  } else {
+    @grown_at.is_empty()
+  }
 
   for request in replace(edit @requests, []) { lab.handle(request) }
   advance_at_pace(edit lab, seconds, @minds_crowds, @room)
 
-  (@slide, @experiment, @can_undo) = (lab.retina.slide, lab.experiment, lab.can_undo())
-  (@operation, @can_grow) = (lab.operation, lab.eye.has_living_cell())
-  if lab.growth is some(growth) {
+  (@slide, @experiment, @can_undo) = (lab.retina.slide, lab.specimen.experiment, lab.can_undo())
+  (@operation, @can_grow) = (lab.specimen.operation, lab.specimen.eye.has_living_cell())
+  if lab.specimen.growth is some(growth) {
     @phase = if growth.is_over() { :wired } else { :growing }
     (@census, @grown_at) = (Census.of(growth.fibers), growth.grown_at)
     judge(growth.wiring.places, (lab.edition, @census.in_place + @census.elsewhere))

@@ -43,14 +43,15 @@ pub fn Scene.fits(self, canvas: HTMLCanvasElement) -> Bool {
 pub fn Scene.draw(edit self, canvas: HTMLCanvasElement, lab: Lab, brush: Ring?) {
   // The picture is made from the Lab's own nerve, and from the light that's on its eye.
   claim before picture.arbors(nerve, light) {
-    identical(lab.growth, some(nerve))
-      and light == lab.retina.light(lab.eye, F32(lab.time), old @viewport.is_upright)
+    identical(lab.specimen.growth, some(nerve))
+      and light == lab.retina.light(lab.specimen.eye, F32(lab.time), old @viewport.is_upright)
   }
 
   @catch_up(lab)
-  shown = lab.retina.light(lab.eye, F32(lab.time), @viewport.is_upright)
-  arbors =
-    gpu.Buffer.of(if lab.growth is some(growth) { picture.arbors(growth, shown) } else { [] })
+  shown = lab.retina.light(lab.specimen.eye, F32(lab.time), @viewport.is_upright)
+  arbors = gpu.Buffer.of(
+    if lab.specimen.growth is some(growth) { picture.arbors(growth, shown) } else { [] }
+  )
 
   var frame = Frame.new(canvas)
   received = picture.gather(edit frame, arbors, @viewport)
@@ -58,11 +59,11 @@ pub fn Scene.draw(edit self, canvas: HTMLCanvasElement, lab: Lab, brush: Ring?) 
     pass.camera = @viewport.camera
     @draw_layers(edit pass, received, arbors.size)
     picture.draw_synapses(edit pass, arbors)
-    if lab.growth is some(growth) {
-      specks.draw(edit pass, specks.all(growth, shown, lab.progress))
+    if lab.specimen.growth is some(growth) {
+      specks.draw(edit pass, specks.all(growth, shown, lab.specimen.progress))
     }
 
-    eye.draw(edit pass, lab.eye, shown)
+    eye.draw(edit pass, lab.specimen.eye, shown)
     if brush is some(ring) { @draw_brush(edit pass, lab, ring) }
   })
 
@@ -75,11 +76,11 @@ fn Scene.catch_up(edit self, lab: Lab) {
     @trails.clear()
     @ground.redraw(none, (edit pass) => {
       pass.camera = @viewport.camera
-      ground.draw(edit pass, lab.tissue, @viewport.pixel)
+      ground.draw(edit pass, lab.specimen.tissue, @viewport.pixel)
     })
   }
 
-  if lab.growth is some(growth) { @trails.catch_up(growth.fibers, @viewport) }
+  if lab.specimen.growth is some(growth) { @trails.catch_up(growth.fibers, @viewport) }
 }
 
 // As more of the fibers connect, their trails dim on the sheet, so that the picture stands out.
@@ -95,7 +96,7 @@ fn Scene.draw_layers(self, edit pass: RenderPass, received: Texture, connected: 
 }
 
 fn Scene.draw_brush(self, edit pass: RenderPass, lab: Lab, brush: Ring) {
-  if lab.growth is some(growth) {
+  if lab.specimen.growth is some(growth) {
     overlay.draw_traced(edit pass, growth.fibers, brush.at, @viewport.pixel)
   }
 

@@ -49,10 +49,12 @@ pub fn grow_out(edit bench: Lab, requests: [Request], minds_crowds: Bool = true,
   while not nerve(bench).is_over() { bench.advance(1, minds_crowds, room) }
 }
 
-pub fn nerve(bench: Lab) -> read Growth { bench.growth else panic("there should be fibers") }
+pub fn nerve(bench: Lab) -> read Growth {
+  bench.specimen.growth else panic("there should be fibers")
+}
 
 pub fn counts(bench: Lab) -> Census { Census.of(nerve(bench).fibers) }
 
 pub fn in_order(bench: Lab) -> Int? {
-  order.percentage(order.neighbors(bench.eye), nerve(bench).wiring.places)
+  order.percentage(order.neighbors(bench.specimen.eye), nerve(bench).wiring.places)
 }

@@ -32,58 +32,51 @@ pub type Request =
   | doodle(Stroke)
   | undo
 
-// The eye, the sheet and the fibers between them, as the Lab once had them.
-pub type Snapshot {
-  eye: Eye,
-  operation: Operation?,
-  tissue: Tissue,
-  experiment: Experiment?,
-  growth: Growth?,
-  progress: F32,
+// The eye, the sheet and the fibers between them. `operation` is none once the student has altered
+// the eye by hand, as `experiment` is for the tissue. `growth` is none while one of those is being
+// prepared, and `progress` is how much of its next step has passed.
+pub type Specimen {
+  pub readonly eye: Eye,
+  pub readonly operation: Operation? = Operation.whole,
+  pub readonly tissue: Tissue,
+  pub readonly experiment: Experiment? = Experiment.untouched,
+  pub readonly growth: Growth? = none,
+  pub readonly progress: F32 = 0,
 }
   claim @eye.cells.size == fiber_count
-  claim grows_between(@growth, @eye, @tissue)
+  // The fibers grow from the very eye that the student sees, and over the very tissue.
+  claim if @growth is some(growth) {
+    identical(growth.eye, @eye) and identical(growth.tissue, @tissue)
+  }
 
 // What one of the student's steps replaced, and Undo brings back.
-pub type Step = sight(Retina) | specimen(Snapshot)
+pub type Step = sight(Retina) | specimen(Specimen)
 
 spec fn Step.fits_eye(self) -> Bool {
   :sight(retina) = self else return true
   retina.cell_count == fiber_count
 }
 
-// The fibers grow from the very eye that the student sees, and over the very tissue.
-spec fn grows_between(nerve: Growth?, eye: Eye, tissue: Tissue) -> Bool {
-  growth = nerve else return true
-  identical(growth.eye, eye) and identical(growth.tissue, tissue)
-}
-
-// `growth` is none while the eye or the tissue is being prepared. `edition` goes up whenever one of
-// those changes or the fibers are replaced, so that a drawing can tell when what it has kept is
-// stale. `progress` is how much of the growth's next step has passed. `operation` is none once the
-// student has altered the eye by hand, as `experiment` is for the tissue. `is_mid_drag` means that
-// the latest of the `steps` is a drag's, which its next stroke can join.
+// `edition` goes up whenever the eye or the tissue changes or the fibers are replaced, so that a
+// drawing can tell when what it has kept is stale. It's also each new growth's random seed, so any
+// change in when it goes up changes the maps. `is_mid_drag` means that the latest of the `steps` is
+// a drag's, which its next stroke can join.
 pub type Lab {
   pub readonly retina: Retina,
-  pub readonly eye: Eye,
-  pub readonly operation: Operation? = Operation.whole,
-  pub readonly tissue: Tissue,
-  pub readonly experiment: Experiment? = Experiment.untouched,
-  pub readonly growth: Growth? = none,
+  pub readonly specimen: Specimen,
   pub readonly edition: Int = 0,
-  pub readonly progress: F32 = 0,
   pub readonly time: F64 = 0,
   pub readonly steps: List<Step> = [],
   pub readonly is_mid_drag: Bool = false,
 }
-  claim @retina.cell_count == fiber_count and @eye.cells.size == fiber_count
-  claim grows_between(@growth, @eye, @tissue)
+  claim @retina.cell_count == fiber_count
   claim @steps.size <= 10
   claim every step in @steps { step.fits_eye() }
 
 // A nerve is growing from the start, which is no step of the student's.
 pub fn Lab.new() -> Lab {
-  var lab = Lab { retina: Retina(fiber_count), eye: Eye(fiber_count), tissue: Tissue() }
+  specimen = Specimen { eye: Eye(fiber_count), tissue: Tissue() }
+  var lab = Lab { retina: Retina(fiber_count), specimen }
   lab.grow()
   lab
 }
@@ -91,7 +84,7 @@ pub fn Lab.new() -> Lab {
 pub fn Lab.can_undo(self) -> Bool { not @steps.is_empty() }
 
 // A nerve with no connections has set out, unless there's no cell alive to send one.
-spec fn Lab.has_new_nerve(self) -> Bool {
+spec fn Specimen.has_new_nerve(self) -> Bool {
   if not @eye.has_living_cell() { return @growth is none }
   @growth is some(growth)
     and growth.grown_at.is_empty()
@@ -100,32 +93,40 @@ spec fn Lab.has_new_nerve(self) -> Bool {
 
 // Whether the earlier nerve is still there, with every connection that it had.
 pub spec fn Lab.keeps_wiring_of(self, earlier: Lab) -> Bool {
-  before = earlier.growth else return @growth is none
-  @growth is some(growth) and growth.wiring.keeps_connections_of(before.wiring)
+  before = earlier.specimen.growth else return @specimen.growth is none
+  @specimen.growth is some(growth) and growth.wiring.keeps_connections_of(before.wiring)
 }
 
 // The cells within the radius are left alive or dead, and nothing else about any cell is changed.
 // That costs the student their wiring and their chosen eye just if some cell wasn't so already.
 spec fn Lab.has_treated(self, earlier: Lab, stroke: Stroke, radius: F32, is_alive: Bool) -> Bool {
-  (every id, cell in earlier.eye.cells {
+  (before, after) = (earlier.specimen.eye.cells, @specimen.eye.cells)
+  (every id, cell in before {
     is_touched = stroke.distance_to(anatomy.in_eye(cell.spot)) <= radius
-    identical(@eye.cells[id], if is_touched { Receptor { ..cell, is_alive } } else { cell })
+    identical(after[id], if is_touched { Receptor { ..cell, is_alive } } else { cell })
   })
-    and if every id, cell in earlier.eye.cells { @eye.cells[id].is_alive == cell.is_alive } {
+    and if every id, cell in before { after[id].is_alive == cell.is_alive } {
       identical(self, earlier)
     } else {
-      @growth is none and @operation is none and @edition > earlier.edition
+      @specimen.growth is none and @specimen.operation is none and @edition > earlier.edition
     }
+}
+
+// A stroke costs the student their wiring only if it gives them a different sheet.
+spec fn Lab.has_painted(self, earlier: Lab, tool: Tool, stroke: Stroke) -> Bool {
+  painted = tool.applied(earlier.specimen.tissue, stroke)
+  if not counts_as_change(earlier.specimen.tissue, painted) { return identical(self, earlier) }
+  identical(@specimen.tissue, painted) and @specimen.growth is none and @edition > earlier.edition
 }
 
 // On the screen, whose y runs down, each cell has gone a quarter turn clockwise, with its address
 // and its lesion.
 spec fn Lab.has_turned(self, earlier: Lab, is_upright: Bool) -> Bool {
-  @growth is none
-    and @operation is none
+  @specimen.growth is none
+    and @specimen.operation is none
     and @edition > earlier.edition
-    and every id, cell in earlier.eye.cells {
-      (before, after) = (retina.on_screen(cell.spot, is_upright), @eye.cells[id])
+    and every id, cell in earlier.specimen.eye.cells {
+      (before, after) = (retina.on_screen(cell.spot, is_upright), @specimen.eye.cells[id])
       identical(retina.on_screen(after.spot, is_upright), vec2(-before.y, before.x))
         and identical(after, Receptor { ..cell, spot: after.spot })
     }
@@ -136,9 +137,7 @@ spec fn Lab.has_undone(self, earlier: Lab) -> Bool {
   latest = earlier.steps.last() else return identical(self, Lab { ..earlier, is_mid_drag: false })
   identical(@steps, earlier.steps[..earlier.steps.size - 1]) and match latest {
     :sight(retina) => identical(self, Lab { ..earlier, retina, steps: @steps, is_mid_drag: false })
-    :specimen(before) => identical((@tissue, @experiment), (before.tissue, before.experiment))
-      and identical((@eye, @operation), (before.eye, before.operation))
-      and identical((@growth, @progress), (before.growth, before.progress))
+    :specimen(specimen) => identical(@specimen, specimen)
       and identical((@retina, @time), (earlier.retina, earlier.time))
       and @edition > earlier.edition
   }
@@ -149,52 +148,46 @@ pub fn Lab.handle(edit self, request: Request) {
   claim request is :show(_) | :doodle(_) | :undo or identical(@retina, old @retina)
 
   // The sheet's experiments and tools leave the eye alone, and an operation leaves the sheet alone.
+  spec earlier = old @specimen
   claim request is :operate(_) | :lesion(_) | :revive(_) | :turn(_) | :undo
-    or identical((@eye, @operation), old (@eye, @operation))
+    or identical((@specimen.eye, @specimen.operation), (earlier.eye, earlier.operation))
   claim request is :run(_) | :alter(_, _) | :undo
-    or identical((@tissue, @experiment), old (@tissue, @experiment))
+    or identical((@specimen.tissue, @specimen.experiment), (earlier.tissue, earlier.experiment))
   claim match request {
     // What the eye is shown makes no difference to anything else.
     :show(_) | :doodle(_) =>
       identical(self, Lab { ..old self, retina: @retina, steps: @steps, is_mid_drag: @is_mid_drag })
     :begin_drag => identical(self, Lab { ..old self, is_mid_drag: false })
     :undo => @has_undone(old self)
-    :grow => if @eye.has_living_cell() {
-      @has_new_nerve() and @edition > old @edition
+    :grow => if @specimen.eye.has_living_cell() {
+      @specimen.has_new_nerve() and @edition > old @edition
     } else {
       identical(self, old self)
     }
-    :run(_) => @has_new_nerve() and @edition > old @edition
-    :operate(operation) => @has_new_nerve()
+    :run(_) => @specimen.has_new_nerve() and @edition > old @edition
+    :operate(operation) => @specimen.has_new_nerve()
       and @edition > old @edition
-      and identical(@eye, operation.prepare(fiber_count))
-      and @operation == operation
+      and identical(@specimen.eye, operation.prepare(fiber_count))
+      and @specimen.operation == operation
     :lesion(stroke) => @has_treated(old self, stroke, 4, false)
     :revive(stroke) => @has_treated(old self, stroke, 8, true)
     :turn(is_upright) => @has_turned(old self, is_upright)
-    // A stroke costs the student their wiring only if it gives them a different sheet.
-    :alter(tool, stroke) => if counts_as_change(old @tissue, tool.applied(old @tissue, stroke)) {
-      identical(@tissue, tool.applied(old @tissue, stroke))
-        and @growth is none
-        and @edition > old @edition
-    } else {
-      identical(self, old self)
-    }
+    :alter(tool, stroke) => @has_painted(old self, tool, stroke)
   }
 
   match request {
-    :grow => if @eye.has_living_cell() {
+    :grow => if @specimen.eye.has_living_cell() {
       @put_specimen_away()
       @grow()
     }
     :run(experiment) => {
       @put_specimen_away()
-      (@tissue, @experiment) = (experiment.prepare(), experiment)
+      (@specimen.tissue, @specimen.experiment) = (experiment.prepare(), experiment)
       @grow()
     }
     :operate(operation) => {
       @put_specimen_away()
-      (@eye, @operation) = (operation.prepare(fiber_count), operation)
+      (@specimen.eye, @specimen.operation) = (operation.prepare(fiber_count), operation)
       @grow()
     }
     :begin_drag => @is_mid_drag = false
@@ -212,36 +205,40 @@ pub fn Lab.handle(edit self, request: Request) {
 
 fn Lab.grow(edit self) {
   @edition += 1
-  @growth = if @eye.has_living_cell() { Growth(@eye, @tissue, @edition) } else { none }
+  @specimen.sprout(seed: @edition)
+}
+
+fn Specimen.sprout(edit self, seed: Int) {
+  @growth = if @eye.has_living_cell() { Growth(@eye, @tissue, seed) } else { none }
 }
 
 fn Lab.alter(edit self, tool: Tool, stroke: Stroke) {
-  painted = tool.applied(@tissue, stroke)
-  if not counts_as_change(@tissue, painted) { return }
+  painted = tool.applied(@specimen.tissue, stroke)
+  if not counts_as_change(@specimen.tissue, painted) { return }
   @clear_for_stroke()
-  (@tissue, @experiment) = (painted, none)
+  (@specimen.tissue, @specimen.experiment) = (painted, none)
 }
 
 fn Lab.treat(edit self, treatment: Treatment) {
-  if not @eye.is_changed_by(treatment) { return }
+  if not @specimen.eye.is_changed_by(treatment) { return }
   @clear_for_stroke()
-  @eye.treat(treatment)
-  @operation = none
+  @specimen.eye.treat(treatment)
+  @specimen.operation = none
 }
 
 // An upright screen swaps x and y, which mirrors the world.
 fn Lab.turn(edit self, is_upright: Bool) {
   @put_specimen_away()
   @edition += 1
-  @eye.turn(if is_upright { 3 } else { 1 })
-  @operation = none
+  @specimen.eye.turn(if is_upright { 3 } else { 1 })
+  @specimen.operation = none
 }
 
 // The tissue and the eye can only be altered before growth begins, so any fibers are cleared away.
 fn Lab.clear_for_stroke(edit self) {
   if not (@is_mid_drag and @steps.last() is some(:specimen(_))) { @put_specimen_away() }
   @edition += 1
-  (@growth, @is_mid_drag) = (none, true)
+  (@specimen.growth, @is_mid_drag) = (none, true)
 }
 
 fn Lab.show(edit self, slide: Slide) {
@@ -260,15 +257,8 @@ fn Lab.doodle(edit self, stroke: Stroke) {
 
 // Records the eye and the sheet as a step. The fibers are moved there, since they're slow to copy.
 fn Lab.put_specimen_away(edit self) {
-  growth = @growth.take()
-  @record(:specimen(Snapshot {
-    eye: @eye,
-    operation: @operation,
-    tissue: @tissue,
-    experiment: @experiment,
-    growth,
-    progress: @progress,
-  }))
+  growth = @specimen.growth.take()
+  @record(:specimen(Specimen { ..@specimen, growth }))
 }
 
 fn Lab.record(edit self, take step: Step) {
@@ -284,10 +274,8 @@ fn Lab.undo(edit self) {
   step = @steps.pop() else return
   match take step {
     :sight(retina) => @retina = retina
-    :specimen(before) => {
-      Snapshot { eye, operation, tissue, experiment, growth, progress } = take before
-      (@eye, @operation, @tissue, @experiment) = (eye, operation, tissue, experiment)
-      (@growth, @progress) = (growth, progress)
+    :specimen(specimen) => {
+      @specimen = specimen
       @edition += 1
     }
   }
@@ -295,27 +283,32 @@ fn Lab.undo(edit self) {
 
 pub fn Lab.advance(edit self, seconds: F32, minds_crowds: Bool, room: Room) {
   claim @keeps_wiring_of(old self)
-  claim identical(self, Lab { ..old self, growth: @growth, progress: @progress, time: @time })
+  claim identical(self, Lab { ..old self, specimen: @specimen, time: @time })
+  claim identical(@specimen, Specimen {
+    ..old @specimen,
+    growth: @specimen.growth,
+    progress: @specimen.progress,
+  })
 
   // Whatever the room was before, no place takes a fiber that brings it over this one, and no fiber
   // that has landed or withered stirs again.
-  claim if old @growth is some(before) and @growth is some(after) {
+  claim if old @specimen.growth is some(before) and @specimen.growth is some(after) {
     every place, load in after.wiring.loads { load == before.wiring.loads[place] or load <= room }
   }
 
-  claim if old @growth is some(before) and @growth is some(after) {
+  claim if old @specimen.growth is some(before) and @specimen.growth is some(after) {
     every id, fiber in before.fibers {
       if fiber.stage is :landed(_) | :withered { identical(after.fibers[id], fiber) }
     }
   }
 
   // No fiber stirs unless this room is noted. No other is, and none is forgotten.
-  claim if old @growth is some(before) and @growth is some(after) {
+  claim if old @specimen.growth is some(before) and @specimen.growth is some(after) {
     after.grown_at.has(room)
       or every id, fiber in before.fibers { identical(after.fibers[id], fiber) }
   }
 
-  claim if old @growth is some(before) and @growth is some(after) {
+  claim if old @specimen.growth is some(before) and @specimen.growth is some(after) {
     every other: Room {
       if before.grown_at.has(other) {
         after.grown_at.has(other)
@@ -329,10 +322,10 @@ pub fn Lab.advance(edit self, seconds: F32, minds_crowds: Bool, room: Room) {
   claim before Growth.step(nerve, switch) { switch == minds_crowds and nerve.room == room }
 
   @time += seconds
-  @progress += seconds / tip.step_seconds
-  while @progress >= 1 {
-    @progress -= 1
-    if edit @growth is some(growth) {
+  @specimen.progress += seconds / tip.step_seconds
+  while @specimen.progress >= 1 {
+    @specimen.progress -= 1
+    if edit @specimen.growth is some(growth) {
       growth.set_room(room)
       growth.step(minds_crowds)
     }

@@ -10,10 +10,10 @@ test "altering the tissue clears the fibers, and the next nerve grows on what wa
   var lab = Lab()
   lab.handle(:grow)
   lab.handle(:alter(each(Tool.barrier, Tool.cut), dab(middle)))
-  expect lab.growth is none
+  expect lab.specimen.growth is none
 
   lab.handle(:grow)
-  growth = lab.growth else panic("it should be growing")
+  growth = lab.specimen.growth else panic("it should be growing")
   expect growth.wiring.capacities[lattice.cell_near(middle)] == 0
 }
 
@@ -41,8 +41,8 @@ test "a stroke clears the fibers just if it leaves a mark" {
     var lab = Lab()
     lab.handle(:run(experiment))
     lab.handle(:alter(tool, stroke))
-    expect (lab.growth is none) == leaves_mark
-    expect lab.experiment == if leaves_mark { none } else { experiment }
+    expect (lab.specimen.growth is none) == leaves_mark
+    expect lab.specimen.experiment == if leaves_mark { none } else { experiment }
   }
 }
 
@@ -51,8 +51,8 @@ test "a barrier that's healed by the edge of the ring leaves no trace" {
   var lab = Lab()
   lab.handle(:alter(:barrier, dab(middle)))
   lab.handle(:alter(:heal, dab(beside)))
-  expect lab.tissue.capacities(2) == Tissue().capacities(2)
-  expect lab.tissue.patches[lattice.cell_near(middle)].barrier < -3.99
+  expect lab.specimen.tissue.capacities(2) == Tissue().capacities(2)
+  expect lab.specimen.tissue.patches[lattice.cell_near(middle)].barrier < -3.99
 }
 
 test "what the eye is shown makes no difference to how the fibers grow" {
@@ -62,7 +62,7 @@ test "what the eye is shown makes no difference to how the fibers grow" {
   doodling.handle(:doodle(Stroke { from: anatomy.eye_center, to: middle }))
   watching.advance(10, true, 2)
   doodling.advance(10, true, 2)
-  expect watching.growth == doodling.growth
+  expect watching.specimen.growth == doodling.specimen.growth
 }
 
 test "no slide disturbs a nerve that has begun to connect" {
@@ -70,11 +70,11 @@ test "no slide disturbs a nerve that has begun to connect" {
   var lab = Lab()
   lab.handle(:grow)
   lab.advance(12, true, 2)
-  before = copy lab.growth
+  before = copy lab.specimen.growth
   expect before is some(growth) and growth.wiring.loads.sum() > 0
   for slide in Slide.all {
     lab.handle(:show(slide))
-    expect lab.retina.slide == slide and lab.growth == before
+    expect lab.retina.slide == slide and lab.specimen.growth == before
   }
 }
 
@@ -90,12 +90,12 @@ data Observed {
 
 fn observe(lab: Lab) -> Observed {
   Observed {
-    tissue: lab.tissue,
-    eye: lab.eye,
-    experiment: lab.experiment,
-    operation: lab.operation,
-    growth: lab.growth,
-    progress: lab.progress,
+    tissue: lab.specimen.tissue,
+    eye: lab.specimen.eye,
+    experiment: lab.specimen.experiment,
+    operation: lab.specimen.operation,
+    growth: lab.specimen.growth,
+    progress: lab.specimen.progress,
   }
 }
 
@@ -127,7 +127,7 @@ test "the opening growth is no step, and nor is a slide or a stroke that changes
     :alter(:heal, dab(middle)),
   ] {
     lab.handle(request)
-    expect lab.growth is not none and not lab.can_undo()
+    expect lab.specimen.growth is not none and not lab.can_undo()
   }
 
   dot = dab(anatomy.eye_center)
@@ -210,11 +210,14 @@ test "Undo takes back each of the last ten steps in turn, and no more" (deeds: [
       expect lab.retina == retina and observe(lab) == observed
     } else if deed is :grow | :run(_) | :operate(_)
         or lab.retina != retina
-        or (lab.tissue, lab.eye) != (observed.tissue, observed.eye) {
+        or (lab.specimen.tissue, lab.specimen.eye) != (observed.tissue, observed.eye) {
       model.push(Memory { was_shown: deed is :show(_) | :draw(_), retina, observed })
     }
 
-    if lab.growth is some(growth) { expect growth.eye == lab.eye and growth.tissue == lab.tissue }
+    if lab.specimen.growth is some(growth) {
+      expect growth.eye == lab.specimen.eye and growth.tissue == lab.specimen.tissue
+    }
+
     deepest = max(deepest, model.size)
     expect lab.can_undo() == (model.size > max(deepest - 10, 0))
   }
@@ -237,7 +240,7 @@ test "a wall that has passed inside Heal's ring is gone, however Heal is dragged
   drag_down(edit lab, :heal, x + 6.3, movements: each(1, 8, 88))
   grow_out(edit lab, [:grow])
   expect counts(lab).withered == 0 and counts(lab).in_place >= 4950
-  expect lab.tissue == Tissue()
+  expect lab.specimen.tissue == Tissue()
 }
 
 const untouched_places: List<Size> = Tissue().capacities(1)
@@ -272,9 +275,11 @@ test "a stroke is a step if it has work to do inside its ring, and no step if it
     stroke = stroke_near(edit rng, scattered(edit rng, spot, 7), 1)
     before = copy lab
     lab.handle(:alter(tool, stroke))
-    if not has_work(before.tissue, tool, stroke, most) { expect lab == before }
-    if has_work(before.tissue, tool, stroke, sure) {
-      expect lab.growth is none and lab.tissue != before.tissue and lab.can_undo()
+    if not has_work(before.specimen.tissue, tool, stroke, most) { expect lab == before }
+    if has_work(before.specimen.tissue, tool, stroke, sure) {
+      expect lab.specimen.growth is none
+        and lab.specimen.tissue != before.specimen.tissue
+        and lab.can_undo()
     }
   }
 }

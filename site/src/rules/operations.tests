@@ -14,7 +14,8 @@ fn total(bench: Lab) -> Int {
 // The landing places that get any light from the eye.
 fn lit_places(bench: Lab) -> List<Vec2> {
   var lit = List<Vec2>()
-  for place, light in nerve(bench).wiring.transmit(bench.retina.light(bench.eye, 0, false)) {
+  for place, light in nerve(bench).wiring
+      .transmit(bench.retina.light(bench.specimen.eye, 0, false)) {
     if light > 0 { lit.push(lattice.center(place)) }
   }
 
@@ -48,14 +49,14 @@ test "half an eye settles for the wrong half of the sheet, if its tips avoid cro
   set_time_limit(120s)
   var bench = Lab()
   grow_out(edit bench, [:operate(:half), :run(:half)])
-  expect bench.operation == :half and bench.experiment == :half
+  expect bench.specimen.operation == :half and bench.specimen.experiment == :half
   expect counts(bench).in_place <= 50 and counts(bench).withered <= 250
   expect lit_places(bench).size > 300
 
   grow_out(edit bench, [:grow], minds_crowds: false)
   expect counts(bench).withered > 1800
   bench.handle(:run(:untouched))
-  expect bench.operation == :half and nerve(bench).eye == Operation.half.prepare(5000)
+  expect bench.specimen.operation == :half and nerve(bench).eye == Operation.half.prepare(5000)
 }
 
 test "a turned eye sends its picture upside down" {
@@ -88,18 +89,20 @@ test "an eye is tried on the sheet as it is, and is shown what the last one was"
   before = copy bench
   for operation in Operation.all {
     bench.handle(:operate(operation))
-    expect nerve(bench).tissue == before.tissue and bench.retina == before.retina
+    expect nerve(bench).tissue == before.specimen.tissue and bench.retina == before.retina
   }
 
   bench.handle(:operate(:whole))
-  expect bench.eye == before.eye
+  expect bench.specimen.eye == before.specimen.eye
 }
 
 test "a lesion leaves a dark hole in the fish, and a second one there does nothing" {
   set_time_limit(120s)
   var bench = Lab()
   bench.handle(:lesion(dab(vec2(30, 45))))
-  expect bench.growth is none and bench.operation is none and bench.experiment == :untouched
+  expect bench.specimen.growth is none
+    and bench.specimen.operation is none
+    and bench.specimen.experiment == :untouched
   grow_out(edit bench, [:grow])
   expect total(bench) == 4872
   expect lit_places(bench).all(at => (at - vec2(128, 45)).length() > 3.5)
@@ -112,22 +115,22 @@ test "a lesion leaves a dark hole in the fish, and a second one there does nothi
   }
 
   bench.handle(:show(:cat))
-  expect bench.eye == before.eye
+  expect bench.specimen.eye == before.specimen.eye
 }
 
 test "Revive brings cells back as they were, and a doodle over them then shows" {
   var bench = Lab()
   bench.handle(:operate(each(Operation.whole, Operation.turned, Operation.doubled)))
-  before = copy bench.eye
+  before = copy bench.specimen.eye
   bench.handle(:lesion(dab(vec2(15, 45))))
   dot(edit bench, vec2(15, 45))
-  expect bench.retina.light(bench.eye, 0, false).all(light => light == 0)
+  expect bench.retina.light(bench.specimen.eye, 0, false).all(light => light == 0)
 
   bench.handle(:revive(dab(vec2(15, 49.5))))
-  expect bench.eye != before
+  expect bench.specimen.eye != before
   bench.handle(:revive(dab(vec2(15, 41.1))))
-  expect bench.eye == before and bench.operation is none
-  expect bench.retina.light(bench.eye, 0, false).has(255)
+  expect bench.specimen.eye == before and bench.specimen.operation is none
+  expect bench.retina.light(bench.specimen.eye, 0, false).has(255)
 }
 
 test "with no cell alive, Grow is no step, and an experiment only changes the sheet" {
@@ -138,11 +141,13 @@ test "with no cell alive, Grow is no step, and an experiment only changes the sh
 
   before = copy bench
   bench.handle(:grow)
-  expect bench == before and not bench.eye.has_living_cell()
+  expect bench == before and not bench.specimen.eye.has_living_cell()
 
   bench.handle(:run(:graft))
-  expect bench.growth is none and bench.experiment == :graft and bench.tissue != before.tissue
-  graft = copy bench.tissue
+  expect bench.specimen.growth is none
+    and bench.specimen.experiment == :graft
+    and bench.specimen.tissue != before.specimen.tissue
+  graft = copy bench.specimen.tissue
   bench.handle(:operate(:whole))
   expect nerve(bench).tissue == graft
   expect nerve(bench).fibers.count(fiber => fiber.stage is :waiting(_)) == 5000
@@ -153,13 +158,13 @@ test "a turn by hand turns the picture, and four bring it back, while the doodle
   var bench = Lab()
   dot(edit bench, vec2(30, 30))
   bench.handle(:turn(false))
-  expect bench.growth is none and bench.operation is none
+  expect bench.specimen.growth is none and bench.specimen.operation is none
   grow_out(edit bench, [:grow])
   expect lights_only(bench, vec2(107, 45))
 
   grow_out(edit bench, [:turn(false), :turn(false), :turn(false), :grow])
   expect lights_only(bench, vec2(128, 24))
-  expect bench.eye == Lab().eye and bench.operation is none
+  expect bench.specimen.eye == Lab().specimen.eye and bench.specimen.operation is none
 }
 
 test "a lesion turns with the eye, and Undo takes back Revive, Grow, the turn and the lesion" {
@@ -167,7 +172,7 @@ test "a lesion turns with the eye, and Undo takes back Revive, Grow, the turn an
   var bench = Lab()
   opening = copy bench
   grow_out(edit bench, [:begin_drag, :lesion(dab(vec2(30, 30))), :turn(false), :grow])
-  for cell in bench.eye.cells {
+  for cell in bench.specimen.eye.cells {
     expect cell.is_alive == ((anatomy.in_eye(cell.spot) - vec2(45, 45)).length() > 4)
   }
 
@@ -176,10 +181,11 @@ test "a lesion turns with the eye, and Undo takes back Revive, Grow, the turn an
     bench.handle(request)
   }
 
-  expect bench.growth is none and bench.eye.cells.all(cell => cell.is_alive)
+  expect bench.specimen.growth is none and bench.specimen.eye.cells.all(cell => cell.is_alive)
   bench.handle(:undo)
-  expect bench.eye == grown.eye and bench.growth == grown.growth
+  expect bench.specimen.eye == grown.specimen.eye and bench.specimen.growth == grown.specimen.growth
   for _ in 0..3 { bench.handle(:undo) }
-  expect bench.eye == opening.eye and bench.growth == opening.growth
-  expect bench.operation == :whole and not bench.can_undo()
+  expect bench.specimen.eye == opening.specimen.eye
+    and bench.specimen.growth == opening.specimen.growth
+  expect bench.specimen.operation == :whole and not bench.can_undo()
 }

@@ -5,15 +5,6 @@ import ./room { Room }
 import ./stroke { Stroke }
 import ./tools { Tool, counts_as_change }
 
-spec fn has_specimen_of(now: Lab, earlier: Lab) -> Bool {
-  identical(now.eye, earlier.eye)
-    and identical(now.operation, earlier.operation)
-    and identical(now.tissue, earlier.tissue)
-    and identical(now.experiment, earlier.experiment)
-    and identical(now.growth, earlier.growth)
-    and identical(now.progress, earlier.progress)
-}
-
 pub fn button_is_undone(
   edit bench: Lab,
   request: Request,
@@ -22,9 +13,9 @@ pub fn button_is_undone(
   room: Room,
 ) {
   proved require request is :run(_) | :operate(_) | :turn(_)
-    or (request is :grow and bench.eye.has_living_cell())
+    or (request is :grow and bench.specimen.eye.has_living_cell())
 
-  claim has_specimen_of(bench, old bench) and identical(bench.retina, old bench.retina)
+  claim identical(bench.specimen, old bench.specimen) and identical(bench.retina, old bench.retina)
 
   bench.handle(request)
   bench.advance(seconds, minds_crowds, room)
@@ -41,9 +32,9 @@ pub fn painting_is_undone(
   minds_crowds: Bool,
   room: Room,
 ) {
-  proved require counts_as_change(bench.tissue, tool.applied(bench.tissue, first))
+  proved require counts_as_change(bench.specimen.tissue, tool.applied(bench.specimen.tissue, first))
 
-  claim has_specimen_of(bench, old bench) and identical(bench.retina, old bench.retina)
+  claim identical(bench.specimen, old bench.specimen) and identical(bench.retina, old bench.retina)
 
   bench.handle(:begin_drag)
   bench.handle(:alter(tool, first))
@@ -71,7 +62,7 @@ pub fn surgery_is_undone(
   proved require first is :lesion(_) | :revive(_)
   proved require every request in rest { request is :lesion(_) | :revive(_) }
 
-  claim has_specimen_of(bench, old bench) and identical(bench.retina, old bench.retina)
+  claim identical(bench.specimen, old bench.specimen) and identical(bench.retina, old bench.retina)
 
   edition = bench.edition
   bench.handle(:begin_drag)

@@ -110,11 +110,11 @@ test "a growth that Undo brings back keeps its connections, and goes on at the r
   bench.handle(:grow)
   bench.advance(1, true, later)
   bench.handle(:undo)
-  expect bench.growth == undisturbed.growth
+  expect bench.specimen.growth == undisturbed.specimen.growth
 
   bench.advance(1, true, later)
   undisturbed.advance(1, true, later)
-  expect bench.growth == undisturbed.growth and nerve(bench).room == later
+  expect bench.specimen.growth == undisturbed.specimen.growth and nerve(bench).room == later
 }
 
 // At Room 1 even an untouched map spreads, so a fiber may be a fifth of the map's radius astray.
@@ -125,7 +125,9 @@ test "the other experiments do what their captions say at Rooms 1 and 3, within 
   grow_out(edit bench, [:run(experiment)], room: each(1, 3))
   misses = nerve(bench).fibers
     .filter(fiber => fiber.stage is :landed(_))
-    .map(fiber => sampling.chemicals_at(bench.tissue, fiber.tip.position()) - fiber.address())
+    .map(
+      fiber => sampling.chemicals_at(bench.specimen.tissue, fiber.tip.position()) - fiber.address()
+    )
   astray = misses.count(miss => miss.length() > 0.2)
   expect misses.size > 4600 and nerve(bench).time < 60
   match experiment {
