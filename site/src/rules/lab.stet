@@ -52,6 +52,16 @@ pub type Specimen {
 // What one of the student's steps replaced, and Undo brings back.
 pub type Step = sight(Retina) | specimen(Specimen)
 
+// The part of the Lab that a step changes.
+type Part = sight | specimen
+
+fn Step.part(self) -> Part {
+  match self {
+    :sight(_) => :sight
+    :specimen(_) => :specimen
+  }
+}
+
 spec fn Step.fits_eye(self) -> Bool {
   :sight(retina) = self else return true
   retina.cell_count == fiber_count
@@ -177,16 +187,16 @@ pub fn Lab.handle(edit self, request: Request) {
 
   match request {
     :grow => if @specimen.eye.has_living_cell() {
-      @put_specimen_away()
+      @record(@specimen.put_away())
       @grow()
     }
     :run(experiment) => {
-      @put_specimen_away()
+      @record(@specimen.put_away())
       (@specimen.tissue, @specimen.experiment) = (experiment.prepare(), experiment)
       @grow()
     }
     :operate(operation) => {
-      @put_specimen_away()
+      @record(@specimen.put_away())
       (@specimen.eye, @specimen.operation) = (operation.prepare(fiber_count), operation)
       @grow()
     }
@@ -228,7 +238,7 @@ fn Lab.treat(edit self, treatment: Treatment) {
 
 // An upright screen swaps x and y, which mirrors the world.
 fn Lab.turn(edit self, is_upright: Bool) {
-  @put_specimen_away()
+  @record(@specimen.put_away())
   @edition += 1
   @specimen.eye.turn(if is_upright { 3 } else { 1 })
   @specimen.operation = none
@@ -236,9 +246,9 @@ fn Lab.turn(edit self, is_upright: Bool) {
 
 // The tissue and the eye can only be altered before growth begins, so any fibers are cleared away.
 fn Lab.clear_for_stroke(edit self) {
-  if not (@is_mid_drag and @steps.last() is some(:specimen(_))) { @put_specimen_away() }
+  if not @joins_drag(:specimen) { @record(@specimen.put_away(), is_drag: true) }
   @edition += 1
-  (@specimen.growth, @is_mid_drag) = (none, true)
+  @specimen.growth = none
 }
 
 fn Lab.show(edit self, slide: Slide) {
@@ -251,22 +261,24 @@ fn Lab.doodle(edit self, stroke: Stroke) {
   before = copy @retina
   @retina.doodle(stroke)
   if @retina == before { return }
-  if not (@is_mid_drag and @steps.last() is some(:sight(_))) { @record(:sight(before)) }
-  @is_mid_drag = true
+  if not @joins_drag(:sight) { @record(:sight(before), is_drag: true) }
 }
 
-// Records the eye and the sheet as a step. The fibers are moved there, since they're slow to copy.
-fn Lab.put_specimen_away(edit self) {
-  growth = @specimen.growth.take()
-  @record(:specimen(Specimen { ..@specimen, growth }))
+// A stroke joins its drag's step, unless the drag has none yet or some other step has come since.
+fn Lab.joins_drag(self, part: Part) -> Bool { @is_mid_drag and @steps.last()?.part() == part }
+
+// The fibers are moved into the step, since they're slow to copy.
+fn Specimen.put_away(edit self) -> Step {
+  growth = @growth.take()
+  :specimen(Specimen { ..self, growth })
 }
 
-fn Lab.record(edit self, take step: Step) {
+fn Lab.record(edit self, take step: Step, is_drag: Bool = false) {
   proved require step.fits_eye()
 
   if @steps.size == most_steps { _ = @steps.remove(0) }
   @steps.push(step)
-  @is_mid_drag = false
+  @is_mid_drag = is_drag
 }
 
 fn Lab.undo(edit self) {
