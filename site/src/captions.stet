@@ -14,8 +14,8 @@ pub fn is_of_another_room(grown_at: [Room], room: Room) -> Bool {
   grown_at.any(other => other != room)
 }
 
-// There's room to explain one of them in full, or to sum up both. `grown_at` has each Room at which
-// the fibers have done some of their growing.
+// There's space to explain one of them in full, or to sum up both. `grown_at` has each Room at
+// which the fibers have done some of their growing.
 pub fn caption(
   operation: Operation?,
   experiment: Experiment?,

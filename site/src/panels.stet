@@ -64,13 +64,13 @@ table Group | label: Str {
   growth    | "Growth"
 }
 
-// A window with room for all of the groups shows them at once, and any other has a tab for each.
+// A large window shows all of the groups at once, and any other has a tab for each.
 pub view Toolbar(is_upright: Bool) {
   var open = Group.eye
-  live has_room = viewport.width >= 1080 and viewport.height > 500
+  live shows_all = viewport.width >= 1080 and viewport.height > 500
 
-  <footer class.tabbed={not @has_room}>
-    if @has_room {
+  <footer class.tabbed={not @shows_all}>
+    if @shows_all {
       for group in Group.all {
         <section class="group {group.name}" aria-label={group.label}>
           <Trays group={group} is_upright={is_upright}/>

@@ -1,5 +1,5 @@
 // Crowding on the sheet. Pressure builds in a landing place that has more fibers on it than it can
-// take, seeps into the places next to it, and drains away wherever there's room to spare.
+// take, seeps into the places next to it, and drains away wherever there's a vacancy.
 import ./lattice { Cell, cell_count }
 
 // How much pressure one fiber too many adds in a step. Much more makes a packed sheet slosh about.
@@ -8,8 +8,9 @@ const build_up: F32 = 2.2
 // A place starts to feel crowded at this share of its capacity.
 const comfort: F32 = 0.96
 
-// `is_place` marks the landing places. Nothing else holds any pressure.
-pub data Spot { is_place: Bool, has_room: Bool, pressure: F32 = 0 }
+// `is_place` marks the landing places. Nothing else holds any pressure. A place has a vacancy if it
+// can take another fiber.
+pub data Spot { is_place: Bool, has_vacancy: Bool, pressure: F32 = 0 }
 
 pub type Crowd { pub readonly spots: List<Spot> } where spots.size == cell_count
 
@@ -17,7 +18,7 @@ pub fn Crowd.new(capacities: [Size]) -> Crowd {
   Crowd {
     spots: List.filled_by(cell_count, cell => Spot {
       is_place: capacities[cell] > 0,
-      has_room: capacities[cell] > 0,
+      has_vacancy: capacities[cell] > 0,
     }),
   }
 }
@@ -41,24 +42,24 @@ pub fn Crowd.step(edit self, capacities: [Size], loads: [Size], tips: [Size]) {
   })
 
   for cell in 0..cell_count { @spots[cell].pressure = pressures[cell] }
-  @mark_room(capacities, loads)
+  @mark_vacancies(capacities, loads)
 }
 
-pub fn Crowd.mark_room(edit self, capacities: [Size], loads: [Size]) {
+pub fn Crowd.mark_vacancies(edit self, capacities: [Size], loads: [Size]) {
   require capacities.size == cell_count and loads.size == cell_count
 
   claim every cell, before in old @spots {
-    identical(@spots[cell], Spot { ..before, has_room: loads[cell] < capacities[cell] })
+    identical(@spots[cell], Spot { ..before, has_vacancy: loads[cell] < capacities[cell] })
   }
 
-  for cell in 0..cell_count { @spots[cell].has_room = loads[cell] < capacities[cell] }
+  for cell in 0..cell_count { @spots[cell].has_vacancy = loads[cell] < capacities[cell] }
 }
 
 // What a step makes of one cell.
 pub spec fn Crowd.next_spot(self, cell: Cell, capacity: Size, load: Size, tips: Size) -> Spot {
   Spot {
     is_place: @spots[cell].is_place,
-    has_room: load < capacity,
+    has_vacancy: load < capacity,
     pressure: @next_pressure(cell, capacity, load, tips),
   }
 }

@@ -13,10 +13,10 @@ test "pressure builds around an overfull place, and drains once the tips have le
 
   expect crowd.spots[middle].pressure > crowd.spots[middle + 1].pressure > 0
   expect crowd.spots[middle + 6].pressure == 0
-  expect not crowd.spots[middle].has_room and crowd.spots[middle + 1].has_room
+  expect not crowd.spots[middle].has_vacancy and crowd.spots[middle + 1].has_vacancy
 
   for _ in 0..20 { crowd.step(capacities, only_in_middle(1), only_in_middle(0)) }
-  expect crowd.spots.all(spot => spot.pressure == 0 and spot.has_room)
+  expect crowd.spots.all(spot => spot.pressure == 0 and spot.has_vacancy)
 }
 
 test "tips that are off the sheet raise no pressure" {

@@ -154,21 +154,21 @@ pub fn Growth.set_room(edit self, room: Room) {
   claim identical(self, Growth { ..old self, room, wiring: @wiring, crowd: @crowd })
   claim @wiring.places == old @wiring.places and @wiring.loads == old @wiring.loads
 
-  // The tips feel a change in their very next step, and each cell tells only of its own room.
+  // The tips feel a change in their very next step, and each cell tells only of its own vacancy.
   claim if room == old @room {
     identical(self, old self)
   } else {
     every cell, before in old @crowd.spots {
       patch = @tissue.patches[cell]
-      has_room = patch.is_sheet() and not patch.is_barrier() and @wiring.loads[cell] < room
-      identical(@crowd.spots[cell], Spot { ..before, has_room })
+      has_vacancy = patch.is_sheet() and not patch.is_barrier() and @wiring.loads[cell] < room
+      identical(@crowd.spots[cell], Spot { ..before, has_vacancy })
     }
   }
 
   if room == @room { return }
   @room = room
   @wiring.set_capacities(@tissue.capacities(room))
-  @crowd.mark_room(@wiring.capacities, @wiring.loads)
+  @crowd.mark_vacancies(@wiring.capacities, @wiring.loads)
 }
 
 pub fn Growth.is_over(self) -> Bool {

@@ -38,7 +38,7 @@ test "without competition, half a sheet takes only its own half of the eye" {
     if fiber.address().x > 0.5 { expect fiber.tip.position().x > anatomy.sheet_center.x - 3 }
   }
 
-  // Of the 2,500 that have lost their match, only a few hundred find room along the cut.
+  // Of the 2,500 that have lost their match, only a few hundred find a vacancy along the cut.
   count = Census.of(fibers)
   expect 2100 < count.withered < 2300
   expect count.in_place + count.elsewhere + count.withered == 5000

@@ -146,14 +146,14 @@ fn funnel() -> Growth {
   Growth(Eye(400), ground, 1)
 }
 
-test "a tip senses new room beside it before another step is taken" {
+test "a tip senses a new vacancy beside it before another step is taken" {
   var growth = funnel()
   growth.set_room(1)
   while growth.wiring.loads.sum() < 20 { growth.step(true) }
   place = growth.wiring.loads.find(1) else panic("some have landed")
   for (room, level) in [(Room(2), F32(1)), (1, 0), (3, 1)] {
     growth.set_room(room)
-    expect senses.sense(growth.tissue, growth.crowd, place).room.level == level
+    expect senses.sense(growth.tissue, growth.crowd, place).vacancy.level == level
   }
 }
 

@@ -17,7 +17,7 @@ pub data Senses {
   sheet: Cue,
   barrier: Cue,
   pressure: Cue,
-  room: Cue,
+  vacancy: Cue,
   ground: Ground,
   beside: [Ground; 6],
 }
@@ -36,7 +36,7 @@ pub fn sense(tissue: Tissue, crowd: Crowd, cell: Cell) -> Senses {
     sheet: feel(cell, around, near => tissue.patches[near].sheet),
     barrier: feel(cell, around, near => tissue.patches[near].barrier),
     pressure: feel(cell, around, near => crowd.pressure_beside(cell, near)),
-    room: feel(cell, around, near => if crowd.spots[near].has_room { 1 } else { 0 }),
+    vacancy: feel(cell, around, near => if crowd.spots[near].has_vacancy { 1 } else { 0 }),
     ground: tissue.patches[cell].ground(),
     beside,
   }

@@ -118,7 +118,7 @@ pub fn Tip.advanced(self, senses: Senses, minds_crowds: Bool) -> Tip {
   next
 }
 
-// This rises from 0 to 1 while a tip is ready to land, but finds no room.
+// This rises from 0 to 1 while a tip is ready to land, but finds no vacancy.
 fn Tip.desperation(self) -> F32 { saturate((@time_on_sheet - @nature.patience) / 14) }
 
 fn Tip.wish(self, senses: Senses, minds_crowds: Bool) -> Vec2 {
@@ -137,9 +137,9 @@ fn Tip.wish(self, senses: Senses, minds_crowds: Bool) -> Vec2 {
     pull
   }
 
-  toward_room = senses.room.slope * (if @is_ready() { 6 } else { 0 })
+  toward_vacancy = senses.vacancy.slope * (if @is_ready() { 6 } else { 0 })
   away_from_crowd = senses.pressure.slope * (if minds_crowds { -1 } else { 0 })
-  toward_match + toward_room + away_from_crowd
+  toward_match + toward_vacancy + away_from_crowd
 }
 
 fn Tip.pull(self, senses: Senses) -> Vec2 {

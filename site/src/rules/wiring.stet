@@ -31,7 +31,7 @@ pub fn Wiring.new(fiber_count: Size, take capacities: List<Size>) -> Wiring {
   Wiring { places: List.filled(fiber_count, none), capacities, loads }
 }
 
-pub fn Wiring.has_room(self, place: Size) -> Bool { @loads[place] < @capacities[place] }
+pub fn Wiring.has_vacancy(self, place: Size) -> Bool { @loads[place] < @capacities[place] }
 
 // Every connection of the earlier wiring is still there.
 pub spec fn Wiring.keeps_connections_of(self, earlier: Wiring) -> Bool {
@@ -41,7 +41,7 @@ pub spec fn Wiring.keeps_connections_of(self, earlier: Wiring) -> Bool {
     and every place, load in earlier.loads { @loads[place] >= load }
 }
 
-// With the same capacities too, no place has gained any room.
+// With the same capacities too, no place has gained a vacancy.
 pub spec fn Wiring.extends(self, earlier: Wiring) -> Bool {
   @keeps_connections_of(earlier) and @capacities == earlier.capacities
 }
@@ -68,7 +68,7 @@ pub fn Wiring.connect(edit self, fiber: Size, place: Size) -> Bool {
   // A connection that has formed is never moved or broken.
   claim @extends(old self)
 
-  if @places[fiber] is not none or not @has_room(place) { return false }
+  if @places[fiber] is not none or not @has_vacancy(place) { return false }
   @places[fiber] = place
   @loads[place] += 1
   true
