@@ -4,9 +4,9 @@ import gpu
 import graphics { Extent, Frame, RenderPass, Texture }
 import shading { smoothstep, transparent }
 import ../rules/lab { Lab }
+import ./backdrop
 import ./eye
 import ./film
-import ./ground
 import ./overlay { Ring }
 import ./picture
 import ./specks
@@ -19,7 +19,7 @@ pub type Scene {
   width: Extent,
   height: Extent,
   pub readonly viewport: Viewport,
-  ground: Texture,
+  backdrop: Texture,
   trails: Trails,
   edition: Int? = none,
 }
@@ -31,7 +31,7 @@ pub fn Scene.new(canvas: HTMLCanvasElement) -> Scene {
     width,
     height,
     viewport: Viewport(F32(width), F32(height)),
-    ground: graphics.create_writable_texture(long, short),
+    backdrop: graphics.create_writable_texture(long, short),
     trails: Trails(long, short),
   }
 }
@@ -55,7 +55,7 @@ pub fn Scene.draw(edit self, canvas: HTMLCanvasElement, lab: Lab, brush: Ring?) 
 
   var frame = Frame.new(canvas)
   received = picture.gather(edit frame, arbors, @viewport)
-  light = frame.render_to_texture(@ground.width, @ground.height, transparent, (edit pass) => {
+  light = frame.render_to_texture(@backdrop.width, @backdrop.height, transparent, (edit pass) => {
     pass.camera = @viewport.camera
     @draw_layers(edit pass, received, arbors.size)
     picture.draw_synapses(edit pass, arbors)
@@ -74,9 +74,9 @@ fn Scene.catch_up(edit self, lab: Lab) {
   if @edition != lab.edition {
     @edition = lab.edition
     @trails.clear()
-    @ground.redraw(none, (edit pass) => {
+    @backdrop.redraw(none, (edit pass) => {
       pass.camera = @viewport.camera
-      ground.draw(edit pass, lab.specimen.tissue, @viewport.pixel)
+      backdrop.draw(edit pass, lab.specimen.tissue, @viewport.pixel)
     })
   }
 
@@ -85,10 +85,10 @@ fn Scene.catch_up(edit self, lab: Lab) {
 
 // As more of the fibers connect, their trails dim on the sheet, so that the picture stands out.
 fn Scene.draw_layers(self, edit pass: RenderPass, received: Texture, connected: Size) {
-  (tissue, strands) = (@ground, @trails.texture)
+  (behind, strands) = (@backdrop, @trails.texture)
   dimming = smoothstep(0, 1200, F32(connected)) * 0.65
   pass.fill(pixel => {
-    (base, fibers) = (tissue.sample(pixel.uv), strands.sample(pixel.uv))
+    (base, fibers) = (behind.sample(pixel.uv), strands.sample(pixel.uv))
     beneath = base.rgb() * (1 - fibers.a) + fibers.rgb() * 0.7
     beneath * (1 - dimming * base.a)
       + picture.glow(received.sample(pixel.uv)) * smoothstep(0, 0.05, base.a)

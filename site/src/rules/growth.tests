@@ -45,16 +45,16 @@ test "without competition, half a sheet takes only its own half of the eye" {
 }
 
 // Sweeps the Cut tool from side to side over a rectangle.
-fn cut_by_hand(edit ground: Tissue, xs: (F32, F32), top: Int, bottom: Int) {
+fn cut_by_hand(edit tissue: Tissue, xs: (F32, F32), top: Int, bottom: Int) {
   for y in top..=bottom {
-    Tool.cut.apply(edit ground, Stroke { from: vec2(xs.0, F32(y)), to: vec2(xs.1, F32(y)) })
+    Tool.cut.apply(edit tissue, Stroke { from: vec2(xs.0, F32(y)), to: vec2(xs.1, F32(y)) })
   }
 }
 
 test "if the upper half is cut away, along with where the nerve arrives, fibers land on the rest" {
-  var ground = Tissue()
-  cut_by_hand(edit ground, (80, 172), 0, 47)
-  growth = grown(Eye(300), ground)
+  var tissue = Tissue()
+  cut_by_hand(edit tissue, (80, 172), 0, 47)
+  growth = grown(Eye(300), tissue)
 
   // Some that have lost their match press on a full place at the cut until they wither.
   expect Census.of(growth.fibers).withered < 40
@@ -64,20 +64,20 @@ test "if the upper half is cut away, along with where the nerve arrives, fibers 
 }
 
 test "a crumb that a cut has missed doesn't lure the nerve away from the sheet" {
-  var ground = Tissue()
-  cut_by_hand(edit ground, (80, 124), 0, 25)
-  cut_by_hand(edit ground, (80, 124), 36, 90)
-  cut_by_hand(edit ground, (102, 124), 26, 35)
-  expect ground.patches[lattice.cell_near(vec2(96, 30.5))].is_sheet()
-  for fiber in grown(Eye(300), ground).fibers {
+  var tissue = Tissue()
+  cut_by_hand(edit tissue, (80, 124), 0, 25)
+  cut_by_hand(edit tissue, (80, 124), 36, 90)
+  cut_by_hand(edit tissue, (102, 124), 26, 35)
+  expect tissue.patches[lattice.cell_near(vec2(96, 30.5))].is_sheet()
+  for fiber in grown(Eye(300), tissue).fibers {
     expect fiber.tip.position().x > 127 or (fiber.stage is :landed(_) and census.miss(fiber) < 1)
   }
 }
 
 test "no fiber strays into a missing half, though some cross a cut on their way" {
-  var ground = half_sheet()
-  if each(false, true) { Tool.cut.apply(edit ground, downward(110)) }
-  for fiber in grown(Eye(300), ground).fibers {
+  var tissue = half_sheet()
+  if each(false, true) { Tool.cut.apply(edit tissue, downward(110)) }
+  for fiber in grown(Eye(300), tissue).fibers {
     expect fiber.trail.all(at => at.x < anatomy.sheet_center.x + 1)
   }
 }
@@ -85,9 +85,9 @@ test "no fiber strays into a missing half, though some cross a cut on their way"
 test "an island in a missing half gets its own fibers, and doesn't trap the rest" {
   set_time_limit(120s)
   island = vec2(150, 45)
-  var ground = half_sheet()
-  Tool.heal.apply(edit ground, dab(island))
-  fibers = grown(Eye(5000), ground).fibers
+  var tissue = half_sheet()
+  Tool.heal.apply(edit tissue, dab(island))
+  fibers = grown(Eye(5000), tissue).fibers
   expect Census.of(fibers).withered <= 250
   for fiber in fibers {
     if (anatomy.proper_spot(fiber.address()) - island).length() > 3 { continue }
@@ -97,17 +97,17 @@ test "an island in a missing half gets its own fibers, and doesn't trap the rest
 
 test "fibers that meet a barrier at the far side of a cut turn back, and land" {
   set_time_limit(120s)
-  var ground = cut_along([downward(128)])
-  Tool.barrier.apply(edit ground, downward(131))
-  fibers = grown(Eye(5000), ground).fibers
+  var tissue = cut_along([downward(128)])
+  Tool.barrier.apply(edit tissue, downward(131))
+  fibers = grown(Eye(5000), tissue).fibers
   expect fibers.all(fiber => fiber.trail.all(at => at.x < 131))
   expect Census.of(fibers).withered <= 250
 }
 
 test "no fiber gets through a wall across the nerve, and they all wither" {
-  var ground = Tissue()
-  painting.paint_barrier(edit ground, downward(75, top: -9, bottom: 99), 1)
-  growth = grown(Eye(200), ground)
+  var tissue = Tissue()
+  painting.paint_barrier(edit tissue, downward(75, top: -9, bottom: 99), 1)
+  growth = grown(Eye(200), tissue)
   expect Census.of(growth.fibers) == Census { withered: 200 }
   expect growth.fibers.all(fiber => fiber.trail.all(at => at.x < 75))
 }
@@ -132,19 +132,19 @@ fn in_world(point: (u8, u8)) -> Vec2 {
 
 // Growth has to end within a minute, with each tip by its own cell and outside any barrier.
 fn expect_sound_growth(scribbles: [Scribble], minds_crowds: Bool) {
-  var ground = Tissue()
+  var tissue = Tissue()
   for scribble in scribbles {
-    scribble.tool.apply(edit ground, Stroke {
+    scribble.tool.apply(edit tissue, Stroke {
       from: in_world(scribble.from),
       to: in_world(scribble.to),
     })
   }
 
-  growth = grown(Eye(30), ground, minds_crowds)
+  growth = grown(Eye(30), tissue, minds_crowds)
   expect growth.time < 60
   for fiber in growth.fibers {
     expect (fiber.tip.position() - lattice.center(fiber.tip.cell)).length() < 1
-    expect not ground.patches[fiber.tip.cell].is_barrier()
+    expect not tissue.patches[fiber.tip.cell].is_barrier()
   }
 }
 
@@ -153,9 +153,9 @@ test "growth is sound whatever is painted" (scribbles: [Scribble; 5], minds_crow
   expect_sound_growth(scribbles, minds_crowds)
 }
 
-fn expect_all_arrive(ground: Tissue, fiber_count: Size) {
-  var growth = Growth(Eye(fiber_count), ground, 1)
-  while not growth.fibers.all(fiber => ground.patches[fiber.tip.cell].is_sheet()) {
+fn expect_all_arrive(tissue: Tissue, fiber_count: Size) {
+  var growth = Growth(Eye(fiber_count), tissue, 1)
+  while not growth.fibers.all(fiber => tissue.patches[fiber.tip.cell].is_sheet()) {
     expect growth.time < 25
     growth.step(true)
   }
@@ -165,24 +165,24 @@ fn expect_all_arrive(ground: Tissue, fiber_count: Size) {
 data Surgery { is_cut: Bool, from: (u8, u8), to: (u8, u8), radius: u8 }
 
 fn operated(steps: [Surgery]) -> Tissue {
-  var ground = Tissue()
+  var tissue = Tissue()
   for step in steps {
     stroke = Stroke { from: in_world(step.from), to: in_world(step.to) }
     radius = F32(4 + step.radius % 28)
     if step.is_cut {
-      painting.cut(edit ground, stroke, radius)
+      painting.cut(edit tissue, stroke, radius)
     } else {
-      painting.heal(edit ground, stroke, radius)
+      painting.heal(edit tissue, stroke, radius)
     }
   }
 
-  ground
+  tissue
 }
 
 test "however the sheet is cut and healed, every fiber reaches what's left" (steps: [Surgery; 4]) {
   set_time_limit(120s)
-  ground = operated(steps)
-  if ground.capacities(2).sum() > 0 { expect_all_arrive(ground, 30) }
+  tissue = operated(steps)
+  if tissue.capacities(2).sum() > 0 { expect_all_arrive(tissue, 30) }
 }
 
 // So few fibers don't crowd each other, so only the tissue could keep one from its match.
@@ -190,18 +190,18 @@ test "however the sheet is cut and healed, a fiber lands on its match if that's 
   steps: [Surgery; 4],
 ) {
   set_time_limit(120s)
-  ground = operated(steps)
-  for fiber in grown(Eye(30), ground).fibers {
+  tissue = operated(steps)
+  for fiber in grown(Eye(30), tissue).fibers {
     spot = anatomy.proper_spot(fiber.address())
-    if sampling.patch_at(ground.patches, spot).sheet < 1.5 { continue }
+    if sampling.patch_at(tissue.patches, spot).sheet < 1.5 { continue }
     expect fiber.stage is :landed(_) and census.miss(fiber) <= census.tolerance
   }
 }
 
 test "no tip stalls in the very middle of a cut" {
-  var ground = Tissue()
-  cut_by_hand(edit ground, (80, 172), 45, 45)
-  expect_all_arrive(ground, 1000)
+  var tissue = Tissue()
+  cut_by_hand(edit tissue, (80, 172), 45, 45)
+  expect_all_arrive(tissue, 1000)
 }
 
 test "a tip that races along a slanting wall doesn't outrun its cell" {
@@ -212,9 +212,9 @@ test "a tip that races along a slanting wall doesn't outrun its cell" {
 }
 
 fn cut_along(strokes: [Stroke]) -> Tissue {
-  var ground = Tissue()
-  for stroke in strokes { Tool.cut.apply(edit ground, stroke) }
-  ground
+  var tissue = Tissue()
+  for stroke in strokes { Tool.cut.apply(edit tissue, stroke) }
+  tissue
 }
 
 test "fibers cross one stroke of Cut, and none lands in it" {
@@ -238,9 +238,9 @@ test "fibers leave a sliver, and cross a wide gap to the far half" {
 
 test "no fiber gets beyond a barrier in a cut, and they fill the sliver in front of it" {
   set_time_limit(120s)
-  var ground = cut_along([downward(97)])
-  Tool.barrier.apply(edit ground, downward(97))
-  fibers = grown(Eye(5000), ground).fibers
+  var tissue = cut_along([downward(97)])
+  Tool.barrier.apply(edit tissue, downward(97))
+  fibers = grown(Eye(5000), tissue).fibers
   expect fibers.all(fiber => fiber.trail.all(at => at.x < 97))
   expect Census.of(fibers) == Census { elsewhere: 300, withered: 4700 }
 }

@@ -246,9 +246,9 @@ test "a wall that has passed inside Heal's ring is gone, however Heal is dragged
 const untouched_places: List<Size> = Tissue().capacities(1)
 
 // Whether there's work for Barrier, Cut or Heal within some distance of a stroke.
-fn has_work(ground: Tissue, tool: Tool, stroke: Stroke, radius: F32) -> Bool {
-  places = ground.capacities(1)
-  for cell, patch in ground.patches {
+fn has_work(tissue: Tissue, tool: Tool, stroke: Stroke, radius: F32) -> Bool {
+  places = tissue.capacities(1)
+  for cell, patch in tissue.patches {
     is_wanting = match tool {
       :barrier => not patch.is_barrier()
       :cut => places[cell] > 0

@@ -52,7 +52,7 @@ test "a long, slow scribble only mixes the levels that were there" {
   }
 }
 
-// Whether the ground is drawn as barrier here, over a spot that's half a cell across or more.
+// Whether the tissue is drawn as barrier here, over a spot that's half a cell across or more.
 fn shows_barrier(tissue: Tissue, at: Vec2) -> Bool {
   lattice.directions.all(way => {
     in_view = (at + way * 0.25).max(Vec2.zero()).min(lattice.center(cell_count - 1))

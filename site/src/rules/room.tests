@@ -140,10 +140,10 @@ test "the other experiments do what their captions say at Rooms 1 and 3, within 
 
 // Steep gradients draw the fibers together, so that a few of them are crowded.
 fn funnel() -> Growth {
-  var ground = Tissue()
-  ground.regrade((_, levels) => levels * 5)
-  painting.cut(edit ground, dab(anatomy.sheet_center), 1)
-  Growth(Eye(400), ground, 1)
+  var tissue = Tissue()
+  tissue.regrade((_, levels) => levels * 5)
+  painting.cut(edit tissue, dab(anatomy.sheet_center), 1)
+  Growth(Eye(400), tissue, 1)
 }
 
 test "a tip senses a new vacancy beside it before another step is taken" {

@@ -2,14 +2,14 @@
 import shading { Vec2 }
 import ./crowd { Crowd }
 import ./lattice { Cell }
-import ./tissue { Ground, Tissue }
+import ./tissue { Footing, Tissue }
 
 // How much of something there is at a cell's center, and which way it rises.
 pub data Cue { level: F32, slope: Vec2 }
 
 pub fn Cue.at(self, offset: Vec2) -> F32 { @level + @slope.dot(offset) }
 
-// `beside` has the ground beyond each side of the cell.
+// `beside` has the footing beyond each side of the cell.
 pub data Senses {
   a: Cue,
   b: Cue,
@@ -18,15 +18,15 @@ pub data Senses {
   barrier: Cue,
   pressure: Cue,
   vacancy: Cue,
-  ground: Ground,
-  beside: [Ground; 6],
+  footing: Footing,
+  beside: [Footing; 6],
 }
 
 pub fn sense(tissue: Tissue, crowd: Crowd, cell: Cell) -> Senses {
-  var around: [Cell; 6] = [cell; 6], beside = [Ground.outside; 6]
+  var around: [Cell; 6] = [cell; 6], beside = [Footing.outside; 6]
   for side in 0..6 {
     around[side] = lattice.neighbor(cell, side)
-    beside[side] = tissue.patches[around[side]].ground()
+    beside[side] = tissue.patches[around[side]].footing()
   }
 
   Senses {
@@ -37,7 +37,7 @@ pub fn sense(tissue: Tissue, crowd: Crowd, cell: Cell) -> Senses {
     barrier: feel(cell, around, near => tissue.patches[near].barrier),
     pressure: feel(cell, around, near => crowd.pressure_beside(cell, near)),
     vacancy: feel(cell, around, near => if crowd.spots[near].has_vacancy { 1 } else { 0 }),
-    ground: tissue.patches[cell].ground(),
+    footing: tissue.patches[cell].footing(),
     beside,
   }
 }

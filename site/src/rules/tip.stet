@@ -6,7 +6,7 @@
 import shading { Vec2, direction, random, saturate, smoothstep }
 import ./lattice { Cell, Side }
 import ./senses { Senses }
-import ./tissue { Ground }
+import ./tissue { Footing }
 
 pub const steps_per_second = 30
 pub const step_seconds: F32 = 1 / F32(steps_per_second)
@@ -85,15 +85,15 @@ pub fn Tip.advance(edit self, senses: Senses, minds_crowds: Bool) {
 
 fn Tip.has_given_up(self) -> Bool { @time_stranded > persistence }
 
-fn Tip.keeps_to(self, ground: Ground) -> Bool {
-  ground == :main_piece or (ground == :span and not @has_given_up())
+fn Tip.keeps_to(self, footing: Footing) -> Bool {
+  footing == :main_piece or (footing == :span and not @has_given_up())
 }
 
-// A tip never enters a barrier, or leaves the ground that it keeps to.
+// A tip never enters a barrier, or leaves the footing that it keeps to.
 fn Tip.open_sides(self, senses: Senses) -> [Bool; 6] {
   var is_open = [false; 6]
-  for side, ground in senses.beside {
-    is_open[side] = ground != :barrier and (@keeps_to(ground) or not @keeps_to(senses.ground))
+  for side, footing in senses.beside {
+    is_open[side] = footing != :barrier and (@keeps_to(footing) or not @keeps_to(senses.footing))
   }
 
   is_open
@@ -108,7 +108,7 @@ fn Tip.note_headway(edit self, moved: Vec2, senses: Senses) {
 
 // It's no use staying in a cut, or on a crumb that's far from its match.
 fn Tip.is_stranded(self, senses: Senses) -> Bool {
-  senses.ground == :span and (senses.sheet.level <= 0 or @pull(senses).length() > faint_pull)
+  senses.footing == :span and (senses.sheet.level <= 0 or @pull(senses).length() > faint_pull)
 }
 
 // What `advance` makes of a tip, for use in claims.
@@ -122,7 +122,7 @@ pub fn Tip.advanced(self, senses: Senses, minds_crowds: Bool) -> Tip {
 fn Tip.desperation(self) -> F32 { saturate((@time_on_sheet - @nature.patience) / 14) }
 
 fn Tip.wish(self, senses: Senses, minds_crowds: Bool) -> Vec2 {
-  if not @keeps_to(senses.ground) {
+  if not @keeps_to(senses.footing) {
     return senses.scent.slope.normalize_or_zero() * @nature.speed
   }
 
@@ -149,7 +149,7 @@ fn Tip.pull(self, senses: Senses) -> Vec2 {
 
 // Leaves out the parts of a wish that lead out of the span, so that a tip doesn't snag on its
 // jagged edge. The parts along all six sides add up to one and a half times the wish.
-fn slide_along_span(wish: Vec2, beside: [Ground; 6]) -> Vec2 {
+fn slide_along_span(wish: Vec2, beside: [Footing; 6]) -> Vec2 {
   var sum = Vec2.zero()
   for side, way in lattice.directions {
     if beside[side] != :outside { sum += way * max(wish.dot(way), 0) }

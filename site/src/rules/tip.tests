@@ -8,48 +8,48 @@ import ./tissue { Tissue }
 const middle: Vec2 = anatomy.sheet_center
 
 // Where a lone tip is, twenty seconds after it leaves the eye.
-fn end_of_journey(ground: Tissue, address: Vec2, grit: F32 = 5) -> Vec2 {
-  nobody = Crowd(ground.capacities(2))
+fn end_of_journey(tissue: Tissue, address: Vec2, grit: F32 = 5) -> Vec2 {
+  nobody = Crowd(tissue.capacities(2))
   nature = Nature { address, speed: 20, patience: 30, grit, shyness: 1 }
   var tip = Tip(nature, anatomy.in_eye(address), 7)
-  for _ in 0..20 * steps_per_second { tip.advance(senses.sense(ground, nobody, tip.cell), true) }
+  for _ in 0..20 * steps_per_second { tip.advance(senses.sense(tissue, nobody, tip.cell), true) }
   tip.position()
 }
 
 test "a lone tip finds its proper spot" {
-  ground = Tissue()
+  tissue = Tissue()
   for address in anatomy.addresses(30) {
-    expect (end_of_journey(ground, address) - anatomy.proper_spot(address)).length() < 1
+    expect (end_of_journey(tissue, address) - anatomy.proper_spot(address)).length() < 1
   }
 }
 
 test "a tip follows the chemicals, even if they lie" {
-  var ground = Tissue()
-  ground.regrade((_, levels) => vec2(levels.x, -levels.y))
+  var tissue = Tissue()
+  tissue.regrade((_, levels) => vec2(levels.x, -levels.y))
   mirrored = anatomy.proper_spot(vec2(0.3, -0.6))
-  expect (end_of_journey(ground, vec2(0.3, 0.6)) - mirrored).length() < 1
+  expect (end_of_journey(tissue, vec2(0.3, 0.6)) - mirrored).length() < 1
 }
 
 test "a tip with grit gets around a barrier, and one without stays in front of it" {
-  var ground = Tissue()
+  var tissue = Tissue()
   painting.paint_barrier(
-    edit ground,
+    edit tissue,
     Stroke { from: middle - vec2(0, 15), to: middle + vec2(0, 15) },
     1.5,
   )
   address = vec2(0.6, 0.1)
-  expect (end_of_journey(ground, address) - anatomy.proper_spot(address)).length() < 1
-  expect middle.x - 5 < end_of_journey(ground, address, grit: 0).x < middle.x
+  expect (end_of_journey(tissue, address) - anatomy.proper_spot(address)).length() < 1
+  expect middle.x - 5 < end_of_journey(tissue, address, grit: 0).x < middle.x
 }
 
 test "a tip at its match is pushed off it by pressure, if it minds crowds" {
-  ground = Tissue()
+  tissue = Tissue()
   nature = Nature { address: Vec2.zero(), speed: 20, patience: 30, grit: 0, shyness: 1 }
   var tip = Tip(nature, middle, 7)
   minds_crowds = each(true, false)
-  nobody = Crowd(ground.capacities(2))
+  nobody = Crowd(tissue.capacities(2))
   for _ in 0..steps_per_second {
-    felt = senses.sense(ground, nobody, tip.cell)
+    felt = senses.sense(tissue, nobody, tip.cell)
     pressure = senses.Cue { level: 50, slope: vec2(10, 0) }
     tip.advance(Senses { ..felt, pressure }, minds_crowds)
   }

@@ -31,9 +31,9 @@ pub fn Patch.is_sheet(self) -> Bool { @sheet > 0 }
 pub fn Patch.is_barrier(self) -> Bool { @barrier > 0 }
 
 // What a tip would find underfoot. A `span` is a crumb, or a cut between two parts of the sheet.
-pub type Ground = barrier | main_piece | span | outside
+pub type Footing = barrier | main_piece | span | outside
 
-pub fn Patch.ground(self) -> Ground {
+pub fn Patch.footing(self) -> Footing {
   if @is_barrier() { return :barrier }
   if @main_piece > 0 { :main_piece } else if @span > 0 { :span } else { :outside }
 }

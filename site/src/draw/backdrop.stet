@@ -1,16 +1,17 @@
-// The tissue: the sheet with its gradients and landing places, the barriers, and the dark around.
+// What's drawn behind the fibers: the sheet with its gradients and landing places, the barriers,
+// and the dark around.
 import gpu
 import graphics { RenderPass }
 import shading { Rgb, Vec2, abs, exp, fract, noise, rgb, saturate, sin, smoothstep, vec2, white }
 import ../rules/anatomy
 import ../rules/lattice
 import ../rules/sampling
-import ../rules/tissue { Patch, Tissue }
+import ../rules/tissue { Patch, Tissue, barrier_reach, glow_reach }
 import ./palette
 
 // The alpha channel rises from 0 at any edge of the open sheet to 1 a few cells inside it.
-pub fn draw(edit pass: RenderPass, ground: Tissue, pixel_size: F32) {
-  patches = gpu.Buffer.of(ground.patches)
+pub fn draw(edit pass: RenderPass, tissue: Tissue, pixel_size: F32) {
+  patches = gpu.Buffer.of(tissue.patches)
   pass.fill_with_alpha(:replace, pixel => {
     at = pixel.position_2d()
     patch = sampling.patch_at(patches.items(), at)
@@ -22,9 +23,7 @@ pub fn draw(edit pass: RenderPass, ground: Tissue, pixel_size: F32) {
       .mix(sheet(at, patch, lines), smoothstep(-pixel_size, pixel_size, patch.sheet))
       .mix(palette.night, smoothstep(-1.8, 0, patch.barrier) * 0.8)
       .mix(barrier(at, patch), smoothstep(-pixel_size, pixel_size, patch.barrier))
-      .with_alpha(
-        saturate(min(patch.sheet / tissue.glow_reach, -patch.barrier / tissue.barrier_reach))
-      )
+      .with_alpha(saturate(min(patch.sheet / glow_reach, -patch.barrier / barrier_reach)))
   })
 }
 
