@@ -68,7 +68,7 @@ pub fn drive(edit lab: Lab, seconds: F32) {
   for request in replace(edit @requests, []) { lab.handle(request) }
   advance_at_pace(edit lab, seconds, @minds_crowds, @room)
 
-  (@slide, @experiment, @can_undo) = (lab.retina.slide, lab.specimen.experiment, lab.can_undo())
+  (@slide, @experiment, @can_undo) = (lab.sight.slide, lab.specimen.experiment, lab.can_undo())
   (@operation, @can_grow) = (lab.specimen.operation, lab.specimen.eye.has_living_cell())
   if lab.specimen.growth is some(growth) {
     @phase = if growth.is_over() { :wired } else { :growing }

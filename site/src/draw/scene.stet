@@ -44,11 +44,11 @@ pub fn Scene.draw(edit self, canvas: HTMLCanvasElement, lab: Lab, brush: Ring?) 
   // The picture is made from the Lab's own nerve, and from the light that's on its eye.
   claim before picture.arbors(nerve, light) {
     identical(lab.specimen.growth, some(nerve))
-      and light == lab.retina.light(lab.specimen.eye, F32(lab.time), old @viewport.is_upright)
+      and light == lab.sight.light(lab.specimen.eye, F32(lab.time), old @viewport.is_upright)
   }
 
   @catch_up(lab)
-  shown = lab.retina.light(lab.specimen.eye, F32(lab.time), @viewport.is_upright)
+  shown = lab.sight.light(lab.specimen.eye, F32(lab.time), @viewport.is_upright)
   arbors = gpu.Buffer.of(
     if lab.specimen.growth is some(growth) { picture.arbors(growth, shown) } else { [] }
   )

@@ -5,8 +5,8 @@ import ./experiments { Experiment }
 import ./eye { Eye, Receptor, Treatment }
 import ./growth { Growth }
 import ./operations { Operation }
-import ./retina { Retina }
 import ./room { Room }
+import ./sight { Sight }
 import ./slides { Slide }
 import ./stroke { Stroke }
 import ./tip
@@ -50,7 +50,7 @@ pub type Specimen {
   }
 
 // What one of the student's steps replaced, and Undo brings back.
-pub type Step = sight(Retina) | specimen(Specimen)
+pub type Step = sight(Sight) | specimen(Specimen)
 
 // The part of the Lab that a step changes.
 type Part = sight | specimen
@@ -63,8 +63,8 @@ fn Step.part(self) -> Part {
 }
 
 spec fn Step.fits_eye(self) -> Bool {
-  :sight(retina) = self else return true
-  retina.cell_count == fiber_count
+  :sight(sight) = self else return true
+  sight.cell_count == fiber_count
 }
 
 // `edition` goes up whenever the eye or the tissue changes or the fibers are replaced, so that a
@@ -72,21 +72,21 @@ spec fn Step.fits_eye(self) -> Bool {
 // change in when it goes up changes the maps. `is_mid_drag` means that the latest of the `steps` is
 // a drag's, which its next stroke can join.
 pub type Lab {
-  pub readonly retina: Retina,
+  pub readonly sight: Sight,
   pub readonly specimen: Specimen,
   pub readonly edition: Int = 0,
   pub readonly time: F64 = 0,
   pub readonly steps: List<Step> = [],
   pub readonly is_mid_drag: Bool = false,
 }
-  claim @retina.cell_count == fiber_count
+  claim @sight.cell_count == fiber_count
   claim @steps.size <= 10
   claim every step in @steps { step.fits_eye() }
 
 // A nerve is growing from the start, which is no step of the student's.
 pub fn Lab.new() -> Lab {
   specimen = Specimen { eye: Eye(fiber_count), tissue: Tissue() }
-  var lab = Lab { retina: Retina(fiber_count), specimen }
+  var lab = Lab { sight: Sight(fiber_count), specimen }
   lab.grow()
   lab
 }
@@ -136,8 +136,8 @@ spec fn Lab.has_turned(self, earlier: Lab, is_upright: Bool) -> Bool {
     and @specimen.operation is none
     and @edition > earlier.edition
     and every id, cell in earlier.specimen.eye.cells {
-      (before, after) = (retina.on_screen(cell.spot, is_upright), @specimen.eye.cells[id])
-      identical(retina.on_screen(after.spot, is_upright), vec2(-before.y, before.x))
+      (before, after) = (sight.on_screen(cell.spot, is_upright), @specimen.eye.cells[id])
+      identical(sight.on_screen(after.spot, is_upright), vec2(-before.y, before.x))
         and identical(after, Receptor { ..cell, spot: after.spot })
     }
 }
@@ -146,16 +146,16 @@ spec fn Lab.has_turned(self, earlier: Lab, is_upright: Bool) -> Bool {
 spec fn Lab.has_undone(self, earlier: Lab) -> Bool {
   latest = earlier.steps.last() else return identical(self, Lab { ..earlier, is_mid_drag: false })
   identical(@steps, earlier.steps[..earlier.steps.size - 1]) and match latest {
-    :sight(retina) => identical(self, Lab { ..earlier, retina, steps: @steps, is_mid_drag: false })
+    :sight(sight) => identical(self, Lab { ..earlier, sight, steps: @steps, is_mid_drag: false })
     :specimen(specimen) => identical(@specimen, specimen)
-      and identical((@retina, @time), (earlier.retina, earlier.time))
+      and identical((@sight, @time), (earlier.sight, earlier.time))
       and @edition > earlier.edition
   }
 }
 
 pub fn Lab.handle(edit self, request: Request) {
   // Only a slide, another stroke of the pen or Undo touches the student's doodle.
-  claim request is :show(_) | :doodle(_) | :undo or identical(@retina, old @retina)
+  claim request is :show(_) | :doodle(_) | :undo or identical(@sight, old @sight)
 
   // The sheet's experiments and tools leave the eye alone, and an operation leaves the sheet alone.
   spec earlier = old @specimen
@@ -166,7 +166,7 @@ pub fn Lab.handle(edit self, request: Request) {
   claim match request {
     // What the eye is shown makes no difference to anything else.
     :show(_) | :doodle(_) =>
-      identical(self, Lab { ..old self, retina: @retina, steps: @steps, is_mid_drag: @is_mid_drag })
+      identical(self, Lab { ..old self, sight: @sight, steps: @steps, is_mid_drag: @is_mid_drag })
     :begin_drag => identical(self, Lab { ..old self, is_mid_drag: false })
     :undo => @has_undone(old self)
     :grow => if @specimen.eye.has_living_cell() {
@@ -252,15 +252,15 @@ fn Lab.clear_for_stroke(edit self) {
 }
 
 fn Lab.show(edit self, slide: Slide) {
-  before = copy @retina
-  @retina.show(slide)
-  if @retina != before { @record(:sight(before)) }
+  before = copy @sight
+  @sight.show(slide)
+  if @sight != before { @record(:sight(before)) }
 }
 
 fn Lab.doodle(edit self, stroke: Stroke) {
-  before = copy @retina
-  @retina.doodle(stroke)
-  if @retina == before { return }
+  before = copy @sight
+  @sight.doodle(stroke)
+  if @sight == before { return }
   if not @joins_drag(:sight) { @record(:sight(before), is_drag: true) }
 }
 
@@ -285,7 +285,7 @@ fn Lab.undo(edit self) {
   @is_mid_drag = false
   step = @steps.pop() else return
   match take step {
-    :sight(retina) => @retina = retina
+    :sight(sight) => @sight = sight
     :specimen(specimen) => {
       @specimen = specimen
       @edition += 1

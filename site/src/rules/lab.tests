@@ -74,7 +74,7 @@ test "no slide disturbs a nerve that has begun to connect" {
   expect before is some(growth) and growth.wiring.loads.sum() > 0
   for slide in Slide.all {
     lab.handle(:show(slide))
-    expect lab.retina.slide == slide and lab.specimen.growth == before
+    expect lab.sight.slide == slide and lab.specimen.growth == before
   }
 }
 
@@ -132,15 +132,15 @@ test "the opening growth is no step, and nor is a slide or a stroke that changes
 
   dot = dab(anatomy.eye_center)
   for request in [Request.doodle(dot), :begin_drag, :doodle(dot), :undo] { lab.handle(request) }
-  expect lab.retina == Lab().retina and not lab.can_undo()
+  expect lab.sight == Lab().sight and not lab.can_undo()
 }
 
 test "Blank is a step if it wipes a doodle" {
   var lab = Lab()
   lab.handle(:doodle(dab(anatomy.eye_center)))
-  doodled = copy lab.retina
+  doodled = copy lab.sight
   for request in [Request.show(:blank), :show(:blank), :undo] { lab.handle(request) }
-  expect lab.retina == doodled
+  expect lab.sight == doodled
 }
 
 test "Grow in the middle of a drag is a step of its own, and so is the rest of the drag" {
@@ -192,7 +192,7 @@ fn perform(edit lab: Lab, deed: Deed) {
 }
 
 // What the whole Lab showed before a deed. `was_shown` means that the deed was a slide or a doodle.
-data Memory { was_shown: Bool, retina: Retina, observed: Observed }
+data Memory { was_shown: Bool, sight: Sight, observed: Observed }
 
 // The model has a Memory of each deed that was a step, however many.
 test "Undo takes back each of the last ten steps in turn, and no more" (deeds: [Deed; 20]) {
@@ -200,18 +200,18 @@ test "Undo takes back each of the last ten steps in turn, and no more" (deeds: [
   var lab = Lab(), deepest = 0
   var model = List<Memory>()
   for deed in deeds + List.filled(11, Deed.undo) {
-    var (retina, observed) = (lab.retina, observe(lab))
+    var (sight, observed) = (lab.sight, observe(lab))
     perform(edit lab, deed)
     if deed is :undo {
       if model.size > deepest - 10 and model.pop() is some(memory) {
-        if memory.was_shown { retina = memory.retina } else { observed = memory.observed }
+        if memory.was_shown { sight = memory.sight } else { observed = memory.observed }
       }
 
-      expect lab.retina == retina and observe(lab) == observed
+      expect lab.sight == sight and observe(lab) == observed
     } else if deed is :grow | :run(_) | :operate(_)
-        or lab.retina != retina
+        or lab.sight != sight
         or (lab.specimen.tissue, lab.specimen.eye) != (observed.tissue, observed.eye) {
-      model.push(Memory { was_shown: deed is :show(_) | :draw(_), retina, observed })
+      model.push(Memory { was_shown: deed is :show(_) | :draw(_), sight, observed })
     }
 
     if lab.specimen.growth is some(growth) {

@@ -15,7 +15,7 @@ fn total(bench: Lab) -> Int {
 fn lit_places(bench: Lab) -> List<Vec2> {
   var lit = List<Vec2>()
   for place, light in nerve(bench).wiring
-      .transmit(bench.retina.light(bench.specimen.eye, 0, false)) {
+      .transmit(bench.sight.light(bench.specimen.eye, 0, false)) {
     if light > 0 { lit.push(lattice.center(place)) }
   }
 
@@ -89,7 +89,7 @@ test "an eye is tried on the sheet as it is, and is shown what the last one was"
   before = copy bench
   for operation in Operation.all {
     bench.handle(:operate(operation))
-    expect nerve(bench).tissue == before.specimen.tissue and bench.retina == before.retina
+    expect nerve(bench).tissue == before.specimen.tissue and bench.sight == before.sight
   }
 
   bench.handle(:operate(:whole))
@@ -124,13 +124,13 @@ test "Revive brings cells back as they were, and a doodle over them then shows" 
   before = copy bench.specimen.eye
   bench.handle(:lesion(dab(vec2(15, 45))))
   dot(edit bench, vec2(15, 45))
-  expect bench.retina.light(bench.specimen.eye, 0, false).all(light => light == 0)
+  expect bench.sight.light(bench.specimen.eye, 0, false).all(light => light == 0)
 
   bench.handle(:revive(dab(vec2(15, 49.5))))
   expect bench.specimen.eye != before
   bench.handle(:revive(dab(vec2(15, 41.1))))
   expect bench.specimen.eye == before and bench.specimen.operation is none
-  expect bench.retina.light(bench.specimen.eye, 0, false).has(255)
+  expect bench.sight.light(bench.specimen.eye, 0, false).has(255)
 }
 
 test "with no cell alive, Grow is no step, and an experiment only changes the sheet" {

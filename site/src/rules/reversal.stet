@@ -15,7 +15,7 @@ pub fn button_is_undone(
   proved require request is :run(_) | :operate(_) | :turn(_)
     or (request is :grow and bench.specimen.eye.has_living_cell())
 
-  claim identical(bench.specimen, old bench.specimen) and identical(bench.retina, old bench.retina)
+  claim identical(bench.specimen, old bench.specimen) and identical(bench.sight, old bench.sight)
 
   bench.handle(request)
   bench.advance(seconds, minds_crowds, room)
@@ -34,7 +34,7 @@ pub fn painting_is_undone(
 ) {
   proved require counts_as_change(bench.specimen.tissue, tool.applied(bench.specimen.tissue, first))
 
-  claim identical(bench.specimen, old bench.specimen) and identical(bench.retina, old bench.retina)
+  claim identical(bench.specimen, old bench.specimen) and identical(bench.sight, old bench.sight)
 
   bench.handle(:begin_drag)
   bench.handle(:alter(tool, first))
@@ -62,7 +62,7 @@ pub fn surgery_is_undone(
   proved require first is :lesion(_) | :revive(_)
   proved require every request in rest { request is :lesion(_) | :revive(_) }
 
-  claim identical(bench.specimen, old bench.specimen) and identical(bench.retina, old bench.retina)
+  claim identical(bench.specimen, old bench.specimen) and identical(bench.sight, old bench.sight)
 
   edition = bench.edition
   bench.handle(:begin_drag)
@@ -93,17 +93,17 @@ pub fn showing_is_undone(
   proved require first is :doodle(_) or (first is :show(_) and rest.is_empty())
 
   claim if result {
-    identical(bench.retina, old bench.retina)
+    identical(bench.sight, old bench.sight)
   } else {
-    bench.retina == old bench.retina
+    bench.sight == old bench.sight
   }
 
   claim bench.keeps_wiring_of(old bench)
 
-  before = copy bench.retina
+  before = copy bench.sight
   bench.handle(:begin_drag)
   bench.handle(first)
-  if bench.retina == before { return false }
+  if bench.sight == before { return false }
   spec begun = bench
   for stroke in rest {
     invariant bench.is_mid_drag == begun.is_mid_drag and identical(bench.steps, begun.steps)

@@ -1,6 +1,6 @@
 // The brushes with which the student prepares the tissue and the eye. A radius is in cells.
 import ./painting
-import ./retina { pen_radius }
+import ./sight { pen_radius }
 import ./stroke { Stroke }
 import ./tissue { Patch, Tissue }
 

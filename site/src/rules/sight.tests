@@ -1,52 +1,52 @@
-fn light_on_whole_eye(retina: Retina, time: F32, is_upright: Bool) -> List<Light> {
-  retina.light(Eye(retina.cell_count), time, is_upright)
+fn light_on_whole_eye(sight: Sight, time: F32, is_upright: Bool) -> List<Light> {
+  sight.light(Eye(sight.cell_count), time, is_upright)
 }
 
-fn lit_count(retina: Retina, time: F32 = 0) -> Int {
-  light_on_whole_eye(retina, time, false).count(light => light > 127)
+fn lit_count(sight: Sight, time: F32 = 0) -> Int {
+  light_on_whole_eye(sight, time, false).count(light => light > 127)
 }
 
 test "every slide but the blank one lights some of the eye, and leaves most of it dark" {
-  var retina = Retina(1000)
+  var sight = Sight(1000)
   time: F32 = each(0, 7, 90_000)
   for slide in Slide.all {
-    retina.show(slide)
-    lit = lit_count(retina, time)
+    sight.show(slide)
+    lit = lit_count(sight, time)
     expect if slide == :blank { lit == 0 } else { 100 < lit < 500 }
   }
 }
 
 test "a doodle lights just the cells under the pen, until a slide wipes it" {
-  var retina = Retina(5000)
-  retina.doodle(Stroke { from: anatomy.in_eye(vec2(0.5, -1)), to: anatomy.in_eye(vec2(0.5, 1)) })
+  var sight = Sight(5000)
+  sight.doodle(Stroke { from: anatomy.in_eye(vec2(0.5, -1)), to: anatomy.in_eye(vec2(0.5, 1)) })
   is_upright = each(true, false)
   seer = Eye(5000, turns: each(0, 1, 2, 3), is_doubled: each(false, true))
-  for cell, light in retina.light(seer, 0, is_upright) {
+  for cell, light in sight.light(seer, 0, is_upright) {
     spot = seer.cells[cell].spot
     from_line = ((if is_upright { spot.y } else { spot.x }) - 0.5).abs()
     if from_line < 0.03 { expect light == 255 }
     if from_line > 0.07 { expect light == 0 }
   }
 
-  retina.show(:blank)
-  expect lit_count(retina) == 0
+  sight.show(:blank)
+  expect lit_count(sight) == 0
 }
 
 test "a second stroke adds to the first" {
-  var retina = Retina(5000)
+  var sight = Sight(5000)
   is_upright = each(true, false)
-  retina.doodle(Stroke { from: anatomy.eye_center, to: anatomy.in_eye(vec2(1, 0)) })
-  first = light_on_whole_eye(retina, 0, is_upright)
-  retina.doodle(Stroke { from: anatomy.eye_center, to: anatomy.in_eye(vec2(0, -1)) })
-  both = light_on_whole_eye(retina, 0, is_upright)
+  sight.doodle(Stroke { from: anatomy.eye_center, to: anatomy.in_eye(vec2(1, 0)) })
+  first = light_on_whole_eye(sight, 0, is_upright)
+  sight.doodle(Stroke { from: anatomy.eye_center, to: anatomy.in_eye(vec2(0, -1)) })
+  both = light_on_whole_eye(sight, 0, is_upright)
   expect both != first
   for cell, light in first { expect both[cell] >= light }
 }
 
 // The middle of all the light, along the screen's axes.
-fn middle_on_screen(retina: Retina, seer: Eye, is_upright: Bool) -> Vec2 {
+fn middle_on_screen(sight: Sight, seer: Eye, is_upright: Bool) -> Vec2 {
   var sum = vec2(0, 0), total: F32 = 0
-  for cell, light in retina.light(seer, 0, is_upright) {
+  for cell, light in sight.light(seer, 0, is_upright) {
     sum += seer.cells[cell].spot * F32(light)
     total += F32(light)
   }
@@ -62,12 +62,12 @@ test "whatever the eye is shown stays put, however the screen and the eye are tu
   from: (i8, i8),
   to: (i8, i8),
 ) {
-  var retina = Retina(5000)
-  retina.show(slide)
-  if slide == :blank { retina.doodle(Stroke { from: on_eye(from), to: on_eye(to) }) }
-  middle = middle_on_screen(retina, Eye(5000), false)
+  var sight = Sight(5000)
+  sight.show(slide)
+  if slide == :blank { sight.doodle(Stroke { from: on_eye(from), to: on_eye(to) }) }
+  middle = middle_on_screen(sight, Eye(5000), false)
   for is_upright in [false, true] {
-    expect (middle_on_screen(retina, Eye(5000, turns: turns), is_upright) - middle).length() < 0.03
+    expect (middle_on_screen(sight, Eye(5000, turns: turns), is_upright) - middle).length() < 0.03
   }
 }
 
@@ -77,10 +77,10 @@ test "the pen misses no cell, wherever the stroke and the cell are" (
   turns: Turns,
 ) {
   stroke = Stroke { from: on_eye(from), to: on_eye(to) * 1.2 }
-  var retina = Retina(5000)
-  retina.doodle(stroke)
+  var sight = Sight(5000)
+  sight.doodle(stroke)
   seer = Eye(5000, turns: turns)
-  for cell, light in retina.light(seer, 0, false) {
+  for cell, light in sight.light(seer, 0, false) {
     distance = stroke.distance_to(anatomy.in_eye(seer.cells[cell].spot))
     if distance < 1.45 { expect light > 0 }
     if distance > 1.5 { expect light == 0 }
@@ -88,14 +88,12 @@ test "the pen misses no cell, wherever the stroke and the cell are" (
 }
 
 test "a dead cell takes in no light, from a slide or a doodle" {
-  var retina = Retina(5000), seer = Eye(5000)
-  if each(false, true) {
-    retina.doodle(Stroke { from: vec2(0, 45), to: vec2(60, 45) })
-  }
+  var sight = Sight(5000), seer = Eye(5000)
+  if each(false, true) { sight.doodle(Stroke { from: vec2(0, 45), to: vec2(60, 45) }) }
 
-  whole = retina.light(seer, 0, false)
+  whole = sight.light(seer, 0, false)
   seer.kill_far_half()
-  half = retina.light(seer, 0, false)
+  half = sight.light(seer, 0, false)
   expect half != whole
   for id, cell in seer.cells {
     expect half[id] == if cell.spot.x < 0 { 0 } else { whole[id] }

@@ -15,25 +15,25 @@ const pen_blur: F32 = 0.3
 const poses = 8
 
 // `ink` has the doodle's brightness, from 0 to 1, on each cell in each of its poses.
-pub type Retina { pub readonly cell_count: Size, pub readonly slide: Slide, ink: List<F32> }
+pub type Sight { pub readonly cell_count: Size, pub readonly slide: Slide, ink: List<F32> }
   claim @ink.size == @cell_count * poses
 
 fn ink_index(cell: Size, turns: Turns, is_upright: Bool) -> Int {
   cell * poses + turns * 2 + (if is_upright { 1 } else { 0 })
 }
 
-pub fn Retina.new(cell_count: Size) -> Retina {
-  Retina { cell_count, slide: :fish, ink: List.filled(cell_count * poses, F32(0)) }
+pub fn Sight.new(cell_count: Size) -> Sight {
+  Sight { cell_count, slide: :fish, ink: List.filled(cell_count * poses, F32(0)) }
 }
 
 // A slide wipes the doodle away.
-pub fn Retina.show(edit self, slide: Slide) {
+pub fn Sight.show(edit self, slide: Slide) {
   @slide = slide
   @ink.fill(0)
 }
 
 // A doodle takes the place of the slide. The stroke runs as it does on the screen.
-pub fn Retina.doodle(edit self, stroke: Stroke) {
+pub fn Sight.doodle(edit self, stroke: Stroke) {
   @slide = :blank
   nearest = stroke.distance_to(anatomy.eye_center) - pen_radius - pen_blur
   farthest = stroke.farthest_from(anatomy.eye_center) + pen_radius + pen_blur
@@ -62,7 +62,7 @@ pub fn on_screen(spot: Vec2, is_upright: Bool) -> Vec2 {
 }
 
 // The light that each cell takes in, from where it now lies.
-pub fn Retina.light(self, seer: Eye, time: F32, is_upright: Bool) -> List<Light> {
+pub fn Sight.light(self, seer: Eye, time: F32, is_upright: Bool) -> List<Light> {
   require seer.cells.size == @cell_count
 
   // A dead cell takes in none, and a living one's has nothing to do with its address.
