@@ -17,7 +17,7 @@ pub table Pace | label: Str | factor: F32 {
 }
 
 pub var pace = Pace.normal
-pub var minds_crowds = true
+pub var avoids_crowds = true
 pub var room = usual_room
 var requests: List<Request> = []
 
@@ -44,7 +44,7 @@ pub fn ask(request: Request) {
 }
 
 pub fn set_pace(chosen: Pace) { @pace = chosen }
-pub fn set_minds_crowds(is_on: Bool) { @minds_crowds = is_on }
+pub fn set_avoids_crowds(is_on: Bool) { @avoids_crowds = is_on }
 pub fn set_room(chosen: Room) { @room = chosen }
 
 // Passes on what has been asked since the last frame, moves the Lab on, and reads its state back.
@@ -56,7 +56,7 @@ pub fn drive(edit lab: Lab, seconds: F32) {
   }
 
   // The tips get the student's switch and room as they are.
-  claim before advance_at_pace(_, _, switch, given) { switch == @minds_crowds and given == @room }
+  claim before advance_at_pace(_, _, switch, given) { switch == @avoids_crowds and given == @room }
 
   // The page is told at which rooms the fibers on view have grown.
   claim if lab.specimen.growth is some(growth) {
@@ -66,7 +66,7 @@ pub fn drive(edit lab: Lab, seconds: F32) {
   }
 
   for request in replace(edit @requests, []) { lab.handle(request) }
-  advance_at_pace(edit lab, seconds, @minds_crowds, @room)
+  advance_at_pace(edit lab, seconds, @avoids_crowds, @room)
 
   (@slide, @experiment, @can_undo) = (lab.sight.slide, lab.specimen.experiment, lab.can_undo())
   (@operation, @can_grow) = (lab.specimen.operation, lab.specimen.eye.has_living_cell())

@@ -185,8 +185,8 @@ view GrowthTrays() {
         type="checkbox"
         role="switch"
         data-tip={crowds_tip}
-        checked={controls.minds_crowds}
-        on.change={controls.set_minds_crowds(checked)}
+        checked={controls.avoids_crowds}
+        on.change={controls.set_avoids_crowds(checked)}
       />
       "Avoid crowds"
     </label>

@@ -9,8 +9,8 @@ import ./palette
 
 data Glint { at: Vec2, address: Vec2, light: F32 }
 
-pub fn draw(edit pass: RenderPass, seer: Eye, shown: [Light]) {
-  (turns, is_doubled) = (seer.turns, seer.is_doubled)
+pub fn draw(edit pass: RenderPass, eye: Eye, shown: [Light]) {
+  (turns, is_doubled) = (eye.turns, eye.is_doubled)
   pass.draw_quads(
     gpu.Buffer.of([eye_center]),
     :alpha,
@@ -19,7 +19,7 @@ pub fn draw(edit pass: RenderPass, seer: Eye, shown: [Light]) {
   )
 
   var living = List<Glint>(), dead = List<Vec2>()
-  for id, cell in seer.cells {
+  for id, cell in eye.cells {
     at = anatomy.in_eye(cell.spot)
     if cell.is_alive {
       living.push(Glint { at, address: cell.address, light: F32(shown[id]) / 255 })

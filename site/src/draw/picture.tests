@@ -57,7 +57,7 @@ test "a place that two fibers share shows the mean of their light" {
 
 test "light on only the withered fibers leaves the picture dark, and sends no impulse" {
   set_time_limit(120s)
-  growth = grown(Eye(5000), half_sheet(), minds_crowds: false)
+  growth = grown(Eye(5000), half_sheet(), avoids_crowds: false)
 
   shown: List<Light> = growth.fibers.map(fiber => if fiber.stage is :withered { 255 } else { 0 })
   picture = arbors(growth, shown)

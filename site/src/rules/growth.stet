@@ -119,11 +119,11 @@ spec fn is_steered(
   tissue: Tissue,
   crowd: Crowd,
   time: F32,
-  minds_crowds: Bool,
+  avoids_crowds: Bool,
 ) -> Bool {
   if not before.is_moving_at(time) { return identical(after, before) }
   felt = senses.sense(tissue, crowd, before.tip.cell)
-  identical(after.tip, before.tip.advanced(felt, minds_crowds))
+  identical(after.tip, before.tip.advanced(felt, avoids_crowds))
 }
 
 // A fiber that has moved lands only if it's ready, and then only a full cell turns it away. It
@@ -179,7 +179,7 @@ pub spec fn tips_growing_in(cell: Cell, fibers: [Fiber]) -> Size {
   fibers.count(fiber => fiber.stage is :growing and fiber.tip.cell == cell)
 }
 
-pub fn Growth.step(edit self, minds_crowds: Bool) {
+pub fn Growth.step(edit self, avoids_crowds: Bool) {
   claim @fibers.size == old @fibers.size and identical(@tissue, old @tissue)
   claim identical(@eye, old @eye) and @room == old @room
   claim identical(@time, old @time + tip.step_seconds)
@@ -188,7 +188,7 @@ pub fn Growth.step(edit self, minds_crowds: Bool) {
   }
 
   claim every id, before in old @fibers {
-    is_steered(before, @fibers[id], @tissue, old @crowd, @time, minds_crowds)
+    is_steered(before, @fibers[id], @tissue, old @crowd, @time, avoids_crowds)
   }
 
   claim every id, before in old @fibers {
@@ -232,7 +232,7 @@ pub fn Growth.step(edit self, minds_crowds: Bool) {
     invariant every cell: Cell { tips_in[cell] == tips_growing_in(cell, @fibers[..id]) }
 
     spec done = @fibers[..id]
-    @step_fiber(id, minds_crowds)
+    @step_fiber(id, avoids_crowds)
     if @fibers[id].stage is :growing { tips_in[@fibers[id].tip.cell] += 1 }
     prove identical(@fibers[..id + 1], done + [@fibers[id]])
   }
@@ -240,7 +240,7 @@ pub fn Growth.step(edit self, minds_crowds: Bool) {
   @crowd.step(@wiring.capacities, @wiring.loads, tips_in)
 }
 
-fn Growth.step_fiber(edit self, id: Size, minds_crowds: Bool) {
+fn Growth.step_fiber(edit self, id: Size, avoids_crowds: Bool) {
   proved require id < @fibers.size
 
   spec before = (old @fibers)[id]
@@ -249,14 +249,14 @@ fn Growth.step_fiber(edit self, id: Size, minds_crowds: Bool) {
   claim every other, fiber in old @fibers { other == id or identical(@fibers[other], fiber) }
   claim @wiring.extends(old @wiring)
   claim is_fair_move(@tissue, before.tip.cell, @fibers[id].tip.cell)
-  claim is_steered(before, @fibers[id], @tissue, @crowd, @time, minds_crowds)
+  claim is_steered(before, @fibers[id], @tissue, @crowd, @time, avoids_crowds)
   claim if before.is_moving_at(@time) { @fibers[id].has_fair_fate(@wiring, @time) }
 
   edit fiber = @fibers[id]
   if not fiber.is_due(@time) { return }
 
   fiber.stage = :growing
-  fiber.tip.advance(senses.sense(@tissue, @crowd, fiber.tip.cell), minds_crowds)
+  fiber.tip.advance(senses.sense(@tissue, @crowd, fiber.tip.cell), avoids_crowds)
   if fiber.tip.is_ready() and @wiring.connect(id, fiber.tip.cell) {
     fiber.stage = :landed(@time)
   } else if fiber.tip.age > tip.lifetime {

@@ -32,7 +32,7 @@ test "competition squeezes the whole map, in order, onto half a sheet" {
 
 test "without competition, half a sheet takes only its own half of the eye" {
   set_time_limit(120s)
-  fibers = grown(Eye(5000), half_sheet(), minds_crowds: false).fibers
+  fibers = grown(Eye(5000), half_sheet(), avoids_crowds: false).fibers
   for fiber in fibers {
     if fiber.address().x < -0.2 { expect fiber.stage is :landed(_) }
     if fiber.address().x > 0.5 { expect fiber.tip.position().x > anatomy.sheet_center.x - 3 }
@@ -131,7 +131,7 @@ fn in_world(point: (u8, u8)) -> Vec2 {
 }
 
 // Growth has to end within a minute, with each tip by its own cell and outside any barrier.
-fn expect_sound_growth(scribbles: [Scribble], minds_crowds: Bool) {
+fn expect_sound_growth(scribbles: [Scribble], avoids_crowds: Bool) {
   var tissue = Tissue()
   for scribble in scribbles {
     scribble.tool.apply(edit tissue, Stroke {
@@ -140,7 +140,7 @@ fn expect_sound_growth(scribbles: [Scribble], minds_crowds: Bool) {
     })
   }
 
-  growth = grown(Eye(30), tissue, minds_crowds)
+  growth = grown(Eye(30), tissue, avoids_crowds)
   expect growth.time < 60
   for fiber in growth.fibers {
     expect (fiber.tip.position() - lattice.center(fiber.tip.cell)).length() < 1
@@ -148,9 +148,9 @@ fn expect_sound_growth(scribbles: [Scribble], minds_crowds: Bool) {
   }
 }
 
-test "growth is sound whatever is painted" (scribbles: [Scribble; 5], minds_crowds: Bool) {
+test "growth is sound whatever is painted" (scribbles: [Scribble; 5], avoids_crowds: Bool) {
   set_time_limit(120s)
-  expect_sound_growth(scribbles, minds_crowds)
+  expect_sound_growth(scribbles, avoids_crowds)
 }
 
 fn expect_all_arrive(tissue: Tissue, fiber_count: Size) {

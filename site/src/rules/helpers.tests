@@ -35,26 +35,24 @@ pub fn stroke_near(edit rng: random.Rng, at: Vec2, spread: F32) -> Stroke {
 pub fn half_sheet() -> Tissue { Experiment.half.prepare() }
 
 // A growth that has run to its end, at the usual Room and always with the same seed.
-pub fn grown(eye: Eye, tissue: Tissue, minds_crowds: Bool = true) -> Growth {
+pub fn grown(eye: Eye, tissue: Tissue, avoids_crowds: Bool = true) -> Growth {
   var growth = Growth(eye, tissue, 1)
-  while not growth.is_over() { growth.step(minds_crowds) }
+  while not growth.is_over() { growth.step(avoids_crowds) }
   growth
 }
 
 // Growing one in a Lab
 
 // Makes the requests, and lets the growth run to its end.
-pub fn grow_out(edit bench: Lab, requests: [Request], minds_crowds: Bool = true, room: Room = 2) {
-  for request in requests { bench.handle(request) }
-  while not nerve(bench).is_over() { bench.advance(1, minds_crowds, room) }
+pub fn grow_out(edit lab: Lab, requests: [Request], avoids_crowds: Bool = true, room: Room = 2) {
+  for request in requests { lab.handle(request) }
+  while not nerve(lab).is_over() { lab.advance(1, avoids_crowds, room) }
 }
 
-pub fn nerve(bench: Lab) -> read Growth {
-  bench.specimen.growth else panic("there should be fibers")
-}
+pub fn nerve(lab: Lab) -> read Growth { lab.specimen.growth else panic("there should be fibers") }
 
-pub fn counts(bench: Lab) -> Census { Census.of(nerve(bench).fibers) }
+pub fn counts(lab: Lab) -> Census { Census.of(nerve(lab).fibers) }
 
-pub fn in_order(bench: Lab) -> Int? {
-  order.percentage(order.neighbors(bench.specimen.eye), nerve(bench).wiring.places)
+pub fn in_order(lab: Lab) -> Int? {
+  order.percentage(order.neighbors(lab.specimen.eye), nerve(lab).wiring.places)
 }

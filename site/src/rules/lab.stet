@@ -293,7 +293,7 @@ fn Lab.undo(edit self) {
   }
 }
 
-pub fn Lab.advance(edit self, seconds: F32, minds_crowds: Bool, room: Room) {
+pub fn Lab.advance(edit self, seconds: F32, avoids_crowds: Bool, room: Room) {
   claim @keeps_wiring_of(old self)
   claim identical(self, Lab { ..old self, specimen: @specimen, time: @time })
   claim identical(@specimen, Specimen {
@@ -331,7 +331,7 @@ pub fn Lab.advance(edit self, seconds: F32, minds_crowds: Bool, room: Room) {
   }
 
   // The tips get the student's switch and room as they are, so those can't bring news from afar.
-  claim before Growth.step(nerve, switch) { switch == minds_crowds and nerve.room == room }
+  claim before Growth.step(nerve, switch) { switch == avoids_crowds and nerve.room == room }
 
   @time += seconds
   @specimen.progress += seconds / tip.step_seconds
@@ -339,7 +339,7 @@ pub fn Lab.advance(edit self, seconds: F32, minds_crowds: Bool, room: Room) {
     @specimen.progress -= 1
     if edit @specimen.growth is some(growth) {
       growth.set_room(room)
-      growth.step(minds_crowds)
+      growth.step(avoids_crowds)
     }
   }
 }

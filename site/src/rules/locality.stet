@@ -15,7 +15,7 @@ spec fn are_alike_around(one: Growth, other: Growth, cell: Cell) -> Bool {
 }
 
 // A tip steers only by the chemicals and crowding near it.
-pub fn steering_is_local(edit one: Growth, edit other: Growth, id: Size, minds_crowds: Bool) {
+pub fn steering_is_local(edit one: Growth, edit other: Growth, id: Size, avoids_crowds: Bool) {
   proved require id < one.fibers.size and id < other.fibers.size
   proved require identical(one.fibers[id], other.fibers[id]) and identical(one.time, other.time)
   proved require are_alike_around(one, other, one.fibers[id].tip.cell)
@@ -24,13 +24,13 @@ pub fn steering_is_local(edit one: Growth, edit other: Growth, id: Size, minds_c
 
   spec cell = one.fibers[id].tip.cell
   proof senses.senses_are_local(one.tissue, one.crowd, other.tissue, other.crowd, cell)
-  one.step(minds_crowds)
-  other.step(minds_crowds)
+  one.step(avoids_crowds)
+  other.step(avoids_crowds)
 }
 
 // The crowding in a cell comes only from the fibers that are in it, and from the crowding that was
 // near it a step ago. So a distant crush takes a step to cross each cell on its way to a tip.
-pub fn crowding_is_local(edit one: Growth, edit other: Growth, cell: Cell, minds_crowds: Bool) {
+pub fn crowding_is_local(edit one: Growth, edit other: Growth, cell: Cell, avoids_crowds: Bool) {
   proved require not one.is_over() and not other.is_over() and one.room == other.room
   proved require are_alike_around(one, other, cell)
 
@@ -39,8 +39,8 @@ pub fn crowding_is_local(edit one: Growth, edit other: Growth, cell: Cell, minds
     identical(one.crowd.spots[cell], other.crowd.spots[cell])
   }
 
-  one.step(minds_crowds)
-  other.step(minds_crowds)
+  one.step(avoids_crowds)
+  other.step(avoids_crowds)
   proof crowd.seepage_is_local(
     old one.crowd,
     old other.crowd,

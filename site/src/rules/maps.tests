@@ -6,9 +6,9 @@ import ./operations { Operation }
 import ./room { Room }
 
 fn fingerprint(operation: Operation, experiment: Experiment, room: Room) -> Int {
-  var bench = Lab(), sum = 0
-  grow_out(edit bench, [:operate(operation), :run(experiment)], room: room)
-  for landing in nerve(bench).wiring.places { sum = (sum * 31 + (landing else 0)) % 999_983 }
+  var lab = Lab(), sum = 0
+  grow_out(edit lab, [:operate(operation), :run(experiment)], room: room)
+  for landing in nerve(lab).wiring.places { sum = (sum * 31 + (landing else 0)) % 999_983 }
   sum
 }
 

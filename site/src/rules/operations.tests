@@ -6,16 +6,15 @@ import ./lattice
 import ./stroke { Stroke }
 import ./tracer
 
-fn total(bench: Lab) -> Int {
-  census = counts(bench)
+fn total(lab: Lab) -> Int {
+  census = counts(lab)
   census.growing + census.in_place + census.elsewhere + census.withered
 }
 
 // The landing places that get any light from the eye.
-fn lit_places(bench: Lab) -> List<Vec2> {
+fn lit_places(lab: Lab) -> List<Vec2> {
   var lit = List<Vec2>()
-  for place, light in nerve(bench).wiring
-      .transmit(bench.sight.light(bench.specimen.eye, 0, false)) {
+  for place, light in nerve(lab).wiring.transmit(lab.sight.light(lab.specimen.eye, 0, false)) {
     if light > 0 { lit.push(lattice.center(place)) }
   }
 
@@ -23,169 +22,168 @@ fn lit_places(bench: Lab) -> List<Vec2> {
 }
 
 // One click of Pen on Blank.
-fn dot(edit bench: Lab, at: Vec2) {
-  for request in [Request.show(:blank), :begin_drag, :doodle(dab(at))] { bench.handle(request) }
+fn dot(edit lab: Lab, at: Vec2) {
+  for request in [Request.show(:blank), :begin_drag, :doodle(dab(at))] { lab.handle(request) }
 }
 
-fn lights_only(bench: Lab, near: Vec2, within: F32 = 5) -> Bool {
-  lit = lit_places(bench)
+fn lights_only(lab: Lab, near: Vec2, within: F32 = 5) -> Bool {
+  lit = lit_places(lab)
   lit.any(at => (at - near).length() < 1.5) and lit.all(at => (at - near).length() < within)
 }
 
 test "half an eye passes over the near half of the sheet, and brings only the fish's head" {
   set_time_limit(120s)
-  var bench = Lab()
-  grow_out(edit bench, [:operate(:half)])
-  fibers = nerve(bench).fibers
-  expect 2490 <= total(bench) <= 2510 and counts(bench).in_place >= 2450
+  var lab = Lab()
+  grow_out(edit lab, [:operate(:half)])
+  fibers = nerve(lab).fibers
+  expect 2490 <= total(lab) <= 2510 and counts(lab).in_place >= 2450
   expect fibers.count(fiber => fiber.stage is :landed(_) and fiber.tip.position().x < 125) <= 10
-  expect lit_places(bench).count(at => at.x > 128) > 400
+  expect lit_places(lab).count(at => at.x > 128) > 400
   expect not fibers.any(fiber => tracer.is_dyed(fiber, vec2(15, 45)))
-  dot(edit bench, vec2(15, 45))
-  expect lit_places(bench).is_empty()
+  dot(edit lab, vec2(15, 45))
+  expect lit_places(lab).is_empty()
 }
 
 test "half an eye settles for the wrong half of the sheet, if its tips avoid crowds" {
   set_time_limit(120s)
-  var bench = Lab()
-  grow_out(edit bench, [:operate(:half), :run(:half)])
-  expect bench.specimen.operation == :half and bench.specimen.experiment == :half
-  expect counts(bench).in_place <= 50 and counts(bench).withered <= 250
-  expect lit_places(bench).size > 300
+  var lab = Lab()
+  grow_out(edit lab, [:operate(:half), :run(:half)])
+  expect lab.specimen.operation == :half and lab.specimen.experiment == :half
+  expect counts(lab).in_place <= 50 and counts(lab).withered <= 250
+  expect lit_places(lab).size > 300
 
-  grow_out(edit bench, [:grow], minds_crowds: false)
-  expect counts(bench).withered > 1800
-  bench.handle(:run(:untouched))
-  expect bench.specimen.operation == :half and nerve(bench).eye == Operation.half.prepare(5000)
+  grow_out(edit lab, [:grow], avoids_crowds: false)
+  expect counts(lab).withered > 1800
+  lab.handle(:run(:untouched))
+  expect lab.specimen.operation == :half and nerve(lab).eye == Operation.half.prepare(5000)
 }
 
 test "a turned eye sends its picture upside down" {
   set_time_limit(120s)
-  var bench = Lab()
-  grow_out(edit bench, [:operate(:turned)])
-  expect counts(bench).in_place >= 4900
-  dot(edit bench, vec2(30, 30))
-  expect lights_only(bench, vec2(128, 66))
+  var lab = Lab()
+  grow_out(edit lab, [:operate(:turned)])
+  expect counts(lab).in_place >= 4900
+  dot(edit lab, vec2(30, 30))
+  expect lights_only(lab, vec2(128, 66))
 }
 
 test "both halves of a doubled eye light the same half of the sheet" {
   set_time_limit(120s)
-  var bench = Lab()
-  grow_out(edit bench, [:operate(:doubled)])
-  expect counts(bench).withered <= 50
+  var lab = Lab()
+  grow_out(edit lab, [:operate(:doubled)])
+  expect counts(lab).withered <= 50
   for at in [vec2(15, 45), vec2(45, 45)] {
-    dot(edit bench, at)
-    expect lights_only(bench, vec2(149, 45))
+    dot(edit lab, at)
+    expect lights_only(lab, vec2(149, 45))
   }
 
-  dyed = nerve(bench).fibers.filter(fiber => tracer.is_dyed(fiber, vec2(149, 45)))
+  dyed = nerve(lab).fibers.filter(fiber => tracer.is_dyed(fiber, vec2(149, 45)))
   expect dyed.any(fiber => fiber.origin.x < 20) and dyed.any(fiber => fiber.origin.x > 40)
 }
 
 test "an eye is tried on the sheet as it is, and is shown what the last one was" {
-  var bench = Lab()
-  bench.handle(:alter(:cut, downward(128)))
-  dot(edit bench, vec2(15, 45))
-  before = copy bench
+  var lab = Lab()
+  lab.handle(:alter(:cut, downward(128)))
+  dot(edit lab, vec2(15, 45))
+  before = copy lab
   for operation in Operation.all {
-    bench.handle(:operate(operation))
-    expect nerve(bench).tissue == before.specimen.tissue and bench.sight == before.sight
+    lab.handle(:operate(operation))
+    expect nerve(lab).tissue == before.specimen.tissue and lab.sight == before.sight
   }
 
-  bench.handle(:operate(:whole))
-  expect bench.specimen.eye == before.specimen.eye
+  lab.handle(:operate(:whole))
+  expect lab.specimen.eye == before.specimen.eye
 }
 
 test "a lesion leaves a dark hole in the fish, and a second one there does nothing" {
   set_time_limit(120s)
-  var bench = Lab()
-  bench.handle(:lesion(dab(vec2(30, 45))))
-  expect bench.specimen.growth is none
-    and bench.specimen.operation is none
-    and bench.specimen.experiment == :untouched
-  grow_out(edit bench, [:grow])
-  expect total(bench) == 4872
-  expect lit_places(bench).all(at => (at - vec2(128, 45)).length() > 3.5)
-  expect lit_places(bench).any(at => (at - vec2(128, 45)).length() < 6)
+  var lab = Lab()
+  lab.handle(:lesion(dab(vec2(30, 45))))
+  expect lab.specimen.growth is none
+    and lab.specimen.operation is none
+    and lab.specimen.experiment == :untouched
+  grow_out(edit lab, [:grow])
+  expect total(lab) == 4872
+  expect lit_places(lab).all(at => (at - vec2(128, 45)).length() > 3.5)
+  expect lit_places(lab).any(at => (at - vec2(128, 45)).length() < 6)
 
-  before = copy bench
+  before = copy lab
   for request in [Request.lesion(dab(vec2(30, 45))), :revive(dab(vec2(30, 58)))] {
-    bench.handle(request)
-    expect bench == before
+    lab.handle(request)
+    expect lab == before
   }
 
-  bench.handle(:show(:cat))
-  expect bench.specimen.eye == before.specimen.eye
+  lab.handle(:show(:cat))
+  expect lab.specimen.eye == before.specimen.eye
 }
 
 test "Revive brings cells back as they were, and a doodle over them then shows" {
-  var bench = Lab()
-  bench.handle(:operate(each(Operation.whole, Operation.turned, Operation.doubled)))
-  before = copy bench.specimen.eye
-  bench.handle(:lesion(dab(vec2(15, 45))))
-  dot(edit bench, vec2(15, 45))
-  expect bench.sight.light(bench.specimen.eye, 0, false).all(light => light == 0)
+  var lab = Lab()
+  lab.handle(:operate(each(Operation.whole, Operation.turned, Operation.doubled)))
+  before = copy lab.specimen.eye
+  lab.handle(:lesion(dab(vec2(15, 45))))
+  dot(edit lab, vec2(15, 45))
+  expect lab.sight.light(lab.specimen.eye, 0, false).all(light => light == 0)
 
-  bench.handle(:revive(dab(vec2(15, 49.5))))
-  expect bench.specimen.eye != before
-  bench.handle(:revive(dab(vec2(15, 41.1))))
-  expect bench.specimen.eye == before and bench.specimen.operation is none
-  expect bench.sight.light(bench.specimen.eye, 0, false).has(255)
+  lab.handle(:revive(dab(vec2(15, 49.5))))
+  expect lab.specimen.eye != before
+  lab.handle(:revive(dab(vec2(15, 41.1))))
+  expect lab.specimen.eye == before and lab.specimen.operation is none
+  expect lab.sight.light(lab.specimen.eye, 0, false).has(255)
 }
 
 test "with no cell alive, Grow is no step, and an experiment only changes the sheet" {
-  var bench = Lab()
+  var lab = Lab()
   for y in 20..=70 by 5 {
-    bench.handle(:lesion(Stroke { from: vec2(0, F32(y)), to: vec2(60, F32(y)) }))
+    lab.handle(:lesion(Stroke { from: vec2(0, F32(y)), to: vec2(60, F32(y)) }))
   }
 
-  before = copy bench
-  bench.handle(:grow)
-  expect bench == before and not bench.specimen.eye.has_living_cell()
+  before = copy lab
+  lab.handle(:grow)
+  expect lab == before and not lab.specimen.eye.has_living_cell()
 
-  bench.handle(:run(:graft))
-  expect bench.specimen.growth is none
-    and bench.specimen.experiment == :graft
-    and bench.specimen.tissue != before.specimen.tissue
-  graft = copy bench.specimen.tissue
-  bench.handle(:operate(:whole))
-  expect nerve(bench).tissue == graft
-  expect nerve(bench).fibers.count(fiber => fiber.stage is :waiting(_)) == 5000
+  lab.handle(:run(:graft))
+  expect lab.specimen.growth is none
+    and lab.specimen.experiment == :graft
+    and lab.specimen.tissue != before.specimen.tissue
+  graft = copy lab.specimen.tissue
+  lab.handle(:operate(:whole))
+  expect nerve(lab).tissue == graft
+  expect nerve(lab).fibers.count(fiber => fiber.stage is :waiting(_)) == 5000
 }
 
 test "a turn by hand turns the picture, and four bring it back, while the doodle stays put" {
   set_time_limit(120s)
-  var bench = Lab()
-  dot(edit bench, vec2(30, 30))
-  bench.handle(:turn(false))
-  expect bench.specimen.growth is none and bench.specimen.operation is none
-  grow_out(edit bench, [:grow])
-  expect lights_only(bench, vec2(107, 45))
+  var lab = Lab()
+  dot(edit lab, vec2(30, 30))
+  lab.handle(:turn(false))
+  expect lab.specimen.growth is none and lab.specimen.operation is none
+  grow_out(edit lab, [:grow])
+  expect lights_only(lab, vec2(107, 45))
 
-  grow_out(edit bench, [:turn(false), :turn(false), :turn(false), :grow])
-  expect lights_only(bench, vec2(128, 24))
-  expect bench.specimen.eye == Lab().specimen.eye and bench.specimen.operation is none
+  grow_out(edit lab, [:turn(false), :turn(false), :turn(false), :grow])
+  expect lights_only(lab, vec2(128, 24))
+  expect lab.specimen.eye == Lab().specimen.eye and lab.specimen.operation is none
 }
 
 test "a lesion turns with the eye, and Undo takes back Revive, Grow, the turn and the lesion" {
   set_time_limit(120s)
-  var bench = Lab()
-  opening = copy bench
-  grow_out(edit bench, [:begin_drag, :lesion(dab(vec2(30, 30))), :turn(false), :grow])
-  for cell in bench.specimen.eye.cells {
+  var lab = Lab()
+  opening = copy lab
+  grow_out(edit lab, [:begin_drag, :lesion(dab(vec2(30, 30))), :turn(false), :grow])
+  for cell in lab.specimen.eye.cells {
     expect cell.is_alive == ((anatomy.in_eye(cell.spot) - vec2(45, 45)).length() > 4)
   }
 
-  grown = copy bench
+  grown = copy lab
   for request in [Request.begin_drag, :revive(dab(vec2(45, 38))), :revive(dab(vec2(45, 52)))] {
-    bench.handle(request)
+    lab.handle(request)
   }
 
-  expect bench.specimen.growth is none and bench.specimen.eye.cells.all(cell => cell.is_alive)
-  bench.handle(:undo)
-  expect bench.specimen.eye == grown.specimen.eye and bench.specimen.growth == grown.specimen.growth
-  for _ in 0..3 { bench.handle(:undo) }
-  expect bench.specimen.eye == opening.specimen.eye
-    and bench.specimen.growth == opening.specimen.growth
-  expect bench.specimen.operation == :whole and not bench.can_undo()
+  expect lab.specimen.growth is none and lab.specimen.eye.cells.all(cell => cell.is_alive)
+  lab.handle(:undo)
+  expect lab.specimen.eye == grown.specimen.eye and lab.specimen.growth == grown.specimen.growth
+  for _ in 0..3 { lab.handle(:undo) }
+  expect lab.specimen.eye == opening.specimen.eye and lab.specimen.growth == opening.specimen.growth
+  expect lab.specimen.operation == :whole and not lab.can_undo()
 }

@@ -11,14 +11,14 @@ const reach_on_sheet: F32 = 4.5
 pub type Pair = (Size, Size)
 
 // No operation changes these, since a turn moves all of the cells together.
-pub fn neighbors(seer: Eye) -> List<Pair> {
+pub fn neighbors(eye: Eye) -> List<Pair> {
   reach = reach_in_eye / eye_radius
   var pairs = List<Pair>()
-  for id, cell in seer.cells {
+  for id, cell in eye.cells {
     // Later cells lie farther out, so the search can stop at one that's well out of reach.
     limit = (cell.spot.length() + reach * 1.01).powi(2)
-    for other in id + 1..seer.cells.size {
-      spot = seer.cells[other].spot
+    for other in id + 1..eye.cells.size {
+      spot = eye.cells[other].spot
       if spot.length_squared() > limit { break }
       if (spot - cell.spot).length_squared() <= reach * reach { pairs.push((id, other)) }
     }

@@ -4,8 +4,8 @@ import ./lab { Lab }
 
 test "the neighbors are every pair of cells within 1, however the eye is turned" {
   set_time_limit(120s)
-  seer = Eye(5000, turns: each(0, 1, 2, 3), is_doubled: true)
-  points = seer.cells.map(cell => (F64(cell.spot.x) * 25, F64(cell.spot.y) * 25))
+  eye = Eye(5000, turns: each(0, 1, 2, 3), is_doubled: true)
+  points = eye.cells.map(cell => (F64(cell.spot.x) * 25, F64(cell.spot.y) * 25))
   var plain = List<Pair>()
   for first, one in points {
     for second in first + 1..points.size {
@@ -36,16 +36,16 @@ test "a squeezed or a stirred map is still in order, and one without B isn't" {
     (Experiment.whirlpool, 90, 96),
     (Experiment.knockout, 15, 22),
   )
-  var bench = Lab()
-  bench.handle(:run(experiment))
-  expect in_order(bench) is none
-  grow_out(edit bench, [])
-  expect in_order(bench) is some(percent) and least <= percent <= most
+  var lab = Lab()
+  lab.handle(:run(experiment))
+  expect in_order(lab) is none
+  grow_out(edit lab, [])
+  expect in_order(lab) is some(percent) and least <= percent <= most
 }
 
 test "half an eye stays in order on the wrong half of the sheet" {
   set_time_limit(120s)
-  var bench = Lab()
-  grow_out(edit bench, [:operate(:half), :run(:half)])
-  expect in_order(bench) is some(percent) and percent >= 95
+  var lab = Lab()
+  grow_out(edit lab, [:operate(:half), :run(:half)])
+  expect in_order(lab) is some(percent) and percent >= 95
 }

@@ -62,23 +62,23 @@ pub fn on_screen(spot: Vec2, is_upright: Bool) -> Vec2 {
 }
 
 // The light that each cell takes in, from where it now lies.
-pub fn Sight.light(self, seer: Eye, time: F32, is_upright: Bool) -> List<Light> {
-  require seer.cells.size == @cell_count
+pub fn Sight.light(self, eye: Eye, time: F32, is_upright: Bool) -> List<Light> {
+  require eye.cells.size == @cell_count
 
   // A dead cell takes in none, and a living one's has nothing to do with its address.
   claim result.size == @cell_count
-  claim every id, cell in seer.cells {
+  claim every id, cell in eye.cells {
     on_slide = @slide.brightness(on_screen(cell.spot, is_upright), time)
-    doodled = @ink[ink_index(id, seer.turns, is_upright)]
+    doodled = @ink[ink_index(id, eye.turns, is_upright)]
     result[id]
       == if cell.is_alive { (max(on_slide, doodled) * 255).to_int_clamped(0, 255) } else { 0 }
   }
 
   List.filled_by(@cell_count, id => {
-    cell = seer.cells[id]
+    cell = eye.cells[id]
     if not cell.is_alive { return 0 }
     on_slide = @slide.brightness(on_screen(cell.spot, is_upright), time)
-    doodled = @ink[ink_index(id, seer.turns, is_upright)]
+    doodled = @ink[ink_index(id, eye.turns, is_upright)]
     Light((max(on_slide, doodled) * 255).to_int_clamped(0, 255))
   })
 }

@@ -20,9 +20,9 @@ test "a doodle lights just the cells under the pen, until a slide wipes it" {
   var sight = Sight(5000)
   sight.doodle(Stroke { from: anatomy.in_eye(vec2(0.5, -1)), to: anatomy.in_eye(vec2(0.5, 1)) })
   is_upright = each(true, false)
-  seer = Eye(5000, turns: each(0, 1, 2, 3), is_doubled: each(false, true))
-  for cell, light in sight.light(seer, 0, is_upright) {
-    spot = seer.cells[cell].spot
+  eye = Eye(5000, turns: each(0, 1, 2, 3), is_doubled: each(false, true))
+  for cell, light in sight.light(eye, 0, is_upright) {
+    spot = eye.cells[cell].spot
     from_line = ((if is_upright { spot.y } else { spot.x }) - 0.5).abs()
     if from_line < 0.03 { expect light == 255 }
     if from_line > 0.07 { expect light == 0 }
@@ -44,10 +44,10 @@ test "a second stroke adds to the first" {
 }
 
 // The middle of all the light, along the screen's axes.
-fn middle_on_screen(sight: Sight, seer: Eye, is_upright: Bool) -> Vec2 {
+fn middle_on_screen(sight: Sight, eye: Eye, is_upright: Bool) -> Vec2 {
   var sum = vec2(0, 0), total: F32 = 0
-  for cell, light in sight.light(seer, 0, is_upright) {
-    sum += seer.cells[cell].spot * F32(light)
+  for cell, light in sight.light(eye, 0, is_upright) {
+    sum += eye.cells[cell].spot * F32(light)
     total += F32(light)
   }
 
@@ -79,23 +79,23 @@ test "the pen misses no cell, wherever the stroke and the cell are" (
   stroke = Stroke { from: on_eye(from), to: on_eye(to) * 1.2 }
   var sight = Sight(5000)
   sight.doodle(stroke)
-  seer = Eye(5000, turns: turns)
-  for cell, light in sight.light(seer, 0, false) {
-    distance = stroke.distance_to(anatomy.in_eye(seer.cells[cell].spot))
+  eye = Eye(5000, turns: turns)
+  for cell, light in sight.light(eye, 0, false) {
+    distance = stroke.distance_to(anatomy.in_eye(eye.cells[cell].spot))
     if distance < 1.45 { expect light > 0 }
     if distance > 1.5 { expect light == 0 }
   }
 }
 
 test "a dead cell takes in no light, from a slide or a doodle" {
-  var sight = Sight(5000), seer = Eye(5000)
+  var sight = Sight(5000), eye = Eye(5000)
   if each(false, true) { sight.doodle(Stroke { from: vec2(0, 45), to: vec2(60, 45) }) }
 
-  whole = sight.light(seer, 0, false)
-  seer.kill_far_half()
-  half = sight.light(seer, 0, false)
+  whole = sight.light(eye, 0, false)
+  eye.kill_far_half()
+  half = sight.light(eye, 0, false)
   expect half != whole
-  for id, cell in seer.cells {
+  for id, cell in eye.cells {
     expect half[id] == if cell.spot.x < 0 { 0 } else { whole[id] }
   }
 }

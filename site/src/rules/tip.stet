@@ -69,14 +69,14 @@ pub fn Tip.position(self) -> Vec2 { lattice.center(@cell) + @offset }
 
 pub fn Tip.is_ready(self) -> Bool { @time_on_sheet > @nature.patience }
 
-pub fn Tip.advance(edit self, senses: Senses, minds_crowds: Bool) {
+pub fn Tip.advance(edit self, senses: Senses, avoids_crowds: Bool) {
   @last_position = @position()
   @age += step_seconds
   if senses.sheet.level > 0 { @time_on_sheet += step_seconds }
   @seed = @seed +% 1
   @whim += (random(@seed) - 0.5) * 1.6
 
-  wish = @skirt_barrier(limit(@wish(senses, minds_crowds), @nature.speed), senses)
+  wish = @skirt_barrier(limit(@wish(senses, avoids_crowds), @nature.speed), senses)
   wander = direction(@whim) * (0.25 + wish.length() * 0.2 + @desperation() * 4)
   @velocity = @velocity.mix(wish + wander, 0.2)
   moved = @creep(@velocity * step_seconds, @open_sides(senses))
@@ -112,16 +112,16 @@ fn Tip.is_stranded(self, senses: Senses) -> Bool {
 }
 
 // What `advance` makes of a tip, for use in claims.
-pub fn Tip.advanced(self, senses: Senses, minds_crowds: Bool) -> Tip {
+pub fn Tip.advanced(self, senses: Senses, avoids_crowds: Bool) -> Tip {
   var next = self
-  next.advance(senses, minds_crowds)
+  next.advance(senses, avoids_crowds)
   next
 }
 
 // This rises from 0 to 1 while a tip is ready to land, but finds no vacancy.
 fn Tip.desperation(self) -> F32 { saturate((@time_on_sheet - @nature.patience) / 14) }
 
-fn Tip.wish(self, senses: Senses, minds_crowds: Bool) -> Vec2 {
+fn Tip.wish(self, senses: Senses, avoids_crowds: Bool) -> Vec2 {
   if not @keeps_to(senses.footing) {
     return senses.scent.slope.normalize_or_zero() * @nature.speed
   }
@@ -138,7 +138,7 @@ fn Tip.wish(self, senses: Senses, minds_crowds: Bool) -> Vec2 {
   }
 
   toward_vacancy = senses.vacancy.slope * (if @is_ready() { 6 } else { 0 })
-  away_from_crowd = senses.pressure.slope * (if minds_crowds { -1 } else { 0 })
+  away_from_crowd = senses.pressure.slope * (if avoids_crowds { -1 } else { 0 })
   toward_match + toward_vacancy + away_from_crowd
 }
 
@@ -217,10 +217,10 @@ pub proof fn steering_ignores_position(
   cell: Cell,
   last_position: Vec2,
   senses: Senses,
-  minds_crowds: Bool,
+  avoids_crowds: Bool,
 ) {
-  spec here = tip.advanced(senses, minds_crowds)
-  spec there = Tip { ..tip, cell, last_position }.advanced(senses, minds_crowds)
+  spec here = tip.advanced(senses, avoids_crowds)
+  spec there = Tip { ..tip, cell, last_position }.advanced(senses, avoids_crowds)
   claim identical(there, Tip { ..here, cell: there.cell, last_position: there.last_position })
   claim here.is_ready() == there.is_ready()
   claim (here.cell == tip.cell and there.cell == cell) or any side in 0..6 {

@@ -42,17 +42,17 @@ test "a tip with grit gets around a barrier, and one without stays in front of i
   expect middle.x - 5 < end_of_journey(tissue, address, grit: 0).x < middle.x
 }
 
-test "a tip at its match is pushed off it by pressure, if it minds crowds" {
+test "a tip at its match is pushed off it by pressure, if it avoids crowds" {
   tissue = Tissue()
   nature = Nature { address: Vec2.zero(), speed: 20, patience: 30, grit: 0, shyness: 1 }
   var tip = Tip(nature, middle, 7)
-  minds_crowds = each(true, false)
+  avoids_crowds = each(true, false)
   nobody = Crowd(tissue.capacities(2))
   for _ in 0..steps_per_second {
     felt = senses.sense(tissue, nobody, tip.cell)
     pressure = senses.Cue { level: 50, slope: vec2(10, 0) }
-    tip.advance(Senses { ..felt, pressure }, minds_crowds)
+    tip.advance(Senses { ..felt, pressure }, avoids_crowds)
   }
 
-  expect (tip.position().x < middle.x - 2) == minds_crowds
+  expect (tip.position().x < middle.x - 2) == avoids_crowds
 }
