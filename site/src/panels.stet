@@ -3,7 +3,7 @@ import icons { Icon }
 import viewport
 import widgets/tabs
 import ./brush
-import ./captions
+import ./captions { Situation }
 import ./controls { Pace }
 import ./rules/experiments { Experiment }
 import ./rules/operations { Operation }
@@ -11,16 +11,20 @@ import ./rules/slides { Slide }
 import ./rules/tools { EyeTool, Tool }
 
 pub view Heading() {
-  live caption = captions.caption(
-    controls.operation, controls.experiment, controls.phase, controls.can_grow, controls.room,
-    controls.grown_at,
-  )
+  live situation = Situation {
+    operation: controls.operation,
+    experiment: controls.experiment,
+    phase: controls.phase,
+    can_grow: controls.can_grow,
+    room: controls.room,
+    grown_at: controls.grown_at,
+  }
 
   <header>
     <hgroup>
       <h1>"Nerves Find Their Places"</h1>
-      <p role="status" class.notice={captions.is_of_another_room(controls.grown_at, controls.room)}>
-        <span>{@caption}</span>
+      <p role="status" class.notice={@situation.is_of_another_room()}>
+        <span>{@situation.caption()}</span>
       </p>
     </hgroup>
     <dl>

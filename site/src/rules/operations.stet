@@ -11,9 +11,8 @@ pub table Operation | label: Str    | summary: Str {
   doubled           | "Doubled"     | "The eye's near half is doubled."
 }
 
-// Nothing has been done to a whole eye.
-pub table explanation(operation: Operation) -> Str? {
-  :whole   => none
+pub table explanation(operation: Operation) -> Str {
+  :whole   => "Nothing has been done to the eye."
   :half    => "The half of the eye that's farther from the brain is dead, so it sends no fibers."
   :turned  => "The eye has been given a half turn, but its fibers still seek their old places."
   :doubled => "The eye's far half is a mirror image of its near half, so both seek the same places."
