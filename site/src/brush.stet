@@ -1,7 +1,7 @@
 // The brush, which has one tool for the eye and another for the tissue. A mouse, a finger or the
 // keyboard moves it.
 import shading { Vec2, vec2 }
-import ./controls
+import ./controls { Phase }
 import ./draw/overlay { Ring }
 import ./draw/viewport { Viewport }
 import ./rules/anatomy
@@ -34,7 +34,8 @@ pub fn press(event: PointerEvent, viewport: Viewport) {
 
   // The viewport's own pixels are the screen's, which may be smaller than the page's.
   slack = slip * viewport.camera.size.x / size_of(event).max_abs_component()
-  begin(Drag(event.id, in_world(event, viewport), slack), viewport, is_click: not event.touch)
+  held = Drag(event.id, in_world(event, viewport), slack)
+  begin(held, viewport, if event.touch { :tap } else { :click })
 }
 
 pub fn move(event: PointerEvent, viewport: Viewport) {
@@ -58,7 +59,7 @@ pub fn press_key(event: KeyEvent, viewport: Viewport) {
     event.prevent_default()
 
     // A key that's held repeats, which mustn't start again a drag that Undo has ended.
-    if not event.repeat { begin(Drag(none, at, 0), viewport, is_click: false) }
+    if not event.repeat { begin(Drag(none, at, 0), viewport, :space) }
   } else if arrow(event.key) is some(way) {
     event.prevent_default()
     to = at + viewport.orient(if event.shift { way * 10 } else { way })
@@ -91,15 +92,35 @@ pub fn outline() -> Ring? {
   Ring { at, radius: if is_for_eye { @eye_tool.radius } else { @tool.radius } }
 }
 
-// A stray click on the background does nothing, so that it doesn't clear the fibers. Nor does a
-// stray Space on the fibers, or a tap, which is the only way for a finger to point at them.
-fn begin(held: Drag, viewport: Viewport, is_click: Bool) {
+// What a press is aimed at. The eye's cells and the sheet are the specimen, and Pen alters the
+// sight.
+type Target = sight | specimen | background
+
+type Press = click | tap | space
+
+// Whether a press paints before it has moved. A stray one mustn't clear the fibers, and a tap is
+// the only way for a finger to point at them. A doodle clears none, so it needs no such care.
+table paints_at_once(target: Target, kind: Press, phase: Phase) -> Bool {
+  :background | _              | _                  => false
+  :sight      | _              | _                  => true
+  :specimen   | :click         | _                  => true
+  :specimen   | :tap or :space | :preparing         => true
+  :specimen   | :tap or :space | :growing or :wired => false
+}
+
+fn target_of(held: Drag) -> Target {
+  if held.is_for_eye {
+    return if @eye_tool == :pen { :sight } else { :specimen }
+  }
+
+  if anatomy.depth_in_sheet(held.from) > 0 { :specimen } else { :background }
+}
+
+fn begin(held: Drag, viewport: Viewport, kind: Press) {
   if @drag is not none { return }
   (@position, @drag) = (held.from, held)
   controls.ask(:begin_drag)
-  is_on_target = held.is_for_eye or anatomy.depth_in_sheet(held.from) > 0
-  may_dab = is_on_target and (is_click or controls.phase == :preparing)
-  if may_dab or (held.is_for_eye and @eye_tool == :pen) { paint_to(held.from, viewport) }
+  if paints_at_once(target_of(held), kind, controls.phase) { paint_to(held.from, viewport) }
 }
 
 fn move_to(to: Vec2, viewport: Viewport) {
