@@ -86,6 +86,9 @@ fn judge(places: [Size?], version: (Int, Int)) {
   }
 }
 
+// This is here for the proof. A claim that compares a call's arguments with the page's vars can
+// only name a function that uses a var itself, which `Lab.advance` doesn't. So `drive` claims what
+// it passes to this, and this claims that it passes those on.
 fn advance_at_pace(edit lab: Lab, seconds: F32, avoids_crowds: Bool, chosen_room: Room) {
   claim before Lab.advance(_, _, switch, given) { switch == avoids_crowds and given == chosen_room }
 
