@@ -1,14 +1,26 @@
 @import "stet/look";
 @palette { color: #7fe0c3; gray: cool }
 
+/* The page is a header, the picture and the controls. The picture gets whatever height is left.
+   The header and the controls each have one of these layouts, by the window's size in pixels.
+
+   Header     The caption is beside the counts         1080 wide or more
+              The caption has a row of its own         641 to 1079 wide
+              Title, caption and counts are stacked    up to 640 wide
+
+   Controls   All groups show, under headings          1080 wide or more, and over 500 high
+              All groups show, with names beside them  the same, from 1200 wide and under 800 high
+              Tabs are beside the open group           any other window that's over 520 wide
+              Tabs are under the open group            up to 520 wide
+
+   Toolbar, in src/panels.stet, decides whether there are tabs, and marks the footer .tabbed.
+
+   The plain rules come first, and the queries on size are all at the end. A touch screen changes
+   any of these layouts a little, and so do the trims, which only shrink or hide things. The trims
+   come last, since each may go further than a layout or an earlier trim. */
+
 :root { --font-size: 13px; --quiet: #98a0bd; --tray: #131728; --control: 2rem; }
 html, body { height: 100%; }
-
-/* The buttons and their trays all take their heights from --control. A finger gets taller ones,
-   unless the window is too short for them. */
-@media (pointer: coarse) and (min-height: 360px) {
-  :root { --control: 2.75rem; }
-}
 
 /* The background is the color of the dark around the world, so that the canvas has no edge. The look
    would enlarge the text on a touch screen, where the caption wouldn't fit. */
@@ -49,7 +61,7 @@ canvas:not(:focus-visible) + #keys { display: none; }
 .name { position: absolute; translate: -50% -50%; white-space: nowrap; pointer-events: none; user-select: none; }
 .stage [role="alert"] { position: absolute; inset: 45% 0 auto; max-width: none; text-align: center; }
 
-/* With room, the eye's trays are over the sheet's, and beside them the growth's are over Grow. */
+/* Without tabs, the eye's trays are over the sheet's, and beside them the growth's are over Grow. */
 main > footer { display: grid; grid-template: auto auto / auto auto; grid-auto-flow: column; justify-content: center; align-items: end; gap: 0.3rem 0.5rem; padding: 0 1rem 0.6rem; }
 .group { display: flex; align-items: end; gap: 0.5rem; }
 footer h2 { margin: 0 0 0.1rem 0.6rem; white-space: nowrap; }
@@ -73,7 +85,7 @@ footer h2 { margin: 0 0 0.1rem 0.6rem; white-space: nowrap; }
 
 @keyframes beckon { to { background: white; } }
 
-/* Otherwise one group is open beside the tabs, and its trays have two rows. Each group is just as
+/* With tabs, one group is open beside them, and its trays have two rows. Each group is just as
    high as the others, so that the picture keeps still. */
 main > footer.tabbed { grid-template: "tabs group" "grow group" / 10.5rem minmax(0, 32rem); gap: 0.2rem 0.6rem; padding: 0 0.5rem 0.4rem; }
 .tabbed [role="tablist"] { grid-area: tabs; gap: 0; margin: 0; }
@@ -94,22 +106,59 @@ main > footer.tabbed { grid-template: "tabs group" "grow group" / 10.5rem minmax
 .tabbed .rooms span { flex: 100%; text-align: center; }
 .tabbed .rooms button { flex: 1; }
 
-@media (max-width: 1400px) {
-  .choices button, .choices label, .rooms span { padding-inline: 0.42rem; font-size: 12px; }
-}
+/* ---- The header's other layouts ---- */
 
-/* A laptop's window is short, so there each group has its name beside it, in place of the headings. */
-@media (min-width: 1200px) and (max-height: 799px) {
-  footer h2 { display: none; }
-  section.group::before { content: attr(aria-label); align-self: center; margin-left: 0.4rem; }
-}
-
-@media (max-width: 1079px) {
+/* The caption has a row of its own. The 1079 is one less than `wide` in src/panels.stet, so that
+   this begins just where the tabs do. */
+@media (640px < width <= 1079px) {
   main > header { grid-template: "title counts" "caption caption" / 1fr auto; align-items: center; padding: 0.4rem 1rem 0; }
   hgroup p { margin: 0; }
 }
 
-@media (max-width: 700px), (max-height: 500px) {
+/* Stacked, with two lines for the caption. */
+@media (width <= 640px) {
+  main > header { grid-template: "title" "caption" "counts" / 100%; align-items: center; padding: 0.4rem 0.75rem 0; }
+  hgroup p { height: 2lh; margin: 0; }
+  header dl { gap: 0; }
+  header dt { letter-spacing: 0.03em; }
+  header dl div { text-align: left; }
+}
+
+/* ---- The controls' other layouts ---- */
+
+/* A laptop's window is short, so there each group has its name beside it, in place of the headings. */
+@media (width >= 1200px) and (height <= 799px) {
+  footer h2 { display: none; }
+  section.group::before { content: attr(aria-label); align-self: center; margin-left: 0.4rem; }
+}
+
+/* On an upright phone, the tabs share a row with Grow and Undo, under the open group. */
+@media (width <= 520px) {
+  main > footer.tabbed { grid-template: "group group" "tabs grow" / 1fr 9rem; }
+}
+
+/* ---- A touch screen ---- */
+
+/* The buttons and their trays all take their heights from --control. A finger gets taller ones,
+   unless the window is too short for them. */
+@media (pointer: coarse) and (height >= 360px) {
+  :root { --control: 2.75rem; }
+}
+
+/* Taller buttons leave a smaller picture, with less space between the eye and the sheet. */
+@media (pointer: coarse) and (height <= 500px) {
+  .name { font-size: 0.6rem; letter-spacing: 0.03em; }
+}
+
+/* ---- Trims, from the largest window to the smallest ---- */
+
+@media (width <= 1400px) {
+  .choices button, .choices label, .rooms span { padding-inline: 0.42rem; font-size: 12px; }
+}
+
+/* The 500 is `short` in src/panels.stet, so that a window which has tabs for lack of height is
+   trimmed too. */
+@media (width <= 700px), (height <= 500px) {
   main { grid-template-rows: auto minmax(7rem, 1fr) auto; }
   main > header { padding-top: 0.4rem; }
   h1 { font-size: 1.25rem; }
@@ -118,31 +167,13 @@ main > footer.tabbed { grid-template: "tabs group" "grow group" / 10.5rem minmax
   .choices .primary { width: 5.4rem; }
 }
 
-/* Taller buttons leave a smaller picture, with less room between the eye and the sheet. */
-@media (pointer: coarse) and (max-height: 500px) {
-  .name { font-size: 0.6rem; letter-spacing: 0.03em; }
+/* In a window that's both narrow and short, the picture needs the title's space. */
+@media (width <= 520px) and (height <= 480px) {
+  h1 { font-size: 0; }
 }
 
-@media (max-width: 640px) {
-  main > header { grid-template: "title" "caption" "counts" / 100%; padding-inline: 0.75rem; }
-  hgroup p { height: 2lh; }
-  header dl { gap: 0; }
-  header dt { letter-spacing: 0.03em; }
-  header dl div { text-align: left; }
-}
-
-/* On an upright phone, the tabs share a row with Grow and Undo, under the open group. */
-@media (max-width: 520px) {
-  main > footer.tabbed { grid-template: "group group" "tabs grow" / 1fr 9rem; }
-}
-
-@media (max-width: 359px) {
+@media (width <= 359px) {
   hgroup p { font-size: 12px; }
   header dt { font-size: 0.6rem; letter-spacing: 0; }
   .tray .choices button { font-size: 11px; }
-}
-
-/* In a window that's both narrow and short, the picture needs the title's room. */
-@media (max-width: 520px) and (max-height: 480px) {
-  h1 { font-size: 0; }
 }

@@ -68,10 +68,15 @@ table Group | label: Str {
   growth    | "Growth"
 }
 
+// These are sizes of the window, in pixels. style.css has them as 1079 and 500, and has to be
+// changed with them.
+const wide = 1080
+const short = 500
+
 // A large window shows all of the groups at once, and any other has a tab for each.
 pub view Toolbar(is_upright: Bool) {
   var open = Group.eye
-  live shows_all = viewport.width >= 1080 and viewport.height > 500
+  live shows_all = viewport.width >= wide and viewport.height > short
 
   <footer class.tabbed={not @shows_all}>
     if @shows_all {

@@ -83,6 +83,22 @@ test "in any window, each control is whole and at most two taps away, and the pi
   }
 }
 
+test "the style sheet changes its layout at just the sizes where the Toolbar turns to tabs" {
+  set_time_limit(10m)
+  tab = open_tab("/")
+  for (width, height, has_tabs, is_caption_beside_counts, has_headings) in [
+    (1080, 501, false, true, true),
+    (1079, 501, true, false, true),
+    (1080, 500, true, true, false),
+  ] {
+    tab.resize(width, height)
+    (caption, figures) = (tab.bounding_box(css("hgroup p")), tab.bounding_box(css("dl")))
+    expect (tab.count(role(:tab)) > 0) == has_tabs
+    expect (caption.x + caption.width <= figures.x) == is_caption_beside_counts
+    expect tab.is_visible(css(".slides h2")) == has_headings
+  }
+}
+
 // These bounds have no slack, so a new control has to fit into the rows that are there.
 test "with a mouse, the words and the controls leave the canvas its full height" {
   set_time_limit(10m)
