@@ -26,7 +26,7 @@ const known_maps: List<(Operation, Experiment, [Int; 3])> = [
   (:doubled, :untouched, [858031, 126038, 508393]),
 ]
 
-test "each experiment and ready-made eye gives the map that it always has, at each Room" {
+test "each experiment and ready-made eye gives a known map, at each Room" {
   set_time_limit(120s)
   (operation, experiment, fingerprints) = each(known_maps)
   room = Room(each(1, 2, 3))

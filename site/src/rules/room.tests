@@ -21,7 +21,7 @@ fn keeps_settled(lab: Lab, earlier: Lab) -> Bool {
   true
 }
 
-test "at Room 2, half a sheet is wired just as it was before Room could be set" {
+test "at Room 2, half a sheet gives known counts" {
   set_time_limit(120s)
   var lab = Lab()
   grow_out(edit lab, [:run(:half)], room: 2)
