@@ -6,9 +6,9 @@ import ../rules/census { Census }
 import ../rules/slides { Slide }
 import ../rules/tools { EyeTool, Tool }
 import ./helpers {
-  above_nerve, caption_of, choose, counts, drag, fish_body, in_order, is_chosen, is_dead,
-  levels_below, lit, only_trails, open_undrawn, open_water, open_world, point_at, point_at_nothing,
-  skip, undo,
+  above_nerve, caption_of, choose, counts, drag, finish_growth, fish_body, in_order, is_chosen,
+  is_dead, levels_below, lit, only_trails, open_undrawn, open_water, open_world, point_at,
+  point_at_nothing, skip, undo,
 }
 
 with test_tabs
@@ -170,4 +170,15 @@ test "Fast gives the same growth as Play, in a third of the time" {
   wait(time)
   choose(tab, "Pause")
   expect counts(tab) == Census { growing: 4457, in_place: 302, elsewhere: 241 }
+}
+
+test "the example in README.md gives the counts that it shows" {
+  set_time_limit(10m)
+  tab = open_undrawn(1100, 700)
+  first = finish_growth(tab)
+  expect first == Census { in_place: 4991, elsewhere: 9 }
+  choose(tab, "Half removed")
+  expect finish_growth(tab) == Census { in_place: 258, elsewhere: 4593, withered: 149 }
+  undo(tab)
+  expect counts(tab) == first and is_chosen(tab, "Untouched")
 }
