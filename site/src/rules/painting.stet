@@ -13,11 +13,14 @@ const core_reach: F32 = 1.7
 
 // A barrier stops short of the eye, so that no fiber is born inside one.
 pub fn paint_barrier(edit tissue: Tissue, stroke: Stroke, radius: F32) {
+  // Most of the world is well out of the repellent's reach, and needn't be measured.
+  reach = radius + barrier_reach + 1
+  (low, high) = (stroke.from.min(stroke.to) - reach, stroke.from.max(stroke.to) + reach)
   tissue.reshape((edit patches) => {
     for cell, edit patch in patches {
       at = lattice.center(cell)
+      if not (low.y < at.y < high.y and low.x < at.x < high.x) { continue }
       depth = radius - stroke.distance_to(at)
-      if depth <= patch.barrier { continue }
       beyond_eye = (at - anatomy.eye_center).length() - anatomy.eye_radius - barrier_reach
       patch.barrier = max(patch.barrier, min(depth, beyond_eye))
     }
