@@ -11,15 +11,6 @@ pub data Remains { steps: List<Int?>, is_spanned: List<Bool> }
 // A region is a stretch of clear cells. Each is surveyed from its own pieces alone, so it gets no
 // news from behind a barrier.
 pub fn Remains.of(is_sheet: [Bool], is_clear: [Bool]) -> Remains {
-  for cell, is_open in is_clear {
-    if is_open and not is_sheet[cell] { return search(is_sheet, is_clear) }
-  }
-
-  // With no cut, each region is one main piece, which saves a search at every move of the brush.
-  Remains { steps: is_clear.map(is_open => if is_open { 0 } else { none }), is_spanned: is_clear }
-}
-
-fn search(is_sheet: [Bool], is_clear: [Bool]) -> Remains {
   var steps: List<Int?> = List.filled(cell_count, none), is_spanned = List.filled(cell_count, false)
   var in_region = copy steps, in_piece = copy steps
   every_cell: List<Cell> = List.filled_by(cell_count, cell => cell)

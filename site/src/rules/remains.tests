@@ -31,14 +31,3 @@ test "a cell is spanned just if it lies among three cells of the sheet" (points:
     }
   }
 }
-
-test "with no cut, a search finds just what's taken for granted, whatever is walled off" (
-  walls: [(u8, u8); 3],
-) {
-  is_clear = List.filled_by(cell_count, cell => walls.all(((column, row)) => {
-    cell % columns != column and cell / columns != row
-  }))
-
-  is_sheet = each(is_clear, List.filled(cell_count, true))
-  expect Remains.of(is_sheet, is_clear) == search(is_sheet, is_clear)
-}

@@ -97,6 +97,18 @@ pub fn Tissue.reshape(edit self, change: fn(edit Patches)) {
 
 // Brings the scent, the span and the main pieces up to date, which only vary within the outline.
 fn Tissue.survey(edit self) {
+  if outline.all(cell => @patches[cell].is_sheet()) { @survey_uncut() } else { @survey_remains() }
+}
+
+// With no cut, all that's clear is a main piece. That saves a search at each movement of the brush.
+fn Tissue.survey_uncut(edit self) {
+  for cell in outline {
+    is_clear = not @patches[cell].is_barrier()
+    @patches[cell].note_survey(cell, if is_clear { 0 } else { none }, is_clear)
+  }
+}
+
+fn Tissue.survey_remains(edit self) {
   var is_sheet = List.filled(cell_count, false), is_clear = List.filled(cell_count, false)
   for cell in outline {
     (is_sheet[cell], is_clear[cell]) = (@patches[cell].is_sheet(), not @patches[cell].is_barrier())
@@ -104,9 +116,11 @@ fn Tissue.survey(edit self) {
 
   left = Remains.of(is_sheet, is_clear)
   for cell in outline {
-    steps = left.steps[cell]
-    edit patch = @patches[cell]
-    patch.scent = scent_at(lattice.center(cell), steps)
-    (patch.span, patch.main_piece) = (mark(left.is_spanned[cell]), mark(steps == 0))
+    @patches[cell].note_survey(cell, left.steps[cell], left.is_spanned[cell])
   }
+}
+
+fn Patch.note_survey(edit self, cell: Cell, steps_to_sheet: Int?, is_spanned: Bool) {
+  @scent = scent_at(lattice.center(cell), steps_to_sheet)
+  (@span, @main_piece) = (mark(is_spanned), mark(steps_to_sheet == 0))
 }
